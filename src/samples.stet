@@ -19,6 +19,12 @@ pub fn Samples.of(rows: [Sample]) -> Samples {
   }
 }
 
+pub fn Samples.push(edit self, sample: Sample) {
+  @times.push(sample.time)
+  @currents.push(sample.current)
+  @voltages.push(sample.voltage)
+}
+
 pub fn Samples.count(self) -> Size { @times.size }
 
 pub fn Samples.at(self, index: Int) -> Sample {

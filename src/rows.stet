@@ -1,0 +1,123 @@
+// Reads a log's text: a header that names the columns, and then a row for each sample.
+import ./samples { Sample, Samples }
+
+// Nothing real is this large, and below it no total can overflow. Instruments write numbers such as
+// 9.9e37 to say that a reading was out of range.
+const max_magnitude = 1e15
+
+pub type Column = time_s | current_a | voltage_v
+
+pub type Problem =
+  | missing_column(Column)
+  | repeated_column(Column)
+  | unclosed_quote
+  | wrong_cell_count(found: Int, expected: Int)
+  | not_a_number(Column)
+  | out_of_range(Column)
+  | time_goes_back
+
+// `line` counts from 1, in the text that was being read.
+pub data Damage { line: Int, problem: Problem }
+
+pub fn Damage.message(self) -> Text {
+  reason = match @problem {
+    :missing_column(column) => "the header has no {column.name} column"
+    :repeated_column(column) => "the header has more than one {column.name} column"
+    :unclosed_quote => "a quote isn't closed"
+    :wrong_cell_count(found, expected) => "expected {expected} fields, but found {found}"
+    :not_a_number(column) => "{column.name} isn't a number"
+    :out_of_range(column) => "{column.name} is too large to be a reading"
+    :time_goes_back => "time_s goes backward"
+  }
+
+  "line {@line}: {reason}"
+}
+
+// How many cells a row has, and which of them matter.
+pub type Layout { width: Size, time: Size, current: Size, voltage: Size }
+  where time < width, current < width, voltage < width
+
+pub fn parse_header(line: [u8]) -> Layout {
+  {
+    names = split_cells(line.strip_prefix("\u{feff}") else line)
+    Layout {
+      width: names.size,
+      time: find_column(names, :time_s),
+      current: find_column(names, :current_a),
+      voltage: find_column(names, :voltage_v),
+    }
+  } catch problem {
+    fail Damage { line: 1, problem }
+  }
+}
+
+fn find_column(names: [[u8]], column: Column) -> Size {
+  if names.count(name => name.equals_no_case_ascii(column.name)) > 1 {
+    fail Problem.repeated_column(column)
+  }
+
+  names.find_where(name => name.equals_no_case_ascii(column.name))
+    else fail Problem.missing_column(column)
+}
+
+// Returns a line's cells, without the spaces and quotes around them.
+fn split_cells(line: [u8]) -> List<[u8]> {
+  var cells = List<[u8]>(), start: Size = 0, is_quoted = false
+  for at, byte in line {
+    if byte == '"' { is_quoted = not is_quoted }
+    if byte == ',' and not is_quoted {
+      cells.push(unquoted(line[start..at].trim()))
+      start = at + 1
+    }
+  }
+
+  if is_quoted { fail Problem.unclosed_quote }
+  cells.push(unquoted(line[start..].trim()))
+  cells
+}
+
+fn unquoted(cell: [u8]) -> [u8] { cell.strip_prefix("\"")?.strip_suffix("\"") else cell }
+
+fn parse_reading(cell: [u8], column: Column) -> F64 {
+  claim if succeeds { result.abs() <= max_magnitude }
+
+  reading = cell.to_float() else fail Problem.not_a_number(column)
+  if reading.abs() <= max_magnitude { reading } else { fail Problem.out_of_range(column) }
+}
+
+fn Layout.parse_row(self, line: [u8]) -> Sample {
+  cells = split_cells(line)
+  if cells.size != @width { fail Problem.wrong_cell_count(cells.size, @width) }
+  Sample {
+    time: parse_reading(cells[@time], :time_s),
+    current: parse_reading(cells[@current], :current_a),
+    voltage: parse_reading(cells[@voltage], :voltage_v),
+  }
+}
+
+pub data Rows {
+  samples: Samples,
+  lines: Size = 0,              // how many were read, including blank ones
+  first_sample_line: Size = 0,  // 0 if there are no samples
+}
+
+fn Rows.add(edit self, sample: Sample) {
+  match @samples.times.last() {
+    none => @first_sample_line = @lines
+    some(time) => if sample.time < time { fail Problem.time_goes_back }
+  }
+
+  @samples.push(sample)
+}
+
+// Reads whole lines from below the header.
+pub fn Layout.parse_rows(self, text: [u8]) -> Rows {
+  var rows = Rows { samples: Samples.of([]) }
+  for line in text.lines() {
+    rows.lines += 1
+    if line.trim().is_empty() { continue }
+    rows.add(@parse_row(line)) catch problem { fail Damage { line: rows.lines, problem } }
+  }
+
+  rows
+}

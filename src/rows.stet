@@ -99,6 +99,7 @@ pub data Rows {
   samples: Samples,
   lines: Size = 0,              // how many were read, including blank ones
   first_sample_line: Size = 0,  // 0 if there are no samples
+  problem: Problem? = none,     // what's wrong with the last line that was read
 }
 
 fn Rows.add(edit self, sample: Sample) {
@@ -110,13 +111,13 @@ fn Rows.add(edit self, sample: Sample) {
   @samples.push(sample)
 }
 
-// Reads whole lines from below the header.
+// Reads whole lines from below the header, and stops at the first damaged one.
 pub fn Layout.parse_rows(self, text: [u8]) -> Rows {
   var rows = Rows { samples: Samples.of([]) }
   for line in text.lines() {
     rows.lines += 1
     if line.trim().is_empty() { continue }
-    rows.add(@parse_row(line)) catch problem { fail Damage { line: rows.lines, problem } }
+    rows.add(@parse_row(line)) catch problem { return Rows { ..rows, problem } }
   }
 
   rows

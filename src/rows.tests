@@ -1,7 +1,9 @@
 const header = "time_s,current_a,voltage_v"
 
 fn read(names: Str, text: Str) -> List<(F64, F64, F64)> {
-  found = parse_header(names).parse_rows(text).samples
+  parsed = parse_header(names).parse_rows(text)
+  if parsed.problem is some(problem) { fail Damage { line: parsed.lines, problem } }
+  found = parsed.samples
   List.filled_by(found.count(), i => (found.times[i], found.currents[i], found.voltages[i]))
 }
 

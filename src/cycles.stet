@@ -1,0 +1,141 @@
+// Groups steps into cycles, and decides which of them can be trusted.
+//
+// A cycle runs from a charge, through a discharge, up to the next charge. Steps before the first
+// charge are in no cycle.
+import ./steps { Kind, Step }
+
+// How the cells were meant to be cycled.
+pub data Protocol {
+  lower: F64,          // volts at which a discharge ends
+  upper: F64,          // volts at which a charge ends
+  margin: F64,         // volts by which a step's last sample may miss its cutoff
+  taper: F64?,         // amperes that a charge has to fall to, if it ends by holding the voltage
+  conditioning: Size,  // how many complete cycles come before normal use
+}
+
+pub type Interruption =
+  | gap               // samples are missing
+  | unfinished        // the log stops before the discharge is over
+  | paused            // the charge or the discharge stopped, and started again
+  | unknown_start     // the cell may not have been empty
+  | charge_cutoff     // the charge didn't end at its cutoff
+  | discharge_cutoff  // the discharge didn't end at its cutoff
+  | no_flow           // the charge or the discharge moved nothing
+
+pub type Status = normal | conditioning | interrupted(Interruption)
+
+// The cycle is the steps `from..to`. Its number counts from 1, and includes interrupted cycles.
+pub data Cycle { number: Size, from: Size, to: Size, status: Status }
+
+// In coulombs. Less than this is no charge at all, and dividing by it could overflow.
+const one_electron = 1.6e-19
+
+fn Protocol.ends_full(self, step: Step) -> Bool {
+  has_tapered = if @taper is some(amperes) { step.end.current <= amperes } else { true }
+  @upper - @margin <= step.end.voltage <= @upper + @margin and has_tapered
+}
+
+fn Protocol.ends_empty(self, step: Step) -> Bool {
+  @lower - @margin <= step.end.voltage <= @lower + @margin
+}
+
+// A cell is empty if it's fresh, or has only rested since a full discharge.
+fn is_empty_after(earlier: [Step], protocol: Protocol) -> Bool {
+  latest = earlier.last_where(step => step.kind != :rest) else return true
+  latest.kind == :discharge and protocol.ends_empty(latest)
+}
+
+// What a cycle that may be ranked has been through, in the words of README.md.
+pub spec fn is_complete(all: [Step], from: Int, to: Int, protocol: Protocol) -> Bool {
+  0 <= from < to <= all.size
+    and all[from..to].count(step => step.kind == :charge) == 1
+    and all[from..to].count(step => step.kind == :discharge) == 1
+    and every step in all[from..to] { ends_as_planned(step, protocol) }
+    and (to < all.size or all[to - 1].kind == :rest)
+    and if all[..from].last_where(step => step.kind != :rest) is some(before) {
+      before.kind == :discharge and ends_as_planned(before, protocol)
+    } else {
+      true
+    }
+}
+
+pub spec fn ends_as_planned(step: Step, protocol: Protocol) -> Bool {
+  (volts, margin) = (step.end.voltage, protocol.margin)
+  match step.kind {
+    :rest => true
+    :gap => false
+    :discharge => protocol.lower - margin <= volts <= protocol.lower + margin
+    :charge => protocol.upper - margin <= volts <= protocol.upper + margin
+      and if protocol.taper is some(amperes) { step.end.current <= amperes } else { true }
+  }
+}
+
+fn interruption(all: [Step], from: Size, to: Size, protocol: Protocol) -> Interruption? {
+  require from < to <= all.size
+  claim if result is none { is_complete(all, from, to, protocol) }
+
+  own = all[from..to]
+  charges = own.count(step => step.kind == :charge)
+  discharges = own.count(step => step.kind == :discharge)
+  if own.any(step => step.kind == :gap) { return :gap }
+  if discharges == 0 or (to == all.size and all[to - 1].kind != :rest) { return :unfinished }
+  if charges != 1 or discharges != 1 { return :paused }
+  if not is_empty_after(all[..from], protocol) { return :unknown_start }
+  if own.any(step => step.kind == :charge and not protocol.ends_full(step)) {
+    return :charge_cutoff
+  }
+
+  if own.any(step => step.kind == :discharge and not protocol.ends_empty(step)) {
+    return :discharge_cutoff
+  }
+
+  if own.any(step => step.kind != :rest and step.flow.charge.value().abs() < one_electron) {
+    return :no_flow
+  }
+
+  none
+}
+
+// Returns the first step of this kind at `from` or later, or the number of steps if there's none.
+fn next_of(all: [Step], kind: Kind, from: Size) -> Size {
+  require from <= all.size
+  claim from <= result <= all.size
+
+  from + (all[from..].find_where(step => step.kind == kind) else all.size - from)
+}
+
+pub fn find(all: [Step], protocol: Protocol) -> List<Cycle> {
+  claim every cycle in result {
+    if cycle.status is not :interrupted(_) { is_complete(all, cycle.from, cycle.to, protocol) }
+  }
+
+  // A cell is in normal use only after all of its conditioning cycles.
+  claim every at, cycle in result {
+    if cycle.status == :normal {
+      result[..at].count(earlier => earlier.status == :conditioning) == protocol.conditioning
+    }
+  }
+
+  var found = List<Cycle>(), conditioned: Size = 0, from = next_of(all, :charge, 0)
+  while from < all.size {
+    invariant conditioned == found.count(cycle => cycle.status == :conditioning)
+    invariant conditioned <= protocol.conditioning
+    invariant every at, cycle in found {
+      if cycle.status == :normal {
+        found[..at].count(earlier => earlier.status == :conditioning) == protocol.conditioning
+      }
+    }
+
+    to = next_of(all, :charge, next_of(all, :discharge, from + 1))
+    status: Status = match interruption(all, from, to, protocol) {
+      some(reason) => :interrupted(reason)
+      none => if conditioned < protocol.conditioning { :conditioning } else { :normal }
+    }
+
+    if status == :conditioning { conditioned += 1 }
+    found.push(Cycle { number: found.size + 1, from, to, status })
+    from = to
+  }
+
+  found
+}

@@ -1,0 +1,88 @@
+import ./integrals { Flow }
+import ./samples { Sample }
+
+const plan = Protocol { lower: 3.0, upper: 4.2, margin: 0.01, taper: 0.1, conditioning: 1 }
+
+// A letter stands for a step. A capital is a charge or a discharge that ended as planned.
+table Letter | text: Str | kind: Kind | coulombs: F64 | amperes: F64 | volts: F64 {
+  full       | "C"       | :charge    | 10.0          | 0.1          | 4.195
+  short      | "c"       | :charge    | 5.0           | 0.1          | 4.18
+  over       | "o"       | :charge    | 11.0          | 0.1          | 4.22
+  untapered  | "t"       | :charge    | 9.0           | 0.5          | 4.2
+  instant    | "i"       | :charge    | 0.0           | 0.1          | 4.2
+  empty      | "D"       | :discharge | -9.0          | -1.0         | 3.005
+  shallow    | "d"       | :discharge | -5.0          | -1.0         | 3.02
+  too_deep   | "u"       | :discharge | -9.5          | -1.0         | 2.98
+  rest       | "r"       | :rest      | 0.0           | 0.0          | 3.5
+  gap        | "_"       | :gap       | 0.0           | 0.0          | 3.0
+}
+
+fn steps_of(letters: Str) -> List<Step> {
+  List.filled_by(letters.size, at => {
+    letter =
+      Letter.all.first_where(row => row.text == letters[at..at + 1]) else panic("no such step")
+    end = Sample { time: 0.0, current: letter.amperes, voltage: letter.volts }
+    flow = Flow.of(letter.coulombs, 0.0)
+    Step { kind: letter.kind, first: at, last: at + 1, start: end, end, flow, switch_seconds: 0.0 }
+  })
+}
+
+fn statuses(letters: Str, protocol: Protocol = plan) -> Text {
+  find(steps_of(letters), protocol)
+    .map(cycle => match cycle.status {
+      :normal => "normal"
+      :conditioning => "conditioning"
+      :interrupted(reason) => reason.name
+    })
+    .join(" ")
+}
+
+test "conditioning comes first, and an interrupted cycle doesn't count toward it" {
+  expect statuses("rCrDrCDCDr") == "conditioning normal normal"
+  expect statuses("cDCDCDr") == "charge_cutoff conditioning normal"
+  expect statuses("CDCDCDr", Protocol { ..plan, conditioning: 2 })
+    == "conditioning conditioning normal"
+}
+
+test "steps before the first charge are in no cycle" {
+  expect statuses(each("", "r", "rDr", "_")) == ""
+  expect find(steps_of("rDrCDr"), plan)
+    == [Cycle { number: 1, from: 3, to: 6, status: :conditioning }]
+}
+
+test "a log that stops early leaves its last cycle unfinished" {
+  expect statuses(each("CDC", "CDCr", "CDCrD")) == "conditioning unfinished"
+}
+
+test "a gap or a pause spoils its own cycle" {
+  expect statuses("CDC_CDCDr") == "conditioning gap normal"
+  expect statuses(each("CDcrCDCDr", "CDCdrDCDr")) == "conditioning paused normal"
+}
+
+test "a step has to end at its cutoff" {
+  expect statuses(each("CDcDr", "CDoDr", "CDtDr")) == "conditioning charge_cutoff"
+  expect statuses("CDtDr", Protocol { ..plan, taper: none }) == "conditioning normal"
+  expect statuses(each("CDCdr", "CDCur")) == "conditioning discharge_cutoff"
+  expect statuses("CDiDr") == "conditioning no_flow"
+}
+
+test "a cell that wasn't seen to empty spoils the next cycle too" {
+  expect statuses("CDCdrCDCDr") == "conditioning discharge_cutoff unknown_start normal"
+  expect statuses("CDCD_rCDCDr") == "conditioning gap unknown_start normal"
+  expect statuses("dCDr") == "unknown_start"
+}
+
+test "a cycle counts exactly when its letters spell a whole one" (letters: List<Letter>) {
+  text = "CDr{letters.map(letter => letter.text).join("")}"
+  var next = 0
+  for cycle in find(steps_of(text), plan) {
+    expect cycle.from == next
+    next = cycle.to
+    starts_empty = cycle.from == 0 or text[..cycle.from].replace("r", "").ends_with("D")
+    is_over = cycle.to < text.size or text.ends_with("r")
+    is_whole = text[cycle.from..cycle.to].replace("r", "") == "CD" and starts_empty and is_over
+    expect is_whole == (cycle.status is not :interrupted(_))
+  }
+
+  expect next == text.size
+}

@@ -23,7 +23,16 @@ fn steps_of(letters: Str) -> List<Step> {
       Letter.all.first_where(row => row.text == letters[at..at + 1]) else panic("no such step")
     end = Sample { time: 0.0, current: letter.amperes, voltage: letter.volts }
     flow = Flow.of(letter.coulombs, 0.0)
-    Step { kind: letter.kind, first: at, last: at + 1, start: end, end, flow, switch_seconds: 0.0 }
+    Step {
+      kind: letter.kind,
+      first: at,
+      last: at + 1,
+      start: end,
+      end,
+      flow,
+      switch_seconds: 0.0,
+      first_current: letter.amperes,
+    }
   })
 }
 

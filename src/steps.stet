@@ -24,6 +24,7 @@ pub data Step {
   flow: Flow,
   // The tester switched to this step at some unlogged moment within this many seconds of `start`.
   switch_seconds: F64,
+  first_current: F64,  // at the sample after `start`
 }
 
 pub fn Step.seconds(self) -> F64 { @end.time - @start.time }
@@ -102,23 +103,33 @@ fn step_from(samples: Samples, first: Size, thresholds: Thresholds) -> Step {
   start = samples.at(first)
   next = samples.at(first + 1)
   seconds = next.time - start.time
-  if seconds > thresholds.max_gap {
-    flow = Flow.of(0.0, 0.0)
-    return Step { kind: :gap, first, last: first + 1, start, end: next, flow, switch_seconds: 0.0 }
+  kind = if seconds > thresholds.max_gap { Kind.gap } else { thresholds.mode(next.current) }
+  var step = Step {
+    kind,
+    first,
+    last: first + 1,
+    start,
+    end: next,
+    flow: Flow.of(0.0, 0.0),
+    switch_seconds: 0.0,
+    first_current: next.current,
   }
 
-  kind = thresholds.mode(next.current)
-  last = end_of_run(samples.times, samples.currents, first + 1, thresholds)
-  end = samples.at(last)
+  if kind == :gap { return step }
+
+  step.last = end_of_run(samples.times, samples.currents, first + 1, thresholds)
+  step.end = samples.at(step.last)
   if thresholds.mode(start.current) == kind {
-    flow = integrals.integrate(samples, first, last)
-    return Step { kind, first, last, start, end, flow, switch_seconds: 0.0 }
+    step.flow = integrals.integrate(samples, first, step.last)
+  } else {
+    // The current jumped. A trapezoid would mix in the last step's, and cancel charge with
+    // discharge.
+    step.switch_seconds = seconds
+    step.flow = Flow.of(next.current * seconds, next.current * next.voltage * seconds)
+    step.flow.merge(integrals.integrate(samples, first + 1, step.last))
   }
 
-  // The current jumped. A trapezoid would mix in the last step's, and cancel charge with discharge.
-  var flow = Flow.of(next.current * seconds, next.current * next.voltage * seconds)
-  flow.merge(integrals.integrate(samples, first + 1, last))
-  Step { kind, first, last, start, end, flow, switch_seconds: seconds }
+  step
 }
 
 // Returns the last sample that follows on from `from` in the same mode, with no gap.

@@ -1,0 +1,81 @@
+// Adds up what a cycle put into a cell and got back, and how wrong that could be.
+import ./cycles { Cycle }
+import ./steps { Step }
+
+// Charges are in coulombs and energies in joules. Charges are never negative.
+pub data Balance {
+  charge_in: F64 = 0.0,
+  charge_out: F64 = 0.0,
+  energy_in: F64 = 0.0,
+  energy_out: F64 = 0.0,
+  active_seconds: F64 = 0.0,  // spent charging or discharging
+  unplaced: F64 = 0.0,        // the most by which the loss could be off, even with perfect readings
+}
+
+// The most by which the tester's current readings can be off.
+pub data Accuracy {
+  gain: F64,    // as a share of the reading
+  offset: F64,  // in amperes
+}
+
+pub fn of_cycle(all: [Step], cycle: Cycle) -> Balance {
+  var balance = Balance {}, overstated = 0.0, understated = 0.0, resting = 0.0
+  for at in cycle.from..cycle.to {
+    step = all[at]
+    (charge, energy) = (step.flow.charge.value(), step.flow.energy.value())
+
+    // A step is counted from the sample before it to its own last one. It may really have begun as
+    // late as its first sample, and ended as late as the next step's.
+    counted_early = step.switch_seconds * step.first_current.abs()
+    missed_late = if all.get(at + 1) is some(next) {
+      next.switch_seconds * step.end.current.abs()
+    } else {
+      0.0
+    }
+
+    match step.kind {
+      :charge => {
+        balance.charge_in += charge
+        balance.energy_in += energy
+        balance.active_seconds += step.seconds()
+        overstated += counted_early
+        understated += missed_late
+      }
+      :discharge => {
+        balance.charge_out -= charge
+        balance.energy_out -= energy
+        balance.active_seconds += step.seconds()
+        understated += counted_early
+        overstated += missed_late
+      }
+      // This may be the instrument's zero error, or a real current. The log can't say which.
+      :rest => resting += charge.abs()
+      :gap => {}
+    }
+  }
+
+  Balance { ..balance, unplaced: max(overstated, understated) + resting }
+}
+
+pub fn Balance.add(edit self, other: Balance) {
+  @charge_in += other.charge_in
+  @charge_out += other.charge_out
+  @energy_in += other.energy_in
+  @energy_out += other.energy_out
+  @active_seconds += other.active_seconds
+  @unplaced += other.unplaced
+}
+
+pub fn Balance.loss(self) -> F64 { @charge_in - @charge_out }
+
+// Coulombic efficiency. Only ask it of complete cycles, which have some charge to divide by.
+pub fn Balance.efficiency(self) -> F64 { @charge_out / @charge_in }
+
+// The most by which the efficiency can be off, to first order. The gain can be high in one
+// direction and low in the other, and an offset makes a charge look larger just as it makes a
+// discharge look smaller, so none of these errors is assumed to cancel.
+pub fn Balance.efficiency_limit(self, accuracy: Accuracy) -> F64 {
+  coulombs =
+    accuracy.gain * (@charge_in + @charge_out) + accuracy.offset * @active_seconds + @unplaced
+  coulombs / @charge_in * max(@efficiency(), 1.0)
+}

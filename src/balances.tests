@@ -1,0 +1,55 @@
+import ./samples { Sample, Samples }
+
+const perfect = Accuracy { gain: 0.0, offset: 0.0 }
+
+// The balance of a whole log, whose rows are a time and a current.
+fn balance_of(rows: [(F64, F64)]) -> Balance {
+  logged = Samples.of(rows.map(((time, current)) => Sample { time, current, voltage: 4.0 }))
+  all = steps.split(logged, steps.Thresholds { rest_current: 0.125, max_gap: 1e6 }).steps
+  of_cycle(all, Cycle { number: 1, from: 0, to: all.size, status: :normal })
+}
+
+test "a log with both sides of each switch leaves nothing unplaced" {
+  balance = balance_of([(0.0, 2.0), (50.0, 2.0), (50.0, -1.0), (149.0, -1.0), (149.0, 0.0)])
+  expect balance == Balance {
+    charge_in: 100.0,
+    charge_out: 99.0,
+    energy_in: 400.0,
+    energy_out: 396.0,
+    active_seconds: 149.0,
+  }
+
+  expect balance.loss() == 1.0 and balance.efficiency() == 0.99
+  expect balance.efficiency_limit(perfect) == 0.0
+  expect balance.efficiency_limit(Accuracy { gain: 0.001, offset: 0.0 }).is_near(0.00199, 1e-12)
+  expect balance.efficiency_limit(Accuracy { gain: 0.0, offset: 0.01 }).is_near(0.0149, 1e-12)
+}
+
+test "current during a rest is unplaced, and isn't in the totals" {
+  balance = balance_of([(0.0, 1.0), (8.0, 1.0), (8.0, -0.125), (24.0, -0.125)])
+  expect (balance.charge_in, balance.charge_out, balance.unplaced) == (8.0, 0.0, 2.0)
+}
+
+type Seconds = Int where 1000 <= it <= 1100
+type Period = Int where 1 <= it <= 30
+type Error = Int where -1 <= it <= 1
+
+test "the true efficiency is within the limit, when the tester is within its accuracy" (
+  durations: (Seconds, Seconds, Seconds, Seconds),
+  period: Period,
+  errors: (Error, Error, Error),
+) {
+  (soak, charge, pause, discharge) = durations
+  charging = 1.0 * (1.0 + 1e-3 * F64(errors.0)) + 1e-3 * F64(errors.2)
+  discharging = -2.0 * (1.0 + 1e-3 * F64(errors.1)) + 1e-3 * F64(errors.2)
+  switches = [soak, soak + charge, soak + charge + pause, soak + charge + pause + discharge / 2]
+  rows = List.filled_by(4000 / period, index => {
+    time = index * period
+    (F64(time), [0.0, charging, 0.0, discharging, 0.0][switches.count(moment => moment < time)])
+  })
+
+  balance = balance_of(rows)
+  truth = 2.0 * F64(discharge / 2) / F64(charge)
+  limit = balance.efficiency_limit(Accuracy { gain: 1e-3, offset: 1e-3 })
+  expect (balance.efficiency() - truth).abs() <= limit
+}

@@ -19,6 +19,10 @@ fn read_log(path: Path, name: Str, thresholds: Thresholds) -> Timeline {
 fn run(given: Options) -> Text {
   match given.command {
     :steps(log) => exports.steps_csv(read_log(log.path(), log.text(), given.thresholds()).steps)
+    :cycles(log, cycling) => {
+      timeline = read_log(log.path(), log.text(), given.thresholds())
+      exports.cycles_csv(timeline.steps, cycling.protocol())
+    }
   }
 }
 

@@ -33,6 +33,35 @@ test "steps lists a log's steps" with scenarios {
   })
 }
 
+test "cycles lists each cycle, and gives no efficiency for an interrupted one" with scenarios {
+  expected = """
+    cycle,status,interruption,start_s,in_mah,out_mah,in_mwh,out_mwh,loss_mah,efficiency
+    1,conditioning,,36,20,10,70,35,10,0.5
+    2,normal,,180,40,30,140,105,10,0.75
+    3,interrupted,unfinished,432,10,0,32.5,0,,
+
+    """
+  with_tool(() => {
+    write_file("three.csv", "{one_cycle}\n180,1,3\n324,1,4\n324,-1,4\n432,-1,3\n432,1,3\n468,1,3.5")
+    command = "cycles three.csv --lower 3 --upper 4 --conditioning 1"
+    expect run_command(command) == CommandResult { stdout: expected }
+    expect run_command("{command} --taper 0.5").stdout.contains("2,interrupted,charge_cutoff,")
+  })
+}
+
+test "a protocol that makes no sense is refused" with scenarios {
+  with_tool(() => {
+    for options in [
+      "--lower 3",
+      "--lower 4 --upper 3",
+      "--lower 3 --upper 4 --margin 0.5",
+      "--lower 3 --upper 4 --conditioning 0",
+    ] {
+      expect run_command("cycles cell.csv {options}").exit_code == 2
+    }
+  })
+}
+
 test "a damaged log exits with 1, and one that can't be read with 2" with scenarios {
   with_tool(() => {
     write_file("bad.csv", "{one_cycle}\n181,0")

@@ -1,8 +1,13 @@
 // The command line. The comments on its types and fields are what --help prints.
 import cli
+import ./cycles { Protocol }
 import ./steps { Thresholds }
 
 type Amount = F64 where 0.0 <= it <= 1e15, "has to be from 0 to 1e15"
+type Volts = F64 where -1e15 <= it <= 1e15, "has to be from -1e15 to 1e15"
+
+// A log's first cycle is never ranked, because nothing shows that it began from empty.
+type CycleCount = Size where it >= 1, "has to be at least 1"
 
 // Integrates battery tester logs, and ranks electrolyte recipes by coulombic efficiency.
 pub data Options {
@@ -12,7 +17,25 @@ pub data Options {
 }
 
 pub type Command =
-  | steps(log: cli.File)  // list a log's steps, as CSV
+  | steps(log: cli.File)            // list a log's steps, as CSV
+  | cycles(log: cli.File, Cycling)  // list a log's cycles and their losses, as CSV
+
+pub data Cycling {
+  lower: Volts,  // volts at which a discharge ends
+  upper: Volts,  // volts at which a charge ends
+  margin: Amount = 0.01,  // volts by which a step may miss its cutoff
+  taper: Amount?,  // amperes that a charge has to fall to, if it ends with a voltage hold
+  conditioning: CycleCount = 3,  // complete cycles that come before normal use
+}
+  where lower + margin < upper - margin,
+    "--upper has to be above --lower, by more than twice --margin"
+
+pub Cycling is cli.Cli {
+  lower as "--lower VOLTS",
+  upper as "--upper VOLTS",
+  margin as "--margin VOLTS",
+  taper as "--taper AMPS"
+}
 
 pub Options is cli.Cli {
   rest_current as "--rest-current AMPS", max_gap as "--max-gap SECONDS", command as "COMMAND"
@@ -20,4 +43,14 @@ pub Options is cli.Cli {
 
 pub fn Options.thresholds(self) -> Thresholds {
   Thresholds { rest_current: @rest_current, max_gap: @max_gap }
+}
+
+pub fn Cycling.protocol(self) -> Protocol {
+  Protocol {
+    lower: @lower,
+    upper: @upper,
+    margin: @margin,
+    taper: @taper,
+    conditioning: @conditioning,
+  }
 }

@@ -109,6 +109,8 @@ pub fn find(all: [Step], protocol: Protocol) -> List<Cycle> {
     if cycle.status is not :interrupted(_) { is_complete(all, cycle.from, cycle.to, protocol) }
   }
 
+  claim every at, cycle in result { cycle.number == at + 1 }
+
   // A cell is in normal use only after all of its conditioning cycles.
   claim every at, cycle in result {
     if cycle.status == :normal {

@@ -1,0 +1,43 @@
+// Makes cells for tests, by cycling them at 1 A between 3 V and 4 V.
+import ./cells { Cell }
+import ./cycles { Protocol }
+import ./samples { Sample, Samples }
+import ./steps { Thresholds }
+
+// One cycle's coulombs in and out. A cycle that's cut short doesn't reach 4 V.
+pub data Run { put: F64, got: F64, is_cut_short: Bool = false }
+
+pub fn run(put: F64, got: F64) -> Run { Run { put, got } }
+pub fn cut_short(put: F64, got: F64) -> Run { Run { put, got, is_cut_short: true } }
+
+pub fn samples_of(runs: [Run]) -> List<Sample> {
+  var rows = List<Sample>(), time = 0.0
+  for each_run in runs {
+    top = if each_run.is_cut_short { 3.5 } else { 4.0 }
+    for (seconds, current, voltage) in [
+      (0.0, 1.0, 3.0),
+      (each_run.put, 1.0, top),
+      (0.0, -1.0, top),
+      (each_run.got, -1.0, 3.0),
+      (0.0, 0.0, 3.0),
+    ] {
+      time += seconds
+      rows.push(Sample { time, current, voltage })
+    }
+  }
+
+  rows
+}
+
+// The first complete cycle is for conditioning.
+pub fn cell(name: Str, runs: [Run]) -> Cell {
+  timeline =
+    steps.split(Samples.of(samples_of(runs)), Thresholds { rest_current: 0.0, max_gap: 1e6 })
+  Cell.of(name, timeline.steps, Protocol {
+    lower: 3.0,
+    upper: 4.0,
+    margin: 0.0,
+    taper: none,
+    conditioning: 1,
+  })
+}

@@ -1,0 +1,48 @@
+import ./bench { cut_short, run }
+
+const accuracy = Accuracy { gain: 0.0, offset: 0.001 }
+
+test "a summary covers the normal cycles, and keeps conditioning apart" {
+  cell = bench.cell("a", [
+    run(200.0, 150.0),
+    run(101.0, 100.0),
+    cut_short(10.0, 70.0),
+    run(99.0, 96.0),
+    run(50.0, 1.0),
+  ])
+  expect cell.interrupted.map(cycle => cycle.number) == [3]
+  expect cell.summary(4, accuracy) == Summary {
+    cycles: 2,
+    efficiency: 0.98,
+    efficiency_limit: 0.001 * 396.0 / 200.0,
+    capacity: 98.0,
+    fade: 0.02,
+    first_efficiency: 0.75,
+    conditioning_loss: 50.0,
+  }
+}
+
+test "a later cycle doesn't stand in for an interrupted first one" {
+  cell = bench.cell("a", [cut_short(9.0, 5.0), run(9.0, 8.0), run(8.0, 8.0), run(8.0, 8.0)])
+  expect cell.summary(4, accuracy).first_efficiency is none
+}
+
+test "a cell needs two normal cycles, and has to last as long as the comparison" {
+  cell = bench.cell("a", List.filled(4, run(9.0, 8.0)))
+  expect cell.summary(3, accuracy).cycles == 2
+  expect cell.summary(2, accuracy) fails :too_few_cycles
+  expect cell.summary(5, accuracy) fails :stopped_early(4)
+  expect bench.cell("b", []).summary(3, accuracy) fails :too_few_cycles
+}
+
+test "conditioning and interrupted cycles can't move what's ranked" (
+  first: (u8, u8),
+  broken: (u8, u8),
+) {
+  formed = run(F64(first.0) + 1.0, F64(first.1) + 1.0)
+  spoiled = cut_short(F64(broken.0), F64(broken.1))
+  summary =
+    bench.cell("a", [formed, run(101.0, 100.0), spoiled, run(99.0, 96.0)]).summary(4, accuracy)
+  expect (summary.efficiency, summary.capacity, summary.fade) == (0.98, 98.0, 0.02)
+  expect summary.efficiency_limit == 0.001 * 396.0 / 200.0
+}

@@ -55,9 +55,10 @@ pub data Summary {
 
 pub type Exclusion = too_few_cycles | stopped_early(last: Size)
 
-// Summarizes the normal cycles up to number `through`.
-pub fn Cell.summary(self, through: Size, accuracy: Accuracy) -> Summary {
+// Summarizes the normal cycles up to number `last`, or all of them.
+pub fn Cell.summary(self, last: Size?, accuracy: Accuracy) -> Summary {
   reach = @reach() else fail Exclusion.too_few_cycles
+  through = last else reach
   if reach < through { fail Exclusion.stopped_early(reach) }
   counted = @normal.filter(kept => kept.cycle.number <= through)
   if counted.size < min_cycles { fail Exclusion.too_few_cycles }

@@ -1,0 +1,123 @@
+// Compares recipes by their replicate cells.
+import ./balances { Accuracy }
+import ./cells { Cell, Exclusion, Summary }
+import ./ranking { Range }
+import ./statistics
+
+// One cell says nothing about how much cells differ.
+pub const min_cells = 2
+
+pub data Recipe { name: Text, cells: List<Cell> }
+
+// Each figure is a mean over the recipe's cells, and each scatter is its 95% confidence interval.
+pub data Figures {
+  name: Text,
+  cells: Size,
+  cycles: Size,
+  efficiency: F64,
+  scatter: F64,
+  tester_limit: F64,
+  capacity: F64,
+  fade: F64,
+  fade_scatter: F64,
+  first_efficiency: F64?,
+  conditioning_loss: F64,
+}
+
+// Replicates shrink the scatter but not the tester's limit, since they may share a calibration.
+pub fn Figures.uncertainty(self) -> F64 { @scatter + @tester_limit }
+
+pub fn Figures.range(self) -> Range {
+  Range { low: @efficiency - @uncertainty(), high: @efficiency + @uncertainty() }
+}
+
+fn figures_of(name: Str, summaries: [Summary]) -> Figures {
+  require summaries.size >= min_cells
+
+  efficiencies = summaries.map(cell => cell.efficiency)
+  fades = summaries.map(cell => cell.fade)
+  firsts = summaries.filter_map(cell => cell.first_efficiency)
+  Figures {
+    name,
+    cells: summaries.size,
+    cycles: summaries.sum(cell => cell.cycles),
+    efficiency: statistics.mean(efficiencies),
+    scatter: statistics.scatter(efficiencies),
+    tester_limit: statistics.mean(summaries.map(cell => cell.efficiency_limit)),
+    capacity: statistics.mean(summaries.map(cell => cell.capacity)),
+    fade: statistics.mean(fades),
+    fade_scatter: statistics.scatter(fades),
+    first_efficiency: if firsts.is_empty() { none } else { statistics.mean(firsts) },
+    conditioning_loss: statistics.mean(summaries.map(cell => cell.conditioning_loss)),
+  }
+}
+
+pub data Standing { rank: Int, figures: Figures }
+
+// Returns the recipes from the most efficient down.
+fn standings_of(measured: [Figures]) -> List<Standing> {
+  claim result.size == measured.size
+  claim every a in result {
+    every b in result {
+      if a.rank < b.rank {
+        a.figures.efficiency - (a.figures.scatter + a.figures.tester_limit)
+          > b.figures.efficiency + (b.figures.scatter + b.figures.tester_limit)
+      }
+    }
+  }
+
+  sorted = measured.sorted_by(figures => -figures.efficiency)
+  ranks = ranking.ranks(sorted.map(figures => figures.range()))
+  List.filled_by(sorted.size, at => Standing { rank: ranks[at], figures: sorted[at] })
+}
+
+// The last cycle that's compared, and the cell whose end set it, unless the user did.
+pub data Window { through: Size, shortest: Text? }
+
+// Efficiency climbs as a cell ages, so a recipe would gain just by being tested for longer. This
+// stops where the shortest test does, among the recipes that have enough cells to be ranked.
+fn common_window(all: [Recipe]) -> Window? {
+  var windows = List<Window>()
+  for recipe in all {
+    own = recipe.cells.filter_map(cell => Window { through: try cell.reach(), shortest: cell.name })
+    if own.size >= min_cells { windows.extend(own) }
+  }
+
+  windows.min_by(window => window.through)
+}
+
+pub data Comparison {
+  window: Window?,  // none if no recipe has enough cells to set one
+  standings: List<Standing>,
+  left_out: List<(Text, Exclusion)>,  // cells
+  unranked: List<Text>,               // recipes that have too few cells left
+}
+
+pub fn compare(all: [Recipe], through: Size?, accuracy: Accuracy) -> Comparison {
+  window = if through is some(last) {
+    Window { through: last, shortest: none }
+  } else {
+    common_window(all)
+  }
+
+  var measured = List<Figures>(), left_out = List<(Text, Exclusion)>(), unranked = List<Text>()
+  for recipe in all {
+    var summaries = List<Summary>()
+    for cell in recipe.cells {
+      summary = cell.summary(window?.through, accuracy) catch why {
+        left_out.push((cell.name, why))
+        continue
+      }
+
+      summaries.push(summary)
+    }
+
+    if summaries.size < min_cells {
+      unranked.push(recipe.name)
+    } else {
+      measured.push(figures_of(recipe.name, summaries))
+    }
+  }
+
+  Comparison { window, standings: standings_of(measured), left_out, unranked }
+}

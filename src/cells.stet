@@ -56,7 +56,7 @@ pub data Summary {
 pub type Exclusion = too_few_cycles | stopped_early(last: Size)
 
 // Summarizes the normal cycles up to number `last`, or all of them.
-pub fn Cell.summary(self, last: Size?, accuracy: Accuracy) -> Summary {
+pub fn Cell.summary(self, last: Int?, accuracy: Accuracy) -> Summary {
   reach = @reach() else fail Exclusion.too_few_cycles
   through = last else reach
   if reach < through { fail Exclusion.stopped_early(reach) }

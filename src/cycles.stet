@@ -4,13 +4,16 @@
 // charge are in no cycle.
 import ./steps { Kind, Step }
 
-// How the cells were meant to be cycled.
+pub type CycleCount = Int where it >= 1
+
+// How the cells were meant to be cycled. The first complete cycle is always for conditioning, since
+// a log can't show that its cell began empty.
 pub data Protocol {
-  lower: F64,          // volts at which a discharge ends
-  upper: F64,          // volts at which a charge ends
-  margin: F64,         // volts by which a step's last sample may miss its cutoff
-  taper: F64?,         // amperes that a charge has to fall to, if it ends by holding the voltage
-  conditioning: Size,  // how many complete cycles come before normal use
+  lower: F64,  // volts at which a discharge ends
+  upper: F64,  // volts at which a charge ends
+  margin: F64,  // volts by which a step's last sample may miss its cutoff
+  taper: F64?,  // amperes that a charge has to fall to, if it ends by holding the voltage
+  conditioning: CycleCount,  // how many complete cycles come before normal use
 }
 
 pub type Interruption =

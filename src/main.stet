@@ -3,18 +3,10 @@ import cli
 import io
 import system
 import ./exports
-import ./logs
+import ./inputs { BadInput, read_log }
 import ./options { Options }
-import ./rows
-import ./steps { Thresholds, Timeline }
-
-type BadInput { message: Text }
-
-fn read_log(path: Path, name: Str, thresholds: Thresholds) -> Timeline {
-  logs.read(path, thresholds) catch rows.Damage(damage) {
-    fail BadInput { message: "{name}: {damage.message()}" }
-  }
-}
+import ./recipes
+import ./report
 
 fn run(given: Options) -> Text {
   match given.command {
@@ -22,6 +14,11 @@ fn run(given: Options) -> Text {
     :cycles(log, cycling) => {
       timeline = read_log(log.path(), log.text(), given.thresholds())
       exports.cycles_csv(timeline.steps, cycling.protocol())
+    }
+    :rank(folder, cycling, ranking) => {
+      study = inputs.read_study(folder.path(), given.thresholds(), cycling.protocol())
+      comparison = recipes.compare(study.recipes, ranking.through, ranking.accuracy())
+      report.text(study.recipes, comparison, study.ignored)
     }
   }
 }

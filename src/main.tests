@@ -1,5 +1,6 @@
 // These tests run the real main on a simulated machine.
 import server/scenarios { CommandResult, run_command, start_command, write_file }
+import ./bench { Run, cut_short }
 
 const one_cycle = """
   time_s,current_a,voltage_v
@@ -79,5 +80,88 @@ test "a reader that goes away ends the tool with 141" with scenarios {
     process = start_command("steps cell.csv")
     process.close_output()
     expect process.wait_for_exit(1m) == 141
+  })
+}
+
+fn log_of(runs: [Run]) -> Text {
+  lines = bench.samples_of(runs).map(row => "{row.time},{row.current},{row.voltage}\n")
+  "time_s,current_a,voltage_v\n{lines.join("")}"
+}
+
+// A cell that loses this many coulombs of 500 in a normal cycle. Its third cycle is cut short.
+fn cell_losing(loss: F64) -> Text {
+  normal = bench.run(500.0, 500.0 - loss)
+  log_of([bench.run(500.0, 400.0), normal, cut_short(100.0, 300.0), normal, normal])
+}
+
+fn with_study(scene: fn()) {
+  (good, poor) = (cell_losing(0.5), cell_losing(1.0))
+  files: List<(Str, [u8])> = [
+    ("study/additive/1.csv", good),
+    ("study/additive/2.CSV", good),
+    ("study/base/1.csv", poor),
+    ("study/base/2.csv", poor),
+    ("study/base/3.txt", poor),
+    ("study/base/._1.csv", "not a log"),
+    ("study/stray.csv", poor),
+  ]
+
+  scenarios.run(main, autostart: false, files: files, scene)
+}
+
+const rank_study = "rank study --lower 3 --upper 4 --conditioning 1"
+
+test "rank compares the recipes in a folder" with scenarios {
+  expected = """
+    Normal cycles, up to cycle 5, the last complete one of additive/1.csv
+    rank  recipe    cells  cycles  efficiency %  loss ppm  ± ppm  scatter  tester
+    1     additive      2       6       99.9000    1000.0  219.9      0.0   219.9
+    2     base          2       6       99.8000    2000.0  219.8      0.0   219.8
+
+    Every recipe can be told from the others.
+
+    Capacity in those cycles
+    recipe     mean mAh  fade %/cycle  ± %/cycle
+    additive  138.75000        0.0000     0.0000
+    base      138.61111        0.0000     0.0000
+
+    Conditioning cycles, which aren't ranked
+    recipe    first efficiency %  lost mAh
+    additive               80.00  27.77778
+    base                   80.00  27.77778
+
+    Left out
+    additive/1.csv: cycle 3: the charge didn't end at --upper and --taper
+    additive/2.CSV: cycle 3: the charge didn't end at --upper and --taper
+    base/1.csv: cycle 3: the charge didn't end at --upper and --taper
+    base/2.csv: cycle 3: the charge didn't end at --upper and --taper
+    base/3.txt: isn't a .csv file in a recipe's folder
+    stray.csv: isn't a .csv file in a recipe's folder
+
+    """
+  with_study(() => {
+    command = "{rank_study} --offset-error 1e-5 --gain-error"
+    expect run_command("{command} 100") == CommandResult { stdout: expected }
+    expect run_command("{command} 300").stdout.contains("Tied at rank 1: additive, base\n")
+    expect run_command("{command} 100 --through 4").stdout
+      .starts_with("Normal cycles, up to cycle 4\n")
+    expect run_command("{command} 100 --through 6").stdout
+      .contains("base/1.csv: its last complete cycle is 5\n")
+  })
+}
+
+test "rank needs the tester's accuracy, a folder of recipes, and sound logs" with scenarios {
+  with_study(() => {
+    expect run_command("{rank_study} --gain-error 1").exit_code == 2
+    expect run_command("{rank_study} --offset-error 1").exit_code == 2
+
+    options = "--lower 3 --upper 4 --gain-error 1 --offset-error 0"
+    no_recipes = "cycleff: no logs were found: they go in FOLDER/RECIPE/CELL.csv\n"
+    expect run_command("rank study/base {options}")
+      == CommandResult { exit_code: 1, stderr: no_recipes }
+
+    write_file("study/base/2.csv", "time_s,current_a,voltage_v\n0,x,3\n")
+    damaged = "cycleff: base/2.csv: line 2: current_a isn't a number\n"
+    expect run_command("rank study {options}") == CommandResult { exit_code: 1, stderr: damaged }
   })
 }

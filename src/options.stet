@@ -1,13 +1,11 @@
 // The command line. The comments on its types and fields are what --help prints.
 import cli
-import ./cycles { Protocol }
+import ./balances { Accuracy }
+import ./cycles { CycleCount, Protocol }
 import ./steps { Thresholds }
 
 type Amount = F64 where 0.0 <= it <= 1e15, "has to be from 0 to 1e15"
 type Volts = F64 where -1e15 <= it <= 1e15, "has to be from -1e15 to 1e15"
-
-// A log's first cycle is never ranked, because nothing shows that it began from empty.
-type CycleCount = Size where it >= 1, "has to be at least 1"
 
 // Integrates battery tester logs, and ranks electrolyte recipes by coulombic efficiency.
 pub data Options {
@@ -17,8 +15,9 @@ pub data Options {
 }
 
 pub type Command =
-  | steps(log: cli.File)            // list a log's steps, as CSV
-  | cycles(log: cli.File, Cycling)  // list a log's cycles and their losses, as CSV
+  | steps(log: cli.File)                      // list a log's steps, as CSV
+  | cycles(log: cli.File, Cycling)            // list a log's cycles and their losses, as CSV
+  | rank(folder: cli.File, Cycling, Ranking)  // rank the recipes in FOLDER/RECIPE/CELL.csv
 
 pub data Cycling {
   lower: Volts,  // volts at which a discharge ends
@@ -37,6 +36,17 @@ pub Cycling is cli.Cli {
   taper as "--taper AMPS"
 }
 
+// The tester's accuracy has no default, since a made-up one would decide what's tied.
+pub data Ranking {
+  gain_error: Amount,    // the most that a current reading is off by, in ppm of the reading
+  offset_error: Amount,  // the most that it's off by besides, in amperes
+  through: CycleCount?,  // the last cycle to compare (by default, where the shortest test ends)
+}
+
+pub Ranking is cli.Cli {
+  gain_error as "--gain-error PPM", offset_error as "--offset-error AMPS"
+}
+
 pub Options is cli.Cli {
   rest_current as "--rest-current AMPS", max_gap as "--max-gap SECONDS", command as "COMMAND"
 }
@@ -53,4 +63,8 @@ pub fn Cycling.protocol(self) -> Protocol {
     taper: @taper,
     conditioning: @conditioning,
   }
+}
+
+pub fn Ranking.accuracy(self) -> Accuracy {
+  Accuracy { gain: @gain_error / 1e6, offset: @offset_error }
 }

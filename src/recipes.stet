@@ -72,7 +72,7 @@ fn standings_of(measured: [Figures]) -> List<Standing> {
 }
 
 // The last cycle that's compared, and the cell whose end set it, unless the user did.
-pub data Window { through: Size, shortest: Text? }
+pub data Window { through: Int, shortest: Text? }
 
 // Efficiency climbs as a cell ages, so a recipe would gain just by being tested for longer. This
 // stops where the shortest test does, among the recipes that have enough cells to be ranked.
@@ -93,7 +93,7 @@ pub data Comparison {
   unranked: List<Text>,               // recipes that have too few cells left
 }
 
-pub fn compare(all: [Recipe], through: Size?, accuracy: Accuracy) -> Comparison {
+pub fn compare(all: [Recipe], through: Int?, accuracy: Accuracy) -> Comparison {
   window = if through is some(last) {
     Window { through: last, shortest: none }
   } else {

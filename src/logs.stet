@@ -25,8 +25,8 @@ fn Source.read(self, from: Size, most_bytes: Size) -> List<u8> {
 // Returns the bytes from `from` through the next newline, or to the end of the log.
 fn Source.rest_of_line(self, from: Size) -> List<u8> {
   var line = List<u8>()
-  while from + line.size < @size {
-    more = @read(from + line.size, line_search_bytes)
+  for at in from..@size by line_search_bytes {
+    more = @read(at, line_search_bytes)
     if more.find('\n') is some(end) { return line + more[..end + 1] }
     line.extend(more)
   }
@@ -41,11 +41,17 @@ data Ends { first: Sample, first_line: Size, last: Sample }
 
 // A line belongs to the piece that holds the newline before it, so the header is in none.
 fn Source.piece(self, from: Size, bytes: Size, layout: Layout, thresholds: Thresholds) -> Piece {
-  text = @read(from, bytes)
-  newline = text.find('\n')
+  var text = @read(from, bytes + line_search_bytes)
+  own_bytes = min(bytes, text.size)
+  newline = text[..own_bytes].find('\n')
     else return Piece { lines: 0, ends: none, timeline: Timeline.new(), problem: none }
 
-  found = layout.parse_rows(text[newline + 1..] + @rest_of_line(from + text.size))
+  match text[own_bytes..].find('\n') {
+    some(end) => text.truncate(own_bytes + end + 1)
+    none => text.extend(@rest_of_line(from + text.size))
+  }
+
+  found = layout.parse_rows(text[newline + 1..])
   Piece {
     lines: found.lines,
     ends: ends_of(found),

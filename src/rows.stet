@@ -1,4 +1,6 @@
 // Reads a log's text: a header that names the columns, and then a row for each sample.
+import ./decimals
+import ./grid { Grid }
 import ./samples { Sample, Samples }
 
 // Nothing real is this large, and below it no total can overflow. Instruments write numbers such as
@@ -78,11 +80,13 @@ fn split_cells(line: [u8]) -> List<[u8]> {
 
 fn unquoted(cell: [u8]) -> [u8] { cell.strip_prefix("\"")?.strip_suffix("\"") else cell }
 
+inline fn is_reading(value: F64) -> Bool { value.abs() <= max_magnitude }
+
 fn parse_reading(cell: [u8], column: Column) -> F64 {
   claim if succeeds { result.abs() <= max_magnitude }
 
   reading = cell.to_float() else fail Problem.not_a_number(column)
-  if reading.abs() <= max_magnitude { reading } else { fail Problem.out_of_range(column) }
+  if is_reading(reading) { reading } else { fail Problem.out_of_range(column) }
 }
 
 fn Layout.parse_row(self, line: [u8]) -> Sample {
@@ -113,6 +117,48 @@ fn Rows.add(edit self, sample: Sample) {
 
 // Reads whole lines from below the header, and stops at the first damaged one.
 pub fn Layout.parse_rows(self, text: [u8]) -> Rows {
+  @parse_by_column(text) else @parse_by_line(text)
+}
+
+// The fast way, for text with no quotes, blank lines or damage. It returns none for anything else.
+fn Layout.parse_by_column(self, text: [u8]) -> Rows? {
+  cells = try Grid.of(text, @width)
+  times = try parse_column(text, cells, @time)
+  currents = try parse_column(text, cells, @current)
+  voltages = try parse_column(text, cells, @voltage)
+  if goes_back(times) { return none }
+  Rows {
+    samples: Samples.of_columns(times, currents, voltages),
+    lines: cells.rows,
+    first_sample_line: 1,
+  }
+}
+
+fn parse_column(text: [u8], cells: Grid, column: Size) -> List<F64>? {
+  var values = List.filled(cells.rows, 0.0)
+  decimals.parse_all(text, edit values, row => cells.bounds(text, row, column))
+  if are_readings(values) { return values }
+
+  for row in 0..values.size {
+    if not values[row].is_nan() { continue }
+    (from, to) = cells.bounds(text, row, column)
+    values[row] = try text[from..to].trim().to_float()
+  }
+
+  if are_readings(values) { values } else { none }
+}
+
+// These two count, and don't stop early, so that they vectorize.
+simd fn are_readings(values: [F64]) -> Bool { values.count(is_reading) == values.size }
+
+simd fn goes_back(times: [F64]) -> Bool {
+  var drops = 0
+  for at in 1..times.size { drops += Int(times[at] < times[at - 1]) }
+  drops > 0
+}
+
+// The plain way, which reads any text, and words any damage.
+fn Layout.parse_by_line(self, text: [u8]) -> Rows {
   var rows = Rows { samples: Samples.of([]) }
   for line in text.lines() {
     rows.lines += 1

@@ -45,3 +45,50 @@ test "only numbers are readings" {
   cell = each("", "-", ".", "nan", "inf", "1e", "1e999", "1.2.3", "1 2", "0x10", "--1", "1mA")
   expect refusal(header, "0,{cell},3\n") == "line 1: current_a isn't a number"
 }
+
+table Spelling | text: Str {
+  whole        | "12"
+  negative     | "-0.001000123"
+  bare_point   | "5."
+  long         | "0.30000000000000004"
+  exponent     | "1.25E-003"
+  signed       | "+4.2"
+  padded       | " 3.5\t"
+}
+
+// Returns regular rows, whose time is in their third column.
+fn regular_text(cells: [(Spelling, Spelling)], ending: Str) -> List<u8> {
+  var text = "0,first,0,0{ending}"
+  for at, (voltage, current) in cells {
+    text.add("{voltage.text},n/a,{at / 2},{current.text}{ending}")
+  }
+
+  text.into_bytes()
+}
+
+const shuffled = "voltage_v,note,time_s,current_a"
+
+test "regular text is read by column, just as it is by line" (
+  cells: List<(Spelling, Spelling)>,
+  is_windows: Bool,
+) {
+  text = regular_text(cells, if is_windows { "\r\n" } else { "\n" })
+  layout = parse_header(shuffled)
+  expect layout.parse_by_column(text) == layout.parse_by_line(text)
+}
+
+test "changing any byte has the same effect either way" {
+  sound = regular_text([(:whole, :negative), (:exponent, :padded), (:long, :signed)], "\r\n")
+  byte = each(",\n\r\" .-e09x".bytes.list() + [0, 255])
+  layout = parse_header(shuffled)
+  for at in 0..sound.size {
+    var text = copy sound
+    text[at] = byte
+    expect layout.parse_rows(text) == layout.parse_by_line(text)
+  }
+}
+
+test "a short number can be out of range too" {
+  expect refusal(header, "0,1,3\n0,1,3\n0,1,3\n1,9999999999999999,3\n")
+    == "line 4: current_a is too large to be a reading"
+}

@@ -19,6 +19,16 @@ pub fn Samples.of(rows: [Sample]) -> Samples {
   }
 }
 
+pub fn Samples.of_columns(
+  take times: List<F64>,
+  take currents: List<F64>,
+  take voltages: List<F64>,
+) -> Samples {
+  require currents.size == times.size, voltages.size == times.size
+
+  Samples { times, currents, voltages }
+}
+
 pub fn Samples.push(edit self, sample: Sample) {
   @times.push(sample.time)
   @currents.push(sample.current)

@@ -10,13 +10,17 @@ import ./report
 
 fn run(given: Options) -> Text {
   match given.command {
-    :steps(log) => exports.steps_csv(read_log(log.path(), log.text(), given.thresholds()).steps)
+    :steps(log, listing) => {
+      timeline = read_log(log.path(), log.text(), given.thresholds(listing.max_gap))
+      exports.steps_csv(timeline.steps)
+    }
     :cycles(log, cycling) => {
-      timeline = read_log(log.path(), log.text(), given.thresholds())
+      timeline = read_log(log.path(), log.text(), given.thresholds(cycling.max_gap))
       exports.cycles_csv(timeline.steps, cycling.protocol())
     }
     :rank(folder, cycling, ranking) => {
-      study = inputs.read_study(folder.path(), given.thresholds(), cycling.protocol())
+      study =
+        inputs.read_study(folder.path(), given.thresholds(cycling.max_gap), cycling.protocol())
       comparison = recipes.compare(study.recipes, ranking.through, ranking.accuracy())
       report.text(study.recipes, comparison, study.ignored)
     }

@@ -44,7 +44,7 @@ test "cycles lists each cycle, and gives no efficiency for an interrupted one" w
     """
   with_tool(() => {
     write_file("three.csv", "{one_cycle}\n180,1,3\n324,1,4\n324,-1,4\n432,-1,3\n432,1,3\n468,1,3.5")
-    command = "cycles three.csv --lower 3 --upper 4 --conditioning 1"
+    command = "cycles three.csv --max-gap 600 --lower 3 --upper 4 --conditioning 1"
     expect run_command(command) == CommandResult { stdout: expected }
     expect run_command("{command} --taper 0.5").stdout.contains("2,interrupted,charge_cutoff,")
   })
@@ -52,13 +52,15 @@ test "cycles lists each cycle, and gives no efficiency for an interrupted one" w
 
 test "a protocol that makes no sense is refused" with scenarios {
   with_tool(() => {
+    expect run_command("cycles cell.csv --max-gap 600 --lower 3 --upper 4").exit_code == 0
+    expect run_command("cycles cell.csv --lower 3 --upper 4").exit_code == 2
     for options in [
       "--lower 3",
       "--lower 4 --upper 3",
       "--lower 3 --upper 4 --margin 0.5",
       "--lower 3 --upper 4 --conditioning 0",
     ] {
-      expect run_command("cycles cell.csv {options}").exit_code == 2
+      expect run_command("cycles cell.csv --max-gap 600 {options}").exit_code == 2
     }
   })
 }
@@ -109,7 +111,7 @@ fn with_study(scene: fn()) {
   scenarios.run(main, autostart: false, files: files, scene)
 }
 
-const rank_study = "rank study --lower 3 --upper 4 --conditioning 1"
+const rank_study = "rank study --max-gap 600 --lower 3 --upper 4 --conditioning 1"
 
 test "rank compares the recipes in a folder" with scenarios {
   expected = """
@@ -155,7 +157,7 @@ test "rank needs the tester's accuracy, a folder of recipes, and sound logs" wit
     expect run_command("{rank_study} --gain-error 1").exit_code == 2
     expect run_command("{rank_study} --offset-error 1").exit_code == 2
 
-    options = "--lower 3 --upper 4 --gain-error 1 --offset-error 0"
+    options = "--max-gap 600 --lower 3 --upper 4 --gain-error 1 --offset-error 0"
     no_recipes = "cycleff: no logs were found: they go in FOLDER/RECIPE/CELL.csv\n"
     expect run_command("rank study/base {options}")
       == CommandResult { exit_code: 1, stderr: no_recipes }

@@ -10,16 +10,23 @@ type Volts = F64 where -1e15 <= it <= 1e15, "has to be from -1e15 to 1e15"
 // Integrates battery tester logs, and ranks electrolyte recipes by coulombic efficiency.
 pub data Options {
   rest_current: Amount = 0.000001,  // amperes, either way, up to which a cell is resting
-  max_gap: Amount = 600.0,          // seconds between samples, above which they're a gap
   command: Command,
 }
 
 pub type Command =
-  | steps(log: cli.File)                      // list a log's steps, as CSV
+  | steps(log: cli.File, Listing)             // list a log's steps, as CSV
   | cycles(log: cli.File, Cycling)            // list a log's cycles and their losses, as CSV
   | rank(folder: cli.File, Cycling, Ranking)  // rank the recipes in FOLDER/RECIPE/CELL.csv
 
+pub data Listing {
+  max_gap: Amount?,  // seconds between samples, above which they're a gap
+}
+
+pub Listing is cli.Cli { max_gap as "--max-gap SECONDS" }
+
+// --max-gap has no default here. One that suited a slow logger would hide a fast one's outages.
 pub data Cycling {
+  max_gap: Amount,  // seconds between samples, above which they're a gap
   lower: Volts,  // volts at which a discharge ends
   upper: Volts,  // volts at which a charge ends
   margin: Amount = 0.01,  // volts by which a step may miss its cutoff
@@ -30,6 +37,7 @@ pub data Cycling {
     "--upper has to be above --lower, by more than twice --margin"
 
 pub Cycling is cli.Cli {
+  max_gap as "--max-gap SECONDS",
   lower as "--lower VOLTS",
   upper as "--upper VOLTS",
   margin as "--margin VOLTS",
@@ -47,12 +55,10 @@ pub Ranking is cli.Cli {
   gain_error as "--gain-error PPM", offset_error as "--offset-error AMPS"
 }
 
-pub Options is cli.Cli {
-  rest_current as "--rest-current AMPS", max_gap as "--max-gap SECONDS", command as "COMMAND"
-}
+pub Options is cli.Cli { rest_current as "--rest-current AMPS", command as "COMMAND" }
 
-pub fn Options.thresholds(self) -> Thresholds {
-  Thresholds { rest_current: @rest_current, max_gap: @max_gap }
+pub fn Options.thresholds(self, max_gap: F64?) -> Thresholds {
+  Thresholds { rest_current: @rest_current, max_gap: max_gap else F64.infinity() }
 }
 
 pub fn Cycling.protocol(self) -> Protocol {

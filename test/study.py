@@ -8,7 +8,7 @@ from pathlib import Path
 maker = runpy.run_path(str(Path(__file__).resolve().parent.parent / "examples" / "make_study.py"))
 maker["main"]("study")
 
-options = "--lower 3 --upper 4.2 --taper 0.00011 --gain-error 50 --offset-error 2e-8"
+options = "--lower 3 --upper 4.2 --taper 0.00011 --max-gap 10 --gain-error 50 --offset-error 2e-8"
 report = subprocess.check_output([os.environ["PROGRAM"], "rank", "study", *options.split()], text=True)
 rows = [line.split() for line in report.split("\n\n")[0].splitlines()[2:]]
 

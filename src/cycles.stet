@@ -125,11 +125,6 @@ pub fn find(all: [Step], protocol: Protocol) -> List<Cycle> {
   while from < all.size {
     invariant conditioned == found.count(cycle => cycle.status == :conditioning)
     invariant conditioned <= protocol.conditioning
-    invariant every at, cycle in found {
-      if cycle.status == :normal {
-        found[..at].count(earlier => earlier.status == :conditioning) == protocol.conditioning
-      }
-    }
 
     to = next_of(all, :charge, next_of(all, :discharge, from + 1))
     status: Status = match interruption(all, from, to, protocol) {

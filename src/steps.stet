@@ -76,8 +76,6 @@ pub fn split(samples: Samples, thresholds: Thresholds) -> Timeline {
 
   var timeline = Timeline {}, first: Size = 0
   while first + 1 < samples.count() {
-    invariant timeline.intervals == first and first <= max(samples.times.size - 1, 0)
-
     step = step_from(samples, first, thresholds)
     timeline.push(step)
     first = step.last

@@ -43,6 +43,11 @@ pub fn Cell.reach(self) -> Size? {
   if @normal.size < min_cycles { none } else { @normal[@normal.size - 1].cycle.number }
 }
 
+// Whether `summary` would succeed, without the work of it.
+pub fn Cell.covers(self, through: Int) -> Bool {
+  @reach() is some(last) and @normal[min_cycles - 1].cycle.number <= through <= last
+}
+
 pub data Summary {
   cycles: Size,
   efficiency: F64,         // all the charge that came out, over all that went in

@@ -46,3 +46,13 @@ test "conditioning and interrupted cycles can't move what's ranked" (
   expect (summary.efficiency, summary.capacity, summary.fade) == (0.98, 98.0, 0.02)
   expect summary.efficiency_limit == 0.001 * 396.0 / 200.0
 }
+
+test "a cell covers just the windows that it can be summarized in" (
+  broken: List<Bool>,
+  through: u8,
+) {
+  cell = bench.cell("a", broken.map(is_cut_short => bench.Run { put: 2.0, got: 1.0, is_cut_short }))
+  last = Int(through) % (broken.size + 2)
+  has_summary = { cell.summary(last, accuracy).cycles >= min_cycles } catch _ { false }
+  expect cell.covers(last) == has_summary
+}

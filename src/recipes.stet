@@ -75,7 +75,8 @@ fn standings_of(measured: [Figures]) -> List<Standing> {
 pub data Window { through: Int, shortest: Text? }
 
 // Efficiency climbs as a cell ages, so a recipe would gain just by being tested for longer. This
-// stops where the shortest test does, among the recipes that have enough cells to be ranked.
+// stops where the shortest test does, among the recipes that have enough cells to be ranked. If a
+// later stop would rank more recipes, because others had few cycles by then, it takes that one.
 fn common_window(all: [Recipe]) -> Window? {
   var windows = List<Window>()
   for recipe in all {
@@ -83,7 +84,11 @@ fn common_window(all: [Recipe]) -> Window? {
     if own.size >= min_cells { windows.extend(own) }
   }
 
-  windows.min_by(window => window.through)
+  windows.min_by(window => (-rankable_count(all, window.through), window.through))
+}
+
+fn rankable_count(all: [Recipe], through: Int) -> Int {
+  all.count(recipe => recipe.cells.count(cell => cell.covers(through)) >= min_cells)
 }
 
 pub data Comparison {

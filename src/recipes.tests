@@ -1,4 +1,4 @@
-import ./bench { run }
+import ./bench { cut_short, run }
 
 const perfect = Accuracy { gain: 0.0, offset: 0.0 }
 
@@ -64,6 +64,26 @@ test "a recipe gains nothing by being tested for longer" {
   longer = compare([long, short], 5, perfect)
   expect longer.order() == "1 long"
   expect longer.left_out == [("s1", :stopped_early(4))] and longer.unranked == ["short"]
+}
+
+test "a cell that dies early doesn't leave the others with too few cycles" {
+  whole = run(1000.0, 999.0)
+  runs = [whole, whole, cut_short(9.0, 9.0), whole, whole]
+  all = [
+    Recipe {
+      name: "a",
+      cells: [
+        bench.cell("dead", [whole, whole, whole]),
+        bench.cell("a1", runs),
+        bench.cell("a2", runs),
+      ],
+    },
+    Recipe { name: "b", cells: [bench.cell("b1", runs), bench.cell("b2", runs)] },
+  ]
+
+  found = compare(all, none, perfect)
+  expect found.order() == "1 a, 1 b"
+  expect found.window?.through == 5 and found.left_out == [("dead", :stopped_early(3))]
 }
 
 test "a recipe with one cell isn't ranked, and doesn't shorten the comparison" {

@@ -167,3 +167,36 @@ test "rank needs the tester's accuracy, a folder of recipes, and sound logs" wit
     expect run_command("rank study {options}") == CommandResult { exit_code: 1, stderr: damaged }
   })
 }
+
+// The smallest charge that counts, and then nearly the largest discharge that a log can hold.
+const lopsided = """
+  time_s,current_a,voltage_v
+  -1e15,1,3
+  -9e14,1,4
+  -9e14,-1,4
+  0,-1,3
+  0,1,3
+  2e-19,1,4
+  2e-19,-1e15,1e15
+  5e14,-1e15,3
+  5e14,1e-5,3
+  500000000000001,1e-5,4
+  500000000000001,-1e15,4
+  1e15,-1e15,3
+  1e15,0,3
+  """
+
+test "the most extreme readings and options still give finite figures" with scenarios {
+  with_study(() => {
+    for cell in ["additive/1.csv", "additive/2.CSV", "base/2.csv"] {
+      write_file("study/{cell}", log_of(List.filled(3, bench.run(2.0, 1.0))))
+    }
+
+    write_file("study/base/1.csv", lopsided)
+    options =
+      "--lower 3 --upper 4 --conditioning 1 --max-gap 1e15 --gain-error 1e15 --offset-error 1e15"
+    ranked = run_command("rank study {options}")
+    expect ranked.stdout.contains("Tied at rank 1: base, additive\n")
+    expect not ranked.stdout.contains("NaN") and not ranked.stdout.lower_ascii().contains("inf")
+  })
+}

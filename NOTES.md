@@ -4,6 +4,7 @@
 SPEC.md is a brief, so these were decided here. The owner may want other answers.
 - **What does a log look like?** A CSV file with time, current and voltage columns. No tester's own format is read.
 - **What is an interrupted cycle?** Anything but one unbroken charge from empty to the upper cutoff, and one unbroken discharge to the lower. So protocols that pulse or pause on purpose are never ranked.
+- **Can every interruption be seen?** No. An outage shorter than `--max-gap` can't, and nor can a shortened voltage hold without `--taper`. `--taper` is one current for the whole study, which is coarse if the cells differ much in size.
 - **What is "the measurement uncertainty" of a difference?** The two recipes' uncertainties added together, which is the cautious reading: they're tied if their ranges touch.
 - **What if A ties with B, and B with C, but A beats C?** All three share a rank, and the report also says that A beats C.
 
@@ -15,3 +16,17 @@ SPEC.md is a brief, so these were decided here. The owner may want other answers
 5. Recipes that differ by less than their uncertainty are reported as tied.
 6. Adding cells never makes my instruments look better than they are.
 7. A damaged log is refused, with its line. It never turns into a number.
+
+## Other rules
+- Cycles are numbered from 1, interrupted ones included. Steps before the first charge are in no cycle.
+- An interrupted cycle doesn't count toward `--conditioning`, which is at least 1.
+- `cycles` lists an interrupted cycle's charge and energy, but no loss or efficiency.
+- A recipe's first efficiency is the mean over its cells whose cycle 1 is complete. Its lost mAh covers their complete conditioning cycles.
+- The default last cycle ignores recipes that have too few cells. It moves to a later cell's end if that lets more recipes be ranked.
+- A study in which nothing can be ranked gets a report that says why, and exits with 0.
+- One damaged log stops the whole command, and nothing is printed but the error.
+- Names that begin with a dot are passed over. Any other file that isn't a `.csv` in a recipe's folder is listed as left out.
+- Column names may be in any case. Blank lines are passed over, and a quoted cell can't span lines. Two samples may have the same time.
+- A reading beyond ±1e15 is damage, since instruments write such numbers when they're out of range.
+- A log has to be a file, and not a pipe. One that's still growing is read as far as it went when it was opened.
+- `steps` finds no gaps unless it's given `--max-gap`.

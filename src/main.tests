@@ -200,3 +200,146 @@ test "the most extreme readings and options still give finite figures" with scen
     expect not ranked.stdout.contains("NaN") and not ranked.stdout.lower_ascii().contains("inf")
   })
 }
+
+// How long each discharge lasts, in tenths of a second, after a charge of 1,000 s. The cell gets
+// more efficient as it ages.
+const aging_discharges = [9000, 9800, 9900, 9950, 9960, 9964, 9966, 9968, 9970, 9972]
+
+data LogFile { path: Text, contents: Text }
+
+// Each discharge but the first lasts `extra` tenths longer. An outage loses the sample in the
+// middle of that cycle's charge.
+fn aging_cell(name: Str, cycles: Size, extra: Int, outages: [Int]) -> LogFile {
+  var contents = "time_s,current_a,voltage_v\n", start = 0
+  for number in 1..=cycles {
+    end = 10000 + aging_discharges[number - 1] + if number > 1 { extra } else { 0 }
+    for (tenths, reading) in [
+      (0, "0.36,3"),
+      (5000, "0.36,3.7"),
+      (10000, "0.36,4.2"),
+      (10000, "-0.36,4.2"),
+      (15000, "-0.36,3.6"),
+      (end, "-0.36,3"),
+    ] {
+      is_lost = tenths == 5000 and outages.has(number)
+      if not is_lost { contents.add("{F64(start + tenths) / 10.0},{reading}\n") }
+    }
+
+    start += end
+  }
+
+  LogFile { path: "study/{name}.csv", contents: "{contents}{F64(start) / 10.0},0,3\n" }
+}
+
+fn expect_ranking(study: [LogFile], options: Str, expected: Str) {
+  files = study.map(log => (log.path[..], log.contents.bytes))
+  command = "rank study --lower 3 --upper 4.2 --max-gap 600 --gain-error 10 --offset-error 0"
+  scenarios.run(main, autostart: false, files: files, () => {
+    expect run_command("{command} {options}") == CommandResult { stdout: expected }
+  })
+}
+
+test "an outage doesn't part recipes that are alike" with scenarios {
+  study = [
+    aging_cell("a/1", 5, 0, outages: []),
+    aging_cell("a/2", 5, 1, outages: []),
+    aging_cell("b/1", 5, 0, outages: [2]),
+    aging_cell("b/2", 5, 1, outages: [2]),
+  ]
+
+  expected = """
+    Normal cycles, up to cycle 5, the last complete one of a/1.csv
+    rank  recipe  cells  cycles  efficiency %  loss ppm  ± ppm  scatter  tester
+    1=    a           2       6       99.3717    6283.3  655.2    635.3    19.9
+    1=    b           2       6       99.3717    6283.3  655.2    635.3    19.9
+
+    Tied at rank 1: a, b
+
+    Capacity in those cycles
+    recipe  mean mAh  fade %/cycle  ± %/cycle
+    a       99.37167       -0.3030     0.0002
+    b       99.37167       -0.3030     0.0002
+
+    Conditioning cycles, which aren't ranked
+    recipe  first efficiency %  lost mAh
+    a                    90.00  10.00000
+    b                    90.00  10.00000
+
+    Left out
+    all cells: cycle 2: not normal in every cell compared
+    b/1.csv: cycle 2: samples are missing for longer than --max-gap
+    b/2.csv: cycle 2: samples are missing for longer than --max-gap
+
+    """
+  expect_ranking(study, "--conditioning 1", expected)
+}
+
+test "an outage doesn't make the worse recipe win" with scenarios {
+  study = [
+    aging_cell("a/1", 5, 0, outages: []),
+    aging_cell("a/2", 5, 1, outages: []),
+    aging_cell("b/1", 5, -20, outages: [2]),
+    aging_cell("b/2", 5, -19, outages: [2]),
+  ]
+
+  expected = """
+    Normal cycles, up to cycle 5, the last complete one of a/1.csv
+    rank  recipe  cells  cycles  efficiency %  loss ppm  ± ppm  scatter  tester
+    1     a           2       6       99.3717    6283.3  655.2    635.3    19.9
+    2     b           2       6       99.1717    8283.3  655.2    635.3    19.9
+
+    Every recipe can be told from the others.
+
+    Capacity in those cycles
+    recipe  mean mAh  fade %/cycle  ± %/cycle
+    a       99.37167       -0.3030     0.0002
+    b       99.17167       -0.3036     0.0002
+
+    Conditioning cycles, which aren't ranked
+    recipe  first efficiency %  lost mAh
+    a                    90.00  10.00000
+    b                    90.00  10.00000
+
+    Left out
+    all cells: cycle 2: not normal in every cell compared
+    b/1.csv: cycle 2: samples are missing for longer than --max-gap
+    b/2.csv: cycle 2: samples are missing for longer than --max-gap
+
+    """
+  expect_ranking(study, "--conditioning 1", expected)
+}
+
+test "an outage during conditioning doesn't part recipes that are alike" with scenarios {
+  study = [
+    aging_cell("a/1", 6, 0, outages: []),
+    aging_cell("a/2", 6, 1, outages: []),
+    aging_cell("b/1", 6, 0, outages: [2]),
+    aging_cell("b/2", 6, 1, outages: [2]),
+  ]
+
+  expected = """
+    Normal cycles, up to cycle 6, the last complete one of a/1.csv
+    rank  recipe  cells  cycles  efficiency %  loss ppm  ± ppm  scatter  tester
+    1=    a           2       6       99.5850    4150.0  655.3    635.3    20.0
+    1=    b           2       6       99.5850    4150.0  655.3    635.3    20.0
+
+    Tied at rank 1: a, b
+
+    Capacity in those cycles
+    recipe  mean mAh  fade %/cycle  ± %/cycle
+    a       99.58500       -0.0703     0.0000
+    b       99.58500       -0.0703     0.0000
+
+    Conditioning cycles, which aren't ranked
+    recipe  first efficiency %  lost mAh
+    a                    90.00  11.99500
+    b                    90.00  10.99500
+
+    Left out
+    all cells: cycle 3: not normal in every cell compared
+    b/1.csv: cycle 2: samples are missing for longer than --max-gap
+    b/2.csv: cycle 2: samples are missing for longer than --max-gap
+
+    """
+  expect_ranking(study, "--conditioning 2", expected)
+}

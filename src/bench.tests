@@ -30,9 +30,10 @@ pub fn samples_of(runs: [Run]) -> List<Sample> {
 }
 
 // The first complete cycle is for conditioning.
-pub fn cell(name: Str, runs: [Run]) -> Cell {
-  timeline =
-    steps.split(Samples.of(samples_of(runs)), Thresholds { rest_current: 0.0, max_gap: 1e6 })
+pub fn cell(name: Str, runs: [Run]) -> Cell { logged_cell(name, samples_of(runs), max_gap: 1e6) }
+
+pub fn logged_cell(name: Str, rows: [Sample], max_gap: F64) -> Cell {
+  timeline = steps.split(Samples.of(rows), Thresholds { rest_current: 0.0, max_gap })
   Cell.of(name, timeline.steps, Protocol {
     lower: 3.0,
     upper: 4.0,

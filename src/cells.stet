@@ -49,7 +49,7 @@ pub fn Cell.covers(self, through: Int) -> Bool {
 }
 
 pub data Summary {
-  cycles: Size,
+  cycles: List<Size>,      // the numbers of the cycles that the next four figures come from
   efficiency: F64,         // all the charge that came out, over all that went in
   efficiency_limit: F64,   // the most by which the tester and its log could have that wrong
   capacity: F64,           // the mean discharge, in coulombs
@@ -72,7 +72,7 @@ pub fn Cell.summary(self, last: Int?, accuracy: Accuracy) -> Summary {
   capacities = counted.map(kept => kept.balance.charge_out)
   whole = total(counted)
   Summary {
-    cycles: counted.size,
+    cycles: counted.map(kept => kept.cycle.number),
     efficiency: whole.efficiency(),
     efficiency_limit: whole.efficiency_limit(accuracy),
     capacity: statistics.mean(capacities),

@@ -12,7 +12,7 @@ test "a summary covers the normal cycles, and keeps conditioning apart" {
   ])
   expect cell.interrupted.map(cycle => cycle.number) == [3]
   expect cell.summary(4, accuracy) == Summary {
-    cycles: 2,
+    cycles: [2, 4],
     efficiency: 0.98,
     efficiency_limit: 0.001 * 396.0 / 200.0,
     capacity: 98.0,
@@ -29,7 +29,7 @@ test "a later cycle doesn't stand in for an interrupted first one" {
 
 test "a cell needs two normal cycles, and has to last as long as the comparison" {
   cell = bench.cell("a", List.filled(4, run(9.0, 8.0)))
-  expect cell.summary(3, accuracy).cycles == 2
+  expect cell.summary(3, accuracy).cycles == [2, 3]
   expect cell.summary(2, accuracy) fails :too_few_cycles
   expect cell.summary(5, accuracy) fails :stopped_early(4)
   expect bench.cell("b", []).summary(3, accuracy) fails :too_few_cycles
@@ -53,6 +53,6 @@ test "a cell covers just the windows that it can be summarized in" (
 ) {
   cell = bench.cell("a", broken.map(is_cut_short => bench.Run { put: 2.0, got: 1.0, is_cut_short }))
   last = Int(through) % (broken.size + 2)
-  has_summary = { cell.summary(last, accuracy).cycles >= min_cycles } catch _ { false }
+  has_summary = { cell.summary(last, accuracy).cycles.size >= min_cycles } catch _ { false }
   expect cell.covers(last) == has_summary
 }

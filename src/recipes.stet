@@ -12,8 +12,7 @@ pub data Recipe { name: Text, cells: List<Cell> }
 // Each figure is a mean over the recipe's cells, and each scatter is its 95% confidence interval.
 pub data Figures {
   name: Text,
-  cells: Size,
-  cycles: Size,
+  cycles_by_cell: List<List<Size>>,  // the numbers of the cycles that each cell was judged over
   efficiency: F64,
   scatter: F64,
   tester_limit: F64,
@@ -39,8 +38,7 @@ fn figures_of(name: Str, summaries: [Summary]) -> Figures {
   firsts = summaries.filter_map(cell => cell.first_efficiency)
   Figures {
     name,
-    cells: summaries.size,
-    cycles: summaries.sum(cell => cell.cycles),
+    cycles_by_cell: summaries.map(cell => cell.cycles),
     efficiency: statistics.mean(efficiencies),
     scatter: statistics.scatter(efficiencies),
     tester_limit: statistics.mean(summaries.map(cell => cell.efficiency_limit)),
@@ -99,6 +97,15 @@ pub data Comparison {
 }
 
 pub fn compare(all: [Recipe], through: Int?, accuracy: Accuracy) -> Comparison {
+  // Every cell in a ranking is judged over the same cycle numbers.
+  claim every a in result.standings {
+    every b in result.standings {
+      every ours in a.figures.cycles_by_cell {
+        every theirs in b.figures.cycles_by_cell { ours == theirs }
+      }
+    }
+  }
+
   window = if through is some(last) {
     Window { through: last, shortest: none }
   } else {

@@ -1,4 +1,5 @@
 import ./bench { cut_short, run }
+import ./samples { Sample }
 
 const perfect = Accuracy { gain: 0.0, offset: 0.0 }
 
@@ -21,7 +22,8 @@ fn Comparison.order(self) -> Text {
 test "a recipe's figures are its cells' means" {
   found = compare([recipe_of("a", [1.0, 2.0, 3.0])], none, Accuracy { gain: 1e-4, offset: 0.0 })
   figures = found.standings[0].figures
-  expect (figures.cells, figures.cycles, figures.capacity, figures.fade) == (3, 9, 998.0, 0.0)
+  expect figures.cycles_by_cell == [[2, 3, 4], [2, 3, 4], [2, 3, 4]]
+  expect (figures.capacity, figures.fade) == (998.0, 0.0)
   expect figures.efficiency.is_near(0.998, 1e-12)
   expect figures.scatter.is_near(0.0024841, 1e-7)
   expect figures.tester_limit.is_near(1.998e-4, 1e-12)
@@ -97,4 +99,60 @@ test "there may be nothing to rank" {
   expect found.order() == "" and found.window is none
   expect found.left_out == [("new0", :too_few_cycles), ("new1", :too_few_cycles)]
   expect found.unranked == ["new", "empty"]
+}
+
+type CellIndex = Int where 0 <= it < 6
+type CycleIndex = Int where 0 <= it < 8
+type Tick = Int where 0 <= it < 20
+
+// An outage loses three samples in a row, so it can span a switch but can't hide a whole step.
+type Mishap = outage(from: Tick) | early_cutoff
+type Mishaps = List<(CellIndex, CycleIndex, Mishap)> where it.size <= 12
+
+// Each of these cells ages in the same way. A cycle is 20 ticks, and has one mishap at most.
+fn aging_cell(index: CellIndex, mishaps: Mishaps) -> Cell {
+  var rows = List<Sample>(), lost_ticks = Set<Int>(), start = 0.0
+  for age in 0..8 {
+    mishap = mishaps.first_where(drawn => drawn.0 == index and drawn.1 == age)?.2
+    if mishap is some(:outage(from)) {
+      for tick in from..from + 3 { lost_ticks.add(20 * age + tick) }
+    }
+
+    (put, got) = (1000.0, 1000.0 - 10.0 * F64(8 - age).powi(2))
+    top = if mishap is some(:early_cutoff) { 3.5 } else { 4.0 }
+    for tick in 0..=10 {
+      if lost_ticks.has(20 * age + tick) { continue }
+      rows.push(Sample { time: start + put * F64(tick) / 10.0, current: 1.0, voltage: top })
+    }
+
+    for tick in 0..=10 {
+      if lost_ticks.has(20 * age + 10 + tick) { continue }
+      rows.push(Sample { time: start + put + got * F64(tick) / 10.0, current: -1.0, voltage: 3.0 })
+    }
+
+    start += put + got
+  }
+
+  rows.push(Sample { time: start, current: 0.0, voltage: 3.0 })
+  bench.logged_cell("{index}", rows, max_gap: 120.0)
+}
+
+test "recipes whose cells behaved alike are tied, whichever cycles were interrupted" (
+  mishaps: Mishaps,
+) {
+  all = List.filled_by(3, at => Recipe {
+    name: "{at}",
+    cells: [aging_cell(2 * at, mishaps), aging_cell(2 * at + 1, mishaps)],
+  })
+
+  found = compare(all, each(none, 5, 8), perfect)
+  for standing in found.standings {
+    (figures, best) = (standing.figures, found.standings[0].figures)
+    expect standing.rank == 1
+
+    // A tie that only came from a wider scatter would hide a real difference.
+    expect figures.scatter == 0.0
+    expect (figures.efficiency, figures.capacity, figures.fade)
+      == (best.efficiency, best.capacity, best.fade)
+  }
 }

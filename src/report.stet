@@ -51,8 +51,8 @@ fn efficiency_table(standings: [Standing]) -> Text {
     rows.push([
       "{standing.rank}{if is_tied { "=" } else { "" }}",
       figures.name,
-      "{figures.cells}",
-      "{figures.cycles}",
+      "{figures.cycles_by_cell.size}",
+      "{figures.cycles_by_cell.sum(cycles => cycles.size)}",
       percent(figures.efficiency, 4),
       ppm(1.0 - figures.efficiency),
       ppm(figures.uncertainty()),

@@ -16,6 +16,8 @@ SPEC.md is a brief, so these were decided here. The owner may want other answers
 5. Recipes that differ by less than their uncertainty are reported as tied.
 6. Adding cells never makes my instruments look better than they are.
 7. A damaged log is refused, with its line. It never turns into a number.
+8. Every cell in a ranking is judged over the same cycle numbers.
+9. Recipes whose cells behaved alike are tied, whichever of their cycles were interrupted, so long as they're ranked and no outage shifted the numbering.
 
 ## Other rules
 - Cycles are numbered from 1, interrupted ones included. Steps before the first charge are in no cycle.
@@ -23,6 +25,8 @@ SPEC.md is a brief, so these were decided here. The owner may want other answers
 - `cycles` lists an interrupted cycle's charge and energy, but no loss or efficiency.
 - A recipe's first efficiency is the mean over its cells whose cycle 1 is complete. Its lost mAh covers their complete conditioning cycles.
 - The default last cycle ignores recipes that have too few cells. It moves to a later cell's end if that lets more recipes be ranked.
+- If cycles up to the last are normal in some compared cells but not all, "Left out" begins with `all cells: cycles 2, 3: not normal in every cell compared`. A list of cycles names five at most.
+- If there are cells to compare but fewer than two cycles count, nothing is ranked, and that first line is `all cells: they share fewer than 2 normal cycles`.
 - A study in which nothing can be ranked gets a report that says why, and exits with 0.
 - One damaged log stops the whole command, and nothing is printed but the error.
 - Names that begin with a dot are passed over. Any other file that isn't a `.csv` in a recipe's folder is listed as left out.

@@ -12,10 +12,10 @@ The report begins like this. It goes on to capacity fade, the conditioning cycle
 
     Normal cycles, up to cycle 12, the last complete one of baseline/a.csv
     rank  recipe      cells  cycles  efficiency %  loss ppm  ± ppm  scatter  tester
-    1     vc-2-dtd-1      3      27       99.9390     609.7  165.1     23.7   141.5
-    2=    vc-2            3      26       99.8793    1206.9  250.4    109.0   141.4
-    2=    fec-2           3      27       99.8767    1232.7  166.4     25.0   141.4
-    3     baseline        3      27       99.7408    2591.9  222.9     81.5   141.3
+    1     vc-2-dtd-1      3      24       99.9391     608.8  161.2     19.7   141.5
+    2=    vc-2            3      24       99.8793    1206.8  249.4    108.0   141.4
+    2=    fec-2           3      24       99.8767    1233.1  160.3     18.9   141.4
+    3     baseline        3      24       99.7407    2592.8  222.3     80.9   141.3
 
     Tied at rank 2: vc-2, fec-2
 
@@ -46,7 +46,9 @@ It exits with 1 for a damaged log or a folder with no logs, 2 for a wrong option
 
 **Cycles.** A cycle is complete if it has no gap, starts from a fresh or fully discharged cell, has one unbroken charge and one unbroken discharge that each end at their cutoff, and the log goes on past the discharge. Any other is interrupted.
 
-**Figures.** A cell's efficiency is the charge out over the charge in, across its normal cycles. Its fade is the least-squares slope of its discharge capacity, as a share of the first normal cycle's. A recipe's figures are the means of its cells'. It needs two cells, each with two normal cycles.
+**What's compared.** A cell is left out unless it lasts to the last cycle, with two normal cycles by then. The cells compared are the rest, in recipes that still have two or more. A cycle counts only if it's normal in every one of them, since efficiency climbs with age and a cell would gain by missing an early cycle. So one cell's interruption costs all of them that cycle, and the report lists it. It takes two cycles that count to rank anything.
+
+**Figures.** A cell's efficiency is the charge out over the charge in, across the cycles that count. Its fade is the least-squares slope of its discharge capacity over them, as a share of the first one's. A recipe's figures are the means of its cells', and its `cycles` column is their total.
 
 **Uncertainty** is the sum of two parts:
 - *scatter* is the 95% confidence interval of the mean across cells, by Student's t.

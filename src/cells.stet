@@ -43,9 +43,22 @@ pub fn Cell.reach(self) -> Size? {
   if @normal.size < min_cycles { none } else { @normal[@normal.size - 1].cycle.number }
 }
 
-// Whether `summary` would succeed, without the work of it.
-pub fn Cell.covers(self, through: Int) -> Bool {
-  @reach() is some(last) and @normal[min_cycles - 1].cycle.number <= through <= last
+pub type Exclusion = too_few_cycles | stopped_early(last: Size)
+
+// Why the cell is left out of a comparison up to cycle `last`, or up to its own end, if it is.
+pub fn Cell.exclusion(self, last: Int?) -> Exclusion? {
+  reach = @reach() else return :too_few_cycles
+  through = last else reach
+  if reach < through { return :stopped_early(reach) }
+  if @normal[min_cycles - 1].cycle.number > through { :too_few_cycles } else { none }
+}
+
+pub fn Cell.covers(self, through: Int) -> Bool { @exclusion(through) is none }
+
+// The cycle with this number, if it's normal.
+pub fn Cell.normal_cycle(self, number: Int) -> read Measured? {
+  kept = try @normal.get(@normal.partition_point(earlier => earlier.cycle.number < number))
+  if kept.cycle.number == number { kept } else { none }
 }
 
 pub data Summary {
@@ -53,21 +66,17 @@ pub data Summary {
   efficiency: F64,         // all the charge that came out, over all that went in
   efficiency_limit: F64,   // the most by which the tester and its log could have that wrong
   capacity: F64,           // the mean discharge, in coulombs
-  fade: F64,               // capacity lost per cycle, as a share of the first normal cycle's
+  fade: F64,               // capacity lost per cycle, as a share of the first one's
   first_efficiency: F64?,  // of cycle 1, unless that was interrupted
   conditioning_loss: F64,  // in coulombs, over the conditioning cycles
 }
 
-pub type Exclusion = too_few_cycles | stopped_early(last: Size)
+// Summarizes the normal cycles that have these numbers.
+pub fn Cell.summary(self, chosen: [Size], accuracy: Accuracy) -> Summary {
+  require chosen.size >= min_cycles
+  claim result.cycles == chosen
 
-// Summarizes the normal cycles up to number `last`, or all of them.
-pub fn Cell.summary(self, last: Int?, accuracy: Accuracy) -> Summary {
-  reach = @reach() else fail Exclusion.too_few_cycles
-  through = last else reach
-  if reach < through { fail Exclusion.stopped_early(reach) }
-  counted = @normal.filter(kept => kept.cycle.number <= through)
-  if counted.size < min_cycles { fail Exclusion.too_few_cycles }
-
+  counted = chosen.map(number => copy (@normal_cycle(number) else panic("the cycle isn't normal")))
   numbers = counted.map(kept => F64(kept.cycle.number))
   capacities = counted.map(kept => kept.balance.charge_out)
   whole = total(counted)

@@ -343,3 +343,99 @@ test "an outage during conditioning doesn't part recipes that are alike" with sc
     """
   expect_ranking(study, "--conditioning 2", expected)
 }
+
+test "cells that aren't compared, and cycles past the last, take nothing away" with scenarios {
+  study = [
+    aging_cell("a/1", 7, 0, outages: []),
+    aging_cell("a/2", 7, 1, outages: [6]),
+    aging_cell("a/3", 4, 2, outages: [3]),
+    aging_cell("b/1", 7, -20, outages: []),
+    aging_cell("b/2", 7, -19, outages: []),
+    aging_cell("c/1", 7, 0, outages: [2]),
+  ]
+
+  expected = """
+    Normal cycles, up to cycle 5
+    rank  recipe  cells  cycles  efficiency %  loss ppm  ± ppm  scatter  tester
+    1     a           2       8       99.0300    9700.0  655.2    635.3    19.9
+    2     b           2       8       98.8300   11700.0  655.2    635.3    19.9
+
+    Every recipe can be told from the others.
+
+    Capacity in those cycles
+    recipe  mean mAh  fade %/cycle  ± %/cycle
+    a       99.03000       -0.5408     0.0004
+    b       98.83000       -0.5419     0.0004
+
+    Conditioning cycles, which aren't ranked
+    recipe  first efficiency %  lost mAh
+    a                    90.00  10.00000
+    b                    90.00  10.00000
+
+    Left out
+    c: has fewer than 2 cells that can be compared
+    a/3.csv: its last complete cycle is 4
+    a/2.csv: cycle 6: samples are missing for longer than --max-gap
+    a/3.csv: cycle 3: samples are missing for longer than --max-gap
+    c/1.csv: cycle 2: samples are missing for longer than --max-gap
+
+    """
+  expect_ranking(study, "--conditioning 1 --through 5", expected)
+}
+
+test "cells that share one normal cycle aren't ranked" with scenarios {
+  study = [
+    aging_cell("a/1", 4, 0, outages: [2]),
+    aging_cell("a/2", 4, 1, outages: []),
+    aging_cell("b/1", 4, -20, outages: [3]),
+    aging_cell("b/2", 4, -19, outages: []),
+  ]
+
+  expected = """
+    No recipe can be ranked.
+
+    Left out
+    all cells: they share fewer than 2 normal cycles
+    a/1.csv: cycle 2: samples are missing for longer than --max-gap
+    b/1.csv: cycle 3: samples are missing for longer than --max-gap
+
+    """
+  expect_ranking(study, "--conditioning 1", expected)
+}
+
+test "at most five unshared cycles are listed" with scenarios {
+  study = [
+    aging_cell("a/1", 10, 0, outages: [2, 4, 5]),
+    aging_cell("a/2", 10, 1, outages: [5]),
+    aging_cell("b/1", 10, -20, outages: [5, 6, 7]),
+    aging_cell("b/2", 10, -19, outages: [5, 8, 9]),
+  ]
+
+  expected = """
+    Normal cycles, up to cycle 10, the last complete one of a/1.csv
+    rank  recipe  cells  cycles  efficiency %  loss ppm  ± ppm  scatter  tester
+    1     a           2       4       99.3650    6350.0  655.2    635.3    19.9
+    2     b           2       4       99.1650    8350.0  655.2    635.3    19.9
+
+    Every recipe can be told from the others.
+
+    Capacity in those cycles
+    recipe  mean mAh  fade %/cycle  ± %/cycle
+    a       99.36500       -0.1039     0.0001
+    b       99.16500       -0.1041     0.0001
+
+    Conditioning cycles, which aren't ranked
+    recipe  first efficiency %  lost mAh
+    a                    90.00  10.00000
+    b                    90.00  10.00000
+
+    Left out
+    all cells: cycles 2, 4, 6, 7, 8 and 1 more: not normal in every cell compared
+    a/1.csv: cycles 2, 4, 5: samples are missing for longer than --max-gap
+    a/2.csv: cycle 5: samples are missing for longer than --max-gap
+    b/1.csv: cycles 5, 6, 7: samples are missing for longer than --max-gap
+    b/2.csv: cycles 5, 8, 9: samples are missing for longer than --max-gap
+
+    """
+  expect_ranking(study, "--conditioning 1", expected)
+}

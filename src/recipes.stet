@@ -55,6 +55,10 @@ pub data Standing { rank: Int, figures: Figures }
 // Returns the recipes from the most efficient down.
 fn standings_of(measured: [Figures]) -> List<Standing> {
   claim result.size == measured.size
+  claim every standing in result {
+    any figures in measured { identical(standing.figures, figures) }
+  }
+
   claim every a in result {
     every b in result {
       if a.rank < b.rank {
@@ -68,6 +72,50 @@ fn standings_of(measured: [Figures]) -> List<Standing> {
   ranks = ranking.ranks(sorted.map(figures => figures.range()))
   List.filled_by(sorted.size, at => Standing { rank: ranks[at], figures: sorted[at] })
 }
+
+// Whether the recipe has enough cells that aren't left out.
+fn Recipe.is_compared(self, through: Int) -> Bool {
+  @cells.count(cell => cell.covers(through)) >= min_cells
+}
+
+fn cells_compared(all: [Recipe], through: Int) -> List<read Cell> {
+  var compared = List<read Cell>()
+  for recipe in all {
+    if not recipe.is_compared(through) { continue }
+    for cell in recipe.cells {
+      if cell.covers(through) { compared.push(cell) }
+    }
+  }
+
+  compared
+}
+
+// The numbers of the cycles up to the last, by which of the cells compared they're normal in.
+pub data Overlap {
+  common: List<Size> = [],   // in all of them
+  partial: List<Size> = [],  // in some, but not all
+}
+
+// Efficiency climbs as a cell ages, so a cell would gain by missing an early cycle that others
+// kept. A cycle therefore counts only if it's normal in every cell compared. Returns none if
+// there are no cells to compare.
+fn overlap_of(all: [Recipe], through: Int) -> Overlap? {
+  compared = cells_compared(all, through)
+  if compared.is_empty() { return none }
+
+  var overlap = Overlap {}
+  for number in 1..=through {
+    if compared.all(cell => cell.normal_cycle(number) is not none) {
+      overlap.common.push(number)
+    } else if compared.any(cell => cell.normal_cycle(number) is not none) {
+      overlap.partial.push(number)
+    }
+  }
+
+  overlap
+}
+
+pub fn Overlap.is_enough(self) -> Bool { @common.size >= cells.min_cycles }
 
 // The last cycle that's compared, and the cell whose end set it, unless the user did.
 pub data Window { through: Int, shortest: Text? }
@@ -86,11 +134,12 @@ fn common_window(all: [Recipe]) -> Window? {
 }
 
 fn rankable_count(all: [Recipe], through: Int) -> Int {
-  all.count(recipe => recipe.cells.count(cell => cell.covers(through)) >= min_cells)
+  all.count(recipe => recipe.is_compared(through))
 }
 
 pub data Comparison {
-  window: Window?,  // none if no recipe has enough cells to set one
+  window: Window?,    // none if no recipe has enough cells to set one
+  overlap: Overlap?,  // none if there are no cells to compare
   standings: List<Standing>,
   left_out: List<(Text, Exclusion)>,  // cells
   unranked: List<Text>,               // recipes that have too few cells left
@@ -112,24 +161,27 @@ pub fn compare(all: [Recipe], through: Int?, accuracy: Accuracy) -> Comparison {
     common_window(all)
   }
 
+  overlap = if window is some(chosen) { overlap_of(all, chosen.through) } else { none }
   var measured = List<Figures>(), left_out = List<(Text, Exclusion)>(), unranked = List<Text>()
   for recipe in all {
-    var summaries = List<Summary>()
-    for cell in recipe.cells {
-      summary = cell.summary(window?.through, accuracy) catch why {
-        left_out.push((cell.name, why))
-        continue
-      }
-
-      summaries.push(summary)
+    invariant every figures in measured {
+      every cycles in figures.cycles_by_cell { overlap is some(found) and cycles == found.common }
     }
 
-    if summaries.size < min_cells {
+    var kept = List<read Cell>()
+    for cell in recipe.cells {
+      match cell.exclusion(window?.through) {
+        some(why) => left_out.push((cell.name, why))
+        none => kept.push(cell)
+      }
+    }
+
+    if kept.size < min_cells {
       unranked.push(recipe.name)
-    } else {
-      measured.push(figures_of(recipe.name, summaries))
+    } else if overlap is some(found) and found.is_enough() {
+      measured.push(figures_of(recipe.name, kept.map(cell => cell.summary(found.common, accuracy))))
     }
   }
 
-  Comparison { window, standings: standings_of(measured), left_out, unranked }
+  Comparison { window, overlap, standings: standings_of(measured), left_out, unranked }
 }

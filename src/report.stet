@@ -3,7 +3,7 @@ import unicode
 import ./cells { Cell }
 import ./cycles { Interruption }
 import ./exports { milli_hours }
-import ./recipes { Comparison, Recipe, Standing }
+import ./recipes { Comparison, Overlap, Recipe, Standing }
 
 // The cycles command lists them all.
 const max_cycles_listed = 5
@@ -112,7 +112,7 @@ fn conditioning_table(standings: [Standing]) -> Text {
 }
 
 fn omissions(all: [Recipe], comparison: Comparison, ignored: [Text]) -> Text {
-  var notes = ""
+  var notes = comparison.overlap.map(overlap => unshared_cycles(overlap)) else ""
   for name in comparison.unranked {
     notes.add("{name}: has fewer than {recipes.min_cells} cells that can be compared\n")
   }
@@ -135,21 +135,34 @@ fn omissions(all: [Recipe], comparison: Comparison, ignored: [Text]) -> Text {
   notes
 }
 
+fn unshared_cycles(overlap: Overlap) -> Text {
+  if not overlap.is_enough() {
+    return "all cells: they share fewer than {cells.min_cycles} normal cycles\n"
+  }
+
+  if overlap.partial.is_empty() { return "" }
+  "all cells: {cycle_list(overlap.partial)}: not normal in every cell compared\n"
+}
+
 fn interruptions(cell: Cell) -> Text {
   var notes = ""
   for reason in Interruption.all {
     numbers = cell.interrupted
       .filter(cycle => cycle.status == :interrupted(reason))
-      .map(cycle => "{cycle.number}")
+      .map(cycle => cycle.number)
     if numbers.is_empty() { continue }
-    noun = if numbers.size == 1 { "cycle" } else { "cycles" }
-    unlisted = numbers.size - max_cycles_listed
-    more = if unlisted > 0 { " and {unlisted} more" } else { "" }
-    listed = numbers.first_items(max_cycles_listed).join(", ")
-    notes.add("{cell.name}: {noun} {listed}{more}: {explanation(reason)}\n")
+    notes.add("{cell.name}: {cycle_list(numbers)}: {explanation(reason)}\n")
   }
 
   notes
+}
+
+fn cycle_list(numbers: [Size]) -> Text {
+  noun = if numbers.size == 1 { "cycle" } else { "cycles" }
+  unlisted = numbers.size - max_cycles_listed
+  more = if unlisted > 0 { " and {unlisted} more" } else { "" }
+  listed = numbers.first_items(max_cycles_listed).map(number => "{number}").join(", ")
+  "{noun} {listed}{more}"
 }
 
 table explanation(reason: Interruption) -> Str {

@@ -16,5 +16,6 @@ ranks = {row[1]: row[0] for row in rows}
 assert ranks == {"vc-2-dtd-1": "1", "vc-2": "2=", "fec-2": "2=", "baseline": "3"}, report
 for _, recipe, _, cycles, _, loss, uncertainty, _, _ in rows:
     assert abs(float(loss) - maker["LOSS_PPM"][recipe]) <= float(uncertainty), report
-    assert int(cycles) == (26 if recipe == "vc-2" else 27), report
+    assert int(cycles) == 24, report
+assert "Left out\nall cells: cycle 7: not normal in every cell compared\n" in report, report
 assert "vc-2/b.csv: cycle 7: samples are missing" in report, report

@@ -38,7 +38,7 @@ It exits with 1 for a damaged log or a folder with no logs, 2 for a wrong option
 | `--gain-error`, `--offset-error` | The tester's current accuracy, in ppm of the reading and in amperes. A datasheet's "0.02% of full scale" on a 10 mA range is an offset of 2e-6. |
 | `--rest-current` | Up to this current either way, the cell is resting. It's 1e-6 A by default, and has to be above the tester's noise. |
 | `--conditioning` | How many complete cycles come before normal use, 3 by default. |
-| `--through` | The last cycle to compare. Efficiency climbs with age, so by default every cell stops where the shortest test does. Cells that don't get this far are left out. |
+| `--through` | The last cycle to compare. Efficiency climbs with age, so by default every cell stops where the shortest test does, or at a later test's end if that ranks more recipes. Cells that don't get this far are left out. |
 
 ## How it decides
 

@@ -439,3 +439,40 @@ test "at most five unshared cycles are listed" with scenarios {
     """
   expect_ranking(study, "--conditioning 1", expected)
 }
+
+test "the default last cycle moves on until the cells share enough" with scenarios {
+  study = [
+    aging_cell("a/1", 6, 0, outages: [2]),
+    aging_cell("a/2", 6, 1, outages: []),
+    aging_cell("a/3", 4, 2, outages: []),
+    aging_cell("b/1", 6, -20, outages: [3]),
+    aging_cell("b/2", 6, -19, outages: []),
+  ]
+
+  expected = """
+    Normal cycles, up to cycle 6, the last complete one of a/1.csv
+    rank  recipe  cells  cycles  efficiency %  loss ppm  ± ppm  scatter  tester
+    1     a           2       6       99.5850    4150.0  655.3    635.3    20.0
+    2     b           2       6       99.3850    6150.0  655.2    635.3    19.9
+
+    Every recipe can be told from the others.
+
+    Capacity in those cycles
+    recipe  mean mAh  fade %/cycle  ± %/cycle
+    a       99.58500       -0.0703     0.0000
+    b       99.38500       -0.0705     0.0000
+
+    Conditioning cycles, which aren't ranked
+    recipe  first efficiency %  lost mAh
+    a                    90.00  10.00000
+    b                    90.00  10.00000
+
+    Left out
+    all cells: cycles 2, 3: not normal in every cell compared
+    a/3.csv: its last complete cycle is 4
+    a/1.csv: cycle 2: samples are missing for longer than --max-gap
+    b/1.csv: cycle 3: samples are missing for longer than --max-gap
+
+    """
+  expect_ranking(study, "--conditioning 1", expected)
+}

@@ -122,7 +122,8 @@ pub data Window { through: Int, shortest: Text? }
 
 // Efficiency climbs as a cell ages, so a recipe would gain just by being tested for longer. This
 // stops where the shortest test does, among the recipes that have enough cells to be ranked. If a
-// later stop would rank more recipes, because others had few cycles by then, it takes that one.
+// later stop would rank more recipes, because the cells share too few cycles by then, it takes that
+// one.
 fn common_window(all: [Recipe]) -> Window? {
   var windows = List<Window>()
   for recipe in all {
@@ -130,11 +131,14 @@ fn common_window(all: [Recipe]) -> Window? {
     if own.size >= min_cells { windows.extend(own) }
   }
 
-  windows.min_by(window => (-rankable_count(all, window.through), window.through))
-}
-
-fn rankable_count(all: [Recipe], through: Int) -> Int {
-  all.count(recipe => recipe.is_compared(through))
+  // A stop ranks every recipe that's compared there, or none. Finding out which takes a pass over
+  // the cycles, so the most promising stops are tried first, and each just once.
+  windows.sort_by(
+    window => (-all.count(recipe => recipe.is_compared(window.through)), window.through)
+  )
+  windows.dedup_by(window => window.through)
+  windows.first_where(window => overlap_of(all, window.through)?.is_enough() else false)
+    else windows.min_by(window => window.through)
 }
 
 pub data Comparison {

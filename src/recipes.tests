@@ -156,3 +156,98 @@ test "recipes whose cells behaved alike are tied, whichever cycles were interrup
       == (best.efficiency, best.capacity, best.fade)
   }
 }
+
+// A cell is drawn as its number of cycles, and those of them that are cut short.
+type Life = Int where 0 <= it <= 8
+type Cuts = List<Life> where it.size <= 3
+data History { cycles: Life, cuts: Cuts }
+type Replicates = List<History> where it.size <= 4
+type DrawnStudy = List<Replicates> where it.size <= 4
+
+// The rest is a plain model of README.md's rules, which works from the histories alone.
+fn History.normal(self) -> List<Int> {
+  complete = List.filled_by(@cycles, at => at + 1).filter(number => not @cuts.has(number))
+  complete.filter(number => number != complete[0])
+}
+
+fn History.is_kept(self, last: Int) -> Bool {
+  @normal().count(number => number <= last) >= 2 and @normal().any(number => number >= last)
+}
+
+data Verdict { compared: Size, ranked: Size, common: List<Int>, partial: List<Int> }
+
+fn verdict_at(study: DrawnStudy, last: Int) -> Verdict {
+  recipes = study
+    .map(histories => histories.filter(history => history.is_kept(last)))
+    .filter(kept => kept.size >= 2)
+  normals = recipes.flat_map(kept => kept.map(history => history.normal()))
+  seen = List.filled_by(last, at => at + 1).filter(number => normals.any(own => own.has(number)))
+  common = seen.filter(number => normals.all(own => own.has(number)))
+  Verdict {
+    compared: recipes.size,
+    ranked: if common.size >= 2 { recipes.size } else { 0 },
+    common,
+    partial: seen.filter(number => not common.has(number)),
+  }
+}
+
+fn default_last(study: DrawnStudy) -> Int? {
+  study
+    .map(histories => histories.map(history => history.normal()).filter(own => own.size >= 2))
+    .filter(normals => normals.size >= 2)
+    .flat_map(normals => normals.map(own => own[own.size - 1]))
+    .min_by(last => (-verdict_at(study, last).ranked, last))
+}
+
+fn expect_as_modeled(study: DrawnStudy, through: Int?) {
+  all = study.map(histories => Recipe {
+    name: "recipe",
+    cells: histories.map(history => bench.cell("cell", List.filled_by(history.cycles, at => {
+      bench.Run { put: 100.0, got: 90.0 + F64(at), is_cut_short: history.cuts.has(at + 1) }
+    }))),
+  })
+
+  found = compare(all, through, perfect)
+  expect found.window?.through == (through else default_last(study))
+  verdict = verdict_at(study, found.window?.through else 0)
+  expect found.standings.size == verdict.ranked
+  expect found.unranked.size == study.size - verdict.compared
+  expect (found.overlap is none) == (verdict.compared == 0)
+  if found.overlap is some(overlap) {
+    expect overlap.common == verdict.common and overlap.partial == verdict.partial
+  }
+
+  for standing in found.standings {
+    capacity = 89.0 + F64(verdict.common.sum()) / F64(verdict.common.size)
+    expect standing.figures.cycles_by_cell.all(cycles => cycles == verdict.common)
+    expect standing.figures.capacity.is_near(capacity, 1e-12)
+    expect standing.figures.efficiency.is_near(capacity / 100.0, 1e-12)
+  }
+}
+
+test "a comparison agrees with a plain model" (study: DrawnStudy) {
+  expect_as_modeled(study, each(none, 2, 4, 7, 9))
+}
+
+// Drawn studies are often too sparse to rank, so this one tries the cases close to that edge.
+test "the default last cycle agrees with the model, wherever three cells are cut short" {
+  for length in 3..=6 {
+    for first in 1..=6 {
+      for second in 1..=6 {
+        for third in 1..=6 {
+          expect_as_modeled(
+            [
+              [History { cycles: 6, cuts: [first] }, History { cycles: 5, cuts: [] }],
+              [
+                History { cycles: 6, cuts: [] },
+                History { cycles: 6, cuts: [second] },
+                History { cycles: length, cuts: [third] },
+              ],
+            ],
+            none,
+          )
+        }
+      }
+    }
+  }
+}

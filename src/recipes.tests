@@ -251,3 +251,27 @@ test "the default last cycle agrees with the model, wherever three cells are cut
     }
   }
 }
+
+// The clock starts at `start`, and jumps by `delay` in cycle 2. Both are in tenths of a second.
+fn delayed_pair(name: Str, start: Int, delay: Int) -> Recipe {
+  var rows = List<Sample>(), tenths = start
+  for at, discharge in [9000, 9801, 9901, 9951, 9961] {
+    for (wait, current, voltage) in [
+      (0, 0.36, 3.0),
+      (10000 + if at == 1 { delay } else { 0 }, 0.36, 4.0),
+      (0, -0.36, 4.0),
+      (discharge, -0.36, 3.0),
+      (0, 0.0, 3.0),
+    ] {
+      tenths += wait
+      rows.push(Sample { time: F64(tenths) / 10.0, current, voltage })
+    }
+  }
+
+  Recipe { name, cells: List.filled(2, bench.logged_cell(name, rows, max_gap: 1200.0)) }
+}
+
+test "an hour's outage doesn't part recipes by how their later times round" {
+  found = compare([delayed_pair("a", 0, 0), delayed_pair("b", 0, 36003)], none, perfect)
+  expect found.standings.map(standing => standing.rank) == [1, 1]
+}

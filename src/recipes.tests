@@ -253,7 +253,7 @@ test "the default last cycle agrees with the model, wherever three cells are cut
 }
 
 // The clock starts at `start`, and jumps by `delay` in cycle 2. Both are in tenths of a second.
-fn delayed_pair(name: Str, start: Int, delay: Int) -> Recipe {
+fn delayed_recipe(name: Str, start: Int, delay: Int, count: Size = 2) -> Recipe {
   var rows = List<Sample>(), tenths = start
   for at, discharge in [9000, 9801, 9901, 9951, 9961] {
     for (wait, current, voltage) in [
@@ -268,10 +268,25 @@ fn delayed_pair(name: Str, start: Int, delay: Int) -> Recipe {
     }
   }
 
-  Recipe { name, cells: List.filled(2, bench.logged_cell(name, rows, max_gap: 1200.0)) }
+  Recipe { name, cells: List.filled(count, bench.logged_cell(name, rows, max_gap: 1200.0)) }
 }
 
 test "an hour's outage doesn't part recipes by how their later times round" {
-  found = compare([delayed_pair("a", 0, 0), delayed_pair("b", 0, 36003)], none, perfect)
+  found = compare([delayed_recipe("a", 0, 0), delayed_recipe("b", 0, 36003)], none, perfect)
   expect found.standings.map(standing => standing.rank) == [1, 1]
+}
+
+test "alike recipes are tied, whatever their clocks read and however many cells they have" (
+  drawn: [(u32, u32, u8); 3],
+) {
+  // The clock may count from 1970, and each delay is long enough to be seen as an outage.
+  all = drawn.map(
+    ((start, delay, extra)) => delayed_recipe(
+      "alike",
+      Int(start) * 9,
+      2001 + Int(delay),
+      2 + Int(extra),
+    )
+  )
+  expect compare(all, none, perfect).standings.map(standing => standing.rank) == [1, 1, 1]
 }

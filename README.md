@@ -54,6 +54,8 @@ It exits with 1 for a damaged log or a folder with no logs, 2 for a wrong option
 - *scatter* is the 95% confidence interval of the mean across cells, by Student's t.
 - *tester* is the worst case of the gain and offset errors, the current that flowed in rests, and not knowing when between two samples a step began or ended. More cells don't shrink it, but logging both sides of each switch does. It leaves out the error of sampling a curved current too sparsely.
 
+It's never taken as less than 0.01 ppm, so that rounding doesn't part recipes when the tester's errors are given as 0.
+
 **Ties.** Recipes whose ranges overlap share a rank, and so does a chain of them. The report names any pair inside a tie that can still be told apart.
 
 ## What's proved, and what's tested

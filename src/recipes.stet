@@ -7,6 +7,10 @@ import ./statistics
 // One cell says nothing about how much cells differ.
 pub const min_cells = 2
 
+// Rounding parts cells that behaved alike, even on a perfect tester. This covers the rounding of
+// times that count from 1970, in steps of two minutes, and is finer than the report prints.
+const min_uncertainty = 1e-8
+
 pub data Recipe { name: Text, cells: List<Cell> }
 
 // Each figure is a mean over the recipe's cells, and each scatter is its 95% confidence interval.
@@ -24,7 +28,7 @@ pub data Figures {
 }
 
 // Replicates shrink the scatter but not the tester's limit, since they may share a calibration.
-pub fn Figures.uncertainty(self) -> F64 { @scatter + @tester_limit }
+pub fn Figures.uncertainty(self) -> F64 { max(@scatter + @tester_limit, min_uncertainty) }
 
 pub fn Figures.range(self) -> Range {
   Range { low: @efficiency - @uncertainty(), high: @efficiency + @uncertainty() }
@@ -62,8 +66,8 @@ fn standings_of(measured: [Figures]) -> List<Standing> {
   claim every a in result {
     every b in result {
       if a.rank < b.rank {
-        a.figures.efficiency - (a.figures.scatter + a.figures.tester_limit)
-          > b.figures.efficiency + (b.figures.scatter + b.figures.tester_limit)
+        a.figures.efficiency - max(a.figures.scatter + a.figures.tester_limit, min_uncertainty)
+          > b.figures.efficiency + max(b.figures.scatter + b.figures.tester_limit, min_uncertainty)
       }
     }
   }

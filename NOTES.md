@@ -1,12 +1,7 @@
 # Notes
 
 ## Open questions
-SPEC.md is a brief, so these were decided here. The owner may want other answers.
-- **What does a log look like?** A CSV file with time, current and voltage columns. No tester's own format is read.
-- **What is an interrupted cycle?** Anything but one unbroken charge from empty to the upper cutoff, and one unbroken discharge to the lower. So protocols that pulse or pause on purpose are never ranked.
-- **Can every interruption be seen?** No. An outage shorter than `--max-gap` can't, and nor can a shortened voltage hold without `--taper`. `--taper` is one current for the whole study, which is coarse if the cells differ much in size.
-- **What is "the measurement uncertainty" of a difference?** The two recipes' uncertainties added together, which is the cautious reading: they're tied if their ranges touch.
-- **What if A ties with B, and B with C, but A beats C?** All three share a rank, and the report also says that A beats C.
+None.
 
 ## Rules that always hold
 1. Every time interval in my log belongs to exactly one step.
@@ -20,6 +15,10 @@ SPEC.md is a brief, so these were decided here. The owner may want other answers
 9. Recipes whose cells behaved alike are tied, whichever of their cycles were interrupted, so long as they're ranked and no outage shifted the numbering.
 
 ## Other rules
+- No tester's own format is read, only CSV.
+- A protocol that pulses or pauses on purpose counts as interrupted, and is never ranked.
+- `--taper` is one current for the whole study, even if the cells differ in size.
+- The uncertainty of a difference is the two recipes' uncertainties added together, so they're tied if their ranges touch.
 - Cycles are numbered from 1, interrupted ones included. Steps before the first charge are in no cycle.
 - An interrupted cycle doesn't count toward `--conditioning`, which is at least 1.
 - `cycles` lists an interrupted cycle's charge and energy, but no loss or efficiency.

@@ -46,6 +46,8 @@ It exits with 1 for a damaged log or a folder with no logs, 2 for a wrong option
 
 **Cycles.** A cycle is complete if it has no gap, starts from a fresh or fully discharged cell, has one unbroken charge and one unbroken discharge that each end at their cutoff, and the log goes on past the discharge. Any other is interrupted.
 
+A log can't show whether an outage hid whole cycles, so cycles are numbered as they appear in it. After an outage that hid a whole cycle, charge or discharge, the cell is older than its numbers say. It's then compared with younger cells, and its recipe may gain by that. If an outage was that long, take the log out, or set `--through` before it.
+
 **What's compared.** A cell is left out unless it lasts to the last cycle, with two normal cycles by then. The cells compared are the rest, in recipes that still have two or more. A cycle counts only if it's normal in every one of them, since efficiency climbs with age and a cell would gain by missing an early cycle. So one cell's interruption costs all of them that cycle, and the report lists it. It takes two cycles that count to rank anything.
 
 **Figures.** A cell's efficiency is the charge out over the charge in, across the cycles that count. Its fade is the least-squares slope of its discharge capacity over them, as a share of the first one's. A recipe's figures are the means of its cells', and its `cycles` column is their total.
@@ -62,11 +64,13 @@ It's never taken as less than 0.01 ppm, so that rounding doesn't part recipes wh
 
 Proved, for every input:
 - Splitting samples puts each interval in exactly one step, and joining two parts' steps keeps that so. That each row of a file is read once, and that a step gets the right kind, are only tested.
-- The cycles that a cell keeps for ranking are complete, as defined above, and come after its conditioning cycles. That the figures use just those cycles, and that no complete cycle is dropped, are only tested.
+- The cycles that a cell keeps for ranking are complete, as defined above, and come after its conditioning cycles. That no complete cycle is dropped is only tested.
+- Every cell in a ranking is judged over the same cycle numbers. That each is one of the cell's normal cycles is checked on every call. Choosing the last cycle, the cells and the cycles that count is only tested, against a plain model, and so is working out the figures from just those cycles.
 - Recipes whose ranges overlap get the same rank, and one is ranked above another only if its whole range is above the other's. A range whose low end no other straddles is ranked above all that it beats. Working out the ranges, and printing the report, are only tested.
 
 Only tested:
 - A step's charge and energy agree with a plain version, which adds the intervals exactly, to within **1e-14** of the sum of the intervals' magnitudes. That's tried on generated samples, and on a log of three million rows, where the output is also the same on one core as on all.
+- Recipes whose cells behaved alike are tied, whichever of their cycles were interrupted, so long as they're ranked and no outage shifted the numbering.
 - The vector parser reads what the plain one does, and a damaged log is refused with its first bad line.
 - The true efficiency of a simulated cell is within the tester's limit, and more cells never shrink that limit.
 

@@ -75,6 +75,9 @@ pub data Summary {
 pub fn Cell.summary(self, chosen: [Size], accuracy: Accuracy) -> Summary {
   require chosen.size >= min_cycles
   claim result.cycles == chosen
+  claim every number in result.cycles {
+    any kept in @normal { kept.cycle.number == number }
+  }
 
   counted = chosen.map(number => copy (@normal_cycle(number) else panic("the cycle isn't normal")))
   numbers = counted.map(kept => F64(kept.cycle.number))

@@ -1,11 +1,7 @@
 // Reads a log's text: a header that names the columns, and then a row for each sample.
 import ./decimals
 import ./grid { Grid }
-import ./samples { Sample, Samples }
-
-// Nothing real is this large, and below it no total can overflow. Instruments write numbers such as
-// 9.9e37 to say that a reading was out of range.
-const max_magnitude = 1e15
+import ./samples { Sample, Samples, is_reading, max_magnitude }
 
 pub type Column = time_s | current_a | voltage_v
 
@@ -79,8 +75,6 @@ fn split_cells(line: [u8]) -> List<[u8]> {
 }
 
 fn unquoted(cell: [u8]) -> [u8] { cell.strip_prefix("\"")?.strip_suffix("\"") else cell }
-
-inline fn is_reading(value: F64) -> Bool { value.abs() <= max_magnitude }
 
 fn parse_reading(cell: [u8], column: Column) -> F64 {
   claim if succeeds { result.abs() <= max_magnitude }

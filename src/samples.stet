@@ -1,5 +1,11 @@
 // What a tester measured, in seconds, amperes and volts. A positive current charges the cell.
 
+// Nothing real is this large, and below it no total can overflow. Instruments write numbers such as
+// 9.9e37 to say that a reading was out of range.
+pub const max_magnitude = 1e15
+
+pub inline fn is_reading(value: F64) -> Bool { value.abs() <= max_magnitude }
+
 pub data Sample { time: F64, current: F64, voltage: F64 }
 
 // Consecutive samples, stored by column so that vector code can load them.
@@ -33,6 +39,20 @@ pub fn Samples.push(edit self, sample: Sample) {
   @times.push(sample.time)
   @currents.push(sample.current)
   @voltages.push(sample.voltage)
+}
+
+pub fn Samples.extend(edit self, times: [F64], currents: [F64], voltages: [F64]) {
+  require currents.size == times.size, voltages.size == times.size
+
+  @times.extend(times)
+  @currents.extend(currents)
+  @voltages.extend(voltages)
+}
+
+pub fn Samples.clear(edit self) {
+  @times.clear()
+  @currents.clear()
+  @voltages.clear()
 }
 
 pub fn Samples.count(self) -> Size { @times.size }

@@ -1,0 +1,99 @@
+import random
+
+// A number, and how it's written.
+data Written { is_negative: Bool = false, digits: Text, places: Int = 0, exponent: Text = "+0" }
+
+fn Written.value(self) -> F64? {
+  point = @digits.size - @places
+  sign = if @is_negative { "-" } else { "" }
+  "{sign}{@digits[..point]}.{@digits[point..]}e{@exponent}".to_float()
+}
+
+fn Batch.write(edit self, row: Size, reading: Size, number: Written) {
+  edit record = @records.chunk(row, record_bytes)
+  for at, digit in number.digits.bytes {
+    record[digits_end(reading) - number.digits.size + at] = digit - '0'
+  }
+
+  start = exponent_start(reading)
+  record[start] = number.exponent[0] - '+'
+  for at in 1..number.exponent.size {
+    record[start + 4 - number.exponent.size + at] = number.exponent[at] - '0'
+  }
+
+  @forms[row] |= form_of(reading, number.places, number.is_negative)
+}
+
+// The numbers fill rows of three.
+fn expect_as_to_float(numbers: [Written]) {
+  var batch = Batch {}, found = Samples.of([])
+  for at, number in numbers { batch.write(at / 3, at % 3, number) }
+  are_readings = numbers.all(number => is_reading(number.value() else F64.nan()))
+  expect batch.add_to(edit found, numbers.size / 3) == are_readings
+  expect found.count() == if are_readings { numbers.size / 3 } else { 0 }
+  for at in 0..3 * found.count() {
+    sample = found.at(at / 3)
+    value = [sample.time, sample.current, sample.voltage][at % 3]
+    expect (numbers[at], value.bits()) == (numbers[at], numbers[at].value()?.bits() else 1)
+  }
+}
+
+fn any_digits(edit rng: random.Rng, size: Int) -> Text {
+  List.filled_by(size, _ => "{rng.below(10)}").join("")
+}
+
+test "usual numbers are converted in lanes, to what to_float gives" (seed: u32, rows: u8) {
+  var rng = random.new(seed), batch = Batch {}, columns = [[0.0; batch_rows]; 3]
+  numbers = List.filled_by(3 * (Int(rows) + 1), _ => {
+    size = 1 + rng.below(15)
+    places = rng.below(size + 1)
+    exponent = places - rng.below(max_exact_places + 1)
+    Written {
+      is_negative: rng.chance(0.5),
+      digits: any_digits(edit rng, size),
+      places,
+      exponent: if exponent > 0 { "+{exponent}" } else { "-{-exponent}" },
+    }
+  })
+
+  expect_as_to_float(numbers)
+  for at, number in numbers { batch.write(at / 3, at % 3, number) }
+  expect batch.convert(numbers.size / 3, edit columns) == 0
+}
+
+test "one unusual number, in any lane, is what to_float gives or is refused" (seed: u32) {
+  var rng = random.new(seed), numbers = List.filled(3 * 17, Written { digits: "15", places: 1 })
+  size = if rng.chance(0.5) { max_digits } else { 1 + rng.below(max_digits) }
+  sign = if rng.chance(0.7) { "-" } else { "+" }
+  numbers[rng.below(numbers.size)] = Written {
+    is_negative: rng.chance(0.5),
+    digits: any_digits(edit rng, size),
+    places: rng.below(size + 1),
+    exponent: "{sign}{rng.below(if rng.chance(0.8) { 40 } else { 1000 })}",
+  }
+
+  expect_as_to_float(numbers)
+}
+
+test "the edges of what's exact, and of what's a reading" {
+  edge = each(
+    Written { digits: "9007199254740991", places: 3 },
+    Written { digits: "9007199254740993", places: 1 },
+    Written { digits: "9999999999999999", places: 16 },
+    Written { digits: "1000000000000000" },
+    Written { digits: "1000000000000001" },
+    Written { digits: "1000000000000001", is_negative: true },
+    Written { digits: "0", is_negative: true },
+    Written { digits: "0", exponent: "+999" },
+    Written { digits: "7", exponent: "-22" },
+    Written { digits: "7", exponent: "-23" },
+    Written { digits: "7", exponent: "-32" },
+    Written { digits: "7", exponent: "+1" },
+    Written { digits: "5", exponent: "-324" },
+    Written { digits: "1", exponent: "+999" },
+    Written { digits: "1234567890123456", places: 16, exponent: ",0" },
+  )
+  var numbers = List.filled(3, Written { digits: "1" })
+  numbers[each(0..3)] = edge
+  expect_as_to_float(numbers)
+}

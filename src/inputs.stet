@@ -8,47 +8,89 @@ import ./recipes { Recipe }
 import ./rows
 import ./steps { Thresholds, Timeline }
 
+// Enough that the cores seldom wait for each other at the end of a log.
+const max_open_logs = 64
+
 pub data BadInput { message: Text }
+
+fn damaged(name: Str, damage: rows.Damage) -> BadInput {
+  BadInput { message: "{name}: {damage.message()}" }
+}
 
 // A damaged log is reported under `name`.
 pub fn read_log(path: Path, name: Str, thresholds: Thresholds) -> Timeline {
-  logs.read(path, thresholds) catch rows.Damage(damage) {
-    fail BadInput { message: "{name}: {damage.message()}" }
-  }
+  logs.read(path, thresholds) catch rows.Damage(damage) { fail damaged(name, damage) }
 }
 
 // What's ignored is listed, so that a misplaced log can't drop out of a ranking unnoticed.
 pub data Study { recipes: List<Recipe> = [], ignored: List<Text> = [] }
 
-// Reads every FOLDER/RECIPE/CELL.csv.
+// A log that was found, and the position of its recipe.
+data Entry { path: Path, name: Text, recipe: Size }
+
+// Reads every FOLDER/RECIPE/CELL.csv. If several things are wrong, it reports the first by name.
 pub fn read_study(folder: Path, thresholds: Thresholds, protocol: Protocol) -> Study {
-  var study = Study {}
-  for recipe_name in visible_names(folder) {
-    recipe_folder: Path = "{folder}/{recipe_name}"
-    var recipe = Recipe { name: printf.replace_control_chars(recipe_name), cells: [] }
-    if io.stat(recipe_folder)?.kind != :folder {
-      study.ignored.push(recipe.name)
-      continue
-    }
+  var study = Study {}, entries = List<Entry>(), unlisted: io.Error? = none
+  study.list(folder, edit entries) catch error { unlisted = error }
 
-    for file_name in visible_names(recipe_folder) {
-      name = "{recipe.name}/{printf.replace_control_chars(file_name)}"
-      if file_name.lower_ascii().ends_with(".csv") {
-        timeline = read_log("{recipe_folder}/{file_name}", name, thresholds)
-        recipe.cells.push(Cell.of(name, timeline.steps, protocol))
-      } else {
-        study.ignored.push(name)
-      }
+  var done: Size = 0
+  while done < entries.size {
+    for cell in take read_some(entries[done..], thresholds, protocol) {
+      study.recipes[entries[done].recipe].cells.push(cell)
+      done += 1
     }
-
-    study.recipes.push(recipe)
   }
 
-  if study.recipes.all(recipe => recipe.cells.is_empty()) {
+  if unlisted is some(error) { fail error }
+  if entries.is_empty() {
     fail BadInput { message: "no logs were found: they go in FOLDER/RECIPE/CELL.csv" }
   }
 
   study
+}
+
+// Adds the recipes in the folder, with no cells yet.
+fn Study.list(edit self, folder: Path, edit entries: List<Entry>) {
+  for recipe_name in visible_names(folder) {
+    recipe_folder: Path = "{folder}/{recipe_name}"
+    shown_name = printf.replace_control_chars(recipe_name)
+    if io.stat(recipe_folder)?.kind != :folder {
+      @ignored.push(shown_name)
+      continue
+    }
+
+    for file_name in visible_names(recipe_folder) {
+      name = "{shown_name}/{printf.replace_control_chars(file_name)}"
+      if file_name.lower_ascii().ends_with(".csv") {
+        entries.push(Entry { path: "{recipe_folder}/{file_name}", name, recipe: @recipes.size })
+      } else {
+        @ignored.push(name)
+      }
+    }
+
+    @recipes.push(Recipe { name: shown_name, cells: [] })
+  }
+}
+
+// Reads the first log, together with as many of the next as it can open. One that won't open comes
+// first in the next call, which reports why, or succeeds if too many files were open.
+fn read_some(entries: [Entry], thresholds: Thresholds, protocol: Protocol) -> List<Cell> {
+  require entries.size > 0
+
+  var opened = List<logs.Log>()
+  opened.push(logs.open(entries[0].path) catch rows.Damage(damage) {
+    fail damaged(entries[0].name, damage)
+  })
+
+  for entry in entries[1..].first_items(max_open_logs - 1) {
+    opened.push(logs.open(entry.path) catch _ { break })
+  }
+
+  logs.read_all(opened, thresholds, logs.Sizes {}, (at, take timeline) => {
+    Cell.of(entries[at].name, timeline.steps, protocol)
+  }) catch logs.DamagedLog(bad) {
+    fail damaged(entries[bad.log].name, bad.damage)
+  }
 }
 
 fn visible_names(folder: Path) -> List<Text> {

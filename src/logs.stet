@@ -1,57 +1,73 @@
-// Turns a log file into its steps. The cores each read, parse and integrate one piece at a time, so
-// the samples of a long log are never all in memory.
+// Turns log files into their steps. The cores each read, parse and integrate one piece at a time,
+// so the samples of a long log are never all in memory.
 import cores
 import io
 import ./rows { Damage, Layout, Problem, Rows }
 import ./samples { Sample, Samples }
 import ./steps { Thresholds, Timeline }
 
-// Small enough that a piece's text and its samples stay in one core's cache. Where the pieces end
-// doesn't depend on the number of cores, so neither do the totals.
-const default_piece_bytes = 256 * 1024
+// Where the pieces and chunks end doesn't depend on the number of cores, so neither do the totals.
+pub data Sizes {
+  piece: Size = 4 << 20,    // the bytes that a core takes on at a time
+  chunk: Size = 128 << 10,  // how many of those it reads at once, which stay in its cache
+} where piece > 0, chunk > 0
 
 // How much is read at a time while looking for the end of a line.
 const line_search_bytes = 1024
 
-// A log, as far as it had been written when it was opened.
+// The system copies fastest from the start of a cache line.
+const read_alignment = 64
+
+// A file, as far as it had been written when it was opened.
 type Source { file: io.File, size: Size }
 
-fn Source.read(self, from: Size, most_bytes: Size) -> List<u8> {
-  require from <= @size
-
-  @file.read_exact(from, min(most_bytes, @size - from)) else fail @file.error(:changed)
+fn Source.read(self, from: Size, edit into: [u8]) {
+  if @file.read_at(from, edit into) < into.size { fail @file.error(:changed) }
 }
 
-// Returns the bytes from `from` through the next newline, or to the end of the log.
-fn Source.rest_of_line(self, from: Size) -> List<u8> {
-  var line = List<u8>()
-  for at in from..@size by line_search_bytes {
-    more = @read(at, line_search_bytes)
-    if more.find('\n') is some(end) { return line + more[..end + 1] }
-    line.extend(more)
+// Returns the offset after the first newline in `from..to`.
+fn Source.after_newline(self, from: Size, to: Size) -> Size? {
+  var buffer = [u8(0); line_search_bytes]
+  for at in from..to by line_search_bytes {
+    edit text = buffer[..min(line_search_bytes, to - at)]
+    @read(at, edit text)
+    if text.find('\n') is some(newline) { return at + newline + 1 }
   }
 
-  line
+  none
+}
+
+fn Source.end_of_line(self, from: Size) -> Size { @after_newline(from, @size) else @size }
+
+// Passes on the lines in `from..to`, a chunk at a time, until `handle` returns false.
+fn Source.each_chunk(self, from: Size, to: Size, chunk_bytes: Size, handle: fn([u8]) -> Bool) {
+  var buffer = List<u8>(), at = from, capacity = chunk_bytes
+  while at < to {
+    // A line that the last chunk cut off is read again.
+    skipped = at % read_alignment
+    size = min(capacity, to - at + skipped)
+    buffer.grow_to(size, 0)
+    @read(at - skipped, edit buffer[..size])
+    text = buffer[min(skipped, size)..size]
+    whole_bytes = if at + text.size == to { text.size } else { (text.find_last('\n') else -1) + 1 }
+    if whole_bytes == 0 { capacity *= 2 } else if not handle(text[..whole_bytes]) { return }
+
+    at += whole_bytes
+  }
 }
 
 // What some consecutive lines hold. If there's a problem, it's with the last of them. A piece can't
 // report that itself, since it doesn't know how many lines precede it, or whether they're sound.
-data Piece { lines: Size, ends: Ends?, timeline: Timeline, problem: Problem? }
+data Piece {
+  lines: Size = 0,
+  ends: Ends? = none,
+  timeline: Timeline = Timeline.new(),
+  problem: Problem? = none,
+}
+
 data Ends { first: Sample, first_line: Size, last: Sample }
 
-// A line belongs to the piece that holds the newline before it, so the header is in none.
-fn Source.piece(self, from: Size, bytes: Size, layout: Layout, thresholds: Thresholds) -> Piece {
-  var text = @read(from, bytes + line_search_bytes)
-  own_bytes = min(bytes, text.size)
-  newline = text[..own_bytes].find('\n')
-    else return Piece { lines: 0, ends: none, timeline: Timeline.new(), problem: none }
-
-  match text[own_bytes..].find('\n') {
-    some(end) => text.truncate(own_bytes + end + 1)
-    none => text.extend(@rest_of_line(from + text.size))
-  }
-
-  found = layout.parse_rows(text[newline + 1..])
+fn Piece.of(found: Rows, thresholds: Thresholds) -> Piece {
   Piece {
     lines: found.lines,
     ends: ends_of(found),
@@ -70,45 +86,112 @@ fn ends_of(found: Rows) -> Ends? {
   }
 }
 
-// The pieces so far.
-data Progress { lines: Size, last: Sample?, timeline: Timeline }
+// Adds the lines that come next.
+fn Piece.append(edit self, later: Piece, thresholds: Thresholds) {
+  require @problem is none
 
-fn Progress.add(edit self, piece: Piece, thresholds: Thresholds) {
-  if piece.ends is some(ends) {
-    // The interval between two pieces is in neither of them.
-    if @last is some(last) {
-      if ends.first.time < last.time {
-        fail Damage { line: @lines + ends.first_line, problem: :time_goes_back }
+  if later.ends is some(theirs) {
+    first_line = @lines + theirs.first_line
+    match @ends {
+      none => @ends = Ends { ..theirs, first_line }
+      some(ours) if theirs.first.time < ours.last.time => {
+        (@lines, @problem) = (first_line, :time_goes_back)
+        return
       }
-
-      @timeline.append(steps.split(Samples.of([last, ends.first]), thresholds))
+      some(ours) => {
+        // The interval between two pieces is in neither of them.
+        @timeline.append(steps.split(Samples.of([ours.last, theirs.first]), thresholds))
+        @ends = Ends { ..ours, last: theirs.last }
+      }
     }
 
-    @timeline.append(piece.timeline)
-    @last = ends.last
+    @timeline.append(later.timeline)
   }
 
-  @lines += piece.lines
-  if piece.problem is some(problem) { fail Damage { line: @lines, problem } }
+  @lines += later.lines
+  @problem = later.problem
 }
 
-pub fn read(
-  path: Path,
-  thresholds: Thresholds,
-  piece_bytes: Size = default_piece_bytes,
-) -> Timeline {
-  require piece_bytes > 0
+// An open log, whose header is sound.
+pub type Log { source: Source, layout: Layout }
 
+pub fn open(path: Path) -> Log {
   file = io.open(path)
   stat = file.stat()
   if stat.kind != :file { fail file.error(:not_file) }
   source = Source { file, size: stat.size }
-  layout = rows.parse_header(source.rest_of_line(0))
+  var header = List.filled(source.end_of_line(0), u8(0))
+  source.read(0, edit header)
+  Log { source, layout: rows.parse_header(header) }
+}
+
+// A line belongs to the piece that holds the newline before it, so the header is in none.
+fn Log.piece(self, from: Size, to: Size, thresholds: Thresholds, chunk_bytes: Size) -> Piece {
+  var piece = Piece {}
+  start = @source.after_newline(from, to) else return piece
+  @source.each_chunk(start, @source.end_of_line(to), chunk_bytes, text => {
+    piece.append(Piece.of(@layout.parse_rows(text), thresholds), thresholds)
+    piece.problem is none
+  })
+
+  piece
+}
+
+// The bytes `from..to` of one of several logs.
+data Job { log: Size, from: Size, to: Size }
+
+// `log` is the position of the log that's damaged.
+pub data DamagedLog { log: Size, damage: Damage }
+
+// What the finished logs came to, and the pieces so far of the next one.
+data Progress<T> { finished: List<T>, unfinished: Piece }
+
+// Returns what `summarize` makes of each log's position and steps, or fails for the first bad log.
+// The cores go straight on from one log to the next.
+pub fn read_all<T: Copy + Owned>(
+  all: [Log],
+  thresholds: Thresholds,
+  sizes: Sizes,
+  summarize: concurrent fn(Size, take Timeline) -> T,
+) -> List<T> {
+  var jobs = List<Job>()
+  for position, log in all {
+    for from in 0..log.source.size by sizes.piece {
+      jobs.push(Job { log: position, from, to: min(from + sizes.piece, log.source.size) })
+    }
+  }
+
   cores.fold(
-    List.filled_by(source.size.ceil_div(piece_bytes), index => index * piece_bytes),
+    jobs,
     :in_order,
-    Progress { lines: 1, last: none, timeline: Timeline.new() },
-    from => source.piece(from, piece_bytes, layout, thresholds),
-    (edit progress, take piece) => progress.add(piece, thresholds),
-  ).timeline
+    Progress<T> { finished: [], unfinished: Piece {} },
+    job => (job, all[job.log].piece(job.from, job.to, thresholds, sizes.chunk)),
+    (edit progress, take done) => {
+      job = done.0
+      progress.unfinished.append(done.1, thresholds)
+      if progress.unfinished.problem is some(problem) {
+        header_lines = 1
+        damage = Damage { line: header_lines + progress.unfinished.lines, problem }
+        fail DamagedLog { log: job.log, damage }
+      }
+
+      if job.to == all[job.log].source.size {
+        whole = replace(edit progress.unfinished, Piece {})
+        progress.finished.push(summarize(job.log, whole.timeline))
+      }
+    },
+  ).finished
+}
+
+pub fn read(path: Path, thresholds: Thresholds, sizes: Sizes = Sizes {}) -> Timeline {
+  var timelines = read_all(
+    [open(path)],
+    thresholds,
+    sizes,
+    (_, take timeline) => timeline,
+  ) catch DamagedLog(bad) {
+    fail bad.damage
+  }
+
+  timelines.remove(0)
 }

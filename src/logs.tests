@@ -5,17 +5,19 @@ with Fs, Disk, FileInfo, FileControl = FakeDisk.new()
 const thresholds = Thresholds { rest_current: 0.0, max_gap: 100.0 }
 
 type PieceBytes = Int where 1 <= it <= 60
+type ChunkBytes = Int where 1 <= it <= 100
 type Amperes = Int where -1 <= it <= 1
 type Line = sample(seconds: u8, current: Amperes) | blank
 
-fn read_text(text: Str, piece_bytes: Size) -> Timeline {
+fn read_text(text: Str, sizes: Sizes) -> Timeline {
   Fs.files["log.csv"] = copy text.bytes
-  read("log.csv", thresholds, piece_bytes)
+  read("log.csv", thresholds, sizes)
 }
 
 test "each row is read once, wherever the pieces end" (
   lines: List<Line>,
   piece_bytes: PieceBytes,
+  chunk_bytes: ChunkBytes,
   is_windows: Bool,
   has_last_ending: Bool,
 ) {
@@ -30,25 +32,55 @@ test "each row is read once, wherever the pieces end" (
   }
 
   if has_last_ending { text.add(ending) }
-  expect read_text(text, piece_bytes).steps == steps.split(Samples.of(written), thresholds).steps
+  expected = steps.split(Samples.of(written), thresholds).steps
+  expect read_text(text, Sizes { piece: piece_bytes }).steps == expected
+  expect read_text(text, Sizes { piece: 5 * piece_bytes, chunk: chunk_bytes }).steps == expected
 }
 
 test "the first damaged line is named, wherever the pieces end" {
   start = "time_s,current_a,voltage_v\n1,1,3\n\n2,1,3\n\n\n"
-  piece_bytes = each(1..60)
-  expect read_text("{start}1,1,3\nx\n", piece_bytes) fails Damage {
-    line: 7,
-    problem: :time_goes_back,
-  }
+  bytes = each(1..60)
+  sizes = each(Sizes { piece: bytes }, Sizes { chunk: bytes })
+  expect read_text("{start}1,1,3\nx\n", sizes) fails Damage { line: 7, problem: :time_goes_back }
 
-  expect read_text("{start}3,1,x\n0,1,3\n", piece_bytes) fails Damage {
+  expect read_text("{start}3,1,x\n0,1,3\n", sizes) fails Damage {
     line: 7,
     problem: :not_a_number(:voltage_v),
   }
 }
 
-test "a line may be much longer than a piece" {
+test "a line may be much longer than a piece or a chunk" {
+  sizes = each(Sizes { piece: 100 }, Sizes { chunk: 100 })
   note = "n".repeat(3000)
   text = "{note},time_s,current_a,voltage_v\n{note},0,1,3\n{note},5,1,3\n"
-  expect read_text(text, 100).steps.map(step => step.flow.charge.value()) == [5.0]
+  expect read_text(text, sizes).steps.map(step => step.flow.charge.value()) == [5.0]
+}
+
+test "logs that are read together are kept apart, and the first damaged one is named" {
+  header = "time_s,current_a,voltage_v"
+  for name, rows in ["\n0,1,3\n5,1,3\n9,1,3", "", "\n0,2,3\n1,2,3\n", "\n0,1,3\n1,1", "\nx"] {
+    Fs.files["{name}.csv"] = concat([header, rows])
+  }
+
+  all = List.filled_by(5, name => open("./{name}.csv"))
+  sizes = Sizes { piece: each(1, 7, 30, 100) }
+  expect read_all(all[..3], thresholds, sizes, (at, take found) => (at, found.intervals))
+    == [(0, 2), (1, 0), (2, 1)]
+  expect read_all(all, thresholds, sizes, (at, take _) => at) fails DamagedLog {
+    log: 3,
+    damage: Damage { line: 3, problem: :wrong_cell_count(2, 3) },
+  }
+}
+
+test "a log is read as far as it went when it was opened, and is refused if it shrinks" {
+  Fs.files["log.csv"] = concat(["time_s,current_a,voltage_v\n0,1,3\n5,1,3\n"])
+  all = [open("log.csv")]
+  writer = io.open_to_write("log.csv")
+  writer.add("9,1,3\n")
+  expect read_all(all, thresholds, Sizes {}, (_, take found) => found.intervals) == [1]
+  writer.resize(33)
+  expect read_all(all, thresholds, Sizes {}, (at, take _) => at) fails io.Error {
+    reason: :changed,
+    ..,
+  }
 }

@@ -168,6 +168,20 @@ test "rank needs the tester's accuracy, a folder of recipes, and sound logs" wit
   })
 }
 
+test "of more logs than are opened at once, all are read, and the first bad one is named"
+    with scenarios {
+  with_study(() => {
+    for cell in 100..170 { write_file("study/base/{cell}.csv", cell_losing(1.0)) }
+    command = "{rank_study} --offset-error 0 --gain-error 0"
+    expect run_command(command).stdout.contains("2     base         72     216")
+
+    write_file("study/base/169.csv", "time_s\n")
+    expect run_command(command).stderr.starts_with("cycleff: base/169.csv: line 1:")
+    write_file("study/base/168.csv", "time_s,current_a,voltage_v\n0,x,3\n")
+    expect run_command(command).stderr.starts_with("cycleff: base/168.csv: line 2:")
+  })
+}
+
 // The smallest charge that counts, and then nearly the largest discharge that a log can hold.
 const lopsided = """
   time_s,current_a,voltage_v

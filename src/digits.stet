@@ -42,29 +42,30 @@ pub fn form_of(reading: Int, places: Int, is_negative: Bool) -> Form {
   u64(places + if is_negative { negative } else { 0 }) << (16 * reading)
 }
 
+pub type RowCount = Int where 0 <= it <= batch_rows
+
 pub data Batch {
   records: [u8; batch_rows * record_bytes] = [0; batch_rows * record_bytes],
   forms: [Form; batch_rows] = [0; batch_rows],
+  rows: RowCount = 0,
 }
 
-// Appends the first `count` rows, with exactly the readings that `to_float` gives. It returns
+// Appends the rows, with exactly the readings that `to_float` gives. It returns
 // false, and appends nothing, if one of them isn't a reading.
-pub fn Batch.add_to(self, edit out: Samples, count: Size) -> Bool {
-  require count <= batch_rows
-
+pub fn Batch.add_to(self, edit out: Samples) -> Bool {
   var columns = [[0.0; batch_rows]; 3]
-  var doubts = @convert(count, edit columns)
+  var doubts = @convert(edit columns)
   while doubts != 0 {
     first = lanes * masks.first_set_bit(doubts)
     doubts = masks.clear_first_set_bit(doubts)
-    for row in first..min(first + lanes, count) {
+    for row in first..min(first + lanes, @rows) {
       for reading in 0..3 {
         columns[reading][row] = @plain_reading(row, reading) else return false
       }
     }
   }
 
-  out.extend(columns[0][..count], columns[1][..count], columns[2][..count])
+  out.extend(columns[0][..@rows], columns[1][..@rows], columns[2][..@rows])
   true
 }
 
@@ -94,14 +95,12 @@ inline fn eight_digits(word: u64) -> Int {
 }
 
 // Returns a bit for each group of eight rows whose readings may be inexact or out of range.
-simd fn Batch.convert(self, count: Size, edit columns: [[F64; batch_rows]; 3]) -> u64 {
-  require count <= batch_rows
-
+simd fn Batch.convert(self, edit columns: [[F64; batch_rows]; 3]) -> u64 {
   simd512.enable()
   units = [1.0, 1e1, 1e2, 1e3, 1e4, 1e5, 1e6, 1e7]
   eights = [1.0, 1e8, 1e16, 0.0, -1.0, -1e8, -1e16, 0.0]
   var doubts: u64 = 0
-  for group in 0..count.ceil_div(lanes) {
+  for group in 0..@rows.ceil_div(lanes) {
     first = group * lanes
     quarters = @quarters(first)
 

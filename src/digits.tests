@@ -21,6 +21,7 @@ fn Batch.write(edit self, row: Size, reading: Size, number: Written) {
     record[start + 4 - number.exponent.size + at] = number.exponent[at] - '0'
   }
 
+  @rows = row + 1
   @forms[row] |= form_of(reading, number.places, number.is_negative)
 }
 
@@ -29,7 +30,7 @@ fn expect_as_to_float(numbers: [Written]) {
   var batch = Batch {}, found = Samples.of([])
   for at, number in numbers { batch.write(at / 3, at % 3, number) }
   are_readings = numbers.all(number => is_reading(number.value() else F64.nan()))
-  expect batch.add_to(edit found, numbers.size / 3) == are_readings
+  expect batch.add_to(edit found) == are_readings
   expect found.count() == if are_readings { numbers.size / 3 } else { 0 }
   for at in 0..3 * found.count() {
     sample = found.at(at / 3)
@@ -58,7 +59,7 @@ test "usual numbers are converted in lanes, to what to_float gives" (seed: u32, 
 
   expect_as_to_float(numbers)
   for at, number in numbers { batch.write(at / 3, at % 3, number) }
-  expect batch.convert(numbers.size / 3, edit columns) == 0
+  expect batch.convert(edit columns) == 0
 }
 
 test "one unusual number, in any lane, is what to_float gives or is refused" (seed: u32) {

@@ -4,6 +4,7 @@ import cores
 import io
 import ./rows { Damage, Layout, Problem, Rows }
 import ./samples { Sample, Samples }
+import ./shapes { Shapes }
 import ./steps { Thresholds, Timeline }
 
 // Where the pieces and chunks end doesn't depend on the number of cores, so neither do the totals.
@@ -39,18 +40,29 @@ fn Source.after_newline(self, from: Size, to: Size) -> Size? {
 
 fn Source.end_of_line(self, from: Size) -> Size { @after_newline(from, @size) else @size }
 
-// Passes on the lines in `from..to`, a chunk at a time, until `handle` returns false.
-fn Source.each_chunk(self, from: Size, to: Size, chunk_bytes: Size, handle: fn([u8]) -> Bool) {
+// Passes on the lines in `from..to`, a chunk at a time, until `handle` returns false. It gets
+// their size, and more bytes than that, since shapes look past the end of a line.
+fn Source.each_chunk(
+  self,
+  from: Size,
+  to: Size,
+  chunk_bytes: Size,
+  handle: fn([u8], Size) -> Bool,
+) {
   var buffer = List<u8>(), at = from, capacity = chunk_bytes
   while at < to {
     // A line that the last chunk cut off is read again.
     skipped = at % read_alignment
     size = min(capacity, to - at + skipped)
-    buffer.grow_to(size, 0)
+    buffer.grow_to(size + shapes.max_line_bytes, 0)
     @read(at - skipped, edit buffer[..size])
     text = buffer[min(skipped, size)..size]
     whole_bytes = if at + text.size == to { text.size } else { (text.find_last('\n') else -1) + 1 }
-    if whole_bytes == 0 { capacity *= 2 } else if not handle(text[..whole_bytes]) { return }
+    if whole_bytes == 0 {
+      capacity *= 2
+    } else if not handle(buffer[skipped..], whole_bytes) {
+      return
+    }
 
     at += whole_bytes
   }
@@ -129,8 +141,15 @@ pub fn open(path: Path) -> Log {
 fn Log.piece(self, from: Size, to: Size, thresholds: Thresholds, chunk_bytes: Size) -> Piece {
   var piece = Piece {}
   start = @source.after_newline(from, to) else return piece
-  @source.each_chunk(start, @source.end_of_line(to), chunk_bytes, text => {
-    piece.append(Piece.of(@layout.parse_rows(text), thresholds), thresholds)
+  var known = Shapes.new(@layout), shaped = Rows { samples: Samples.of([]), first_sample_line: 1 }
+  @source.each_chunk(start, @source.end_of_line(to), chunk_bytes, (text, end) => {
+    done = known.read(text, end, edit shaped.samples)
+    shaped.lines = shaped.samples.count()
+    piece.append(Piece.of(shaped, thresholds), thresholds)
+    if done < end and piece.problem is none {
+      piece.append(Piece.of(@layout.parse_rows(text[done..end]), thresholds), thresholds)
+    }
+
     piece.problem is none
   })
 

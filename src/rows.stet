@@ -93,6 +93,14 @@ fn Layout.parse_row(self, line: [u8]) -> Sample {
   }
 }
 
+pub fn Layout.is_sound(self, line: [u8]) -> Bool {
+  _ = @parse_row(line) catch _ { return false }
+  true
+}
+
+// Returns 0 if a row's cell holds its time, 1 for its current and 2 for its voltage.
+pub fn Layout.reading_in(self, cell: Size) -> Int? { [@time, @current, @voltage].find(cell) }
+
 pub data Rows {
   samples: Samples,
   lines: Size = 0,              // how many were read, including blank ones
@@ -120,12 +128,9 @@ fn Layout.parse_by_column(self, text: [u8]) -> Rows? {
   times = try parse_column(text, cells, @time)
   currents = try parse_column(text, cells, @current)
   voltages = try parse_column(text, cells, @voltage)
-  if goes_back(times) { return none }
-  Rows {
-    samples: Samples.of_columns(times, currents, voltages),
-    lines: cells.rows,
-    first_sample_line: 1,
-  }
+  samples = Samples.of_columns(times, currents, voltages)
+  if samples.goes_back() { return none }
+  Rows { samples, lines: cells.rows, first_sample_line: 1 }
 }
 
 fn parse_column(text: [u8], cells: Grid, column: Size) -> List<F64>? {
@@ -142,17 +147,11 @@ fn parse_column(text: [u8], cells: Grid, column: Size) -> List<F64>? {
   if are_readings(values) { values } else { none }
 }
 
-// These two count, and don't stop early, so that they vectorize.
+// This counts, and doesn't stop early, so that it vectorizes.
 simd fn are_readings(values: [F64]) -> Bool { values.count(is_reading) == values.size }
 
-simd fn goes_back(times: [F64]) -> Bool {
-  var drops = 0
-  for at in 1..times.size { drops += Int(times[at] < times[at - 1]) }
-  drops > 0
-}
-
 // The plain way, which reads any text, and words any damage.
-fn Layout.parse_by_line(self, text: [u8]) -> Rows {
+pub fn Layout.parse_by_line(self, text: [u8]) -> Rows {
   var rows = Rows { samples: Samples.of([]) }
   for line in text.lines() {
     rows.lines += 1

@@ -62,3 +62,10 @@ pub fn Samples.at(self, index: Int) -> Sample {
 
   Sample { time: @times[index], current: @currents[index], voltage: @voltages[index] }
 }
+
+// This counts, and doesn't stop early, so that it vectorizes.
+pub simd fn Samples.goes_back(self) -> Bool {
+  var drops = 0
+  for at in 1..@times.size { drops += Int(@times[at] < @times[at - 1]) }
+  drops > 0
+}

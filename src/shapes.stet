@@ -1,0 +1,229 @@
+// Reads lines that are written like one that came before.
+//
+// A tester writes most lines with their commas, points and signs in the same places. The first line
+// of each shape is read the plain way. For the rest, one comparison shows that a line has the
+// shape, so it's sound too, and one shuffle takes out its digits.
+import masks
+import cpu/simd512
+import ./digits { Batch, Form, batch_rows, record_bytes }
+import ./rows { Layout }
+import ./samples { Samples }
+
+const block = 64
+
+// The longest line that can have a shape. That many bytes have to follow the text, whatever they
+// are.
+pub const max_line_bytes = 4 * block
+
+// Byte `k` of a line can be from `lowest[k]` to `lowest[k] + span[k]`. Less that lowest, a digit is
+// its own value, and a byte that can't vary is 0. Byte `k` of the line's record is the one at
+// `sources[k]`.
+data Shape {
+  lowest: [u8; max_line_bytes] = [0; max_line_bytes],
+  span: [u8; max_line_bytes] = [255; max_line_bytes],
+  sources: [u8; record_bytes],
+  form: Form = 0,
+  size: Int where 1 <= it <= max_line_bytes,
+}
+
+// Returns none if the line is blank or damaged, or has more digits than a record holds.
+fn Shape.of(line: [u8], layout: Layout) -> Shape? {
+  require 1 <= line.size <= max_line_bytes
+
+  if not layout.is_sound(line) { return none }
+  newline = line.size - 1
+  var shape = Shape { sources: [u8(newline); record_bytes], size: line.size }
+  var cell: Size = 0, start: Size = 0, is_quoted = false
+  for at, byte in line {
+    // In a cell that isn't read, it only matters that quotes, commas and newlines stay where they
+    // are. None of those is above a comma.
+    (shape.lowest[at], shape.span[at]) = if byte > ',' { (',' + 1, 254 - ',') } else { (byte, 0) }
+    if byte == '"' { is_quoted = not is_quoted }
+    if (byte == ',' and not is_quoted) or at == newline {
+      if layout.reading_in(cell) is some(reading) {
+        if not shape.place(reading, line, start, at) { return none }
+      }
+
+      (cell, start) = (cell + 1, at + 1)
+    }
+  }
+
+  shape
+}
+
+// Describes the cell `line[from..to]`, which holds a number. It returns false if that's too long.
+fn Shape.place(edit self, reading: Int, line: [u8], from: Size, to: Size) -> Bool {
+  for at in from..to {
+    (@lowest[at], @span[at]) = if line[at].is_digit() { ('0', 9) } else { (line[at], 0) }
+  }
+
+  letter = from + (line[from..to].find_where(byte => byte is 'e' | 'E') else to - from)
+  fraction = line[from..letter].cut('.').1
+  if not @aim(line, from, letter, digits.digits_end(reading), digits.max_digits) { return false }
+  places = fraction?.count(byte => byte.is_digit()) else 0
+  @form |= digits.form_of(reading, places, is_negative: line[from..letter].has('-'))
+  if letter == to { return true }
+
+  sign = digits.exponent_start(reading)
+  if line[letter + 1] is '+' | '-' {
+    (@lowest[letter + 1], @span[letter + 1]) = ('+', '-' - '+')
+    @sources[sign] = u8(letter + 1)
+  }
+
+  @aim(line, letter, to, sign + 1 + digits.max_exponent_digits, digits.max_exponent_digits)
+}
+
+// Has the digits in `line[from..to]` go just before `end` in the record, unless they need more
+// room.
+fn Shape.aim(edit self, line: [u8], from: Size, to: Size, end: Int, room: Int) -> Bool {
+  var count = 0
+  for at in reverse from..to {
+    if not line[at].is_digit() { continue }
+    if count == room { return false }
+    count += 1
+    @sources[end - count] = u8(at)
+  }
+
+  true
+}
+
+// Adds a record for each line from `from` on, while they have this shape and the batch has room.
+// Returns where it stopped.
+inline fn Shape.copy_run<blocks>(
+  self,
+  text: [u8],
+  from: Size,
+  end: Size,
+  edit batch: Batch,
+) -> Size {
+  require end + max_line_bytes <= text.size, blocks <= 4
+
+  var lowest = [[u8(0); block]; blocks], span = [[u8(0); block]; blocks]
+  for b in 0..blocks {
+    for k in 0..block { lowest[b][k] = @lowest[b * block + k] }
+    for k in 0..block { span[b][k] = @span[b * block + k] }
+  }
+
+  (sources, form, size) = (@sources, @form, @size)
+  var at = from, row = batch.rows
+  while row < batch_rows and at + size <= end {
+    var record = [u8(0); record_bytes], misfits: u64 = 0
+    for b in 0..blocks {
+      var values = [u8(0); block]
+      for k in 0..block { values[k] = text[at + b * block + k] -% lowest[b][k] }
+      misfits |= masks.bitmask_x64(k => values[k] > span[b][k])
+      for k in 0..record_bytes {
+        value = values[Int(sources[k] % block)]
+        record[k] = if sources[k] >= b * block { value } else { record[k] }
+      }
+    }
+
+    if misfits != 0 { break }
+    for k in 0..record_bytes { batch.records[row * record_bytes + k] = record[k] }
+    batch.forms[row] = form
+    row += 1
+    at += size
+  }
+
+  batch.rows = row
+  at
+}
+
+const hash_bits = 12
+const max_shapes = 256
+
+// Lines of one shape have their punctuation, which is below '0', in the same places.
+inline fn hash_of_line(text: [u8], from: Size) -> Size {
+  require from + max_line_bytes <= text.size
+
+  var hash: u64 = 0
+  for at in from..from + max_line_bytes by block {
+    newlines = masks.bitmask_x64(k => text[at + k] == '\n')
+    punctuation = masks.bitmask_x64(k => text[at + k] < '0') & (newlines ^ (newlines -% 1))
+    hash = (hash.rotate_left(32) ^ punctuation) *% 0x9e37_79b9_7f4a_7c15
+    if newlines != 0 { break }
+  }
+
+  Int(hash >> (64 - hash_bits))
+}
+
+// Learning a shape takes longer than reading a line any other way. So after the first few, each has
+// to be earned by lines that were read by their shape.
+const free_shapes = 64
+const lines_per_shape = 64
+
+// The shapes that one log's lines have had.
+pub type Shapes {
+  layout: Layout,
+  known: List<Shape> = [],
+  by_hash: [u8; 1 << hash_bits] = [0; 1 << hash_bits],  // the position of the shape to try
+  credit: Int = free_shapes * lines_per_shape,
+  batch: Batch = Batch {},
+}
+
+pub fn Shapes.new(layout: Layout) -> Shapes { Shapes { layout } }
+
+// Sets `out` to a sample for each of some lines at the start of `text[..end]`, and returns their
+// size in bytes. They're all sound, and the rest are left to `parse_rows`.
+pub fn Shapes.read(edit self, text: [u8], end: Size, edit out: Samples) -> Size {
+  require end + max_line_bytes <= text.size
+
+  out.clear()
+  var done: Size = 0, is_stuck = false
+  while done < end and not is_stuck {
+    @batch.rows = 0
+    var at = @copy_lines(text, done, end)
+    while at < end and @batch.rows < batch_rows and not is_stuck {
+      is_stuck = not @learn(text, at, end)
+      at = @copy_lines(text, at, end)
+    }
+
+    if not @batch.add_to(edit out) { break }
+    @credit += @batch.rows
+    done = at
+  }
+
+  if out.goes_back() {
+    out.clear()
+    return 0
+  }
+
+  done
+}
+
+// Learns the shape of the line at `at`, or returns false.
+fn Shapes.learn(edit self, text: [u8], at: Size, end: Size) -> Bool {
+  require at <= end, end + max_line_bytes <= text.size
+
+  if @credit < lines_per_shape { return false }
+  @credit -= lines_per_shape
+  newline = text[at..end].first_items(max_line_bytes).find('\n') else return false
+  shape = Shape.of(text[at..at + newline + 1], @layout) else return false
+  if @known.size == max_shapes { @known.clear() }
+  @by_hash[hash_of_line(text, at)] = u8(@known.size)
+  @known.push(shape)
+  true
+}
+
+// Adds lines to the batch while their shapes are known and it has room. Returns where it stopped.
+simd fn Shapes.copy_lines(edit self, text: [u8], from: Size, end: Size) -> Size {
+  require end + max_line_bytes <= text.size
+
+  simd512.enable()
+  var at = from
+  while at < end {
+    shape = @known.get(@by_hash[hash_of_line(text, at)]) else break
+    next = if shape.size <= block {
+      shape.copy_run<1>(text, at, end, edit @batch)
+    } else if shape.size <= 2 * block {
+      shape.copy_run<2>(text, at, end, edit @batch)
+    } else {
+      shape.copy_run<4>(text, at, end, edit @batch)
+    }
+
+    if next == at { break }
+    at = next
+  }
+
+  at
+}

@@ -16,17 +16,23 @@ pub const max_digits = 16
 pub const max_exponent_digits = 3
 
 // Few enough that a batch stays in the fastest cache.
-pub const batch_rows = 256
+pub const batch_rows = 128
+
+// A batch has room for this many more rows, which can be written before they're known to be wanted.
+pub const spare_rows = 3
+const capacity = batch_rows + spare_rows
 
 const lanes = 8
 
 // What an exponent's four bytes come to, as a number, if it's E-000.
 const minus_zero = 1000 * ('-' - '+')
 
-// Up to these, a power of ten and an integer are exact as floats, so their quotient is rounded
-// once.
-const max_exact_places = 22
-const max_exact_integer: u64 = 1 << 53
+// Up to these, `quotient` is exact.
+const max_exact_places = 20
+const exact_integers: u64 = 1 << 53
+
+// Below this, even an integer that has no places is a reading.
+const small_integers: u64 = 1 << 49
 
 pub fn digits_end(reading: Int) -> Int { max_digits * (reading + 1) }
 pub fn exponent_start(reading: Int) -> Int { 3 * max_digits + 4 * reading }
@@ -44,29 +50,30 @@ pub fn form_of(reading: Int, places: Int, is_negative: Bool) -> Form {
 
 pub type RowCount = Int where 0 <= it <= batch_rows
 
+// The records are in a list, which starts at a cache line as an array here wouldn't.
 pub data Batch {
-  records: [u8; batch_rows * record_bytes] = [0; batch_rows * record_bytes],
-  forms: [Form; batch_rows] = [0; batch_rows],
+  records: List<u8> = List.filled(capacity * record_bytes, 0),
+  forms: [Form; capacity] = [0; capacity],
   rows: RowCount = 0,
-}
+} where records.size == capacity * record_bytes
 
-// Appends the rows, with exactly the readings that `to_float` gives. It returns
-// false, and appends nothing, if one of them isn't a reading.
-pub fn Batch.add_to(self, edit out: Samples) -> Bool {
-  var columns = [[0.0; batch_rows]; 3]
-  var doubts = @convert(edit columns)
-  while doubts != 0 {
-    first = lanes * masks.first_set_bit(doubts)
-    doubts = masks.clear_first_set_bit(doubts)
-    for row in first..min(first + lanes, @rows) {
-      for reading in 0..3 {
-        columns[reading][row] = @plain_reading(row, reading) else return false
+// Writes the rows into `out` from `at` on, with exactly the readings that `to_float` gives, and
+// perhaps rubbish after them. It returns false if one of them isn't a reading.
+pub fn Batch.write_to(self, edit out: Samples, at: Size) -> Bool {
+  out.overwrite(at, at + batch_rows, (edit times, edit currents, edit voltages) => {
+    var doubts = @convert(edit times, edit currents, edit voltages)
+    while doubts != 0 {
+      first = lanes * masks.first_set_bit(doubts)
+      doubts = masks.clear_first_set_bit(doubts)
+      for row in first..min(first + lanes, @rows) {
+        times[row] = @plain_reading(row, 0) else return false
+        currents[row] = @plain_reading(row, 1) else return false
+        voltages[row] = @plain_reading(row, 2) else return false
       }
     }
-  }
 
-  out.extend(columns[0][..@rows], columns[1][..@rows], columns[2][..@rows])
-  true
+    true
+  })
 }
 
 // The slow way, for any digits and any exponent.
@@ -95,63 +102,121 @@ inline fn eight_digits(word: u64) -> Int {
 }
 
 // Returns a bit for each group of eight rows whose readings may be inexact or out of range.
-simd fn Batch.convert(self, edit columns: [[F64; batch_rows]; 3]) -> u64 {
+simd fn Batch.convert(self, edit times: [F64], edit currents: [F64], edit voltages: [F64]) -> u64 {
+  require times.size == batch_rows, currents.size == batch_rows, voltages.size == batch_rows
+
   simd512.enable()
-  units = [1.0, 1e1, 1e2, 1e3, 1e4, 1e5, 1e6, 1e7]
-  eights = [1.0, 1e8, 1e16, 0.0, -1.0, -1e8, -1e16, 0.0]
-  var doubts: u64 = 0
+  var doubts: u64 = 0, exponents = [i16(0); 32], forms = [u16(0); 32]
+  var scales = Scales.of(exponents, forms)
   for group in 0..@rows.ceil_div(lanes) {
     first = group * lanes
     quarters = @quarters(first)
 
-    // How many places each integer is shifted by. A shift to the left wraps, to a large number.
-    var places = [u16(0); 32], scales = [u16(0); 32]
+    // Most groups are scaled just as the one before was.
+    var changes = [u16(0); 32]
     for k in 0..32 {
-      exponent = u16.wrap(quarters[3][k])
       form = u16.wrap(@forms[first + k / 4] >> (16 * (k % 4)))
-      places[k] = (form & (negative - 1))
-        +% if exponent >= minus_zero { exponent -% minus_zero } else { 0 -% exponent }
-      scales[k] = places[k] | (form & negative)
+      changes[k] = u16.wrap(quarters[3][k] ^ exponents[k]) | (form ^ forms[k])
+      (exponents[k], forms[k]) = (quarters[3][k], form)
     }
 
-    var words = [u64(0); lanes]
-    for k in 0..lanes {
-      low = u32(scales[4 * k]) | (u32(scales[4 * k + 1]) << 16)
-      high = u32(scales[4 * k + 2]) | (u32(scales[4 * k + 3]) << 16)
-      words[k] = u64(low) | (u64(high) << 32)
-    }
+    if masks.bitmask_x32(k => changes[k] != 0) != 0 { scales = Scales.of(exponents, forms) }
 
-    var all_bits = [u64(0); lanes], largest = [0.0; lanes]
+    var all_bits = [u64(0); lanes]
     for reading in 0..3 {
-      var halves = [i32(0); 16], values = [0.0; lanes]
-      for k in 0..16 {
-        halves[k] = i32(quarters[reading][2 * k]) * 10_000 + i32(quarters[reading][2 * k + 1])
-      }
-
+      integers = join_fours(quarters[reading])
+      (divisors, inverses) = (scales.divisors[reading], scales.inverses[reading])
+      var values = [0.0; lanes]
       for k in 0..lanes {
-        integer = u64(u32.wrap(halves[2 * k])) * 100_000_000 + u64(u32.wrap(halves[2 * k + 1]))
-        scale = words[k] >> (16 * reading)
-        values[k] = F64(Int(integer)) / (units[Int(scale & 7)] * eights[Int((scale >> 3) & 7)])
-        all_bits[k] |= integer
-        largest[k] = if values[k].abs() > largest[k] { values[k].abs() } else { largest[k] }
+        values[k] = quotient(F64(Int(integers[k])), divisors[k], inverses[k])
+        all_bits[k] |= integers[k]
       }
 
-      for k in 0..lanes { columns[reading][first + k] = values[k] }
+      edit column = if reading == 0 { times } else if reading == 1 { currents } else { voltages }
+      for k in 0..lanes { column[first + k] = values[k] }
     }
 
-    var faults = masks.bitmask_x32(k => places[k] > max_exact_places)
+    var faults: u8 = 0
     for k in 0..lanes {
-      faults |= if (all_bits[k] >= max_exact_integer) | (not is_reading(largest[k])) {
-        u32(1) << k
-      } else {
-        0
-      }
+      faults |= if all_bits[k] >= scales.limit { u8(1) << k } else { 0 }
     }
 
     doubts |= u64(faults != 0) << group
   }
 
   doubts
+}
+
+// What to divide eight rows' integers by. That gives a reading, exactly, for any integer below
+// `limit`, which is 0 or a power of two.
+data Scales { divisors: [[F64; lanes]; 3], inverses: [[F64; lanes]; 3], limit: u64 }
+
+// A scale's low three bits pick a factor from the first table, and its next three from the second.
+const units = [1.0, 1e1, 1e2, 1e3, 1e4, 1e5, 1e6, 1e7]
+const eights = [1.0, 1e8, 1e16, 0.0, -1.0, -1e8, -1e16, 0.0]
+const inverse_units = [1.0, 1e-1, 1e-2, 1e-3, 1e-4, 1e-5, 1e-6, 1e-7]
+const inverse_eights = [1.0, 1e-8, 1e-16, 0.0, -1.0, -1e-8, -1e-16, 0.0]
+
+// Each row has four exponents and four forms, and the last of each is unused.
+inline fn Scales.of(exponents: [i16; 32], forms: [u16; 32]) -> Scales {
+  // How many places each integer is shifted by. A shift to the left wraps, to a large number.
+  var places = [u16(0); 32], scales = [u16(0); 32]
+  for k in 0..32 {
+    exponent = u16.wrap(exponents[k])
+    places[k] = (forms[k] & (negative - 1))
+      +% if exponent >= minus_zero { exponent -% minus_zero } else { 0 -% exponent }
+    scales[k] = places[k] | (forms[k] & negative)
+  }
+
+  var halves = [u32(0); 16], words = [u64(0); lanes]
+  for k in 0..16 {
+    halves[k] = u32(scales[2 * k]) | (u32(scales[2 * k + 1]) << 16)
+  }
+
+  for k in 0..lanes {
+    words[k] = u64(halves[2 * k]) | (u64(halves[2 * k + 1]) << 32)
+  }
+
+  var divisors = [[0.0; lanes]; 3], inverses = [[0.0; lanes]; 3]
+  for reading in 0..3 {
+    for k in 0..lanes {
+      scale = words[k] >> (16 * reading)
+      (low, high) = (Int(scale & 7), Int((scale >> 3) & 7))
+      divisors[reading][k] = units[low] * eights[high]
+      inverses[reading][k] = inverse_units[low] * inverse_eights[high]
+    }
+  }
+
+  is_inexact = masks.bitmask_x32(k => places[k] > max_exact_places) != 0
+  has_whole_number = (masks.bitmask_x32(k => places[k] == 0) & 0x7777_7777) != 0
+  limit = if is_inexact { 0 } else if has_whole_number { small_integers } else { exact_integers }
+  Scales { divisors, inverses, limit }
+}
+
+// Returns `integer / divisor`, in a fraction of the time, if the divisor is 10^n or -10^n.
+//
+// The inverse has been rounded three times, and the guess four, but the remainder is exact. So
+// before its one rounding, the result is off by less than 2^-102 of itself. That can't change how
+// it rounds, since a tie between two floats is at least 2^-54 / 5^n of it away, and n is at
+// most 20.
+inline fn quotient(integer: F64, divisor: F64, inverse: F64) -> F64 {
+  guess = integer * inverse
+  remainder = (-guess).mul_add(divisor, integer)
+  remainder.mul_add(inverse, guess)
+}
+
+// Joins each row's four numbers of four digits into one integer.
+inline fn join_fours(fours: [i16; 32]) -> [u64; lanes] {
+  var halves = [i32(0); 16], integers = [u64(0); lanes]
+  for k in 0..16 {
+    halves[k] = i32(fours[2 * k]) * 10_000 + i32(fours[2 * k + 1])
+  }
+
+  for k in 0..lanes {
+    integers[k] = u64(u32.wrap(halves[2 * k])) * 100_000_000 + u64(u32.wrap(halves[2 * k + 1]))
+  }
+
+  integers
 }
 
 // Returns a vector for each quarter of a record. It has four numbers of four digits from each of
@@ -161,11 +226,16 @@ inline fn Batch.quarters(self, first: Size) -> [[i16; 32]; 4] {
 
   var pairs = [[i16(0); 32]; 4], quarters = [[i16(0); 32]; 4]
   for pair in 0..4 {
-    (even, odd) = (@fours(first + 2 * pair), @fours(first + 2 * pair + 1))
-    for k in 0..32 {
-      at = k / 8 * 4 + k % 4
-      pairs[pair][k] = narrowed(if k % 8 < 4 { even[at] } else { odd[at] })
+    (even, odd) = (@twos(first + 2 * pair), @twos(first + 2 * pair + 1))
+
+    // This order, and this clamp, are those of the instruction that packs two vectors into one.
+    var both = [u8(0); 64]
+    for k in 0..64 {
+      at = k / 16 * 8 + k % 8
+      both[k] = u8((if k % 16 < 8 { even[at] } else { odd[at] }).clamp(0, 255))
     }
+
+    pairs[pair] = join_neighbors(both, 100)
   }
 
   for quarter in 0..4 {
@@ -175,27 +245,26 @@ inline fn Batch.quarters(self, first: Size) -> [[i16; 32]; 4] {
   quarters
 }
 
-// Joins a record's digits into twos, and then fours.
-inline fn Batch.fours(self, row: Size) -> [i32; 16] {
+inline fn Batch.twos(self, row: Size) -> [i16; 32] {
   require row < batch_rows
 
-  var bytes = [u8(0); 64], weights = [i8(0); 64], twos = [i16(0); 32], fours = [i32(0); 16]
+  var bytes = [u8(0); 64]
   for k in 0..64 { bytes[k] = @records[row * record_bytes + k] }
+  join_neighbors(bytes, 10)
+}
 
-  // With literal weights, the next loop takes four instructions and not one.
+// This is one instruction, so long as it clamps and its weights aren't literals.
+inline fn join_neighbors(digits: [u8; 64], base: i8) -> [i16; 32] {
+  var weights = [i8(0); 64], joined = [i16(0); 32]
   for k in 0..64 {
-    weights[k] = if k % 2 == 0 { 10 } else { 1 }
+    weights[k] = if k % 2 == 0 { base } else { 1 }
   }
 
   for k in 0..32 {
-    twos[k] = narrowed(
-      i32(bytes[2 * k]) * i32(weights[2 * k]) + i32(bytes[2 * k + 1]) * i32(weights[2 * k + 1])
-    )
+    (high, low) = (2 * k, 2 * k + 1)
+    sum = i32(digits[high]) * i32(weights[high]) + i32(digits[low]) * i32(weights[low])
+    joined[k] = i16(sum.clamp(-32_768, 32_767))
   }
 
-  for k in 0..16 { fours[k] = i32(twos[2 * k]) * 100 + i32(twos[2 * k + 1]) }
-  fours
+  joined
 }
-
-// No number of four digits is changed. The clamp is what the instructions that narrow do.
-inline fn narrowed(number: i32) -> i16 { i16(number.clamp(-32_768, 32_767)) }

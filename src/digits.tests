@@ -30,13 +30,21 @@ fn expect_as_to_float(numbers: [Written]) {
   var batch = Batch {}, found = Samples.of([])
   for at, number in numbers { batch.write(at / 3, at % 3, number) }
   are_readings = numbers.all(number => is_reading(number.value() else F64.nan()))
-  expect batch.add_to(edit found) == are_readings
-  expect found.count() == if are_readings { numbers.size / 3 } else { 0 }
-  for at in 0..3 * found.count() {
+  expect batch.write_to(edit found, 0) == are_readings
+  if not are_readings { return }
+  for at in 0..numbers.size {
     sample = found.at(at / 3)
     value = [sample.time, sample.current, sample.voltage][at % 3]
     expect (numbers[at], value.bits()) == (numbers[at], numbers[at].value()?.bits() else 1)
   }
+}
+
+fn are_converted_in_lanes(numbers: [Written]) -> Bool {
+  var batch = Batch {}, found = Samples.of([])
+  for at, number in numbers { batch.write(at / 3, at % 3, number) }
+  found.overwrite(0, batch_rows, (edit times, edit currents, edit voltages) => {
+    batch.convert(edit times, edit currents, edit voltages) == 0
+  })
 }
 
 fn any_digits(edit rng: random.Rng, size: Int) -> Text {
@@ -44,9 +52,9 @@ fn any_digits(edit rng: random.Rng, size: Int) -> Text {
 }
 
 test "usual numbers are converted in lanes, to what to_float gives" (seed: u32, rows: u8) {
-  var rng = random.new(seed), batch = Batch {}, columns = [[0.0; batch_rows]; 3]
-  numbers = List.filled_by(3 * (Int(rows) + 1), _ => {
-    size = 1 + rng.below(15)
+  var rng = random.new(seed)
+  numbers = List.filled_by(3 * (Int(rows) % batch_rows + 1), _ => {
+    size = 1 + rng.below(14)
     places = rng.below(size + 1)
     exponent = places - rng.below(max_exact_places + 1)
     Written {
@@ -58,8 +66,27 @@ test "usual numbers are converted in lanes, to what to_float gives" (seed: u32, 
   })
 
   expect_as_to_float(numbers)
-  for at, number in numbers { batch.write(at / 3, at % 3, number) }
-  expect batch.convert(edit columns) == 0
+  expect are_converted_in_lanes(numbers)
+}
+
+// An integer is as near to a tie as any can be, if doubling it enough times leaves it 1 away from a
+// multiple of 5^places.
+test "the quotients that are nearest to a tie round as to_float does" {
+  places = each(1..=max_exact_places)
+  modulus = Int(5).pow(places)
+  var numbers = List<Written>(), residue = 1
+  for _ in 0..batch_rows / 2 {
+    residue = (residue + residue % 2 * modulus) / 2
+    for bits in 51..=53 {
+      multiple = ((Int(1) << bits) / modulus - 1) * modulus
+      for integer in [multiple + residue, multiple - residue] {
+        numbers.push(Written { digits: "{integer}", exponent: "-{places}" })
+      }
+    }
+  }
+
+  expect_as_to_float(numbers)
+  expect are_converted_in_lanes(numbers)
 }
 
 test "one unusual number, in any lane, is what to_float gives or is refused" (seed: u32) {
@@ -86,6 +113,8 @@ test "the edges of what's exact, and of what's a reading" {
     Written { digits: "1000000000000001", is_negative: true },
     Written { digits: "0", is_negative: true },
     Written { digits: "0", exponent: "+999" },
+    Written { digits: "7", exponent: "-20" },
+    Written { digits: "7", exponent: "-21" },
     Written { digits: "7", exponent: "-22" },
     Written { digits: "7", exponent: "-23" },
     Written { digits: "7", exponent: "-32" },

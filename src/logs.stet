@@ -54,7 +54,7 @@ fn Source.each_chunk(
     // A line that the last chunk cut off is read again.
     skipped = at % read_alignment
     size = min(capacity, to - at + skipped)
-    buffer.grow_to(size + shapes.max_line_bytes, 0)
+    buffer.grow_to(size + shapes.padding, 0)
     @read(at - skipped, edit buffer[..size])
     text = buffer[min(skipped, size)..size]
     whole_bytes = if at + text.size == to { text.size } else { (text.find_last('\n') else -1) + 1 }

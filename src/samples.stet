@@ -41,18 +41,26 @@ pub fn Samples.push(edit self, sample: Sample) {
   @voltages.push(sample.voltage)
 }
 
-pub fn Samples.extend(edit self, times: [F64], currents: [F64], voltages: [F64]) {
-  require currents.size == times.size, voltages.size == times.size
+// Has `write` set the times, currents and voltages in `from..to`, which are added if they're new.
+pub inline fn Samples.overwrite<R>(
+  edit self,
+  from: Size,
+  to: Size,
+  write: fn(edit [F64], edit [F64], edit [F64]) -> R,
+) -> R {
+  require from <= to
 
-  @times.extend(times)
-  @currents.extend(currents)
-  @voltages.extend(voltages)
+  if @times.size < to { @resize(to) }
+  write(edit @times[from..to], edit @currents[from..to], edit @voltages[from..to])
 }
 
-pub fn Samples.clear(edit self) {
-  @times.clear()
-  @currents.clear()
-  @voltages.clear()
+pub fn Samples.resize(edit self, count: Size) {
+  @times.grow_to(count, 0.0)
+  @currents.grow_to(count, 0.0)
+  @voltages.grow_to(count, 0.0)
+  @times.truncate(count)
+  @currents.truncate(count)
+  @voltages.truncate(count)
 }
 
 pub fn Samples.count(self) -> Size { @times.size }

@@ -11,9 +11,14 @@ import ./samples { Samples }
 
 const block = 64
 
-// The longest line that can have a shape. That many bytes have to follow the text, whatever they
-// are.
-pub const max_line_bytes = 4 * block
+// The longest line that can have a shape.
+const max_line_bytes = 4 * block
+
+// How many lines are copied before asking whether they fit.
+const burst = digits.spare_rows + 1
+
+// This many bytes have to follow the text. It doesn't matter what they are.
+pub const padding = burst * max_line_bytes
 
 // Byte `k` of a line can be from `lowest[k]` to `lowest[k] + span[k]`. Less that lowest, a digit is
 // its own value, and a byte that can't vary is 0. Byte `k` of the line's record is the one at
@@ -96,7 +101,7 @@ inline fn Shape.copy_run<blocks>(
   end: Size,
   edit batch: Batch,
 ) -> Size {
-  require end + max_line_bytes <= text.size, blocks <= 4
+  require from <= end, end + padding <= text.size, blocks <= 4
 
   var lowest = [[u8(0); block]; blocks], span = [[u8(0); block]; blocks]
   for b in 0..blocks {
@@ -105,24 +110,52 @@ inline fn Shape.copy_run<blocks>(
   }
 
   (sources, form, size) = (@sources, @form, @size)
-  var at = from, row = batch.rows
-  while row < batch_rows and at + size <= end {
-    var record = [u8(0); record_bytes], misfits: u64 = 0
-    for b in 0..blocks {
-      var values = [u8(0); block]
-      for k in 0..block { values[k] = text[at + b * block + k] -% lowest[b][k] }
-      misfits |= masks.bitmask_x64(k => values[k] > span[b][k])
-      for k in 0..record_bytes {
-        value = values[Int(sources[k] % block)]
-        record[k] = if sources[k] >= b * block { value } else { record[k] }
+  var at = from, row: Size = batch.rows
+  limit = min(end, from + (batch_rows - row) * size)
+  while row < batch_rows and at < end {
+    // The whole burst fits if the most that each of its bytes came to does.
+    var values = [[u8(0); block]; burst * blocks], most = [[u8(0); block]; blocks]
+    for line in 0..burst {
+      var record = [u8(0); record_bytes]
+      for b in 0..blocks {
+        var these = [u8(0); block]
+        for k in 0..block {
+          these[k] = text[at + line * size + b * block + k] -% lowest[b][k]
+        }
+
+        for k in 0..block { most[b][k] = max(most[b][k], these[k]) }
+        for k in 0..record_bytes {
+          value = these[Int(sources[k] % block)]
+          record[k] = if b == 0 or sources[k] >= u8(b * block) { value } else { record[k] }
+        }
+
+        values[line * blocks + b] = these
       }
+
+      for k in 0..record_bytes { batch.records[(row + line) * record_bytes + k] = record[k] }
     }
 
-    if misfits != 0 { break }
-    for k in 0..record_bytes { batch.records[row * record_bytes + k] = record[k] }
-    batch.forms[row] = form
-    row += 1
-    at += size
+    for line in 0..burst { batch.forms[row + line] = form }
+
+    var misfits: u64 = 0
+    for b in 0..blocks { misfits |= masks.bitmask_x64(k => most[b][k] > span[b][k]) }
+    if misfits != 0 or at + burst * size > limit {
+      // The run ends among these lines. Where is hard to predict, so this doesn't branch.
+      var fitting: Size = 0, seen: u64 = 0
+      for line in 0..burst - 1 {
+        for b in 0..blocks {
+          seen |= masks.bitmask_x64(k => values[line * blocks + b][k] > span[b][k])
+        }
+
+        fitting += Int((seen == 0) & (at + (line + 1) * size <= limit))
+      }
+
+      batch.rows = row + fitting
+      return at + fitting * size
+    }
+
+    row += burst
+    at += burst * size
   }
 
   batch.rows = row
@@ -166,10 +199,9 @@ pub fn Shapes.new(layout: Layout) -> Shapes { Shapes { layout } }
 // Sets `out` to a sample for each of some lines at the start of `text[..end]`, and returns their
 // size in bytes. They're all sound, and the rest are left to `parse_rows`.
 pub fn Shapes.read(edit self, text: [u8], end: Size, edit out: Samples) -> Size {
-  require end + max_line_bytes <= text.size
+  require end + padding <= text.size
 
-  out.clear()
-  var done: Size = 0, is_stuck = false
+  var done: Size = 0, count: Size = 0, is_stuck = false
   while done < end and not is_stuck {
     @batch.rows = 0
     var at = @copy_lines(text, done, end)
@@ -178,13 +210,15 @@ pub fn Shapes.read(edit self, text: [u8], end: Size, edit out: Samples) -> Size 
       at = @copy_lines(text, at, end)
     }
 
-    if not @batch.add_to(edit out) { break }
+    if not @batch.write_to(edit out, count) { break }
     @credit += @batch.rows
+    count += @batch.rows
     done = at
   }
 
+  out.resize(count)
   if out.goes_back() {
-    out.clear()
+    out.resize(0)
     return 0
   }
 
@@ -193,7 +227,7 @@ pub fn Shapes.read(edit self, text: [u8], end: Size, edit out: Samples) -> Size 
 
 // Learns the shape of the line at `at`, or returns false.
 fn Shapes.learn(edit self, text: [u8], at: Size, end: Size) -> Bool {
-  require at <= end, end + max_line_bytes <= text.size
+  require at <= end, end + padding <= text.size
 
   if @credit < lines_per_shape { return false }
   @credit -= lines_per_shape
@@ -207,12 +241,15 @@ fn Shapes.learn(edit self, text: [u8], at: Size, end: Size) -> Bool {
 
 // Adds lines to the batch while their shapes are known and it has room. Returns where it stopped.
 simd fn Shapes.copy_lines(edit self, text: [u8], from: Size, end: Size) -> Size {
-  require end + max_line_bytes <= text.size
+  require end + padding <= text.size
 
   simd512.enable()
-  var at = from
-  while at < end {
-    shape = @known.get(@by_hash[hash_of_line(text, at)]) else break
+
+  // Two shapes often take turns, as when noise flips a sign, and a guess is quicker than a hash.
+  var at = from, latest: u8 = 0, earlier: u8 = 0, is_guess = false
+  while at < end and @batch.rows < batch_rows {
+    position = if is_guess { earlier } else { @by_hash[hash_of_line(text, at)] }
+    shape = @known.get(position) else break
     next = if shape.size <= block {
       shape.copy_run<1>(text, at, end, edit @batch)
     } else if shape.size <= 2 * block {
@@ -221,7 +258,14 @@ simd fn Shapes.copy_lines(edit self, text: [u8], from: Size, end: Size) -> Size 
       shape.copy_run<4>(text, at, end, edit @batch)
     }
 
-    if next == at { break }
+    if next == at {
+      if not is_guess { break }
+      is_guess = false
+      continue
+    }
+
+    is_guess = position == earlier
+    (earlier, latest) = (latest, position)
     at = next
   }
 

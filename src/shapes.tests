@@ -4,7 +4,7 @@ import random
 // newlines that follow the text would complete an unfinished line, if they were taken for its own.
 fn Shapes.checked_read(edit self, text: [u8]) -> Size {
   var found = Samples.of([])
-  done = @read(concat([text, "\n".repeat(max_line_bytes)]), text.size, edit found)
+  done = @read(concat([text, "\n".repeat(padding)]), text.size, edit found)
   expect done == 0 or text[done - 1] == '\n'
 
   plain = @layout.parse_by_line(text[..done])

@@ -2,7 +2,6 @@
 //
 // An interval belongs to the step of the sample that ends it, since testers log a step's last
 // moment more reliably than its first.
-import masks
 import ./integrals { Flow }
 import ./samples { Sample, Samples }
 
@@ -94,6 +93,17 @@ inline fn Thresholds.mode(self, current: F64) -> Kind {
   }
 }
 
+// Returns the least and the greatest current that have the same mode as this one.
+fn Thresholds.range_around(self, current: F64) -> (F64, F64) {
+  (rest, most) = (@rest_current, F64.infinity())
+  least_active = rest.nextafter(most)
+  match @mode(current) {
+    :charge => (least_active, most)
+    :discharge => (-most, -least_active)
+    :rest | :gap => (-rest, rest)
+  }
+}
+
 fn step_from(samples: Samples, first: Size, thresholds: Thresholds) -> Step {
   require first + 1 < samples.times.size
   claim result.first == first and first < result.last < samples.times.size
@@ -135,23 +145,38 @@ simd fn end_of_run(times: [F64], currents: [F64], from: Size, thresholds: Thresh
   require from < times.size, currents.size == times.size
   claim from <= result < times.size
 
+  // The currents that have one mode are a range, so only a block's extremes need testing.
+  (low, high) = thresholds.range_around(currents[from])
   var at = from
-  while at + 16 < times.size {
-    breaks = masks.bitmask_x16(k => breaks_after(times, currents, at + k, thresholds))
+  while at + 32 < times.size {
+    var least = [high; 8], most = [low; 8], longest = [0.0; 8]
+    for row in 0..4 {
+      for k in 0..8 {
+        i = at + 8 * row + k
+        (current, seconds) = (currents[i + 1], times[i + 1] - times[i])
+        least[k] = if current < least[k] { current } else { least[k] }
+        most[k] = if current > most[k] { current } else { most[k] }
+        longest[k] = if seconds > longest[k] { seconds } else { longest[k] }
+      }
+    }
+
+    var breaks: u8 = 0
+    for k in 0..8 {
+      is_break = (least[k] < low) | (most[k] > high) | (longest[k] > thresholds.max_gap)
+      breaks |= if is_break { u8(1) << k } else { 0 }
+    }
+
     if breaks != 0 { break }
-    at += 16
+    at += 32
   }
 
   while at + 1 < times.size and not breaks_after(times, currents, at, thresholds) { at += 1 }
   at
 }
 
-// The operators are the ones that don't branch, so that this vectorizes.
 inline fn breaks_after(times: [F64], currents: [F64], at: Size, thresholds: Thresholds) -> Bool {
   require at + 1 < times.size, currents.size == times.size
 
-  rest = thresholds.rest_current
-  (times[at + 1] - times[at] > thresholds.max_gap)
-    | ((currents[at] > rest) != (currents[at + 1] > rest))
-    | ((currents[at] < -rest) != (currents[at + 1] < -rest))
+  times[at + 1] - times[at] > thresholds.max_gap
+    or thresholds.mode(currents[at]) != thresholds.mode(currents[at + 1])
 }

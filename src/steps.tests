@@ -100,6 +100,17 @@ test "splitting a log in two parts changes nothing" (
   expect joined.steps == split(Samples.of(rows), thresholds).steps
 }
 
+test "one odd sample ends a long step, wherever it falls" {
+  usual = each(Current.most_rest, Current.slow_charge, Current.slow_discharge)
+  odd = each(Current.least_rest, Current.most_rest, Current.slow_charge, Current.slow_discharge)
+  wait = each(Wait.longest, Wait.too_long)
+  for before in 1..=40 {
+    rows =
+      rows_of([(usual, :short, 30), (usual, :short, before), (odd, wait, 1), (usual, :short, 40)])
+    expect split(Samples.of(rows), thresholds).steps.map(step => step.plain()) == plain_steps(rows)
+  }
+}
+
 test "a reversal with no rest doesn't cancel charge against discharge" {
   rows = rows_of([(:fast_charge, :longest, 3), (:fast_discharge, :longest, 2)])
   found = split(Samples.of(rows), thresholds).steps

@@ -26,7 +26,9 @@ pub fn Cell.of(name: Str, all: [Step], protocol: Protocol) -> Cell {
   }
 
   var cell = Cell { name, normal: [], conditioning: [], interrupted: [] }
-  for cycle in cycles.find(all, protocol) {
+  found = cycles.find(all, protocol)
+  cell.normal.reserve_exact(found.count(cycle => cycle.status == :normal))
+  for cycle in found {
     match cycle.status {
       :normal => cell.normal.push(Measured { cycle, balance: balances.of_cycle(all, cycle) })
       :conditioning =>

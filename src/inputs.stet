@@ -86,7 +86,7 @@ fn read_some(entries: [Entry], thresholds: Thresholds, protocol: Protocol) -> Li
     opened.push(logs.open(entry.path) catch _ { break })
   }
 
-  logs.read_all(opened, thresholds, logs.Sizes {}, (at, take timeline) => {
+  logs.read_all(opened, thresholds, logs.Sizes {}, (at, edit timeline) => {
     Cell.of(entries[at].name, timeline.steps, protocol)
   }) catch logs.DamagedLog(bad) {
     fail damaged(entries[bad.log].name, bad.damage)

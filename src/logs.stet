@@ -10,7 +10,7 @@ import ./steps { Thresholds, Timeline }
 // Where the pieces and chunks end doesn't depend on the number of cores, so neither do the totals.
 pub data Sizes {
   piece: Size = 4 << 20,    // the bytes that a core takes on at a time
-  chunk: Size = 128 << 10,  // how many of those it reads at once, which stay in its cache
+  chunk: Size = 124 << 10,  // how many of those it reads at once, which stay in its cache
 } where piece > 0, chunk > 0
 
 // How much is read at a time while looking for the end of a line.
@@ -47,9 +47,10 @@ fn Source.each_chunk(
   from: Size,
   to: Size,
   chunk_bytes: Size,
+  edit buffer: List<u8>,
   handle: fn([u8], Size) -> Bool,
 ) {
-  var buffer = List<u8>(), at = from, capacity = chunk_bytes
+  var at = from, capacity = chunk_bytes
   while at < to {
     // A line that the last chunk cut off is read again.
     skipped = at % read_alignment
@@ -137,22 +138,50 @@ pub fn open(path: Path) -> Log {
   Log { source, layout: rows.parse_header(header) }
 }
 
+// The memory that a piece is read in. It's handed on to a later piece, since allocating it each
+// time scatters the heap, and doubles its size.
+data Scratch { text: List<u8>, samples: Samples }
+
+// Room that's never written to costs nothing, whereas a list that grows leaves old copies behind.
+fn Scratch.new(chunk_bytes: Size) -> Scratch {
+  var scratch = Scratch { text: [], samples: Samples.of([]) }
+  scratch.text.reserve_exact(chunk_bytes + shapes.padding)
+  scratch.samples.reserve(chunk_bytes / "0,0,0\n".size)
+  scratch
+}
+
+type Shelf { idle: List<Scratch> = [] }
+
+fn Shelf.borrow(edit self) -> Scratch? { @idle.pop() }
+fn Shelf.put_back(edit self, take scratch: Scratch) { @idle.push(scratch) }
+
+locked port Scratches = Shelf { borrow, put_back }
+
 // A line belongs to the piece that holds the newline before it, so the header is in none.
 fn Log.piece(self, from: Size, to: Size, thresholds: Thresholds, chunk_bytes: Size) -> Piece {
   var piece = Piece {}
   start = @source.after_newline(from, to) else return piece
-  var known = Shapes.new(@layout), shaped = Rows { samples: Samples.of([]), first_sample_line: 1 }
-  @source.each_chunk(start, @source.end_of_line(to), chunk_bytes, (text, end) => {
-    done = known.read(text, end, edit shaped.samples)
-    shaped.lines = shaped.samples.count()
-    piece.append(Piece.of(shaped, thresholds), thresholds)
-    if done < end and piece.problem is none {
-      piece.append(Piece.of(@layout.parse_rows(text[done..end]), thresholds), thresholds)
-    }
+  var scratch = Scratches.borrow() else Scratch.new(chunk_bytes)
+  var known = Shapes.new(@layout)
+  var shaped = Rows { samples: take scratch.samples, first_sample_line: 1 }
+  @source.each_chunk(
+    start,
+    @source.end_of_line(to),
+    chunk_bytes,
+    edit scratch.text,
+    (text, end) => {
+      done = known.read(text, end, edit shaped.samples)
+      shaped.lines = shaped.samples.count()
+      piece.append(Piece.of(shaped, thresholds), thresholds)
+      if done < end and piece.problem is none {
+        piece.append(Piece.of(@layout.parse_rows(text[done..end]), thresholds), thresholds)
+      }
 
-    piece.problem is none
-  })
+      piece.problem is none
+    },
+  )
 
+  Scratches.put_back(Scratch { text: take scratch.text, samples: take shaped.samples })
   piece
 }
 
@@ -165,13 +194,13 @@ pub data DamagedLog { log: Size, damage: Damage }
 // What the finished logs came to, and the pieces so far of the next one.
 data Progress<T> { finished: List<T>, unfinished: Piece }
 
-// Returns what `summarize` makes of each log's position and steps, or fails for the first bad log.
-// The cores go straight on from one log to the next.
+// Returns what `summarize` makes of each log's position and steps, which it may keep, or fails for
+// the first bad log. The cores go straight on from one log to the next.
 pub fn read_all<T: Copy + Owned>(
   all: [Log],
   thresholds: Thresholds,
   sizes: Sizes,
-  summarize: concurrent fn(Size, take Timeline) -> T,
+  summarize: concurrent fn(Size, edit Timeline) -> T,
 ) -> List<T> {
   var jobs = List<Job>()
   for position, log in all {
@@ -180,26 +209,30 @@ pub fn read_all<T: Copy + Owned>(
     }
   }
 
-  cores.fold(
-    jobs,
-    :in_order,
-    Progress<T> { finished: [], unfinished: Piece {} },
-    job => (job, all[job.log].piece(job.from, job.to, thresholds, sizes.chunk)),
-    (edit progress, take done) => {
-      job = done.0
-      progress.unfinished.append(done.1, thresholds)
-      if progress.unfinished.problem is some(problem) {
-        header_lines = 1
-        damage = Damage { line: header_lines + progress.unfinished.lines, problem }
-        fail DamagedLog { log: job.log, damage }
-      }
+  with Scratches = Shelf {} {
+    cores.fold(
+      jobs,
+      :in_order,
+      Progress<T> { finished: [], unfinished: Piece {} },
+      job => (job, all[job.log].piece(job.from, job.to, thresholds, sizes.chunk)),
+      (edit progress, take done) => {
+        job = done.0
+        progress.unfinished.append(done.1, thresholds)
+        if progress.unfinished.problem is some(problem) {
+          header_lines = 1
+          damage = Damage { line: header_lines + progress.unfinished.lines, problem }
+          fail DamagedLog { log: job.log, damage }
+        }
 
-      if job.to == all[job.log].source.size {
-        whole = replace(edit progress.unfinished, Piece {})
-        progress.finished.push(summarize(job.log, whole.timeline))
-      }
-    },
-  ).finished
+        if job.to == all[job.log].source.size {
+          edit whole = progress.unfinished
+          progress.finished.push(summarize(job.log, edit whole.timeline))
+          whole.timeline.clear()
+          (whole.lines, whole.ends) = (0, none)
+        }
+      },
+    ).finished
+  }
 }
 
 pub fn read(path: Path, thresholds: Thresholds, sizes: Sizes = Sizes {}) -> Timeline {
@@ -207,7 +240,7 @@ pub fn read(path: Path, thresholds: Thresholds, sizes: Sizes = Sizes {}) -> Time
     [open(path)],
     thresholds,
     sizes,
-    (_, take timeline) => timeline,
+    (_, edit timeline) => replace(edit timeline, Timeline.new()),
   ) catch DamagedLog(bad) {
     fail bad.damage
   }

@@ -64,12 +64,34 @@ test "logs that are read together are kept apart, and the first damaged one is n
 
   all = List.filled_by(5, name => open("./{name}.csv"))
   sizes = Sizes { piece: each(1, 7, 30, 100) }
-  expect read_all(all[..3], thresholds, sizes, (at, take found) => (at, found.intervals))
+  expect read_all(all[..3], thresholds, sizes, (at, edit found) => (at, found.intervals))
     == [(0, 2), (1, 0), (2, 1)]
-  expect read_all(all, thresholds, sizes, (at, take _) => at) fails DamagedLog {
+  expect read_all(all, thresholds, sizes, (at, edit _) => at) fails DamagedLog {
     log: 3,
     damage: Damage { line: 3, problem: :wrong_cell_count(2, 3) },
   }
+}
+
+test "cores that read at the same time, and hand on their memory, don't mix up their pieces" {
+  written =
+    List.filled_by(40, i => Sample { time: F64(i), current: F64(i / 7 % 3 - 1), voltage: 3.5 })
+  lines = written.map(row => "{row.time},{row.current},{row.voltage}\n")
+  Fs.files["log.csv"] = concat(["time_s,current_a,voltage_v\n", lines.join("")])
+  all = [open("log.csv"), open("log.csv")]
+  expected = steps.split(Samples.of(written), thresholds).steps
+  simulate(() => {
+    // The disk may fail, but that can't turn into other steps.
+    found = read_all(
+      all,
+      thresholds,
+      Sizes { piece: 100, chunk: 80 },
+      (_, edit log) => log.steps,
+    ) catch io.Error(_) {
+      return
+    }
+
+    expect found == [expected, expected]
+  })
 }
 
 test "a log is read as far as it went when it was opened, and is refused if it shrinks" {
@@ -77,9 +99,9 @@ test "a log is read as far as it went when it was opened, and is refused if it s
   all = [open("log.csv")]
   writer = io.open_to_write("log.csv")
   writer.add("9,1,3\n")
-  expect read_all(all, thresholds, Sizes {}, (_, take found) => found.intervals) == [1]
+  expect read_all(all, thresholds, Sizes {}, (_, edit found) => found.intervals) == [1]
   writer.resize(33)
-  expect read_all(all, thresholds, Sizes {}, (at, take _) => at) fails io.Error {
+  expect read_all(all, thresholds, Sizes {}, (at, edit _) => at) fails io.Error {
     reason: :changed,
     ..,
   }

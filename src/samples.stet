@@ -54,6 +54,12 @@ pub inline fn Samples.overwrite<R>(
   write(edit @times[from..to], edit @currents[from..to], edit @voltages[from..to])
 }
 
+pub fn Samples.reserve(edit self, count: Size) {
+  @times.reserve_exact(count)
+  @currents.reserve_exact(count)
+  @voltages.reserve_exact(count)
+}
+
 pub fn Samples.resize(edit self, count: Size) {
   @times.grow_to(count, 0.0)
   @currents.grow_to(count, 0.0)

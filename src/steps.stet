@@ -41,6 +41,12 @@ pub type Timeline { pub readonly steps: List<Step> = [], pub readonly intervals:
 
 pub fn Timeline.new() -> Timeline { Timeline {} }
 
+// Empties the timeline, and keeps its memory.
+pub fn Timeline.clear(edit self) {
+  @steps.clear()
+  @intervals = 0
+}
+
 // Adds the next intervals, whatever `step` numbers them from.
 fn Timeline.push(edit self, step: Step) {
   require step.first < step.last

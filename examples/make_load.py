@@ -35,13 +35,14 @@ STYLES = {
     "plain": (THREE + "\n", lambda _, t, a, v, rng: f"{t:.3f},{a:.9f},{v:.5f}\n"),
     "eight": (EIGHT + "\r\n", eight_columns),
     "exponents": (THREE + "\n", lambda _, t, a, v, rng: f"{t:.9E},{a:.6E},{v:.6E}\n"),
-    # These are less usual. Trailing zeros are dropped, or every digit is kept.
+    # These are less usual. Trailing zeros are dropped, every digit or sign is kept, or notes vary.
     "trimmed": (THREE + "\n", lambda _, t, a, v, rng: f"{round(t, 3)},{round(a, 9)},{round(v, 5)}\n"),
     "shortest": (THREE + "\n", lambda _, t, a, v, rng: f"{t!r},{a!r},{v!r}\n"),
     "long": (THREE + "\n", lambda _, t, a, v, rng: f"{t:.18e},{a:.18e},{v:.18e}\n"),
+    "signed": (THREE + "\n", lambda _, t, a, v, rng: f"{t:+.9E},{a:+.6E},{v:+.6E}\n"),
     "notes": (
         "note," + THREE + "\n",
-        lambda _, t, a, v, rng: f'"{rng.randbytes(rng.randrange(30)).hex()}",{t:.3f},{a:.9f},{v:.5f}\n',
+        lambda _, t, a, v, rng: f'"{rng.randbytes(rng.randrange(30)).hex().replace("0", ",")}",{t:.3f},{a:.9f},{v:.5f}\n',
     ),
 }
 

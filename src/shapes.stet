@@ -165,15 +165,19 @@ inline fn Shape.copy_run<blocks>(
 const hash_bits = 12
 const max_shapes = 256
 
-// Lines of one shape have their punctuation, which is below '0', in the same places.
+// Lines of one shape have their punctuation, which is below '0', in the same places. Minus signs
+// count apart, or a tester that writes a plus or a space in their place would have two shapes
+// clash.
 inline fn hash_of_line(text: [u8], from: Size) -> Size {
   require from + max_line_bytes <= text.size
 
   var hash: u64 = 0
   for at in from..from + max_line_bytes by block {
     newlines = masks.bitmask_x64(k => text[at + k] == '\n')
-    punctuation = masks.bitmask_x64(k => text[at + k] < '0') & (newlines ^ (newlines -% 1))
-    hash = (hash.rotate_left(32) ^ punctuation) *% 0x9e37_79b9_7f4a_7c15
+    own = newlines ^ (newlines -% 1)
+    punctuation = masks.bitmask_x64(k => text[at + k] < '0') & own
+    minuses = masks.bitmask_x64(k => text[at + k] == '-') & own
+    hash = (hash.rotate_left(32) ^ punctuation ^ minuses.rotate_left(21)) *% 0x9e37_79b9_7f4a_7c15
     if newlines != 0 { break }
   }
 

@@ -104,6 +104,16 @@ test "generated logs, of mixed shapes and any width, are read as the plain way r
   expect known.checked_read(text) == text.size
 }
 
+test "a sign that flips back and forth makes just two shapes" {
+  plus = each("", "+", " ")
+  text = List
+    .filled_by(300, at => "{at + 100},{if at % 5 < 2 { "-" } else { plus }}0.001,3.5\n")
+    .join("")
+  var known = shapes_for(three)
+  expect known.checked_read(text) == text.size
+  expect known.known.size == 2
+}
+
 test "a line that has no shape is left, with all that follows it" {
   sound = "0,1,3\n"
   odd = each(

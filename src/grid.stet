@@ -9,14 +9,14 @@ const burst = 8
 // Cell `i` of the text, counting row by row, lies between `edges[i]` and `edges[i + 1] - 1`.
 pub type Grid { edges: List<u32>, width: Size, pub readonly rows: Size }
 
-// Returns none unless every line has `width` cells and a newline, and there are no quotes. It also
+// Returns none unless every line has `width` cells and a newline, and closes its quotes. It also
 // does for text whose offsets don't fit in 32 bits.
 pub fn Grid.of(text: [u8], width: Size) -> Grid? {
   require width >= 1
 
   if u32.of(text.size + block + 1) is none or text.last() != '\n' { return none }
-  (commas, rows, quotes) = count_marks(text)
-  if quotes > 0 or commas != rows * (width - 1) { return none }
+  (commas, rows, has_open_quote) = count_marks(text)
+  if has_open_quote or commas != rows * (width - 1) { return none }
 
   var edges = List.filled(1 + commas + rows + burst, u32(0))
   find_edges(text, edit edges)
@@ -36,31 +36,46 @@ pub inline fn Grid.bounds(self, text: [u8], row: Size, column: Size) -> (Size, S
   if to > from and text[to - 1] == '\r' { (from, to - 1) } else { (from, to) }
 }
 
-// Returns the numbers of commas, newlines and quotes.
-simd fn count_marks(text: [u8]) -> (Size, Size, Size) {
-  var commas = 0, newlines = 0, quotes = 0, at: Size = 0
+// Returns a bit for each byte of the block that's inside quotes. `before` is the last block's bits.
+inline fn quoted_at(text: [u8], at: Size, before: u64) -> u64 {
+  require at + block <= text.size
+
+  var quoted = masks.bitmask_x64(k => text[at + k] == '"') ^ (before >> 63)
+  if quoted == 0 { return 0 }
+  for step in 0..6 { quoted ^= quoted <<% (1 << step) }
+  quoted
+}
+
+// Returns the numbers of commas between cells and of newlines, and whether a line ends in quotes.
+simd fn count_marks(text: [u8]) -> (Size, Size, Bool) {
+  var commas = 0, newlines = 0, quoted: u64 = 0, unclosed: u64 = 0, at: Size = 0
   while at + block <= text.size {
-    commas += masks.bitmask_x64(k => text[at + k] == ',').count_ones()
-    newlines += masks.bitmask_x64(k => text[at + k] == '\n').count_ones()
-    quotes += masks.bitmask_x64(k => text[at + k] == '"').count_ones()
+    quoted = quoted_at(text, at, quoted)
+    line_ends = masks.bitmask_x64(k => text[at + k] == '\n')
+    commas += (masks.bitmask_x64(k => text[at + k] == ',') & ~quoted).count_ones()
+    newlines += line_ends.count_ones()
+    unclosed |= line_ends & quoted
     at += block
   }
 
+  var is_quoted = quoted >> 63 != 0
   for byte in text[at..] {
-    commas += Int(byte == ',')
+    if byte == '"' { is_quoted = not is_quoted }
+    commas += Int(byte == ',' and not is_quoted)
     newlines += Int(byte == '\n')
-    quotes += Int(byte == '"')
+    unclosed |= u64(byte == '\n' and is_quoted)
   }
 
-  (commas, newlines, quotes)
+  (commas, newlines, unclosed != 0)
 }
 
-// Writes the offset after each comma and newline, from `edges[1]` on, and rubbish in up to `burst`
-// more.
+// Writes the offset after each cell's comma or newline, from `edges[1]` on, and rubbish in up to
+// `burst` more.
 simd fn find_edges(text: [u8], edit edges: [u32]) {
-  var filled: Size = 1, at: Size = 0
+  var filled: Size = 1, quoted: u64 = 0, at: Size = 0
   while at + block <= text.size {
-    var marks = masks.bitmask_x64(k => (text[at + k] == ',') | (text[at + k] == '\n'))
+    quoted = quoted_at(text, at, quoted)
+    var marks = masks.bitmask_x64(k => (text[at + k] == ',') | (text[at + k] == '\n')) & ~quoted
     var next = filled
     filled += marks.count_ones()
     while next < filled {
@@ -76,8 +91,10 @@ simd fn find_edges(text: [u8], edit edges: [u32]) {
     at += block
   }
 
+  var is_quoted = quoted >> 63 != 0
   for rest in at..text.size {
-    if text[rest] is ',' | '\n' {
+    if text[rest] == '"' { is_quoted = not is_quoted }
+    if not is_quoted and text[rest] is ',' | '\n' {
       edges[filled] = u32(rest + 1)
       filled += 1
     }

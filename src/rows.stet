@@ -122,7 +122,7 @@ pub fn Layout.parse_rows(self, text: [u8]) -> Rows {
   @parse_by_column(text) else @parse_by_line(text)
 }
 
-// The fast way, for text with no quotes, blank lines or damage. It returns none for anything else.
+// A faster way, for text with no blank lines or damage. It returns none for anything else.
 fn Layout.parse_by_column(self, text: [u8]) -> Rows? {
   cells = try Grid.of(text, @width)
   times = try parse_column(text, cells, @time)
@@ -141,7 +141,7 @@ fn parse_column(text: [u8], cells: Grid, column: Size) -> List<F64>? {
   for row in 0..values.size {
     if not values[row].is_nan() { continue }
     (from, to) = cells.bounds(text, row, column)
-    values[row] = try text[from..to].trim().to_float()
+    values[row] = try unquoted(text[from..to].trim()).to_float()
   }
 
   if are_readings(values) { values } else { none }

@@ -54,13 +54,14 @@ table Spelling | text: Str {
   exponent     | "1.25E-003"
   signed       | "+4.2"
   padded       | " 3.5\t"
+  quoted       | "\"3.5\""
 }
 
 // Returns regular rows, whose time is in their third column.
 fn regular_text(cells: [(Spelling, Spelling)], ending: Str) -> List<u8> {
   var text = "0,first,0,0{ending}"
   for at, (voltage, current) in cells {
-    text.add("{voltage.text},n/a,{at / 2},{current.text}{ending}")
+    text.add("{voltage.text},\"n, a\",{at / 2},{current.text}{ending}")
   }
 
   text.into_bytes()

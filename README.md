@@ -71,11 +71,22 @@ Proved, for every input:
 Only tested:
 - A step's charge and energy agree with a plain version, which adds the intervals exactly, to within **1e-14** of the sum of the intervals' magnitudes. That's tried on generated samples, and on a log of three million rows, where the output is also the same on one core as on all.
 - Recipes whose cells behaved alike are tied, whichever of their cycles were interrupted, so long as they're ranked and no outage shifted the numbering.
-- The vector parser reads what the plain one does, and a damaged log is refused with its first bad line.
+- The vector parsers read what the plain one does, to the last bit, and a damaged log is refused with its first bad line.
 - The true efficiency of a simulated cell is within the tester's limit, and more cells never shrink that limit.
 
 Indexes and integer arithmetic that aren't proved safe are checked as the program runs.
 
 ## Speed
 
-On four cores, a study of 230 million rows (7.3 GB, already in the page cache) is ranked in 2 seconds, using 13 MB of memory. Quoted cells, exponents and numbers of over 16 characters take about three times as long. Memory grows only with the number of steps, by about 200 bytes each.
+On four cores, a study of 120 logs and 190 million rows (10 GB, already in the page cache) is ranked in 0.8 seconds, using 6 MB of memory. Half of that time is the system copying the files. That's with AVX-512, and it takes twice as long with just AVX2. `python3 examples/make_load.py tmp/load` writes that study, in which a third of the logs have plain decimals, a third have eight columns with a quoted date, and a third have exponents.
+
+It's fastest when most lines have their commas, points and signs in the same places as earlier ones, as fixed formats do. Otherwise a row takes longer:
+
+| The log has | Time for a row |
+|-|-|
+| numbers that drop their trailing zeros | twice as long |
+| free text that differs on every line, or lines of over 256 bytes | 4 times or more |
+| numbers of over 16 digits | about 10 times |
+| blank lines throughout | about 15 times |
+
+Memory grows by about 200 bytes for each step of the log that's being read, and about as much for each cycle in the study.

@@ -86,7 +86,6 @@ It's fastest when most lines have their commas, points and signs in the same pla
 |-|-|
 | numbers that drop their trailing zeros | twice as long |
 | free text that differs on every line, or lines of over 256 bytes | 4 times or more |
-| numbers of over 16 digits | about 10 times |
-| blank lines throughout | about 15 times |
+| numbers of over 16 digits, or blank lines throughout | about 10 times |
 
 Memory grows by about 200 bytes for each step of the log that's being read, and about as much for each cycle in the study.

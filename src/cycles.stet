@@ -51,9 +51,10 @@ fn is_empty_after(earlier: [Step], protocol: Protocol) -> Bool {
 // What a cycle that may be ranked has been through, in the words of README.md.
 pub spec fn is_complete(all: [Step], from: Int, to: Int, protocol: Protocol) -> Bool {
   0 <= from < to <= all.size
+    and all[from].kind == :charge
     and all[from..to].count(step => step.kind == :charge) == 1
     and all[from..to].count(step => step.kind == :discharge) == 1
-    and every step in all[from..to] { ends_as_planned(step, protocol) }
+    and every step in all[from..to] { ends_as_planned(step, protocol) and not is_idle(step) }
     and (to < all.size or all[to - 1].kind == :rest)
     and if all[..from].last_where(step => step.kind != :rest) is some(before) {
       before.kind == :discharge and ends_as_planned(before, protocol)
@@ -73,9 +74,15 @@ pub spec fn ends_as_planned(step: Step, protocol: Protocol) -> Bool {
   }
 }
 
+// A charge or a discharge that moved less than one electron.
+pub spec fn is_idle(step: Step) -> Bool {
+  step.kind != :rest and step.flow.charge.value().abs() < 1.6e-19
+}
+
 fn interruption(all: [Step], from: Size, to: Size, protocol: Protocol) -> Interruption? {
   require from < to <= all.size
-  claim if result is none { is_complete(all, from, to, protocol) }
+  proved require all[from].kind == :charge
+  claim (result is none) == is_complete(all, from, to, protocol)
 
   own = all[from..to]
   charges = own.count(step => step.kind == :charge)
@@ -103,16 +110,51 @@ fn interruption(all: [Step], from: Size, to: Size, protocol: Protocol) -> Interr
 fn next_of(all: [Step], kind: Kind, from: Size) -> Size {
   require from <= all.size
   claim from <= result <= all.size
+  claim result == all.size or all[result].kind == kind
+  claim every at in from..result { all[at].kind != kind }
 
   from + (all[from..].find_where(step => step.kind == kind) else all.size - from)
 }
 
+// The steps `from..to` run from a charge, through a discharge, up to the next charge. The log's end
+// may cut that short.
+pub spec fn is_one_cycle(all: [Step], from: Int, to: Int) -> Bool {
+  0 <= from < to <= all.size
+    and all[from].kind == :charge
+    and (every later in from..to {
+      every earlier in from..later {
+        not (all[earlier].kind == :discharge and all[later].kind == :charge)
+      }
+    })
+    and (to == all.size
+      or (all[to].kind == :charge and any at in from..to { all[at].kind == :discharge }))
+}
+
 pub fn find(all: [Step], protocol: Protocol) -> List<Cycle> {
-  claim every cycle in result {
-    if cycle.status is not :interrupted(_) { is_complete(all, cycle.from, cycle.to, protocol) }
+  // The cycles run end to end, from the first charge to the last step, and no two share a step.
+  claim every cycle in result { is_one_cycle(all, cycle.from, cycle.to) }
+  claim every at in 0..(result.first()?.from else all.size) { all[at].kind != :charge }
+  claim every at in 1..result.size { result[at - 1].to == result[at].from }
+  claim if result.last() is some(last) { last.to == all.size }
+  claim every later in 0..result.size {
+    every earlier in 0..later { result[earlier].to <= result[later].from }
   }
 
   claim every at, cycle in result { cycle.number == at + 1 }
+
+  // A cycle is called interrupted exactly when it isn't complete.
+  claim every cycle in result {
+    (cycle.status is not :interrupted(_)) == is_complete(all, cycle.from, cycle.to, protocol)
+  }
+
+  // The first complete cycles are for conditioning, and all the later ones are normal.
+  claim every at, cycle in result {
+    if cycle.status is not :interrupted(_) {
+      (cycle.status == :normal)
+        == (result[..at].count(earlier => earlier.status is not :interrupted(_))
+          >= protocol.conditioning)
+    }
+  }
 
   // A cell is in normal use only after all of its conditioning cycles.
   claim every at, cycle in result {
@@ -124,7 +166,12 @@ pub fn find(all: [Step], protocol: Protocol) -> List<Cycle> {
   var found = List<Cycle>(), conditioned: Size = 0, from = next_of(all, :charge, 0)
   while from < all.size {
     invariant conditioned == found.count(cycle => cycle.status == :conditioning)
-    invariant conditioned <= protocol.conditioning
+    invariant conditioned
+      == min(found.count(cycle => cycle.status is not :interrupted(_)), protocol.conditioning)
+    invariant from == all.size or all[from].kind == :charge
+    invariant if found.last() is some(last) { last.to == from }
+    invariant every cycle in found { cycle.to <= from }
+    invariant every at in 0..(found.first()?.from else from) { all[at].kind != :charge }
 
     to = next_of(all, :charge, next_of(all, :discharge, from + 1))
     status: Status = match interruption(all, from, to, protocol) {

@@ -1,6 +1,6 @@
 // Adds up what a cycle put into a cell and got back, and how wrong that could be.
 import ./cycles { Cycle }
-import ./steps { Step }
+import ./steps { Kind, Step }
 
 // Charges are in coulombs and energies in joules. Charges are never negative.
 pub data Balance {
@@ -18,9 +18,31 @@ pub data Accuracy {
   offset: F64,  // in amperes
 }
 
+// The coulombs that the steps of this kind moved, added in order. A discharge's count as positive.
+pub spec fn moved_by(own: [Step], kind: Kind) -> F64 {
+  last = own.last() else return 0.0
+  (before, charge) = (moved_by(own[..own.size - 1], kind), last.flow.charge.value())
+  if last.kind != kind {
+    before
+  } else if kind == :discharge {
+    before - charge
+  } else {
+    before + charge
+  }
+}
+
 pub fn of_cycle(all: [Step], cycle: Cycle) -> Balance {
+  require cycle.from <= cycle.to <= all.size
+
+  // What went in and came out is from the cycle's own charge and discharge, and no other step.
+  claim identical(result.charge_in, moved_by(all[cycle.from..cycle.to], :charge))
+  claim identical(result.charge_out, moved_by(all[cycle.from..cycle.to], :discharge))
+
   var balance = Balance {}, overstated = 0.0, understated = 0.0, resting = 0.0
   for at in cycle.from..cycle.to {
+    invariant identical(balance.charge_in, moved_by(all[cycle.from..at], :charge))
+    invariant identical(balance.charge_out, moved_by(all[cycle.from..at], :discharge))
+
     step = all[at]
     (charge, energy) = (step.flow.charge.value(), step.flow.energy.value())
 

@@ -16,6 +16,11 @@ pub type Cell {
   pub readonly conditioning: List<Measured>,
   pub readonly interrupted: List<Cycle>,
 }
+  // No interrupted or conditioning cycle is among the normal ones, which are in order.
+  claim every kept in @normal { kept.cycle.status == :normal and kept.cycle.number >= 1 }
+  claim every later in 0..@normal.size {
+    every earlier in 0..later { @normal[earlier].cycle.number < @normal[later].cycle.number }
+  }
 
 pub fn Cell.of(name: Str, all: [Step], protocol: Protocol) -> Cell {
   // What's kept for ranking is complete, and comes after conditioning.
@@ -25,10 +30,31 @@ pub fn Cell.of(name: Str, all: [Step], protocol: Protocol) -> Cell {
       and kept.cycle.number > protocol.conditioning
   }
 
+  // Every cycle is kept under its own status, and none is dropped.
+  spec every_cycle = cycles.find(all, protocol)
+  claim result.normal.map(kept => kept.cycle)
+    == every_cycle.filter(cycle => cycle.status == :normal)
+  claim result.conditioning.map(kept => kept.cycle)
+    == every_cycle.filter(cycle => cycle.status == :conditioning)
+  claim result.interrupted == every_cycle.filter(cycle => cycle.status is :interrupted(_))
+
+  // Each has its own balance.
+  claim every kept in result.normal { identical(kept.balance, balances.of_cycle(all, kept.cycle)) }
+  claim every kept in result.conditioning {
+    identical(kept.balance, balances.of_cycle(all, kept.cycle))
+  }
+
   var cell = Cell { name, normal: [], conditioning: [], interrupted: [] }
   found = cycles.find(all, protocol)
   cell.normal.reserve_exact(found.count(cycle => cycle.status == :normal))
-  for cycle in found {
+  for at, cycle in found {
+    invariant every kept in cell.normal { kept.cycle.number <= at }
+    invariant cell.normal.map(kept => kept.cycle)
+      == found[..at].filter(done => done.status == :normal)
+    invariant cell.conditioning.map(kept => kept.cycle)
+      == found[..at].filter(done => done.status == :conditioning)
+    invariant cell.interrupted == found[..at].filter(done => done.status is :interrupted(_))
+
     match cycle.status {
       :normal => cell.normal.push(Measured { cycle, balance: balances.of_cycle(all, cycle) })
       :conditioning =>

@@ -18,9 +18,15 @@ pub type Cell {
 }
   // No interrupted or conditioning cycle is among the normal ones, which are in order.
   claim every kept in @normal { kept.cycle.status == :normal and kept.cycle.number >= 1 }
-  claim every later in 0..@normal.size {
-    every earlier in 0..later { @normal[earlier].cycle.number < @normal[later].cycle.number }
+  claim is_in_order(@normal)
+
+pub spec fn is_in_order(measured: [Measured]) -> Bool {
+  every later in 0..measured.size {
+    every earlier in 0..later {
+      measured[earlier].cycle.number < measured[later].cycle.number
+    }
   }
+}
 
 pub fn Cell.of(name: Str, all: [Step], protocol: Protocol) -> Cell {
   // What's kept for ranking is complete, and comes after conditioning.
@@ -73,18 +79,40 @@ pub fn Cell.reach(self) -> Size? {
 
 pub type Exclusion = too_few_cycles | stopped_early(last: Size)
 
+// The cell lasts to this cycle, with two normal cycles by then.
+pub spec fn Cell.lasts_to(self, last: Int) -> Bool {
+  @normal.count(kept => kept.cycle.number <= last) >= 2
+    and any kept in @normal { kept.cycle.number >= last }
+}
+
 // Why the cell is left out of a comparison up to cycle `last`, or up to its own end, if it is.
 pub fn Cell.exclusion(self, last: Int?) -> Exclusion? {
+  claim (result is none)
+    == if last is some(through) { @lasts_to(through) } else { @normal.size >= 2 }
+
   reach = @reach() else return :too_few_cycles
   through = last else reach
   if reach < through { return :stopped_early(reach) }
   if @normal[min_cycles - 1].cycle.number > through { :too_few_cycles } else { none }
 }
 
-pub fn Cell.covers(self, through: Int) -> Bool { @exclusion(through) is none }
+pub fn Cell.covers(self, through: Int) -> Bool {
+  claim result == @lasts_to(through)
+
+  @exclusion(through) is none
+}
+
+pub spec fn Cell.is_normal(self, number: Int) -> Bool {
+  any kept in @normal { kept.cycle.number == number }
+}
 
 // The cycle with this number, if it's normal.
 pub fn Cell.normal_cycle(self, number: Int) -> read Measured? {
+  claim (result is not none) == @is_normal(number)
+  claim if result is some(found) {
+    found.cycle.number == number and any kept in @normal { identical(kept, found) }
+  }
+
   kept = try @normal.get(@normal.partition_point(earlier => earlier.cycle.number < number))
   if kept.cycle.number == number { kept } else { none }
 }
@@ -99,19 +127,60 @@ pub data Summary {
   conditioning_loss: F64,  // in coulombs, over the conditioning cycles
 }
 
+// The figures that are ranked come from these cycles, and no others.
+pub spec fn Summary.is_from(self, counted: [Measured], accuracy: Accuracy) -> Bool {
+  opaque
+
+  whole = total_of(counted)
+  numbers = counted.map(kept => F64(kept.cycle.number))
+  capacities = counted.map(kept => kept.balance.charge_out)
+  counted.size >= 2
+    and @cycles == counted.map(kept => kept.cycle.number)
+    and identical(@efficiency, whole.charge_out / whole.charge_in)
+    and identical(@efficiency_limit, whole.efficiency_limit(accuracy))
+    and identical(@capacity, statistics.mean(capacities))
+    and identical(@fade, -statistics.slope(numbers, capacities) / capacities[0])
+}
+
+pub spec fn Cell.numbered(self, numbers: [Int]) -> [Measured] {
+  @normal.filter(kept => numbers.has(kept.cycle.number))
+}
+
+// Each amount, added up in order.
+pub spec fn total_of(measured: [Measured]) -> Balance {
+  last = measured.last() else return Balance {}
+  (before, own) = (total_of(measured[..measured.size - 1]), last.balance)
+  Balance {
+    charge_in: before.charge_in + own.charge_in,
+    charge_out: before.charge_out + own.charge_out,
+    energy_in: before.energy_in + own.energy_in,
+    energy_out: before.energy_out + own.energy_out,
+    active_seconds: before.active_seconds + own.active_seconds,
+    unplaced: before.unplaced + own.unplaced,
+  }
+}
+
 // Summarizes the normal cycles that have these numbers.
 pub fn Cell.summary(self, chosen: [Size], accuracy: Accuracy) -> Summary {
   require chosen.size >= min_cycles
+  proved require every number in chosen { @is_normal(number) }
+  proved require every later in 0..chosen.size {
+    every earlier in 0..later { chosen[earlier] < chosen[later] }
+  }
+
   claim result.cycles == chosen
   claim every number in result.cycles {
     any kept in @normal { kept.cycle.number == number }
   }
 
+  claim result.is_from(@numbered(chosen), accuracy)
+
   counted = chosen.map(number => copy (@normal_cycle(number) else panic("the cycle isn't normal")))
+  proof picked_in_order(@normal, counted, chosen)
   numbers = counted.map(kept => F64(kept.cycle.number))
   capacities = counted.map(kept => kept.balance.charge_out)
   whole = total(counted)
-  Summary {
+  summary = Summary {
     cycles: counted.map(kept => kept.cycle.number),
     efficiency: whole.efficiency(),
     efficiency_limit: whole.efficiency_limit(accuracy),
@@ -122,10 +191,48 @@ pub fn Cell.summary(self, chosen: [Size], accuracy: Accuracy) -> Summary {
       .efficiency(),
     conditioning_loss: total(@conditioning).loss(),
   }
+
+  prove summary.is_from(counted, accuracy)
+  prove identical(counted, @numbered(chosen))
+  summary
+}
+
+proof fn picked_in_order(normal: [Measured], picked: [Measured], chosen: [Size]) {
+  require is_in_order(normal), is_in_order(picked)
+  require every one in picked {
+    any kept in normal { identical(kept, one) }
+  }
+
+  require picked.map(kept => kept.cycle.number) == chosen
+  claim identical(picked, normal.filter(kept => chosen.has(kept.cycle.number)))
+
+  filtered = normal.filter(kept => chosen.has(kept.cycle.number))
+  prove is_in_order(filtered)
+  prove every one in picked { chosen.has(one.cycle.number) }
+  prove every one in picked {
+    any kept in filtered { identical(kept, one) }
+  }
+
+  prove every kept in filtered {
+    any one in picked { one.cycle.number == kept.cycle.number }
+  }
+
+  prove every kept in filtered {
+    any one in picked { identical(kept, one) }
+  }
+
+  same_members_sorted(picked, filtered, (a, b) => a.cycle.number < b.cycle.number)
 }
 
 fn total(measured: [Measured]) -> Balance {
+  claim identical(result, total_of(measured))
+
   var whole = Balance {}
-  for kept in measured { whole.add(kept.balance) }
+  for at, kept in measured {
+    invariant identical(whole, total_of(measured[..at]))
+
+    whole.add(kept.balance)
+  }
+
   whole
 }

@@ -25,6 +25,42 @@ pub data Figures {
   fade_scatter: F64,
   first_efficiency: F64?,
   conditioning_loss: F64,
+  summaries: ProofOnly<List<Summary>>,
+}
+
+// The figures that are ranked are the means of the cells' own.
+pub spec fn Figures.are_means(self) -> Bool {
+  opaque
+
+  efficiencies = @summaries.map(cell => cell.efficiency)
+  fades = @summaries.map(cell => cell.fade)
+  @summaries.size >= 2
+    and identical(@efficiency, statistics.mean(efficiencies))
+    and identical(@scatter, statistics.scatter(efficiencies))
+    and identical(@tester_limit, statistics.mean(@summaries.map(cell => cell.efficiency_limit)))
+    and identical(@capacity, statistics.mean(@summaries.map(cell => cell.capacity)))
+    and identical(@fade, statistics.mean(fades))
+    and identical(@fade_scatter, statistics.scatter(fades))
+}
+
+// The figures come from each of the recipe's cells that lasts to the last cycle, over just the
+// cycles that have these numbers.
+pub spec fn Figures.are_of(
+  self,
+  recipe: Recipe,
+  last: Int,
+  numbers: [Int],
+  accuracy: Accuracy,
+) -> Bool {
+  opaque
+
+  compared = recipe.cells.filter(cell => cell.lasts_to(last))
+  @name == recipe.name
+    and @are_means()
+    and @summaries.size == compared.size
+    and every at, summary in @summaries {
+      summary.is_from(compared[at].numbered(numbers), accuracy)
+    }
 }
 
 // Replicates shrink the scatter but not the tester's limit, since they may share a calibration.
@@ -36,6 +72,8 @@ pub fn Figures.range(self) -> Range {
 
 fn figures_of(name: Str, summaries: [Summary]) -> Figures {
   require summaries.size >= min_cells
+  claim result.name == name and identical(result.summaries, summaries) and result.are_means()
+  claim result.cycles_by_cell == summaries.map(cell => cell.cycles)
 
   efficiencies = summaries.map(cell => cell.efficiency)
   fades = summaries.map(cell => cell.fade)
@@ -51,13 +89,77 @@ fn figures_of(name: Str, summaries: [Summary]) -> Figures {
     fade_scatter: statistics.scatter(fades),
     first_efficiency: if firsts.is_empty() { none } else { statistics.mean(firsts) },
     conditioning_loss: statistics.mean(summaries.map(cell => cell.conditioning_loss)),
+    summaries: proof_only(summaries),
   }
+}
+
+fn Recipe.figures(self, through: Int, chosen: [Size], accuracy: Accuracy) -> Figures {
+  require chosen.size >= cells.min_cycles
+  proved require is_rising(chosen) and @can_be_judged(through, chosen)
+  claim result.are_of(self, through, chosen, accuracy)
+  claim every cycles in result.cycles_by_cell { cycles == chosen }
+
+  var summaries = List<Summary>()
+  for at, cell in @cells {
+    spec compared = @cells[..at].filter(done => done.lasts_to(through))
+
+    invariant summaries.size == compared.size
+    invariant every summary in summaries { summary.cycles == chosen }
+    invariant every place, summary in summaries {
+      summary.is_from(compared[place].numbered(chosen), accuracy)
+    }
+
+    if cell.covers(through) { summaries.push(cell.summary(chosen, accuracy)) }
+  }
+
+  figures_of(@name, summaries)
+}
+
+spec fn Recipe.can_be_judged(self, last: Int, numbers: [Int]) -> Bool {
+  every cell in @cells {
+    if cell.lasts_to(last) {
+      every number in numbers { cell.is_normal(number) }
+    }
+  }
+}
+
+spec fn is_rising(numbers: [Int]) -> Bool {
+  every later in 0..numbers.size {
+    every earlier in 0..later { numbers[earlier] < numbers[later] }
+  }
+}
+
+// Returns the figures of each recipe that's compared, over the cycles that count.
+fn measure(all: [Recipe], through: Int, common: [Size], accuracy: Accuracy) -> List<Figures> {
+  require common.size >= cells.min_cycles
+  proved require is_rising(common) and every number in common { counts(all, through, number) }
+  spec compared = all.filter(recipe => recipe.takes_part(through))
+  claim result.size == compared.size
+  claim every at, figures in result { figures.are_of(compared[at], through, common, accuracy) }
+  claim every figures in result {
+    every cycles in figures.cycles_by_cell { cycles == common }
+  }
+
+  var measured = List<Figures>()
+  for at, recipe in all {
+    spec so_far = all[..at].filter(done => done.takes_part(through))
+
+    invariant measured.size == so_far.size
+    invariant every place, figures in measured {
+      figures.are_of(so_far[place], through, common, accuracy)
+    }
+
+    if recipe.is_compared(through) { measured.push(recipe.figures(through, common, accuracy)) }
+  }
+
+  measured
 }
 
 pub data Standing { rank: Int, figures: Figures }
 
 // Returns the recipes from the most efficient down.
 fn standings_of(measured: [Figures]) -> List<Standing> {
+  claim is_permutation(result.map(standing => standing.figures), measured)
   claim result.size == measured.size
   claim every standing in result {
     any figures in measured { identical(standing.figures, figures) }
@@ -77,16 +179,62 @@ fn standings_of(measured: [Figures]) -> List<Standing> {
   List.filled_by(sorted.size, at => Standing { rank: ranks[at], figures: sorted[at] })
 }
 
+// In the words of README.md, the cells compared are those that last to the last cycle, in recipes
+// that have two or more of them.
+pub spec fn Recipe.takes_part(self, last: Int) -> Bool {
+  @cells.count(cell => cell.lasts_to(last)) >= 2
+}
+
+// A cycle counts if it's normal in every cell compared.
+pub spec fn counts(all: [Recipe], last: Int, number: Int) -> Bool {
+  every recipe in all {
+    every cell in recipe.cells {
+      if recipe.takes_part(last) and cell.lasts_to(last) { cell.is_normal(number) }
+    }
+  }
+}
+
+pub spec fn cycles_that_count(all: [Recipe], last: Int) -> [Int] {
+  range_list(1, last + 1).filter(number => counts(all, last, number))
+}
+
+// How many recipes are ranked, if this is the last cycle.
+pub spec fn ranked_at(all: [Recipe], last: Int) -> Int {
+  if cycles_that_count(all, last).size >= 2 {
+    all.count(recipe => recipe.takes_part(last))
+  } else {
+    0
+  }
+}
+
 // Whether the recipe has enough cells that aren't left out.
 fn Recipe.is_compared(self, through: Int) -> Bool {
+  claim result == @takes_part(through)
+
   @cells.count(cell => cell.covers(through)) >= min_cells
 }
 
 fn cells_compared(all: [Recipe], through: Int) -> List<read Cell> {
+  claim result.is_empty() == not all.any(recipe => recipe.takes_part(through))
+  claim every number: Int {
+    result.all(cell => cell.is_normal(number)) == counts(all, through, number)
+  }
+
   var compared = List<read Cell>()
-  for recipe in all {
+  for at, recipe in all {
+    invariant compared.is_empty() == not all[..at].any(done => done.takes_part(through))
+    invariant every number: Int {
+      compared.all(cell => cell.is_normal(number)) == counts(all[..at], through, number)
+    }
+
     if not recipe.is_compared(through) { continue }
-    for cell in recipe.cells {
+    spec before = compared
+    for place, cell in recipe.cells {
+      invariant identical(
+        compared,
+        before + recipe.cells[..place].filter(done => done.lasts_to(through)),
+      )
+
       if cell.covers(through) { compared.push(cell) }
     }
   }
@@ -104,11 +252,19 @@ pub data Overlap {
 // kept. A cycle therefore counts only if it's normal in every cell compared. Returns none if
 // there are no cells to compare.
 fn overlap_of(all: [Recipe], through: Int) -> Overlap? {
+  claim (result is not none) == all.any(recipe => recipe.takes_part(through))
+  claim if result is some(found) { found.common == cycles_that_count(all, through) }
+  claim if result is some(found) {
+    is_rising(found.common) and every number in found.common { counts(all, through, number) }
+  }
+
   compared = cells_compared(all, through)
   if compared.is_empty() { return none }
 
   var overlap = Overlap {}
-  for number in 1..=through {
+  for number in 1..through + 1 {
+    invariant overlap.common == range_list(1, number).filter(done => counts(all, through, done))
+
     if compared.all(cell => cell.normal_cycle(number) is not none) {
       overlap.common.push(number)
     } else if compared.any(cell => cell.normal_cycle(number) is not none) {
@@ -163,6 +319,47 @@ pub fn compare(all: [Recipe], through: Int?, accuracy: Accuracy) -> Comparison {
     }
   }
 
+  // A cycle counts exactly when it's normal in every cell compared.
+  claim if result.window is some(window) {
+    (result.overlap is not none) == all.any(recipe => recipe.takes_part(window.through))
+      and if result.overlap is some(found) {
+        found.common == cycles_that_count(all, window.through)
+      } else {
+        true
+      }
+  }
+
+  // Each recipe's figures come from just those cycles, in just the cells compared.
+  claim every standing in result.standings {
+    result.window is some(window) and any recipe in all {
+      recipe.takes_part(window.through)
+        and standing.figures.are_of(
+          recipe,
+          window.through,
+          cycles_that_count(all, window.through),
+          accuracy,
+        )
+    }
+  }
+
+  // If two cycles count, every recipe that's compared is ranked. Otherwise none is.
+  claim result.standings.size
+    == if result.window is some(window) { ranked_at(all, window.through) } else { 0 }
+  claim if result.window is some(window) and not result.standings.is_empty() {
+    every recipe in all {
+      if recipe.takes_part(window.through) {
+        any standing in result.standings {
+          standing.figures.are_of(
+            recipe,
+            window.through,
+            cycles_that_count(all, window.through),
+            accuracy,
+          )
+        }
+      }
+    }
+  }
+
   window = if through is some(last) {
     Window { through: last, shortest: none }
   } else {
@@ -170,26 +367,23 @@ pub fn compare(all: [Recipe], through: Int?, accuracy: Accuracy) -> Comparison {
   }
 
   overlap = if window is some(chosen) { overlap_of(all, chosen.through) } else { none }
-  var measured = List<Figures>(), left_out = List<(Text, Exclusion)>(), unranked = List<Text>()
-  for recipe in all {
-    invariant every figures in measured {
-      every cycles in figures.cycles_by_cell { overlap is some(found) and cycles == found.common }
-    }
-
-    var kept = List<read Cell>()
-    for cell in recipe.cells {
-      match cell.exclusion(window?.through) {
-        some(why) => left_out.push((cell.name, why))
-        none => kept.push(cell)
-      }
-    }
-
-    if kept.size < min_cells {
-      unranked.push(recipe.name)
-    } else if overlap is some(found) and found.is_enough() {
-      measured.push(figures_of(recipe.name, kept.map(cell => cell.summary(found.common, accuracy))))
-    }
+  var standings = List<Standing>()
+  if window is some(chosen) and overlap is some(found) and found.is_enough() {
+    standings = standings_of(measure(all, chosen.through, found.common, accuracy))
   }
 
-  Comparison { window, overlap, standings: standings_of(measured), left_out, unranked }
+  (left_out, unranked) = exclusions(all, window?.through)
+  Comparison { window, overlap, standings, left_out, unranked }
+}
+
+// Returns the cells that are left out, and the recipes that then have too few.
+fn exclusions(all: [Recipe], through: Int?) -> (List<(Text, Exclusion)>, List<Text>) {
+  var left_out = List<(Text, Exclusion)>(), unranked = List<Text>()
+  for recipe in all {
+    own = recipe.cells.filter_map(cell => (cell.name, try cell.exclusion(through)))
+    if recipe.cells.size - own.size < min_cells { unranked.push(recipe.name) }
+    left_out.extend(own)
+  }
+
+  (left_out, unranked)
 }

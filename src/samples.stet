@@ -15,8 +15,19 @@ pub type Samples {
   pub readonly voltages: List<F64> = [],
 } where currents.size == times.size, voltages.size == times.size
 
+pub spec fn Samples.rows(self) -> [Sample] {
+  claim result.size == @times.size
+  claim every at, row in result {
+    identical(row, Sample { time: @times[at], current: @currents[at], voltage: @voltages[at] })
+  }
+
+  range_list(0, @times.size)
+    .map(at => Sample { time: @times[at], current: @currents[at], voltage: @voltages[at] })
+}
+
 pub fn Samples.of(rows: [Sample]) -> Samples {
   claim result.times.size == rows.size
+  claim identical(result.rows(), rows)
 
   Samples {
     times: rows.map(row => row.time),

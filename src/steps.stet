@@ -28,6 +28,23 @@ pub data Step {
 
 pub fn Step.seconds(self) -> F64 { @end.time - @start.time }
 
+// The kind of the interval between two samples, in the words of README.md.
+pub spec fn kind_between(before: Sample, after: Sample, thresholds: Thresholds) -> Kind {
+  if after.time - before.time > thresholds.max_gap { return :gap }
+  if after.current > thresholds.rest_current { return :charge }
+  if after.current < -thresholds.rest_current { :discharge } else { :rest }
+}
+
+// The step starts and ends at its own rows, and each of its intervals is of its kind. It numbers
+// the rows from `offset`.
+pub spec fn Step.fits(self, rows: [Sample], offset: Int, thresholds: Thresholds) -> Bool {
+  (first, last) = (offset + @first, offset + @last)
+  0 <= first < last < rows.size
+    and identical(@start, rows[first])
+    and identical(@end, rows[last])
+    and every at in first..last { kind_between(rows[at], rows[at + 1], thresholds) == @kind }
+}
+
 // The steps of a log, or of a part of one.
 pub type Timeline { pub readonly steps: List<Step> = [], pub readonly intervals: Size = 0 }
   // Every interval is in exactly one step: the steps run end to end, from the first to the last.
@@ -38,6 +55,12 @@ pub type Timeline { pub readonly steps: List<Step> = [], pub readonly intervals:
   } else {
     @steps[0].first == 0 and @steps[@steps.size - 1].last == @intervals
   }
+  // A step is never cut in two, which would look like a pause.
+  claim every i in 1..@steps.size { @steps[i - 1].kind != @steps[i].kind }
+
+pub spec fn Timeline.fits(self, rows: [Sample], offset: Int, thresholds: Thresholds) -> Bool {
+  every step in @steps { step.fits(rows, offset, thresholds) }
+}
 
 pub fn Timeline.new() -> Timeline { Timeline {} }
 
@@ -51,6 +74,14 @@ pub fn Timeline.clear(edit self) {
 fn Timeline.push(edit self, step: Step) {
   require step.first < step.last
   claim @intervals == old @intervals + step.last - step.first
+  claim every rows: List<Sample> {
+    every thresholds: Thresholds {
+      if (old self).fits(rows, 0, thresholds)
+          and step.fits(rows, old @intervals - step.first, thresholds) {
+        @fits(rows, 0, thresholds)
+      }
+    }
+  }
 
   first = @intervals
   @intervals += step.last - step.first
@@ -68,19 +99,53 @@ fn Timeline.push(edit self, step: Step) {
 // Adds a timeline whose first sample is this one's last.
 pub fn Timeline.append(edit self, later: Timeline) {
   claim @intervals == old @intervals + later.intervals
+  claim every rows: List<Sample> {
+    every thresholds: Thresholds {
+      if (old self).fits(rows, 0, thresholds) and later.fits(rows, old @intervals, thresholds) {
+        @fits(rows, 0, thresholds)
+      }
+    }
+  }
 
   for at, step in later.steps {
     invariant @intervals == old @intervals + if at == 0 { 0 } else { later.steps[at - 1].last }
+    invariant every rows: List<Sample> {
+      every thresholds: Thresholds {
+        if (old self).fits(rows, 0, thresholds) and later.fits(rows, old @intervals, thresholds) {
+          @fits(rows, 0, thresholds)
+        }
+      }
+    }
 
     @push(step)
   }
 }
 
+pub spec fn are_numbers(values: [F64]) -> Bool {
+  every value in values { not value.is_nan() }
+}
+
 pub fn split(samples: Samples, thresholds: Thresholds) -> Timeline {
   claim result.intervals == max(samples.times.size - 1, 0)
+  claim if are_numbers(samples.currents) { result.fits(samples.rows(), 0, thresholds) }
+
+  // No outage is ever inside a charge, a discharge or a rest.
+  claim every step in result.steps {
+    every at in step.first..step.last {
+      if samples.times[at + 1] - samples.times[at] > thresholds.max_gap { step.kind == :gap }
+    }
+  }
 
   var timeline = Timeline {}, first: Size = 0
   while first + 1 < samples.count() {
+    invariant timeline.intervals == first
+    invariant if are_numbers(samples.currents) { timeline.fits(samples.rows(), 0, thresholds) }
+    invariant every done in timeline.steps {
+      done.last <= first and every at in done.first..done.last {
+        if samples.times[at + 1] - samples.times[at] > thresholds.max_gap { done.kind == :gap }
+      }
+    }
+
     step = step_from(samples, first, thresholds)
     timeline.push(step)
     first = step.last
@@ -101,6 +166,11 @@ inline fn Thresholds.mode(self, current: F64) -> Kind {
 
 // Returns the least and the greatest current that have the same mode as this one.
 fn Thresholds.range_around(self, current: F64) -> (F64, F64) {
+  claim not result.0.is_nan() and not result.1.is_nan()
+  claim every other: F64 {
+    if result.0 <= other <= result.1 { @mode(other) == @mode(current) }
+  }
+
   (rest, most) = (@rest_current, F64.infinity())
   least_active = rest.nextafter(most)
   match @mode(current) {
@@ -113,6 +183,10 @@ fn Thresholds.range_around(self, current: F64) -> (F64, F64) {
 fn step_from(samples: Samples, first: Size, thresholds: Thresholds) -> Step {
   require first + 1 < samples.times.size
   claim result.first == first and first < result.last < samples.times.size
+  claim if are_numbers(samples.currents) { result.fits(samples.rows(), 0, thresholds) }
+  claim every at in first..result.last {
+    if samples.times[at + 1] - samples.times[at] > thresholds.max_gap { result.kind == :gap }
+  }
 
   start = samples.at(first)
   next = samples.at(first + 1)
@@ -150,14 +224,52 @@ fn step_from(samples: Samples, first: Size, thresholds: Thresholds) -> Step {
 simd fn end_of_run(times: [F64], currents: [F64], from: Size, thresholds: Thresholds) -> Size {
   require from < times.size, currents.size == times.size
   claim from <= result < times.size
+  claim every i in from..result { not (times[i + 1] - times[i] > thresholds.max_gap) }
+  claim every i in from..result + 1 {
+    if are_numbers(currents) {
+      thresholds.mode(currents[i]) == thresholds.mode(currents[from])
+    }
+  }
 
   // The currents that have one mode are a range, so only a block's extremes need testing.
   (low, high) = thresholds.range_around(currents[from])
   var at = from
   while at + 32 < times.size {
+    invariant is_run(times, currents, from, at, thresholds)
+
     var least = [high; 8], most = [low; 8], longest = [0.0; 8]
     for row in 0..4 {
+      invariant every k in 0..8 {
+        not least[k].is_nan() and not most[k].is_nan() and not longest[k].is_nan()
+      }
+
+      invariant every done in at..at + 8 * row {
+        is_within(
+          times,
+          currents,
+          done,
+          least[(done - at) % 8],
+          most[(done - at) % 8],
+          longest[(done - at) % 8],
+        )
+      }
+
       for k in 0..8 {
+        invariant every lane in 0..8 {
+          not least[lane].is_nan() and not most[lane].is_nan() and not longest[lane].is_nan()
+        }
+
+        invariant every done in at..at + 8 * row + k {
+          is_within(
+            times,
+            currents,
+            done,
+            least[(done - at) % 8],
+            most[(done - at) % 8],
+            longest[(done - at) % 8],
+          )
+        }
+
         i = at + 8 * row + k
         (current, seconds) = (currents[i + 1], times[i + 1] - times[i])
         least[k] = if current < least[k] { current } else { least[k] }
@@ -168,6 +280,12 @@ simd fn end_of_run(times: [F64], currents: [F64], from: Size, thresholds: Thresh
 
     var breaks: u8 = 0
     for k in 0..8 {
+      invariant if breaks == 0 {
+        every lane in 0..k {
+          low <= least[lane] and most[lane] <= high and not (longest[lane] > thresholds.max_gap)
+        }
+      }
+
       is_break = (least[k] < low) | (most[k] > high) | (longest[k] > thresholds.max_gap)
       breaks |= if is_break { u8(1) << k } else { 0 }
     }
@@ -176,8 +294,40 @@ simd fn end_of_run(times: [F64], currents: [F64], from: Size, thresholds: Thresh
     at += 32
   }
 
-  while at + 1 < times.size and not breaks_after(times, currents, at, thresholds) { at += 1 }
+  while at + 1 < times.size and not breaks_after(times, currents, at, thresholds) {
+    invariant is_run(times, currents, from, at, thresholds)
+
+    at += 1
+  }
+
   at
+}
+
+spec fn is_run(times: [F64], currents: [F64], from: Int, to: Int, thresholds: Thresholds) -> Bool {
+  0 <= from <= to < times.size
+    and currents.size == times.size
+    and (every i in from..to { not (times[i + 1] - times[i] > thresholds.max_gap) })
+    and every i in from..to + 1 {
+      if are_numbers(currents) {
+        thresholds.mode(currents[i]) == thresholds.mode(currents[from])
+      }
+    }
+}
+
+// The interval after sample `at` is no more extreme than these.
+spec fn is_within(
+  times: [F64],
+  currents: [F64],
+  at: Int,
+  least: F64,
+  most: F64,
+  longest: F64,
+) -> Bool {
+  0 <= at < times.size - 1
+    and currents.size == times.size
+    and not (currents[at + 1] < least
+      or currents[at + 1] > most
+      or times[at + 1] - times[at] > longest)
 }
 
 inline fn breaks_after(times: [F64], currents: [F64], at: Size, thresholds: Thresholds) -> Bool {

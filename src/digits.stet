@@ -60,12 +60,24 @@ pub data Batch {
 // Writes the rows into `out` from `at` on, with exactly the readings that `to_float` gives, and
 // perhaps rubbish after them. It returns false if one of them isn't a reading.
 pub fn Batch.write_to(self, edit out: Samples, at: Size) -> Bool {
+  claim if (old out).are_in_range(at) {
+    out.are_in_range(if result { at + @rows } else { at })
+  }
+
   out.overwrite(at, at + batch_rows, (edit times, edit currents, edit voltages) => {
     var doubts = @convert(edit times, edit currents, edit voltages)
     while doubts != 0 {
+      invariant are_settled(times, currents, voltages, @rows, doubts)
+
       first = lanes * masks.first_set_bit(doubts)
       doubts = masks.clear_first_set_bit(doubts)
       for row in first..min(first + lanes, @rows) {
+        invariant every done in 0..@rows {
+          row <= done < first + lanes
+            or has_bit(doubts, done / lanes)
+            or is_row_in_range(times, currents, voltages, done)
+        }
+
         times[row] = @plain_reading(row, 0) else return false
         currents[row] = @plain_reading(row, 1) else return false
         voltages[row] = @plain_reading(row, 2) else return false
@@ -76,8 +88,30 @@ pub fn Batch.write_to(self, edit out: Samples, at: Size) -> Bool {
   })
 }
 
+spec fn is_row_in_range(times: [F64], currents: [F64], voltages: [F64], row: Int) -> Bool {
+  0 <= row < min(times.size, min(currents.size, voltages.size))
+    and times[row].abs() <= 1e15
+    and currents[row].abs() <= 1e15
+    and voltages[row].abs() <= 1e15
+}
+
+// Each of the first `count` rows holds readings, unless its group is in doubt.
+spec fn are_settled(
+  times: [F64],
+  currents: [F64],
+  voltages: [F64],
+  count: Int,
+  doubts: u64,
+) -> Bool {
+  every row in 0..count {
+    has_bit(doubts, row / lanes) or is_row_in_range(times, currents, voltages, row)
+  }
+}
+
 // The slow way, for any digits and any exponent.
 fn Batch.plain_reading(self, row: Size, reading: Size) -> F64? {
+  claim if result is some(value) { value.abs() <= 1e15 }
+
   record = @records.chunk(row, record_bytes)
   end = digits_end(reading)
   integer =
@@ -104,11 +138,14 @@ inline fn eight_digits(word: u64) -> Int {
 // Returns a bit for each group of eight rows whose readings may be inexact or out of range.
 simd fn Batch.convert(self, edit times: [F64], edit currents: [F64], edit voltages: [F64]) -> u64 {
   require times.size == batch_rows, currents.size == batch_rows, voltages.size == batch_rows
+  claim are_settled(times, currents, voltages, @rows, result)
 
   simd512.enable()
   var doubts: u64 = 0, exponents = [i16(0); 32], forms = [u16(0); 32]
   var scales = Scales.of(exponents, forms)
   for group in 0..@rows.ceil_div(lanes) {
+    invariant scales.are_safe() and are_settled(times, currents, voltages, group * lanes, doubts)
+
     first = group * lanes
     quarters = @quarters(first)
 
@@ -124,10 +161,25 @@ simd fn Batch.convert(self, edit times: [F64], edit currents: [F64], edit voltag
 
     var all_bits = [u64(0); lanes]
     for reading in 0..3 {
+      invariant are_settled(times, currents, voltages, first, doubts)
+      invariant every k in 0..lanes {
+        if all_bits[k] < scales.limit {
+          (reading < 1 or times[first + k].abs() <= 1e15)
+            and (reading < 2 or currents[first + k].abs() <= 1e15)
+            and (reading < 3 or voltages[first + k].abs() <= 1e15)
+        }
+      }
+
       integers = join_fours(quarters[reading])
+      spec bits_before = all_bits
       (divisors, inverses) = (scales.divisors[reading], scales.inverses[reading])
       var values = [0.0; lanes]
       for k in 0..lanes {
+        invariant every lane in 0..lanes { all_bits[lane] >= bits_before[lane] }
+        invariant every lane in 0..k {
+          if all_bits[lane] < scales.limit { values[lane].abs() <= 1e15 }
+        }
+
         values[k] = quotient(F64(Int(integers[k])), divisors[k], inverses[k])
         all_bits[k] |= integers[k]
       }
@@ -138,10 +190,18 @@ simd fn Batch.convert(self, edit times: [F64], edit currents: [F64], edit voltag
 
     var faults: u8 = 0
     for k in 0..lanes {
+      invariant if faults == 0 {
+        every lane in 0..k { all_bits[lane] < scales.limit }
+      }
+
       faults |= if all_bits[k] >= scales.limit { u8(1) << k } else { 0 }
     }
 
+    spec doubts_before = doubts
     doubts |= u64(faults != 0) << group
+    prove every done in 0..64 {
+      has_bit(doubts, done) == (has_bit(doubts_before, done) or (done == group and faults != 0))
+    }
   }
 
   doubts
@@ -151,6 +211,22 @@ simd fn Batch.convert(self, edit times: [F64], edit currents: [F64], edit voltag
 // `limit`, which is 0 or a power of two.
 data Scales { divisors: [[F64; lanes]; 3], inverses: [[F64; lanes]; 3], limit: u64 }
 
+// Dividing any integer that's below the limit gives a reading.
+spec fn Scales.are_safe(self) -> Bool {
+  (@limit == 0 or @limit == small_integers or @limit == exact_integers)
+    and (@limit == 0 or every reading in 0..3 {
+      every k in 0..lanes {
+        is_safe(@divisors[reading][k], @inverses[reading][k], @limit)
+      }
+    })
+}
+
+spec fn is_safe(divisor: F64, inverse: F64, limit: u64) -> Bool {
+  1.0 <= divisor.abs() <= 1e20
+    and 1e-21 <= inverse.abs() <= (if limit == small_integers { 1.0 } else { 0.1 })
+    and (divisor * inverse - 1.0).abs() <= 1e-15
+}
+
 // A scale's low three bits pick a factor from the first table, and its next three from the second.
 const units = [1.0, 1e1, 1e2, 1e3, 1e4, 1e5, 1e6, 1e7]
 const eights = [1.0, 1e8, 1e16, 0.0, -1.0, -1e8, -1e16, 0.0]
@@ -159,6 +235,8 @@ const inverse_eights = [1.0, 1e-8, 1e-16, 0.0, -1.0, -1e-8, -1e-16, 0.0]
 
 // Each row has four exponents and four forms, and the last of each is unused.
 inline fn Scales.of(exponents: [i16; 32], forms: [u16; 32]) -> Scales {
+  claim result.are_safe()
+
   // How many places each integer is shifted by. A shift to the left wraps, to a large number.
   var places = [u16(0); 32], scales = [u16(0); 32]
   for k in 0..32 {
@@ -177,20 +255,68 @@ inline fn Scales.of(exponents: [i16; 32], forms: [u16; 32]) -> Scales {
     words[k] = u64(halves[2 * k]) | (u64(halves[2 * k + 1]) << 32)
   }
 
+  prove every k in 0..32 {
+    if places[k] <= max_exact_places { scales[k] & 31 == places[k] }
+  }
+
+  prove every k in 0..lanes {
+    every reading in 0..3 {
+      (words[k] >> (16 * reading)) & 31 == u64(scales[4 * k + reading] & 31)
+    }
+  }
+
   var divisors = [[0.0; lanes]; 3], inverses = [[0.0; lanes]; 3]
   for reading in 0..3 {
+    invariant every done in 0..reading {
+      every lane in 0..lanes {
+        is_scale(words[lane] >> (16 * done), divisors[done][lane], inverses[done][lane])
+      }
+    }
+
     for k in 0..lanes {
+      invariant every done in 0..reading + 1 {
+        every lane in 0..(if done < reading { lanes } else { k }) {
+          is_scale(words[lane] >> (16 * done), divisors[done][lane], inverses[done][lane])
+        }
+      }
+
       scale = words[k] >> (16 * reading)
       (low, high) = (Int(scale & 7), Int((scale >> 3) & 7))
       divisors[reading][k] = units[low] * eights[high]
       inverses[reading][k] = inverse_units[low] * inverse_eights[high]
+      proof tables_are_safe(scale, low, high)
     }
   }
 
   is_inexact = masks.bitmask_x32(k => places[k] > max_exact_places) != 0
   has_whole_number = (masks.bitmask_x32(k => places[k] == 0) & 0x7777_7777) != 0
   limit = if is_inexact { 0 } else if has_whole_number { small_integers } else { exact_integers }
+  prove if not is_inexact {
+    every k in 0..32 { places[k] <= max_exact_places }
+  }
+
+  prove if not has_whole_number {
+    every k in 0..lanes {
+      every reading in 0..3 { places[4 * k + reading] != 0 }
+    }
+  }
+
   Scales { divisors, inverses, limit }
+}
+
+// The low five bits of a scale are its places.
+spec fn is_scale(scale: u64, divisor: F64, inverse: F64) -> Bool {
+  (scale & 31 > 20 or is_safe(divisor, inverse, small_integers))
+    and (scale & 31 > 20 or scale & 31 == 0 or is_safe(divisor, inverse, exact_integers))
+}
+
+proof fn tables_are_safe(scale: u64, low: Int, high: Int) {
+  require low == scale & 7, high == (scale >> 3) & 7
+  claim is_scale(scale, units[low] * eights[high], inverse_units[low] * inverse_eights[high]) by {
+    prove scale & 31 == 8 * (high % 4) + low by bits
+    cases low
+    cases high
+  }
 }
 
 // Returns `integer / divisor`, in a fraction of the time, if the divisor is 10^n or -10^n.
@@ -200,6 +326,17 @@ inline fn Scales.of(exponents: [i16; 32], forms: [u16; 32]) -> Scales {
 // it rounds, since a tie between two floats is at least 2^-54 / 5^n of it away, and n is at
 // most 20.
 inline fn quotient(integer: F64, divisor: F64, inverse: F64) -> F64 {
+  claim if is_safe(divisor, inverse, small_integers) and 0.0 <= integer <= 5.7e14 {
+    result.abs() <= 1e15
+  }
+
+  claim if is_safe(divisor, inverse, exact_integers) and 0.0 <= integer <= 9.1e15 {
+    result.abs() <= 1e15
+  } by {
+    cases divisor >= 0.0
+    cases inverse >= 0.0
+  }
+
   guess = integer * inverse
   remainder = (-guess).mul_add(divisor, integer)
   remainder.mul_add(inverse, guess)

@@ -84,6 +84,8 @@ fn parse_reading(cell: [u8], column: Column) -> F64 {
 }
 
 fn Layout.parse_row(self, line: [u8]) -> Sample {
+  claim if succeeds { result.is_in_range() }
+
   cells = split_cells(line)
   if cells.size != @width { fail Problem.wrong_cell_count(cells.size, @width) }
   Sample {
@@ -119,11 +121,15 @@ fn Rows.add(edit self, sample: Sample) {
 
 // Reads whole lines from below the header, and stops at the first damaged one.
 pub fn Layout.parse_rows(self, text: [u8]) -> Rows {
+  claim result.samples.are_sound()
+
   @parse_by_column(text) else @parse_by_line(text)
 }
 
 // A faster way, for text with no blank lines or damage. It returns none for anything else.
 fn Layout.parse_by_column(self, text: [u8]) -> Rows? {
+  claim if result is some(found) { found.samples.are_sound() }
+
   cells = try Grid.of(text, @width)
   times = try parse_column(text, cells, @time)
   currents = try parse_column(text, cells, @current)
@@ -134,6 +140,10 @@ fn Layout.parse_by_column(self, text: [u8]) -> Rows? {
 }
 
 fn parse_column(text: [u8], cells: Grid, column: Size) -> List<F64>? {
+  claim if result is some(values) {
+    values.size == cells.rows and every value in values { value.abs() <= 1e15 }
+  }
+
   var values = List.filled(cells.rows, 0.0)
   decimals.parse_all(text, edit values, row => cells.bounds(text, row, column))
   if are_readings(values) { return values }
@@ -152,8 +162,22 @@ simd fn are_readings(values: [F64]) -> Bool { values.count(is_reading) == values
 
 // The plain way, which reads any text, and words any damage.
 pub fn Layout.parse_by_line(self, text: [u8]) -> Rows {
+  claim result.samples.are_sound()
+
+  // It stops at the first line that isn't blank or sound, and has a sample for each sound one.
+  spec all = text.line_list()
+  claim result.lines <= all.size
+  claim if result.problem is none { result.lines == all.size } else { result.lines >= 1 }
+  spec accepted = all[..result.lines - Int(result.problem is not none)]
+  claim every line in accepted { line.trim().is_empty() or @is_sound(line) }
+  claim result.samples.times.size == accepted.count(line => not line.trim().is_empty())
+
   var rows = Rows { samples: Samples.of([]) }
-  for line in text.lines() {
+  for at, line in text.lines() {
+    invariant rows.samples.are_sound() and rows.problem is none and rows.lines == at
+    invariant every done in all[..at] { done.trim().is_empty() or @is_sound(done) }
+    invariant rows.samples.times.size == all[..at].count(done => not done.trim().is_empty())
+
     rows.lines += 1
     if line.trim().is_empty() { continue }
     rows.add(@parse_row(line)) catch problem { return Rows { ..rows, problem } }

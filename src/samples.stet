@@ -8,6 +8,10 @@ pub inline fn is_reading(value: F64) -> Bool { value.abs() <= max_magnitude }
 
 pub data Sample { time: F64, current: F64, voltage: F64 }
 
+pub spec fn Sample.is_in_range(self) -> Bool {
+  @time.abs() <= 1e15 and @current.abs() <= 1e15 and @voltage.abs() <= 1e15
+}
+
 // Consecutive samples, stored by column so that vector code can load them.
 pub type Samples {
   pub readonly times: List<F64> = [],
@@ -23,6 +27,18 @@ pub spec fn Samples.rows(self) -> [Sample] {
 
   range_list(0, @times.size)
     .map(at => Sample { time: @times[at], current: @currents[at], voltage: @voltages[at] })
+}
+
+// The first `count` samples hold nothing but readings.
+pub spec fn Samples.are_in_range(self, count: Int) -> Bool {
+  count <= @times.size and every at in 0..count {
+    @times[at].abs() <= 1e15 and @currents[at].abs() <= 1e15 and @voltages[at].abs() <= 1e15
+  }
+}
+
+// Every number is a reading, and time never goes back.
+pub spec fn Samples.are_sound(self) -> Bool {
+  @are_in_range(@times.size) and every at in 1..@times.size { @times[at - 1] <= @times[at] }
 }
 
 pub fn Samples.of(rows: [Sample]) -> Samples {
@@ -90,7 +106,14 @@ pub fn Samples.at(self, index: Int) -> Sample {
 
 // This counts, and doesn't stop early, so that it vectorizes.
 pub simd fn Samples.goes_back(self) -> Bool {
+  claim result == any at in 1..@times.size { @times[at] < @times[at - 1] }
+
   var drops = 0
-  for at in 1..@times.size { drops += Int(@times[at] < @times[at - 1]) }
+  for at in 1..@times.size {
+    invariant drops >= 0 and (drops > 0) == any done in 1..at { @times[done] < @times[done - 1] }
+
+    drops += Int(@times[at] < @times[at - 1])
+  }
+
   drops > 0
 }

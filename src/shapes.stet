@@ -204,9 +204,12 @@ pub fn Shapes.new(layout: Layout) -> Shapes { Shapes { layout } }
 // size in bytes. They're all sound, and the rest are left to `parse_rows`.
 pub fn Shapes.read(edit self, text: [u8], end: Size, edit out: Samples) -> Size {
   require end + padding <= text.size
+  claim out.are_sound()
 
   var done: Size = 0, count: Size = 0, is_stuck = false
   while done < end and not is_stuck {
+    invariant out.are_in_range(count)
+
     @batch.rows = 0
     var at = @copy_lines(text, done, end)
     while at < end and @batch.rows < batch_rows and not is_stuck {

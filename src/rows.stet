@@ -101,7 +101,26 @@ pub fn Layout.is_sound(self, line: [u8]) -> Bool {
 }
 
 // Returns 0 if a row's cell holds its time, 1 for its current and 2 for its voltage.
-pub fn Layout.reading_in(self, cell: Size) -> Int? { [@time, @current, @voltage].find(cell) }
+pub fn Layout.reading_in(self, cell: Size) -> Int? {
+  claim (result is not none) == (cell == @time or cell == @current or cell == @voltage)
+
+  [@time, @current, @voltage].find(cell)
+}
+
+// Whether the byte at `at` is in a cell that holds a reading.
+pub spec fn Layout.reads(self, line: [u8], at: Int) -> Bool {
+  require 0 <= at <= line.size
+
+  cell = commas_in(line[..at])
+  cell == @time or cell == @current or cell == @voltage
+}
+
+// The number of commas that aren't in quotes.
+pub spec fn commas_in(text: [u8]) -> Int {
+  last = text.last() else return 0
+  before = text[..text.size - 1]
+  commas_in(before) + Int(last == ',' and before.count(byte => byte == '"') % 2 == 0)
+}
 
 pub data Rows {
   samples: Samples,

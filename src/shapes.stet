@@ -3,6 +3,8 @@
 // A tester writes most lines with their commas, points and signs in the same places. The first line
 // of each shape is read the plain way. For the rest, one comparison shows that a line has the
 // shape, so it's sound too, and one shuffle takes out its digits.
+part proofs/shapes
+
 import masks
 import cpu/simd512
 import ./digits { Batch, Form, batch_rows, record_bytes }
@@ -29,17 +31,35 @@ data Shape {
   sources: [u8; record_bytes],
   form: Form = 0,
   size: Int where 1 <= it <= max_line_bytes,
+  model: ProofOnly<List<u8>>,  // the line that it was learned from
 }
 
 // Returns none if the line is blank or damaged, or has more digits than a record holds.
 fn Shape.of(line: [u8], layout: Layout) -> Shape? {
   require 1 <= line.size <= max_line_bytes
+  proved require is_one_line(line)
+  claim if result is some(shape) { shape.is_safe(layout) }
 
   if not layout.is_sound(line) { return none }
   newline = line.size - 1
-  var shape = Shape { sources: [u8(newline); record_bytes], size: line.size }
+  var shape = Shape {
+    sources: [u8(newline); record_bytes],
+    size: line.size,
+    model: proof_only(line),
+  }
+
   var cell: Size = 0, start: Size = 0, is_quoted = false
   for at, byte in line {
+    invariant shape.size == line.size and shape.model == line and start <= at
+    invariant is_quoted == (line[..at].count(earlier => earlier == '"') % 2 == 1)
+    invariant at == line.size or cell == rows.commas_in(line[..at])
+    invariant at < line.size or start == at
+    invariant every done in 0..start { shape.is_strict(done, line, layout) }
+    invariant every done in start..at {
+      rows.commas_in(line[..done]) == cell
+        and (layout.reads(line, done) or shape.is_strict(done, line, layout))
+    }
+
     // In a cell that isn't read, it only matters that quotes, commas and newlines stay where they
     // are. None of those is above a comma.
     (shape.lowest[at], shape.span[at]) = if byte > ',' { (',' + 1, 254 - ',') } else { (byte, 0) }
@@ -58,6 +78,18 @@ fn Shape.of(line: [u8], layout: Layout) -> Shape? {
 
 // Describes the cell `line[from..to]`, which holds a number. It returns false if that's too long.
 fn Shape.place(edit self, reading: Int, line: [u8], from: Size, to: Size) -> Bool {
+  require from <= to < line.size <= max_line_bytes
+  claim @size == old @size and @model == old @model
+  claim every at in 0..max_line_bytes {
+    from <= at < to or (@lowest[at] == (old @lowest)[at] and @span[at] == (old @span)[at])
+  }
+
+  claim every at in from..to {
+    every byte: u8 {
+      if @allows(at, byte) { byte == line[at] or may_stand_in_number(byte, line, at) }
+    }
+  }
+
   for at in from..to {
     (@lowest[at], @span[at]) = if line[at].is_digit() { ('0', 9) } else { (line[at], 0) }
   }
@@ -70,7 +102,7 @@ fn Shape.place(edit self, reading: Int, line: [u8], from: Size, to: Size) -> Boo
   if letter == to { return true }
 
   sign = digits.exponent_start(reading)
-  if line[letter + 1] is '+' | '-' {
+  if letter + 1 < to and line[letter + 1] is '+' | '-' {
     (@lowest[letter + 1], @span[letter + 1]) = ('+', '-' - '+')
     @sources[sign] = u8(letter + 1)
   }
@@ -81,6 +113,8 @@ fn Shape.place(edit self, reading: Int, line: [u8], from: Size, to: Size) -> Boo
 // Has the digits in `line[from..to]` go just before `end` in the record, unless they need more
 // room.
 fn Shape.aim(edit self, line: [u8], from: Size, to: Size, end: Int, room: Int) -> Bool {
+  claim identical(self, Shape { ..old self, sources: @sources })
+
   var count = 0
   for at in reverse from..to {
     if not line[at].is_digit() { continue }
@@ -102,6 +136,8 @@ inline fn Shape.copy_run<blocks>(
   edit batch: Batch,
 ) -> Size {
   require from <= end, end + padding <= text.size, blocks <= 4
+  proved require @size <= blocks * block
+  claim @fits_run(text, from, result, batch.rows - old batch.rows) and from <= result <= end
 
   var lowest = [[u8(0); block]; blocks], span = [[u8(0); block]; blocks]
   for b in 0..blocks {
@@ -109,21 +145,44 @@ inline fn Shape.copy_run<blocks>(
     for k in 0..block { span[b][k] = @span[b * block + k] }
   }
 
+  prove every b in 0..blocks {
+    every k in 0..block {
+      lowest[b][k] == @lowest[b * block + k] and span[b][k] == @span[b * block + k]
+    }
+  }
+
   (sources, form, size) = (@sources, @form, @size)
   var at = from, row: Size = batch.rows
   limit = min(end, from + (batch_rows - row) * size)
   while row < batch_rows and at < end {
+    invariant @fits_run(text, from, at, row - old batch.rows) and from <= at <= end
+
     // The whole burst fits if the most that each of its bytes came to does.
     var values = [[u8(0); block]; burst * blocks], most = [[u8(0); block]; blocks]
     for line in 0..burst {
+      invariant are_measured(text, at, size, lowest, values, most, line, 0)
+
       var record = [u8(0); record_bytes]
       for b in 0..blocks {
+        invariant are_measured(text, at, size, lowest, values, most, line, b)
+
         var these = [u8(0); block]
         for k in 0..block {
           these[k] = text[at + line * size + b * block + k] -% lowest[b][k]
         }
 
-        for k in 0..block { most[b][k] = max(most[b][k], these[k]) }
+        spec most_before = most
+        for k in 0..block {
+          invariant every other in 0..blocks {
+            every lane in 0..block {
+              most[other][lane] >= most_before[other][lane]
+                and (other != b or lane >= k or most[other][lane] >= these[lane])
+            }
+          }
+
+          most[b][k] = max(most[b][k], these[k])
+        }
+
         for k in 0..record_bytes {
           value = these[Int(sources[k] % block)]
           record[k] = if b == 0 or sources[k] >= u8(b * block) { value } else { record[k] }
@@ -138,13 +197,37 @@ inline fn Shape.copy_run<blocks>(
     for line in 0..burst { batch.forms[row + line] = form }
 
     var misfits: u64 = 0
-    for b in 0..blocks { misfits |= masks.bitmask_x64(k => most[b][k] > span[b][k]) }
+    for b in 0..blocks {
+      invariant if misfits == 0 {
+        every done in 0..b {
+          every k in 0..block { most[done][k] <= span[done][k] }
+        }
+      }
+
+      misfits |= masks.bitmask_x64(k => most[b][k] > span[b][k])
+    }
+
     if misfits != 0 or at + burst * size > limit {
       // The run ends among these lines. Where is hard to predict, so this doesn't branch.
       var fitting: Size = 0, seen: u64 = 0
       for line in 0..burst - 1 {
+        invariant fitting <= line and at + fitting * size <= end
+        invariant fitting == line or seen != 0 or at + line * size > limit
+        invariant @fits_run(text, from, at + fitting * size, row + fitting - old batch.rows)
+
+        spec seen_before = seen
         for b in 0..blocks {
+          invariant if seen == 0 {
+            seen_before == 0 and every done in 0..b {
+              every k in 0..block { values[line * blocks + done][k] <= span[done][k] }
+            }
+          }
+
           seen |= masks.bitmask_x64(k => values[line * blocks + b][k] > span[b][k])
+        }
+
+        prove if seen == 0 { @fits(text, at + line * size) } by {
+          fits_by_blocks(self, text, at + line * size, span)
         }
 
         fitting += Int((seen == 0) & (at + (line + 1) * size <= limit))
@@ -152,6 +235,14 @@ inline fn Shape.copy_run<blocks>(
 
       batch.rows = row + fitting
       return at + fitting * size
+    }
+
+    prove every line in 0..burst { @fits(text, at + line * size) } by {
+      fits_by_blocks(self, text, at + line * size, span)
+    }
+
+    prove every line in 0..burst + 1 {
+      @fits_run(text, from, at + line * size, row + line - old batch.rows)
     }
 
     row += burst
@@ -191,28 +282,91 @@ const lines_per_shape = 64
 
 // The shapes that one log's lines have had.
 pub type Shapes {
-  layout: Layout,
+  pub readonly layout: Layout,
   known: List<Shape> = [],
   by_hash: [u8; 1 << hash_bits] = [0; 1 << hash_bits],  // the position of the shape to try
   credit: Int = free_shapes * lines_per_shape,
   batch: Batch = Batch {},
 }
+  claim every shape in @known { shape.is_safe(@layout) }
 
 pub fn Shapes.new(layout: Layout) -> Shapes { Shapes { layout } }
+
+// Whether `byte` may stand where the model has its byte `at`. In a reading, a digit may stand for
+// another, and so may an exponent's sign. Any other cell may differ but for its quotes and commas.
+// - This lets a comma stand for an exponent's sign. `Batch.write_to` refuses that.
+pub spec fn may_stand(byte: u8, model: [u8], at: Int, layout: Layout) -> Bool {
+  require 0 <= at < model.size
+
+  byte == model[at]
+    or if layout.reads(model, at) {
+      may_stand_in_number(byte, model, at)
+    } else {
+      byte > ',' and model[at] > ','
+    }
+}
+
+pub spec fn may_stand_in_number(byte: u8, model: [u8], at: Int) -> Bool {
+  require 0 <= at < model.size
+
+  (byte.is_digit() and model[at].is_digit())
+    or (byte is '+' | ',' | '-'
+      and model[at] is '+' | '-'
+      and at > 0
+      and model[at - 1] is 'e' | 'E')
+}
+
+pub spec fn is_one_line(text: [u8]) -> Bool {
+  text.size > 0 and every at, byte in text { (byte == '\n') == (at == text.size - 1) }
+}
+
+// The line that starts at `from` is written like one that the plain reader accepted.
+pub spec fn is_like(text: [u8], from: Int, model: [u8], layout: Layout) -> Bool {
+  0 <= from <= text.size - model.size
+    and is_one_line(model)
+    and is_accepted(model, layout)
+    and every at in 0..model.size { may_stand(text[from + at], model, at, layout) }
+}
+
+pub spec fn is_accepted(line: [u8], layout: Layout) -> Bool {
+  opaque
+
+  line.size <= max_line_bytes and layout.is_sound(line)
+}
+
+// `text[..end]` is `count` whole lines, and each is like a sound one.
+pub spec fn are_alike(text: [u8], end: Int, count: Int, layout: Layout) -> Bool {
+  0 <= end <= text.size
+    and (end == 0 or text[end - 1] == '\n')
+    and text[..end].count(byte => byte == '\n') == count
+    and every from in 0..end {
+      if from == 0 or text[from - 1] == '\n' {
+        any model: List<u8> { is_like(text, from, model, layout) }
+      }
+    }
+}
 
 // Sets `out` to a sample for each of some lines at the start of `text[..end]`, and returns their
 // size in bytes. They're all sound, and the rest are left to `parse_rows`.
 pub fn Shapes.read(edit self, text: [u8], end: Size, edit out: Samples) -> Size {
   require end + padding <= text.size
   claim out.are_sound()
+  claim result <= end
+    and are_alike(text, result, out.times.size, @layout)
+    and @layout == old @layout
 
   var done: Size = 0, count: Size = 0, is_stuck = false
   while done < end and not is_stuck {
     invariant out.are_in_range(count)
+    invariant done <= end and are_alike(text, done, count, @layout) and @layout == old @layout
 
     @batch.rows = 0
     var at = @copy_lines(text, done, end)
     while at < end and @batch.rows < batch_rows and not is_stuck {
+      invariant at <= end
+        and are_alike(text, at, count + @batch.rows, @layout)
+        and @layout == old @layout
+
       is_stuck = not @learn(text, at, end)
       at = @copy_lines(text, at, end)
     }
@@ -235,6 +389,7 @@ pub fn Shapes.read(edit self, text: [u8], end: Size, edit out: Samples) -> Size 
 // Learns the shape of the line at `at`, or returns false.
 fn Shapes.learn(edit self, text: [u8], at: Size, end: Size) -> Bool {
   require at <= end, end + padding <= text.size
+  claim @layout == old @layout and @batch.rows == old @batch.rows
 
   if @credit < lines_per_shape { return false }
   @credit -= lines_per_shape
@@ -249,12 +404,27 @@ fn Shapes.learn(edit self, text: [u8], at: Size, end: Size) -> Bool {
 // Adds lines to the batch while their shapes are known and it has room. Returns where it stopped.
 simd fn Shapes.copy_lines(edit self, text: [u8], from: Size, end: Size) -> Size {
   require end + padding <= text.size
+  proved require from <= end
+  claim result <= end and @layout == old @layout
+  claim every before: Int {
+    if are_alike(text, from, before, @layout) {
+      are_alike(text, result, before + @batch.rows - old @batch.rows, @layout)
+    }
+  }
 
   simd512.enable()
 
   // Two shapes often take turns, as when noise flips a sign, and a guess is quicker than a hash.
   var at = from, latest: u8 = 0, earlier: u8 = 0, is_guess = false
   while at < end and @batch.rows < batch_rows {
+    invariant at <= end and @layout == old @layout and identical(@known, old @known)
+    invariant every before: Int {
+      if are_alike(text, from, before, @layout) {
+        are_alike(text, at, before + @batch.rows - old @batch.rows, @layout)
+      }
+    }
+
+    spec rows_before = @batch.rows
     position = if is_guess { earlier } else { @by_hash[hash_of_line(text, at)] }
     shape = @known.get(position) else break
     next = if shape.size <= block {
@@ -263,6 +433,14 @@ simd fn Shapes.copy_lines(edit self, text: [u8], from: Size, end: Size) -> Size 
       shape.copy_run<2>(text, at, end, edit @batch)
     } else {
       shape.copy_run<4>(text, at, end, edit @batch)
+    }
+
+    prove every before: Int {
+      if are_alike(text, at, before, @layout) {
+        are_alike(text, next, before + @batch.rows - rows_before, @layout)
+      }
+    } by {
+      run_is_alike(shape, text, at, next, before, @batch.rows - rows_before, @layout)
     }
 
     if next == at {

@@ -49,6 +49,37 @@ test "whatever one byte of a line becomes, no line is read that the plain way re
   }
 }
 
+// The claims say which bytes a shape lets through. This tries what they don't: that those are
+// sound.
+test "any line that fits a shape is read as the plain way reads it, or is left to it" (seed: u32) {
+  (header, line) = exports[each(0..exports.size)]
+  var rng = random.new(seed), known = shapes_for(header)
+  shape = Shape.of(line, known.layout) else panic("the line has no shape")
+  _ = known.checked_read(line)
+  for _ in 0..20 {
+    other = List.filled_by(line.size, at => {
+      if rng.chance(0.5) {
+        line[at]
+      } else {
+        shape.lowest[at] +% u8(rng.below(Int(shape.span[at]) + 1))
+      }
+    })
+
+    expect known.checked_read(other) == if known.layout.is_sound(other) { other.size } else { 0 }
+  }
+}
+
+test "a comma for an exponent's sign is never read by shape, in any row or column" {
+  sound = "1e+00,1e-03,4e+00\n"
+  column = each(0..3)
+  var known = shapes_for(three)
+  for row in (List.filled_by(17, at => at) + [batch_rows - 1, batch_rows]) {
+    var text = copy sound.repeat(batch_rows + 1).bytes
+    text[row * sound.size + 6 * column + 2] = ','
+    expect known.checked_read(text) <= row * sound.size
+  }
+}
+
 // Each # stands for any digit, and each ± for either sign.
 const numbers: List<Str> = [
   "#",

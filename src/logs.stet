@@ -5,7 +5,7 @@ import io
 import ./rows { Damage, Layout, Problem, Rows }
 import ./samples { Sample, Samples }
 import ./shapes { Shapes }
-import ./steps { Thresholds, Timeline }
+import ./steps { Recording, Thresholds, Timeline }
 
 // Where the pieces and chunks end doesn't depend on the number of cores, so neither do the totals.
 pub data Sizes {
@@ -71,21 +71,41 @@ fn Source.each_chunk(
 
 // What some consecutive lines hold. If there's a problem, it's with the last of them. A piece can't
 // report that itself, since it doesn't know how many lines precede it, or whether they're sound.
-data Piece {
+type Piece {
+  thresholds: Thresholds,
   lines: Size = 0,
   ends: Ends? = none,
   timeline: Timeline = Timeline.new(),
   problem: Problem? = none,
+  rows: ProofOnly<List<Sample>> = proof_only([]),
 }
+  // Each interval between its rows is in one step, of the right kind, wherever the parts met.
+  claim @timeline.intervals == max(@rows.size - 1, 0)
+  claim @timeline.fits(Recording { rows: @rows, thresholds: @thresholds }, 0)
+  // Its rows hold only readings, and time never goes back.
+  claim every row in @rows { row.is_in_range() }
+  claim every at in 1..@rows.size { @rows[at - 1].time <= @rows[at].time }
+  claim match @ends {
+    none => @rows.is_empty()
+    some(ends) => @rows.size > 0
+      and identical(ends.first, @rows[0])
+      and identical(ends.last, @rows[@rows.size - 1])
+  }
 
 data Ends { first: Sample, first_line: Size, last: Sample }
 
 fn Piece.of(found: Rows, thresholds: Thresholds) -> Piece {
+  proved require found.samples.are_sound()
+  claim identical(result.rows, found.samples.rows())
+  claim result.lines == found.lines and result.problem == found.problem
+
   Piece {
+    thresholds,
     lines: found.lines,
     ends: ends_of(found),
     timeline: steps.split(found.samples, thresholds),
     problem: found.problem,
+    rows: proof_only(found.samples.rows()),
   }
 }
 
@@ -100,11 +120,26 @@ fn ends_of(found: Rows) -> Ends? {
 }
 
 // Adds the lines that come next.
-fn Piece.append(edit self, later: Piece, thresholds: Thresholds) {
-  require @problem is none
+fn Piece.append(edit self, later: Piece) {
+  require @problem is none, @thresholds == later.thresholds
 
+  // No row is lost or repeated, and damage is never forgotten.
+  spec goes_back = old @rows.size > 0
+    and later.rows.size > 0
+    and later.rows[0].time < (old @rows)[old @rows.size - 1].time
+  claim if goes_back {
+    @problem == :time_goes_back
+  } else {
+    identical(@rows, old @rows + later.rows)
+      and @lines == old @lines + later.lines
+      and @problem == later.problem
+  }
+
+  spec joined = Recording { rows: @rows + later.rows, thresholds: @thresholds }
   if later.ends is some(theirs) {
     first_line = @lines + theirs.first_line
+    prove @timeline.fits(joined, 0)
+    prove later.timeline.fits(joined, @rows.size)
     match @ends {
       none => @ends = Ends { ..theirs, first_line }
       some(ours) if theirs.first.time < ours.last.time => {
@@ -113,16 +148,33 @@ fn Piece.append(edit self, later: Piece, thresholds: Thresholds) {
       }
       some(ours) => {
         // The interval between two pieces is in neither of them.
-        @timeline.append(steps.split(Samples.of([ours.last, theirs.first]), thresholds))
+        seam = steps.split(Samples.of([ours.last, theirs.first]), @thresholds)
+        prove seam.fits(Recording { rows: [ours.last, theirs.first], thresholds: @thresholds }, 0)
+        prove seam.fits(joined, @rows.size - 1)
+        @timeline.append(seam)
         @ends = Ends { ..ours, last: theirs.last }
       }
     }
 
+    prove @timeline.fits(joined, 0) and @timeline.intervals == @rows.size
     @timeline.append(later.timeline)
+    prove @timeline.fits(joined, 0)
   }
 
   @lines += later.lines
   @problem = later.problem
+  @rows = proof_only(joined.rows)
+}
+
+// Returns what `summarize` makes of a whole log's steps, and starts afresh in the same memory.
+fn Piece.finish<T>(edit self, summarize: fn(edit Timeline) -> T) -> T {
+  proved require @problem is none
+  claim @rows.is_empty() and @lines == 0
+
+  summary = summarize(edit @timeline)
+  @timeline.clear()
+  (@lines, @ends, @rows) = (0, none, proof_only([]))
+  summary
 }
 
 // An open log, whose header is sound.
@@ -159,7 +211,7 @@ locked port Scratches = Shelf { borrow, put_back }
 
 // A line belongs to the piece that holds the newline before it, so the header is in none.
 fn Log.piece(self, from: Size, to: Size, thresholds: Thresholds, chunk_bytes: Size) -> Piece {
-  var piece = Piece {}
+  var piece = Piece { thresholds }
   start = @source.after_newline(from, to) else return piece
   var scratch = Scratches.borrow() else Scratch.new(chunk_bytes)
   var known = Shapes.new(@layout)
@@ -172,9 +224,9 @@ fn Log.piece(self, from: Size, to: Size, thresholds: Thresholds, chunk_bytes: Si
     (text, end) => {
       done = known.read(text, end, edit shaped.samples)
       shaped.lines = shaped.samples.count()
-      piece.append(Piece.of(shaped, thresholds), thresholds)
+      piece.append(Piece.of(shaped, thresholds))
       if done < end and piece.problem is none {
-        piece.append(Piece.of(@layout.parse_rows(text[done..end]), thresholds), thresholds)
+        piece.append(Piece.of(@layout.parse_rows(text[done..end]), thresholds))
       }
 
       piece.problem is none
@@ -213,11 +265,11 @@ pub fn read_all<T: Copy + Owned>(
     cores.fold(
       jobs,
       :in_order,
-      Progress<T> { finished: [], unfinished: Piece {} },
+      Progress<T> { finished: [], unfinished: Piece { thresholds } },
       job => (job, all[job.log].piece(job.from, job.to, thresholds, sizes.chunk)),
       (edit progress, take done) => {
         job = done.0
-        progress.unfinished.append(done.1, thresholds)
+        progress.unfinished.append(done.1)
         if progress.unfinished.problem is some(problem) {
           header_lines = 1
           damage = Damage { line: header_lines + progress.unfinished.lines, problem }
@@ -225,10 +277,9 @@ pub fn read_all<T: Copy + Owned>(
         }
 
         if job.to == all[job.log].source.size {
-          edit whole = progress.unfinished
-          progress.finished.push(summarize(job.log, edit whole.timeline))
-          whole.timeline.clear()
-          (whole.lines, whole.ends) = (0, none)
+          progress.finished.push(
+            progress.unfinished.finish((edit timeline) => summarize(job.log, edit timeline))
+          )
         }
       },
     ).finished

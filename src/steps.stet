@@ -35,14 +35,19 @@ pub spec fn kind_between(before: Sample, after: Sample, thresholds: Thresholds) 
   if after.current < -thresholds.rest_current { :discharge } else { :rest }
 }
 
+// A log's rows, however many they are, and the thresholds that they're split by.
+pub spec data Recording { rows: List<Sample>, thresholds: Thresholds }
+
 // The step starts and ends at its own rows, and each of its intervals is of its kind. It numbers
 // the rows from `offset`.
-pub spec fn Step.fits(self, rows: [Sample], offset: Int, thresholds: Thresholds) -> Bool {
-  (first, last) = (offset + @first, offset + @last)
+pub spec fn Step.fits(self, log: Recording, offset: Int) -> Bool {
+  (rows, first, last) = (log.rows, offset + @first, offset + @last)
   0 <= first < last < rows.size
     and identical(@start, rows[first])
     and identical(@end, rows[last])
-    and every at in first..last { kind_between(rows[at], rows[at + 1], thresholds) == @kind }
+    and every at in first..last {
+      kind_between(rows[at], rows[at + 1], log.thresholds) == @kind
+    }
 }
 
 // The steps of a log, or of a part of one.
@@ -58,8 +63,8 @@ pub type Timeline { pub readonly steps: List<Step> = [], pub readonly intervals:
   // A step is never cut in two, which would look like a pause.
   claim every i in 1..@steps.size { @steps[i - 1].kind != @steps[i].kind }
 
-pub spec fn Timeline.fits(self, rows: [Sample], offset: Int, thresholds: Thresholds) -> Bool {
-  every step in @steps { step.fits(rows, offset, thresholds) }
+pub spec fn Timeline.fits(self, log: Recording, offset: Int) -> Bool {
+  every step in @steps { step.fits(log, offset) }
 }
 
 pub fn Timeline.new() -> Timeline { Timeline {} }
@@ -74,13 +79,8 @@ pub fn Timeline.clear(edit self) {
 fn Timeline.push(edit self, step: Step) {
   require step.first < step.last
   claim @intervals == old @intervals + step.last - step.first
-  claim every rows: List<Sample> {
-    every thresholds: Thresholds {
-      if (old self).fits(rows, 0, thresholds)
-          and step.fits(rows, old @intervals - step.first, thresholds) {
-        @fits(rows, 0, thresholds)
-      }
-    }
+  claim every log: Recording {
+    if (old self).fits(log, 0) and step.fits(log, old @intervals - step.first) { @fits(log, 0) }
   }
 
   first = @intervals
@@ -99,22 +99,14 @@ fn Timeline.push(edit self, step: Step) {
 // Adds a timeline whose first sample is this one's last.
 pub fn Timeline.append(edit self, later: Timeline) {
   claim @intervals == old @intervals + later.intervals
-  claim every rows: List<Sample> {
-    every thresholds: Thresholds {
-      if (old self).fits(rows, 0, thresholds) and later.fits(rows, old @intervals, thresholds) {
-        @fits(rows, 0, thresholds)
-      }
-    }
+  claim every log: Recording {
+    if (old self).fits(log, 0) and later.fits(log, old @intervals) { @fits(log, 0) }
   }
 
   for at, step in later.steps {
     invariant @intervals == old @intervals + if at == 0 { 0 } else { later.steps[at - 1].last }
-    invariant every rows: List<Sample> {
-      every thresholds: Thresholds {
-        if (old self).fits(rows, 0, thresholds) and later.fits(rows, old @intervals, thresholds) {
-          @fits(rows, 0, thresholds)
-        }
-      }
+    invariant every log: Recording {
+      if (old self).fits(log, 0) and later.fits(log, old @intervals) { @fits(log, 0) }
     }
 
     @push(step)
@@ -127,7 +119,9 @@ pub spec fn are_numbers(values: [F64]) -> Bool {
 
 pub fn split(samples: Samples, thresholds: Thresholds) -> Timeline {
   claim result.intervals == max(samples.times.size - 1, 0)
-  claim if are_numbers(samples.currents) { result.fits(samples.rows(), 0, thresholds) }
+  claim if are_numbers(samples.currents) {
+    result.fits(Recording { rows: samples.rows(), thresholds }, 0)
+  }
 
   // No outage is ever inside a charge, a discharge or a rest.
   claim every step in result.steps {
@@ -139,7 +133,10 @@ pub fn split(samples: Samples, thresholds: Thresholds) -> Timeline {
   var timeline = Timeline {}, first: Size = 0
   while first + 1 < samples.count() {
     invariant timeline.intervals == first
-    invariant if are_numbers(samples.currents) { timeline.fits(samples.rows(), 0, thresholds) }
+    invariant if are_numbers(samples.currents) {
+      timeline.fits(Recording { rows: samples.rows(), thresholds }, 0)
+    }
+
     invariant every done in timeline.steps {
       done.last <= first and every at in done.first..done.last {
         if samples.times[at + 1] - samples.times[at] > thresholds.max_gap { done.kind == :gap }
@@ -183,7 +180,10 @@ fn Thresholds.range_around(self, current: F64) -> (F64, F64) {
 fn step_from(samples: Samples, first: Size, thresholds: Thresholds) -> Step {
   require first + 1 < samples.times.size
   claim result.first == first and first < result.last < samples.times.size
-  claim if are_numbers(samples.currents) { result.fits(samples.rows(), 0, thresholds) }
+  claim if are_numbers(samples.currents) {
+    result.fits(Recording { rows: samples.rows(), thresholds }, 0)
+  }
+
   claim every at in first..result.last {
     if samples.times[at + 1] - samples.times[at] > thresholds.max_gap { result.kind == :gap }
   }

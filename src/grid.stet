@@ -13,6 +13,9 @@ pub type Grid { edges: List<u32>, width: Size, pub readonly rows: Size }
 // does for text whose offsets don't fit in 32 bits.
 pub fn Grid.of(text: [u8], width: Size) -> Grid? {
   require width >= 1
+  claim if result is some(grid) {
+    text.last() == '\n' and grid.rows == text.count(byte => byte == '\n')
+  }
 
   if u32.of(text.size + block + 1) is none or text.last() != '\n' { return none }
   (commas, rows, has_open_quote) = count_marks(text)
@@ -48,18 +51,25 @@ inline fn quoted_at(text: [u8], at: Size, before: u64) -> u64 {
 
 // Returns the numbers of commas between cells and of newlines, and whether a line ends in quotes.
 simd fn count_marks(text: [u8]) -> (Size, Size, Bool) {
+  claim result.1 == text.count(byte => byte == '\n')
+
   var commas = 0, newlines = 0, quoted: u64 = 0, unclosed: u64 = 0, at: Size = 0
   while at + block <= text.size {
+    invariant newlines == text[..at].count(byte => byte == '\n')
+
     quoted = quoted_at(text, at, quoted)
     line_ends = masks.bitmask_x64(k => text[at + k] == '\n')
     commas += (masks.bitmask_x64(k => text[at + k] == ',') & ~quoted).count_ones()
+    prove line_ends.count_ones() == text[at..at + block].count(byte => byte == '\n')
     newlines += line_ends.count_ones()
     unclosed |= line_ends & quoted
     at += block
   }
 
   var is_quoted = quoted >> 63 != 0
-  for byte in text[at..] {
+  for rest, byte in text[at..] {
+    invariant newlines == text[..at + rest].count(earlier => earlier == '\n')
+
     if byte == '"' { is_quoted = not is_quoted }
     commas += Int(byte == ',' and not is_quoted)
     newlines += Int(byte == '\n')

@@ -22,17 +22,54 @@ const read_alignment = 64
 // A file, as far as it had been written when it was opened.
 type Source { file: io.File, size: Size }
 
+// The file held this, and every read of it so far has agreed.
+spec fn Source.holds(self, contents: [u8]) -> Bool {
+  @size <= contents.size and io.holds(@file.name, contents)
+}
+
 fn Source.read(self, from: Size, edit into: [u8]) {
+  proved require from + into.size <= @size
+  claim every contents: List<u8> {
+    if succeeds and @holds(contents) { into == contents[from..from + into.size] }
+  }
+
   if @file.read_at(from, edit into) < into.size { fail @file.error(:changed) }
 }
 
 // Returns the offset after the first newline in `from..to`.
 fn Source.after_newline(self, from: Size, to: Size) -> Size? {
+  proved require to <= @size
+  claim if succeeds and result is some(end) { from < end <= to }
+  claim every contents: List<u8> {
+    if succeeds and @holds(contents) {
+      if result is some(end) {
+        contents[end - 1] == '\n' and every at in from..end - 1 { contents[at] != '\n' }
+      } else {
+        every at in from..to { contents[at] != '\n' }
+      }
+    }
+  }
+
   var buffer = [u8(0); line_search_bytes]
-  for at in from..to by line_search_bytes {
+  var at = from
+  while at < to {
+    invariant from <= at
+    invariant every contents: List<u8> {
+      if @holds(contents) {
+        every done in from..min(at, to) { contents[done] != '\n' }
+      }
+    }
+
     edit text = buffer[..min(line_search_bytes, to - at)]
     @read(at, edit text)
+    prove every contents: List<u8> {
+      if @holds(contents) {
+        every place in at..at + text.size { contents[place] == text[place - at] }
+      }
+    }
+
     if text.find('\n') is some(newline) { return at + newline + 1 }
+    at += text.size
   }
 
   none
@@ -40,32 +77,40 @@ fn Source.after_newline(self, from: Size, to: Size) -> Size? {
 
 fn Source.end_of_line(self, from: Size) -> Size { @after_newline(from, @size) else @size }
 
-// Passes on the lines in `from..to`, a chunk at a time, until `handle` returns false. It gets
-// their size, and more bytes than that, since shapes look past the end of a line.
-fn Source.each_chunk(
+// Reads as many whole lines from `from..to` as fit in `capacity`, which grows until one does, and
+// returns their size. They start at `from % read_alignment` in the buffer, and more bytes follow
+// them, since shapes look past the end of a line. A line that's cut off is left for the next call.
+fn Source.read_lines(
   self,
   from: Size,
   to: Size,
-  chunk_bytes: Size,
+  edit capacity: Size,
   edit buffer: List<u8>,
-  handle: fn([u8], Size) -> Bool,
-) {
-  var at = from, capacity = chunk_bytes
-  while at < to {
-    // A line that the last chunk cut off is read again.
-    skipped = at % read_alignment
-    size = min(capacity, to - at + skipped)
+) -> Size {
+  proved require from < to <= @size
+  spec start = from % read_alignment
+  claim if succeeds { 0 < result <= to - from and start + result <= buffer.size }
+  claim every contents: List<u8> {
+    if succeeds and @holds(contents) {
+      buffer[start..start + result] == contents[from..from + result]
+        and (from + result == to or contents[from + result - 1] == '\n')
+    }
+  }
+
+  skipped = from % read_alignment
+  loop {
+    size = min(capacity, to - from + skipped)
     buffer.grow_to(size + shapes.padding, 0)
-    @read(at - skipped, edit buffer[..size])
+    @read(from - skipped, edit buffer[..size])
     text = buffer[min(skipped, size)..size]
-    whole_bytes = if at + text.size == to { text.size } else { (text.find_last('\n') else -1) + 1 }
-    if whole_bytes == 0 {
-      capacity *= 2
-    } else if not handle(buffer[skipped..], whole_bytes) {
-      return
+    whole_bytes = if from + text.size == to {
+      text.size
+    } else {
+      (text.find_last('\n') else -1) + 1
     }
 
-    at += whole_bytes
+    if whole_bytes > 0 { return whole_bytes }
+    capacity *= 2
   }
 }
 
@@ -166,6 +211,22 @@ fn Piece.append(edit self, later: Piece) {
   @rows = proof_only(joined.rows)
 }
 
+// Adds the lines in `text[..end]`: first those that have a shape, and then the rest.
+fn Piece.add_lines(edit self, text: [u8], end: Size, edit known: Shapes, edit shaped: Rows) {
+  proved require shaped.problem is none
+  claim shaped.problem is none
+  claim if @problem is none {
+    end <= text.size and @lines == old @lines + rows.lines_in(text[..end])
+  }
+
+  done = known.read(text, end, edit shaped.samples)
+  shaped.lines = shaped.samples.count()
+  @append(Piece.of(shaped, @thresholds))
+  if done < end and @problem is none {
+    @append(Piece.of(known.layout.parse_rows(text[done..end]), @thresholds))
+  }
+}
+
 // Returns what `summarize` makes of a whole log's steps, and starts afresh in the same memory.
 fn Piece.finish<T>(edit self, summarize: fn(edit Timeline) -> T) -> T {
   proved require @problem is none
@@ -178,7 +239,7 @@ fn Piece.finish<T>(edit self, summarize: fn(edit Timeline) -> T) -> T {
 }
 
 // An open log, whose header is sound.
-pub type Log { source: Source, layout: Layout }
+pub type Log { source: Source, layout: Layout } where source.size > 0
 
 pub fn open(path: Path) -> Log {
   file = io.open(path)
@@ -209,36 +270,103 @@ fn Shelf.put_back(edit self, take scratch: Scratch) { @idle.push(scratch) }
 
 locked port Scratches = Shelf { borrow, put_back }
 
+// How many lines follow a newline that's in `from..to`. The file's last byte begins none.
+spec fn lines_after(contents: [u8], from: Int, to: Int) -> Int {
+  require 0 <= from <= to <= contents.size
+
+  contents[from..max(from, min(to, contents.size - 1))].count(byte => byte == '\n')
+}
+
+proof fn lines_follow_newlines(contents: [u8], from: Int, to: Int) {
+  require 0 < from < to <= contents.size, contents[from - 1] == '\n'
+  claim rows.lines_in(contents[from..to]) == contents[from - 1..to - 1].count(byte => byte == '\n')
+
+  prove contents[from - 1..to - 1] == ['\n'] + contents[from..to - 1]
+  prove contents[from..to] == contents[from..to - 1] + [contents[to - 1]]
+}
+
 // A line belongs to the piece that holds the newline before it, so the header is in none.
 fn Log.piece(self, from: Size, to: Size, thresholds: Thresholds, chunk_bytes: Size) -> Piece {
+  require from <= to <= @source.size
+  claim never uses files except [files.read]
+  claim every contents: List<u8> {
+    if succeeds and @source.holds(contents) and result.problem is none {
+      result.lines == lines_after(contents[..@source.size], from, to)
+    }
+  }
+
   var piece = Piece { thresholds }
   start = @source.after_newline(from, to) else return piece
+  end = @source.end_of_line(to)
   var scratch = Scratches.borrow() else Scratch.new(chunk_bytes)
   var known = Shapes.new(@layout)
   var shaped = Rows { samples: take scratch.samples, first_sample_line: 1 }
-  @source.each_chunk(
-    start,
-    @source.end_of_line(to),
-    chunk_bytes,
-    edit scratch.text,
-    (text, end) => {
-      done = known.read(text, end, edit shaped.samples)
-      shaped.lines = shaped.samples.count()
-      piece.append(Piece.of(shaped, thresholds))
-      if done < end and piece.problem is none {
-        piece.append(Piece.of(@layout.parse_rows(text[done..end]), thresholds))
+  var at = start, capacity = chunk_bytes, buffer = take scratch.text
+  while at < end and piece.problem is none {
+    invariant start <= at <= end and shaped.problem is none
+    invariant every contents: List<u8> {
+      if @source.holds(contents) and piece.problem is none {
+        piece.lines == contents[start - 1..at - 1].count(byte => byte == '\n')
+          and (at == end or contents[at - 1] == '\n')
       }
+    }
 
-      piece.problem is none
-    },
-  )
+    size = @source.read_lines(at, end, edit capacity, edit buffer)
+    piece.add_lines(buffer[at % read_alignment..], size, edit known, edit shaped)
+    prove every contents: List<u8> {
+      if @source.holds(contents) and contents[at - 1] == '\n' {
+        rows.lines_in(buffer[at % read_alignment..][..size])
+          == contents[at - 1..at + size - 1].count(byte => byte == '\n')
+      }
+    } by {
+      prove buffer[at % read_alignment..][..size] == contents[at..at + size]
+      lines_follow_newlines(contents, at, at + size)
+    }
 
-  Scratches.put_back(Scratch { text: take scratch.text, samples: take shaped.samples })
+    at += size
+  }
+
+  Scratches.put_back(Scratch { text: buffer, samples: take shaped.samples })
   piece
 }
 
 // The bytes `from..to` of one of several logs.
 data Job { log: Size, from: Size, to: Size }
+
+fn jobs_for(all: [Log], piece_bytes: Size) -> List<Job> {
+  require piece_bytes > 0
+
+  // They cover each log in turn, from its first byte to its last, with no gap and no overlap.
+  claim every job in result {
+    job.log < all.size and job.from < job.to <= all[job.log].source.size
+  }
+
+  claim every at, job in result { (job.log, job.from) == next_start(all, result[..at]) }
+  claim next_start(all, result) == (all.size, 0)
+
+  var jobs = List<Job>()
+  for position, log in all {
+    invariant next_start(all, jobs) == (position, 0)
+
+    var from: Size = 0
+    while from < log.source.size {
+      invariant next_start(all, jobs)
+        == if from < log.source.size { (position, from) } else { (position + 1, 0) }
+
+      to = min(from + piece_bytes, log.source.size)
+      jobs.push(Job { log: position, from, to })
+      from = to
+    }
+  }
+
+  jobs
+}
+
+// The log and the offset that come after these jobs.
+spec fn next_start(all: [Log], jobs: [Job]) -> (Int, Int) {
+  last = jobs.last() else return (0, 0)
+  if all.get(last.log)?.source.size == last.to { (last.log + 1, 0) } else { (last.log, last.to) }
+}
 
 // `log` is the position of the log that's damaged.
 pub data DamagedLog { log: Size, damage: Damage }
@@ -254,13 +382,7 @@ pub fn read_all<T: Copy + Owned>(
   sizes: Sizes,
   summarize: concurrent fn(Size, edit Timeline) -> T,
 ) -> List<T> {
-  var jobs = List<Job>()
-  for position, log in all {
-    for from in 0..log.source.size by sizes.piece {
-      jobs.push(Job { log: position, from, to: min(from + sizes.piece, log.source.size) })
-    }
-  }
-
+  jobs = jobs_for(all, sizes.piece)
   with Scratches = Shelf {} {
     cores.fold(
       jobs,

@@ -138,16 +138,36 @@ fn Rows.add(edit self, sample: Sample) {
   @samples.push(sample)
 }
 
+// The last line needs no newline.
+pub spec fn lines_in(text: [u8]) -> Int {
+  text.count(byte => byte == '\n') + Int(text.size > 0 and text[text.size - 1] != '\n')
+}
+
+proof fn lines_are_counted(text: [u8]) {
+  claim text.line_list().size == lines_in(text)
+  decreases text.size
+
+  end = text.find_or_end('\n')
+  prove text[..end].count(byte => byte == '\n') == 0
+  if end < text.size { lines_are_counted(text[end + 1..]) }
+}
+
 // Reads whole lines from below the header, and stops at the first damaged one.
 pub fn Layout.parse_rows(self, text: [u8]) -> Rows {
   claim result.samples.are_sound()
+  claim if result.problem is none { result.lines == lines_in(text) }
 
+  proof lines_are_counted(text)
   @parse_by_column(text) else @parse_by_line(text)
 }
 
 // A faster way, for text with no blank lines or damage. It returns none for anything else.
 fn Layout.parse_by_column(self, text: [u8]) -> Rows? {
-  claim if result is some(found) { found.samples.are_sound() }
+  claim if result is some(found) {
+    found.samples.are_sound()
+      and found.lines == lines_in(text)
+      and found.samples.times.size == found.lines
+  }
 
   cells = try Grid.of(text, @width)
   times = try parse_column(text, cells, @time)

@@ -321,10 +321,10 @@ proof fn tables_are_safe(scale: u64, low: Int, high: Int) {
 
 // Returns `integer / divisor`, in a fraction of the time, if the divisor is 10^n or -10^n.
 //
-// The inverse has been rounded three times, and the guess four, but the remainder is exact. So
-// before its one rounding, the result is off by less than 2^-102 of itself. That can't change how
-// it rounds, since a tie between two floats is at least 2^-54 / 5^n of it away, and n is at
-// most 20.
+// The inverse is off by about 1e-15 of itself at most, as `is_safe` says, and so is the guess. The
+// remainder is exact. So before its one rounding, the result is off by less than 2^-99 of itself.
+// That could only change how it rounds if it's that near to a tie between two floats, and a test
+// tries every quotient that's within 2^-96 of one.
 inline fn quotient(integer: F64, divisor: F64, inverse: F64) -> F64 {
   claim if is_safe(divisor, inverse, small_integers) and 0.0 <= integer <= 5.7e14 {
     result.abs() <= 1e15

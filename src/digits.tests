@@ -89,6 +89,48 @@ test "the quotients that are nearest to a tie round as to_float does" {
   expect are_converted_in_lanes(numbers)
 }
 
+// Scaled by a power of two into 2^53..2^54, a tie is an odd number. A quotient that's scaled so is
+// `miss / 5^places` from a whole number, for some whole `miss`. Returns every integer below 2^53
+// whose miss is small enough to bring it within 2^-96 of a tie.
+fn integers_near_ties(places: Int) -> List<Int> {
+  modulus = Int(5).pow(places)
+  most = modulus >> 42
+  var found = List<Int>(), residue = 1
+  for doublings in 1..=101 {
+    residue = (residue + residue % 2 * modulus) / 2
+    low = (i128(modulus) << 53) >> doublings
+    high = min((i128(modulus) << 54) >> doublings, i128(exact_integers) - 1)
+    if low > high { continue }
+    for miss in -most..=most {
+      if miss == 0 { continue }
+      first = Int(low) + (miss * residue - Int(low)).floor_mod(modulus)
+      for integer in first..=Int(high) by modulus { found.push(integer) }
+    }
+  }
+
+  found
+}
+
+test "every quotient that's within 2^-96 of a tie rounds as to_float does" {
+  var count = 0
+  for places in 1..=max_exact_places {
+    integers = integers_near_ties(places)
+    count += integers.size
+    for some_integers in integers.chunks(3 * batch_rows) {
+      numbers = some_integers.map(integer => Written {
+        is_negative: integer % 3 == 0,
+        digits: "{integer}",
+        exponent: "-{places}",
+      })
+
+      expect_as_to_float(numbers)
+      expect are_converted_in_lanes(numbers)
+    }
+  }
+
+  expect count == 7746  // as counted separately, in Python
+}
+
 test "one unusual number, in any lane, is what to_float gives or is refused" (seed: u32) {
   var rng = random.new(seed), numbers = List.filled(3 * 17, Written { digits: "15", places: 1 })
   size = if rng.chance(0.5) { max_digits } else { 1 + rng.below(max_digits) }

@@ -37,7 +37,7 @@ pub spec fn Figures.are_means(self) -> Bool {
   @summaries.size >= 2
     and identical(@efficiency, statistics.mean(efficiencies))
     and identical(@scatter, statistics.scatter(efficiencies))
-    and identical(@tester_limit, statistics.mean(@summaries.map(cell => cell.efficiency_limit)))
+    and is_shared_limit(@tester_limit, @summaries.map(cell => cell.efficiency_limit))
     and identical(@capacity, statistics.mean(@summaries.map(cell => cell.capacity)))
     and identical(@fade, statistics.mean(fades))
     and identical(@fade_scatter, statistics.scatter(fades))
@@ -64,16 +64,50 @@ pub spec fn Figures.are_of(
 }
 
 // Replicates shrink the scatter but not the tester's limit, since they may share a calibration.
-pub fn Figures.uncertainty(self) -> F64 { max(@scatter + @tester_limit, min_uncertainty) }
+pub fn Figures.uncertainty(self) -> F64 {
+  claim if 0.0 <= @scatter <= 1e50 and 0.0 <= @tester_limit <= 1e50 { result >= @tester_limit }
+
+  max(@scatter + @tester_limit, min_uncertainty)
+}
 
 pub fn Figures.range(self) -> Range {
   Range { low: @efficiency - @uncertainty(), high: @efficiency + @uncertainty() }
+}
+
+// The cells' errors may all go the same way, so their mean can be off by the mean of their limits.
+// Rounding could put that below all of them.
+fn shared_limit(limits: [F64]) -> F64 {
+  require limits.size >= 1
+  claim is_shared_limit(result, limits)
+
+  var least = limits[0]
+  for limit in limits {
+    invariant any one in limits { identical(one, least) }
+
+    if limit < least { least = limit }
+  }
+
+  mean = statistics.mean(limits)
+  if mean < least { least } else { mean }
+}
+
+// It's the mean or else a larger one of the limits, and is never below all of them.
+pub spec fn is_shared_limit(shared: F64, limits: [F64]) -> Bool {
+  opaque
+
+  limits.size >= 1
+    and (identical(shared, statistics.mean(limits))
+      or (shared > statistics.mean(limits) and limits.has(shared)))
+    and not limits.all(limit => shared < limit)
 }
 
 fn figures_of(name: Str, summaries: [Summary]) -> Figures {
   require summaries.size >= min_cells
   claim result.name == name and identical(result.summaries, summaries) and result.are_means()
   claim result.cycles_by_cell == summaries.map(cell => cell.cycles)
+
+  // However many cells a recipe has, its tester's limit is never below that of its best one.
+  claim any cell in summaries { not (result.tester_limit < cell.efficiency_limit) }
 
   efficiencies = summaries.map(cell => cell.efficiency)
   fades = summaries.map(cell => cell.fade)
@@ -83,7 +117,7 @@ fn figures_of(name: Str, summaries: [Summary]) -> Figures {
     cycles_by_cell: summaries.map(cell => cell.cycles),
     efficiency: statistics.mean(efficiencies),
     scatter: statistics.scatter(efficiencies),
-    tester_limit: statistics.mean(summaries.map(cell => cell.efficiency_limit)),
+    tester_limit: shared_limit(summaries.map(cell => cell.efficiency_limit)),
     capacity: statistics.mean(summaries.map(cell => cell.capacity)),
     fade: statistics.mean(fades),
     fade_scatter: statistics.scatter(fades),

@@ -1,3 +1,4 @@
+import math
 import ./bench { cut_short, run }
 import ./samples { Sample }
 
@@ -49,6 +50,75 @@ test "no number of cells beats the tester's accuracy" {
   found = compare(all, none, Accuracy { gain: 1e-3, offset: 0.0 })
   expect found.order() == "1 a, 1 b"
   expect found.standings[0].figures.uncertainty().is_near(1.999e-3, 1e-12)
+}
+
+test "the limit of cells that are alike isn't rounded down, however many they are" {
+  accuracy = Accuracy { gain: each(1e-5, 5e-5, 1e-3), offset: 0.0 }
+  cell = recipe_of("a", [each(1.0, 3.0, 7.0)]).cells[0]
+  own = cell.summary([2, 3, 4], accuracy).efficiency_limit
+  for count in 2..30 {
+    found = compare([Recipe { name: "a", cells: List.filled(count, cell) }], none, accuracy)
+    expect found.standings[0].figures.tester_limit >= own
+  }
+}
+
+type Factor = Int where 1 <= it <= 100
+data Design { hours: Factor, milliamperes: Factor, loss_ppm: u16, is_sparse: Bool }
+type Designs = List<Design> where 2 <= it.size <= 12
+
+// The cell's readings are as wrong as they can be, and in the direction that `sign` gives to every
+// cell's efficiency. Returns the cell, and its true efficiency.
+fn miscalibrated(design: Design, accuracy: Accuracy, sign: F64) -> (Cell, F64) {
+  (amperes, put) = (F64(design.milliamperes) / 1e3, 3600.0 * F64(design.hours))
+  got = put * (1.0 - F64(design.loss_ppm) / 1e6)
+  error = sign * (accuracy.gain * amperes + accuracy.offset)
+
+  // A sparse log doesn't show when each step began. It's counted from the sample before, but may
+  // have begun as late as its own first one.
+  wait = if design.is_sparse { 1.0 } else { 0.0 }
+  var rows: List<Sample> = [Sample { time: 0.0, current: 0.0, voltage: 3.0 }], time = 0.0
+  for _ in 0..3 {
+    for (seconds, current, voltage) in [
+      (wait, amperes, 3.0),
+      (put - wait, amperes, 4.0),
+      (wait, -amperes, 4.0),
+      (got - wait, -amperes, 3.0),
+      (wait, 0.0, 3.0),
+    ] {
+      time += seconds
+      rows.push(Sample { time, current, voltage })
+    }
+  }
+
+  (true_put, true_got) = if sign > 0.0 {
+    (put + wait, got - wait)
+  } else {
+    (put - wait, got + wait)
+  }
+
+  (
+    bench.logged_cell("cell", rows, max_gap: 1e6),
+    (amperes - error) * true_got / ((amperes + error) * true_put),
+  )
+}
+
+test "cells of any size that share a tester's errors are off by just about its limit" (
+  designs: Designs,
+) {
+  accuracy = Accuracy { gain: each(0.0, 1e-4), offset: each(0.0, 1e-7) }
+  sign = each(1.0, -1.0)
+  made = designs.map(design => miscalibrated(design, accuracy, sign))
+  for count in 2..=made.size {
+    recipe = Recipe { name: "a", cells: made[..count].map(((cell, _)) => cell) }
+    figures = compare([recipe], none, accuracy).standings[0].figures
+    truth = math.sum_of(made[..count], ((_, efficiency)) => efficiency) / F64(count)
+    error = (figures.efficiency - truth).abs()
+
+    // The limit is to first order, so it leaves out the square of the errors, each under 0.1%.
+    expect error <= 1.001 * figures.tester_limit + 1e-12
+    expect error >= 0.9 * figures.tester_limit - 1e-12
+    expect figures.uncertainty() >= figures.tester_limit
+  }
 }
 
 test "a recipe gains nothing by being tested for longer" {

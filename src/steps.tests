@@ -1,3 +1,6 @@
+import big { Integer }
+import random
+
 const thresholds = Thresholds { rest_current: 0.25, max_gap: 10.0 }
 
 // All of these are exact in binary, so any order of adding gives the same totals.
@@ -116,4 +119,87 @@ test "a reversal with no rest doesn't cancel charge against discharge" {
   found = split(Samples.of(rows), thresholds).steps
   expect found.map(step => step.flow.charge.value()) == [40.0, -40.0]
   expect found.map(step => step.switch_seconds) == [0.0, 10.0]
+}
+
+// README.md states this tolerance, as a share of all that flowed.
+const parts_in_the_whole = 100_000_000_000_000
+
+// Every number in these tests is a whole number of 2^-128.
+fn exactly(value: F64, factors: Int = 1) -> Integer {
+  scaled = value * 2.0.powi(128 * factors)
+  expect scaled == scaled.floor()
+  Integer.from_float(scaled) else panic("it isn't finite")
+}
+
+// Twice an integral, with no rounding at all, and the same with every height taken as positive.
+data ExactArea { signed: Integer = Integer.from_int(0), flowed: Integer = Integer.from_int(0) }
+
+fn ExactArea.add(edit self, height: Integer, seconds: Integer) {
+  @signed = @signed.add(height.mul(seconds))
+  @flowed = @flowed.add(height.abs().mul(seconds))
+}
+
+fn ExactArea.is_near(self, total: F64, factors: Int) -> Bool {
+  error = exactly(2.0 * total, factors).sub(@signed).abs()
+  error.mul_int(parts_in_the_whole).compare(@flowed) <= 0
+}
+
+fn expect_within_tolerance(step: Step, rows: [Sample]) {
+  var charge = ExactArea {}, energy = ExactArea {}
+  for at in step.first..step.last {
+    (before, after) = (rows[at], rows[at + 1])
+    seconds = exactly(after.time).sub(exactly(before.time))
+    for end in [if plain_mode(before) == plain_mode(after) { before } else { after }, after] {
+      charge.add(exactly(end.current), seconds)
+      energy.add(exactly(end.current).mul(exactly(end.voltage)), seconds)
+    }
+  }
+
+  expect charge.is_near(step.flow.charge.value(), factors: 2)
+  expect energy.is_near(step.flow.energy.value(), factors: 3)
+}
+
+fn split_in_parts(rows: [Sample], intervals: Size) -> Timeline {
+  var joined = Timeline.new()
+  for first in 0..rows.size by intervals {
+    joined.append(split(Samples.of(rows[first..].first_items(intervals + 1)), thresholds))
+  }
+
+  joined
+}
+
+test "totals are within 1e-14 of exact arithmetic, whatever the sizes, signs and parts" (
+  seed: u32,
+  part: u8,
+) {
+  var rng = random.new(seed), rows = List<Sample>(), time = [0.0, -50.0, 1.7e9][rng.below(3)]
+  for _ in 0..3 {
+    // A rest's currents, and any step's voltages, have both signs and so cancel.
+    sign = F64(rng.below(3) - 1)
+    for _ in 0..rng.below(80) {
+      time += 9.0 * rng.float() / 10.0.powi(rng.below(6))
+      size = 10.0.powi(rng.below(10)) * (1.0 + rng.float())
+      current = if sign != 0.0 {
+        sign * size
+      } else if rng.chance(0.5) {
+        size / 1e10
+      } else {
+        -size / 1e10
+      }
+
+      rows.push(Sample { time, current, voltage: rng.normal() })
+    }
+  }
+
+  for step in split_in_parts(rows, 1 + Int(part)).steps { expect_within_tolerance(step, rows) }
+}
+
+// Each interval adds about one bit to a float that holds the surge, and always rounds the same way.
+test "a long trickle after a surge isn't rounded away, however many parts it comes in" {
+  rows = List.filled_by(3000, at => {
+    Sample { time: F64(at), current: if at < 2 { 1e15 } else { 0.3 }, voltage: 3.0 }
+  })
+
+  [step] = split_in_parts(rows, each(1, 7, 9, 3000)).steps else panic("it's one charge")
+  expect_within_tolerance(step, rows)
 }

@@ -1,3 +1,4 @@
+import random
 import system { FakeDisk }
 
 with Fs, Disk, FileInfo, FileControl = FakeDisk.new()
@@ -47,6 +48,43 @@ test "the first damaged line is named, wherever the pieces end" {
     line: 7,
     problem: :not_a_number(:voltage_v),
   }
+}
+
+// Each format is read by shape, by column, or only by line.
+const formats: List<Str> = [
+  "@.5,0.25,3.5\n",
+  "@.5,-2.5E-01,3.5e+0\r\n",
+  "@.5,\"0\", 4\n",
+  "@.5,0.250000000000000000,3\n",
+  "@.5,-1,3\n\n",
+]
+
+test "a log with any byte damaged is refused or read just as the plain reader would" (seed: u32) {
+  var rng = random.new(seed), body = List<u8>(), format = formats[0]
+  for row in 0..2 + rng.below(300) {
+    if rng.chance(0.02) { format = formats[rng.below(formats.size)] }
+    body.extend(format.replace("@", "{1000 + row}"))
+  }
+
+  // Time going back, a broken line and a lost cell all come of one byte.
+  damage = ",\n\r\" .-+x09\0".bytes
+  body[rng.below(body.size)] = damage[rng.below(damage.size)]
+  header = "time_s,current_a,voltage_v\n"
+  Fs.files["log.csv"] = concat([header, body])
+  sizes = Sizes { piece: 200 + rng.below(5000), chunk: 64 + rng.below(5000) }
+
+  plain = rows.parse_header(header).parse_by_line(body)
+  found = read("log.csv", thresholds, sizes) catch Damage(refusal) {
+    expect (refusal.line, plain.problem) == (1 + plain.lines, refusal.problem)
+    return
+  }
+
+  expect plain.problem is none
+  expect outline(found) == outline(steps.split(plain.samples, thresholds))
+}
+
+fn outline(timeline: Timeline) -> List<(steps.Kind, Size, Sample, Sample)> {
+  timeline.steps.map(step => (step.kind, step.last, step.start, step.end))
 }
 
 test "a line may be much longer than a piece or a chunk" {

@@ -40,9 +40,6 @@ pub fn of_cycle(all: [Step], cycle: Cycle) -> Balance {
 
   var balance = Balance {}, overstated = 0.0, understated = 0.0, resting = 0.0
   for at in cycle.from..cycle.to {
-    invariant identical(balance.charge_in, moved_by(all[cycle.from..at], :charge))
-    invariant identical(balance.charge_out, moved_by(all[cycle.from..at], :discharge))
-
     step = all[at]
     (charge, energy) = (step.flow.charge.value(), step.flow.energy.value())
 

@@ -208,31 +208,16 @@ proof fn picked_in_order(normal: [Measured], picked: [Measured], chosen: [Size])
 
   filtered = normal.filter(kept => chosen.has(kept.cycle.number))
   prove is_in_order(filtered)
-  prove every one in picked { chosen.has(one.cycle.number) }
   prove every one in picked {
     any kept in filtered { identical(kept, one) }
   }
-
-  prove every kept in filtered {
-    any one in picked { one.cycle.number == kept.cycle.number }
-  }
-
-  prove every kept in filtered {
-    any one in picked { identical(kept, one) }
-  }
-
-  same_members_sorted(picked, filtered, (a, b) => a.cycle.number < b.cycle.number)
 }
 
 fn total(measured: [Measured]) -> Balance {
   claim identical(result, total_of(measured))
 
   var whole = Balance {}
-  for at, kept in measured {
-    invariant identical(whole, total_of(measured[..at]))
-
-    whole.add(kept.balance)
-  }
+  for kept in measured { whole.add(kept.balance) }
 
   whole
 }

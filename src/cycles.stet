@@ -168,9 +168,7 @@ pub fn find(all: [Step], protocol: Protocol) -> List<Cycle> {
     invariant conditioned == found.count(cycle => cycle.status == :conditioning)
     invariant conditioned
       == min(found.count(cycle => cycle.status is not :interrupted(_)), protocol.conditioning)
-    invariant from == all.size or all[from].kind == :charge
     invariant if found.last() is some(last) { last.to == from }
-    invariant every cycle in found { cycle.to <= from }
     invariant every at in 0..(found.first()?.from else from) { all[at].kind != :charge }
 
     to = next_of(all, :charge, next_of(all, :discharge, from + 1))

@@ -291,9 +291,6 @@ inline fn Scales.of(exponents: [i16; 32], forms: [u16; 32]) -> Scales {
   is_inexact = masks.bitmask_x32(k => places[k] > max_exact_places) != 0
   has_whole_number = (masks.bitmask_x32(k => places[k] == 0) & 0x7777_7777) != 0
   limit = if is_inexact { 0 } else if has_whole_number { small_integers } else { exact_integers }
-  prove if not is_inexact {
-    every k in 0..32 { places[k] <= max_exact_places }
-  }
 
   prove if not has_whole_number {
     every k in 0..lanes {
@@ -332,9 +329,6 @@ inline fn quotient(integer: F64, divisor: F64, inverse: F64) -> F64 {
 
   claim if is_safe(divisor, inverse, exact_integers) and 0.0 <= integer <= 9.1e15 {
     result.abs() <= 1e15
-  } by {
-    cases divisor >= 0.0
-    cases inverse >= 0.0
   }
 
   guess = integer * inverse

@@ -55,8 +55,6 @@ simd fn count_marks(text: [u8]) -> (Size, Size, Bool) {
 
   var commas = 0, newlines = 0, quoted: u64 = 0, unclosed: u64 = 0, at: Size = 0
   while at + block <= text.size {
-    invariant newlines == text[..at].count(byte => byte == '\n')
-
     quoted = quoted_at(text, at, quoted)
     line_ends = masks.bitmask_x64(k => text[at + k] == '\n')
     commas += (masks.bitmask_x64(k => text[at + k] == ',') & ~quoted).count_ones()
@@ -67,9 +65,7 @@ simd fn count_marks(text: [u8]) -> (Size, Size, Bool) {
   }
 
   var is_quoted = quoted >> 63 != 0
-  for rest, byte in text[at..] {
-    invariant newlines == text[..at + rest].count(earlier => earlier == '\n')
-
+  for byte in text[at..] {
     if byte == '"' { is_quoted = not is_quoted }
     commas += Int(byte == ',' and not is_quoted)
     newlines += Int(byte == '\n')

@@ -195,15 +195,12 @@ fn Piece.append(edit self, later: Piece) {
         // The interval between two pieces is in neither of them.
         seam = steps.split(Samples.of([ours.last, theirs.first]), @thresholds)
         prove seam.fits(Recording { rows: [ours.last, theirs.first], thresholds: @thresholds }, 0)
-        prove seam.fits(joined, @rows.size - 1)
         @timeline.append(seam)
         @ends = Ends { ..ours, last: theirs.last }
       }
     }
 
-    prove @timeline.fits(joined, 0) and @timeline.intervals == @rows.size
     @timeline.append(later.timeline)
-    prove @timeline.fits(joined, 0)
   }
 
   @lines += later.lines
@@ -280,9 +277,6 @@ spec fn lines_after(contents: [u8], from: Int, to: Int) -> Int {
 proof fn lines_follow_newlines(contents: [u8], from: Int, to: Int) {
   require 0 < from < to <= contents.size, contents[from - 1] == '\n'
   claim rows.lines_in(contents[from..to]) == contents[from - 1..to - 1].count(byte => byte == '\n')
-
-  prove contents[from - 1..to - 1] == ['\n'] + contents[from..to - 1]
-  prove contents[from..to] == contents[from..to - 1] + [contents[to - 1]]
 }
 
 // A line belongs to the piece that holds the newline before it, so the header is in none.
@@ -346,8 +340,6 @@ fn jobs_for(all: [Log], piece_bytes: Size) -> List<Job> {
 
   var jobs = List<Job>()
   for position, log in all {
-    invariant next_start(all, jobs) == (position, 0)
-
     var from: Size = 0
     while from < log.source.size {
       invariant next_start(all, jobs)

@@ -82,8 +82,6 @@ fn shared_limit(limits: [F64]) -> F64 {
 
   var least = limits[0]
   for limit in limits {
-    invariant any one in limits { identical(one, least) }
-
     if limit < least { least = limit }
   }
 
@@ -138,7 +136,6 @@ fn Recipe.figures(self, through: Int, chosen: [Size], accuracy: Accuracy) -> Fig
     spec compared = @cells[..at].filter(done => done.lasts_to(through))
 
     invariant summaries.size == compared.size
-    invariant every summary in summaries { summary.cycles == chosen }
     invariant every place, summary in summaries {
       summary.is_from(compared[place].numbered(chosen), accuracy)
     }
@@ -258,7 +255,6 @@ fn cells_compared(all: [Recipe], through: Int) -> List<read Cell> {
 
   var compared = List<read Cell>()
   for at, recipe in all {
-    invariant compared.is_empty() == not all[..at].any(done => done.takes_part(through))
     invariant every number: Int {
       compared.all(cell => cell.is_normal(number)) == counts(all[..at], through, number)
     }
@@ -299,8 +295,6 @@ fn overlap_of(all: [Recipe], through: Int) -> Overlap? {
 
   var overlap = Overlap {}
   for number in 1..through + 1 {
-    invariant overlap.common == range_list(1, number).filter(done => counts(all, through, done))
-
     if compared.all(cell => cell.normal_cycle(number) is not none) {
       overlap.common.push(number)
     } else if compared.any(cell => cell.normal_cycle(number) is not none) {
@@ -354,13 +348,7 @@ fn ends_of(all: [Recipe]) -> List<Window> {
   }
 
   var windows = List<Window>()
-  for at, recipe in all {
-    invariant every last: Int {
-      windows.any(window => window.through == last) == is_an_end(all[..at], last)
-    }
-
-    windows.extend(recipe.ends())
-  }
+  for recipe in all { windows.extend(recipe.ends()) }
 
   windows
 }

@@ -143,21 +143,11 @@ pub spec fn lines_in(text: [u8]) -> Int {
   text.count(byte => byte == '\n') + Int(text.size > 0 and text[text.size - 1] != '\n')
 }
 
-proof fn lines_are_counted(text: [u8]) {
-  claim text.line_list().size == lines_in(text)
-  decreases text.size
-
-  end = text.find_or_end('\n')
-  prove text[..end].count(byte => byte == '\n') == 0
-  if end < text.size { lines_are_counted(text[end + 1..]) }
-}
-
 // Reads whole lines from below the header, and stops at the first damaged one.
 pub fn Layout.parse_rows(self, text: [u8]) -> Rows {
   claim result.samples.are_sound()
   claim if result.problem is none { result.lines == lines_in(text) }
 
-  proof lines_are_counted(text)
   @parse_by_column(text) else @parse_by_line(text)
 }
 
@@ -214,8 +204,6 @@ pub fn Layout.parse_by_line(self, text: [u8]) -> Rows {
   var rows = Rows { samples: Samples.of([]) }
   for at, line in text.lines() {
     invariant rows.samples.are_sound() and rows.problem is none and rows.lines == at
-    invariant every done in all[..at] { done.trim().is_empty() or @is_sound(done) }
-    invariant rows.samples.times.size == all[..at].count(done => not done.trim().is_empty())
 
     rows.lines += 1
     if line.trim().is_empty() { continue }

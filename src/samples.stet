@@ -109,11 +109,7 @@ pub simd fn Samples.goes_back(self) -> Bool {
   claim result == any at in 1..@times.size { @times[at] < @times[at - 1] }
 
   var drops = 0
-  for at in 1..@times.size {
-    invariant drops >= 0 and (drops > 0) == any done in 1..at { @times[done] < @times[done - 1] }
-
-    drops += Int(@times[at] < @times[at - 1])
-  }
+  for at in 1..@times.size { drops += Int(@times[at] < @times[at - 1]) }
 
   drops > 0
 }

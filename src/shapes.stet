@@ -53,7 +53,6 @@ fn Shape.of(line: [u8], layout: Layout) -> Shape? {
     invariant shape.size == line.size and shape.model == line and start <= at
     invariant is_quoted == (line[..at].count(earlier => earlier == '"') % 2 == 1)
     invariant at == line.size or cell == rows.commas_in(line[..at])
-    invariant at < line.size or start == at
     invariant every done in 0..start { shape.is_strict(done, line, layout) }
     invariant every done in start..at {
       rows.commas_in(line[..done]) == cell
@@ -155,6 +154,7 @@ inline fn Shape.copy_run<blocks>(
   var at = from, row: Size = batch.rows
   limit = min(end, from + (batch_rows - row) * size)
   while row < batch_rows and at < end {
+    // Each row that's been added is a line that fits.
     invariant @fits_run(text, from, at, row - old batch.rows) and from <= at <= end
 
     // The whole burst fits if the most that each of its bytes came to does.
@@ -211,7 +211,6 @@ inline fn Shape.copy_run<blocks>(
       // The run ends among these lines. Where is hard to predict, so this doesn't branch.
       var fitting: Size = 0, seen: u64 = 0
       for line in 0..burst - 1 {
-        invariant fitting <= line and at + fitting * size <= end
         invariant fitting == line or seen != 0 or at + line * size > limit
         invariant @fits_run(text, from, at + fitting * size, row + fitting - old batch.rows)
 
@@ -239,10 +238,6 @@ inline fn Shape.copy_run<blocks>(
 
     prove every line in 0..burst { @fits(text, at + line * size) } by {
       fits_by_blocks(self, text, at + line * size, span)
-    }
-
-    prove every line in 0..burst + 1 {
-      @fits_run(text, from, at + line * size, row + line - old batch.rows)
     }
 
     row += burst
@@ -358,7 +353,6 @@ pub fn Shapes.read(edit self, text: [u8], end: Size, edit out: Samples) -> Size 
   var done: Size = 0, count: Size = 0, is_stuck = false
   while done < end and not is_stuck {
     invariant out.are_in_range(count)
-    invariant done <= end and are_alike(text, done, count, @layout) and @layout == old @layout
 
     @batch.rows = 0
     var at = @copy_lines(text, done, end)
@@ -417,13 +411,6 @@ simd fn Shapes.copy_lines(edit self, text: [u8], from: Size, end: Size) -> Size 
   // Two shapes often take turns, as when noise flips a sign, and a guess is quicker than a hash.
   var at = from, latest: u8 = 0, earlier: u8 = 0, is_guess = false
   while at < end and @batch.rows < batch_rows {
-    invariant at <= end and @layout == old @layout and identical(@known, old @known)
-    invariant every before: Int {
-      if are_alike(text, from, before, @layout) {
-        are_alike(text, at, before + @batch.rows - old @batch.rows, @layout)
-      }
-    }
-
     spec rows_before = @batch.rows
     position = if is_guess { earlier } else { @by_hash[hash_of_line(text, at)] }
     shape = @known.get(position) else break

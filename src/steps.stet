@@ -105,9 +105,6 @@ pub fn Timeline.append(edit self, later: Timeline) {
 
   for at, step in later.steps {
     invariant @intervals == old @intervals + if at == 0 { 0 } else { later.steps[at - 1].last }
-    invariant every log: Recording {
-      if (old self).fits(log, 0) and later.fits(log, old @intervals) { @fits(log, 0) }
-    }
 
     @push(step)
   }
@@ -133,9 +130,6 @@ pub fn split(samples: Samples, thresholds: Thresholds) -> Timeline {
   var timeline = Timeline {}, first: Size = 0
   while first + 1 < samples.count() {
     invariant timeline.intervals == first
-    invariant if are_numbers(samples.currents) {
-      timeline.fits(Recording { rows: samples.rows(), thresholds }, 0)
-    }
 
     invariant every done in timeline.steps {
       done.last <= first and every at in done.first..done.last {
@@ -243,6 +237,7 @@ simd fn end_of_run(times: [F64], currents: [F64], from: Size, thresholds: Thresh
         not least[k].is_nan() and not most[k].is_nan() and not longest[k].is_nan()
       }
 
+      // Each interval so far is within the extremes of its own lane.
       invariant every done in at..at + 8 * row {
         is_within(
           times,
@@ -255,21 +250,6 @@ simd fn end_of_run(times: [F64], currents: [F64], from: Size, thresholds: Thresh
       }
 
       for k in 0..8 {
-        invariant every lane in 0..8 {
-          not least[lane].is_nan() and not most[lane].is_nan() and not longest[lane].is_nan()
-        }
-
-        invariant every done in at..at + 8 * row + k {
-          is_within(
-            times,
-            currents,
-            done,
-            least[(done - at) % 8],
-            most[(done - at) % 8],
-            longest[(done - at) % 8],
-          )
-        }
-
         i = at + 8 * row + k
         (current, seconds) = (currents[i + 1], times[i + 1] - times[i])
         least[k] = if current < least[k] { current } else { least[k] }
@@ -294,11 +274,7 @@ simd fn end_of_run(times: [F64], currents: [F64], from: Size, thresholds: Thresh
     at += 32
   }
 
-  while at + 1 < times.size and not breaks_after(times, currents, at, thresholds) {
-    invariant is_run(times, currents, from, at, thresholds)
-
-    at += 1
-  }
+  while at + 1 < times.size and not breaks_after(times, currents, at, thresholds) { at += 1 }
 
   at
 }

@@ -35,12 +35,7 @@ proof fn line_is_alike(shape: Shape, text: [u8], from: Int, count: Int, layout: 
   require shape.is_safe(layout), shape.fits(text, from), are_alike(text, from, count, layout)
   claim are_alike(text, from + shape.size, count + 1, layout)
 
-  prove every at in 0..shape.size { may_stand(text[from + at], shape.model, at, layout) }
-  prove is_like(text, from, shape.model, layout)
   prove every at in 0..shape.size { (text[from + at] == '\n') == (at == shape.size - 1) }
-  prove every at in from..from + shape.size { (text[at] == '\n') == (at == from + shape.size - 1) }
-  prove text[from..from + shape.size - 1].count(byte => byte == '\n') == 0
-  prove text[..from + shape.size].count(byte => byte == '\n') == count + 1
 }
 
 proof fn run_is_alike(
@@ -97,8 +92,4 @@ proof fn fits_by_blocks(shape: Shape, text: [u8], from: Int, span: [[u8; block]]
   }
 
   claim shape.fits(text, from)
-
-  prove every at in 0..shape.size { shape.allows(at, text[from + at]) } by {
-    prove span[at / block][at % block] == shape.span[at]
-  }
 }

@@ -7,6 +7,8 @@
 //
 // A reading's 16 bytes are its digits, from 0 to 9, with leading zeros and no point. An exponent is
 // its sign's distance from '+', and then three digits.
+part proofs/digits
+
 import masks
 import cpu/simd512
 import ./samples { Samples, is_reading }
@@ -86,26 +88,6 @@ pub fn Batch.write_to(self, edit out: Samples, at: Size) -> Bool {
 
     true
   })
-}
-
-spec fn is_row_in_range(times: [F64], currents: [F64], voltages: [F64], row: Int) -> Bool {
-  0 <= row < min(times.size, min(currents.size, voltages.size))
-    and times[row].abs() <= 1e15
-    and currents[row].abs() <= 1e15
-    and voltages[row].abs() <= 1e15
-}
-
-// Each of the first `count` rows holds readings, unless its group is in doubt.
-spec fn are_settled(
-  times: [F64],
-  currents: [F64],
-  voltages: [F64],
-  count: Int,
-  doubts: u64,
-) -> Bool {
-  every row in 0..count {
-    has_bit(doubts, row / lanes) or is_row_in_range(times, currents, voltages, row)
-  }
 }
 
 // The slow way, for any digits and any exponent.
@@ -211,22 +193,6 @@ simd fn Batch.convert(self, edit times: [F64], edit currents: [F64], edit voltag
 // `limit`, which is 0 or a power of two.
 data Scales { divisors: [[F64; lanes]; 3], inverses: [[F64; lanes]; 3], limit: u64 }
 
-// Dividing any integer that's below the limit gives a reading.
-spec fn Scales.are_safe(self) -> Bool {
-  (@limit == 0 or @limit == small_integers or @limit == exact_integers)
-    and (@limit == 0 or every reading in 0..3 {
-      every k in 0..lanes {
-        is_safe(@divisors[reading][k], @inverses[reading][k], @limit)
-      }
-    })
-}
-
-spec fn is_safe(divisor: F64, inverse: F64, limit: u64) -> Bool {
-  1.0 <= divisor.abs() <= 1e20
-    and 1e-21 <= inverse.abs() <= (if limit == small_integers { 1.0 } else { 0.1 })
-    and (divisor * inverse - 1.0).abs() <= 1e-15
-}
-
 // A scale's low three bits pick a factor from the first table, and its next three from the second.
 const units = [1.0, 1e1, 1e2, 1e3, 1e4, 1e5, 1e6, 1e7]
 const eights = [1.0, 1e8, 1e16, 0.0, -1.0, -1e8, -1e16, 0.0]
@@ -299,21 +265,6 @@ inline fn Scales.of(exponents: [i16; 32], forms: [u16; 32]) -> Scales {
   }
 
   Scales { divisors, inverses, limit }
-}
-
-// The low five bits of a scale are its places.
-spec fn is_scale(scale: u64, divisor: F64, inverse: F64) -> Bool {
-  (scale & 31 > 20 or is_safe(divisor, inverse, small_integers))
-    and (scale & 31 > 20 or scale & 31 == 0 or is_safe(divisor, inverse, exact_integers))
-}
-
-proof fn tables_are_safe(scale: u64, low: Int, high: Int) {
-  require low == scale & 7, high == (scale >> 3) & 7
-  claim is_scale(scale, units[low] * eights[high], inverse_units[low] * inverse_eights[high]) by {
-    prove scale & 31 == 8 * (high % 4) + low by bits
-    cases low
-    cases high
-  }
 }
 
 // Returns `integer / divisor`, in a fraction of the time, if the divisor is 10^n or -10^n.

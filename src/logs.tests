@@ -87,6 +87,11 @@ fn outline(timeline: Timeline) -> List<(steps.Kind, Size, Sample, Sample)> {
   timeline.steps.map(step => (step.kind, step.last, step.start, step.end))
 }
 
+test "an empty file is refused for its header, and a header alone has no steps" {
+  expect read_text("", Sizes {}) fails Damage { line: 1, problem: :missing_column(:time_s) }
+  expect read_text("time_s,current_a,voltage_v{each("", "\n")}", Sizes {}).steps == []
+}
+
 test "a line may be much longer than a piece or a chunk" {
   sizes = each(Sizes { piece: 100 }, Sizes { chunk: 100 })
   note = "n".repeat(3000)

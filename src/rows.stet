@@ -201,6 +201,19 @@ pub fn Layout.parse_by_line(self, text: [u8]) -> Rows {
   claim every line in accepted { line.trim().is_empty() or @is_sound(line) }
   claim result.samples.times.size == accepted.count(line => not line.trim().is_empty())
 
+  // It refuses no sound line, unless its time is before the last one's.
+  claim if result.problem is some(problem) {
+    line = all[result.lines - 1]
+    not line.trim().is_empty()
+      and if @parse_row(line) returns sample {
+        problem == :time_goes_back
+          and result.samples.times.last() is some(time)
+          and sample.time < time
+      } else {
+        true
+      }
+  }
+
   var rows = Rows { samples: Samples.of([]) }
   for at, line in text.lines() {
     invariant rows.samples.are_sound() and rows.problem is none and rows.lines == at

@@ -1,7 +1,8 @@
 # Notes
 
 ## Open questions
-None.
+- Should a last line with no newline be read? It is today, since some exports end that way. But one that was cut inside its last number can't be told from a whole one, so `-0.001` cut to `-0.0` reads as a rest. If the discharge was within `--margin` of its cutoff by then, the cycle counts as complete, against rules 3 and 7.
+- Should the tester's limit be a strict bound? It's to first order today, so the true error can pass it by about the limit's own square: up to 1 ppm for a limit of 1,000 ppm. A strict one would change the figures that are printed.
 
 ## Rules that always hold
 1. Every time interval in my log belongs to exactly one step.

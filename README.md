@@ -44,7 +44,7 @@ It exits with 1 for a damaged log or a folder with no logs, 2 for a wrong option
 
 **Steps.** An interval belongs to the step of the sample that ends it: charge, rest or discharge, or a gap if it's longer than `--max-gap`. It's integrated as a trapezoid, except that the interval in which the tester switched takes the later sample's reading, and a gap counts for nothing.
 
-**Cycles.** A cycle is complete if it has no gap, starts from a fresh or fully discharged cell, has one unbroken charge and one unbroken discharge that each end at their cutoff, and the log goes on past the discharge. Any other is interrupted.
+**Cycles.** A cycle is complete if it has no gap, starts from a fresh or fully discharged cell, has one unbroken charge and then one unbroken discharge that each move something and end at their cutoff, and the log goes on past the discharge. Any other is interrupted.
 
 A log can't show whether an outage hid whole cycles, so cycles are numbered as they appear in it. After an outage that hid a whole cycle, charge or discharge, the cell is older than its numbers say. It's then compared with younger cells, and its recipe may gain by that. If an outage was that long, take the log out, or set `--through` before it.
 
@@ -54,7 +54,7 @@ A log can't show whether an outage hid whole cycles, so cycles are numbered as t
 
 **Uncertainty** is the sum of two parts:
 - *scatter* is the 95% confidence interval of the mean across cells, by Student's t.
-- *tester* is the worst case of the gain and offset errors, the current that flowed in rests, and not knowing when between two samples a step began or ended. More cells don't shrink it, but logging both sides of each switch does. It leaves out the error of sampling a curved current too sparsely.
+- *tester* is the worst case, to first order, of the gain and offset errors, the current that flowed in rests, and not knowing when between two samples a step began or ended. It's the mean of the cells' own limits, so more cells don't average it away, but logging both sides of each switch shrinks it. It leaves out the error of sampling a curved current too sparsely.
 
 It's never taken as less than 0.01 ppm, so that rounding doesn't part recipes when the tester's errors are given as 0.
 
@@ -62,19 +62,37 @@ It's never taken as less than 0.01 ppm, so that rounding doesn't part recipes wh
 
 ## What's proved, and what's tested
 
-Proved, for every input:
-- Splitting samples puts each interval in exactly one step, and joining two parts' steps keeps that so. That each row of a file is read once, and that a step gets the right kind, are only tested.
-- The cycles that a cell keeps for ranking are complete, as defined above, and come after its conditioning cycles. That no complete cycle is dropped is only tested.
-- Every cell in a ranking is judged over the same cycle numbers. That each is one of the cell's normal cycles is checked on every call. Choosing the last cycle, the cells and the cycles that count is only tested, against a plain model, and so is working out the figures from just those cycles.
-- Recipes whose ranges overlap get the same rank, and one is ranked above another only if its whole range is above the other's. A range whose low end no other straddles is ranked above all that it beats. Working out the ranges, and printing the report, are only tested.
+The proofs hold for every input, in runs that don't panic. Each entry says where its proof stops.
 
-Only tested:
-- A step's charge and energy agree with a plain version, which adds the intervals exactly, to within **1e-14** of the sum of the intervals' magnitudes. That's tried on generated samples, and on a log of three million rows, where the output is also the same on one core as on all.
-- Recipes whose cells behaved alike are tied, whichever of their cycles were interrupted, so long as they're ranked and no outage shifted the numbering.
-- The vector parsers read what the plain one does, to the last bit, and a damaged log is refused with its first bad line.
-- The true efficiency of a simulated cell is within the tester's limit, and more cells never shrink that limit.
+**Reading a log**
+- Proved: every number that reaches a step is within ±1e15, and time never goes back, whichever reader took it.
+- Proved: a log is cut into pieces with no gap or overlap, and a piece with no damage reads as many lines as begin in it, unless the file is rewritten meanwhile. Joining two pieces loses no row, repeats none, and keeps any damage.
+- Proved: the plain reader accepts only lines that are blank or that parse, has a sample for each that parses, and refuses such a line only for its time.
+- Proved: the fastest reader takes only whole lines, with a sample for each. Each is written like a line that parses, but for digits in place of digits, an exponent's sign, and the text of other columns. The proof lets a comma stand for that sign.
+- Only tested: what it takes for a line to parse. That the two vector readers refuse what the plain one does, that comma included, and read the same numbers to the last bit. That the pieces are joined in order, that damage stops the command, and that it names the first bad line.
+- Exact rounding in the fastest reader rests on an argument, in digits.stet, that its error is under 2^-99. Every quotient within 2^-96 of a tie is tested.
 
-Indexes and integer arithmetic that aren't proved safe are checked as the program runs.
+**Steps**
+- Proved: each interval is in exactly one step, of the right kind, so a wait longer than `--max-gap` is always a gap. A step starts and ends at its own rows, and its neighbors are of other kinds. That holds wherever the pieces meet.
+- Only tested: a step's charge and energy agree with exact arithmetic to within **1e-14** of all that flowed, in either direction. That's tried on generated samples, on a trickle after a surge in thousands of parts, and on a log of three million rows, where the output is also the same on one core as on all. It doesn't hold for amounts near 1e-308, where floats run out.
+
+**Cycles**
+- Proved: the cycles run end to end from the first charge, each up to the first charge after its discharge, and no two share a step. A cycle is interrupted exactly when it isn't complete, as defined above. The first complete ones are for conditioning, and all the rest are normal.
+- Proved: a cell keeps every cycle under its own status. A cycle's charge in and out are the sums of its own charge and discharge steps.
+- Only tested: the reason that's given for an interruption, and a cycle's energy.
+
+**What's compared**
+- Proved: the last cycle, the cells compared and the cycles that count are just as described above. If two cycles count, every recipe that's compared is ranked, and otherwise none is.
+- Proved: a cell's efficiency, tester's limit, capacity and fade are worked out from the cycles that count and no others, so never from an interrupted or a conditioning one. A recipe's figures come from all of its cells that are compared, and no others.
+- Only tested: the formulas for a mean, a slope, the scatter and the tester's limit, which those proofs take as they are. The lists of what's left out, and the conditioning figures.
+- Only tested: recipes whose cells behaved alike are tied, whichever of their cycles were interrupted, so long as they're ranked and no outage shifted the numbering.
+
+**Uncertainty and ties**
+- Proved: a recipe is ranked above another only if its whole range is above the other's, so those whose ranges overlap are tied. Given the ranges, one whose low end no other straddles is ranked above all that it beats.
+- Proved: however many cells a recipe has, its tester's limit is never below that of its best cell.
+- Only tested: when simulated cells of different sizes share the tester's worst errors, their true mean efficiency is within that limit, to first order.
+
+Finding the logs, passing on the options and printing the report are only tested. Indexes and integer arithmetic that aren't proved safe are checked as the program runs.
 
 ## Speed
 

@@ -1,4 +1,5 @@
 // These tests run the real main on a simulated machine.
+import file_details
 import server/scenarios { CommandResult, run_command, start_command, write_file }
 import ./bench { Run, cut_short }
 
@@ -165,6 +166,17 @@ test "rank needs the tester's accuracy, a folder of recipes, and sound logs" wit
     write_file("study/base/2.csv", "time_s,current_a,voltage_v\n0,x,3\n")
     damaged = "cycleff: base/2.csv: line 2: current_a isn't a number\n"
     expect run_command("rank study {options}") == CommandResult { exit_code: 1, stderr: damaged }
+  })
+}
+
+test "a link to a recipe's only log isn't a second cell" with scenarios {
+  with_study(() => {
+    write_file("study/lone/1.csv", cell_losing(0.25))
+    file_details.make_symlink("1.csv", "study/lone/latest.csv")
+    ranked = run_command("{rank_study} --offset-error 0 --gain-error 0").stdout
+    expect ranked.contains("\n1     additive ")
+    expect ranked.contains("lone: has fewer than 2 cells that can be compared\n")
+    expect ranked.contains("lone/latest.csv: is the same file as lone/1.csv\n")
   })
 }
 

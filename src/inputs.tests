@@ -1,0 +1,41 @@
+import file_details
+import system { FakeDisk }
+
+with Fs, Disk, FileInfo, FileControl = FakeDisk.new()
+
+const thresholds = Thresholds { rest_current: 0.0, max_gap: 100.0 }
+const protocol = Protocol { lower: 3.0, upper: 4.0, margin: 0.0, taper: none, conditioning: 1 }
+
+// A cell is told from the others by how many coulombs it took.
+fn log_taking(coulombs: Int) -> List<u8> {
+  concat(["time_s,current_a,voltage_v\n-{coulombs},1,3\n0,1,4\n0,-1,4\n1,-1,3\n1,0,3\n"])
+}
+
+// A link leads to one of the names that were made before it, which may be a link too.
+type Naming = new_log | symbolic_link(u8) | hard_link(u8)
+type Namings = List<(u8, Naming)> where it.size <= 8
+
+test "each of a recipe's logs is one cell, whatever names it has" (namings: Namings) {
+  Fs.files["study/a/first.csv"] = log_taking(1)
+  var names: List<Text> = ["first.csv"], written: List<F64> = [1.0]
+  for (order, naming) in namings {
+    name = "{order.hex(2)}-{names.size}.csv"
+    match naming {
+      :new_log => {
+        Fs.files["study/a/{name}"] = log_taking(written.size + 1)
+        written.push(F64(written.size + 1))
+      }
+      :symbolic_link(to) =>
+        file_details.make_symlink("./{names[Int(to) % names.size]}", "study/a/{name}")
+      :hard_link(to) =>
+        file_details.make_hard_link("study/a/{names[Int(to) % names.size]}", "study/a/{name}")
+    }
+
+    names.push(name)
+  }
+
+  study = read_study("study", thresholds, protocol)
+  cells = study.recipes[0].cells
+  expect cells.map(cell => cell.conditioning[0].balance.charge_in).sorted_by(put => put) == written
+  expect cells.size + study.ignored.size == names.size
+}

@@ -30,6 +30,7 @@
 - A study in which nothing can be ranked gets a report that says why, and exits with 0.
 - One damaged log stops the whole command, and nothing is printed but the error.
 - Names that begin with a dot are passed over. Any other file that isn't a `.csv` in a recipe's folder is listed as left out.
+- A file that has several names in one recipe, through links, is one cell. It goes by the first name, and the others are listed as left out.
 - Column names may be in any case. Blank lines are passed over, and a quoted cell can't span lines. Two samples may have the same time.
 - A reading beyond ±1e15 is damage, since instruments write such numbers when they're out of range.
 - A log has to be a file, and not a pipe. One that's still growing is read as far as it went when it was opened.

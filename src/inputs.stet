@@ -22,8 +22,10 @@ pub fn read_log(path: Path, name: Str, thresholds: Thresholds) -> Timeline {
   logs.read(path, thresholds) catch rows.Damage(damage) { fail damaged(name, damage) }
 }
 
+pub type Ignored = not_a_log(name: Text) | second_name(name: Text, first: Text)
+
 // What's ignored is listed, so that a misplaced log can't drop out of a ranking unnoticed.
-pub data Study { recipes: List<Recipe> = [], ignored: List<Text> = [] }
+pub data Study { recipes: List<Recipe> = [], ignored: List<Ignored> = [] }
 
 // A log that was found, and the position of its recipe.
 data Entry { path: Path, name: Text, recipe: Size }
@@ -55,21 +57,38 @@ fn Study.list(edit self, folder: Path, edit entries: List<Entry>) {
     recipe_folder: Path = "{folder}/{recipe_name}"
     shown_name = printf.replace_control_chars(recipe_name)
     if io.stat(recipe_folder)?.kind != :folder {
-      @ignored.push(shown_name)
+      @ignored.push(:not_a_log(shown_name))
       continue
     }
 
+    var first_names = FirstNames {}
     for file_name in visible_names(recipe_folder) {
+      path: Path = "{recipe_folder}/{file_name}"
       name = "{shown_name}/{printf.replace_control_chars(file_name)}"
-      if file_name.lower_ascii().ends_with(".csv") {
-        entries.push(Entry { path: "{recipe_folder}/{file_name}", name, recipe: @recipes.size })
+      if not file_name.lower_ascii().ends_with(".csv") {
+        @ignored.push(:not_a_log(name))
+      } else if first_names.add(path, name) is some(first) {
+        @ignored.push(:second_name(name, first))
       } else {
-        @ignored.push(name)
+        entries.push(Entry { path, name, recipe: @recipes.size })
       }
     }
 
     @recipes.push(Recipe { name: shown_name, cells: [] })
   }
+}
+
+// The first name of each file in a recipe, by its device and inode. A link to a log would otherwise
+// pass for a replicate that agrees perfectly, and shrink the recipe's scatter.
+type FirstNames { by_file: Map<(Int, Int), Text> = Map() }
+
+// Returns the file's earlier name, if it has one. A missing file is reported when it's opened.
+fn FirstNames.add(edit self, path: Path, name: Str) -> Text? {
+  stat = try io.stat(path)
+  file = (stat.device, stat.inode)
+  if @by_file.get(file) is some(first) { return first }
+  @by_file[file] = name
+  none
 }
 
 // Reads the first log, together with as many of the next as it can open. One that won't open comes

@@ -17,6 +17,7 @@ type Namings = List<(u8, Naming)> where it.size <= 8
 
 test "each of a recipe's logs is one cell, whatever names it has" (namings: Namings) {
   Fs.files["study/a/first.csv"] = log_taking(1)
+  folder = io.Folder.open_to_edit("study/a")
   var names: List<Text> = ["first.csv"], written: List<F64> = [1.0]
   for (order, naming) in namings {
     name = "{order.hex(2)}-{names.size}.csv"
@@ -26,9 +27,8 @@ test "each of a recipe's logs is one cell, whatever names it has" (namings: Nami
         written.push(F64(written.size + 1))
       }
       :symbolic_link(to) =>
-        file_details.make_symlink("./{names[Int(to) % names.size]}", "study/a/{name}")
-      :hard_link(to) =>
-        file_details.make_hard_link("study/a/{names[Int(to) % names.size]}", "study/a/{name}")
+        file_details.make_symlink_below(folder, name, names[Int(to) % names.size])
+      :hard_link(to) => file_details.make_hard_link_in(folder, names[Int(to) % names.size], name)
     }
 
     names.push(name)

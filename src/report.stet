@@ -3,12 +3,13 @@ import unicode
 import ./cells { Cell }
 import ./cycles { Interruption }
 import ./exports { milli_hours }
+import ./inputs { Ignored }
 import ./recipes { Comparison, Overlap, Recipe, Standing }
 
 // The cycles command lists them all.
 const max_cycles_listed = 5
 
-pub fn text(all: [Recipe], comparison: Comparison, ignored: [Text]) -> Text {
+pub fn text(all: [Recipe], comparison: Comparison, ignored: [Ignored]) -> Text {
   var sections = List<Text>()
   if comparison.window is some(window) and not comparison.standings.is_empty() {
     reason = if window.shortest is some(cell) { ", the last complete one of {cell}" } else { "" }
@@ -111,7 +112,7 @@ fn conditioning_table(standings: [Standing]) -> Text {
   unicode.format_table(rows, [:left, :right, :right])
 }
 
-fn omissions(all: [Recipe], comparison: Comparison, ignored: [Text]) -> Text {
+fn omissions(all: [Recipe], comparison: Comparison, ignored: [Ignored]) -> Text {
   var notes = comparison.overlap.map(overlap => unshared_cycles(overlap)) else ""
   for name in comparison.unranked {
     notes.add("{name}: has fewer than {recipes.min_cells} cells that can be compared\n")
@@ -128,8 +129,11 @@ fn omissions(all: [Recipe], comparison: Comparison, ignored: [Text]) -> Text {
     for cell in recipe.cells { notes.add(interruptions(cell)) }
   }
 
-  for name in ignored {
-    notes.add("{name}: isn't a .csv file in a recipe's folder\n")
+  for file in ignored {
+    notes.add(match file {
+      :not_a_log(name) => "{name}: isn't a .csv file in a recipe's folder\n"
+      :second_name(name, first) => "{name}: is the same file as {first}\n"
+    })
   }
 
   notes

@@ -78,6 +78,25 @@ test "a damaged log exits with 1, and one that can't be read with 2" with scenar
   })
 }
 
+test "a discharge whose last current is cut to -0.0 doesn't pass for a finished one"
+    with scenarios {
+  start = "time_s,voltage_v,current_a\n0,3,0.001\n100,4,0.001\n100,4,-0.001\n190,3.009,-0.001\n"
+  command = "cycles cut.csv --max-gap 600 --lower 3 --upper 4"
+  with_tool(() => {
+    write_file("cut.csv", "{start}191,3.008,-0.001")
+    expect run_command(command).stdout.contains("1,interrupted,unfinished,")
+
+    write_file("cut.csv", "{start}191,3.008,-0.0")
+    damaged = "cycleff: cut.csv: line 6: current_a may be cut short: if it's whole, add a newline\n"
+    expect run_command(command) == CommandResult { exit_code: 1, stderr: damaged }
+
+    for whole in ["-0.0\n", "0.0"] {
+      write_file("cut.csv", "{start}191,3.008,{whole}")
+      expect run_command(command).stdout.contains("1,conditioning,")
+    }
+  })
+}
+
 test "a reader that goes away ends the tool with 141" with scenarios {
   with_tool(() => {
     process = start_command("steps cell.csv")

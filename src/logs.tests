@@ -1,5 +1,6 @@
 import random
 import system { FakeDisk }
+import ./cycles { Protocol }
 
 with Fs, Disk, FileInfo, FileControl = FakeDisk.new()
 
@@ -85,6 +86,60 @@ test "a log with any byte damaged is refused or read just as the plain reader wo
 
 fn outline(timeline: Timeline) -> List<(steps.Kind, Size, Sample, Sample)> {
   timeline.steps.map(step => (step.kind, step.last, step.start, step.end))
+}
+
+// The charge and the discharge of each complete cycle.
+fn complete_cycles(timeline: Timeline) -> List<List<steps.Step>> {
+  protocol = Protocol { lower: 3.0, upper: 4.0, margin: 0.5, taper: none, conditioning: 1 }
+  cycles.find(timeline.steps, protocol)
+    .filter(cycle => cycle.status is not :interrupted(_))
+    .map(cycle => timeline.steps[cycle.from..cycle.to].filter(step => step.kind != :rest))
+}
+
+// Ways to write a charging current, and one that's only noise.
+const currents: List<(Str, Str)> = [
+  ("0.0150", "0.0001"),
+  (".0105", "0"),
+  ("1.5E-02", "1.0E-04"),
+  ("\"0.015\"", "\"0.000\""),
+]
+
+test "a log that's cut at any byte is refused, or has only cycles that the whole log has" (
+  seed: u32,
+) {
+  var rng = random.new(seed), columns: List<Str> = ["time_s", "current_a", "voltage_v"]
+  rng.shuffle(edit columns)
+  (active, noise) = currents[rng.below(currents.size)]
+  format = columns.join(",") + if rng.chance(0.5) { "\r\n" } else { "\n" }
+  var text = copy format, time = 1000
+  for _ in 0..2 {
+    for (current, voltage, count) in [
+      ("{active}", "4.05", 2),
+      ("{noise}", "3.95", rng.below(3)),
+      ("-{active}".replace("-\"", "\"-"), "3.05", 1 + rng.below(3)),
+      ("-{noise}".replace("-\"", "\"-"), "3.15", rng.below(3)),
+    ] {
+      for _ in 0..count {
+        time += 1
+        row = format.replace("time_s", "{time}.5").replace("current_a", current)
+        text.add(row.replace("voltage_v", voltage))
+      }
+    }
+  }
+
+  limits = Thresholds { rest_current: 0.01, max_gap: 100.0 }
+  sizes = Sizes { piece: 20 + rng.below(400) }
+  Fs.files["log.csv"] = copy text.bytes
+  whole = complete_cycles(read("log.csv", limits, sizes))
+  for size in 1..=text.size {
+    Fs.files["log.csv"] = copy text.bytes[..size]
+    found = complete_cycles(read("log.csv", limits, sizes)) catch Damage(_) {
+      expect text[size - 1] is not '\r' | '\n'
+      continue
+    }
+
+    expect found == whole.first_items(found.size)
+  }
 }
 
 test "an empty file is refused for its header, and a header alone has no steps" {

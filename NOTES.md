@@ -1,7 +1,7 @@
 # Notes
 
 ## Open questions
-- Should a last line with no newline be read? It is today, since some exports end that way. But one that was cut inside its last number can't be told from a whole one, so `-0.001` cut to `-0.0` reads as a rest. If the discharge was within `--margin` of its cutoff by then, the cycle counts as complete, against rules 3 and 7.
+- Should a last line with no newline be read? It is today, since some exports end that way. But one that was cut inside its last number can't be told from a whole one, so `1.0E-03` cut to `1.0` is read as 1 A, against rule 7. That can spoil the last step that `steps` and `cycles` list, but a cut current can't finish a discharge.
 - Should the tester's limit be a strict bound? It's to first order today, so the true error can pass it by about the limit's own square: up to 1 ppm for a limit of 1,000 ppm. A strict one would change the figures that are printed.
 
 ## Rules that always hold
@@ -33,5 +33,6 @@
 - A file that has several names in one recipe, through links, is one cell. It goes by the first name, and the others are listed as left out.
 - Column names may be in any case. Blank lines are passed over, and a quoted cell can't span lines. Two samples may have the same time.
 - A reading beyond ±1e15 is damage, since instruments write such numbers when they're out of range.
+- A log is refused if it ends, with no newline, in a current that has a minus sign and is the only sample of rest after a discharge. It may be a discharge's current that was cut short, as `-0.001` is to `-0.0`.
 - A log has to be a file, and not a pipe. One that's still growing is read as far as it went when it was opened.
 - `steps` finds no gaps unless it's given `--max-gap`.

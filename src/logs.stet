@@ -5,7 +5,7 @@ import io
 import ./rows { Damage, Layout, Problem, Rows }
 import ./samples { Sample, Samples }
 import ./shapes { Shapes }
-import ./steps { Recording, Thresholds, Timeline }
+import ./steps { Recording, Step, Thresholds, Timeline }
 
 // Where the pieces and chunks end doesn't depend on the number of cores, so neither do the totals.
 pub data Sizes {
@@ -76,6 +76,14 @@ fn Source.after_newline(self, from: Size, to: Size) -> Size? {
 }
 
 fn Source.end_of_line(self, from: Size) -> Size { @after_newline(from, @size) else @size }
+
+fn Source.ends_in_number(self) -> Bool {
+  require @size > 0
+
+  var last = [u8(0)]
+  @read(@size - 1, edit last)
+  last[0].is_digit() or last[0] == '.'
+}
 
 // Reads as many whole lines from `from..to` as fit in `capacity`, which grows until one does, and
 // returns their size. They start at `from % read_alignment` in the buffer, and more bytes follow
@@ -236,7 +244,11 @@ fn Piece.finish<T>(edit self, summarize: fn(edit Timeline) -> T) -> T {
 }
 
 // An open log, whose header is sound.
-pub type Log { source: Source, layout: Layout } where source.size > 0
+pub type Log {
+  source: Source,
+  layout: Layout,
+  ends_in_current: Bool,  // nothing follows the last current's digits, so some may be missing
+} where source.size > 0
 
 pub fn open(path: Path) -> Log {
   file = io.open(path)
@@ -245,7 +257,21 @@ pub fn open(path: Path) -> Log {
   source = Source { file, size: stat.size }
   var header = List.filled(source.end_of_line(0), u8(0))
   source.read(0, edit header)
-  Log { source, layout: rows.parse_header(header) }
+  layout = rows.parse_header(header)
+  Log { source, layout, ends_in_current: layout.has_current_last() and source.ends_in_number() }
+}
+
+// What's wrong with the way that the log ends, given all of its steps. A discharge's -0.001 that
+// was cut to -0.0 reads as a rest, which mustn't be the only sign that the discharge is over.
+fn Log.problem_at_end(self, all: [Step]) -> Problem? {
+  [.., before, last] = all else return none
+  is_lone_rest = last.kind == :rest and last.last == last.first + 1
+  has_minus = 1.0.copysign(last.end.current) < 0.0
+  if @ends_in_current and before.kind == :discharge and is_lone_rest and has_minus {
+    :current_may_be_cut
+  } else {
+    none
+  }
 }
 
 // The memory that a piece is read in. It's handed on to a later piece, since allocating it each
@@ -384,13 +410,20 @@ pub fn read_all<T: Copy + Owned>(
       (edit progress, take done) => {
         job = done.0
         progress.unfinished.append(done.1)
-        if progress.unfinished.problem is some(problem) {
+        is_last = job.to == all[job.log].source.size
+        at_end = if is_last {
+          all[job.log].problem_at_end(progress.unfinished.timeline.steps)
+        } else {
+          none
+        }
+
+        if (progress.unfinished.problem else at_end) is some(problem) {
           header_lines = 1
           damage = Damage { line: header_lines + progress.unfinished.lines, problem }
           fail DamagedLog { log: job.log, damage }
         }
 
-        if job.to == all[job.log].source.size {
+        if is_last {
           progress.finished.push(
             progress.unfinished.finish((edit timeline) => summarize(job.log, edit timeline))
           )

@@ -90,7 +90,7 @@ test "a discharge whose last current is cut to -0.0 doesn't pass for a finished 
     damaged = "cycleff: cut.csv: line 6: current_a may be cut short: if it's whole, add a newline\n"
     expect run_command(command) == CommandResult { exit_code: 1, stderr: damaged }
 
-    for whole in ["-0.0\n", "0.0"] {
+    for whole in ["-0.0\n", "0.0", "-0.0\n192,3.1,-0.0"] {
       write_file("cut.csv", "{start}191,3.008,{whole}")
       expect run_command(command).stdout.contains("1,conditioning,")
     }

@@ -13,6 +13,7 @@ pub type Problem =
   | not_a_number(Column)
   | out_of_range(Column)
   | time_goes_back
+  | current_may_be_cut
 
 // `line` counts from 1, in the text that was being read.
 pub data Damage { line: Int, problem: Problem }
@@ -26,6 +27,7 @@ pub fn Damage.message(self) -> Text {
     :not_a_number(column) => "{column.name} isn't a number"
     :out_of_range(column) => "{column.name} is too large to be a reading"
     :time_goes_back => "time_s goes backward"
+    :current_may_be_cut => "current_a may be cut short: if it's whole, add a newline"
   }
 
   "line {@line}: {reason}"
@@ -34,6 +36,8 @@ pub fn Damage.message(self) -> Text {
 // How many cells a row has, and which of them matter.
 pub type Layout { width: Size, time: Size, current: Size, voltage: Size }
   where time < width, current < width, voltage < width
+
+pub fn Layout.has_current_last(self) -> Bool { @current == @width - 1 }
 
 pub fn parse_header(line: [u8]) -> Layout {
   {

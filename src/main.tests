@@ -51,6 +51,17 @@ test "cycles lists each cycle, and gives no efficiency for an interrupted one" w
   })
 }
 
+test "a wait of exactly --max-gap isn't a gap, and a miss of exactly --margin is allowed"
+    with scenarios {
+  header = "time_s,current_a,voltage_v\n"
+  with_tool(() => {
+    write_file("gap.csv", "{header}6.1,1,3\n16.1,1,4.2\n16.1,-1,4.2\n25,-1,2.8\n25,0,3\n")
+    write_file("margin.csv", "{header}0,1,3\n10,1,4.2\n10,-1,4.2\n19,-1,2.81\n19,0,3\n")
+    listed = run_command("cycles {each("gap", "margin")}.csv --max-gap 10 --lower 2.8 --upper 4.2")
+    expect listed.stdout.contains("\n1,conditioning,")
+  })
+}
+
 test "a protocol that makes no sense is refused" with scenarios {
   with_tool(() => {
     expect run_command("cycles cell.csv --max-gap 600 --lower 3 --upper 4").exit_code == 0

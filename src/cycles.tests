@@ -75,6 +75,20 @@ test "a step has to end at its cutoff" {
   expect statuses("CDiDr") == "conditioning no_flow"
 }
 
+test "a step is at its cutoff just when it's within the margin as it's written" (
+  cutoff_mv: i16,
+  margin_mv: u8,
+) {
+  (cutoff, margin) = (F64(cutoff_mv) / 1e3, F64(margin_mv) / 1e3)
+  protocol = Protocol { ..plan, lower: cutoff, upper: cutoff, margin }
+  excess_nv = each(0, 1)
+  miss_nv = each(-1, 1) * (1_000_000 * Int(margin_mv) + excess_nv)
+  var step = steps_of("C")[0]
+  step.end.voltage = F64(1_000_000 * Int(cutoff_mv) + miss_nv) / 1e9
+  expect protocol.ends_full(step) == (excess_nv == 0)
+  expect protocol.ends_empty(step) == (excess_nv == 0)
+}
+
 test "a cell that wasn't seen to empty spoils the next cycle too" {
   expect statuses("CDCdrCDCDr") == "conditioning discharge_cutoff unknown_start normal"
   expect statuses("CDCD_rCDCDr") == "conditioning gap unknown_start normal"

@@ -114,6 +114,25 @@ test "one odd sample ends a long step, wherever it falls" {
   }
 }
 
+// A clock may count from the start of the test, or from 1970, 1904 or the year 1.
+const clock_starts = [-50, 0, 1_800_000_000, 3_900_000_000, 64_000_000_000]
+
+test "a wait is a gap just when it's too long as it's written, whatever the clock reads" (
+  start_ms: u32,
+  period_ms: u16,
+  late_row: u8,
+) {
+  (start, period) = (1000 * clock_starts[each(0..5)] + Int(start_ms), 1 + Int(period_ms))
+  rows = List.filled_by(100, at => {
+    ms = start + at * period + Int(at > late_row)
+    Sample { time: F64(ms) / 1e3, current: 1.0, voltage: 3.0 }
+  })
+
+  found = split(Samples.of(rows), Thresholds { rest_current: 0.0, max_gap: F64(period) / 1e3 })
+  gaps = found.steps.filter(step => step.kind == :gap).map(step => (step.first, step.last))
+  expect gaps == if late_row < 99 { [(Int(late_row), late_row + 1)] } else { [] }
+}
+
 test "a reversal with no rest doesn't cancel charge against discharge" {
   rows = rows_of([(:fast_charge, :longest, 3), (:fast_discharge, :longest, 2)])
   found = split(Samples.of(rows), thresholds).steps

@@ -46,6 +46,8 @@ It exits with 1 for a damaged log or a folder with no logs, 2 for a wrong option
 
 **Cycles.** A cycle is complete if it has no gap, starts from a fresh or fully discharged cell, has one unbroken charge and then one unbroken discharge that each move something and end at their cutoff, and the log goes on past the discharge. Any other is interrupted.
 
+A wait or a voltage that's exactly at its limit is within it. To allow for rounding, `--max-gap` and `--margin` stretch by 1e-15 of the time or the voltage, which is 2 microseconds on a clock that counts from 1970.
+
 A log can't show whether an outage hid whole cycles, so cycles are numbered as they appear in it. After an outage that hid a whole cycle, charge or discharge, the cell is older than its numbers say. It's then compared with younger cells, and its recipe may gain by that. If an outage was that long, take the log out, or set `--through` before it.
 
 **What's compared.** A cell is left out unless it lasts to the last cycle, with two normal cycles by then. The cells compared are the rest, in recipes that still have two or more. A cycle counts only if it's normal in every one of them, since efficiency climbs with age and a cell would gain by missing an early cycle. So one cell's interruption costs all of them that cycle, and the report lists it. It takes two cycles that count to rank anything.
@@ -73,7 +75,7 @@ The proofs hold for every input, in runs that don't panic. Each entry says where
 - Exact rounding in the fastest reader rests on an argument, in digits.stet, that its error is under 2^-99. Every quotient within 2^-96 of a tie is tested.
 
 **Steps**
-- Proved: each interval is in exactly one step, of the right kind, so a wait longer than `--max-gap` is always a gap. A step starts and ends at its own rows, and its neighbors are of other kinds. That holds wherever the pieces meet.
+- Proved: each interval is in exactly one step, of the right kind, so a wait longer than `--max-gap`, by more than that allowance for rounding, is always a gap. A step starts and ends at its own rows, and its neighbors are of other kinds. That holds wherever the pieces meet.
 - Only tested: a step's charge and energy agree with exact arithmetic to within **1e-14** of all that flowed, in either direction. That's tried on generated samples, on a trickle after a surge in thousands of parts, and on a log of three million rows, where the output is also the same on one core as on all. It doesn't hold for amounts near 1e-308, where floats run out.
 
 **Cycles**

@@ -2,6 +2,7 @@
 //
 // A cycle runs from a charge, through a discharge, up to the next charge. Steps before the first
 // charge are in no cycle.
+import ./samples { are_near, least_distance }
 import ./steps { Kind, Step }
 
 pub type CycleCount = Int where it >= 1
@@ -35,11 +36,11 @@ const one_electron = 1.6e-19
 
 fn Protocol.ends_full(self, step: Step) -> Bool {
   has_tapered = if @taper is some(amperes) { step.end.current <= amperes } else { true }
-  @upper - @margin <= step.end.voltage <= @upper + @margin and has_tapered
+  least_distance(@upper, step.end.voltage) <= @margin and has_tapered
 }
 
 fn Protocol.ends_empty(self, step: Step) -> Bool {
-  @lower - @margin <= step.end.voltage <= @lower + @margin
+  least_distance(@lower, step.end.voltage) <= @margin
 }
 
 // A cell is empty if it's fresh, or has only rested since a full discharge.
@@ -68,8 +69,8 @@ pub spec fn ends_as_planned(step: Step, protocol: Protocol) -> Bool {
   match step.kind {
     :rest => true
     :gap => false
-    :discharge => protocol.lower - margin <= volts <= protocol.lower + margin
-    :charge => protocol.upper - margin <= volts <= protocol.upper + margin
+    :discharge => are_near(protocol.lower, volts, margin)
+    :charge => are_near(protocol.upper, volts, margin)
       and if protocol.taper is some(amperes) { step.end.current <= amperes } else { true }
   }
 }

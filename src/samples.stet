@@ -6,6 +6,21 @@ pub const max_magnitude = 1e15
 
 pub inline fn is_reading(value: F64) -> Bool { value.abs() <= max_magnitude }
 
+// The least that two decimals can be apart, given the floats that they were read as. Compare this
+// with a limit, and not their difference: 16.1 - 6.1 is over 10 in floats. What it takes off covers
+// the rounding of both numbers, of their difference and of the limit.
+pub inline fn least_distance(a: F64, b: F64) -> F64 { (b - a).abs() - 5e-16 * (a.abs() + b.abs()) }
+
+// The numbers are more than `limit` apart, by more than rounding explains.
+pub spec fn are_apart(a: F64, b: F64, limit: F64) -> Bool {
+  (b - a).abs() - 5e-16 * (a.abs() + b.abs()) > limit
+}
+
+// They're within `limit` of each other, but for rounding.
+pub spec fn are_near(a: F64, b: F64, limit: F64) -> Bool {
+  (b - a).abs() - 5e-16 * (a.abs() + b.abs()) <= limit
+}
+
 pub data Sample { time: F64, current: F64, voltage: F64 }
 
 pub spec fn Sample.is_in_range(self) -> Bool {

@@ -3,7 +3,7 @@
 // An interval belongs to the step of the sample that ends it, since testers log a step's last
 // moment more reliably than its first.
 import ./integrals { Flow }
-import ./samples { Sample, Samples }
+import ./samples { Sample, Samples, are_apart, least_distance }
 
 // A gap is where the log is silent for so long that nobody knows what the cell did.
 pub type Kind = charge | rest | discharge | gap
@@ -30,7 +30,7 @@ pub fn Step.seconds(self) -> F64 { @end.time - @start.time }
 
 // The kind of the interval between two samples, in the words of README.md.
 pub spec fn kind_between(before: Sample, after: Sample, thresholds: Thresholds) -> Kind {
-  if after.time - before.time > thresholds.max_gap { return :gap }
+  if are_apart(before.time, after.time, thresholds.max_gap) { return :gap }
   if after.current > thresholds.rest_current { return :charge }
   if after.current < -thresholds.rest_current { :discharge } else { :rest }
 }
@@ -123,7 +123,9 @@ pub fn split(samples: Samples, thresholds: Thresholds) -> Timeline {
   // No outage is ever inside a charge, a discharge or a rest.
   claim every step in result.steps {
     every at in step.first..step.last {
-      if samples.times[at + 1] - samples.times[at] > thresholds.max_gap { step.kind == :gap }
+      if are_apart(samples.times[at], samples.times[at + 1], thresholds.max_gap) {
+        step.kind == :gap
+      }
     }
   }
 
@@ -133,7 +135,9 @@ pub fn split(samples: Samples, thresholds: Thresholds) -> Timeline {
 
     invariant every done in timeline.steps {
       done.last <= first and every at in done.first..done.last {
-        if samples.times[at + 1] - samples.times[at] > thresholds.max_gap { done.kind == :gap }
+        if are_apart(samples.times[at], samples.times[at + 1], thresholds.max_gap) {
+          done.kind == :gap
+        }
       }
     }
 
@@ -179,13 +183,16 @@ fn step_from(samples: Samples, first: Size, thresholds: Thresholds) -> Step {
   }
 
   claim every at in first..result.last {
-    if samples.times[at + 1] - samples.times[at] > thresholds.max_gap { result.kind == :gap }
+    if are_apart(samples.times[at], samples.times[at + 1], thresholds.max_gap) {
+      result.kind == :gap
+    }
   }
 
   start = samples.at(first)
   next = samples.at(first + 1)
   seconds = next.time - start.time
-  kind = if seconds > thresholds.max_gap { Kind.gap } else { thresholds.mode(next.current) }
+  is_gap = least_distance(start.time, next.time) > thresholds.max_gap
+  kind = if is_gap { Kind.gap } else { thresholds.mode(next.current) }
   var step = Step {
     kind,
     first,
@@ -218,7 +225,7 @@ fn step_from(samples: Samples, first: Size, thresholds: Thresholds) -> Step {
 simd fn end_of_run(times: [F64], currents: [F64], from: Size, thresholds: Thresholds) -> Size {
   require from < times.size, currents.size == times.size
   claim from <= result < times.size
-  claim every i in from..result { not (times[i + 1] - times[i] > thresholds.max_gap) }
+  claim every i in from..result { not are_apart(times[i], times[i + 1], thresholds.max_gap) }
   claim every i in from..result + 1 {
     if are_numbers(currents) {
       thresholds.mode(currents[i]) == thresholds.mode(currents[from])
@@ -251,7 +258,7 @@ simd fn end_of_run(times: [F64], currents: [F64], from: Size, thresholds: Thresh
 
       for k in 0..8 {
         i = at + 8 * row + k
-        (current, seconds) = (currents[i + 1], times[i + 1] - times[i])
+        (current, seconds) = (currents[i + 1], least_distance(times[i], times[i + 1]))
         least[k] = if current < least[k] { current } else { least[k] }
         most[k] = if current > most[k] { current } else { most[k] }
         longest[k] = if seconds > longest[k] { seconds } else { longest[k] }
@@ -282,7 +289,7 @@ simd fn end_of_run(times: [F64], currents: [F64], from: Size, thresholds: Thresh
 spec fn is_run(times: [F64], currents: [F64], from: Int, to: Int, thresholds: Thresholds) -> Bool {
   0 <= from <= to < times.size
     and currents.size == times.size
-    and (every i in from..to { not (times[i + 1] - times[i] > thresholds.max_gap) })
+    and (every i in from..to { not are_apart(times[i], times[i + 1], thresholds.max_gap) })
     and every i in from..to + 1 {
       if are_numbers(currents) {
         thresholds.mode(currents[i]) == thresholds.mode(currents[from])
@@ -303,12 +310,12 @@ spec fn is_within(
     and currents.size == times.size
     and not (currents[at + 1] < least
       or currents[at + 1] > most
-      or times[at + 1] - times[at] > longest)
+      or are_apart(times[at], times[at + 1], longest))
 }
 
 inline fn breaks_after(times: [F64], currents: [F64], at: Size, thresholds: Thresholds) -> Bool {
   require at + 1 < times.size, currents.size == times.size
 
-  times[at + 1] - times[at] > thresholds.max_gap
+  least_distance(times[at], times[at + 1]) > thresholds.max_gap
     or thresholds.mode(currents[at]) != thresholds.mode(currents[at + 1])
 }

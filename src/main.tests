@@ -89,6 +89,15 @@ test "a damaged log exits with 1, and one that can't be read with 2" with scenar
   })
 }
 
+test "a log whose lines end in CR alone is refused, and isn't taken for an empty one"
+    with scenarios {
+  with_tool(() => {
+    write_file("mac.csv", "time_s,current_a,voltage_v,celsius\r0,1,3,25\r36,1,4,25\r")
+    damaged = "cycleff: mac.csv: line 1: it ends in CR alone, and not in LF or CR LF\n"
+    expect run_command("steps mac.csv") == CommandResult { exit_code: 1, stderr: damaged }
+  })
+}
+
 test "a discharge whose last current is cut to -0.0 doesn't pass for a finished one"
     with scenarios {
   start = "time_s,voltage_v,current_a\n0,3,0.001\n100,4,0.001\n100,4,-0.001\n190,3.009,-0.001\n"

@@ -142,6 +142,36 @@ test "a log that's cut at any byte is refused, or has only cycles that the whole
   }
 }
 
+table Ending | text: Str {
+  unix       | "\n"
+  windows    | "\r\n"
+  doubled    | "\r\r\n"
+  swapped    | "\n\r"
+  old_mac    | "\r"
+}
+
+test "however its lines end, a log is refused or every row of it is read" (
+  endings: [Ending; 4],
+  seed: u32,
+) {
+  var rng = random.new(seed)
+  var columns: List<Str> = ["time_s", "current_a", "voltage_v", "a", "\"b\""]
+  rng.shuffle(edit columns)
+  for mix in [endings, [endings[0]; 4]] {
+    var text = "{columns.join(",")}{mix[0].text}"
+    for time in 1..4 {
+      text.add("{columns.map(_ => "{time}").join(",")}{mix[time].text}")
+    }
+
+    found = read_text(text, Sizes {}) catch Damage(_) {
+      expect mix.has(:old_mac)
+      continue
+    }
+
+    expect found.intervals == 2
+  }
+}
+
 test "an empty file is refused for its header, and a header alone has no steps" {
   expect read_text("", Sizes {}) fails Damage { line: 1, problem: :missing_column(:time_s) }
   expect read_text("time_s,current_a,voltage_v{each("", "\n")}", Sizes {}).steps == []

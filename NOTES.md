@@ -32,6 +32,7 @@
 - Names that begin with a dot are passed over. Any other file that isn't a `.csv` in a recipe's folder is listed as left out.
 - A file that has several names in one recipe, through links, is one cell. It goes by the first name, and the others are listed as left out.
 - Column names may be in any case. Blank lines are passed over, and a quoted cell can't span lines. Two samples may have the same time.
+- Lines end in LF or CR LF. A log whose lines end in CR alone is refused.
 - A reading beyond ±1e15 is damage, since instruments write such numbers when they're out of range.
 - A log is refused if it ends, with no newline, in a current that has a minus sign and is the only sample of rest after a discharge. It may be a discharge's current that was cut short, as `-0.001` is to `-0.0`.
 - A log has to be a file, and not a pipe. One that's still growing is read as far as it went when it was opened.

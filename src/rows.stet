@@ -8,6 +8,7 @@ pub type Column = time_s | current_a | voltage_v
 pub type Problem =
   | missing_column(Column)
   | repeated_column(Column)
+  | lone_cr
   | unclosed_quote
   | wrong_cell_count(found: Int, expected: Int)
   | not_a_number(Column)
@@ -22,6 +23,7 @@ pub fn Damage.message(self) -> Text {
   reason = match @problem {
     :missing_column(column) => "the header has no {column.name} column"
     :repeated_column(column) => "the header has more than one {column.name} column"
+    :lone_cr => "it ends in CR alone, and not in LF or CR LF"
     :unclosed_quote => "a quote isn't closed"
     :wrong_cell_count(found, expected) => "expected {expected} fields, but found {found}"
     :not_a_number(column) => "{column.name} isn't a number"
@@ -42,6 +44,12 @@ pub fn Layout.has_current_last(self) -> Bool { @current == @width - 1 }
 pub fn parse_header(line: [u8]) -> Layout {
   {
     names = split_cells(line.strip_prefix("\u{feff}") else line)
+
+    // Rows that follow a CR would pass for more names, and leave the log empty. A CR with no
+    // numbers beside it is harmless, as when a column was added to lines that ended in CR LF.
+    has_rows = line.trim().has('\r') and names.any(name => name.to_float() is not none)
+    if has_rows { fail Problem.lone_cr }
+
     Layout {
       width: names.size,
       time: find_column(names, :time_s),

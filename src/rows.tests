@@ -33,6 +33,13 @@ test "a bad header is refused" {
   expect refusal("{header},time_s", "") == "line 1: the header has more than one time_s column"
 }
 
+test "a CR in the header is refused only if rows follow it" {
+  expect refusal(each("{header}\r0,1,3\r", "note,{header}\r,0,1,3\r\n"), "")
+    == "line 1: it ends in CR alone, and not in LF or CR LF"
+  expect read("{header}\r,added\n", "0,1,3\r,x\n") == [(0.0, 1.0, 3.0)]
+  expect read("{header},25\r\n", "0,1,3,x\r\n") == [(0.0, 1.0, 3.0)]
+}
+
 test "a damaged row is refused, with its line" {
   expect refusal(header, "0,1,3\n\n1,1") == "line 3: expected 3 fields, but found 2"
   expect refusal(header, "0,1,3,5\n") == "line 1: expected 3 fields, but found 4"

@@ -208,6 +208,13 @@ test "rank needs the tester's accuracy, a folder of recipes, and sound logs" wit
   })
 }
 
+test "a folder that's given as a log is called a folder" with scenarios {
+  with_study(() => {
+    expect run_command("steps study/base")
+      == CommandResult { exit_code: 2, stderr: "cycleff: \"study/base\": it's a folder\n" }
+  })
+}
+
 test "a link to a recipe's only log isn't a second cell" with scenarios {
   with_study(() => {
     write_file("study/lone/1.csv", cell_losing(0.25))

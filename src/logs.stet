@@ -253,6 +253,7 @@ pub type Log {
 pub fn open(path: Path) -> Log {
   file = io.open(path)
   stat = file.stat()
+  if stat.kind == :folder { fail file.error(:is_folder) }
   if stat.kind != :file { fail file.error(:not_file) }
   source = Source { file, size: stat.size }
   var header = List.filled(source.end_of_line(0), u8(0))

@@ -226,6 +226,16 @@ test "a link to a recipe's only log isn't a second cell" with scenarios {
   })
 }
 
+test "a link that leaves its folder is refused, even after sound logs" with scenarios {
+  with_study(() => {
+    write_file("elsewhere.csv", cell_losing(1.0))
+    file_details.make_symlink("../../elsewhere.csv", "study/base/9.csv")
+    ranked = run_command("{rank_study} --offset-error 0 --gain-error 0")
+    expect ranked.exit_code == 2
+    expect ranked.stderr.ends_with("cycleff: \"study/base/9.csv\": access is denied\n")
+  })
+}
+
 test "of more logs than are opened at once, all are read, and the first bad one is named"
     with scenarios {
   with_study(() => {

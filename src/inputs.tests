@@ -39,3 +39,11 @@ test "each of a recipe's logs is one cell, whatever names it has" (namings: Nami
   expect cells.map(cell => cell.conditioning[0].balance.charge_in).sorted_by(put => put) == written
   expect cells.size + study.ignored.size == names.size
 }
+
+test "wherever the disk fails, a study is read whole or the failure is reported" {
+  for at, name in ["a/1", "a/2", "b/1", "b/2"] { Fs.files["study/{name}.csv"] = log_taking(at + 1) }
+  simulate(() => {
+    study = read_study("study", thresholds, protocol) catch io.Error(_) { return }
+    expect study.recipes.map(recipe => recipe.cells.size) == [2, 2]
+  })
+}

@@ -61,6 +61,8 @@ fn Study.list(edit self, folder: Path, edit entries: List<Entry>) {
       continue
     }
 
+    recipe = @recipes.size
+    @recipes.push(Recipe { name: shown_name, cells: [] })
     var first_names = FirstNames {}
     for file_name in visible_names(recipe_folder) {
       path: Path = "{recipe_folder}/{file_name}"
@@ -70,11 +72,9 @@ fn Study.list(edit self, folder: Path, edit entries: List<Entry>) {
       } else if first_names.add(path, name) is some(first) {
         @ignored.push(:second_name(name, first))
       } else {
-        entries.push(Entry { path, name, recipe: @recipes.size })
+        entries.push(Entry { path, name, recipe })
       }
     }
-
-    @recipes.push(Recipe { name: shown_name, cells: [] })
   }
 }
 

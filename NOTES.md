@@ -1,6 +1,13 @@
 # Notes
 
 ## Open questions
+- Should cells be ranked after their cycle numbers may have shifted? They are today, and either kind of shift can part recipes that are alike. The alternative is to compare a cell only up to such a cycle, which can cost most of a study.
+  - An outage that hid one cycle made a recipe win by 450 ppm, at ±84 each.
+  - A current that reversed for 0.1 s in a charge counted as an extra cycle, and made a recipe lose by 1,360 ppm. That's against rule 9.
+- Should the tester's limit cover a change of current within a step? It doesn't today, against rule 5. With a charge that drops from 1 A to 0.2 A between samples a minute apart, two recipes of the same true efficiency were ranked 38,500 ppm apart, at ±27 each. Covering it would widen the limit of every log that has a voltage hold or noise.
+- Should a copy of a log count as a second cell? It does today, since made-up studies have identical logs. But a stray `1 copy.csv` lets a recipe with one cell be ranked, with no scatter and no warning.
+- Should `--taper` apply to a discharge too? It's only for the charge today, so a hold at `--lower` that was cut short counts as complete, against rule 3. Applying it would interrupt every cycle that has no such hold, so it would take an option of its own.
+- Should links be followed out of their folder? Today one stops `rank` with "access is denied", even if it isn't a log, since the program may read only what its command line names.
 - Should a last line with no newline be read? It is today, since some exports end that way. But one that was cut inside its last number can't be told from a whole one, so `1.0E-03` cut to `1.0` is read as 1 A, against rule 7. That can spoil the last step that `steps` and `cycles` list, but a cut current can't finish a discharge.
 - Should the tester's limit be a strict bound? It's to first order today, so the true error can pass it by about the limit's own square: up to 1 ppm for a limit of 1,000 ppm. A strict one would change the figures that are printed.
 

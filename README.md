@@ -28,12 +28,12 @@ It exits with 1 for a damaged log or a folder with no logs, 2 for a wrong option
 
 ## What to give it
 
-`rank` reads `FOLDER/RECIPE/CELL.csv`. A log is a CSV file whose header names the columns `time_s`, `current_a` and `voltage_v`, in any order and among any others. A positive current charges the cell. The log should begin with a fresh cell, and its time can't go backward.
+`rank` reads `FOLDER/RECIPE/CELL.csv`. Each file is one cell, so don't leave a copy of a log beside it. A log is a CSV file whose header names the columns `time_s`, `current_a` and `voltage_v`, in any order and among any others. A positive current charges the cell. The log should begin with a fresh cell, and its time can't go backward.
 
 | Option | Meaning |
 |-|-|
 | `--lower`, `--upper` | The cutoff voltages. A step has to end within `--margin` of its own, 0.01 V by default. |
-| `--taper` | The current that a voltage hold ends at, or a little more. Give it if you use a hold, or one that was cut short will count as complete. |
+| `--taper` | The current that a charge's voltage hold ends at, or a little more. Give it if you use a hold, or one that was cut short will count as complete. A hold at the end of a discharge isn't checked. |
 | `--max-gap` | The longest normal wait between samples, in seconds. Keep it tight, since a shorter outage can't be seen. |
 | `--gain-error`, `--offset-error` | The tester's current accuracy, in ppm of the reading and in amperes. A datasheet's "0.02% of full scale" on a 10 mA range is an offset of 2e-6. |
 | `--rest-current` | Up to this current either way, the cell is resting. It's 1e-6 A by default, and has to be above the tester's noise. |
@@ -48,7 +48,7 @@ It exits with 1 for a damaged log or a folder with no logs, 2 for a wrong option
 
 A wait or a voltage that's exactly at its limit is within it. To allow for rounding, `--max-gap` and `--margin` stretch by 1e-15 of the time or the voltage, which is 2 microseconds on a clock that counts from 1970.
 
-A log can't show whether an outage hid whole cycles, so cycles are numbered as they appear in it. After an outage that hid a whole cycle, charge or discharge, the cell is older than its numbers say. It's then compared with younger cells, and its recipe may gain by that. If an outage was that long, take the log out, or set `--through` before it.
+A log can't show whether an outage hid whole cycles, so cycles are numbered as they appear in it. After an outage that hid a whole cycle, charge or discharge, the cell is older than its numbers say. It's then compared with younger cells, and its recipe may gain by that. A current that reverses for a moment in a charge or a discharge does the opposite: it counts as an extra cycle, and the recipe may lose by that. In either case, take the log out, or set `--through` before it.
 
 **What's compared.** A cell is left out unless it lasts to the last cycle, with two normal cycles by then. The cells compared are the rest, in recipes that still have two or more. A cycle counts only if it's normal in every one of them, since efficiency climbs with age and a cell would gain by missing an early cycle. So one cell's interruption costs all of them that cycle, and the report lists it. It takes two cycles that count to rank anything.
 
@@ -56,7 +56,7 @@ A log can't show whether an outage hid whole cycles, so cycles are numbered as t
 
 **Uncertainty** is the sum of two parts:
 - *scatter* is the 95% confidence interval of the mean across cells, by Student's t.
-- *tester* is the worst case, to first order, of the gain and offset errors, the current that flowed in rests, and not knowing when between two samples a step began or ended. It's the mean of the cells' own limits, so more cells don't average it away, but logging both sides of each switch shrinks it. It leaves out the error of sampling a curved current too sparsely.
+- *tester* is the worst case, to first order, of the gain and offset errors, the current that flowed in rests, and not knowing when between two samples a step began or ended. It's the mean of the cells' own limits, so more cells don't average it away, but logging both sides of each switch shrinks it. It leaves out how the current changed between two samples of one step. That can be far more than the limit, so sample a voltage hold closely, and log both sides of any change of rate.
 
 It's never taken as less than 0.01 ppm, so that rounding doesn't part recipes when the tester's errors are given as 0.
 
@@ -71,12 +71,12 @@ The proofs hold for every input, in runs that don't panic. Each entry says where
 - Proved: a log is cut into pieces with no gap or overlap, and a piece with no damage reads as many lines as begin in it, unless the file is rewritten meanwhile. Joining two pieces loses no row, repeats none, and keeps any damage.
 - Proved: the plain reader accepts only lines that are blank or that parse, has a sample for each that parses, and refuses such a line only for its time.
 - Proved: the fastest reader takes only whole lines, with a sample for each. Each is written like a line that parses, but for digits in place of digits, an exponent's sign, and the text of other columns. The proof lets a comma stand for that sign.
-- Only tested: what it takes for a line to parse. That the two vector readers refuse what the plain one does, that comma included, and read the same numbers to the last bit. That the pieces are joined in order, that damage stops the command, and that it names the first bad line.
+- Only tested: what it takes for a line to parse. That the two vector readers refuse what the plain one does, that comma included, and read the same numbers to the last bit. That the pieces are joined in order, that damage stops the command, and that it names the first bad line. That a log which was cut short never gains a complete cycle by it.
 - Exact rounding in the fastest reader rests on an argument, in digits.stet, that its error is under 2^-99. Every quotient within 2^-96 of a tie is tested.
 
 **Steps**
 - Proved: each interval is in exactly one step, of the right kind, so a wait longer than `--max-gap`, by more than that allowance for rounding, is always a gap. A step starts and ends at its own rows, and its neighbors are of other kinds. That holds wherever the pieces meet.
-- Only tested: a step's charge and energy agree with exact arithmetic to within **1e-14** of all that flowed, in either direction. That's tried on generated samples, on a trickle after a surge in thousands of parts, and on a log of three million rows, where the output is also the same on one core as on all. It doesn't hold for amounts near 1e-308, where floats run out.
+- Only tested: a step's charge and energy agree with exact arithmetic to within **1e-14** of all that flowed, in either direction. That's tried on generated samples, on a trickle after a surge in thousands of parts, and on a log of three million rows, where the output is also the same on one core as on all. It starts from the numbers as they're read, into floats: on a clock that counts from 1970, that can move a step's length by 0.2 microseconds, or 7e-11 of an hour. It doesn't hold for amounts near 1e-308, where floats run out.
 
 **Cycles**
 - Proved: the cycles run end to end from the first charge, each up to the first charge after its discharge, and no two share a step. A cycle is interrupted exactly when it isn't complete, as defined above. The first complete ones are for conditioning, and all the rest are normal.
@@ -87,14 +87,14 @@ The proofs hold for every input, in runs that don't panic. Each entry says where
 - Proved: the last cycle, the cells compared and the cycles that count are just as described above. If two cycles count, every recipe that's compared is ranked, and otherwise none is.
 - Proved: a cell's efficiency, tester's limit, capacity and fade are worked out from the cycles that count and no others, so never from an interrupted or a conditioning one. A recipe's figures come from all of its cells that are compared, and no others.
 - Only tested: the formulas for a mean, a slope, the scatter and the tester's limit, which those proofs take as they are. The lists of what's left out, and the conditioning figures.
-- Only tested: recipes whose cells behaved alike are tied, whichever of their cycles were interrupted, so long as they're ranked and no outage shifted the numbering.
+- Only tested: recipes whose cells behaved alike are tied, whichever of their cycles were interrupted, so long as they're ranked and no outage or reversed current shifted the numbering.
 
 **Uncertainty and ties**
 - Proved: a recipe is ranked above another only if its whole range is above the other's, so those whose ranges overlap are tied. Given the ranges, one whose low end no other straddles is ranked above all that it beats.
 - Proved: however many cells a recipe has, its tester's limit is never below that of its best cell.
 - Only tested: when simulated cells of different sizes share the tester's worst errors, their true mean efficiency is within that limit, to first order.
 
-Finding the logs, passing on the options and printing the report are only tested. Indexes and integer arithmetic that aren't proved safe are checked as the program runs.
+Finding the logs, counting a linked one once, passing on the options and printing the report are only tested. Indexes and integer arithmetic that aren't proved safe are checked as the program runs.
 
 ## Speed
 

@@ -1,4 +1,5 @@
 import ./bench { cut_short, run }
+import ./samples { Sample }
 
 const accuracy = Accuracy { gain: 0.0, offset: 0.001 }
 
@@ -62,4 +63,67 @@ test "a cell covers just the windows that it lasts through, with two normal cycl
   numbers = cell.normal.map(kept => kept.cycle.number)
   expect cell.covers(last)
     == (numbers.count(number => number <= last) >= 2 and numbers.any(number => number >= last))
+}
+
+// These cells have five cycles, each of 10 ticks of charge and 10 of discharge. A reversal is
+// inside one of those steps, so it can't come before the step's first tick.
+type Tick = Int where 0 <= it < 100, it % 10 != 0
+type Tenths = Int where 0 <= it <= 10
+
+// It comes just before a tick, and lasts so many tenths of the longest wait that isn't a gap.
+data Reversal { tick: Tick, length: Tenths, rests_before: Bool, rests_after: Bool }
+type Reversals = List<Reversal> where it.size <= 6
+
+fn Reversal.currents(self, usual: F64, max_gap: F64) -> List<(F64, F64)> {
+  var currents = List<(F64, F64)>()
+  if @rests_before { currents.push((max_gap, 0.0)) }
+  currents.push((max_gap * F64(@length) / 10.0, -usual))
+  if @rests_after { currents.push((max_gap, 0.0)) }
+  currents
+}
+
+// A tick is a second, and cycle N runs at N amperes, so its charge shows which it really was.
+fn reversed_cell(reversals: Reversals, max_gap: F64, rests: Bool) -> Cell {
+  var rows: List<Sample> = [Sample { time: 0.0, current: 0.0, voltage: 3.0 }], time = 0.0
+  for tick in 0..100 {
+    usual = F64(1 + tick / 20) * if tick % 20 < 10 { 1.0 } else { -1.0 }
+    for reversal in reversals.filter(drawn => drawn.tick == tick) {
+      for (seconds, current) in reversal.currents(usual, max_gap) {
+        time += seconds
+        rows.push(Sample { time, current, voltage: 3.5 })
+      }
+    }
+
+    time += 1.0
+    voltage = 4.0 - F64((tick % 20 - 9).abs()) / 10.0
+    rows.push(Sample { time, current: usual, voltage })
+    if rests and tick % 10 == 9 { rows.push(Sample { time, current: 0.0, voltage }) }
+  }
+
+  rows.push(Sample { time, current: 0.0, voltage: 3.0 })
+  bench.logged_cell("a", rows, max_gap)
+}
+
+test "wherever the current reverses, the other cycles keep their numbers and their charge" (
+  reversals: Reversals,
+) {
+  max_gap = each(1.0, 3.3, 20.0)
+  cell = reversed_cell(reversals, max_gap, rests: each(false, true))
+
+  // One in a charge's first moments may cost the cycle before it too.
+  spoiled = reversals.map(drawn => 1 + drawn.tick / 20)
+  at_risk = reversals
+    .filter(drawn => drawn.tick % 20 < 10 and F64(drawn.tick % 20) <= max_gap)
+    .map(drawn => drawn.tick / 20)
+  expect cell.conditioning.size + cell.normal.size + cell.interrupted.size == 5
+  for kept in cell.conditioning + cell.normal {
+    coulombs = 10.0 * F64(kept.cycle.number)
+    expect (kept.balance.charge_in, kept.balance.charge_out) == (coulombs, coulombs)
+    expect not spoiled.has(kept.cycle.number)
+  }
+
+  for cycle in cell.interrupted {
+    expect cycle.status == :interrupted(:paused)
+    expect spoiled.has(cycle.number) or at_risk.has(cycle.number)
+  }
 }

@@ -1,9 +1,6 @@
 # Notes
 
 ## Open questions
-- Should cells be ranked after their cycle numbers may have shifted? They are today, and either kind of shift can part recipes that are alike. The alternative is to compare a cell only up to such a cycle, which can cost most of a study.
-  - An outage that hid one cycle made a recipe win by 450 ppm, at ±84 each.
-  - A current that reversed for 0.1 s in a charge counted as an extra cycle, and made a recipe lose by 1,360 ppm. That's against rule 9.
 - Should the tester's limit cover a change of current within a step? It doesn't today, against rule 5. With a charge that drops from 1 A to 0.2 A between samples a minute apart, two recipes of the same true efficiency were ranked 38,500 ppm apart, at ±27 each. Covering it would widen the limit of every log that has a voltage hold or noise.
 - Should a copy of a log count as a second cell? It does today, since made-up studies have identical logs. But a stray `1 copy.csv` lets a recipe with one cell be ranked, with no scatter and no warning.
 - Should `--taper` apply to a discharge too? It's only for the charge today, so a hold at `--lower` that was cut short counts as complete, against rule 3. Applying it would interrupt every cycle that has no such hold, so it would take an option of its own.
@@ -20,14 +17,17 @@
 6. Adding cells never makes my instruments look better than they are.
 7. A damaged log is refused, with its line. It never turns into a number.
 8. Every cell in a ranking is judged over the same cycle numbers.
-9. Recipes whose cells behaved alike are tied, whichever of their cycles were interrupted, so long as they're ranked and no outage shifted the numbering.
+9. Recipes whose cells behaved alike are tied, whichever of their cycles were interrupted, so long as they're ranked and their numbering wasn't shifted: by an outage, or by a reversed current that isn't a reversal as README.md defines one.
+10. A reversal in an otherwise complete cycle never changes a later cycle's number.
 
 ## Other rules
 - No tester's own format is read, only CSV.
 - A protocol that pulses or pauses on purpose counts as interrupted, and is never ranked.
 - `--taper` is one current for the whole study, even if the cells differ in size.
 - The uncertainty of a difference is the two recipes' uncertainties added together, so they're tied if their ranges touch.
-- Cycles are numbered from 1, interrupted ones included. Steps before the first charge are in no cycle.
+- Cycles are numbered from 1, interrupted ones included. Steps before the first charge that isn't a reversal are in no cycle.
+- A reversal is timed as `steps` lists it, from the sample before it to its own last one. A step beside a gap isn't a reversal, and nor are two of one kind with only a rest between them.
+- A last cycle whose only discharges are reversals is `unfinished`, even if the log ends in a rest.
 - An interrupted cycle doesn't count toward `--conditioning`, which is at least 1.
 - `cycles` lists an interrupted cycle's charge and energy, but no loss or efficiency.
 - A recipe's first efficiency is the mean over its cells whose cycle 1 is complete. Its lost mAh covers their complete conditioning cycles.

@@ -46,9 +46,11 @@ It exits with 1 for a damaged log or a folder with no logs, 2 for a wrong option
 
 **Cycles.** A cycle is complete if it has no gap, starts from a fresh or fully discharged cell, has one unbroken charge and then one unbroken discharge that each move something and end at their cutoff, and the log goes on past the discharge. Any other is interrupted.
 
+A *reversal* is a charge or discharge that lasts no longer than `--max-gap`, ends more than `--margin` from its own cutoff, and lies between two steps of the opposite kind, rests aside. It neither begins a cycle nor lets the next charge begin one, so later cycles keep their numbers. The cycle that it falls in is interrupted as `paused`, unless it has a gap or is unfinished. One in a charge's first moments may cost the cycle before it too.
+
 A wait or a voltage that's exactly at its limit is within it. To allow for rounding, `--max-gap` and `--margin` stretch by 1e-15 of the time or the voltage, which is 2 microseconds on a clock that counts from 1970.
 
-A log can't show whether an outage hid whole cycles, so cycles are numbered as they appear in it. After an outage that hid a whole cycle, charge or discharge, the cell is older than its numbers say. It's then compared with younger cells, and its recipe may gain by that. A current that reverses for a moment in a charge or a discharge does the opposite: it counts as an extra cycle, and the recipe may lose by that. In either case, take the log out, or set `--through` before it.
+A log can't show whether an outage hid whole cycles, so cycles are numbered as they appear in it. After an outage that hid a whole cycle, charge or discharge, the cell is older than its numbers say. It's then compared with younger cells, and its recipe may gain by that. A current that reverses for longer than `--max-gap`, or that isn't a reversal for another reason, does the opposite: it counts as an extra cycle, and the recipe may lose by that. In either case, take the log out, or set `--through` before it.
 
 **What's compared.** A cell is left out unless it lasts to the last cycle, with two normal cycles by then. The cells compared are the rest, in recipes that still have two or more. A cycle counts only if it's normal in every one of them, since efficiency climbs with age and a cell would gain by missing an early cycle. So one cell's interruption costs all of them that cycle, and the report lists it. It takes two cycles that count to rank anything.
 
@@ -71,7 +73,7 @@ The proofs hold for every input, in runs that don't panic. Each entry says where
 - Proved: a log is cut into pieces with no gap or overlap, and a piece with no damage reads as many lines as begin in it, unless the file is rewritten meanwhile. Joining two pieces loses no row, repeats none, and keeps any damage.
 - Proved: the plain reader accepts only lines that are blank or that parse, has a sample for each that parses, and refuses such a line only for its time.
 - Proved: the fastest reader takes only whole lines, with a sample for each. Each is written like a line that parses, but for digits in place of digits, an exponent's sign, and the text of other columns. The proof lets a comma stand for that sign.
-- Only tested: what it takes for a line to parse. That the two vector readers refuse what the plain one does, that comma included, and read the same numbers to the last bit. That the pieces are joined in order, that damage stops the command, and that it names the first bad line. That a log which was cut short never gains a complete cycle by it.
+- Only tested: what it takes for a line to parse. That the two vector readers refuse what the plain one does, that comma included, and read the same numbers to the last bit. That the pieces are joined in order, that damage stops the command, and that it names the first bad line. That a log which was cut short never gains a complete cycle by it, unless what was cut off would have interrupted that cycle.
 - Exact rounding in the fastest reader rests on an argument, in digits.stet, that its error is under 2^-99. Every quotient within 2^-96 of a tie is tested.
 
 **Steps**
@@ -79,15 +81,15 @@ The proofs hold for every input, in runs that don't panic. Each entry says where
 - Only tested: a step's charge and energy agree with exact arithmetic to within **1e-14** of all that flowed, in either direction. That's tried on generated samples, on a trickle after a surge in thousands of parts, and on a log of three million rows, where the output is also the same on one core as on all. It starts from the numbers as they're read, into floats: on a clock that counts from 1970, that can move a step's length by 0.2 microseconds, or 7e-11 of an hour. It doesn't hold for amounts near 1e-308, where floats run out.
 
 **Cycles**
-- Proved: the cycles run end to end from the first charge, each up to the first charge after its discharge, and no two share a step. A cycle is interrupted exactly when it isn't complete, as defined above. The first complete ones are for conditioning, and all the rest are normal.
+- Proved: the cycles run end to end from the first charge, each up to the first charge after its discharge, where a reversal counts as neither, and no two share a step. A cycle is interrupted exactly when it isn't complete, as defined above, and so whenever it has a reversal. The first complete ones are for conditioning, and all the rest are normal.
 - Proved: a cell keeps every cycle under its own status. A cycle's charge in and out are the sums of its own charge and discharge steps.
-- Only tested: the reason that's given for an interruption, and a cycle's energy.
+- Only tested: the reason that's given for an interruption, and a cycle's energy. That adding reversals to complete cycles changes no cycle's number.
 
 **What's compared**
 - Proved: the last cycle, the cells compared and the cycles that count are just as described above. If two cycles count, every recipe that's compared is ranked, and otherwise none is.
 - Proved: a cell's efficiency, tester's limit, capacity and fade are worked out from the cycles that count and no others, so never from an interrupted or a conditioning one. A recipe's figures come from all of its cells that are compared, and no others.
 - Only tested: the formulas for a mean, a slope, the scatter and the tester's limit, which those proofs take as they are. The lists of what's left out, and the conditioning figures.
-- Only tested: recipes whose cells behaved alike are tied, whichever of their cycles were interrupted, so long as they're ranked and no outage or reversed current shifted the numbering.
+- Only tested: recipes whose cells behaved alike are tied, whichever of their cycles were interrupted, so long as they're ranked and no outage or longer reversal shifted the numbering.
 
 **Uncertainty and ties**
 - Proved: a recipe is ranked above another only if its whole range is above the other's, so those whose ranges overlap are tied. Given the ranges, one whose low end no other straddles is ranked above all that it beats.

@@ -10,9 +10,17 @@ pub data Run { put: F64, got: F64, is_cut_short: Bool = false }
 pub fn run(put: F64, got: F64) -> Run { Run { put, got } }
 pub fn cut_short(put: F64, got: F64) -> Run { Run { put, got, is_cut_short: true } }
 
-pub fn samples_of(runs: [Run]) -> List<Sample> {
+pub fn samples_of(runs: [Run], max_gap: F64) -> List<Sample> {
   var rows = List<Sample>(), time = 0.0
   for each_run in runs {
+    // A charge that's cut short begins with a long trickle, since a brief one would be a reversal.
+    if each_run.is_cut_short {
+      for seconds in [0.0, max_gap, max_gap] {
+        time += seconds
+        rows.push(Sample { time, current: 1e-5, voltage: 3.0 })
+      }
+    }
+
     top = if each_run.is_cut_short { 3.5 } else { 4.0 }
     for (seconds, current, voltage) in [
       (0.0, 1.0, 3.0),
@@ -30,7 +38,9 @@ pub fn samples_of(runs: [Run]) -> List<Sample> {
 }
 
 // The first complete cycle is for conditioning.
-pub fn cell(name: Str, runs: [Run]) -> Cell { logged_cell(name, samples_of(runs), max_gap: 1e6) }
+pub fn cell(name: Str, runs: [Run]) -> Cell {
+  logged_cell(name, samples_of(runs, max_gap: 1e6), max_gap: 1e6)
+}
 
 pub fn logged_cell(name: Str, rows: [Sample], max_gap: F64) -> Cell {
   timeline = steps.split(Samples.of(rows), Thresholds { rest_current: 0.0, max_gap })
@@ -39,6 +49,7 @@ pub fn logged_cell(name: Str, rows: [Sample], max_gap: F64) -> Cell {
     upper: 4.0,
     margin: 0.0,
     taper: none,
+    max_gap,
     conditioning: 1,
   })
 }

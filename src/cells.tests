@@ -87,7 +87,7 @@ fn reversed_cell(reversals: Reversals, max_gap: F64, rests: Bool) -> Cell {
   var rows: List<Sample> = [Sample { time: 0.0, current: 0.0, voltage: 3.0 }], time = 0.0
   for tick in 0..100 {
     usual = F64(1 + tick / 20) * if tick % 20 < 10 { 1.0 } else { -1.0 }
-    for reversal in reversals.filter(drawn => drawn.tick == tick) {
+    if reversals.first_where(drawn => drawn.tick == tick) is some(reversal) {
       for (seconds, current) in reversal.currents(usual, max_gap) {
         time += seconds
         rows.push(Sample { time, current, voltage: 3.5 })
@@ -118,12 +118,14 @@ test "wherever the current reverses, the other cycles keep their numbers and the
   expect cell.conditioning.size + cell.normal.size + cell.interrupted.size == 5
   for kept in cell.conditioning + cell.normal {
     coulombs = 10.0 * F64(kept.cycle.number)
-    expect (kept.balance.charge_in, kept.balance.charge_out) == (coulombs, coulombs)
+    expect kept.balance.charge_in.is_near(coulombs, 1e-12)
+    expect kept.balance.charge_out.is_near(coulombs, 1e-12)
     expect not spoiled.has(kept.cycle.number)
   }
 
   for cycle in cell.interrupted {
     expect cycle.status == :interrupted(:paused)
+      or (cycle.status == :interrupted(:unknown_start) and at_risk.has(cycle.number - 1))
     expect spoiled.has(cycle.number) or at_risk.has(cycle.number)
   }
 }

@@ -1,8 +1,8 @@
 // Groups steps into cycles, and decides which of them can be trusted.
 //
 // A cycle runs from a charge, through a discharge, up to the next charge. Steps before the first
-// charge are in no cycle.
-import ./samples { are_near, least_distance }
+// charge are in no cycle. A moment's reversal of the current counts as neither of them.
+import ./samples { are_apart, are_near, least_distance }
 import ./steps { Kind, Step }
 
 pub type CycleCount = Int where it >= 1
@@ -14,6 +14,7 @@ pub data Protocol {
   upper: F64,  // volts at which a charge ends
   margin: F64,  // volts by which a step's last sample may miss its cutoff
   taper: F64?,  // amperes that a charge has to fall to, if it ends by holding the voltage
+  max_gap: F64,  // seconds that a reversal may last
   conditioning: CycleCount,  // how many complete cycles come before normal use
 }
 
@@ -47,6 +48,36 @@ fn Protocol.ends_empty(self, step: Step) -> Bool {
 fn is_empty_after(earlier: [Step], protocol: Protocol) -> Bool {
   latest = earlier.last_where(step => step.kind != :rest) else return true
   latest.kind == :discharge and protocol.ends_empty(latest)
+}
+
+// A charge or a discharge that's brief, ends away from its own cutoff, and lies between two steps
+// of the opposite kind, rests aside.
+pub spec fn is_reversal(all: [Step], at: Int, protocol: Protocol) -> Bool {
+  step = all.get(at) else return false
+  cutoff = if step.kind == :charge { protocol.upper } else { protocol.lower }
+  before = all[..at].last_where(other => other.kind != :rest) else return false
+  after = all[at + 1..].first_where(other => other.kind != :rest) else return false
+  (before.kind, step.kind, after.kind) is (:charge, :discharge, :charge)
+      | (:discharge, :charge, :discharge)
+    and not are_apart(step.start.time, step.end.time, protocol.max_gap)
+    and are_apart(cutoff, step.end.voltage, protocol.margin)
+}
+
+fn reverses(all: [Step], at: Size, protocol: Protocol) -> Bool {
+  require at < all.size
+  claim result == is_reversal(all, at, protocol)
+
+  step = all[at]
+  (cutoff, opposite) = match step.kind {
+    :charge => (protocol.upper, Kind.discharge)
+    :discharge => (protocol.lower, Kind.charge)
+    :rest | :gap => return false
+  }
+
+  if least_distance(step.start.time, step.end.time) > protocol.max_gap { return false }
+  least_distance(cutoff, step.end.voltage) > protocol.margin
+    and all[..at].last_where(other => other.kind != :rest)?.kind == opposite
+    and all[at + 1..].first_where(other => other.kind != :rest)?.kind == opposite
 }
 
 // What a cycle that may be ranked has been through, in the words of README.md.
@@ -89,7 +120,8 @@ fn interruption(all: [Step], from: Size, to: Size, protocol: Protocol) -> Interr
   charges = own.count(step => step.kind == :charge)
   discharges = own.count(step => step.kind == :discharge)
   if own.any(step => step.kind == :gap) { return :gap }
-  if discharges == 0 or (to == all.size and all[to - 1].kind != :rest) { return :unfinished }
+  has_discharged = next_of(all, :discharge, from, protocol) < to
+  if not has_discharged or (to == all.size and all[to - 1].kind != :rest) { return :unfinished }
   if charges != 1 or discharges != 1 { return :paused }
   if not is_empty_after(all[..from], protocol) { return :unknown_start }
   if own.any(step => step.kind == :charge and not protocol.ends_full(step)) {
@@ -107,34 +139,49 @@ fn interruption(all: [Step], from: Size, to: Size, protocol: Protocol) -> Interr
   none
 }
 
-// Returns the first step of this kind at `from` or later, or the number of steps if there's none.
-fn next_of(all: [Step], kind: Kind, from: Size) -> Size {
-  require from <= all.size
-  claim from <= result <= all.size
-  claim result == all.size or all[result].kind == kind
-  claim every at in from..result { all[at].kind != kind }
-
-  from + (all[from..].find_where(step => step.kind == kind) else all.size - from)
+// The step is of this kind, and isn't a reversal.
+pub spec fn counts_as(all: [Step], at: Int, kind: Kind, protocol: Protocol) -> Bool {
+  0 <= at < all.size and all[at].kind == kind and not is_reversal(all, at, protocol)
 }
 
-// The steps `from..to` run from a charge, through a discharge, up to the next charge. The log's end
-// may cut that short.
-pub spec fn is_one_cycle(all: [Step], from: Int, to: Int) -> Bool {
+// Returns the first step that counts as this kind at `from` or later, or the number of steps if
+// there's none.
+fn next_of(all: [Step], kind: Kind, from: Size, protocol: Protocol) -> Size {
+  require from <= all.size
+  claim from <= result <= all.size
+  claim result == all.size or counts_as(all, result, kind, protocol)
+  claim every at in from..result { not counts_as(all, at, kind, protocol) }
+
+  for at in from..all.size {
+    if all[at].kind == kind and not reverses(all, at, protocol) { return at }
+  }
+
+  all.size
+}
+
+// The steps `from..to` run from a charge, through a discharge, up to the next charge, reversals
+// aside. The log's end may cut that short.
+pub spec fn is_one_cycle(all: [Step], from: Int, to: Int, protocol: Protocol) -> Bool {
   0 <= from < to <= all.size
-    and all[from].kind == :charge
+    and counts_as(all, from, :charge, protocol)
     and (every later in from..to {
       every earlier in from..later {
-        not (all[earlier].kind == :discharge and all[later].kind == :charge)
+        not (counts_as(all, earlier, :discharge, protocol)
+          and counts_as(all, later, :charge, protocol))
       }
     })
     and (to == all.size
-      or (all[to].kind == :charge and any at in from..to { all[at].kind == :discharge }))
+      or (counts_as(all, to, :charge, protocol)
+        and any at in from..to { counts_as(all, at, :discharge, protocol) }))
 }
 
 pub fn find(all: [Step], protocol: Protocol) -> List<Cycle> {
   // The cycles run end to end, from the first charge to the last step, and no two share a step.
-  claim every cycle in result { is_one_cycle(all, cycle.from, cycle.to) }
-  claim every at in 0..(result.first()?.from else all.size) { all[at].kind != :charge }
+  claim every cycle in result { is_one_cycle(all, cycle.from, cycle.to, protocol) }
+  claim every at in 0..(result.first()?.from else all.size) {
+    not counts_as(all, at, :charge, protocol)
+  }
+
   claim every at in 1..result.size { result[at - 1].to == result[at].from }
   claim if result.last() is some(last) { last.to == all.size }
   claim every later in 0..result.size {
@@ -146,6 +193,13 @@ pub fn find(all: [Step], protocol: Protocol) -> List<Cycle> {
   // A cycle is called interrupted exactly when it isn't complete.
   claim every cycle in result {
     (cycle.status is not :interrupted(_)) == is_complete(all, cycle.from, cycle.to, protocol)
+  }
+
+  // A cycle with a reversal in it is always interrupted.
+  claim every cycle in result {
+    every at in cycle.from..cycle.to {
+      if is_reversal(all, at, protocol) { cycle.status is :interrupted(_) }
+    }
   }
 
   // The first complete cycles are for conditioning, and all the later ones are normal.
@@ -164,15 +218,17 @@ pub fn find(all: [Step], protocol: Protocol) -> List<Cycle> {
     }
   }
 
-  var found = List<Cycle>(), conditioned: Size = 0, from = next_of(all, :charge, 0)
+  var found = List<Cycle>(), conditioned: Size = 0, from = next_of(all, :charge, 0, protocol)
   while from < all.size {
     invariant conditioned == found.count(cycle => cycle.status == :conditioning)
     invariant conditioned
       == min(found.count(cycle => cycle.status is not :interrupted(_)), protocol.conditioning)
     invariant if found.last() is some(last) { last.to == from }
-    invariant every at in 0..(found.first()?.from else from) { all[at].kind != :charge }
+    invariant every at in 0..(found.first()?.from else from) {
+      not counts_as(all, at, :charge, protocol)
+    }
 
-    to = next_of(all, :charge, next_of(all, :discharge, from + 1))
+    to = next_of(all, :charge, next_of(all, :discharge, from + 1, protocol), protocol)
     status: Status = match interruption(all, from, to, protocol) {
       some(reason) => :interrupted(reason)
       none => if conditioned < protocol.conditioning { :conditioning } else { :normal }

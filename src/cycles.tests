@@ -1,33 +1,42 @@
 import ./integrals { Flow }
 import ./samples { Sample }
 
-const plan = Protocol { lower: 3.0, upper: 4.2, margin: 0.01, taper: 0.1, conditioning: 1 }
+const plan = Protocol {
+  lower: 3.0,
+  upper: 4.2,
+  margin: 0.01,
+  taper: 0.1,
+  max_gap: 10.0,
+  conditioning: 1,
+}
 
 // A letter stands for a step. A capital is a charge or a discharge that ended as planned.
-table Letter | text: Str | kind: Kind | coulombs: F64 | amperes: F64 | volts: F64 {
-  full       | "C"       | :charge    | 10.0          | 0.1          | 4.195
-  short      | "c"       | :charge    | 5.0           | 0.1          | 4.18
-  over       | "o"       | :charge    | 11.0          | 0.1          | 4.22
-  untapered  | "t"       | :charge    | 9.0           | 0.5          | 4.2
-  instant    | "i"       | :charge    | 0.0           | 0.1          | 4.2
-  empty      | "D"       | :discharge | -9.0          | -1.0         | 3.005
-  shallow    | "d"       | :discharge | -5.0          | -1.0         | 3.02
-  too_deep   | "u"       | :discharge | -9.5          | -1.0         | 2.98
-  rest       | "r"       | :rest      | 0.0           | 0.0          | 3.5
-  gap        | "_"       | :gap       | 0.0           | 0.0          | 3.0
+table Letter | text: Str | kind: Kind | coulombs: F64 | amperes: F64 | volts: F64 | seconds: F64 {
+  full       | "C"       | :charge    | 10.0          | 0.1          | 4.195      | 100.0
+  short      | "c"       | :charge    | 5.0           | 0.1          | 4.18       | 100.0
+  over       | "o"       | :charge    | 11.0          | 0.1          | 4.22       | 100.0
+  untapered  | "t"       | :charge    | 9.0           | 0.5          | 4.2        | 100.0
+  instant    | "i"       | :charge    | 0.0           | 0.1          | 4.2        | 0.0
+  empty      | "D"       | :discharge | -9.0          | -1.0         | 3.005      | 100.0
+  shallow    | "d"       | :discharge | -5.0          | -1.0         | 3.02       | 100.0
+  too_deep   | "u"       | :discharge | -9.5          | -1.0         | 2.98       | 100.0
+  blip       | "+"       | :charge    | 0.1           | 0.1          | 3.5        | 1.0
+  dip        | "-"       | :discharge | -1.0          | -1.0         | 3.5        | 1.0
+  rest       | "r"       | :rest      | 0.0           | 0.0          | 3.5        | 100.0
+  gap        | "_"       | :gap       | 0.0           | 0.0          | 3.0        | 100.0
 }
 
 fn steps_of(letters: Str) -> List<Step> {
   List.filled_by(letters.size, at => {
     letter =
       Letter.all.first_where(row => row.text == letters[at..at + 1]) else panic("no such step")
-    end = Sample { time: 0.0, current: letter.amperes, voltage: letter.volts }
+    end = Sample { time: letter.seconds, current: letter.amperes, voltage: letter.volts }
     flow = Flow.of(letter.coulombs, 0.0)
     Step {
       kind: letter.kind,
       first: at,
       last: at + 1,
-      start: end,
+      start: Sample { ..end, time: 0.0 },
       end,
       flow,
       switch_seconds: 0.0,
@@ -66,6 +75,31 @@ test "a log that stops early leaves its last cycle unfinished" {
 test "a gap or a pause spoils its own cycle" {
   expect statuses("CDC_CDCDr") == "conditioning gap normal"
   expect statuses(each("CDcrCDCDr", "CDCdrDCDr")) == "conditioning paused normal"
+}
+
+test "a reversal pauses its cycle, unless that has a gap or is unfinished" {
+  expect statuses(each("CDc-CDCDr", "CDcr-rCDCDr", "CDCd+DCDr", "CDc-+-CDCDr"))
+    == "conditioning paused normal"
+  expect statuses("CDc-c_CDCDr") == "conditioning gap normal"
+  expect statuses(each("CDc-C", "CDc-Cr", "CDCd+D")) == "conditioning unfinished"
+}
+
+test "a brief step isn't a reversal beside its own kind, a gap or an end of the log" {
+  expect statuses("c-r-CDr") == "paused unknown_start"
+  expect statuses(each("c_-CDr", "c-r_CDr")) == "gap unknown_start"
+  expect statuses("+DCDr") == "charge_cutoff conditioning"
+  expect statuses("CD+r") == "conditioning unfinished"
+}
+
+test "a step is a reversal just when it's within --max-gap as it's written" (
+  start_ms: u32,
+  max_gap_ms: u16,
+) {
+  excess_ms = each(0, 1)
+  var all = steps_of("c-CDr")
+  all[1].start.time = F64(start_ms) / 1e3
+  all[1].end.time = F64(Int(start_ms) + max_gap_ms + excess_ms) / 1e3
+  expect find(all, Protocol { ..plan, max_gap: F64(max_gap_ms) / 1e3 }).size == 1 + excess_ms
 }
 
 test "a step has to end at its cutoff" {

@@ -4,7 +4,15 @@ import system { FakeDisk }
 with Fs, Disk, FileInfo, FileControl = FakeDisk.new()
 
 const thresholds = Thresholds { rest_current: 0.0, max_gap: 100.0 }
-const protocol = Protocol { lower: 3.0, upper: 4.0, margin: 0.0, taper: none, conditioning: 1 }
+
+const protocol = Protocol {
+  lower: 3.0,
+  upper: 4.0,
+  margin: 0.0,
+  taper: none,
+  max_gap: 100.0,
+  conditioning: 1,
+}
 
 // A cell is told from the others by how many coulombs it took.
 fn log_taking(coulombs: Int) -> List<u8> {

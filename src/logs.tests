@@ -90,7 +90,15 @@ fn outline(timeline: Timeline) -> List<(steps.Kind, Size, Sample, Sample)> {
 
 // The charge and the discharge of each complete cycle.
 fn complete_cycles(timeline: Timeline) -> List<List<steps.Step>> {
-  protocol = Protocol { lower: 3.0, upper: 4.0, margin: 0.5, taper: none, conditioning: 1 }
+  protocol = Protocol {
+    lower: 3.0,
+    upper: 4.0,
+    margin: 0.5,
+    taper: none,
+    max_gap: 100.0,
+    conditioning: 1,
+  }
+
   cycles.find(timeline.steps, protocol)
     .filter(cycle => cycle.status is not :interrupted(_))
     .map(cycle => timeline.steps[cycle.from..cycle.to].filter(step => step.kind != :rest))

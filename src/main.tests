@@ -126,7 +126,8 @@ test "a reader that goes away ends the tool with 141" with scenarios {
 }
 
 fn log_of(runs: [Run]) -> Text {
-  lines = bench.samples_of(runs).map(row => "{row.time},{row.current},{row.voltage}\n")
+  lines =
+    bench.samples_of(runs, max_gap: 600.0).map(row => "{row.time},{row.current},{row.voltage}\n")
   "time_s,current_a,voltage_v\n{lines.join("")}"
 }
 

@@ -705,3 +705,80 @@ test "a step that's longer than --max-gap, or ends at its cutoff, isn't a revers
     """
   expect_cycles(rows, "--conditioning 1", expected)
 }
+
+// The charge drops to a fifth of its rate at 240 s.
+fn slowed_cycle(seconds: F64, logs_both_sides: Bool) -> Text {
+  far_side = if logs_both_sides { "240,0.18,3.7" } else { "" }
+  charge = "0,0.9,3 240,0.9,3.7 {far_side} 300,0.18,3.7 540,0.18,4 1040,0.18,4.2"
+  "{charge} {steady_discharge(1040.0, seconds)}"
+}
+
+test "a change of rate between two samples doesn't part recipes that are alike" with scenarios {
+  study = [
+    cycled_cell("a/1", discharge_seconds[..4], 0.0, (_, seconds) => slowed_cycle(seconds, true)),
+    cycled_cell("a/2", discharge_seconds[..4], 0.1, (_, seconds) => slowed_cycle(seconds, true)),
+    cycled_cell("b/1", discharge_seconds[..4], 0.0, (_, seconds) => slowed_cycle(seconds, false)),
+    cycled_cell("b/2", discharge_seconds[..4], 0.1, (_, seconds) => slowed_cycle(seconds, false)),
+  ]
+
+  expected = """
+    Normal cycles, up to cycle 4, the last complete one of a/1.csv
+    rank  recipe  cells  cycles  efficiency %  loss ppm    ± ppm  scatter   tester
+    1=    a           2       6       98.8050   11950.0    655.2    635.3     19.9
+    1=    b           2       6       93.2123   67877.4  57222.4    599.3  56623.1
+
+    Tied at rank 1: a, b
+
+    Capacity in those cycles
+    recipe  mean mAh  fade %/cycle  ± %/cycle
+    a       98.80500       -0.7142     0.0005
+    b       98.80500       -0.7142     0.0005
+
+    Conditioning cycles, which aren't ranked
+    recipe  first efficiency %  lost mAh
+    a                    90.00  10.00000
+    b                    84.91  16.00000
+
+    """
+  expect_ranking(study, "--conditioning 1", expected)
+}
+
+fn charge_eased_by_a_quarter(_number: Int, seconds: F64) -> Text {
+  "0,0.5,3 280,0.5,3.7 360,0.375,3.8 860,0.375,4.2 {steady_discharge(860.0, seconds)}"
+}
+
+// The discharge moves as much as a steady one of that many seconds.
+fn discharge_doubled(_number: Int, seconds: F64) -> Text {
+  end = 1252.5 + 0.72 * seconds
+  "{steady_charge} 1000,-0.25,4.2 1500,-0.25,3.6 1510,-0.5,3.6 {end},-0.5,3"
+}
+
+test "a change of rate widens the tester's limit only if it's over a quarter" with scenarios {
+  study = [
+    cycled_cell("a/1", discharge_seconds[..4], 0.0, charge_eased_by_a_quarter),
+    cycled_cell("a/2", discharge_seconds[..4], 0.1, charge_eased_by_a_quarter),
+    cycled_cell("b/1", discharge_seconds[..4], 0.0, discharge_doubled),
+    cycled_cell("b/2", discharge_seconds[..4], 0.1, discharge_doubled),
+  ]
+
+  expected = """
+    Normal cycles, up to cycle 4, the last complete one of a/1.csv
+    rank  recipe  cells  cycles  efficiency %  loss ppm   ± ppm  scatter  tester
+    1     b           2       6       98.8050   11950.0  4127.4    635.3  3492.1
+    2     a           2       6       98.1236   18764.1   650.7    630.9    19.8
+
+    Every recipe can be told from the others.
+
+    Capacity in those cycles
+    recipe  mean mAh  fade %/cycle  ± %/cycle
+    b       98.80500       -0.7142     0.0005
+    a       98.80500       -0.7142     0.0005
+
+    Conditioning cycles, which aren't ranked
+    recipe  first efficiency %  lost mAh
+    b                    90.00  10.00000
+    a                    89.38  10.69444
+
+    """
+  expect_ranking(study, "--conditioning 1", expected)
+}

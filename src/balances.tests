@@ -53,3 +53,46 @@ test "the true efficiency is within the limit, when the tester is within its acc
   limit = balance.efficiency_limit(Accuracy { gain: 1e-3, offset: 1e-3 })
   expect (balance.efficiency() - truth).abs() <= limit
 }
+
+// Any two of these differ by over a quarter of the larger.
+table Rate | amperes: F64 {
+  trickle  | 0.05
+  slow     | 0.3
+  brisk    | 0.74
+  fast     | 1.0
+}
+
+// The tester switches to this rate at some moment within a wait, and then holds it for 1,000 s.
+type Tenths = Int where 0 <= it <= 10
+data Stage { rate: Rate, wait: Period, tenths_before_switch: Tenths }
+type Stages = List<Stage> where it.size <= 12
+
+// Logs a step that starts at 1 A, and returns the coulombs that it really moved.
+fn log_stages(edit rows: List<(F64, F64)>, sign: F64, stages: Stages) -> F64 {
+  var time = rows.last()?.0 else 0.0, amperes = 1.0, moved = 1000.0
+  rows.extend([(time, sign), (time + 1000.0, sign)])
+  time += 1000.0
+  for stage in stages {
+    (wait, next) = (F64(stage.wait), stage.rate.amperes)
+    early = wait * F64(stage.tenths_before_switch) / 10.0
+    moved += amperes * early + next * (wait - early + 1000.0)
+    rows.extend([(time + wait, sign * next), (time + wait + 1000.0, sign * next)])
+    (time, amperes) = (time + wait + 1000.0, next)
+  }
+
+  moved
+}
+
+test "the true efficiency is within the limit, whenever between two samples the rate changed" (
+  charge: Stages,
+  discharge: Stages,
+) {
+  var rows = List<(F64, F64)>()
+  put = log_stages(edit rows, 1.0, charge)
+  got = log_stages(edit rows, -1.0, discharge)
+  balance = balance_of(rows)
+
+  // The limit is to first order, in that it divides by the charge as it was measured.
+  limit = balance.efficiency_limit(perfect) * balance.charge_in / put
+  expect (balance.efficiency() - got / put).abs() <= limit + 1e-12
+}

@@ -1,19 +1,17 @@
 # Notes
 
 ## Open questions
-- Should the tester's limit cover a change of current within a step? It doesn't today, against rule 5. With a charge that drops from 1 A to 0.2 A between samples a minute apart, two recipes of the same true efficiency were ranked 38,500 ppm apart, at ±27 each. Covering it would widen the limit of every log that has a voltage hold or noise.
 - Should a copy of a log count as a second cell? It does today, since made-up studies have identical logs. But a stray `1 copy.csv` lets a recipe with one cell be ranked, with no scatter and no warning.
 - Should `--taper` apply to a discharge too? It's only for the charge today, so a hold at `--lower` that was cut short counts as complete, against rule 3. Applying it would interrupt every cycle that has no such hold, so it would take an option of its own.
 - Should links be followed out of their folder? Today one stops `rank` with "access is denied", even if it isn't a log, since the program may read only what its command line names.
 - Should a last line with no newline be read? It is today, since some exports end that way. But one that was cut inside its last number can't be told from a whole one, so `1.0E-03` cut to `1.0` is read as 1 A, against rule 7. That can spoil the last step that `steps` and `cycles` list, but a cut current can't finish a discharge.
-- Should the tester's limit be a strict bound? It's to first order today, so the true error can pass it by about the limit's own square: up to 1 ppm for a limit of 1,000 ppm. A strict one would change the figures that are printed.
 
 ## Rules that always hold
 1. Every time interval in my log belongs to exactly one step.
 2. A step's charge and energy agree with a plain, exact sum, to within 1e-14 of all that flowed, however long the log is.
 3. An interrupted cycle never counts toward a ranking.
 4. A conditioning cycle never counts toward a ranking.
-5. Recipes that differ by less than their uncertainty are reported as tied.
+5. Recipes that differ by less than their uncertainty are reported as tied. The tester's part of that is to first order, and covers a change of rate only if it's over a quarter.
 6. Adding cells never makes my instruments look better than they are.
 7. A damaged log is refused, with its line. It never turns into a number.
 8. Every cell in a ranking is judged over the same cycle numbers.

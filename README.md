@@ -48,7 +48,7 @@ It exits with 1 for a damaged log or a folder with no logs, 2 for a wrong option
 
 A *reversal* is a charge or discharge that lasts no longer than `--max-gap`, ends more than `--margin` from its own cutoff, and lies between two steps of the opposite kind, rests aside. It neither begins a cycle nor lets the next charge begin one, so later cycles keep their numbers. The cycle that it falls in is interrupted as `paused`, unless it has a gap or is unfinished. One in a charge's first moments may cost the cycle before it too.
 
-A wait or a voltage that's exactly at its limit is within it. To allow for rounding, `--max-gap` and `--margin` stretch by 1e-15 of the time or the voltage, which is 2 microseconds on a clock that counts from 1970.
+A wait, a voltage or a change of rate that's exactly at its limit is within it. To allow for rounding, `--max-gap` and `--margin` stretch by 1e-15 of the time or the voltage, which is 2 microseconds on a clock that counts from 1970.
 
 A log can't show whether an outage hid whole cycles, so cycles are numbered as they appear in it. After an outage that hid a whole cycle, charge or discharge, the cell is older than its numbers say. It's then compared with younger cells, and its recipe may gain by that. A current that reverses for longer than `--max-gap`, or that isn't a reversal for another reason, does the opposite: it counts as an extra cycle, and the recipe may lose by that. In either case, take the log out, or set `--through` before it.
 
@@ -58,7 +58,7 @@ A log can't show whether an outage hid whole cycles, so cycles are numbered as t
 
 **Uncertainty** is the sum of two parts:
 - *scatter* is the 95% confidence interval of the mean across cells, by Student's t.
-- *tester* is the worst case, to first order, of the gain and offset errors, the current that flowed in rests, and not knowing when between two samples a step began or ended. It's the mean of the cells' own limits, so more cells don't average it away, but logging both sides of each switch shrinks it. It leaves out how the current changed between two samples of one step. That can be far more than the limit, so sample a voltage hold closely, and log both sides of any change of rate.
+- *tester* is the worst case, to first order, of the gain and offset errors, the current that flowed in rests, and not knowing when between two samples a step began, ended or changed its rate. A change of rate is two consecutive samples that both charge or both discharge, with currents that differ by over a quarter of the larger, and it adds half the difference times the wait. The limit is the mean of the cells' own limits, so more cells don't average it away, but logging both sides of each switch shrinks it. It leaves out smaller changes of current, and any that came and went between two samples. Those can add up to far more than the limit, so sample a voltage hold closely, and log both sides of any change of rate.
 
 It's never taken as less than 0.01 ppm, so that rounding doesn't part recipes when the tester's errors are given as 0.
 
@@ -94,7 +94,7 @@ The proofs hold for every input, in runs that don't panic. Each entry says where
 **Uncertainty and ties**
 - Proved: a recipe is ranked above another only if its whole range is above the other's, so those whose ranges overlap are tied. Given the ranges, one whose low end no other straddles is ranked above all that it beats.
 - Proved: however many cells a recipe has, its tester's limit is never below that of its best cell.
-- Only tested: when simulated cells of different sizes share the tester's worst errors, their true mean efficiency is within that limit, to first order.
+- Only tested: when simulated cells of different sizes share the tester's worst errors, their true mean efficiency is within that limit, to first order. So is a cell's, whenever between two samples its rate changed by over a quarter.
 
 Finding the logs, counting a linked one once, passing on the options and printing the report are only tested. Indexes and integer arithmetic that aren't proved safe are checked as the program runs.
 

@@ -30,6 +30,21 @@ test "current during a rest is unplaced, and isn't in the totals" {
   expect (balance.charge_in, balance.charge_out, balance.unplaced) == (8.0, 0.0, 2.0)
 }
 
+test "a change of current adds nothing in a rest, at a switch or across a gap" {
+  expect balance_of([(0.0, 1.0), (8.0, 1.0), (8.0, -0.125), (24.0, 0.125)]).unplaced == 0.0
+  expect balance_of([(0.0, 0.125), (2.0, 1.0), (8.0, 1.0)]).unplaced == 2.0
+  expect balance_of([(0.0, 1.0), (8.0, 1.0), (2e6, 0.5), (3e6, 0.5)]).unplaced == 0.0
+}
+
+test "a change of rate is unplaced just when it's over a quarter as it's written" (drawn_ma: u16) {
+  (quarter_na, excess_na, sign) = (1_000_000 * (50 + Int(drawn_ma)), each(0, 1), each(1.0, -1.0))
+  var before = sign * F64(4 * quarter_na) / 1e9
+  var after = sign * F64(3 * quarter_na - excess_na) / 1e9
+  if each(false, true) { swap(edit before, edit after) }
+  expect balance_of([(0.0, before), (8.0, after)]).unplaced
+    == 4.0 * (after - before).abs() * F64(excess_na)
+}
+
 type Seconds = Int where 1000 <= it <= 1100
 type Period = Int where 1 <= it <= 30
 type Error = Int where -1 <= it <= 1

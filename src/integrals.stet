@@ -1,5 +1,5 @@
 // Integrates current and power over uneven intervals, without letting rounding errors pile up.
-import ./samples { Samples }
+import ./samples { Samples, least_distance }
 
 const lanes = 8
 
@@ -25,7 +25,12 @@ inline fn two_sum(a: F64, b: F64) -> (F64, F64) {
 }
 
 // What went into the cell, in coulombs and joules. Both are negative for a discharge.
-pub data Flow { charge: Sum, energy: Sum }
+pub data Flow {
+  charge: Sum,
+  energy: Sum,
+  // the most that `charge` is off by, where the current jumped between samples
+  jump_error: F64 = 0.0,
+}
 
 pub fn Flow.of(charge: F64, energy: F64) -> Flow {
   Flow { charge: Sum.of(charge), energy: Sum.of(energy) }
@@ -34,6 +39,7 @@ pub fn Flow.of(charge: F64, energy: F64) -> Flow {
 pub fn Flow.merge(edit self, other: Flow) {
   @charge.merge(other.charge)
   @energy.merge(other.energy)
+  @jump_error += other.jump_error
 }
 
 // Integrates from sample `first` to sample `last` by the trapezoid rule.
@@ -57,13 +63,24 @@ inline fn trapezoid(times: [F64], currents: [F64], voltages: [F64], at: Size) ->
   ((currents[at] + currents[at + 1]) * half_width, powers * half_width)
 }
 
+// A current that changes by over a quarter is taken to have jumped. The trapezoid puts that halfway
+// through the interval, so this is how far off its charge is if the jump came at either end.
+inline fn jump_error(times: [F64], currents: [F64], at: Size) -> F64 {
+  require at + 1 < times.size, currents.size == times.size
+
+  (before, after) = (currents[at], currents[at + 1])
+  coulombs = (after - before).abs() * (0.5 * (times[at + 1] - times[at]))
+  larger = if before.abs() > after.abs() { before.abs() } else { after.abs() }
+  if least_distance(before, after) > 0.25 * larger { coulombs } else { 0.0 }
+}
+
 // Each lane keeps its own compensated sums, so that no addition waits for its neighbor.
 simd fn sum_trapezoids(times: [F64], currents: [F64], voltages: [F64]) -> Flow {
   require currents.size == times.size, voltages.size == times.size
 
   var charges = [0.0; lanes], charge_errors = [0.0; lanes]
   var energies = [0.0; lanes], energy_errors = [0.0; lanes]
-  var at: Size = 0
+  var jump_errors = [0.0; lanes], at: Size = 0
   while at + lanes < times.size {
     for k in 0..lanes {
       (charge, energy) = trapezoid(times, currents, voltages, at + k)
@@ -73,6 +90,7 @@ simd fn sum_trapezoids(times: [F64], currents: [F64], voltages: [F64]) -> Flow {
       energies[k] = energy_sum
       charge_errors[k] += charge_lost
       energy_errors[k] += energy_lost
+      jump_errors[k] += jump_error(times, currents, at + k)
     }
 
     at += lanes
@@ -82,11 +100,13 @@ simd fn sum_trapezoids(times: [F64], currents: [F64], voltages: [F64]) -> Flow {
   for k in 0..lanes {
     flow.charge.merge(Sum { rounded: charges[k], error: charge_errors[k] })
     flow.energy.merge(Sum { rounded: energies[k], error: energy_errors[k] })
+    flow.jump_error += jump_errors[k]
   }
 
   for rest in at..times.size - 1 {
     (charge, energy) = trapezoid(times, currents, voltages, rest)
     flow.merge(Flow.of(charge, energy))
+    flow.jump_error += jump_error(times, currents, rest)
   }
 
   flow

@@ -35,7 +35,15 @@ fn rows_of(runs: [(Current, Wait, Repeats)]) -> List<Sample> {
   rows
 }
 
-data PlainStep { kind: Kind, first: Int, last: Int, charge: F64, energy: F64, switch_seconds: F64 }
+data PlainStep {
+  kind: Kind,
+  first: Int,
+  last: Int,
+  charge: F64,
+  energy: F64,
+  switch_seconds: F64,
+  jump_error: F64 = 0.0,
+}
 
 fn plain_mode(row: Sample) -> Kind {
   if row.current.abs() <= 0.25 { :rest } else if row.current > 0.0 { :charge } else { :discharge }
@@ -67,6 +75,10 @@ fn plain_steps(rows: [Sample]) -> List<PlainStep> {
     from = if has_switched { after } else { before }
     step.charge += seconds * (from.current + after.current) / 2.0
     step.energy += seconds * (from.current * from.voltage + after.current * after.voltage) / 2.0
+    change = (after.current - from.current).abs()
+    if change > max(from.current.abs(), after.current.abs()) / 4.0 {
+      step.jump_error += change / 2.0 * seconds
+    }
   }
 
   found
@@ -80,6 +92,7 @@ fn Step.plain(self) -> PlainStep {
     charge: @flow.charge.value(),
     energy: @flow.energy.value(),
     switch_seconds: @switch_seconds,
+    jump_error: @flow.jump_error,
   }
 }
 

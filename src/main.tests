@@ -782,3 +782,78 @@ test "a change of rate widens the tester's limit only if it's over a quarter" wi
     """
   expect_ranking(study, "--conditioning 1", expected)
 }
+
+// The discharge ends by holding 3 V while its current falls to 0.2 A, unless that's cut short.
+fn held_cycle(seconds: F64, is_cut_short: Bool) -> Text {
+  from = 975.0 + seconds
+  end = if is_cut_short {
+    "{from + 10.0},0,3.1 {from + 30.0},0,3.1"
+  } else {
+    "{from + 20.0},-0.24,3 {from + 30.0},-0.2,3"
+  }
+
+  "{steady_charge} {steady_discharge(1000.0, seconds - 25.0)} {from + 10.0},-0.3,3 {end}"
+}
+
+test "a discharge's hold that was cut short doesn't part recipes that are alike" with scenarios {
+  study = [
+    cycled_cell("a/1", discharge_seconds, 0.0, (_, seconds) => held_cycle(seconds, false)),
+    cycled_cell("a/2", discharge_seconds, 0.1, (_, seconds) => held_cycle(seconds, false)),
+    cycled_cell("b/1", discharge_seconds, 0.0, (cycle, seconds) => held_cycle(seconds, cycle == 3)),
+    cycled_cell("b/2", discharge_seconds, 0.1, (cycle, seconds) => held_cycle(seconds, cycle == 3)),
+  ]
+
+  expected = """
+    Normal cycles, up to cycle 6, the last complete one of a/1.csv
+    rank  recipe  cells  cycles  efficiency %  loss ppm  ± ppm  scatter  tester
+    1=    a           2       6       98.8828   11172.2  655.2    635.3    19.9
+    1=    b           2       6       98.8828   11172.2  655.2    635.3    19.9
+
+    Tied at rank 1: a, b
+
+    Capacity in those cycles
+    recipe  mean mAh  fade %/cycle  ± %/cycle
+    a       98.88278       -0.4602     0.0003
+    b       98.88278       -0.4602     0.0003
+
+    Conditioning cycles, which aren't ranked
+    recipe  first efficiency %  lost mAh
+    a                    89.78  10.22222
+    b                    89.78  10.22222
+
+    Left out
+    all cells: cycles 3, 4: not normal in every cell compared
+    b/1.csv: cycle 4: the cell may not have started empty
+    b/1.csv: cycle 3: the discharge didn't end at --lower and --discharge-taper
+    b/2.csv: cycle 4: the cell may not have started empty
+    b/2.csv: cycle 3: the discharge didn't end at --lower and --discharge-taper
+
+    """
+  expect_ranking(study, "--conditioning 1 --discharge-taper 0.2", expected)
+}
+
+test "a discharge that misses --discharge-taper is treated as one that missed --lower"
+    with scenarios {
+  rows = """
+    0,0.5625,3 64,0.5625,3.25 96,0.5625,3.5 128,0.5625,4 128,-0.5625,4 192,-0.5625,3.75
+    224,-0.5625,3.5 232,-0.5625,3 264,-0.125,3
+
+    264,0.5625,3 328,0.5625,3.25 360,0.5625,3.5 392,0.5625,4 392,-0.5625,4 456,-0.5625,3.75
+    488,-0.5625,3.5 496,-0.5625,3 528,-0.28125,3
+
+    528,0.5625,3 592,0.5625,3.25 624,0.5625,3.5 656,0.5625,4 656,-0.5625,4 720,-0.5625,3.75
+    752,-0.5625,3.5 760,-0.5625,3 792,-0.0625,3
+
+    792,0.5625,3 856,0.5625,3.25 888,0.5625,3.5 920,0.5625,4 920,-0.5625,4 984,-0.5625,3.75
+    1016,-0.5625,3.5 1024,-0.5625,3 1056,-0.125,3 1056,0,3
+    """
+  expected = """
+    cycle,status,interruption,start_s,in_mah,out_mah,in_mwh,out_mwh,loss_mah,efficiency
+    1,conditioning,,0,20,19.305555555555554,66.875,70.10416666666667,0.6944444444444444,0.9652777777777778
+    2,interrupted,discharge_cutoff,264,20,20,66.875,72.1875,,
+    3,interrupted,unknown_start,528,20,19.02777777777778,66.875,69.27083333333333,,
+    4,normal,,792,20,19.305555555555554,66.875,70.10416666666667,0.6944444444444444,0.9652777777777778
+
+    """
+  expect_cycles(rows, "--conditioning 1 --discharge-taper 0.125", expected)
+}

@@ -49,6 +49,7 @@ pub fn logged_cell(name: Str, rows: [Sample], max_gap: F64) -> Cell {
     upper: 4.0,
     margin: 0.0,
     taper: none,
+    discharge_taper: none,
     max_gap,
     conditioning: 1,
   })

@@ -36,6 +36,17 @@ pub fn Cell.of(name: Str, all: [Step], protocol: Protocol) -> Cell {
       and kept.cycle.number > protocol.conditioning
   }
 
+  // None of it has a hold that stopped above the taper that was given for it.
+  claim every kept in result.normal {
+    every step in all[kept.cycle.from..kept.cycle.to] {
+      match (step.kind, protocol.taper, protocol.discharge_taper) {
+        (:charge, some(amperes), _) => step.end.current <= amperes
+        (:discharge, _, some(amperes)) => step.end.current >= -amperes
+        else => true
+      }
+    }
+  }
+
   // Every cycle is kept under its own status, and none is dropped.
   spec every_cycle = cycles.find(all, protocol)
   claim result.normal.map(kept => kept.cycle)

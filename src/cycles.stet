@@ -14,6 +14,7 @@ pub data Protocol {
   upper: F64,  // volts at which a charge ends
   margin: F64,  // volts by which a step's last sample may miss its cutoff
   taper: F64?,  // amperes that a charge has to fall to, if it ends by holding the voltage
+  discharge_taper: F64?,  // the same for a discharge, without its sign
   max_gap: F64,  // seconds that a reversal may last
   conditioning: CycleCount,  // how many complete cycles come before normal use
 }
@@ -101,6 +102,11 @@ pub spec fn ends_as_planned(step: Step, protocol: Protocol) -> Bool {
     :rest => true
     :gap => false
     :discharge => are_near(protocol.lower, volts, margin)
+      and if protocol.discharge_taper is some(amperes) {
+        step.end.current.abs() <= amperes
+      } else {
+        true
+      }
     :charge => are_near(protocol.upper, volts, margin)
       and if protocol.taper is some(amperes) { step.end.current <= amperes } else { true }
   }

@@ -6,6 +6,7 @@ const plan = Protocol {
   upper: 4.2,
   margin: 0.01,
   taper: 0.1,
+  discharge_taper: none,
   max_gap: 10.0,
   conditioning: 1,
 }

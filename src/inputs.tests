@@ -10,6 +10,7 @@ const protocol = Protocol {
   upper: 4.0,
   margin: 0.0,
   taper: none,
+  discharge_taper: none,
   max_gap: 100.0,
   conditioning: 1,
 }

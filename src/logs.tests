@@ -95,6 +95,7 @@ fn complete_cycles(timeline: Timeline) -> List<List<steps.Step>> {
     upper: 4.0,
     margin: 0.5,
     taper: none,
+    discharge_taper: none,
     max_gap: 100.0,
     conditioning: 1,
   }

@@ -67,6 +67,7 @@ pub fn Cycling.protocol(self) -> Protocol {
     upper: @upper,
     margin: @margin,
     taper: @taper,
+    discharge_taper: none,
     max_gap: @max_gap,
     conditioning: @conditioning,
   }

@@ -2,7 +2,6 @@
 
 ## Open questions
 - Should a copy of a log count as a second cell? It does today, since made-up studies have identical logs. But a stray `1 copy.csv` lets a recipe with one cell be ranked, with no scatter and no warning.
-- Should `--taper` apply to a discharge too? It's only for the charge today, so a hold at `--lower` that was cut short counts as complete, against rule 3. Applying it would interrupt every cycle that has no such hold, so it would take an option of its own.
 - Should links be followed out of their folder? Today one stops `rank` with "access is denied", even if it isn't a log, since the program may read only what its command line names.
 - Should a last line with no newline be read? It is today, since some exports end that way. But one that was cut inside its last number can't be told from a whole one, so `1.0E-03` cut to `1.0` is read as 1 A, against rule 7. That can spoil the last step that `steps` and `cycles` list, but a cut current can't finish a discharge.
 
@@ -17,11 +16,12 @@
 8. Every cell in a ranking is judged over the same cycle numbers.
 9. Recipes whose cells behaved alike are tied, whichever of their cycles were interrupted, so long as they're ranked and their numbering wasn't shifted: by an outage, or by a reversed current that isn't a reversal as README.md defines one.
 10. A reversal in an otherwise complete cycle never changes a later cycle's number.
+11. A cycle whose hold was cut short never counts toward a ranking, once I've given that hold's taper.
 
 ## Other rules
 - No tester's own format is read, only CSV.
 - A protocol that pulses or pauses on purpose counts as interrupted, and is never ranked.
-- `--taper` is one current for the whole study, even if the cells differ in size.
+- `--taper` and `--discharge-taper` are each one current for the whole study, even if the cells differ in size.
 - The uncertainty of a difference is the two recipes' uncertainties added together, so they're tied if their ranges touch.
 - Cycles are numbered from 1, interrupted ones included. Steps before the first charge that isn't a reversal are in no cycle.
 - A reversal is timed as `steps` lists it, from the sample before it to its own last one. A step beside a gap isn't a reversal, and nor are two of one kind with only a rest between them.

@@ -33,7 +33,8 @@ It exits with 1 for a damaged log or a folder with no logs, 2 for a wrong option
 | Option | Meaning |
 |-|-|
 | `--lower`, `--upper` | The cutoff voltages. A step has to end within `--margin` of its own, 0.01 V by default. |
-| `--taper` | The current that a charge's voltage hold ends at, or a little more. Give it if you use a hold, or one that was cut short will count as complete. A hold at the end of a discharge isn't checked. |
+| `--taper` | The current that a charge's voltage hold ends at, or a little more. Give it if you use a hold, or one that was cut short will count as complete. |
+| `--discharge-taper` | The same for a hold at the end of a discharge, with no minus sign. A discharge that ends with a larger current is treated as one that missed `--lower`, so the next cycle is interrupted too. |
 | `--max-gap` | The longest normal wait between samples, in seconds. Keep it tight, since a shorter outage can't be seen. |
 | `--gain-error`, `--offset-error` | The tester's current accuracy, in ppm of the reading and in amperes. A datasheet's "0.02% of full scale" on a 10 mA range is an offset of 2e-6. |
 | `--rest-current` | Up to this current either way, the cell is resting. It's 1e-6 A by default, and has to be above the tester's noise. |
@@ -82,6 +83,7 @@ The proofs hold for every input, in runs that don't panic. Each entry says where
 
 **Cycles**
 - Proved: the cycles run end to end from the first charge, each up to the first charge after its discharge, where a reversal counts as neither, and no two share a step. A cycle is interrupted exactly when it isn't complete, as defined above, and so whenever it has a reversal. The first complete ones are for conditioning, and all the rest are normal.
+- Proved: no cycle is kept for ranking if its charge ends above `--taper` or its discharge above `--discharge-taper`, where those are given.
 - Proved: a cell keeps every cycle under its own status. A cycle's charge in and out are the sums of its own charge and discharge steps.
 - Only tested: the reason that's given for an interruption, and a cycle's energy. That adding reversals to complete cycles changes no cycle's number.
 

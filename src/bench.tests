@@ -4,6 +4,16 @@ import ./cycles { Protocol }
 import ./samples { Sample, Samples }
 import ./steps { Thresholds }
 
+pub const protocol = Protocol {
+  lower: 3.0,
+  upper: 4.0,
+  margin: 0.0,
+  taper: none,
+  discharge_taper: none,
+  max_gap: 1e6,
+  conditioning: 1,
+}
+
 // One cycle's coulombs in and out. A cycle that's cut short doesn't reach 4 V.
 pub data Run { put: F64, got: F64, is_cut_short: Bool = false }
 
@@ -37,20 +47,11 @@ pub fn samples_of(runs: [Run], max_gap: F64) -> List<Sample> {
   rows
 }
 
-// The first complete cycle is for conditioning.
 pub fn cell(name: Str, runs: [Run]) -> Cell {
-  logged_cell(name, samples_of(runs, max_gap: 1e6), max_gap: 1e6)
+  logged_cell(name, samples_of(runs, protocol.max_gap), protocol.max_gap)
 }
 
 pub fn logged_cell(name: Str, rows: [Sample], max_gap: F64) -> Cell {
   timeline = steps.split(Samples.of(rows), Thresholds { rest_current: 0.0, max_gap })
-  Cell.of(name, timeline.steps, Protocol {
-    lower: 3.0,
-    upper: 4.0,
-    margin: 0.0,
-    taper: none,
-    discharge_taper: none,
-    max_gap,
-    conditioning: 1,
-  })
+  Cell.of(name, timeline.steps, Protocol { ..protocol, max_gap })
 }

@@ -42,7 +42,13 @@ fn Protocol.ends_full(self, step: Step) -> Bool {
 }
 
 fn Protocol.ends_empty(self, step: Step) -> Bool {
-  least_distance(@lower, step.end.voltage) <= @margin
+  has_tapered = if @discharge_taper is some(amperes) {
+    step.end.current.abs() <= amperes
+  } else {
+    true
+  }
+
+  least_distance(@lower, step.end.voltage) <= @margin and has_tapered
 }
 
 // A cell is empty if it's fresh, or has only rested since a full discharge.

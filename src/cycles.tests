@@ -130,6 +130,11 @@ test "a cell that wasn't seen to empty spoils the next cycle too" {
   expect statuses("dCDr") == "unknown_start"
 }
 
+test "a brief discharge that ends at --lower isn't a reversal, even if it misses its taper" {
+  expect statuses("CDCDr", Protocol { ..plan, discharge_taper: 0.5, max_gap: 100.0 })
+    == "discharge_cutoff unknown_start"
+}
+
 test "a cycle counts exactly when its letters spell a whole one" (letters: List<Letter>) {
   text = "CDr{letters.map(letter => letter.text).join("")}"
   var next = 0

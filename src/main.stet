@@ -22,7 +22,7 @@ fn run(given: Options) -> Text {
       study =
         inputs.read_study(folder.path(), given.thresholds(cycling.max_gap), cycling.protocol())
       comparison = recipes.compare(study.recipes, ranking.through, ranking.accuracy())
-      report.text(study.recipes, comparison, study.ignored)
+      report.text(study.recipes, comparison, study.ignored, cycling.protocol())
     }
   }
 }

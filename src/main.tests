@@ -71,6 +71,8 @@ test "a protocol that makes no sense is refused" with scenarios {
       "--lower 4 --upper 3",
       "--lower 3 --upper 4 --margin 0.5",
       "--lower 3 --upper 4 --conditioning 0",
+      "--lower 3 --upper 4 --discharge-taper=-0.1",
+      "--lower 3 --upper 4 --discharge-taper 2e15",
     ] {
       expect run_command("cycles cell.csv --max-gap 600 {options}").exit_code == 2
     }

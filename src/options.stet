@@ -31,6 +31,7 @@ pub data Cycling {
   upper: Volts,  // volts at which a charge ends
   margin: Amount = 0.01,  // volts by which a step may miss its cutoff
   taper: Amount?,  // amperes that a charge has to fall to, if it ends with a voltage hold
+  discharge_taper: Amount?,  // amperes that a discharge has to fall to, if it ends with one
   conditioning: CycleCount = 3,  // complete cycles that come before normal use
 }
   where lower + margin < upper - margin,
@@ -41,7 +42,8 @@ pub Cycling is cli.Cli {
   lower as "--lower VOLTS",
   upper as "--upper VOLTS",
   margin as "--margin VOLTS",
-  taper as "--taper AMPS"
+  taper as "--taper AMPS",
+  discharge_taper as "--discharge-taper AMPS"
 }
 
 // The tester's accuracy has no default, since a made-up one would decide what's tied.
@@ -67,7 +69,7 @@ pub fn Cycling.protocol(self) -> Protocol {
     upper: @upper,
     margin: @margin,
     taper: @taper,
-    discharge_taper: none,
+    discharge_taper: @discharge_taper,
     max_gap: @max_gap,
     conditioning: @conditioning,
   }

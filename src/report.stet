@@ -1,7 +1,7 @@
 // Words a comparison for a person to read.
 import unicode
 import ./cells { Cell }
-import ./cycles { Interruption }
+import ./cycles { Interruption, Protocol }
 import ./exports { milli_hours }
 import ./inputs { Ignored }
 import ./recipes { Comparison, Overlap, Recipe, Standing }
@@ -9,7 +9,7 @@ import ./recipes { Comparison, Overlap, Recipe, Standing }
 // The cycles command lists them all.
 const max_cycles_listed = 5
 
-pub fn text(all: [Recipe], comparison: Comparison, ignored: [Ignored]) -> Text {
+pub fn text(all: [Recipe], comparison: Comparison, ignored: [Ignored], protocol: Protocol) -> Text {
   var sections = List<Text>()
   if comparison.window is some(window) and not comparison.standings.is_empty() {
     reason = if window.shortest is some(cell) { ", the last complete one of {cell}" } else { "" }
@@ -25,7 +25,7 @@ pub fn text(all: [Recipe], comparison: Comparison, ignored: [Ignored]) -> Text {
     sections.push("No recipe can be ranked.\n")
   }
 
-  notes = omissions(all, comparison, ignored)
+  notes = omissions(all, comparison, ignored, protocol)
   if not notes.is_empty() { sections.push("Left out\n{notes}") }
   sections.join("\n")
 }
@@ -112,7 +112,12 @@ fn conditioning_table(standings: [Standing]) -> Text {
   unicode.format_table(rows, [:left, :right, :right])
 }
 
-fn omissions(all: [Recipe], comparison: Comparison, ignored: [Ignored]) -> Text {
+fn omissions(
+  all: [Recipe],
+  comparison: Comparison,
+  ignored: [Ignored],
+  protocol: Protocol,
+) -> Text {
   var notes = comparison.overlap.map(overlap => unshared_cycles(overlap)) else ""
   for name in comparison.unranked {
     notes.add("{name}: has fewer than {recipes.min_cells} cells that can be compared\n")
@@ -126,7 +131,7 @@ fn omissions(all: [Recipe], comparison: Comparison, ignored: [Ignored]) -> Text 
   }
 
   for recipe in all {
-    for cell in recipe.cells { notes.add(interruptions(cell)) }
+    for cell in recipe.cells { notes.add(interruptions(cell, protocol)) }
   }
 
   for file in ignored {
@@ -148,14 +153,15 @@ fn unshared_cycles(overlap: Overlap) -> Text {
   "all cells: {cycle_list(overlap.partial)}: not normal in every cell compared\n"
 }
 
-fn interruptions(cell: Cell) -> Text {
+fn interruptions(cell: Cell, protocol: Protocol) -> Text {
   var notes = ""
   for reason in Interruption.all {
     numbers = cell.interrupted
       .filter(cycle => cycle.status == :interrupted(reason))
       .map(cycle => cycle.number)
     if numbers.is_empty() { continue }
-    notes.add("{cell.name}: {cycle_list(numbers)}: {explanation(reason)}\n")
+    why = explanation(reason, has_discharge_taper: protocol.discharge_taper is not none)
+    notes.add("{cell.name}: {cycle_list(numbers)}: {why}\n")
   }
 
   notes
@@ -169,12 +175,13 @@ fn cycle_list(numbers: [Size]) -> Text {
   "{noun} {listed}{more}"
 }
 
-table explanation(reason: Interruption) -> Str {
-  :gap              => "samples are missing for longer than --max-gap"
-  :unfinished       => "the log stops before the discharge is over"
-  :paused           => "the charge or the discharge stopped and started again"
-  :unknown_start    => "the cell may not have started empty"
-  :charge_cutoff    => "the charge didn't end at --upper and --taper"
-  :discharge_cutoff => "the discharge didn't end at --lower"
-  :no_flow          => "the charge or the discharge moved nothing"
+table explanation(reason: Interruption, has_discharge_taper: Bool) -> Str {
+  :gap              | _     => "samples are missing for longer than --max-gap"
+  :unfinished       | _     => "the log stops before the discharge is over"
+  :paused           | _     => "the charge or the discharge stopped and started again"
+  :unknown_start    | _     => "the cell may not have started empty"
+  :charge_cutoff    | _     => "the charge didn't end at --upper and --taper"
+  :discharge_cutoff | true  => "the discharge didn't end at --lower and --discharge-taper"
+  :discharge_cutoff | false => "the discharge didn't end at --lower"
+  :no_flow          | _     => "the charge or the discharge moved nothing"
 }

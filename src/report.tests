@@ -1,5 +1,6 @@
 import ./balances { Accuracy }
 import ./bench { cut_short, run }
+import ./samples { Sample }
 
 // A pair of cells that each lose this many coulombs of 1,000 in a normal cycle.
 fn pair(name: Str, loss: F64) -> Recipe {
@@ -8,7 +9,7 @@ fn pair(name: Str, loss: F64) -> Recipe {
 }
 
 fn report_on(all: [Recipe]) -> Text {
-  text(all, recipes.compare(all, none, Accuracy { gain: 3e-4, offset: 0.0 }), [])
+  text(all, recipes.compare(all, none, Accuracy { gain: 3e-4, offset: 0.0 }), [], bench.protocol)
 }
 
 test "a chain of ties is one rank, and the pairs that can be told apart are named" {
@@ -58,4 +59,11 @@ test "whatever is left out is named" {
 
     """
   expect report_on([Recipe { name: "a", cells: [broken] }]) == expected
+}
+
+test "--discharge-taper isn't named unless it was given" {
+  rows = bench.samples_of([run(5.0, 5.0)], max_gap: 9.0).map(row => Sample { ..row, voltage: 4.0 })
+  shallow = bench.logged_cell("a/1", rows, max_gap: 9.0)
+  expect report_on([Recipe { name: "a", cells: [shallow] }])
+    .ends_with("a/1: cycle 1: the discharge didn't end at --lower\n")
 }

@@ -859,3 +859,41 @@ test "a discharge that misses --discharge-taper is treated as one that missed --
     """
   expect_cycles(rows, "--conditioning 1 --discharge-taper 0.125", expected)
 }
+
+test "a copy of a log isn't a replicate, unless it's in another recipe" with scenarios {
+  study = [
+    cycled_cell("a/1", discharge_seconds[..4], 0.0, steady_cycle),
+    cycled_cell("a/2", discharge_seconds[..4], 0.1, steady_cycle),
+    cycled_cell("a/3", discharge_seconds[..4], 0.0, steady_cycle),
+    cycled_cell("b/1", discharge_seconds[..4], 0.0, steady_cycle),
+    cycled_cell("b/2", discharge_seconds[..4], 0.1, steady_cycle),
+    cycled_cell("c/1", discharge_seconds[..4], 5.0, steady_cycle),
+    cycled_cell("c/old", discharge_seconds[..4], 5.0, steady_cycle),
+  ]
+
+  expected = """
+    Normal cycles, up to cycle 4, the last complete one of a/1.csv
+    rank  recipe  cells  cycles  efficiency %  loss ppm  ± ppm  scatter  tester
+    1=    a           2       6       98.8050   11950.0  655.2    635.3    19.9
+    1=    b           2       6       98.8050   11950.0  655.2    635.3    19.9
+
+    Tied at rank 1: a, b
+
+    Capacity in those cycles
+    recipe  mean mAh  fade %/cycle  ± %/cycle
+    a       98.80500       -0.7142     0.0005
+    b       98.80500       -0.7142     0.0005
+
+    Conditioning cycles, which aren't ranked
+    recipe  first efficiency %  lost mAh
+    a                    90.00  10.00000
+    b                    90.00  10.00000
+
+    Left out
+    c: has fewer than 2 cells that can be compared
+    a/3.csv: has the same contents as a/1.csv
+    c/old.csv: has the same contents as c/1.csv
+
+    """
+  expect_ranking(study, "--conditioning 1", expected)
+}

@@ -47,6 +47,11 @@ pub fn samples_of(runs: [Run], max_gap: F64) -> List<Sample> {
   rows
 }
 
+pub fn log_of(runs: [Run], max_gap: F64) -> Text {
+  lines = samples_of(runs, max_gap).map(row => "{row.time},{row.current},{row.voltage}\n")
+  "time_s,current_a,voltage_v\n{lines.join("")}"
+}
+
 pub fn cell(name: Str, runs: [Run]) -> Cell {
   logged_cell(name, samples_of(runs, protocol.max_gap), protocol.max_gap)
 }

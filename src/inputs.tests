@@ -1,5 +1,7 @@
 import file_details
 import system { FakeDisk }
+import ./balances { Accuracy }
+import ./bench
 
 with Fs, Disk, FileInfo, FileControl = FakeDisk.new()
 
@@ -20,11 +22,11 @@ fn log_taking(coulombs: Int) -> List<u8> {
   concat(["time_s,current_a,voltage_v\n-{coulombs},1,3\n0,1,4\n0,-1,4\n1,-1,3\n1,0,3\n"])
 }
 
-// A link leads to one of the names that were made before it, which may be a link too.
-type Naming = new_log | symbolic_link(u8) | hard_link(u8)
+// A link or a copy is of one of the names that were made before it, which may be one too.
+type Naming = new_log | symbolic_link(u8) | hard_link(u8) | duplicate(u8)
 type Namings = List<(u8, Naming)> where it.size <= 8
 
-test "each of a recipe's logs is one cell, whatever names it has" (namings: Namings) {
+test "each of a recipe's logs is one cell, whatever links and copies it has" (namings: Namings) {
   Fs.files["study/a/first.csv"] = log_taking(1)
   folder = io.Folder.open_to_edit("study/a")
   var names: List<Text> = ["first.csv"], written: List<F64> = [1.0]
@@ -38,6 +40,8 @@ test "each of a recipe's logs is one cell, whatever names it has" (namings: Nami
       :symbolic_link(to) =>
         file_details.make_symlink_below(folder, name, names[Int(to) % names.size])
       :hard_link(to) => file_details.make_hard_link_in(folder, names[Int(to) % names.size], name)
+      :duplicate(of) =>
+        Fs.files["study/a/{name}"] = io.read("study/a/{names[Int(of) % names.size]}")
     }
 
     names.push(name)
@@ -47,6 +51,45 @@ test "each of a recipe's logs is one cell, whatever names it has" (namings: Nami
   cells = study.recipes[0].cells
   expect cells.map(cell => cell.conditioning[0].balance.charge_in).sorted_by(put => put) == written
   expect cells.size + study.ignored.size == names.size
+}
+
+// Each cell's loss in millicoulombs, and the order by name of each copy and the cell that it's of.
+type Losses = List<u16> where 1 <= it.size <= 8
+type Copies = List<(u8, u8)> where it.size <= 4
+
+fn standings() -> List<(Int, Text, List<F64>)> {
+  study = read_study("study", thresholds, protocol)
+  recipes.compare(study.recipes, none, Accuracy { gain: 1e-5, offset: 0.0 }).standings
+    .map(standing => {
+      own = standing.figures
+      numbers: List<F64> = [
+        own.efficiency,
+        own.scatter,
+        own.tester_limit,
+        own.capacity,
+        own.fade,
+        own.fade_scatter,
+      ]
+      (standing.rank, copy own.name, numbers)
+    })
+}
+
+test "adding copies of logs changes no figure and no rank, to the last bit" (
+  losses: Losses,
+  copies: Copies,
+) {
+  for at, loss in losses {
+    runs = List.filled(3, bench.run(90.0, 90.0 - F64(loss) / 1e3))
+    Fs.files["study/{at / 5}/8{at}.csv"] = bench.log_of(runs, thresholds.max_gap).into_bytes()
+  }
+
+  before = standings()
+  for (order, of) in copies {
+    at = Int(of) % losses.size
+    Fs.files["study/{at / 5}/{order.hex(2)}-copy.csv"] = io.read("study/{at / 5}/8{at}.csv")
+  }
+
+  expect standings() == before
 }
 
 test "wherever the disk fails, a study is read whole or the failure is reported" {

@@ -127,11 +127,7 @@ test "a reader that goes away ends the tool with 141" with scenarios {
   })
 }
 
-fn log_of(runs: [Run]) -> Text {
-  lines =
-    bench.samples_of(runs, max_gap: 600.0).map(row => "{row.time},{row.current},{row.voltage}\n")
-  "time_s,current_a,voltage_v\n{lines.join("")}"
-}
+fn log_of(runs: [Run]) -> Text { bench.log_of(runs, max_gap: 600.0) }
 
 // A cell that loses this many coulombs of 500 in a normal cycle. Its third cycle is cut short.
 fn cell_losing(loss: F64) -> Text {

@@ -1,7 +1,6 @@
 # Notes
 
 ## Open questions
-- Should a copy of a log count as a second cell? It does today, since made-up studies have identical logs. But a stray `1 copy.csv` lets a recipe with one cell be ranked, with no scatter and no warning.
 - Should links be followed out of their folder? Today one stops `rank` with "access is denied", even if it isn't a log, since the program may read only what its command line names.
 - Should a last line with no newline be read? It is today, since some exports end that way. But one that was cut inside its last number can't be told from a whole one, so `1.0E-03` cut to `1.0` is read as 1 A, against rule 7. That can spoil the last step that `steps` and `cycles` list, but a cut current can't finish a discharge.
 
@@ -17,6 +16,7 @@
 9. Recipes whose cells behaved alike are tied, whichever of their cycles were interrupted, so long as they're ranked and their numbering wasn't shifted: by an outage, or by a reversed current that isn't a reversal as README.md defines one.
 10. A reversal in an otherwise complete cycle never changes a later cycle's number.
 11. A cycle whose hold was cut short never counts toward a ranking, once I've given that hold's taper.
+12. Adding a copy of a log to its recipe changes no figure and no rank.
 
 ## Other rules
 - No tester's own format is read, only CSV.
@@ -36,6 +36,7 @@
 - One damaged log stops the whole command, and nothing is printed but the error.
 - Names that begin with a dot are passed over. Any other file that isn't a `.csv` in a recipe's folder is listed as left out.
 - A file that has several names in one recipe, through links, is one cell. It goes by the first name, and the others are listed as left out.
+- A copy is listed among those, as `c/old.csv: has the same contents as c/1.csv`. A link to a copy is listed as the same file as that copy. Logs in different recipes aren't compared.
 - Column names may be in any case. Blank lines are passed over, and a quoted cell can't span lines. Two samples may have the same time.
 - Lines end in LF or CR LF. A log whose lines end in CR alone is refused.
 - A reading beyond ±1e15 is damage, since instruments write such numbers when they're out of range.

@@ -28,7 +28,9 @@ It exits with 1 for a damaged log or a folder with no logs, 2 for a wrong option
 
 ## What to give it
 
-`rank` reads `FOLDER/RECIPE/CELL.csv`. Each file is one cell, so don't leave a copy of a log beside it. A log is a CSV file whose header names the columns `time_s`, `current_a` and `voltage_v`, in any order and among any others. A positive current charges the cell. The log should begin with a fresh cell, and its time can't go backward.
+`rank` reads `FOLDER/RECIPE/CELL.csv`. Each file is one cell, unless it's a link to an earlier log in its recipe, by name, or has the same bytes as one. Then it's listed as left out. A copy that differs by even a byte, as one that was saved again or taken while the test ran may, still counts as a cell.
+
+A log is a CSV file whose header names the columns `time_s`, `current_a` and `voltage_v`, in any order and among any others. A positive current charges the cell. The log should begin with a fresh cell, and its time can't go backward.
 
 | Option | Meaning |
 |-|-|
@@ -98,7 +100,7 @@ The proofs hold for every input, in runs that don't panic. Each entry says where
 - Proved: however many cells a recipe has, its tester's limit is never below that of its best cell.
 - Only tested: when simulated cells of different sizes share the tester's worst errors, their true mean efficiency is within that limit, to first order. So is a cell's, whenever between two samples its rate changed by over a quarter.
 
-Finding the logs, counting a linked one once, passing on the options and printing the report are only tested. Indexes and integer arithmetic that aren't proved safe are checked as the program runs.
+Finding the logs, counting a linked or copied one once, passing on the options and printing the report are only tested. Indexes and integer arithmetic that aren't proved safe are checked as the program runs.
 
 ## Speed
 

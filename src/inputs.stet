@@ -2,6 +2,7 @@
 import io
 import printf
 import ./cells { Cell }
+import ./copies { Originals }
 import ./cycles { Protocol }
 import ./logs
 import ./recipes { Recipe }
@@ -22,7 +23,10 @@ pub fn read_log(path: Path, name: Str, thresholds: Thresholds) -> Timeline {
   logs.read(path, thresholds) catch rows.Damage(damage) { fail damaged(name, damage) }
 }
 
-pub type Ignored = not_a_log(name: Text) | second_name(name: Text, first: Text)
+pub type Ignored =
+  | not_a_log(name: Text)
+  | second_name(name: Text, first: Text)
+  | same_contents(name: Text, first: Text)
 
 // What's ignored is listed, so that a misplaced log can't drop out of a ranking unnoticed.
 pub data Study { recipes: List<Recipe> = [], ignored: List<Ignored> = [] }
@@ -63,14 +67,14 @@ fn Study.list(edit self, folder: Path, edit entries: List<Entry>) {
 
     recipe = @recipes.size
     @recipes.push(Recipe { name: shown_name, cells: [] })
-    var first_names = FirstNames {}
+    var seen = Seen {}
     for file_name in visible_names(recipe_folder) {
       path: Path = "{recipe_folder}/{file_name}"
       name = "{shown_name}/{printf.replace_control_chars(file_name)}"
       if not file_name.lower_ascii().ends_with(".csv") {
         @ignored.push(:not_a_log(name))
-      } else if first_names.add(path, name) is some(first) {
-        @ignored.push(:second_name(name, first))
+      } else if seen.add(path, name) is some(repeat) {
+        @ignored.push(repeat)
       } else {
         entries.push(Entry { path, name, recipe })
       }
@@ -78,17 +82,22 @@ fn Study.list(edit self, folder: Path, edit entries: List<Entry>) {
   }
 }
 
-// The first name of each file in a recipe, by its device and inode. A link to a log would otherwise
-// pass for a replicate that agrees perfectly, and shrink the recipe's scatter.
-type FirstNames { by_file: Map<(Int, Int), Text> = Map() }
+// A recipe's files so far. A link to a log, or a copy of one, would otherwise pass for a replicate
+// that agrees perfectly, and shrink the recipe's scatter.
+type Seen {
+  first_names: Map<(Int, Int), Text> = Map(),  // by device and inode
+  originals: Originals = Originals.new(),
+}
 
-// Returns the file's earlier name, if it has one. A missing file is reported when it's opened.
-fn FirstNames.add(edit self, path: Path, name: Str) -> Text? {
+// Says which earlier file this one repeats, if any. What's missing, or isn't a file, is reported
+// when it's opened as a log.
+fn Seen.add(edit self, path: Path, name: Str) -> Ignored? {
   stat = try io.stat(path)
   file = (stat.device, stat.inode)
-  if @by_file.get(file) is some(first) { return first }
-  @by_file[file] = name
-  none
+  if @first_names.get(file) is some(first) { return :second_name(name, first) }
+  @first_names[file] = name
+  if stat.kind != :file { return none }
+  :same_contents(name, try @originals.add(path, name, stat.size))
 }
 
 // Reads the first log, together with as many of the next as it can open. One that won't open comes

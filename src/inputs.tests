@@ -94,6 +94,7 @@ test "adding copies of logs changes no figure and no rank, to the last bit" (
 
 test "wherever the disk fails, a study is read whole or the failure is reported" {
   for at, name in ["a/1", "a/2", "b/1", "b/2"] { Fs.files["study/{name}.csv"] = log_taking(at + 1) }
+  Fs.files["study/a/copy.csv"] = log_taking(1)
   simulate(() => {
     study = read_study("study", thresholds, protocol) catch io.Error(_) { return }
     expect study.recipes.map(recipe => recipe.cells.size) == [2, 2]

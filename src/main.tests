@@ -130,18 +130,21 @@ test "a reader that goes away ends the tool with 141" with scenarios {
 fn log_of(runs: [Run]) -> Text { bench.log_of(runs, max_gap: 600.0) }
 
 // A cell that loses this many coulombs of 500 in a normal cycle. Its third cycle is cut short.
-fn cell_losing(loss: F64) -> Text {
+// Blank lines keep the logs of cells that are alike from being copies.
+fn cell_losing(loss: F64, blank_lines: Size = 0) -> Text {
   normal = bench.run(500.0, 500.0 - loss)
   log_of([bench.run(500.0, 400.0), normal, cut_short(100.0, 300.0), normal, normal])
+    + "\n".repeat(blank_lines)
 }
 
 fn with_study(scene: fn()) {
   (good, poor) = (cell_losing(0.5), cell_losing(1.0))
+  (also_good, also_poor) = (cell_losing(0.5, blank_lines: 1), cell_losing(1.0, blank_lines: 1))
   files: List<(Str, [u8])> = [
     ("study/additive/1.csv", good),
-    ("study/additive/2.CSV", good),
+    ("study/additive/2.CSV", also_good),
     ("study/base/1.csv", poor),
-    ("study/base/2.csv", poor),
+    ("study/base/2.csv", also_poor),
     ("study/base/3.txt", poor),
     ("study/base/._1.csv", "not a log"),
     ("study/stray.csv", poor),
@@ -225,6 +228,24 @@ test "a link to a recipe's only log isn't a second cell" with scenarios {
   })
 }
 
+test "links and copies are listed together by name, and a link to a copy is still a link"
+    with scenarios {
+  expected = """
+    base/3.txt: isn't a .csv file in a recipe's folder
+    base/4.csv: is the same file as base/1.csv
+    base/5.csv: has the same contents as base/1.csv
+    base/6.csv: is the same file as base/5.csv
+    stray.csv: isn't a .csv file in a recipe's folder
+
+    """
+  with_study(() => {
+    file_details.make_symlink("1.csv", "study/base/4.csv")
+    write_file("study/base/5.csv", cell_losing(1.0))
+    file_details.make_symlink("5.csv", "study/base/6.csv")
+    expect run_command("{rank_study} --offset-error 0 --gain-error 0").stdout.ends_with(expected)
+  })
+}
+
 test "a link that leaves its folder is refused, even after sound logs" with scenarios {
   with_study(() => {
     write_file("elsewhere.csv", cell_losing(1.0))
@@ -238,7 +259,10 @@ test "a link that leaves its folder is refused, even after sound logs" with scen
 test "of more logs than are opened at once, all are read, and the first bad one is named"
     with scenarios {
   with_study(() => {
-    for cell in 100..170 { write_file("study/base/{cell}.csv", cell_losing(1.0)) }
+    for cell in 100..170 {
+      write_file("study/base/{cell}.csv", cell_losing(1.0, blank_lines: cell))
+    }
+
     command = "{rank_study} --offset-error 0 --gain-error 0"
     expect run_command(command).stdout.contains("2     base         72     216")
 
@@ -269,8 +293,8 @@ const lopsided = """
 
 test "the most extreme readings and options still give finite figures" with scenarios {
   with_study(() => {
-    for cell in ["additive/1.csv", "additive/2.CSV", "base/2.csv"] {
-      write_file("study/{cell}", log_of(List.filled(3, bench.run(2.0, 1.0))))
+    for at, cell in ["additive/1.csv", "additive/2.CSV", "base/2.csv"] {
+      write_file("study/{cell}", log_of(List.filled(3, bench.run(2.0, 1.0))) + "\n".repeat(at))
     }
 
     write_file("study/base/1.csv", lopsided)

@@ -138,6 +138,7 @@ fn omissions(
     notes.add(match file {
       :not_a_log(name) => "{name}: isn't a .csv file in a recipe's folder\n"
       :second_name(name, first) => "{name}: is the same file as {first}\n"
+      :same_contents(name, first) => "{name}: has the same contents as {first}\n"
     })
   }
 

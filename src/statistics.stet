@@ -9,12 +9,13 @@ pub fn mean(values: [F64]) -> F64 {
   math.exact_sum(values) / F64(values.size)
 }
 
-// Half the width of the 95% confidence interval for the mean.
+// Half the width of the 95% confidence interval for the mean. The sums are exact, so that the order
+// of the cells, which goes by their names, can't change it.
 pub fn scatter(values: [F64]) -> F64 {
   require values.size >= 2
 
   center = mean(values)
-  variance = math.sum_of(values, value => (value - center).powi(2)) / F64(values.size - 1)
+  variance = math.exact_sum(values.map(value => (value - center).powi(2))) / F64(values.size - 1)
   student_t(values.size - 1) * (variance / F64(values.size)).sqrt()
 }
 

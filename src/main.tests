@@ -251,8 +251,14 @@ test "a link that leaves its folder is refused, even after sound logs" with scen
     write_file("elsewhere.csv", cell_losing(1.0))
     file_details.make_symlink("../../elsewhere.csv", "study/base/9.csv")
     ranked = run_command("{rank_study} --offset-error 0 --gain-error 0")
-    expect ranked.exit_code == 2
-    expect ranked.stderr.ends_with("cycleff: \"study/base/9.csv\": access is denied\n")
+    refusal = "cycleff: base/9.csv: is a link that leads out of its folder\n"
+    expect ranked == CommandResult { exit_code: 2, stderr: refusal }
+
+    // If several things are wrong, it's still the first by name that's reported.
+    write_file("study/base/2.csv", "time_s,current_a,voltage_v\n0,x,3\n")
+    damaged = "cycleff: base/2.csv: line 2: current_a isn't a number\n"
+    expect run_command("{rank_study} --offset-error 0 --gain-error 0")
+      == CommandResult { exit_code: 1, stderr: damaged }
   })
 }
 

@@ -30,5 +30,22 @@ mkfifo pipe
 expect_exit 2 "$PROGRAM" steps pipe
 expect_text err "it's a pipe"
 
+# A link may give its target's full path, even by way of the link that the study is named by.
+rank() {
+  "$PROGRAM" rank "$1" --lower 3 --upper 4 --max-gap 60 --gain-error 0 --offset-error 0
+}
+mkdir -p study/a
+cp cell.csv study/a/1.csv
+ln -s study latest
+ln -s "$(pwd -P)/study/a/1.csv" study/a/y.csv
+ln -s "$(pwd -P)/latest/a/1.csv" study/a/z.csv
+expect_exit 0 rank latest
+expect_text out 'a/z.csv: is the same file as a/1.csv'
+
+# One that leads out gets just one line, with nothing from the runtime.
+ln -sf "$(pwd -P)/backup/study/a/1.csv" study/a/z.csv
+expect_exit 2 rank study
+echo 'cycleff: a/z.csv: is a link that leads out of its folder' | diff - err
+
 expect_exit 0 "$PROGRAM" --help
 expect_text out usage

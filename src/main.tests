@@ -262,6 +262,55 @@ test "a link that leaves its folder is refused, even after sound logs" with scen
   })
 }
 
+table Start | text: Str {
+  beside    | "."
+  root      | ""
+  study     | "/here/study"
+  recipe    | "/here/study/a"
+  backup    | "/here/backup/study/a"
+}
+
+table Part    | text: Str {
+  up          | ".."
+  recipe      | "a"
+  subfolder   | "old"
+  log         | "1.csv"
+  missing     | "gone"
+  hidden_link | ".link"
+}
+
+type Parts = List<Part> where 1 <= it.size <= 3
+data Target { start: Start, parts: Parts }
+
+fn Target.path(self) -> Path {
+  system.any_path("{@start.text}/{@parts.map(part => part.text).join("/")}")
+}
+
+test "just the links that can't be followed are said to lead out" (
+  target: Target,
+  hidden_target: Target,
+) with scenarios {
+  files: List<(Str, [u8])> = [("study/a/1.csv", one_cycle), ("study/a/old/1.csv", one_cycle)]
+  (recipe, link) = ("a", "z.csv")
+  is_in_recipe = each(true, false)
+  folder: Path = if is_in_recipe { "study/{recipe}" } else { "study" }
+  scenarios.run(main, autostart: false, files: files, () => {
+    file_details.make_symlink(hidden_target.path(), "study/a/.link")
+    file_details.make_symlink(target.path(), "{folder}/{link}")
+    var is_denied = false
+    _ = io.stat("{folder}/{link}") catch e { is_denied = e.reason == :denied }
+
+    ranked = run_command("{rank_study} --offset-error 0 --gain-error 0")
+    if is_denied {
+      name = if is_in_recipe { "a/z.csv" } else { "z.csv" }
+      refusal = "cycleff: {name}: is a link that leads out of its folder\n"
+      expect ranked == CommandResult { exit_code: 2, stderr: refusal }
+    } else {
+      expect not ranked.stderr.contains("link")
+    }
+  })
+}
+
 test "of more logs than are opened at once, all are read, and the first bad one is named"
     with scenarios {
   with_study(() => {

@@ -42,10 +42,16 @@ ln -s "$(pwd -P)/latest/a/1.csv" study/a/z.csv
 expect_exit 0 rank latest
 expect_text out 'a/z.csv: is the same file as a/1.csv'
 
-# One that leads out gets just one line, with nothing from the runtime.
-ln -sf "$(pwd -P)/backup/study/a/1.csv" study/a/z.csv
-expect_exit 2 rank study
-echo 'cycleff: a/z.csv: is a link that leads out of its folder' | diff - err
+# One that leads out gets just one line. A simulated run doesn't show what the runtime would add.
+rm study/a/z.csv
+for link in a/z.csv z; do
+  for target in ../../cell.csv ../gone "$(pwd -P)/backup/study/a/1.csv"; do
+    ln -s "$target" "study/$link"
+    expect_exit 2 rank study
+    echo "cycleff: $link: is a link that leads out of its folder" | diff - err
+    rm "study/$link"
+  done
+done
 
 expect_exit 0 "$PROGRAM" --help
 expect_text out usage

@@ -1,8 +1,9 @@
 # Notes
 
 ## Open questions
-- Should links be followed out of their folder? Today one stops `rank` with "access is denied", even if it isn't a log, since the program may read only what its command line names.
-- Should a last line with no newline be read? It is today, since some exports end that way. But one that was cut inside its last number can't be told from a whole one, so `1.0E-03` cut to `1.0` is read as 1 A, against rule 7. That can spoil the last step that `steps` and `cycles` list, but a cut current can't finish a discharge.
+- May the program ask where its working folder is? It has no such access today. That matters only if the study is named by a relative path that goes through a link, and has a link in it to a full path.
+  - With `latest -> study` and `rank latest`, a link to `/elsewhere/latest/a/1.csv` looks as if it may stay inside. It's still refused with 2, but with the runtime's message for programmers.
+  - With `data -> /mnt/data` and `rank data/study`, a link to `$PWD/data/study/a/1.csv` is said to lead out, though it comes back. Naming the study by its full path mends both.
 
 ## Rules that always hold
 1. Every time interval in my log belongs to exactly one step.
@@ -11,7 +12,7 @@
 4. A conditioning cycle never counts toward a ranking.
 5. Recipes that differ by less than their uncertainty are reported as tied. The tester's part of that is to first order, and covers a change of rate only if it's over a quarter.
 6. Adding cells never makes my instruments look better than they are.
-7. A damaged log is refused, with its line. It never turns into a number.
+7. A damaged log is refused, with its line. It never turns into a number, except that a last line with no newline is read as it stands, even if its last number was cut short.
 8. Every cell in a ranking is judged over the same cycle numbers.
 9. Recipes whose cells behaved alike are tied, whichever of their cycles were interrupted, so long as they're ranked and their numbering wasn't shifted: by an outage, or by a reversed current that isn't a reversal as README.md defines one.
 10. A reversal in an otherwise complete cycle never changes a later cycle's number.
@@ -23,7 +24,7 @@
 - A protocol that pulses or pauses on purpose counts as interrupted, and is never ranked.
 - `--taper` and `--discharge-taper` are each one current for the whole study, even if the cells differ in size.
 - The uncertainty of a difference is the two recipes' uncertainties added together, so they're tied if their ranges touch.
-- Cycles are numbered from 1, interrupted ones included. Steps before the first charge that isn't a reversal are in no cycle.
+- Cycles are numbered from 1, interrupted ones included, and those after an outage keep their numbers. Steps before the first charge that isn't a reversal are in no cycle.
 - A reversal is timed as `steps` lists it, from the sample before it to its own last one. A step beside a gap isn't a reversal, and nor are two of one kind with only a rest between them.
 - A last cycle whose only discharges are reversals is `unfinished`, even if the log ends in a rest.
 - An interrupted cycle doesn't count toward `--conditioning`, which is at least 1.
@@ -37,6 +38,7 @@
 - Names that begin with a dot are passed over. Any other file that isn't a `.csv` in a recipe's folder is listed as left out.
 - A file that has several names in one recipe, through links, is one cell. It goes by the first name, and the others are listed as left out.
 - A copy is listed among those, as `c/old.csv: has the same contents as c/1.csv`. A link to a copy is listed as the same file as that copy. Logs in different recipes aren't compared.
+- A link that leads out of its folder stops `rank` with `cycleff: a/z.csv: is a link that leads out of its folder`, if it's a `.csv` in a recipe or anything in the study's own folder. So does one that goes out and comes back, such as `../a/1.csv`.
 - Column names may be in any case. Blank lines are passed over, and a quoted cell can't span lines. Two samples may have the same time.
 - Lines end in LF or CR LF. A log whose lines end in CR alone is refused.
 - A reading beyond ±1e15 is damage, since instruments write such numbers when they're out of range.

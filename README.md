@@ -24,13 +24,13 @@ Two more commands print one log's cycles or steps as CSV. Each command has a `--
     tmp/cycleff cycles tmp/study/vc-2/b.csv --lower 3 --upper 4.2 --max-gap 10
     tmp/cycleff steps tmp/study/vc-2/b.csv
 
-It exits with 1 for a damaged log or a folder with no logs, 2 for a wrong option or a file that can't be read, and 3 if output was lost.
+It exits with 1 for a damaged log or a folder with no logs, 2 for a wrong option, a file that can't be read or a link out of its folder, and 3 if output was lost.
 
 ## What to give it
 
-`rank` reads `FOLDER/RECIPE/CELL.csv`. Each file is one cell, unless it's a link to an earlier log in its recipe, by name, or has the same bytes as one. Then it's listed as left out. A copy that differs by even a byte, as one that was saved again or taken while the test ran may, still counts as a cell.
+`rank` reads `FOLDER/RECIPE/CELL.csv`. Each file is one cell, unless it's a link to an earlier log in its recipe, by name, or has the same bytes as one. Then it's listed as left out. A copy that differs by even a byte, as one that was saved again or taken while the test ran may, still counts as a cell. A link that leads out of its folder isn't followed, and stops the command.
 
-A log is a CSV file whose header names the columns `time_s`, `current_a` and `voltage_v`, in any order and among any others. A positive current charges the cell. The log should begin with a fresh cell, and its time can't go backward.
+A log is a CSV file whose header names the columns `time_s`, `current_a` and `voltage_v`, in any order and among any others. A positive current charges the cell. The log should begin with a fresh cell, and its time can't go backward. A last line with no newline is read as it stands, so `1.0E-03` that was cut to `1.0` is read as 1.
 
 | Option | Meaning |
 |-|-|
@@ -100,7 +100,7 @@ The proofs hold for every input, in runs that don't panic. Each entry says where
 - Proved: however many cells a recipe has, its tester's limit is never below that of its best cell.
 - Only tested: when simulated cells of different sizes share the tester's worst errors, their true mean efficiency is within that limit, to first order. So is a cell's, whenever between two samples its rate changed by over a quarter.
 
-Finding the logs, counting a linked or copied one once, passing on the options and printing the report are only tested. Indexes and integer arithmetic that aren't proved safe are checked as the program runs.
+Finding the logs, counting a linked or copied one once, telling which links lead out, passing on the options and printing the report are only tested. Indexes and integer arithmetic that aren't proved safe are checked as the program runs.
 
 ## Speed
 

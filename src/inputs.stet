@@ -4,6 +4,7 @@ import printf
 import ./cells { Cell }
 import ./copies { Originals }
 import ./cycles { Protocol }
+import ./links
 import ./logs
 import ./recipes { Recipe }
 import ./rows
@@ -13,6 +14,9 @@ import ./steps { Thresholds, Timeline }
 const max_open_logs = 64
 
 pub data BadInput { message: Text }
+
+// A link that leads out of its folder, by its name in the study.
+pub data OutwardLink { name: Text }
 
 fn damaged(name: Str, damage: rows.Damage) -> BadInput {
   BadInput { message: "{name}: {damage.message()}" }
@@ -36,23 +40,28 @@ data Entry { path: Path, name: Text, recipe: Size }
 
 // Reads every FOLDER/RECIPE/CELL.csv. If several things are wrong, it reports the first by name.
 pub fn read_study(folder: Path, thresholds: Thresholds, protocol: Protocol) -> Study {
-  var study = Study {}, entries = List<Entry>(), unlisted: io.Error? = none
-  study.list(folder, edit entries) catch error { unlisted = error }
-
-  var done: Size = 0
-  while done < entries.size {
-    for cell in take read_some(entries[done..], thresholds, protocol) {
-      study.recipes[entries[done].recipe].cells.push(cell)
-      done += 1
-    }
+  var study = Study {}, entries = List<Entry>()
+  study.list(folder, edit entries) catch error {
+    study.read_cells(entries, thresholds, protocol)
+    fail error
   }
 
-  if unlisted is some(error) { fail error }
   if entries.is_empty() {
     fail BadInput { message: "no logs were found: they go in FOLDER/RECIPE/CELL.csv" }
   }
 
+  study.read_cells(entries, thresholds, protocol)
   study
+}
+
+fn Study.read_cells(edit self, entries: [Entry], thresholds: Thresholds, protocol: Protocol) {
+  var done: Size = 0
+  while done < entries.size {
+    for cell in take read_some(entries[done..], thresholds, protocol) {
+      @recipes[entries[done].recipe].cells.push(cell)
+      done += 1
+    }
+  }
 }
 
 // Adds the recipes in the folder, with no cells yet.
@@ -60,6 +69,7 @@ fn Study.list(edit self, folder: Path, edit entries: List<Entry>) {
   for recipe_name in visible_names(folder) {
     recipe_folder: Path = "{folder}/{recipe_name}"
     shown_name = printf.replace_control_chars(recipe_name)
+    if links.leads_out(folder, folder, recipe_name) { fail OutwardLink { name: shown_name } }
     if io.stat(recipe_folder)?.kind != :folder {
       @ignored.push(:not_a_log(shown_name))
       continue
@@ -73,6 +83,8 @@ fn Study.list(edit self, folder: Path, edit entries: List<Entry>) {
       name = "{shown_name}/{printf.replace_control_chars(file_name)}"
       if not file_name.lower_ascii().ends_with(".csv") {
         @ignored.push(:not_a_log(name))
+      } else if links.leads_out(folder, recipe_folder, file_name) {
+        fail OutwardLink { name }
       } else if seen.add(path, name) is some(repeat) {
         @ignored.push(repeat)
       } else {

@@ -3,7 +3,7 @@ import cli
 import io
 import system
 import ./exports
-import ./inputs { BadInput, read_log }
+import ./inputs { BadInput, OutwardLink, read_log }
 import ./options { Options }
 import ./recipes
 import ./report
@@ -32,6 +32,10 @@ fn main() -> u8 {
   output = run(given) catch e {
     return match e {
       BadInput(bad) => io.report(1, "cycleff: {system.unquoted_line(bad.message)}")
+      OutwardLink(link) => io.report(
+        2,
+        "cycleff: {system.unquoted_line(link.name)}: is a link that leads out of its folder",
+      )
       io.Error(error) => io.report(2, "cycleff: {error}")
     }
   }

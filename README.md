@@ -76,7 +76,7 @@ The proofs hold for every input, in runs that don't panic. Each entry says where
 - Proved: a log is cut into pieces with no gap or overlap, and a piece with no damage reads as many lines as begin in it, unless the file is rewritten meanwhile. Joining two pieces loses no row, repeats none, and keeps any damage.
 - Proved: the plain reader accepts only lines that are blank or that parse, has a sample for each that parses, and refuses such a line only for its time.
 - Proved: the fastest reader takes only whole lines, with a sample for each. Each is written like a line that parses, but for digits in place of digits, an exponent's sign, and the text of other columns. The proof lets a comma stand for that sign.
-- Only tested: what it takes for a line to parse. That the two vector readers refuse what the plain one does, that comma included, and read the same numbers to the last bit. That the pieces are joined in order, that damage stops the command, and that it names the first bad line. That a log which was cut short never gains a complete cycle by it, unless what was cut off would have interrupted that cycle.
+- Only tested: what it takes for a line to parse. That the two vector readers refuse what the plain one does, that comma included, and read the same numbers to the last bit. That the pieces are joined in order, that damage stops the command, and that it names the first bad line. That a log which was cut short never gains a complete cycle by it, unless its last discharge started again after the cut.
 - Exact rounding in the fastest reader rests on an argument, in digits.stet, that its error is under 2^-99. Every quotient within 2^-96 of a tie is tested.
 
 **Steps**
@@ -93,7 +93,7 @@ The proofs hold for every input, in runs that don't panic. Each entry says where
 - Proved: the last cycle, the cells compared and the cycles that count are just as described above. If two cycles count, every recipe that's compared is ranked, and otherwise none is.
 - Proved: a cell's efficiency, tester's limit, capacity and fade are worked out from the cycles that count and no others, so never from an interrupted or a conditioning one. A recipe's figures come from all of its cells that are compared, and no others.
 - Only tested: the formulas for a mean, a slope, the scatter and the tester's limit, which those proofs take as they are. The lists of what's left out, and the conditioning figures.
-- Only tested: recipes whose cells behaved alike are tied, whichever of their cycles were interrupted, so long as they're ranked and no outage or longer reversal shifted the numbering.
+- Only tested: recipes whose cells behaved alike are tied, whichever of their cycles were interrupted, so long as they're ranked and their numbering wasn't shifted as described above.
 
 **Uncertainty and ties**
 - Proved: a recipe is ranked above another only if its whole range is above the other's, so those whose ranges overlap are tied. Given the ranges, one whose low end no other straddles is ranked above all that it beats.

@@ -31,7 +31,7 @@ pub data Cycling {
   upper: Volts,  // volts at which a charge ends
   margin: Amount = 0.01,  // volts by which a step may miss its cutoff
   taper: Amount?,  // amperes that a charge has to fall to, if it ends with a voltage hold
-  discharge_taper: Amount?,  // amperes that a discharge has to fall to, if it ends with one
+  discharge_taper: Amount?,  // amperes that a discharge has to fall to, if it ends with a hold
   conditioning: CycleCount = 3,  // complete cycles that come before normal use
 }
   where lower + margin < upper - margin,

@@ -146,7 +146,7 @@ test "a wait is a gap just when it's too long as it's written, whatever the cloc
   expect gaps == if late_row < 99 { [(Int(late_row), late_row + 1)] } else { [] }
 }
 
-test "a reversal with no rest doesn't cancel charge against discharge" {
+test "a switch with no rest doesn't cancel charge against discharge" {
   rows = rows_of([(:fast_charge, :longest, 3), (:fast_discharge, :longest, 2)])
   found = split(Samples.of(rows), thresholds).steps
   expect found.map(step => step.flow.charge.value()) == [40.0, -40.0]

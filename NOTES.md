@@ -1,9 +1,7 @@
 # Notes
 
 ## Open questions
-- May the program ask where its working folder is? It has no such access today. That matters only if the study is named by a relative path that goes through a link, and has a link in it to a full path.
-  - With `latest -> study` and `rank latest`, a link to `/elsewhere/latest/a/1.csv` looks as if it may stay inside. It's still refused with 2, but with the runtime's message for programmers.
-  - With `data -> /mnt/data` and `rank data/study`, a link to `$PWD/data/study/a/1.csv` is said to lead out, though it comes back. Naming the study by its full path mends both.
+- Should a copy's name count when `rank` looks for one cell under two extensions? Today it doesn't, as the ticket says, and the earlier name is the one that's kept. So a copy of `a/1.csv` named `a/0.csv` hides that `a/1.txt` may be the same cell, which then counts twice. And a copy of `a/2.txt` named `a/1.txt` stops `rank` if there's an `a/1.csv`. I took rule 12 to be about studies that are ranked both with the copy and without it.
 
 ## Rules that always hold
 1. Every time interval in my log belongs to exactly one step.
@@ -18,9 +16,11 @@
 10. A reversal in an otherwise complete cycle never changes a later cycle's number.
 11. A cycle whose hold was cut short never counts toward a ranking, once I've given that hold's taper.
 12. Adding a copy of a log to its recipe changes no figure and no rank.
+13. An export gives exactly the readings of the same log written in seconds, amperes and volts.
+14. A damaged export is refused with its line, as any log is.
+15. A log that fits two formats, or none, is never read by a guess.
 
 ## Other rules
-- No tester's own format is read, only CSV.
 - A protocol that pulses or pauses on purpose counts as interrupted, and is never ranked.
 - `--taper` and `--discharge-taper` are each one current for the whole study, even if the cells differ in size.
 - The uncertainty of a difference is the two recipes' uncertainties added together, so they're tied if their ranges touch.
@@ -35,13 +35,19 @@
 - If there are cells to compare but fewer than two cycles count, nothing is ranked, and that first line is `all cells: they share fewer than 2 normal cycles`.
 - A study in which nothing can be ranked gets a report that says why, and exits with 0.
 - One damaged log stops the whole command, and nothing is printed but the error.
-- Names that begin with a dot are passed over. Any other file that isn't a `.csv` in a recipe's folder is listed as left out.
+- Names that begin with a dot are passed over. Any other file that isn't a log in a recipe's folder is listed as left out: `isn't a .csv file in a recipe's folder`, or with `--formats`, `isn't a log in a recipe's folder`.
 - A file that has several names in one recipe, through links, is one cell. It goes by the first name, and the others are listed as left out.
 - A copy is listed among those, as `c/old.csv: has the same contents as c/1.csv`. A link to a copy is listed as the same file as that copy. Logs in different recipes aren't compared.
-- A link that leads out of its folder stops `rank` with `cycleff: a/z.csv: is a link that leads out of its folder`, if it's a `.csv` in a recipe or anything in the study's own folder. So does one that goes out and comes back, such as `../a/1.csv`.
+- A link that leads out of its folder stops `rank` with `cycleff: a/z.csv: is a link that leads out of its folder`, if it has a log's extension and is in a recipe, or is anything in the study's own folder. So does one that goes out and comes back, such as `../a/1.csv`.
 - Column names may be in any case. Blank lines are passed over, and a quoted cell can't span lines. Two samples may have the same time.
 - Lines end in LF or CR LF. A log whose lines end in CR alone is refused.
 - A reading beyond ±1e15 is damage, since instruments write such numbers when they're out of range.
-- A log is refused if it ends, with no newline, in a current that has a minus sign and is the only sample of rest after a discharge. It may be a discharge's current that was cut short, as `-0.001` is to `-0.0`.
+- A log is refused if it ends, with no newline, in a current that has a minus sign and is the only sample of rest after a discharge. It may be a discharge's current that was cut short, as `-0.001` is to `-0.0`. With `charge = negative`, it's a current that has no minus sign.
 - A log has to be a file, and not a pipe. One that's still growing is read as far as it went when it was opened.
 - `steps` finds no gaps unless it's given `--max-gap`.
+- In a formats file, keys and fixed values such as `mA` are in just that case. Spaces around a line, a key or a value don't count, and a `#` later in a line is part of the value.
+- These are mistakes in a formats file too: no format at all, a key above the first heading, a heading that's empty or repeated, an empty value, and an extension with a dot, a slash, a comma or a space in it. A format's own lines are checked before what's reported at its heading.
+- A line with an unclosed quote fits no format. One that fits a format, but has one of its columns twice, is the header, and is damaged.
+- In a tab-separated log, a line of only tabs is a row of empty cells, as `,,` is, and so is damage.
+- A `clock` time has no sign or exponent, and its fraction has at least one digit, after the format's decimal mark. Any other `isn't a number`.
+- Two logs may be the same cell only if their names match exactly up to the last dot, so `A.csv` and `a.txt` are two cells. So are `1.csv` and `1.CSV`.

@@ -30,6 +30,10 @@ It exits with 1 for a damaged log or a folder with no logs, 2 for a wrong option
 
 `rank` reads `FOLDER/RECIPE/CELL.csv`. Each file is one cell, unless it's a link to an earlier log in its recipe, by name, or has the same bytes as one. Then it's listed as left out. A copy that differs by even a byte, as one that was saved again or taken while the test ran may, still counts as a cell. A link that leads out of its folder isn't followed, and stops the command.
 
+The program may not ask where its working folder is. That matters only if you name the study by a relative path that goes through a link, and it holds a link to a full path. Naming the study by its full path avoids both of these cases:
+- With `latest -> study` and `rank latest`, a link to `/elsewhere/latest/a/1.csv` is refused with 2, but with a message that's meant for programmers.
+- With `data -> /mnt/data` and `rank data/study`, a link to `$PWD/data/study/a/1.csv` is said to lead out, though it comes back.
+
 A log is a CSV file whose header names the columns `time_s`, `current_a` and `voltage_v`, in any order and among any others. A positive current charges the cell. The log should begin with a fresh cell, and its time can't go backward. A last line with no newline is read as it stands, so `1.0E-03` that was cut to `1.0` is read as 1.
 
 | Option | Meaning |

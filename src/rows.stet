@@ -2,8 +2,7 @@
 import ./decimals
 import ./grid { Grid }
 import ./samples { Sample, Samples, is_reading, max_magnitude }
-
-pub type Column = time_s | current_a | voltage_v
+import ./units { Column }
 
 pub type Problem =
   | missing_column(Column)

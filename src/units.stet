@@ -1,0 +1,109 @@
+// Converts a tester's readings to seconds, amperes and volts.
+//
+// They convert as decimals, and are rounded once. In floats, 0.07 h would be over 252 s.
+
+pub type Factor = Int where 1 <= it <= 3600
+pub type Places = Int where 0 <= it <= 6
+
+pub table TimeUnit | symbol: Str | seconds: Factor {
+  second           | "s"         | 1
+  minute           | "min"       | 60
+  hour             | "h"         | 3600
+  clock            | "clock"     | 1
+}
+
+pub table CurrentUnit | symbol: Str | places: Places {
+  ampere              | "A"         | 0
+  milliampere         | "mA"        | 3
+  microampere         | "uA"        | 6
+}
+
+pub table VoltageUnit | symbol: Str | places: Places {
+  volt                | "V"         | 0
+  millivolt           | "mV"        | 3
+}
+
+pub type Sign = positive | negative
+
+pub type Column = time_s | current_a | voltage_v
+
+pub data Units {
+  time: TimeUnit = :second,
+  current: CurrentUnit = :ampere,
+  voltage: VoltageUnit = :volt,
+  charge: Sign = :positive,  // of a current that charges the cell
+}
+
+// A reading is the number that's written, times `factor`, over ten to the power of `places`.
+pub data Scale { factor: Factor = 1, places: Places = 0, is_negated: Bool = false }
+
+// Returns none for clock times, which aren't written as one number.
+pub fn Units.scale(self, column: Column) -> Scale? {
+  match column {
+    :time_s if @time == :clock => none
+    :time_s => Scale { factor: @time.seconds }
+    :current_a => Scale { places: @current.places, is_negated: @charge == :negative }
+    :voltage_v => Scale { places: @voltage.places }
+  }
+}
+
+// Returns what `to_float` would, had the cell been written in seconds, amperes or volts. A zero's
+// sign is turned like any other, since it's all that is left of a current that was cut short.
+pub fn Units.parse(self, cell: [u8], column: Column) -> F64? {
+  scale = @scale(column) else return parse_clock(cell)
+  is_plain = scale.factor == 1 and scale.places == 0
+  value = try if is_plain { cell.to_float() } else { scale.rewrite(cell)?.to_float() }
+  if scale.is_negated { -value } else { value }
+}
+
+const digits = ascii_set("0123456789")
+
+// Leading zeros, which leave room for what's carried or for the point to move.
+const room = "000000"
+
+// Multiplies the digits and moves the point. What follows them is kept, for `to_float` to judge.
+fn Scale.rewrite(self, cell: [u8]) -> List<u8>? {
+  start = Int(cell.first() is some('+' | '-'))
+  point = cell.skip(start, digits)
+  rest = cell[point..].strip_prefix(".") else cell[point..]
+  places = rest.skip(0, digits)
+  if point == start and places == 0 { return none }
+
+  var text = concat([cell[..start], room, cell[start..point], ".", rest])
+  at = room.size + point
+  if @factor > 1 {
+    carry = multiply(edit text[at + 1..at + 1 + places], @factor, 0)
+    _ = multiply(edit text[start..at], @factor, carry)
+  }
+
+  text[at - @places..at + 1].rotate_right(1)
+  text
+}
+
+// Reads a time such as 125:03:07.5.
+fn parse_clock(cell: [u8]) -> F64? {
+  colon = cell.skip(0, digits)
+  [':', _, _, ':', _, _, ..] = cell[colon..] else return none
+  minutes = try cell[colon + 1..colon + 3].parse_digits(10)
+  seconds = try cell[colon + 4..colon + 6].parse_digits(10)
+  fraction = cell[colon + 6..]
+  is_fraction = fraction is ['.', _, ..] and fraction.skip(1, digits) == fraction.size
+  if colon == 0 or minutes >= 60 or seconds >= 60 { return none }
+  if not fraction.is_empty() and not is_fraction { return none }
+
+  var text = concat([room, cell[..colon], fraction])
+  _ = multiply(edit text[..room.size + colon], 3600, 60 * minutes + seconds)
+  text.to_float()
+}
+
+// Long multiplication: the digits become `number * factor + added`. Returns what doesn't fit.
+fn multiply(edit number: [u8], factor: Factor, added: Int) -> Int {
+  var carry = added
+  for at in reverse 0..number.size {
+    carry += Int(number[at] - '0') * factor
+    number[at] = '0' + u8(carry % 10)
+    carry /= 10
+  }
+
+  carry
+}

@@ -2,6 +2,7 @@
 //
 // A cell's last 16 bytes are held in two little-endian words, so that its last digit is always the
 // top byte of the second. All of the work is then the same for every cell, with no branches.
+import ./units { Scale }
 
 const window = 16
 const batch = 64
@@ -9,12 +10,12 @@ const batch = 64
 const ones: u64 = 0x0101_0101_0101_0101
 const all_bits: u64 = 0xffff_ffff_ffff_ffff
 
-// Sets `out[i]` to the number in `text[from..to]`, where `bounds(i)` is `(from, to)`. It's exactly
-// what `to_float` gives, or else NaN, for a cell that's left to the caller: one that has anything
-// but a minus sign, digits and a point, is over 16 bytes after its sign, or ends in the text's
-// first
-// 15. A byte has to follow each cell.
-pub simd fn parse_all(text: [u8], edit out: [F64], bounds: fn(Size) -> (Size, Size)) {
+// Sets `out[i]` to the reading in `text[from..to]`, where `bounds(i)` is `(from, to)`. It's exactly
+// what `Units.parse` gives, or else NaN, for a cell that's left to the caller: one that has
+// anything but a minus sign, digits and a point, is over 16 bytes after its sign, has too many
+// digits to scale exactly, or ends in the text's first 15. A byte has to follow each cell.
+pub simd fn parse_all(text: [u8], edit out: [F64], scale: Scale, bounds: fn(Size) -> (Size, Size)) {
+  ratio = Ratio.of(scale)
   var heads = [u64(0); batch], tails = [u64(0); batch], sizes = [u64(0); batch]
   var signs = [u64(0); batch], values = [0.0; batch]
   for first in 0..out.size by batch {
@@ -33,16 +34,28 @@ pub simd fn parse_all(text: [u8], edit out: [F64], bounds: fn(Size) -> (Size, Si
     }
 
     for k in 0..batch {
-      magnitude = parse_words(heads[k], tails[k], sizes[k])
-      values[k] = if signs[k] != 0 { -magnitude } else { magnitude }
+      magnitude = parse_words(heads[k], tails[k], sizes[k], ratio)
+      values[k] = if signs[k] != u64(scale.is_negated) { -magnitude } else { magnitude }
     }
 
     out[first..first + count].copy_from(values[..count])
   }
 }
 
-// Returns the number in the last `size` bytes of the two words, or NaN.
-inline fn parse_words(head_bytes: u64, tail_bytes: u64, size: u64) -> F64 {
+// A scale in floats. An integer that's below `limit` is rounded only once on its way through it.
+data Ratio { factor: F64, divisor: F64, limit: F64 }
+
+fn Ratio.of(scale: Scale) -> Ratio {
+  odd_factor = scale.factor >> u64(scale.factor).trailing_zeros()
+  Ratio {
+    factor: F64(scale.factor),
+    divisor: F64(Int(10).pow(scale.places)),
+    limit: if scale.is_one() { F64.infinity() } else { F64((1 << 53) / odd_factor) },
+  }
+}
+
+// Returns the scaled number in the last `size` bytes of the two words, or NaN.
+inline fn parse_words(head_bytes: u64, tail_bytes: u64, size: u64, ratio: Ratio) -> F64 {
   // Digits become 0 to 9, and whatever precedes the cell becomes leading zeros.
   cell_bits = all_bits <<% Int((0 -% (size <<% 3)) & 63)
   head = (head_bytes ^ (ones * '0')) & if size > 8 { cell_bits } else { 0 }
@@ -63,9 +76,11 @@ inline fn parse_words(head_bytes: u64, tail_bytes: u64, size: u64) -> F64 {
   low = (tail & ~tail_moving) | (((tail <<% 8) | (head >> 56)) & tail_moving)
 
   // With a point there are at most 15 digits, so both sides are exact, and only the division
-  // rounds. Without one, only the addition does.
-  value = (eight_digits(high) * 1e8 + eight_digits(low)) / scale(point, head_point != 0)
-  if is_number { value } else { F64.nan() }
+  // rounds. Without one, only the addition does. Scaling keeps both sides exact, since the divisor
+  // is 1e21 at most.
+  integer = eight_digits(high) * 1e8 + eight_digits(low)
+  value = (integer * ratio.factor) / (place_value(point, head_point != 0) * ratio.divisor)
+  if is_number & (integer < ratio.limit) { value } else { F64.nan() }
 }
 
 // Returns a word with 1 in each byte that's over 9.
@@ -86,7 +101,7 @@ inline fn eight_digits(word: u64) -> F64 {
 }
 
 // Returns 10 to the number of bytes after the point, with a factor for each bit of that number.
-inline fn scale(point: u64, is_in_head: Bool) -> F64 {
+inline fn place_value(point: u64, is_in_head: Bool) -> F64 {
   (if (point & 0x00ff_00ff_00ff_00ff) != 0 { 1e1 } else { 1.0 })
     * (if (point & 0x0000_ffff_0000_ffff) != 0 { 1e2 } else { 1.0 })
     * (if (point & 0x0000_0000_ffff_ffff) != 0 { 1e4 } else { 1.0 })

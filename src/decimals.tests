@@ -1,7 +1,8 @@
 import random
+import ./units { Column, Units }
 
 // Each cell follows bytes that would spoil it, if they were taken for part of it.
-fn parse_cells(cells: [List<u8>]) -> List<F64> {
+fn parse_cells(cells: [List<u8>], scale: Scale = Scale {}) -> List<F64> {
   var text = List<u8>(), places = List<(Size, Size)>()
   for cell in cells {
     text.extend("9.9-9999x99.9999")
@@ -11,7 +12,7 @@ fn parse_cells(cells: [List<u8>]) -> List<F64> {
   }
 
   var out = List.filled(cells.size, 0.0)
-  parse_all(text, edit out, at => places[at])
+  parse_all(text, edit out, scale, at => places[at])
   out
 }
 
@@ -31,7 +32,7 @@ fn expect_as_to_float(cells: [List<u8>]) {
   }
 }
 
-test "every length, with the point in every place, is what to_float gives" (seed: u32) {
+fn cells_of_every_length(seed: u32) -> List<List<u8>> {
   var rng = random.new(seed), cells = List<List<u8>>()
   for size in 0..=18 {
     for point in 0..=size {
@@ -40,7 +41,27 @@ test "every length, with the point in every place, is what to_float gives" (seed
     }
   }
 
-  expect_as_to_float(cells)
+  cells
+}
+
+test "every length, with the point in every place, is what to_float gives" (seed: u32) {
+  expect_as_to_float(cells_of_every_length(seed))
+}
+
+test "in any unit, a cell is converted exactly, or is long and left to the caller" (
+  seed: u32,
+  in_units: Units,
+  column: Column,
+) {
+  scale = in_units.scale(column) else return
+  cells = cells_of_every_length(seed)
+  for at, value in parse_cells(cells, scale) {
+    if value.is_nan() {
+      expect not is_short_decimal(cells[at]) or cells[at].count(byte => byte.is_digit()) > 13
+    } else {
+      expect (cells[at], in_units.parse(cells[at], column)?.bits()) == (cells[at], value.bits())
+    }
+  }
 }
 
 test "any other byte, anywhere, leaves the cell to the caller" {
@@ -61,6 +82,6 @@ test "the edges round as to_float does" {
 
 test "a cell too near the start is left to the caller" {
   var out = [0.0]
-  parse_all("12,", edit out, _ => (0, 2))
+  parse_all("12,", edit out, Scale {}, _ => (0, 2))
   expect out[0].is_nan()
 }

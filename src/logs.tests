@@ -43,11 +43,16 @@ test "the first damaged line is named, wherever the pieces end" {
   start = "time_s,current_a,voltage_v\n1,1,3\n\n2,1,3\n\n\n"
   bytes = each(1..60)
   sizes = each(Sizes { piece: bytes }, Sizes { chunk: bytes })
-  expect read_text("{start}1,1,3\nx\n", sizes) fails Damage { line: 7, problem: :time_goes_back }
+  expect read_text("{start}1,1,3\nx\n", sizes) fails Damage {
+    line: 7,
+    problem: :time_goes_back,
+    ..,
+  }
 
   expect read_text("{start}3,1,x\n0,1,3\n", sizes) fails Damage {
     line: 7,
     problem: :not_a_number(:voltage_v),
+    ..,
   }
 }
 
@@ -182,7 +187,7 @@ test "however its lines end, a log is refused or every row of it is read" (
 }
 
 test "an empty file is refused for its header, and a header alone has no steps" {
-  expect read_text("", Sizes {}) fails Damage { line: 1, problem: :missing_column(:time_s) }
+  expect read_text("", Sizes {}) fails Damage { line: 1, problem: :missing_column(:time_s), .. }
   expect read_text("time_s,current_a,voltage_v{each("", "\n")}", Sizes {}).steps == []
 }
 
@@ -205,7 +210,7 @@ test "logs that are read together are kept apart, and the first damaged one is n
     == [(0, 2), (1, 0), (2, 1)]
   expect read_all(all, thresholds, sizes, (at, edit _) => at) fails DamagedLog {
     log: 3,
-    damage: Damage { line: 3, problem: :wrong_cell_count(2, 3) },
+    damage: Damage { line: 3, problem: :wrong_cell_count(2, 3), .. },
   }
 }
 

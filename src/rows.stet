@@ -1,8 +1,9 @@
 // Reads a log's text: a header that names the columns, and then a row for each sample.
 import ./decimals
+import ./formats { Format, Names }
 import ./grid { Grid }
 import ./samples { Sample, Samples, is_reading, max_magnitude }
-import ./units { Column }
+import ./units { Column, Units }
 
 pub type Problem =
   | missing_column(Column)
@@ -16,65 +17,81 @@ pub type Problem =
   | current_may_be_cut
 
 // `line` counts from 1, in the text that was being read.
-pub data Damage { line: Int, problem: Problem }
+pub data Damage { line: Int, problem: Problem, columns: Names = formats.standard.columns }
+
+fn Damage.name(self, column: Column) -> Text { @columns.of(column).utf8_lossy() }
 
 pub fn Damage.message(self) -> Text {
   reason = match @problem {
-    :missing_column(column) => "the header has no {column.name} column"
-    :repeated_column(column) => "the header has more than one {column.name} column"
+    :missing_column(column) => "the header has no {@name(column)} column"
+    :repeated_column(column) => "the header has more than one {@name(column)} column"
     :lone_cr => "it ends in CR alone, and not in LF or CR LF"
     :unclosed_quote => "a quote isn't closed"
     :wrong_cell_count(found, expected) => "expected {expected} fields, but found {found}"
-    :not_a_number(column) => "{column.name} isn't a number"
-    :out_of_range(column) => "{column.name} is too large to be a reading"
-    :time_goes_back => "time_s goes backward"
-    :current_may_be_cut => "current_a may be cut short: if it's whole, add a newline"
+    :not_a_number(column) => "{@name(column)} isn't a number"
+    :out_of_range(column) => "{@name(column)} is too large to be a reading"
+    :time_goes_back => "{@name(:time_s)} goes backward"
+    :current_may_be_cut => "{@name(:current_a)} may be cut short: if it's whole, add a newline"
   }
 
   "line {@line}: {reason}"
 }
 
-// How many cells a row has, and which of them matter.
-pub type Layout { width: Size, time: Size, current: Size, voltage: Size }
+// How many cells a row has, which of them matter, and their units. A row has commas and points by
+// the time that it's read, whatever the tester wrote.
+pub type Layout { width: Size, time: Size, current: Size, voltage: Size, pub readonly units: Units }
   where time < width, current < width, voltage < width
 
 pub fn Layout.has_current_last(self) -> Bool { @current == @width - 1 }
 
-pub fn parse_header(line: [u8]) -> Layout {
+pub fn parse_header(line: [u8], format: Format = formats.standard, number: Int = 1) -> Layout {
   {
-    names = split_cells(line.strip_prefix("\u{feff}") else line)
+    names = names_in(line, format)
 
     // Rows that follow a CR would pass for more names, and leave the log empty. A CR with no
     // numbers beside it is harmless, as when a column was added to lines that ended in CR LF.
-    has_rows = line.trim().has('\r') and names.any(name => name.to_float() is not none)
-    if has_rows { fail Problem.lone_cr }
+    if line.trim().has('\r') and has_numbers(line, format) { fail Problem.lone_cr }
 
     Layout {
       width: names.size,
-      time: find_column(names, :time_s),
-      current: find_column(names, :current_a),
-      voltage: find_column(names, :voltage_v),
+      time: find_column(names, format, :time_s),
+      current: find_column(names, format, :current_a),
+      voltage: find_column(names, format, :voltage_v),
+      units: format.units,
     }
   } catch problem {
-    fail Damage { line: 1, problem }
+    fail Damage { line: number, problem, columns: format.columns }
   }
 }
 
-fn find_column(names: [[u8]], column: Column) -> Size {
-  if names.count(name => name.equals_no_case_ascii(column.name)) > 1 {
+fn names_in(line: [u8], format: Format) -> List<[u8]> {
+  from line
+
+  split_cells(line.strip_prefix("\u{feff}") else line, format.punctuation.separator.byte)
+}
+
+fn has_numbers(line: [u8], format: Format) -> Bool {
+  var row = copy line
+  format.punctuation.standardize(edit row)
+  names_in(row, formats.standard).any(cell => cell.to_float() is not none)
+}
+
+fn find_column(names: [[u8]], format: Format, column: Column) -> Size {
+  wanted = format.columns.of(column)
+  if names.count(name => name.equals_no_case_ascii(wanted)) > 1 {
     fail Problem.repeated_column(column)
   }
 
-  names.find_where(name => name.equals_no_case_ascii(column.name))
+  names.find_where(name => name.equals_no_case_ascii(wanted))
     else fail Problem.missing_column(column)
 }
 
 // Returns a line's cells, without the spaces and quotes around them.
-fn split_cells(line: [u8]) -> List<[u8]> {
+fn split_cells(line: [u8], separator: u8 = ',') -> List<[u8]> {
   var cells = List<[u8]>(), start: Size = 0, is_quoted = false
   for at, byte in line {
     if byte == '"' { is_quoted = not is_quoted }
-    if byte == ',' and not is_quoted {
+    if byte == separator and not is_quoted {
       cells.push(unquoted(line[start..at].trim()))
       start = at + 1
     }
@@ -87,10 +104,10 @@ fn split_cells(line: [u8]) -> List<[u8]> {
 
 fn unquoted(cell: [u8]) -> [u8] { cell.strip_prefix("\"")?.strip_suffix("\"") else cell }
 
-fn parse_reading(cell: [u8], column: Column) -> F64 {
+fn Layout.parse_reading(self, cell: [u8], column: Column) -> F64 {
   claim if succeeds { result.abs() <= max_magnitude }
 
-  reading = cell.to_float() else fail Problem.not_a_number(column)
+  reading = @units.parse(cell, column) else fail Problem.not_a_number(column)
   if is_reading(reading) { reading } else { fail Problem.out_of_range(column) }
 }
 
@@ -100,9 +117,9 @@ fn Layout.parse_row(self, line: [u8]) -> Sample {
   cells = split_cells(line)
   if cells.size != @width { fail Problem.wrong_cell_count(cells.size, @width) }
   Sample {
-    time: parse_reading(cells[@time], :time_s),
-    current: parse_reading(cells[@current], :current_a),
-    voltage: parse_reading(cells[@voltage], :voltage_v),
+    time: @parse_reading(cells[@time], :time_s),
+    current: @parse_reading(cells[@current], :current_a),
+    voltage: @parse_reading(cells[@voltage], :voltage_v),
   }
 }
 
@@ -171,27 +188,32 @@ fn Layout.parse_by_column(self, text: [u8]) -> Rows? {
   }
 
   cells = try Grid.of(text, @width)
-  times = try parse_column(text, cells, @time)
-  currents = try parse_column(text, cells, @current)
-  voltages = try parse_column(text, cells, @voltage)
+  times = try @parse_column(text, cells, @time, :time_s)
+  currents = try @parse_column(text, cells, @current, :current_a)
+  voltages = try @parse_column(text, cells, @voltage, :voltage_v)
   samples = Samples.of_columns(times, currents, voltages)
   if samples.goes_back() { return none }
   Rows { samples, lines: cells.rows, first_sample_line: 1 }
 }
 
-fn parse_column(text: [u8], cells: Grid, column: Size) -> List<F64>? {
+fn Layout.parse_column(self, text: [u8], cells: Grid, cell: Size, column: Column) -> List<F64>? {
   claim if result is some(values) {
     values.size == cells.rows and every value in values { value.abs() <= 1e15 }
   }
 
   var values = List.filled(cells.rows, 0.0)
-  decimals.parse_all(text, edit values, row => cells.bounds(text, row, column))
+  match @units.scale(column) {
+    some(scale) =>
+      decimals.parse_all(text, edit values, scale, row => cells.bounds(text, row, cell))
+    none => values.fill(F64.nan())
+  }
+
   if are_readings(values) { return values }
 
   for row in 0..values.size {
     if not values[row].is_nan() { continue }
-    (from, to) = cells.bounds(text, row, column)
-    values[row] = try unquoted(text[from..to].trim()).to_float()
+    (from, to) = cells.bounds(text, row, cell)
+    values[row] = try @units.parse(unquoted(text[from..to].trim()), column)
   }
 
   if are_readings(values) { values } else { none }

@@ -1,3 +1,5 @@
+import ./punctuation { Punctuation }
+
 const header = "time_s,current_a,voltage_v"
 
 fn read(names: Str, text: Str) -> List<(F64, F64, F64)> {
@@ -79,10 +81,15 @@ const shuffled = "voltage_v,note,time_s,current_a"
 test "regular text is read by column, just as it is by line" (
   cells: List<(Spelling, Spelling)>,
   is_windows: Bool,
+  in_units: Units,
 ) {
   text = regular_text(cells, if is_windows { "\r\n" } else { "\n" })
   layout = parse_header(shuffled)
   expect layout.parse_by_column(text) == layout.parse_by_line(text)
+  if in_units.time == :clock { return }
+
+  scaled = Layout { ..layout, units: in_units }
+  expect scaled.parse_by_column(text) == scaled.parse_by_line(text)
 }
 
 test "changing any byte has the same effect either way" {
@@ -99,4 +106,43 @@ test "changing any byte has the same effect either way" {
 test "a short number can be out of range too" {
   expect refusal(header, "0,1,3\n0,1,3\n0,1,3\n1,9999999999999999,3\n")
     == "line 4: current_a is too large to be a reading"
+}
+
+const tester = Format {
+  name: "tester",
+  columns: Names { time: concat(["T, total"]), current: concat(["I"]), voltage: concat(["U"]) },
+  units: Units { time: :clock, current: :microampere, voltage: :millivolt, charge: :negative },
+  punctuation: Punctuation { separator: :semicolon, decimal: :comma },
+}
+
+test "a format's columns are found by its names, and are read in its units" {
+  layout = parse_header("\u{feff}u; t, TOTAL ;\"a;b\";\"I\"\r\n", tester)
+  text = "4200,1:00:00.5,,-130\n3000.5, \"125:03:07\",x,1.3e2\n"
+  expect layout.parse_by_column(text) == layout.parse_by_line(text)
+  found = layout.parse_rows(text).samples
+  expect (found.times, found.currents, found.voltages)
+    == ([3600.5, 450_187.0], [0.00013, -0.00013], [4.2, 3.0005])
+}
+
+test "the limit on a reading is in seconds, amperes and volts" {
+  layout = parse_header("T, total;I;U", tester)
+  expect layout.parse_rows("277777777777:46:40,1e21,1e18\n").problem is none
+  expect layout.parse_rows("277777777777:46:41,1,1\n").problem == :out_of_range(:time_s)
+  expect layout.parse_rows("{"9".repeat(30)}:00:00,1,1\n").problem == :out_of_range(:time_s)
+  expect layout.parse_rows("0:00:00,1.1e21,1\n").problem == :out_of_range(:current_a)
+}
+
+test "a format's header is damaged as any other is, under its own names" {
+  (line, reason) = each(
+    ("T, total;I;U;i", "the header has more than one I column"),
+    ("T, total;I;U;x\r0:00:00;1,5;3,5;x\r", "it ends in CR alone, and not in LF or CR LF"),
+  )
+  message = {
+    _ = parse_header(line, tester, 7)
+    "accepted"
+  } catch damage {
+    damage.message()
+  }
+
+  expect message == "line 7: {reason}"
 }

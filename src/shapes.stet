@@ -10,6 +10,7 @@ import cpu/simd512
 import ./digits { Batch, Form, batch_rows, record_bytes }
 import ./rows { Layout }
 import ./samples { Samples }
+import ./units
 
 const block = 64
 
@@ -40,7 +41,7 @@ fn Shape.of(line: [u8], layout: Layout) -> Shape? {
   proved require is_one_line(line)
   claim if result is some(shape) { shape.is_safe(layout) }
 
-  if not layout.is_sound(line) { return none }
+  if layout.units != units.Units {} or not layout.is_sound(line) { return none }
   newline = line.size - 1
   var shape = Shape {
     sources: [u8(newline); record_bytes],

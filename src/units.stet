@@ -37,6 +37,9 @@ pub data Units {
 // A reading is the number that's written, times `factor`, over ten to the power of `places`.
 pub data Scale { factor: Factor = 1, places: Places = 0, is_negated: Bool = false }
 
+// Whether it changes nothing but a sign.
+pub fn Scale.is_one(self) -> Bool { @factor == 1 and @places == 0 }
+
 // Returns none for clock times, which aren't written as one number.
 pub fn Units.scale(self, column: Column) -> Scale? {
   match column {
@@ -51,8 +54,7 @@ pub fn Units.scale(self, column: Column) -> Scale? {
 // sign is turned like any other, since it's all that is left of a current that was cut short.
 pub fn Units.parse(self, cell: [u8], column: Column) -> F64? {
   scale = @scale(column) else return parse_clock(cell)
-  is_plain = scale.factor == 1 and scale.places == 0
-  value = try if is_plain { cell.to_float() } else { scale.rewrite(cell)?.to_float() }
+  value = try if scale.is_one() { cell.to_float() } else { scale.rewrite(cell)?.to_float() }
   if scale.is_negated { -value } else { value }
 }
 

@@ -2,6 +2,9 @@
 // so the samples of a long log are never all in memory.
 import cores
 import io
+import ./formats { Format }
+import ./headers
+import ./punctuation { Punctuation }
 import ./rows { Damage, Layout, Problem, Rows }
 import ./samples { Sample, Samples }
 import ./shapes { Shapes }
@@ -77,11 +80,12 @@ fn Source.after_newline(self, from: Size, to: Size) -> Size? {
 
 fn Source.end_of_line(self, from: Size) -> Size { @after_newline(from, @size) else @size }
 
-fn Source.ends_in_number(self) -> Bool {
+fn Source.ends_in_number(self, marks: Punctuation) -> Bool {
   require @size > 0
 
   var last = [u8(0)]
   @read(@size - 1, edit last)
+  marks.standardize(edit last)
   last[0].is_digit() or last[0] == '.'
 }
 
@@ -246,24 +250,39 @@ fn Piece.finish<T>(edit self, summarize: fn(edit Timeline) -> T) -> T {
 // An open log, whose header is sound.
 pub type Log {
   source: Source,
+  format: Format,
   layout: Layout,
+  header_line: Int,
+  start: Size,            // where the header begins
   ends_in_current: Bool,  // nothing follows the last current's digits, so some may be missing
-} where source.size > 0
+} where start < source.size
 
-pub fn open(path: Path) -> Log {
+pub fn open(path: Path, described: [Format] = []) -> Log {
   file = io.open(path)
   stat = file.stat()
   if stat.kind == :folder { fail file.error(:is_folder) }
   if stat.kind != :file { fail file.error(:not_file) }
   source = Source { file, size: stat.size }
-  var header = List.filled(source.end_of_line(0), u8(0))
-  source.read(0, edit header)
-  layout = rows.parse_header(header)
-  Log { source, layout, ends_in_current: layout.has_current_last() and source.ends_in_number() }
+  var start: Size = 0
+  for number in 1..=headers.max_line {
+    var line = List.filled(source.end_of_line(start) - start, u8(0))
+    source.read(start, edit line)
+    if headers.format_of(line, number, described) is some(format) {
+      layout = rows.parse_header(line, format, number)
+      ends_in_current = layout.has_current_last() and source.ends_in_number(format.punctuation)
+      return Log { source, format, layout, header_line: number, start, ends_in_current }
+    }
+
+    start += line.size
+    if start == source.size { break }
+  }
+
+  fail Damage { line: 1, problem: :no_format_fits }
 }
 
 // What's wrong with the way that the log ends, given all of its steps. A discharge's -0.001 that
-// was cut to -0.0 reads as a rest, which mustn't be the only sign that the discharge is over.
+// was cut to -0.0 reads as a rest, which mustn't be the only sign that the discharge is over. If
+// the tester's signs are the other way round, its 0.0 has become -0.0 by now.
 fn Log.problem_at_end(self, all: [Step]) -> Problem? {
   [.., before, last] = all else return none
   is_lone_rest = last.kind == :rest and last.last == last.first + 1
@@ -333,6 +352,7 @@ fn Log.piece(self, from: Size, to: Size, thresholds: Thresholds, chunk_bytes: Si
     }
 
     size = @source.read_lines(at, end, edit capacity, edit buffer)
+    @format.punctuation.standardize(edit buffer[at % read_alignment..][..size])
     piece.add_lines(buffer[at % read_alignment..], size, edit known, edit shaped)
     prove every contents: List<u8> {
       if @source.holds(contents) and contents[at - 1] == '\n' {
@@ -357,7 +377,7 @@ data Job { log: Size, from: Size, to: Size }
 fn jobs_for(all: [Log], piece_bytes: Size) -> List<Job> {
   require piece_bytes > 0
 
-  // They cover each log in turn, from its first byte to its last, with no gap and no overlap.
+  // They cover each log in turn, from its header to its last byte, with no gap and no overlap.
   claim every job in result {
     job.log < all.size and job.from < job.to <= all[job.log].source.size
   }
@@ -367,10 +387,10 @@ fn jobs_for(all: [Log], piece_bytes: Size) -> List<Job> {
 
   var jobs = List<Job>()
   for position, log in all {
-    var from: Size = 0
+    var from = log.start
     while from < log.source.size {
       invariant next_start(all, jobs)
-        == if from < log.source.size { (position, from) } else { (position + 1, 0) }
+        == if from < log.source.size { (position, from) } else { start_of(all, position + 1) }
 
       to = min(from + piece_bytes, log.source.size)
       jobs.push(Job { log: position, from, to })
@@ -383,9 +403,12 @@ fn jobs_for(all: [Log], piece_bytes: Size) -> List<Job> {
 
 // The log and the offset that come after these jobs.
 spec fn next_start(all: [Log], jobs: [Job]) -> (Int, Int) {
-  last = jobs.last() else return (0, 0)
-  if all.get(last.log)?.source.size == last.to { (last.log + 1, 0) } else { (last.log, last.to) }
+  last = jobs.last() else return start_of(all, 0)
+  is_whole = all.get(last.log)?.source.size == last.to
+  if is_whole { start_of(all, last.log + 1) } else { (last.log, last.to) }
 }
+
+spec fn start_of(all: [Log], log: Int) -> (Int, Int) { (log, all.get(log)?.start else 0) }
 
 // `log` is the position of the log that's damaged.
 pub data DamagedLog { log: Size, damage: Damage }
@@ -419,8 +442,8 @@ pub fn read_all<T: Copy + Owned>(
         }
 
         if (progress.unfinished.problem else at_end) is some(problem) {
-          header_lines = 1
-          damage = Damage { line: header_lines + progress.unfinished.lines, problem }
+          line = all[job.log].header_line + progress.unfinished.lines
+          damage = Damage { line, problem, columns: all[job.log].format.columns }
           fail DamagedLog { log: job.log, damage }
         }
 
@@ -434,9 +457,14 @@ pub fn read_all<T: Copy + Owned>(
   }
 }
 
-pub fn read(path: Path, thresholds: Thresholds, sizes: Sizes = Sizes {}) -> Timeline {
+pub fn read(
+  path: Path,
+  thresholds: Thresholds,
+  sizes: Sizes = Sizes {},
+  described: [Format] = [],
+) -> Timeline {
   var timelines = read_all(
-    [open(path)],
+    [open(path, described)],
     thresholds,
     sizes,
     (_, edit timeline) => replace(edit timeline, Timeline.new()),

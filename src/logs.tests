@@ -1,6 +1,8 @@
 import random
 import system { FakeDisk }
 import ./cycles { Protocol }
+import ./formats { Names }
+import ./units { Units }
 
 with Fs, Disk, FileInfo, FileControl = FakeDisk.new()
 
@@ -56,8 +58,8 @@ test "the first damaged line is named, wherever the pieces end" {
   }
 }
 
-// Each format is read by shape, by column, or only by line.
-const formats: List<Str> = [
+// Each style is read by shape, by column, or only by line.
+const row_styles: List<Str> = [
   "@.5,0.25,3.5\n",
   "@.5,-2.5E-01,3.5e+0\r\n",
   "@.5,\"0\", 4\n",
@@ -66,9 +68,9 @@ const formats: List<Str> = [
 ]
 
 test "a log with any byte damaged is refused or read just as the plain reader would" (seed: u32) {
-  var rng = random.new(seed), body = List<u8>(), format = formats[0]
+  var rng = random.new(seed), body = List<u8>(), format = row_styles[0]
   for row in 0..2 + rng.below(300) {
-    if rng.chance(0.02) { format = formats[rng.below(formats.size)] }
+    if rng.chance(0.02) { format = row_styles[rng.below(row_styles.size)] }
     body.extend(format.replace("@", "{1000 + row}"))
   }
 
@@ -247,4 +249,83 @@ test "a log is read as far as it went when it was opened, and is refused if it s
     reason: :changed,
     ..,
   }
+}
+
+fn format_named(name: Str, time: Str, take in_units: Units, marks: Punctuation) -> Format {
+  columns = Names { time: concat([time]), current: concat(["I, A"]), voltage: concat(["U.1"]) }
+  Format { name, columns, units: in_units, punctuation: marks }
+}
+
+const tabs = Punctuation { separator: :tab }
+
+const testers: List<Format> = [
+  format_named("minutes", "min", Units { time: :minute }, tabs),
+  format_named("hours", "h", Units { time: :hour }, tabs),
+  format_named("also hours", "H", Units { time: :hour }, tabs),
+  format_named("semicolons", "min", Units {}, Punctuation { separator: :semicolon }),
+]
+
+// Returns when the log ends, or why it's refused.
+fn outcome(text: [u8], described: [Format] = testers, sizes: Sizes = Sizes {}) -> Text {
+  Fs.files["log.csv"] = text
+  found = read("log.csv", thresholds, sizes, described) catch Damage(damage) {
+    return damage.message()
+  }
+
+  "{found.steps.last()?.end.time else -1.0}"
+}
+
+const in_minutes = "min\tI, A\tU.1\n0\t1\t3\n1.5\t1\t3\n"
+const in_seconds = "time_s,current_a,voltage_v\n0,1,3\n7,1,3\n"
+
+test "the lines above a header may hold any bytes, and count toward a line's number" (
+  above: List<List<u8>>,
+  piece_bytes: PieceBytes,
+  chunk_bytes: ChunkBytes,
+) {
+  preamble = above.flat_map(line => concat([line, "\n"]))
+
+  // The generator knows this file's strings, and may draw a header, which isn't above one.
+  is_header = preamble.lines().any(line => {
+    (testers + [formats.standard]).any(format => rows.has_columns(line, format))
+  })
+
+  if is_header { return }
+  sizes = Sizes { piece: piece_bytes, chunk: chunk_bytes }
+  expect outcome(concat([preamble, in_minutes]), sizes: sizes) == "90"
+  expect outcome(concat([preamble, in_minutes, "1\t1\t3\n"]), sizes: sizes)
+    == "line {preamble.count(byte => byte == '\n') + 4}: min goes backward"
+}
+
+test "a header is looked for in the first 1,000 lines" {
+  expect outcome("\n".repeat(999) + in_minutes) == "90"
+  expect outcome("\n".repeat(1000) + in_minutes) == "line 1: no format fits this log"
+}
+
+test "the header is the first line that has all three columns of one format" {
+  near_miss = each("min\tI, A", "min\tI, A;U.1", "min\tI, A\tU.1\t2\" cell", "\n{in_seconds}")
+  expect outcome("{near_miss}\n{in_minutes}") == "90"
+  expect outcome("{in_minutes}h\tI, A\tU.1\n") == "line 4: min isn't a number"
+  expect outcome("min;I, A;U.1\n{in_minutes}") == "line 2: expected 3 fields, but found 1"
+  expect outcome("Title\nmin\tI, A\tU.1") == "-1"
+}
+
+test "the standard header is read on line 1, unless a format fits it" {
+  expect outcome(in_seconds) == "7"
+  expect outcome("{in_seconds}{in_minutes}") == "line 4: expected 3 fields, but found 2"
+  expect outcome("time_s,{in_seconds}") == "line 1: the header has more than one time_s column"
+  expect outcome(in_seconds, [Format { ..formats.standard, units: Units { time: :minute } }])
+    == "420"
+}
+
+test "a log that fits no format, or two, is refused" {
+  expect outcome(each("", "\n", "time_s,current_a\n0,1\n", "\n{in_seconds}"))
+    == "line 1: no format fits this log"
+  expect outcome("\nh\tI, A\tU.1\n{in_minutes}")
+    == "line 2: the header fits both hours and also hours"
+  expect outcome("h\tmin\tI, A\tU.1\n") == "line 1: the header fits both minutes and hours"
+}
+
+test "a row of empty cells is damage, even if its separators are tabs" {
+  expect outcome("{in_minutes} \r\n\t\t\n") == "line 5: min isn't a number"
 }

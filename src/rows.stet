@@ -6,6 +6,8 @@ import ./samples { Sample, Samples, is_reading, max_magnitude }
 import ./units { Column, Units }
 
 pub type Problem =
+  | no_format_fits
+  | fits_both(first: Text, second: Text)
   | missing_column(Column)
   | repeated_column(Column)
   | lone_cr
@@ -23,6 +25,8 @@ fn Damage.name(self, column: Column) -> Text { @columns.of(column).utf8_lossy() 
 
 pub fn Damage.message(self) -> Text {
   reason = match @problem {
+    :no_format_fits => "no format fits this log"
+    :fits_both(first, second) => "the header fits both {first} and {second}"
     :missing_column(column) => "the header has no {@name(column)} column"
     :repeated_column(column) => "the header has more than one {@name(column)} column"
     :lone_cr => "it ends in CR alone, and not in LF or CR LF"
@@ -62,6 +66,11 @@ pub fn parse_header(line: [u8], format: Format = formats.standard, number: Int =
   } catch problem {
     fail Damage { line: number, problem, columns: format.columns }
   }
+}
+
+pub fn has_columns(line: [u8], format: Format) -> Bool {
+  names = names_in(line, format) catch _ { return false }
+  Column.all.all(column => names.any(name => name.equals_no_case_ascii(format.columns.of(column))))
 }
 
 fn names_in(line: [u8], format: Format) -> List<[u8]> {

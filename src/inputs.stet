@@ -4,6 +4,7 @@ import printf
 import ./cells { Cell }
 import ./copies { Originals }
 import ./cycles { Protocol }
+import ./formats { Format }
 import ./links
 import ./logs
 import ./recipes { Recipe }
@@ -14,6 +15,7 @@ import ./steps { Thresholds, Timeline }
 const max_open_logs = 64
 
 pub data BadInput { message: Text }
+pub data BadFormats { message: Text }
 
 // A link that leads out of its folder, by its name in the study.
 pub data OutwardLink { name: Text }
@@ -22,9 +24,18 @@ fn damaged(name: Str, damage: rows.Damage) -> BadInput {
   BadInput { message: "{name}: {damage.message()}" }
 }
 
+// A mistake is reported under `name`.
+pub fn read_formats(path: Path, name: Str) -> List<Format> {
+  formats.parse(io.read(path)) catch formats.Mistake(mistake) {
+    fail BadFormats { message: "{name}: line {mistake.line}: {mistake.reason}" }
+  }
+}
+
 // A damaged log is reported under `name`.
-pub fn read_log(path: Path, name: Str, thresholds: Thresholds) -> Timeline {
-  logs.read(path, thresholds) catch rows.Damage(damage) { fail damaged(name, damage) }
+pub fn read_log(path: Path, name: Str, thresholds: Thresholds, described: [Format]) -> Timeline {
+  logs.read(path, thresholds, described: described) catch rows.Damage(damage) {
+    fail damaged(name, damage)
+  }
 }
 
 pub type Ignored =
@@ -39,10 +50,15 @@ pub data Study { recipes: List<Recipe> = [], ignored: List<Ignored> = [] }
 data Entry { path: Path, name: Text, recipe: Size }
 
 // Reads every FOLDER/RECIPE/CELL.csv. If several things are wrong, it reports the first by name.
-pub fn read_study(folder: Path, thresholds: Thresholds, protocol: Protocol) -> Study {
+pub fn read_study(
+  folder: Path,
+  thresholds: Thresholds,
+  protocol: Protocol,
+  described: [Format] = [],
+) -> Study {
   var study = Study {}, entries = List<Entry>()
   study.list(folder, edit entries) catch error {
-    study.read_cells(entries, thresholds, protocol)
+    study.read_cells(entries, thresholds, protocol, described)
     fail error
   }
 
@@ -50,14 +66,20 @@ pub fn read_study(folder: Path, thresholds: Thresholds, protocol: Protocol) -> S
     fail BadInput { message: "no logs were found: they go in FOLDER/RECIPE/CELL.csv" }
   }
 
-  study.read_cells(entries, thresholds, protocol)
+  study.read_cells(entries, thresholds, protocol, described)
   study
 }
 
-fn Study.read_cells(edit self, entries: [Entry], thresholds: Thresholds, protocol: Protocol) {
+fn Study.read_cells(
+  edit self,
+  entries: [Entry],
+  thresholds: Thresholds,
+  protocol: Protocol,
+  described: [Format],
+) {
   var done: Size = 0
   while done < entries.size {
-    for cell in take read_some(entries[done..], thresholds, protocol) {
+    for cell in take read_some(entries[done..], thresholds, protocol, described) {
       @recipes[entries[done].recipe].cells.push(cell)
       done += 1
     }
@@ -114,16 +136,21 @@ fn Seen.add(edit self, path: Path, name: Str) -> Ignored? {
 
 // Reads the first log, together with as many of the next as it can open. One that won't open comes
 // first in the next call, which reports why, or succeeds if too many files were open.
-fn read_some(entries: [Entry], thresholds: Thresholds, protocol: Protocol) -> List<Cell> {
+fn read_some(
+  entries: [Entry],
+  thresholds: Thresholds,
+  protocol: Protocol,
+  described: [Format],
+) -> List<Cell> {
   require entries.size > 0
 
   var opened = List<logs.Log>()
-  opened.push(logs.open(entries[0].path) catch rows.Damage(damage) {
+  opened.push(logs.open(entries[0].path, described) catch rows.Damage(damage) {
     fail damaged(entries[0].name, damage)
   })
 
   for entry in entries[1..].first_items(max_open_logs - 1) {
-    opened.push(logs.open(entry.path) catch _ { break })
+    opened.push(logs.open(entry.path, described) catch _ { break })
   }
 
   logs.read_all(opened, thresholds, logs.Sizes {}, (at, edit timeline) => {

@@ -3,24 +3,33 @@ import cli
 import io
 import system
 import ./exports
-import ./inputs { BadInput, OutwardLink, read_log }
+import ./inputs { BadFormats, BadInput, OutwardLink, read_log }
 import ./options { Options }
 import ./recipes
 import ./report
 
 fn run(given: Options) -> Text {
+  described = match given.formats {
+    some(file) => inputs.read_formats(file.path(), file.text())
+    none => []
+  }
+
   match given.command {
     :steps(log, listing) => {
-      timeline = read_log(log.path(), log.text(), given.thresholds(listing.max_gap))
+      timeline = read_log(log.path(), log.text(), given.thresholds(listing.max_gap), described)
       exports.steps_csv(timeline.steps)
     }
     :cycles(log, cycling) => {
-      timeline = read_log(log.path(), log.text(), given.thresholds(cycling.max_gap))
+      timeline = read_log(log.path(), log.text(), given.thresholds(cycling.max_gap), described)
       exports.cycles_csv(timeline.steps, cycling.protocol())
     }
     :rank(folder, cycling, ranking) => {
-      study =
-        inputs.read_study(folder.path(), given.thresholds(cycling.max_gap), cycling.protocol())
+      study = inputs.read_study(
+        folder.path(),
+        given.thresholds(cycling.max_gap),
+        cycling.protocol(),
+        described,
+      )
       comparison = recipes.compare(study.recipes, ranking.through, ranking.accuracy())
       report.text(study.recipes, comparison, study.ignored, cycling.protocol())
     }
@@ -32,6 +41,7 @@ fn main() -> u8 {
   output = run(given) catch e {
     return match e {
       BadInput(bad) => io.report(1, "cycleff: {system.unquoted_line(bad.message)}")
+      BadFormats(bad) => io.report(2, "cycleff: {system.unquoted_line(bad.message)}")
       OutwardLink(link) => io.report(
         2,
         "cycleff: {system.unquoted_line(link.name)}: is a link that leads out of its folder",

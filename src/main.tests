@@ -972,3 +972,198 @@ test "a copy of a log isn't a replicate, unless it's in another recipe" with sce
     """
   expect_ranking(study, "--conditioning 1", expected)
 }
+
+const testers = """
+  # The lab's testers
+  [bench-1]
+  time = Run Time (h)
+  time_unit = h
+  current = I/mA
+  current_unit = mA
+  voltage = Ewe/V
+  voltage_unit = V
+  separator = tab
+
+  [bench-2]
+  time = Total Time
+  time_unit = clock
+  current = Current(uA)
+  current_unit = uA
+  voltage = Voltage(mV)
+  voltage_unit = mV
+  separator = semicolon
+  decimal = comma
+  charge = negative
+  extension = txt
+
+  [bench-3]
+  time = Minutes
+  time_unit = min
+  voltage = Volts
+  voltage_unit = V
+  current = Amps
+  current_unit = A
+  charge = negative
+
+  """
+
+// Runs a command with `--formats testers.ini`.
+fn expect_with_formats(
+  command: Str,
+  given: [LogFile],
+  expected: CommandResult,
+  ini: Str = testers,
+) {
+  files = given.map(log => (log.path[..], log.contents.bytes))
+  scenarios.run(main, autostart: false, files: files, () => {
+    write_file("testers.ini", ini)
+    expect run_command("{command} --formats testers.ini") == expected
+  })
+}
+
+fn refused(exit_code: Int, message: Str) -> CommandResult {
+  CommandResult { exit_code, stderr: "cycleff: {message}\n" }
+}
+
+test "an export is read below its preamble, and its hours convert exactly" with scenarios {
+  contents = """
+    Export of channel 7\r
+    Cell: 2" pouch, 25 °C\r
+    Plotted:\tRun Time (h)\tEwe/V\r
+    \r
+    Step\trun time (h)\tEwe/V\tNote\t"I/mA"\r
+    1\t0\t3\t\t500\r
+    1\t0.07\t4\ta, b\t5.0E+02\r
+    2\t0.14\t4\t\t0\r
+    3\t0.27\t3.5\t\t-250\r
+    3\t0.28\t3\t\t-250\r
+
+    """
+  stdout = """
+    step,kind,start_s,end_s,intervals,charge_mah,energy_mwh,end_a,end_v
+    1,charge,0,252,1,35,122.5,0.5,4
+    2,rest,252,504,1,0,0,0,4
+    3,discharge,504,1008,2,-35,-121.875,-0.25,3
+
+    """
+  expect_with_formats("steps log.csv", [LogFile { path: "log.csv", contents }], CommandResult {
+    stdout,
+  })
+}
+
+const clocked = """
+  Barcode;A-17
+  Record;Total Time;Current(uA);Voltage(mV)
+  1;99:58:20;-125000,0;3000,0
+  2;99:59:24;-125000,0;4000,0
+  3;99:59:24;125000,0;4000,0
+  4;100:00:24,5;125000,0;3000,0
+  5;100:00:24,5;-125000,0;3000,0
+  6;100:01:28,5;-125000,0;4000,0
+  7;100:01:28,5;125000,0;4000,0
+  8;100:02:32,25;125000,0;3000,0
+  9;100:02:40,25;0,0;3250,0
+
+  """
+
+const list_cycles = "--lower 3 --upper 4 --max-gap 64 --conditioning 1"
+
+test "an export may have clock times, decimal commas and a negative charge" with scenarios {
+  stdout = """
+    cycle,status,interruption,start_s,in_mah,out_mah,in_mwh,out_mwh,loss_mah,efficiency
+    1,conditioning,,359900,2.2222222222222223,2.100694444444444,7.777777777777778,7.352430555555555,0.12152777777777778,0.9453125
+    2,normal,,360024.5,2.2222222222222223,2.2135416666666665,7.777777777777778,7.747395833333333,0.008680555555555556,0.99609375
+
+    """
+  log = LogFile { path: "log.txt", contents: clocked }
+  expect_with_formats("cycles log.txt {list_cycles}", [log], CommandResult { stdout })
+}
+
+test "a point among decimal commas is damage, named by the file's line and the format's column"
+    with scenarios {
+  contents = clocked.replace("2;99:59:24;-125000,0;4000,0", "2;99:59:24;-125000,0;4.000")
+  expected = refused(1, "log.txt: line 4: Voltage(mV) isn't a number")
+  expect_with_formats("steps log.txt", [LogFile { path: "log.txt", contents }], expected)
+}
+
+test "with a negative charge, a last current with no minus sign may be cut short" with scenarios {
+  start = "Minutes,Volts,Amps\n0,3,-0.025\n1,4,-0.025\n1,4,0.025\n1.5,3.005,0.025\n1.75,3,"
+  command = "cycles log.csv {list_cycles}"
+  expected = refused(1, "log.csv: line 6: Amps may be cut short: if it's whole, add a newline")
+  for last in ["0.0", "0", "+0."] {
+    expect_with_formats(command, [LogFile { path: "log.csv", contents: "{start}{last}" }], expected)
+  }
+
+  with_tool(() => {
+    write_file("testers.ini", testers)
+    for whole in ["0.0\n", "-0.0"] {
+      write_file("log.csv", "{start}{whole}")
+      expect run_command("{command} --formats testers.ini").stdout.contains("1,conditioning,")
+    }
+  })
+}
+
+const hours_log = """
+  Channel 7
+  Run Time (h)\tI/mA\tEwe/V
+  0\t0.13\t3
+  10\t0.13\t4.2
+  10\t-0.13\t4.2
+  19\t-0.13\t3
+  19\t0.13\t3
+  29\t0.13\t4.2
+  29\t-0.13\t4.2
+  38.99\t-0.13\t3
+  38.99\t0.13\t3
+  48.99\t0.13\t4.2
+  48.99\t-0.13\t4.2
+  58.98\t-0.13\t3
+  58.98\t0\t3
+
+  """
+
+test "a header that fits two formats is refused" with scenarios {
+  fourth = """
+
+    [bench-4]
+    time = Run Time (h)
+    time_unit = h
+    current = I/mA
+    current_unit = A
+    voltage = Ewe/V
+    voltage_unit = V
+    separator = tab
+
+    """
+  log = LogFile { path: "log.csv", contents: hours_log }
+  expected = refused(1, "log.csv: line 2: the header fits both bench-1 and bench-4")
+  expect_with_formats("steps log.csv", [log], expected, "{testers}{fourth}")
+}
+
+const seconds_log = """
+  time_s,current_a,voltage_v
+  0,0.00013,3
+  36000,0.00013,4.2
+  36000,-0.00013,4.2
+  68400,-0.00013,3
+  68400,0.00013,3
+  104400,0.00013,4.2
+  104400,-0.00013,4.2
+  140364,-0.00013,3
+  140364,0.00013,3
+  176364,0.00013,4.2
+  176364,-0.00013,4.2
+  212328,-0.00013,3
+  212328,0,3
+
+  """
+
+test "a formats file that's mistaken or missing exits with 2, even if no log needs it"
+    with scenarios {
+  log = LogFile { path: "log.csv", contents: seconds_log }
+  expected = refused(2, "testers.ini: line 11: [bench-2] has no current_unit")
+  expect_with_formats("steps log.csv", [log], expected, testers.replace("current_unit = uA\n", ""))
+  with_tool(() => {
+    expect run_command("steps cell.csv --formats x") == refused(2, "\"x\": no such file or folder")
+  })
+}

@@ -10,6 +10,7 @@ type Volts = F64 where -1e15 <= it <= 1e15, "has to be from -1e15 to 1e15"
 // Integrates battery tester logs, and ranks electrolyte recipes by coulombic efficiency.
 pub data Options {
   rest_current: Amount = 0.000001,  // amperes, either way, up to which a cell is resting
+  formats: cli.File?,  // describes testers' own exports, so that they can be read as they are
   command: Command,
 }
 
@@ -57,7 +58,9 @@ pub Ranking is cli.Cli {
   gain_error as "--gain-error PPM", offset_error as "--offset-error AMPS"
 }
 
-pub Options is cli.Cli { rest_current as "--rest-current AMPS", command as "COMMAND" }
+pub Options is cli.Cli {
+  rest_current as "--rest-current AMPS", formats as "--formats FILE", command as "COMMAND"
+}
 
 pub fn Options.thresholds(self, max_gap: F64?) -> Thresholds {
   Thresholds { rest_current: @rest_current, max_gap: max_gap else F64.infinity() }

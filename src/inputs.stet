@@ -39,7 +39,8 @@ pub fn read_log(path: Path, name: Str, thresholds: Thresholds, described: [Forma
 }
 
 pub type Ignored =
-  | not_a_log(name: Text)
+  | not_a_csv(name: Text)
+  | not_a_log(name: Text)  // said in place of that, once formats are described
   | second_name(name: Text, first: Text)
   | same_contents(name: Text, first: Text)
 
@@ -49,7 +50,8 @@ pub data Study { recipes: List<Recipe> = [], ignored: List<Ignored> = [] }
 // A log that was found, and the position of its recipe.
 data Entry { path: Path, name: Text, recipe: Size }
 
-// Reads every FOLDER/RECIPE/CELL.csv. If several things are wrong, it reports the first by name.
+// Reads every FOLDER/RECIPE/CELL.csv, and those with a format's extension. If several things are
+// wrong, it reports the first by name.
 pub fn read_study(
   folder: Path,
   thresholds: Thresholds,
@@ -57,7 +59,7 @@ pub fn read_study(
   described: [Format] = [],
 ) -> Study {
   var study = Study {}, entries = List<Entry>()
-  study.list(folder, edit entries) catch error {
+  study.list(folder, described, edit entries) catch error {
     study.read_cells(entries, thresholds, protocol, described)
     fail error
   }
@@ -87,13 +89,13 @@ fn Study.read_cells(
 }
 
 // Adds the recipes in the folder, with no cells yet.
-fn Study.list(edit self, folder: Path, edit entries: List<Entry>) {
+fn Study.list(edit self, folder: Path, described: [Format], edit entries: List<Entry>) {
   for recipe_name in visible_names(folder) {
     recipe_folder: Path = "{folder}/{recipe_name}"
     shown_name = printf.replace_control_chars(recipe_name)
     if links.leads_out(folder, folder, recipe_name) { fail OutwardLink { name: shown_name } }
     if io.stat(recipe_folder)?.kind != :folder {
-      @ignored.push(:not_a_log(shown_name))
+      @ignored.push(other_file(shown_name, described))
       continue
     }
 
@@ -103,11 +105,13 @@ fn Study.list(edit self, folder: Path, edit entries: List<Entry>) {
     for file_name in visible_names(recipe_folder) {
       path: Path = "{recipe_folder}/{file_name}"
       name = "{shown_name}/{printf.replace_control_chars(file_name)}"
-      if not file_name.lower_ascii().ends_with(".csv") {
-        @ignored.push(:not_a_log(name))
-      } else if links.leads_out(folder, recipe_folder, file_name) {
-        fail OutwardLink { name }
-      } else if seen.add(path, name) is some(repeat) {
+      log_name = LogName.of(file_name, described) else {
+        @ignored.push(other_file(name, described))
+        continue
+      }
+
+      if links.leads_out(folder, recipe_folder, file_name) { fail OutwardLink { name } }
+      if seen.add(path, name, log_name) is some(repeat) {
         @ignored.push(repeat)
       } else {
         entries.push(Entry { path, name, recipe })
@@ -116,22 +120,44 @@ fn Study.list(edit self, folder: Path, edit entries: List<Entry>) {
   }
 }
 
+fn other_file(name: Str, described: [Format]) -> Ignored {
+  if described.is_empty() { :not_a_csv(name) } else { :not_a_log(name) }
+}
+
+// A log's file name, parted at its last dot. The extension is in lower case.
+data LogName { stem: Text, extension: Text }
+
+fn LogName.of(file_name: Str, described: [Format]) -> LogName? {
+  (stem, ending) = file_name.cut_last('.')
+  extension = (try ending).lower_ascii()
+  is_log = extension == "csv" or described.any(format => format.extension == extension)
+  if is_log { LogName { stem, extension } } else { none }
+}
+
 // A recipe's files so far. A link to a log, or a copy of one, would otherwise pass for a replicate
 // that agrees perfectly, and shrink the recipe's scatter.
 type Seen {
   first_names: Map<(Int, Int), Text> = Map(),  // by device and inode
   originals: Originals = Originals.new(),
+  by_stem: Map<Text, (Text, Text)> = Map(),  // the extension and name of the first cell with each
 }
 
 // Says which earlier file this one repeats, if any. What's missing, or isn't a file, is reported
-// when it's opened as a log.
-fn Seen.add(edit self, path: Path, name: Str) -> Ignored? {
+// when it's opened as a log. It fails for what may be an earlier cell, in another format.
+fn Seen.add(edit self, path: Path, name: Str, log_name: LogName) -> Ignored? {
   stat = try io.stat(path)
   file = (stat.device, stat.inode)
   if @first_names.get(file) is some(first) { return :second_name(name, first) }
   @first_names[file] = name
   if stat.kind != :file { return none }
-  :same_contents(name, try @originals.add(path, name, stat.size))
+  if @originals.add(path, name, stat.size) is some(first) { return :same_contents(name, first) }
+
+  (extension, first) = @by_stem.get_or_insert(log_name.stem, (log_name.extension, name))
+  if extension != log_name.extension {
+    fail BadInput { message: "{name}: may be the same cell as {first}" }
+  }
+
+  none
 }
 
 // Reads the first log, together with as many of the next as it can open. One that won't open comes

@@ -1167,3 +1167,140 @@ test "a formats file that's mistaken or missing exits with 2, even if no log nee
     expect run_command("steps cell.csv --formats x") == refused(2, "\"x\": no such file or folder")
   })
 }
+
+const clock_log = """
+  Barcode;A-17
+  Record;Total Time;Current(uA);Voltage(mV)
+  1;0:00:00;-130,0;3000,0
+  2;10:00:00;-130,0;4200,0
+  3;10:00:00;130,0;4200,0
+  4;19:00:00;130,0;3000,0
+  5;19:00:00;-130,0;3000,0
+  6;29:00:00;-130,0;4200,0
+  7;29:00:00;130,0;4200,0
+  8;38:59:24;130,0;3000,0
+  9;38:59:24;-130,0;3000,0
+  10;48:59:24;-130,0;4200,0
+  11;48:59:24;130,0;4200,0
+  12;58:58:48;130,0;3000,0
+  13;58:58:48;0,0;3000,0
+
+  """
+
+const minutes_log = """
+  Minutes,Volts,Amps
+  0,3,-0.00013
+  600,4.2,-0.00013
+  600,4.2,0.00013
+  1140,3,0.00013
+  1140,3,-0.00013
+  1740,4.2,-0.00013
+  1740,4.2,0.00013
+  2339.4,3,0.00013
+  2339.4,3,-0.00013
+  2939.4,4.2,-0.00013
+  2939.4,4.2,0.00013
+  3538.74,3,0.00013
+  3538.74,3,0
+
+  """
+
+const rank_exports = "rank study --lower 3 --upper 4.2 --max-gap 36000 --conditioning 1"
+  + " --taper 0.00013 --gain-error 10 --offset-error 0"
+
+fn in_study(name: Str, contents: Str) -> LogFile { LogFile { path: "study/{name}", contents } }
+
+test "a study may mix formats, even within a recipe" with scenarios {
+  poorer = hours_log.replace(".99", ".95").replace("58.98", "58.9")
+  study = [
+    in_study("a/1.csv", seconds_log),
+    in_study("a/2.csv", hours_log.replace("58.98", "58.979")),
+    in_study("a/notes.md", "Filled on Monday.\n"),
+    in_study("b/1.TXT", clock_log),
+    in_study("b/2.csv", minutes_log),
+    in_study("c/1.csv", poorer),
+    in_study("c/1.txt", poorer),
+    in_study("c/2.txt", clock_log.replace("59:24", "57:00").replace("58:48", "53:56,4")),
+  ]
+  stdout = """
+    Normal cycles, up to cycle 3, the last complete one of a/1.csv
+    rank  recipe  cells  cycles  efficiency %  loss ppm  ± ppm  scatter  tester
+    1=    a           2       4       99.8975    1025.0  337.6    317.7    20.0
+    1=    b           2       4       99.8975    1025.0  337.6    317.7    20.0
+    2     c           2       4       99.4975    5025.0  337.6    317.7    19.9
+
+    Tied at rank 1: a, b
+
+    Capacity in those cycles
+    recipe  mean mAh  fade %/cycle  ± %/cycle
+    a        1.29867        0.0050     0.0636
+    b        1.29867        0.0050     0.0636
+    c        1.29347        0.0050     0.0639
+
+    Conditioning cycles, which aren't ranked
+    recipe  first efficiency %  lost mAh
+    a                    90.00   0.13000
+    b                    90.00   0.13000
+    c                    90.00   0.13000
+
+    Left out
+    a/notes.md: isn't a log in a recipe's folder
+    c/1.txt: has the same contents as c/1.csv
+
+    """
+  expect_with_formats(rank_exports, study, CommandResult { stdout })
+}
+
+test "an export beside its rewritten log stops the ranking" with scenarios {
+  poorer = seconds_log.replace("364", "220")
+  study = [
+    in_study("a/1.csv", seconds_log),
+    in_study("a/1.txt", clock_log),
+    in_study("b/1.csv", poorer.replace("212328", "212040")),
+    in_study("b/2.csv", poorer.replace("212328", "212036.4")),
+  ]
+  expect_with_formats(rank_exports, study, refused(1, "a/1.txt: may be the same cell as a/1.csv"))
+}
+
+test "logs may be one cell only in one recipe, and if just their extensions differ" with scenarios {
+  (first, second, is_refused) = each(
+    ("a/1.TXT", "a/1.csv", true),
+    ("a/1.5.CSV", "a/1.5.txt", true),
+    ("a/1.CSV", "a/1.csv", false),
+    ("a/A.csv", "a/a.txt", false),
+    ("a/1.csv", "a/1.csv.txt", false),
+    ("a/1.csv", "a/1.md", false),
+    ("a/1.csv", "b/1.txt", false),
+  )
+  with_tool(() => {
+    write_file("testers.ini", testers)
+    write_file("study/{first}", seconds_log)
+    write_file("study/{second}", clock_log)
+    ranked = run_command("{rank_exports} --formats testers.ini")
+    if is_refused {
+      expect ranked == refused(1, "{second}: may be the same cell as {first}")
+    } else {
+      expect ranked.exit_code == 0
+    }
+  })
+}
+
+test "links have the same rules under any log's extension, and other files are listed"
+    with scenarios {
+  left_out = """
+    a/1.txt: is the same file as a/1.csv
+    a/txt: isn't a log in a recipe's folder
+    stray.txt: isn't a log in a recipe's folder
+
+    """
+  command = "{rank_exports} --formats testers.ini"
+  with_tool(() => {
+    write_file("testers.ini", testers)
+    for name in ["a/1.csv", "a/txt", "stray.txt"] { write_file("study/{name}", clock_log) }
+    file_details.make_symlink("1.csv", "study/a/1.txt")
+    expect run_command(command).stdout.ends_with(left_out)
+
+    file_details.make_symlink("../../cell.csv", "study/a/2.txt")
+    expect run_command(command) == refused(2, "a/2.txt: is a link that leads out of its folder")
+  })
+}

@@ -136,7 +136,8 @@ fn omissions(
 
   for file in ignored {
     notes.add(match file {
-      :not_a_log(name) => "{name}: isn't a .csv file in a recipe's folder\n"
+      :not_a_csv(name) => "{name}: isn't a .csv file in a recipe's folder\n"
+      :not_a_log(name) => "{name}: isn't a log in a recipe's folder\n"
       :second_name(name, first) => "{name}: is the same file as {first}\n"
       :same_contents(name, first) => "{name}: has the same contents as {first}\n"
     })

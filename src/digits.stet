@@ -12,6 +12,7 @@ part proofs/digits
 import masks
 import cpu/simd512
 import ./samples { Samples, is_reading }
+import ./units as scaling { Factor }
 
 pub const record_bytes = 64
 pub const max_digits = 16
@@ -39,13 +40,14 @@ const small_integers: u64 = 1 << 49
 pub fn digits_end(reading: Int) -> Int { max_digits * (reading + 1) }
 pub fn exponent_start(reading: Int) -> Int { 3 * max_digits + 4 * reading }
 
-// What the digits don't say. Each reading has 16 bits, for its sign and the digits after its point.
+// What the digits don't say. Each reading has 16 bits, for its sign and the digits after its point,
+// as they'd be in amperes or volts.
 pub type Form = u64
 
 const negative = 32
 
 pub fn form_of(reading: Int, places: Int, is_negative: Bool) -> Form {
-  require 0 <= reading < 3, 0 <= places <= max_digits
+  require 0 <= reading < 3, 0 <= places < negative
 
   u64(places + if is_negative { negative } else { 0 }) << (16 * reading)
 }
@@ -57,9 +59,10 @@ pub data Batch {
   records: List<u8> = List.filled(capacity * record_bytes, 0),
   forms: [Form; capacity] = [0; capacity],
   rows: RowCount = 0,
+  time_factor: Factor = 1,  // the seconds in the log's unit of time
 } where records.size == capacity * record_bytes
 
-// Writes the rows into `out` from `at` on, with exactly the readings that `to_float` gives, and
+// Writes the rows into `out` from `at` on, with exactly the readings that `Units.parse` gives, and
 // perhaps rubbish after them. It returns false if one of them isn't a reading.
 pub fn Batch.write_to(self, edit out: Samples, at: Size) -> Bool {
   claim if (old out).are_in_range(at) {
@@ -105,7 +108,15 @@ fn Batch.plain_reading(self, row: Size, reading: Size) -> F64? {
   }
 
   form = Int(u16.wrap(@forms[row] >> (16 * reading)))
-  magnitude = F64.from_decimal(integer, exponent - form % negative)
+  power = exponent - form % negative
+
+  // A ten goes into the power, or the product could overflow.
+  magnitude = if reading == 0 and @time_factor != 1 {
+    F64.from_decimal(integer * (@time_factor / 10), power + 1)
+  } else {
+    F64.from_decimal(integer, power)
+  }
+
   if not is_reading(magnitude) { return none }
   if form >= negative { -magnitude } else { magnitude }
 }
@@ -125,6 +136,7 @@ simd fn Batch.convert(self, edit times: [F64], edit currents: [F64], edit voltag
   simd512.enable()
   var doubts: u64 = 0, exponents = [i16(0); 32], forms = [u16(0); 32]
   var scales = Scales.of(exponents, forms)
+  factor = F64(@time_factor)
   for group in 0..@rows.ceil_div(lanes) {
     invariant scales.are_safe() and are_settled(times, currents, voltages, group * lanes, doubts)
 
@@ -164,6 +176,13 @@ simd fn Batch.convert(self, edit times: [F64], edit currents: [F64], edit voltag
 
         values[k] = quotient(F64(Int(integers[k])), divisors[k], inverses[k])
         all_bits[k] |= integers[k]
+      }
+
+      if reading == 0 and @time_factor != 1 {
+        for k in 0..lanes {
+          values[k] = scaled_quotient(F64(Int(integers[k])), factor, divisors[k], inverses[k])
+          all_bits[k] |= if is_reading(values[k]) { 0 } else { exact_integers }
+        }
       }
 
       edit column = if reading == 0 { times } else if reading == 1 { currents } else { voltages }
@@ -284,6 +303,16 @@ inline fn quotient(integer: F64, divisor: F64, inverse: F64) -> F64 {
 
   guess = integer * inverse
   remainder = (-guess).mul_add(divisor, integer)
+  remainder.mul_add(inverse, guess)
+}
+
+// Returns `integer * factor / divisor` in the same way. What the product loses to rounding is added
+// to the remainder, so the error has the same bound, and the same test covers it. A result that's
+// exactly a tie is too large to be a reading.
+inline fn scaled_quotient(integer: F64, factor: F64, divisor: F64, inverse: F64) -> F64 {
+  product = integer * factor
+  guess = product * inverse
+  remainder = (-guess).mul_add(divisor, product) + integer.mul_add(factor, -product)
   remainder.mul_add(inverse, guess)
 }
 

@@ -1,12 +1,15 @@
 import random
+import ./units { TimeUnit, Units }
 
 // A number, and how it's written.
 data Written { is_negative: Bool = false, digits: Text, places: Int = 0, exponent: Text = "+0" }
 
-fn Written.value(self) -> F64? {
+fn Written.value(self) -> F64? { @text().to_float() }
+
+fn Written.text(self) -> Text {
   point = @digits.size - @places
   sign = if @is_negative { "-" } else { "" }
-  "{sign}{@digits[..point]}.{@digits[point..]}e{@exponent}".to_float()
+  "{sign}{@digits[..point]}.{@digits[point..]}e{@exponent}"
 }
 
 fn Batch.write(edit self, row: Size, reading: Size, number: Written) {
@@ -90,16 +93,16 @@ test "the quotients that are nearest to a tie round as to_float does" {
 }
 
 // Scaled by a power of two into 2^53..2^54, a tie is an odd number. A quotient that's scaled so is
-// `miss / 5^places` from a whole number, for some whole `miss`. Returns every integer below 2^53
-// whose miss is small enough to bring it within 2^-96 of a tie.
-fn integers_near_ties(places: Int) -> List<Int> {
+// `miss / 5^places` from a whole number, for some whole `miss`. Returns every integer below
+// `limit` whose miss is small enough to bring it within 2^-96 of a tie.
+fn integers_near_ties(places: Int, limit: Int = Int(exact_integers)) -> List<Int> {
   modulus = Int(5).pow(places)
   most = modulus >> 42
   var found = List<Int>(), residue = 1
   for doublings in 1..=101 {
     residue = (residue + residue % 2 * modulus) / 2
     low = (i128(modulus) << 53) >> doublings
-    high = min((i128(modulus) << 54) >> doublings, i128(exact_integers) - 1)
+    high = min((i128(modulus) << 54) >> doublings, i128(limit) - 1)
     if low > high { continue }
     for miss in -most..=most {
       if miss == 0 { continue }
@@ -168,4 +171,82 @@ test "the edges of what's exact, and of what's a reading" {
   var numbers = List.filled(3, Written { digits: "1" })
   numbers[each(0..3)] = edge
   expect_as_to_float(numbers)
+}
+
+// Each number is a row's time. Returns whether they were all converted in lanes.
+fn expect_times_as_parsed(numbers: [Written], unit: TimeUnit) -> Bool {
+  var batch = Batch { time_factor: unit.seconds }, found = Samples.of([])
+
+  // A group is filled up, since a row with no places would send long integers the slow way.
+  for row in 0..numbers.size.round_up(lanes) {
+    batch.write(row, 0, numbers[row % numbers.size])
+    for reading in 1..3 {
+      batch.write(row, reading, Written { digits: "15", places: 1 })
+    }
+  }
+
+  expected =
+    numbers.map(number => Units { time: unit }.parse(number.text(), :time_s) else F64.nan())
+  are_readings = expected.all(is_reading)
+  expect batch.write_to(edit found, 0) == are_readings
+  if not are_readings { return false }
+  for row, time in expected {
+    expect (numbers[row], found.times[row].bits()) == (numbers[row], time.bits())
+    expect (found.currents[row], found.voltages[row]) == (1.5, 1.5)
+  }
+
+  found.overwrite(0, batch_rows, (edit times, edit currents, edit voltages) => {
+    batch.convert(edit times, edit currents, edit voltages) == 0
+  })
+}
+
+test "minutes and hours are converted exactly, and in lanes if they're usual" (seed: u32) {
+  var rng = random.new(seed)
+  unit = each(TimeUnit.minute, TimeUnit.hour)
+  var numbers = List.filled_by(1 + rng.below(batch_rows), _ => Written {
+    is_negative: rng.chance(0.5),
+    digits: "{rng.below(Int(exact_integers)) >> rng.below(if rng.chance(0.5) { 4 } else { 54 })}",
+    exponent: "-{5 + rng.below(max_exact_places - 4)}",
+  })
+
+  expect expect_times_as_parsed(numbers, unit)
+
+  size = if rng.chance(0.5) { max_digits } else { 1 + rng.below(max_digits) }
+  numbers[rng.below(numbers.size)] = Written {
+    digits: any_digits(edit rng, size),
+    places: rng.below(size + 1),
+    exponent: "{if rng.chance(0.7) { "-" } else { "+" }}{rng.below(25)}",
+  }
+
+  _ = expect_times_as_parsed(numbers, unit)
+}
+
+// A minute is 6 seconds with one place less, and an hour is 36 with two.
+test "every time in minutes or hours that's within 2^-96 of a tie rounds as it should" {
+  (unit, factor, tens) = each((TimeUnit.minute, 6, 1), (TimeUnit.hour, 36, 2))
+  var count = 0
+  for places in tens + 1..=max_exact_places {
+    numbers = integers_near_ties(places - tens, factor * Int(exact_integers))
+      .filter(product => product % factor == 0)
+      .map(product => Written { digits: "{product / factor}", exponent: "-{places}" })
+    count += numbers.size
+    for some_numbers in numbers.chunks(batch_rows) {
+      expect expect_times_as_parsed(some_numbers, unit)
+    }
+  }
+
+  // Hours have too few places left to come that near.
+  expect (count > 0) == (unit == :minute)
+}
+
+test "a time's range is judged in seconds" {
+  for (unit, written, is_in_range) in [
+    (TimeUnit.hour, "2777777777777777", true),
+    (TimeUnit.hour, "2777777777777778", false),
+    (TimeUnit.minute, "1666666666666666", true),
+    (TimeUnit.minute, "1666666666666667", false),
+  ] {
+    number = Written { digits: written, places: if unit == :hour { 4 } else { 2 } }
+    expect expect_times_as_parsed([number], unit) == is_in_range
+  }
 }

@@ -10,7 +10,7 @@ import cpu/simd512
 import ./digits { Batch, Form, batch_rows, record_bytes }
 import ./rows { Layout }
 import ./samples { Samples }
-import ./units
+import ./units { Column, Scale }
 
 const block = 64
 
@@ -35,13 +35,14 @@ data Shape {
   model: ProofOnly<List<u8>>,  // the line that it was learned from
 }
 
-// Returns none if the line is blank or damaged, or has more digits than a record holds.
+// Returns none if the line is blank or damaged, or has a clock time or more digits than a record
+// holds.
 fn Shape.of(line: [u8], layout: Layout) -> Shape? {
   require 1 <= line.size <= max_line_bytes
   proved require is_one_line(line)
   claim if result is some(shape) { shape.is_safe(layout) }
 
-  if layout.units != units.Units {} or not layout.is_sound(line) { return none }
+  if not layout.is_sound(line) { return none }
   newline = line.size - 1
   var shape = Shape {
     sources: [u8(newline); record_bytes],
@@ -66,7 +67,8 @@ fn Shape.of(line: [u8], layout: Layout) -> Shape? {
     if byte == '"' { is_quoted = not is_quoted }
     if (byte == ',' and not is_quoted) or at == newline {
       if layout.reading_in(cell) is some(reading) {
-        if not shape.place(reading, line, start, at) { return none }
+        scale = try layout.units.scale(Column.all[reading])
+        if not shape.place(reading, scale, line, start, at) { return none }
       }
 
       (cell, start) = (cell + 1, at + 1)
@@ -77,7 +79,7 @@ fn Shape.of(line: [u8], layout: Layout) -> Shape? {
 }
 
 // Describes the cell `line[from..to]`, which holds a number. It returns false if that's too long.
-fn Shape.place(edit self, reading: Int, line: [u8], from: Size, to: Size) -> Bool {
+fn Shape.place(edit self, reading: Int, scale: Scale, line: [u8], from: Size, to: Size) -> Bool {
   require from <= to < line.size <= max_line_bytes
   claim @size == old @size and @model == old @model
   claim every at in 0..max_line_bytes {
@@ -98,7 +100,8 @@ fn Shape.place(edit self, reading: Int, line: [u8], from: Size, to: Size) -> Boo
   fraction = line[from..letter].cut('.').1
   if not @aim(line, from, letter, digits.digits_end(reading), digits.max_digits) { return false }
   places = fraction?.count(byte => byte.is_digit()) else 0
-  @form |= digits.form_of(reading, places, is_negative: line[from..letter].has('-'))
+  is_negative = line[from..letter].has('-') != scale.is_negated
+  @form |= digits.form_of(reading, places + scale.places, is_negative)
   if letter == to { return true }
 
   sign = digits.exponent_start(reading)
@@ -286,7 +289,9 @@ pub type Shapes {
 }
   claim every shape in @known { shape.is_safe(@layout) }
 
-pub fn Shapes.new(layout: Layout) -> Shapes { Shapes { layout } }
+pub fn Shapes.new(layout: Layout) -> Shapes {
+  Shapes { layout, batch: Batch { time_factor: layout.units.time.seconds } }
+}
 
 // Whether `byte` may stand where the model has its byte `at`. In a reading, a digit may stand for
 // another, and so may an exponent's sign. Any other cell may differ but for its quotes and commas.

@@ -1,4 +1,6 @@
 import random
+import ./formats { Format }
+import ./units { Units }
 
 // Returns how many bytes were read by shape, after checking them against the plain way. The
 // newlines that follow the text would complete an unfinished line, if they were taken for its own.
@@ -17,7 +19,9 @@ fn bits_of(found: Samples) -> List<List<u64>> {
   [found.times, found.currents, found.voltages].map(column => column.map(value => value.bits()))
 }
 
-fn shapes_for(header: Str) -> Shapes { Shapes.new(rows.parse_header(header)) }
+fn shapes_for(header: Str, in_units: Units = Units {}) -> Shapes {
+  Shapes.new(rows.parse_header(header, Format { ..formats.standard, units: in_units }))
+}
 
 const three = "time_s,current_a,voltage_v"
 const eight = "record,date,step,mode,time_s,current_a,voltage_v,temperature_c"
@@ -111,6 +115,7 @@ fn filled_in(edit rng: random.Rng, pattern: Str) -> Text {
 
 test "generated logs, of mixed shapes and any width, are read as the plain way reads them" (
   seed: u32,
+  in_units: Units,
 ) {
   var rng = random.new(seed)
   var columns: List<Str> = ["time_s", "current_a", "voltage_v", "a", "b", "c"]
@@ -130,9 +135,11 @@ test "generated logs, of mixed shapes and any width, are read as the plain way r
     text.add(filled_in(edit rng, patterns[rng.below(patterns.size)]).replace("@", "{time}"))
   }
 
-  var known = shapes_for(columns.join(","))
-  known.credit = Int(1) << 20
-  expect known.checked_read(text) == text.size
+  for tried in [Units {}, in_units] {
+    var known = shapes_for(columns.join(","), tried)
+    known.credit = Int(1) << 20
+    expect known.checked_read(text) == if tried.time == :clock { 0 } else { text.size }
+  }
 }
 
 test "a sign that flips back and forth makes just two shapes" {
@@ -174,4 +181,9 @@ test "learning stops if shapes don't repeat, and starts over when there are too 
 
   known.credit = Int(1) << 20
   expect known.checked_read(lines.join("").repeat(2)) == 2 * lines.join("").size
+}
+
+test "clock times are left to the other readers" {
+  var known = shapes_for(three, Units { time: :clock })
+  expect known.checked_read("1:00:00,1,3\n1:00:01,1,3\n") == 0
 }

@@ -2,7 +2,8 @@
 //
 // They convert as decimals, and are rounded once. In floats, 0.07 h would be over 252 s.
 
-pub type Factor = Int where 1 <= it <= 3600
+// The vector readers are known to be exact only for these.
+pub type Factor = Int where it == 1 or it == 60 or it == 3600
 pub type Places = Int where 0 <= it <= 6
 
 pub table TimeUnit | symbol: Str | seconds: Factor {

@@ -30,6 +30,15 @@ def eight_columns(record, time, amperes, volts, rng):
     )
 
 
+def clock(time):
+    minutes, milliseconds = divmod(round(time * 1000), 60_000)
+    return f"{minutes // 60}:{minutes % 60:02}:{milliseconds / 1000:06.3f}"
+
+
+def in_hours(row):
+    return "h\tmA\tV\n", lambda _, t, a, v, rng: row.format(t / 3600, a * 1e3, v)
+
+
 # Each style is a header, and a function that writes a row.
 STYLES = {
     "plain": (THREE + "\n", lambda _, t, a, v, rng: f"{t:.3f},{a:.9f},{v:.5f}\n"),
@@ -43,6 +52,24 @@ STYLES = {
     "notes": (
         "note," + THREE + "\n",
         lambda _, t, a, v, rng: f'"{rng.randbytes(rng.randrange(30)).hex().replace("0", ",")}",{t:.3f},{a:.9f},{v:.5f}\n',
+    ),
+    # These are testers' own exports, which need `--formats testers.ini`.
+    "hours": in_hours("{:.7f}\t{:.6f}\t{:.5f}\n"),
+    "hours-exponents": in_hours("{:.15E}\t{:.6E}\t{:.6E}\n"),
+    "hours-trimmed": in_hours("{:.10g}\t{:.7g}\t{:.6g}\n"),
+    "hours-shortest": in_hours("{!r}\t{!r}\t{!r}\n"),
+    "hours-long": in_hours("{:.18e}\t{:.18e}\t{:.18e}\n"),
+    "hours-notes": (
+        "note\th\tmA\tV\n",
+        lambda _, t, a, v, rng: f'{rng.randbytes(rng.randrange(30)).hex().replace("0", " ")}\t{t / 3600:.15g}\t{a * 1e3:.6f}\t{v:.5f}\n',
+    ),
+    "minutes": (
+        "min;uA;mV\n",
+        lambda _, t, a, v, rng: f"{t / 60:.5f};{-a * 1e6:.3f};{v * 1e3:.2f}\n".replace(".", ","),
+    ),
+    "clock": (
+        "clock;uA;mV\n",
+        lambda _, t, a, v, rng: f"{clock(t)};{-a * 1e6:.3f};{v * 1e3:.2f}\n".replace(".", ","),
     ),
 }
 

@@ -53,18 +53,63 @@ pub fn Units.scale(self, column: Column) -> Scale? {
 
 // Returns what `to_float` would, had the cell been written in seconds, amperes or volts. A zero's
 // sign is turned like any other, since it's all that is left of a current that was cut short.
-pub fn Units.parse(self, cell: [u8], column: Column) -> F64? {
+pub inline fn Units.parse(self, cell: [u8], column: Column) -> F64? {
   scale = @scale(column) else return parse_clock(cell)
-  value = try if scale.is_one() { cell.to_float() } else { scale.rewrite(cell)?.to_float() }
+  value = try if scale.is_one() { cell.to_float() } else { scale.multiplied(cell) }
   if scale.is_negated { -value } else { value }
+}
+
+fn Scale.multiplied(self, cell: [u8]) -> F64? {
+  @parse_as_integer(cell) else @rewrite(cell)?.to_float()
 }
 
 const digits = ascii_set("0123456789")
 
+// A faster way, which scales the first 17 digits or so as one integer. It returns none if the rest
+// might change how that rounds, or if the cell is at all unusual.
+fn Scale.parse_as_integer(self, cell: [u8]) -> F64? {
+  (factor, tens, most) = match @factor {
+    3600 => (36, 2, Int.max_value() / 360 - 1)
+    60 => (6, 1, Int.max_value() / 60 - 1)
+    else => (1, 0, Int.max_value() / 10 - 1)
+  }
+
+  start = Int(cell.first() is some('+' | '-'))
+  var integer = 0, dropped = 0, point = -1, at = start
+  while at < cell.size {
+    byte = cell[at]
+    if not byte.is_digit() {
+      if byte != '.' or point >= 0 { break }
+      point = at
+    } else if integer < most {
+      integer = 10 * integer + Int(byte - '0')
+    } else {
+      dropped += 1
+    }
+
+    at += 1
+  }
+
+  if at - start == Int(point >= 0) { return none }
+  places = if point >= 0 { at - point - 1 } else { 0 }
+  power = (try parse_exponent(cell[at..])) + dropped + tens - places - @places
+  magnitude = F64.from_decimal(integer * factor, power)
+  if magnitude == F64.infinity() { return none }
+  if dropped > 0 and magnitude != F64.from_decimal((integer + 1) * factor, power) { return none }
+  if cell[0] == '-' { -magnitude } else { magnitude }
+}
+
+// Reads what follows a number's digits, if that's nothing or a short exponent.
+fn parse_exponent(rest: [u8]) -> Int? {
+  if rest.is_empty() { return 0 }
+  if rest[0] is 'e' | 'E' and rest.size <= "E+000".size { rest[1..].to_int() } else { none }
+}
+
 // Leading zeros, which leave room for what's carried or for the point to move.
 const room = "000000"
 
-// Multiplies the digits and moves the point. What follows them is kept, for `to_float` to judge.
+// The plain way, which multiplies the digits and moves the point. What follows them is kept, for
+// `to_float` to judge.
 fn Scale.rewrite(self, cell: [u8]) -> List<u8>? {
   start = Int(cell.first() is some('+' | '-'))
   point = cell.skip(start, digits)

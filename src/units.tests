@@ -36,7 +36,21 @@ test "a number of any length is the float that's nearest to its exact value" (se
   (point, exponent) = (rng.below(written.size + 1), rng.below(30))
   divisor = Integer.from_int(10).pow(written.size - point + exponent).mul_int(over)
   expected = whole_number(written).mul_int(times).divide_to_float(divisor)
-  expect units.parse("{written[..point]}.{written[point..]}e-{exponent}", column) == expected
+  cell = "{written[..point]}.{written[point..]}e-{exponent}"
+  expect units.parse(cell, column) == expected
+  expect units.scale(column)?.rewrite(cell)?.to_float() == expected
+}
+
+test "a digit far past the seventeenth may decide how a number rounds" {
+  // In seconds, this is halfway between 2^53 + 4 and the next float.
+  (tie, hours) = ("2501999792983.6102777", Units { time: :hour })
+  expect hours.parse("{tie}77777777777", :time_s) == 9_007_199_254_740_996.0
+  expect hours.parse("{tie}77777777778", :time_s) == 9_007_199_254_740_998.0
+}
+
+test "a number that's too large for a float, once it's converted, isn't one" {
+  expect Units { time: :hour }.parse("1e308", :time_s) is none
+  expect Units { current: :microampere }.parse("1e310", :current_a) == 1e304
 }
 
 test "a cell is a number in any unit just when it's one in seconds" {

@@ -329,3 +329,116 @@ test "a log that fits no format, or two, is refused" {
 test "a row of empty cells is damage, even if its separators are tabs" {
   expect outcome("{in_minutes} \r\n\t\t\n") == "line 5: min isn't a number"
 }
+
+// Writes `integer / 10^places`, with a point or an exponent. A zero has its sign too.
+fn decimal_text(is_negative: Bool, integer: Int, places: Int, has_exponent: Bool) -> Text {
+  sign = if is_negative { "-" } else { "" }
+  if has_exponent { return "{sign}{integer}E-{places.zero_pad(2)}" }
+  written = integer.zero_pad(places + 1)
+  "{sign}{written[..written.size - places]}.{written[written.size - places..]}"
+}
+
+// A time of `ticks` thousandths of the unit, as a tester writes it and in seconds.
+fn times_of(ticks: Int, unit: units.TimeUnit, has_exponent: Bool) -> (Text, Text) {
+  seconds = decimal_text(
+    false,
+    ticks * match unit {
+      :minute => 60
+      :hour => 3600
+      else => 1
+    },
+    3,
+    false,
+  )
+  if unit != :clock {
+    return (decimal_text(false, ticks, 3, has_exponent), seconds)
+  }
+
+  (minutes, rest) = (ticks / 60_000, ticks % 60_000)
+  (
+    "{minutes / 60}:{(minutes % 60).zero_pad(2)}:{(rest / 1000).zero_pad(2)}.{(rest % 1000).zero_pad(3)}",
+    seconds,
+  )
+}
+
+// Each row's cells, in a tester's units, and in seconds, amperes and volts.
+fn twin_rows(edit rng: random.Rng, in_units: Units) -> List<(List<Text>, List<Text>)> {
+  current_places = match in_units.current {
+    :ampere => 0
+    :milliampere => 3
+    :microampere => 6
+  }
+
+  voltage_places = if in_units.voltage == :millivolt { 3 } else { 0 }
+  (has_exponent, size) = (rng.chance(0.3), Int(10).pow(1 + rng.below(18)))
+  var ticks = rng.below(1_000_000_000)
+  List.filled_by(2 + rng.below(40), _ => {
+    ticks += rng.below(30)
+    (time, seconds) = times_of(ticks, in_units.time, has_exponent)
+    (is_negative, current, voltage) = (rng.chance(0.5), rng.below(size), rng.below(100_000))
+    is_written_negative = is_negative != (in_units.charge == :negative)
+    (
+      [
+        time,
+        decimal_text(is_written_negative, current, 4, has_exponent),
+        decimal_text(false, voltage, 2, false),
+      ],
+      [
+        seconds,
+        decimal_text(is_negative, current, 4 + current_places, true),
+        decimal_text(false, voltage, 2 + voltage_places, true),
+      ],
+    )
+  })
+}
+
+// Returns the steps' ends, or the damaged line and what's wrong with it.
+fn verdict(
+  text: Str,
+  described: [Format],
+  sizes: Sizes,
+) -> (List<(steps.Kind, Size, Sample, Sample)>, (Int, Problem)?) {
+  Fs.files["log.csv"] = copy text.bytes
+  found = read("log.csv", thresholds, sizes, described) catch Damage(damage) {
+    return ([], (damage.line, damage.problem))
+  }
+
+  (outline(found), none)
+}
+
+test "an export is read, or refused, just as the same log in seconds, amperes and volts is" (
+  seed: u32,
+  in_units: Units,
+  marks: Punctuation,
+) {
+  var rng = random.new(seed), twins = twin_rows(edit rng, in_units)
+  is_damaged = rng.chance(0.5)
+  if is_damaged {
+    spoiled: List<Str> = ["", "-", "x", "1.2.3", "1 2", "1e", "\"1"]
+    (row, cell, word) = (rng.below(twins.size), rng.below(3), spoiled[rng.below(spoiled.size)])
+    (twins[row].0[cell], twins[row].1[cell]) = (word, word)
+  }
+
+  (separator, decimal) = ("{Char(marks.separator.byte)}", "{Char(marks.decimal.byte)}")
+  ending = if rng.chance(0.5) { "\n" } else { "\r\n" }
+  var export = "Channel 7\n{["note", "t", "\"I, A\"", "U.1"].join(separator)}{ending}"
+  var plain = "note,time_s,current_a,voltage_v\n\n"
+  for (theirs, ours) in twins {
+    blank = if rng.chance(0.01) { "\n" } else { "" }
+    cells = theirs.join(separator).replace(".", decimal)
+    export.add("\"a.b,c;d\te\"{separator}{cells}{ending}{blank}")
+    plain.add("x,{ours.join(",")}\n{blank}")
+  }
+
+  sizes = Sizes { piece: 100 + rng.below(3000), chunk: 64 + rng.below(3000) }
+  found = verdict(export, [format_named("tester", "t", in_units, marks)], sizes)
+  expect found == verdict(plain, [], Sizes {})
+  expect (found.1 is not none) == is_damaged
+}
+
+test "a current that's cut at a decimal comma may be cut short too" {
+  marks = Punctuation { separator: :semicolon, decimal: :comma }
+  tester = format_named("tester", "t", Units { charge: :negative }, marks)
+  expect outcome("t;U.1;I, A\n0;4;0,1\n1;3;0,1\n2;3;0{each("", ",", ",0")}", [tester])
+    == "line 4: I, A may be cut short: if it's whole, add a newline"
+}

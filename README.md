@@ -24,7 +24,7 @@ Two more commands print one log's cycles or steps as CSV. Each command has a `--
     tmp/cycleff cycles tmp/study/vc-2/b.csv --lower 3 --upper 4.2 --max-gap 10
     tmp/cycleff steps tmp/study/vc-2/b.csv
 
-It exits with 1 for a damaged log or a folder with no logs, 2 for a wrong option, a file that can't be read or a link out of its folder, and 3 if output was lost.
+It exits with 1 for a damaged log, a folder with no logs or two logs that may be one cell, 2 for a wrong option, a mistake in a formats file, a file that can't be read or a link out of its folder, and 3 if output was lost.
 
 ## What to give it
 
@@ -34,7 +34,7 @@ The program may not ask where its working folder is. That matters only if you na
 - With `latest -> study` and `rank latest`, a link to `/elsewhere/latest/a/1.csv` is refused with 2, but with a message that's meant for programmers.
 - With `data -> /mnt/data` and `rank data/study`, a link to `$PWD/data/study/a/1.csv` is said to lead out, though it comes back.
 
-A log is a CSV file whose header names the columns `time_s`, `current_a` and `voltage_v`, in any order and among any others. A positive current charges the cell. The log should begin with a fresh cell, and its time can't go backward. A last line with no newline is read as it stands, so `1.0E-03` that was cut to `1.0` is read as 1.
+Without `--formats`, a log is a CSV file whose header names the columns `time_s`, `current_a` and `voltage_v`, in any order and among any others. A positive current charges the cell. The log should begin with a fresh cell, and its time can't go backward. A last line with no newline is read as it stands, so `1.0E-03` that was cut to `1.0` is read as 1.
 
 | Option | Meaning |
 |-|-|
@@ -46,6 +46,63 @@ A log is a CSV file whose header names the columns `time_s`, `current_a` and `vo
 | `--rest-current` | Up to this current either way, the cell is resting. It's 1e-6 A by default, and has to be above the tester's noise. |
 | `--conditioning` | How many complete cycles come before normal use, 3 by default. |
 | `--through` | The last cycle to compare. Efficiency climbs with age, so by default every cell stops where the shortest test does, or at a later test's end if that ranks more recipes. Cells that don't get this far are left out. |
+| `--formats` | A file that describes testers' own exports, as below. |
+
+## Testers' own exports
+
+All three commands read exports as they are, given `--formats FILE`. examples/export.txt has tabs between its cells:
+
+    Export of channel 7
+    Cell: 2" pouch, 25 °C
+    Step  Run Time (h)  Ewe/V  I/mA
+    1     0             3      500
+    1     0.07          4      500
+    2     0.14          4      0
+    3     0.27          3.5    -250
+    3     0.28          3      -250
+
+examples/testers.ini describes its tester, among others:
+
+    [bench-1]
+    time = Run Time (h)
+    time_unit = h
+    current = I/mA
+    current_unit = mA
+    voltage = Ewe/V
+    voltage_unit = V
+    separator = tab
+    extension = txt
+
+So `tmp/cycleff steps examples/export.txt --formats examples/testers.ini` prints:
+
+    step,kind,start_s,end_s,intervals,charge_mah,energy_mwh,end_a,end_v
+    1,charge,0,252,1,35,122.5,0.5,4
+    2,rest,252,504,1,0,0,0,4
+    3,discharge,504,1008,2,-35,-121.875,-0.25,3
+
+| Key | Value |
+|-|-|
+| `time`, `current`, `voltage` | A column's name, whose ASCII letters may be in any case. Required. |
+| `time_unit` | `s`, `min`, `h` or `clock`. Required. A clock time is like `125:03:07.5`: any hours, two digits each for minutes and seconds, both below 60, and an optional fraction. |
+| `current_unit` | `A`, `mA` or `uA`. Required. |
+| `voltage_unit` | `V` or `mV`. Required. |
+| `separator` | `comma` (default), `semicolon` or `tab` |
+| `decimal` | `point` (default) or `comma`, which needs another separator. With `comma`, a point in a reading is damage. |
+| `charge` | A charging current's sign: `positive` (default) or `negative` |
+| `extension` | Such as `txt`. The default is `csv`. |
+
+Blank lines, and those that begin with `#`, are passed over. A mistake is reported with its line, as in `testers.ini: line 11: [bench-2] has no current_unit`.
+
+**Headers.** A log's header is the first of its first 1,000 lines that has all three columns of some format, whatever the log's extension. The lines above it may hold any bytes. A header of `time_s`, `current_a` and `voltage_v` on line 1 is read as usual, unless a format fits it, so a study may mix both, even within a recipe. A log with neither is damaged, and so is one whose header fits two formats. Messages count lines from the top of the file, and name columns as the format does.
+
+**Readings** convert as decimals, so 0.07 h is exactly 252 s, and 0.13 mA is within `--taper 0.00013`. Options, limits and output stay in seconds, amperes and volts, and a positive current there still charges the cell.
+
+**Studies.** `rank` takes `.csv` and every format's extension, in any case. Once links and copies are set aside, two logs in a recipe whose names differ only in their extensions stop it, as in `a/1.txt: may be the same cell as a/1.csv`. One may be a rewritten log beside its export.
+
+**Limits**
+- One accuracy covers all testers, so give the worst one's `--gain-error` and `--offset-error`.
+- Currents need signs. An export that has only their sizes, with the direction in another column, reads as if the current never turned.
+- One cell that's exported under two names, such as `1.csv` and `1-raw.txt`, counts twice. That makes its recipe look more certain than it is.
 
 ## How it decides
 
@@ -77,11 +134,18 @@ The proofs hold for every input, in runs that don't panic. Each entry says where
 
 **Reading a log**
 - Proved: every number that reaches a step is within ±1e15, and time never goes back, whichever reader took it.
-- Proved: a log is cut into pieces with no gap or overlap, and a piece with no damage reads as many lines as begin in it, unless the file is rewritten meanwhile. Joining two pieces loses no row, repeats none, and keeps any damage.
+- Proved: a log is cut into pieces from its header on, with no gap or overlap, and a piece with no damage reads as many lines as begin in it, unless the file is rewritten meanwhile. Joining two pieces loses no row, repeats none, and keeps any damage.
 - Proved: the plain reader accepts only lines that are blank or that parse, has a sample for each that parses, and refuses such a line only for its time.
 - Proved: the fastest reader takes only whole lines, with a sample for each. Each is written like a line that parses, but for digits in place of digits, an exponent's sign, and the text of other columns. The proof lets a comma stand for that sign.
 - Only tested: what it takes for a line to parse. That the two vector readers refuse what the plain one does, that comma included, and read the same numbers to the last bit. That the pieces are joined in order, that damage stops the command, and that it names the first bad line. That a log which was cut short never gains a complete cycle by it, unless its last discharge started again after the cut.
 - Exact rounding in the fastest reader rests on an argument, in digits.stet, that its error is under 2^-99. Every quotient within 2^-96 of a tie is tested.
+
+**Reading an export**
+- The proofs above hold for exports too, of their readings once converted, and of their lines once these have commas and points.
+- Proved: that rewriting makes a comma of each separator and a point of each decimal mark, leaves no other comma or point, and changes nothing else.
+- Proved: a line that fits two formats is refused, and one that fits just one gets that format. One that fits none is a header only if it's line 1, and has the usual three names or there are no formats. Whether a line fits a format is only tested, and so is trying the lines in order.
+- Only tested: an export gives exactly the readings of the same log in seconds, amperes and volts, and a damaged one is refused at the same row. Each reader is checked against exact fractions, in the built program too. The argument about rounding covers minutes and hours, and so does the test of near ties.
+- Only tested: reading the formats file.
 
 **Steps**
 - Proved: each interval is in exactly one step, of the right kind, so a wait longer than `--max-gap`, by more than that allowance for rounding, is always a gap. A step starts and ends at its own rows, and its neighbors are of other kinds. That holds wherever the pieces meet.
@@ -104,7 +168,7 @@ The proofs hold for every input, in runs that don't panic. Each entry says where
 - Proved: however many cells a recipe has, its tester's limit is never below that of its best cell.
 - Only tested: when simulated cells of different sizes share the tester's worst errors, their true mean efficiency is within that limit, to first order. So is a cell's, whenever between two samples its rate changed by over a quarter.
 
-Finding the logs, counting a linked or copied one once, telling which links lead out, passing on the options and printing the report are only tested. Indexes and integer arithmetic that aren't proved safe are checked as the program runs.
+Finding the logs, counting a linked or copied one once, telling which may be one cell, telling which links lead out, passing on the options and printing the report are only tested. Indexes and integer arithmetic that aren't proved safe are checked as the program runs.
 
 ## Speed
 
@@ -115,7 +179,22 @@ It's fastest when most lines have their commas, points and signs in the same pla
 | The log has | Time for a row |
 |-|-|
 | numbers that drop their trailing zeros | twice as long |
+| numbers that keep changing their width, as between 999.98 and 1000.02 | 2 to 3 times |
 | free text that differs on every line, or lines of over 256 bytes | 4 times or more |
 | numbers of over 16 digits, or blank lines throughout | about 10 times |
+
+An export takes 1 to 1.7 times as long as a log that's written alike in seconds, amperes and volts, byte for byte, unless it has clock times. These were timed together, on four faster cores, which rank the study above in 0.3 seconds:
+
+| The export has | Seconds for 10 GB | The same kind of log, in seconds, amperes and volts |
+|-|-|-|
+| hours, mA and tabs, with fixed places | 0.45 | 0.43 |
+| exponents | 0.4 | 0.35 |
+| minutes, uA and decimal commas, with a current that keeps changing its width | 0.95 | 1.3 |
+| numbers that drop their trailing zeros | 1.6 | 1.4 |
+| free text that differs on every line | 1.6 | 1.1 |
+| numbers of 19 digits | 4.2 | 2.5 |
+| clock times | 5.7 | 0.43 |
+
+`python3 examples/make_load.py tmp/exports hours` writes a study of the first kind, to rank with `--formats examples/testers.ini`. That script names the other styles.
 
 Memory grows by about 200 bytes for each step of the log that's being read, and about as much for each cycle in the study.

@@ -1,4 +1,15 @@
-# The testers whose exports make_load.py writes.
+# The tester that wrote export.txt.
+[bench-1]
+time = Run Time (h)
+time_unit = h
+current = I/mA
+current_unit = mA
+voltage = Ewe/V
+voltage_unit = V
+separator = tab
+extension = txt
+
+# Those whose exports make_load.py writes.
 [hours]
 time = h
 time_unit = h

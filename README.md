@@ -183,7 +183,7 @@ It's fastest when most lines have their commas, points and signs in the same pla
 | free text that differs on every line, or lines of over 256 bytes | 4 times or more |
 | numbers of over 16 digits, or blank lines throughout | about 10 times |
 
-An export takes 1 to 1.7 times as long as a log that's written alike in seconds, amperes and volts, byte for byte, unless it has clock times. These were timed together, on four faster cores, which rank the study above in 0.3 seconds:
+An export takes up to about 1.7 times as long as a log that's written alike in seconds, amperes and volts, byte for byte, unless it has clock times. These are scaled from studies of 1 to 3 GB, on four faster cores, which rank the study above in 0.3 seconds:
 
 | The export has | Seconds for 10 GB | The same kind of log, in seconds, amperes and volts |
 |-|-|-|

@@ -355,10 +355,8 @@ fn times_of(ticks: Int, unit: units.TimeUnit, has_exponent: Bool) -> (Text, Text
   }
 
   (minutes, rest) = (ticks / 60_000, ticks % 60_000)
-  (
-    "{minutes / 60}:{(minutes % 60).zero_pad(2)}:{(rest / 1000).zero_pad(2)}.{(rest % 1000).zero_pad(3)}",
-    seconds,
-  )
+  whole = "{minutes / 60}:{(minutes % 60).zero_pad(2)}:{(rest / 1000).zero_pad(2)}"
+  ("{whole}.{(rest % 1000).zero_pad(3)}", seconds)
 }
 
 // Each row's cells, in a tester's units, and in seconds, amperes and volts.

@@ -17,7 +17,7 @@ SIZES |= {"mA": Fraction(1, 1000), "uA": Fraction(1, 10**6), "mV": Fraction(1, 1
 SEPARATORS = {"comma": ",", "semicolon": ";", "tab": "\t"}
 
 # The unit and format of each reading, the separator, the decimal mark, the sign, and whether a note
-# differs on every line. Between them, they reach all three readers.
+# differs on every line. Between them, they reach both vector readers.
 STYLES = [
     (("h", ".7f"), ("mA", ".6f"), ("V", ".5f"), "tab", "point", "positive", False),
     (("h", ".15E"), ("mA", ".7E"), ("mV", ".7E"), "tab", "comma", "negative", False),
@@ -46,6 +46,8 @@ for *columns, separator, decimal, charge, has_notes in STYLES:
     with open("log.txt", "w", encoding="latin-1", newline="") as log:
         log.write('25 \xb0C, 2" pouch\0\r\n' * 999 + between.join(["Note", "Time", "Current", "Voltage"]) + "\r\n")
         for row in range(ROWS):
+            if row == 100:  # The rows that follow a blank line are left to the plain reader.
+                log.write("\r\n")
             clock += 2 * rng.random()
             amperes = (-1) ** row * rng.uniform(1, 10) * 10 ** rng.randint(-6, -3)
             values = zip((clock, amperes, rng.gauss(3, 2)), columns)
@@ -68,5 +70,5 @@ for *columns, separator, decimal, charge, has_notes in STYLES:
     with open("log.txt", "a") as log:
         log.write(between.join(["", cells[0].replace(".", mark), "1", "4 V"]) + "\n")
     refusal = subprocess.run(command, text=True, capture_output=True)
-    message = f"cycleff: log.txt: line {1000 + ROWS + 1}: VOLTAGE isn't a number\n"
+    message = f"cycleff: log.txt: line {1000 + ROWS + 2}: VOLTAGE isn't a number\n"
     assert (refusal.returncode, refusal.stdout, refusal.stderr) == (1, "", message), refusal

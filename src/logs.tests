@@ -292,9 +292,16 @@ test "the lines above a header may hold any bytes, and count toward a line's num
 
   if is_header { return }
   sizes = Sizes { piece: piece_bytes, chunk: chunk_bytes }
-  expect outcome(concat([preamble, in_minutes]), sizes: sizes) == "90"
+  lines_above = preamble.count(byte => byte == '\n')
+  found = outcome(concat([preamble, in_minutes]), sizes: sizes)
+  if lines_above >= 1000 {
+    expect found == "line 1: no format fits this log"
+    return
+  }
+
+  expect found == "90"
   expect outcome(concat([preamble, in_minutes, "1\t1\t3\n"]), sizes: sizes)
-    == "line {preamble.count(byte => byte == '\n') + 4}: min goes backward"
+    == "line {lines_above + 4}: min goes backward"
 }
 
 test "a header is looked for in the first 1,000 lines" {

@@ -100,3 +100,10 @@ test "wherever the disk fails, a study is read whole or the failure is reported"
     expect study.recipes.map(recipe => recipe.cells.size) == [2, 2]
   })
 }
+
+test "a name that no file can have isn't a link, and can't be opened" {
+  Fs.files["study/a/1.csv"] = log_taking(1)
+  name = "\0"
+  expect not links.leads_out("study", "study", name)
+  expect io.stat("study/{name}") fails io.Error { reason: :invalid, .. }
+}

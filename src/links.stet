@@ -20,7 +20,9 @@ pub fn leads_out(study: Path, folder: Path, name: Str) -> Bool {
     }
 
     entered.push(next)
-    path = folder.inside(entered.join("/")) else panic("these are plain names")
+
+    // No link has a NUL in its name. If a faulty disk lists one, opening it reports that.
+    path = folder.inside(entered.join("/")) else return false
     kind = io.stat_no_follow(path)?.kind
     if kind == :folder { continue }
     if kind != :link or links == max_links { return false }

@@ -1,7 +1,7 @@
 # Notes
 
 ## Open questions
-- Should a copy's name count when `rank` looks for one cell under two extensions? Today it doesn't, as the ticket says, and the earlier name is the one that's kept. So a copy of `a/1.csv` named `a/0.csv` hides that `a/1.txt` may be the same cell, which then counts twice. And a copy of `a/2.txt` named `a/1.txt` stops `rank` if there's an `a/1.csv`. I took rule 12 to be about studies that are ranked both with the copy and without it.
+- Should a copy of an excluded log count? Today it doesn't, though it would if that log were moved out of the study. Rule 12 outranks the ticket there: a copy would otherwise bring the bad cell back, and change the figures. The program can't tell which of two is the copy, so excluding `a/old.csv` also leaves out an `a/1.csv` that has the same bytes, and the report says so. Links go the same way.
 
 ## Rules that always hold
 1. Every time interval in my log belongs to exactly one step.
@@ -19,6 +19,8 @@
 13. An export gives exactly the readings of the same log written in seconds, amperes and volts.
 14. A damaged export is refused with its line, as any log is.
 15. A log that fits two formats, or none, is never read by a guess.
+16. An excluded log never counts toward a ranking.
+17. The report names every log that I excluded.
 
 ## Other rules
 - A protocol that pulses or pauses on purpose counts as interrupted, and is never ranked.
@@ -36,9 +38,9 @@
 - A study in which nothing can be ranked gets a report that says why, and exits with 0.
 - One damaged log stops the whole command, and nothing is printed but the error.
 - Names that begin with a dot are passed over. Any other file that isn't a log in a recipe's folder is listed as left out: `isn't a .csv file in a recipe's folder`, or with `--formats`, `isn't a log in a recipe's folder`.
-- A file that has several names in one recipe, through links, is one cell. It goes by the first name, and the others are listed as left out.
+- A file that has several names in one recipe, through links, is one cell. It goes by the first name, or the first that's excluded, and the others are listed as left out.
 - A copy is listed among those, as `c/old.csv: has the same contents as c/1.csv`. A link to a copy is listed as the same file as that copy. Logs in different recipes aren't compared.
-- A link that leads out of its folder stops `rank` with `cycleff: a/z.csv: is a link that leads out of its folder`, if it has a log's extension and is in a recipe, or is anything in the study's own folder. So does one that goes out and comes back, such as `../a/1.csv`.
+- A link that leads out of its folder stops `rank` with `cycleff: a/z.csv: is a link that leads out of its folder`, if it has a log's extension, is in a recipe and isn't excluded, or is anything in the study's own folder. So does one that goes out and comes back, such as `../a/1.csv`.
 - Column names may be in any case. Blank lines are passed over, and a quoted cell can't span lines. Two samples may have the same time.
 - Lines end in LF or CR LF. A log whose lines end in CR alone is refused.
 - A reading beyond ±1e15 is damage, since instruments write such numbers when they're out of range.
@@ -51,3 +53,8 @@
 - In a tab-separated log, a line of only tabs is a row of empty cells, as `,,` is, and so is damage.
 - A `clock` time has no sign or exponent, and its fraction has at least one digit, after the format's decimal mark. Any other `isn't a number`.
 - Two logs may be the same cell only if their names match exactly up to the last dot, so `A.csv` and `a.txt` are two cells. So are `1.csv` and `1.CSV`.
+- A link's or a copy's name counts for that as any log's does, even if what it repeats is excluded. Of several earlier logs that one may be, the message names the first.
+- A link to an excluded log, or a copy of one, is listed as `a/1.csv: has the same contents as a/3.csv` or `is the same file as`, whichever name comes first. In another recipe it still counts, unless a link makes the two recipes one folder.
+- `--exclude` takes anything in a recipe's folder that has a log's extension and no leading dot, even a folder, a broken link or a link that leads out. That last isn't followed, so nothing is taken for a copy of it.
+- The names given to `--exclude` are checked in the order given, before any log is read. Reports write a control character or a byte that isn't UTF-8 as U+FFFD, so NAME has to, and it excludes every log that's written that way.
+- An excluded log is read only if another in its recipe has its size, to tell whether that's a copy. If it can't be read then, `rank` exits with 2.

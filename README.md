@@ -97,7 +97,7 @@ Blank lines, and those that begin with `#`, are passed over. A mistake is report
 
 **Readings** convert as decimals, so 0.07 h is exactly 252 s, and 0.13 mA is within `--taper 0.00013`. Options, limits and output stay in seconds, amperes and volts, and a positive current there still charges the cell.
 
-**Studies.** `rank` takes `.csv` and every format's extension, in any case. Once links and copies are set aside, two logs in a recipe whose names differ only in their extensions stop it, as in `a/1.txt: may be the same cell as a/1.csv`. One may be a rewritten log beside its export.
+**Studies.** `rank` takes `.csv` and every format's extension, in any case. Two logs in a recipe whose names differ only in their extensions stop it unless they have the same bytes, as in `a/1.txt: may be the same cell as a/1.csv`. One may be a rewritten log beside its export. That holds even if one is a link to a third log, or a copy of it.
 
 **Limits**
 - One accuracy covers all testers, so give the worst one's `--gain-error` and `--offset-error`.

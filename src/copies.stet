@@ -5,28 +5,28 @@ import io
 const first_read_bytes = 1 << 10
 const max_read_bytes = 128 << 10
 
-data Original { path: Path, name: Text }
+data Original<Id> { path: Path, id: Id }
 
 // A file is read only if another has its size. Those of one size are kept in order of their bytes,
 // so that a tester whose logs are all one length doesn't have every pair of them compared.
-pub type Originals { by_size: Map<Int, List<Original>> }
+pub type Originals<Id: Copy> { by_size: Map<Int, List<Original<Id>>> }
 
-pub fn Originals.new() -> Originals { Originals { by_size: Map() } }
+pub fn Originals.new() -> Originals<Id> { Originals { by_size: Map() } }
 
-// Returns the name of the earlier file that this one is a copy of, if there is one.
-pub fn Originals.add(edit self, path: Path, name: Str, size: Int) -> Text? {
+// Returns the id of the earlier file that this one is a copy of, if there is one.
+pub fn Originals.add(edit self, path: Path, take id: Id, size: Int) -> Id? {
   edit sorted = @by_size.get_or_insert(size, [])
   var low = 0, high = sorted.size
   while low < high {
     middle = (low + high) / 2
     match compare(path, sorted[middle].path) {
       :before => high = middle
-      :same => return sorted[middle].name
+      :same => return sorted[middle].id
       :after => low = middle + 1
     }
   }
 
-  sorted.insert(low, Original { path, name })
+  sorted.insert(low, Original { path, id })
   none
 }
 

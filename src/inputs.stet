@@ -137,27 +137,47 @@ fn LogName.of(file_name: Str, described: [Format]) -> LogName? {
 // A recipe's files so far. A link to a log, or a copy of one, would otherwise pass for a replicate
 // that agrees perfectly, and shrink the recipe's scatter.
 type Seen {
-  first_names: Map<(Int, Int), Text> = Map(),  // by device and inode
-  originals: Originals = Originals.new(),
-  by_stem: Map<Text, (Text, Text)> = Map(),  // the extension and name of the first cell with each
+  files: Map<FileId, SeenFile> = Map(),
+  originals: Originals<FileId> = Originals.new(),
+  by_stem: Map<Text, List<Namesake>> = Map(),
 }
+
+data FileId { device: Int, inode: Int }
+
+// `original` is the first file that has these bytes, which may be this one.
+data SeenFile { first_name: Text, original: FileId }
+data Namesake { name: Text, extension: Text, original: FileId }
 
 // Says which earlier file this one repeats, if any. What's missing, or isn't a file, is reported
 // when it's opened as a log. It fails for what may be an earlier cell, in another format.
 fn Seen.add(edit self, path: Path, name: Str, log_name: LogName) -> Ignored? {
   stat = try io.stat(path)
-  file = (stat.device, stat.inode)
-  if @first_names.get(file) is some(first) { return :second_name(name, first) }
-  @first_names[file] = name
   if stat.kind != :file { return none }
-  if @originals.add(path, name, stat.size) is some(first) { return :same_contents(name, first) }
+  (original, repeat) = @add_file(path, name, stat)
 
-  (extension, first) = @by_stem.get_or_insert(log_name.stem, (log_name.extension, name))
-  if extension != log_name.extension {
-    fail BadInput { message: "{name}: may be the same cell as {first}" }
+  extension = log_name.extension
+  edit namesakes = @by_stem.get_or_insert(log_name.stem, [])
+  for earlier in namesakes {
+    if earlier.extension != extension and earlier.original != original {
+      fail BadInput { message: "{name}: may be the same cell as {earlier.name}" }
+    }
   }
 
-  none
+  namesakes.push(Namesake { name, extension, original })
+  repeat
+}
+
+// Returns the first file that has this one's bytes, and how this one repeats another, if it does.
+fn Seen.add_file(edit self, path: Path, name: Str, stat: io.Stat) -> (FileId, Ignored?) {
+  id = FileId { device: stat.device, inode: stat.inode }
+  if @files.get(id) is some(known) {
+    return (known.original, :second_name(name, known.first_name))
+  }
+
+  original = @originals.add(path, id, stat.size) else id
+  @files[id] = SeenFile { first_name: name, original }
+  if original == id { return (id, none) }
+  (original, :same_contents(name, @files[original].first_name))
 }
 
 // Reads the first log, together with as many of the next as it can open. One that won't open comes

@@ -107,3 +107,77 @@ test "a name that no file can have isn't a link, and can't be opened" {
   expect not links.leads_out("study", "study", name)
   expect io.stat("study/{name}") fails io.Error { reason: :invalid, .. }
 }
+
+// With this, logs may end in .txt too.
+fn txt_format() -> List<Format> {
+  columns = "time = t\ntime_unit = s\ncurrent = i\ncurrent_unit = A\nvoltage = u\nvoltage_unit = V"
+  formats.parse("[bench]\n{columns}\nextension = txt\n")
+}
+
+// There are few names and few contents, so that logs often share them.
+type Few = Int where 1 <= it <= 3
+data Drawn { stem: Few, ending: Few, coulombs: Few, naming: Naming }
+type DrawnLogs = List<Drawn> where 1 <= it.size <= 6
+
+data Made { file_name: Text, stem: Int, is_txt: Bool, coulombs: Int }
+
+// Makes the logs in study/a, and returns them in order of name.
+fn make_logs(drawn: [Drawn]) -> List<Made> {
+  folder = io.Folder.open_or_create("study/a")
+  var made = List<Made>()
+  for log in drawn {
+    ending = ["csv", "CSV", "txt"][log.ending - 1]
+    file_name = "{log.stem}.{ending}"
+    if made.any(earlier => earlier.file_name == file_name) { continue }
+    var coulombs: Int = log.coulombs
+    match log.naming {
+      :symbolic_link(to) | :hard_link(to) if made.size > 0 => {
+        target = made[Int(to) % made.size]
+        coulombs = target.coulombs
+        if log.naming is :hard_link(_) {
+          file_details.make_hard_link_in(folder, target.file_name, file_name)
+        } else {
+          file_details.make_symlink_below(folder, file_name, target.file_name)
+        }
+      }
+      else => Fs.files["study/a/{file_name}"] = log_taking(coulombs)
+    }
+
+    made.push(Made { file_name, stem: log.stem, is_txt: ending == "txt", coulombs })
+  }
+
+  made.sorted_by(log => log.file_name[..])
+}
+
+// The message for the first two logs that have one name, but differ in extension and in bytes.
+fn first_clash(made: [Made]) -> Text? {
+  for at, later in made {
+    for log in made[..at] {
+      if log.stem == later.stem and log.is_txt != later.is_txt and log.coulombs != later.coulombs {
+        return "a/{later.file_name}: may be the same cell as a/{log.file_name}"
+      }
+    }
+  }
+
+  none
+}
+
+test "two logs may be one cell whatever else their recipe holds" (drawn: DrawnLogs) {
+  made = make_logs(drawn)
+  var refusal: Text? = none
+  _ = read_study("study", thresholds, protocol, txt_format()) catch BadInput(bad) {
+    refusal = bad.message
+  }
+
+  expect refusal == first_clash(made)
+}
+
+test "a log is checked against each earlier one of its name, and not just the first" {
+  for (name, coulombs) in [("1.CSV", 1), ("1.csv", 2), ("1.txt", 1)] {
+    Fs.files["study/a/{name}"] = log_taking(coulombs)
+  }
+
+  expect read_study("study", thresholds, protocol, txt_format()) fails BadInput {
+    message: "a/1.txt: may be the same cell as a/1.csv",
+  }
+}

@@ -1304,3 +1304,48 @@ test "links have the same rules under any log's extension, and other files are l
     expect run_command(command) == refused(2, "a/2.txt: is a link that leads out of its folder")
   })
 }
+
+// A log whose discharges last this many seconds, each after a charge of 1,000.
+fn steady_log(name: Str, discharges: [F64]) -> LogFile {
+  in_study(name, cycled_cell(name, discharges, 0.0, steady_cycle).contents)
+}
+
+const milliamp_tester = """
+  [bench]
+  time = t
+  time_unit = s
+  current = I/mA
+  current_unit = mA
+  voltage = U
+  voltage_unit = V
+  separator = tab
+  extension = txt
+
+  """
+
+// The same, as that tester exports it.
+fn steady_export(name: Str, discharges: [F64]) -> LogFile {
+  log = steady_log(name, discharges).contents.replace("time_s,current_a,voltage_v", "t,I/mA,U")
+  in_study(name, log.replace("0.36,", "360,").replace(",", "\t"))
+}
+
+fn two_pairs() -> List<LogFile> {
+  [
+    steady_log("a/1.csv", [900.0, 999.0, 999.0]),
+    steady_log("a/2.csv", [902.0, 999.0, 998.9]),
+    steady_log("b/1.csv", [890.0, 997.0, 997.0]),
+    steady_log("b/2.csv", [894.0, 997.0, 996.9]),
+  ]
+}
+
+const rank_steady = "rank study --lower 3 --upper 4.2 --max-gap 600 --conditioning 1"
+  + " --gain-error 10 --offset-error 0"
+
+test "a copy under an earlier name doesn't hide that two logs may be one cell" with scenarios {
+  study = two_pairs() + [
+    steady_log("a/0.csv", [900.0, 999.0, 999.0]),
+    steady_export("a/1.txt", [900.0, 999.0, 999.0, 999.0]),
+  ]
+  expected = refused(1, "a/1.txt: may be the same cell as a/1.csv")
+  expect_with_formats(rank_steady, study, expected, milliamp_tester)
+}

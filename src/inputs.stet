@@ -1,9 +1,9 @@
 // Finds and reads the logs that the user named.
 import io
-import printf
 import ./cells { Cell }
 import ./copies { Originals }
 import ./cycles { Protocol }
+import ./folders { FileId, LogName, Member, OutwardLink }
 import ./formats { Format }
 import ./links
 import ./logs
@@ -16,9 +16,6 @@ const max_open_logs = 64
 
 pub data BadInput { message: Text }
 pub data BadFormats { message: Text }
-
-// A link that leads out of its folder, by its name in the study.
-pub data OutwardLink { name: Text }
 
 fn damaged(name: Str, damage: rows.Damage) -> BadInput {
   BadInput { message: "{name}: {damage.message()}" }
@@ -58,8 +55,9 @@ pub fn read_study(
   protocol: Protocol,
   described: [Format] = [],
 ) -> Study {
+  members = folders.members_of(folder, described)
   var study = Study {}, entries = List<Entry>()
-  study.list(folder, described, edit entries) catch error {
+  study.list(folder, members, described, edit entries) catch error {
     study.read_cells(entries, thresholds, protocol, described)
     fail error
   }
@@ -89,28 +87,31 @@ fn Study.read_cells(
 }
 
 // Adds the recipes in the folder, with no cells yet.
-fn Study.list(edit self, folder: Path, described: [Format], edit entries: List<Entry>) {
-  for recipe_name in visible_names(folder) {
-    recipe_folder: Path = "{folder}/{recipe_name}"
-    shown_name = printf.replace_control_chars(recipe_name)
-    if links.leads_out(folder, folder, recipe_name) { fail OutwardLink { name: shown_name } }
-    if io.stat(recipe_folder)?.kind != :folder {
-      @ignored.push(other_file(shown_name, described))
+fn Study.list(
+  edit self,
+  folder: Path,
+  members: [Member],
+  described: [Format],
+  edit entries: List<Entry>,
+) {
+  for member in members {
+    files = member.files() else {
+      @ignored.push(other_file(member.name, described))
       continue
     }
 
     recipe = @recipes.size
-    @recipes.push(Recipe { name: shown_name, cells: [] })
+    @recipes.push(Recipe { name: member.name, cells: [] })
     var seen = Seen {}
-    for file_name in visible_names(recipe_folder) {
-      path: Path = "{recipe_folder}/{file_name}"
-      name = "{shown_name}/{printf.replace_control_chars(file_name)}"
-      log_name = LogName.of(file_name, described) else {
+    for file in files {
+      name = file.name
+      log_name = file.log_name else {
         @ignored.push(other_file(name, described))
         continue
       }
 
-      if links.leads_out(folder, recipe_folder, file_name) { fail OutwardLink { name } }
+      if links.leads_out(folder, member.path, file.file_name) { fail OutwardLink { name } }
+      path: Path = "{member.path}/{file.file_name}"
       if seen.add(path, name, log_name) is some(repeat) {
         @ignored.push(repeat)
       } else {
@@ -124,16 +125,6 @@ fn other_file(name: Str, described: [Format]) -> Ignored {
   if described.is_empty() { :not_a_csv(name) } else { :not_a_log(name) }
 }
 
-// A log's file name, parted at its last dot. The extension is in lower case.
-data LogName { stem: Text, extension: Text }
-
-fn LogName.of(file_name: Str, described: [Format]) -> LogName? {
-  (stem, ending) = file_name.cut_last('.')
-  extension = (try ending).lower_ascii()
-  is_log = extension == "csv" or described.any(format => format.extension == extension)
-  if is_log { LogName { stem, extension } } else { none }
-}
-
 // A recipe's files so far. A link to a log, or a copy of one, would otherwise pass for a replicate
 // that agrees perfectly, and shrink the recipe's scatter.
 type Seen {
@@ -141,8 +132,6 @@ type Seen {
   originals: Originals<FileId> = Originals.new(),
   by_stem: Map<Text, List<Namesake>> = Map(),
 }
-
-data FileId { device: Int, inode: Int }
 
 // `original` is the first file that has these bytes, which may be this one.
 data SeenFile { first_name: Text, original: FileId }
@@ -169,7 +158,7 @@ fn Seen.add(edit self, path: Path, name: Str, log_name: LogName) -> Ignored? {
 
 // Returns the first file that has this one's bytes, and how this one repeats another, if it does.
 fn Seen.add_file(edit self, path: Path, name: Str, stat: io.Stat) -> (FileId, Ignored?) {
-  id = FileId { device: stat.device, inode: stat.inode }
+  id = FileId.of(stat)
   if @files.get(id) is some(known) {
     return (known.original, :second_name(name, known.first_name))
   }
@@ -204,8 +193,4 @@ fn read_some(
   }) catch logs.DamagedLog(bad) {
     fail damaged(entries[bad.log].name, bad.damage)
   }
-}
-
-fn visible_names(folder: Path) -> List<Text> {
-  io.list_names(folder).filter(name => not name.starts_with("."))
 }

@@ -3,7 +3,8 @@ import cli
 import io
 import system
 import ./exports
-import ./inputs { BadFormats, BadInput, OutwardLink, read_log }
+import ./folders { OutwardLink }
+import ./inputs { BadFormats, BadInput, read_log }
 import ./options { Options }
 import ./recipes
 import ./report

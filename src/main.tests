@@ -1349,3 +1349,15 @@ test "a copy under an earlier name doesn't hide that two logs may be one cell" w
   expected = refused(1, "a/1.txt: may be the same cell as a/1.csv")
   expect_with_formats(rank_steady, study, expected, milliamp_tester)
 }
+
+test "a recipe that can't be listed is reported in its turn, by name" with scenarios {
+  with_study(() => {
+    command = "{rank_study} --offset-error 0 --gain-error 0"
+    file_details.make_symlink("..", "study/away")
+    write_file("study/base/1.csv", "time_s,current_a,voltage_v\n0,x,3\n")
+    expect run_command(command) == refused(2, "away: is a link that leads out of its folder")
+
+    write_file("study/additive/1.csv", "time_s,current_a,voltage_v\n0,x,3\n")
+    expect run_command(command) == refused(1, "additive/1.csv: line 2: current_a isn't a number")
+  })
+}

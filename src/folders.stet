@@ -1,0 +1,71 @@
+// Lists a study's folders, without looking at any log.
+import io
+import printf
+import ./formats { Format }
+import ./links
+
+// A link that leads out of its folder, by its name in the study.
+pub data OutwardLink { name: Text }
+
+pub data FileId { device: Int, inode: Int }
+
+pub fn FileId.of(stat: io.Stat) -> FileId { FileId { device: stat.device, inode: stat.inode } }
+
+// A log's file name, parted at its last dot. The extension is in lower case.
+pub data LogName { stem: Text, extension: Text }
+
+fn LogName.of(file_name: Str, described: [Format]) -> LogName? {
+  (stem, ending) = file_name.cut_last('.')
+  extension = (try ending).lower_ascii()
+  is_log = extension == "csv" or described.any(format => format.extension == extension)
+  if is_log { LogName { stem, extension } } else { none }
+}
+
+// Something in a recipe's folder.
+pub data Listed {
+  name: Text,  // as reports write it
+  file_name: Text,
+  log_name: LogName?,  // none if it isn't a log
+}
+
+// Something in the study's own folder.
+pub data Member { name: Text, path: Path, contents: Contents }
+
+// A failure is kept for its turn, since the first thing that's wrong, by name, is reported.
+pub type Contents = recipe(List<Listed>) | not_a_folder | outward_link | unreadable(io.Error)
+
+// In order of name, as each recipe's files are.
+pub fn members_of(study: Path, described: [Format]) -> List<Member> {
+  visible_names(study).map(name => {
+    contents = contents_of(study, name, described) catch error { Contents.unreadable(error) }
+    Member { name: printf.replace_control_chars(name), path: "{study}/{name}", contents }
+  })
+}
+
+fn contents_of(study: Path, name: Str, described: [Format]) -> Contents {
+  if links.leads_out(study, study, name) { return :outward_link }
+  folder: Path = "{study}/{name}"
+  if io.stat(folder)?.kind != :folder { return :not_a_folder }
+
+  files = visible_names(folder).map(file_name => Listed {
+    name: printf.replace_control_chars("{name}/{file_name}"),
+    file_name,
+    log_name: LogName.of(file_name, described),
+  })
+
+  :recipe(files)
+}
+
+// Returns none if it isn't a recipe, and fails if it couldn't be listed.
+pub fn Member.files(self) -> [Listed]? {
+  match @contents {
+    :recipe(files) => files
+    :not_a_folder => none
+    :outward_link => fail OutwardLink { name: @name }
+    :unreadable(error) => fail error
+  }
+}
+
+fn visible_names(folder: Path) -> List<Text> {
+  io.list_names(folder).filter(name => not name.starts_with("."))
+}

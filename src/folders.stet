@@ -7,6 +7,8 @@ import ./links
 // A link that leads out of its folder, by its name in the study.
 pub data OutwardLink { name: Text }
 
+pub data NoSuchLog { name: Text }
+
 pub data FileId { device: Int, inode: Int }
 
 pub fn FileId.of(stat: io.Stat) -> FileId { FileId { device: stat.device, inode: stat.inode } }
@@ -63,6 +65,26 @@ pub fn Member.files(self) -> [Listed]? {
     :not_a_folder => none
     :outward_link => fail OutwardLink { name: @name }
     :unreadable(error) => fail error
+  }
+}
+
+// Fails for the first of the names that isn't a log's. If one is in a recipe that couldn't be
+// listed, it fails with the reason for that.
+pub fn check_are_logs(members: [Member], names: Set<Text>) {
+  var found = Set<Text>()
+  for member in members {
+    files = member.files() catch error {
+      if names.any(name => name.starts_with("{member.name}/")) { fail error }
+      continue
+    }
+
+    for file in files else [] {
+      if file.log_name is not none and names.has(file.name) { found.add(file.name) }
+    }
+  }
+
+  for name in names {
+    if not found.has(name) { fail NoSuchLog { name } }
   }
 }
 

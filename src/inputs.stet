@@ -40,6 +40,7 @@ pub type Ignored =
   | not_a_log(name: Text)  // said in place of that, once formats are described
   | second_name(name: Text, first: Text)
   | same_contents(name: Text, first: Text)
+  | excluded(name: Text)
 
 // What's ignored is listed, so that a misplaced log can't drop out of a ranking unnoticed.
 pub data Study { recipes: List<Recipe> = [], ignored: List<Ignored> = [] }
@@ -47,22 +48,26 @@ pub data Study { recipes: List<Recipe> = [], ignored: List<Ignored> = [] }
 // A log that was found, and the position of its recipe.
 data Entry { path: Path, name: Text, recipe: Size }
 
-// Reads every FOLDER/RECIPE/CELL.csv, and those with a format's extension. If several things are
-// wrong, it reports the first by name.
+// Reads every FOLDER/RECIPE/CELL.csv, and those with a format's extension, but for the logs that
+// are excluded. Their names are checked first. If several other things are wrong, it reports the
+// first by name.
 pub fn read_study(
   folder: Path,
   thresholds: Thresholds,
   protocol: Protocol,
   described: [Format] = [],
+  excluded: Set<Text> = Set(),
 ) -> Study {
   members = folders.members_of(folder, described)
+  folders.check_are_logs(members, excluded)
+
   var study = Study {}, entries = List<Entry>()
-  study.list(folder, members, described, edit entries) catch error {
+  study.list(folder, members, described, excluded, edit entries) catch error {
     study.read_cells(entries, thresholds, protocol, described)
     fail error
   }
 
-  if entries.is_empty() {
+  if entries.is_empty() and excluded.is_empty() {
     fail BadInput { message: "no logs were found: they go in FOLDER/RECIPE/CELL.csv" }
   }
 
@@ -92,6 +97,7 @@ fn Study.list(
   folder: Path,
   members: [Member],
   described: [Format],
+  excluded: Set<Text>,
   edit entries: List<Entry>,
 ) {
   for member in members {
@@ -107,6 +113,11 @@ fn Study.list(
       name = file.name
       log_name = file.log_name else {
         @ignored.push(other_file(name, described))
+        continue
+      }
+
+      if excluded.has(name) {
+        @ignored.push(:excluded(name))
         continue
       }
 

@@ -3,7 +3,7 @@ import cli
 import io
 import system
 import ./exports
-import ./folders { OutwardLink }
+import ./folders { NoSuchLog, OutwardLink }
 import ./inputs { BadFormats, BadInput, read_log }
 import ./options { Options }
 import ./recipes
@@ -30,6 +30,7 @@ fn run(given: Options) -> Text {
         given.thresholds(cycling.max_gap),
         cycling.protocol(),
         described,
+        Set.of(ranking.exclude),
       )
       comparison = recipes.compare(study.recipes, ranking.through, ranking.accuracy())
       report.text(study.recipes, comparison, study.ignored, cycling.protocol())
@@ -47,6 +48,8 @@ fn main() -> u8 {
         2,
         "cycleff: {system.unquoted_line(link.name)}: is a link that leads out of its folder",
       )
+      NoSuchLog(unknown) =>
+        io.report(2, "cycleff: {system.unquoted_line(unknown.name)}: isn't a log in the study")
       io.Error(error) => io.report(2, "cycleff: {error}")
     }
   }

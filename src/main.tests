@@ -1361,3 +1361,209 @@ test "a recipe that can't be listed is reported in its turn, by name" with scena
     expect run_command(command) == refused(1, "additive/1.csv: line 2: current_a isn't a number")
   })
 }
+
+fn leaky_log(name: Str) -> LogFile { steady_log(name, [850.0, 985.0, 984.0]) }
+
+fn three_pairs() -> List<LogFile> {
+  two_pairs()
+    + [steady_log("c/1.csv", [880.0, 995.0, 995.0]), steady_log("c/2.csv", [886.0, 995.0, 994.9])]
+}
+
+test "an excluded cell doesn't tie the recipes, and is listed" with scenarios {
+  stdout = """
+    Normal cycles, up to cycle 3, the last complete one of a/1.csv
+    rank  recipe  cells  cycles  efficiency %  loss ppm  ± ppm  scatter  tester
+    1     a           2       4       99.8975    1025.0  337.6    317.7    20.0
+    2     b           2       4       99.6975    3025.0  337.6    317.7    20.0
+    3     c           2       4       99.4975    5025.0  337.6    317.7    19.9
+
+    Every recipe can be told from the others.
+
+    Capacity in those cycles
+    recipe  mean mAh  fade %/cycle  ± %/cycle
+    a       99.89750        0.0050     0.0636
+    b       99.69750        0.0050     0.0637
+    c       99.49750        0.0050     0.0639
+
+    Conditioning cycles, which aren't ranked
+    recipe  first efficiency %  lost mAh
+    a                    90.10   9.90000
+    b                    89.20  10.80000
+    c                    88.30  11.70000
+
+    Left out
+    a/3.csv: was excluded
+
+    """
+  study = three_pairs() + [leaky_log("a/3.csv")]
+  expect_ranking(study, "--conditioning 1 --exclude a/3.csv", stdout)
+}
+
+test "an excluded log doesn't end the comparison, and its outage costs no cycle" with scenarios {
+  short = steady_log("b/1.csv", [870.0, 990.0, 990.0, 980.0])
+  study = [
+    steady_log("a/1.csv", [900.0, 998.0, 999.0, 999.0, 999.0]),
+    steady_log("a/2.csv", [902.0, 998.0, 999.0, 999.0, 998.8]),
+    in_study("a/notes.md", "Filled on Monday.\n"),
+    in_study("b/1.csv", short.contents.replace("2370,0.36,3.7\n", "")),
+    steady_log("b/2.csv", [890.0, 995.0, 996.0, 996.0, 996.0]),
+    steady_log("b/3.csv", [894.0, 995.0, 996.0, 996.0, 995.8]),
+    in_study("b/notes.md", "Cell 1 leaked.\n"),
+  ]
+  stdout = """
+    Normal cycles, up to cycle 5, the last complete one of a/1.csv
+    rank  recipe  cells  cycles  efficiency %  loss ppm  ± ppm  scatter  tester
+    1     a           2       8       99.8725    1275.0  337.6    317.7    20.0
+    2     b           2       8       99.5725    4275.0  337.6    317.7    20.0
+
+    Every recipe can be told from the others.
+
+    Capacity in those cycles
+    recipe  mean mAh  fade %/cycle  ± %/cycle
+    a       99.87250       -0.0271     0.0382
+    b       99.57250       -0.0271     0.0383
+
+    Conditioning cycles, which aren't ranked
+    recipe  first efficiency %  lost mAh
+    a                    90.10   9.90000
+    b                    89.20  10.80000
+
+    Left out
+    a/notes.md: isn't a .csv file in a recipe's folder
+    b/1.csv: was excluded
+    b/notes.md: isn't a .csv file in a recipe's folder
+
+    """
+  expect_ranking(study, "--conditioning 1 --exclude b/1.csv", stdout)
+}
+
+test "damage in an excluded log stops nothing, and one named twice is listed once" with scenarios {
+  study = two_pairs() + [
+    in_study("a/0.csv", "Channel fault\n"),
+    in_study("b/3.csv", leaky_log("b/3.csv").contents.replace("1500,-0.36", "1500,OVERLOAD")),
+  ]
+  stdout = """
+    Normal cycles, up to cycle 3, the last complete one of a/1.csv
+    rank  recipe  cells  cycles  efficiency %  loss ppm  ± ppm  scatter  tester
+    1     a           2       4       99.8975    1025.0  337.6    317.7    20.0
+    2     b           2       4       99.6975    3025.0  337.6    317.7    20.0
+
+    Every recipe can be told from the others.
+
+    Capacity in those cycles
+    recipe  mean mAh  fade %/cycle  ± %/cycle
+    a       99.89750        0.0050     0.0636
+    b       99.69750        0.0050     0.0637
+
+    Conditioning cycles, which aren't ranked
+    recipe  first efficiency %  lost mAh
+    a                    90.10   9.90000
+    b                    89.20  10.80000
+
+    Left out
+    a/0.csv: was excluded
+    b/3.csv: was excluded
+
+    """
+  options = "--conditioning 1 --exclude b/3.csv --exclude a/0.csv --exclude b/3.csv"
+  expect_ranking(study, options, stdout)
+}
+
+test "a recipe that an exclusion leaves with one cell isn't ranked" with scenarios {
+  stdout = """
+    Normal cycles, up to cycle 3, the last complete one of b/1.csv
+    rank  recipe  cells  cycles  efficiency %  loss ppm  ± ppm  scatter  tester
+    1     b           2       4       99.6975    3025.0  337.6    317.7    20.0
+    2     c           2       4       99.4975    5025.0  337.6    317.7    19.9
+
+    Every recipe can be told from the others.
+
+    Capacity in those cycles
+    recipe  mean mAh  fade %/cycle  ± %/cycle
+    b       99.69750        0.0050     0.0637
+    c       99.49750        0.0050     0.0639
+
+    Conditioning cycles, which aren't ranked
+    recipe  first efficiency %  lost mAh
+    b                    89.20  10.80000
+    c                    88.30  11.70000
+
+    Left out
+    a: has fewer than 2 cells that can be compared
+    a/1.csv: was excluded
+
+    """
+  expect_ranking(three_pairs(), "--conditioning 1 --exclude a/1.csv", stdout)
+}
+
+fn with_logs(study: [LogFile], scene: fn()) {
+  files = study.map(log => (log.path[..], log.contents.bytes))
+  scenarios.run(main, autostart: false, files: files, scene)
+}
+
+test "only a log can be excluded, and only by its name in reports" with scenarios {
+  others = ["a/3.csv", "a/notes.md", "a/.3.csv", "a/old/3.csv", "stray.csv"]
+  misnamed = ["a/4.csv", "a", "a/", "3.csv", "a/3", "a/3.CSV", "./a/3.csv", "study/a/3.csv", ""]
+  with_logs(two_pairs() + others.map(name => leaky_log(name)), () => {
+    for name in others[1..] + misnamed {
+      expect run_command("{rank_steady} --exclude a/3.csv --exclude={name}")
+        == refused(2, "{name}: isn't a log in the study")
+    }
+  })
+}
+
+test "a mistaken --exclude is reported before what else is wrong with the study" with scenarios {
+  command = "{rank_steady} --exclude b/1.csv"
+  unknown = refused(2, "b/1.csv: isn't a log in the study")
+  with_logs([in_study("a/notes.md", "")], () => {
+    expect run_command(command) == unknown
+    write_file("study/a/1.csv", "Channel fault\n")
+    file_details.make_symlink("..", "study/away")
+    expect run_command(command) == unknown
+
+    // It can't be told whether this one is a log.
+    expect run_command("{rank_steady} --exclude away/1.csv")
+      == refused(2, "away: is a link that leads out of its folder")
+  })
+}
+
+test "with every log excluded, the report says that nothing can be ranked" with scenarios {
+  stdout = """
+    No recipe can be ranked.
+
+    Left out
+    a: has fewer than 2 cells that can be compared
+    a/1.csv: was excluded
+    a/2.csv: was excluded
+
+    """
+  expect_ranking(two_pairs()[..2], "--conditioning 1 --exclude a/1.csv --exclude a/2.csv", stdout)
+}
+
+test "excluding a rewritten log lets its export be ranked" with scenarios {
+  study = two_pairs() + [steady_export("a/1.txt", [900.0, 999.0, 999.0, 999.0])]
+  stdout = """
+    Normal cycles, up to cycle 3, the last complete one of a/2.csv
+    rank  recipe  cells  cycles  efficiency %  loss ppm  ± ppm  scatter  tester
+    1     a           2       4       99.8975    1025.0  337.6    317.7    20.0
+    2     b           2       4       99.6975    3025.0  337.6    317.7    20.0
+
+    Every recipe can be told from the others.
+
+    Capacity in those cycles
+    recipe  mean mAh  fade %/cycle  ± %/cycle
+    a       99.89750        0.0050     0.0636
+    b       99.69750        0.0050     0.0637
+
+    Conditioning cycles, which aren't ranked
+    recipe  first efficiency %  lost mAh
+    a                    90.10   9.90000
+    b                    89.20  10.80000
+
+    Left out
+    a/1.csv: was excluded
+
+    """
+  command = "{rank_steady} --exclude a/1.csv"
+  expect_with_formats(command, study, CommandResult { stdout }, milliamp_tester)
+}

@@ -52,10 +52,13 @@ pub data Ranking {
   gain_error: Amount,    // the most that a current reading is off by, in ppm of the reading
   offset_error: Amount,  // the most that it's off by besides, in amperes
   through: CycleCount?,  // the last cycle to compare (by default, where the shortest test ends)
+  exclude: List<Text>,   // a log to leave out, as reports name it, such as a/3.csv
 }
 
 pub Ranking is cli.Cli {
-  gain_error as "--gain-error PPM", offset_error as "--offset-error AMPS"
+  gain_error as "--gain-error PPM",
+  offset_error as "--offset-error AMPS",
+  exclude as "--exclude NAME"
 }
 
 pub Options is cli.Cli {

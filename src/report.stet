@@ -140,6 +140,7 @@ fn omissions(
       :not_a_log(name) => "{name}: isn't a log in a recipe's folder\n"
       :second_name(name, first) => "{name}: is the same file as {first}\n"
       :same_contents(name, first) => "{name}: has the same contents as {first}\n"
+      :excluded(name) => "{name}: was excluded\n"
     })
   }
 

@@ -30,11 +30,13 @@ pub data Listed {
   log_name: LogName?,  // none if it isn't a log
 }
 
+pub data Listing { folder: FileId, files: List<Listed> }
+
 // Something in the study's own folder.
 pub data Member { name: Text, path: Path, contents: Contents }
 
 // A failure is kept for its turn, since the first thing that's wrong, by name, is reported.
-pub type Contents = recipe(List<Listed>) | not_a_folder | outward_link | unreadable(io.Error)
+pub type Contents = recipe(Listing) | not_a_folder | outward_link | unreadable(io.Error)
 
 // In order of name, as each recipe's files are.
 pub fn members_of(study: Path, described: [Format]) -> List<Member> {
@@ -47,7 +49,8 @@ pub fn members_of(study: Path, described: [Format]) -> List<Member> {
 fn contents_of(study: Path, name: Str, described: [Format]) -> Contents {
   if links.leads_out(study, study, name) { return :outward_link }
   folder: Path = "{study}/{name}"
-  if io.stat(folder)?.kind != :folder { return :not_a_folder }
+  stat = io.stat(folder) else return :not_a_folder
+  if stat.kind != :folder { return :not_a_folder }
 
   files = visible_names(folder).map(file_name => Listed {
     name: printf.replace_control_chars("{name}/{file_name}"),
@@ -55,37 +58,42 @@ fn contents_of(study: Path, name: Str, described: [Format]) -> Contents {
     log_name: LogName.of(file_name, described),
   })
 
-  :recipe(files)
+  :recipe(Listing { folder: FileId.of(stat), files })
 }
 
 // Returns none if it isn't a recipe, and fails if it couldn't be listed.
-pub fn Member.files(self) -> [Listed]? {
+pub fn Member.listing(self) -> read Listing? {
   match @contents {
-    :recipe(files) => files
+    :recipe(listing) => listing
     :not_a_folder => none
     :outward_link => fail OutwardLink { name: @name }
     :unreadable(error) => fail error
   }
 }
 
-// Fails for the first of the names that isn't a log's. If one is in a recipe that couldn't be
-// listed, it fails with the reason for that.
-pub fn check_are_logs(members: [Member], names: Set<Text>) {
-  var found = Set<Text>()
+// Returns the logs that have these names, by their folders, and fails for the first name that isn't
+// a log's. If one is in a recipe that couldn't be listed, it fails with the reason for that.
+pub fn logs_named(members: [Member], names: Set<Text>) -> Map<FileId, List<Listed>> {
+  var by_folder = Map<FileId, List<Listed>>(), found = Set<Text>()
   for member in members {
-    files = member.files() catch error {
+    listed = member.listing() catch error {
       if names.any(name => name.starts_with("{member.name}/")) { fail error }
       continue
     }
 
-    for file in files else [] {
-      if file.log_name is not none and names.has(file.name) { found.add(file.name) }
+    listing = listed else continue
+    for file in listing.files {
+      if file.log_name is none or not names.has(file.name) { continue }
+      by_folder.get_or_insert(listing.folder, []).push(file)
+      found.add(file.name)
     }
   }
 
   for name in names {
     if not found.has(name) { fail NoSuchLog { name } }
   }
+
+  by_folder
 }
 
 fn visible_names(folder: Path) -> List<Text> {

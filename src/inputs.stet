@@ -3,7 +3,7 @@ import io
 import ./cells { Cell }
 import ./copies { Originals }
 import ./cycles { Protocol }
-import ./folders { FileId, LogName, Member, OutwardLink }
+import ./folders { FileId, Listed, LogName, Member, OutwardLink }
 import ./formats { Format }
 import ./links
 import ./logs
@@ -48,6 +48,9 @@ pub data Study { recipes: List<Recipe> = [], ignored: List<Ignored> = [] }
 // A log that was found, and the position of its recipe.
 data Entry { path: Path, name: Text, recipe: Size }
 
+// A link can give one folder two names, and so put an excluded log in a second recipe.
+data Exclusions { names: Set<Text>, by_folder: Map<FileId, List<Listed>> }
+
 // Reads every FOLDER/RECIPE/CELL.csv, and those with a format's extension, but for the logs that
 // are excluded. Their names are checked first. If several other things are wrong, it reports the
 // first by name.
@@ -59,10 +62,9 @@ pub fn read_study(
   excluded: Set<Text> = Set(),
 ) -> Study {
   members = folders.members_of(folder, described)
-  folders.check_are_logs(members, excluded)
-
+  exclusions = Exclusions { names: excluded, by_folder: folders.logs_named(members, excluded) }
   var study = Study {}, entries = List<Entry>()
-  study.list(folder, members, described, excluded, edit entries) catch error {
+  study.list(folder, members, described, exclusions, edit entries) catch error {
     study.read_cells(entries, thresholds, protocol, described)
     fail error
   }
@@ -97,11 +99,11 @@ fn Study.list(
   folder: Path,
   members: [Member],
   described: [Format],
-  excluded: Set<Text>,
+  exclusions: Exclusions,
   edit entries: List<Entry>,
 ) {
   for member in members {
-    files = member.files() else {
+    listing = member.listing() else {
       @ignored.push(other_file(member.name, described))
       continue
     }
@@ -109,14 +111,19 @@ fn Study.list(
     recipe = @recipes.size
     @recipes.push(Recipe { name: member.name, cells: [] })
     var seen = Seen {}
-    for file in files {
+    for log in exclusions.by_folder.get(listing.folder) else [] {
+      if links.leads_out(folder, member.path, log.file_name) { continue }
+      seen.add_excluded("{member.path}/{log.file_name}", log.name)
+    }
+
+    for file in listing.files {
       name = file.name
       log_name = file.log_name else {
         @ignored.push(other_file(name, described))
         continue
       }
 
-      if excluded.has(name) {
+      if exclusions.names.has(name) {
         @ignored.push(:excluded(name))
         continue
       }
@@ -165,6 +172,14 @@ fn Seen.add(edit self, path: Path, name: Str, log_name: LogName) -> Ignored? {
 
   namesakes.push(Namesake { name, extension, original })
   repeat
+}
+
+// The excluded logs are added first, so that no link or copy can stand in for one, even under an
+// earlier name.
+fn Seen.add_excluded(edit self, path: Path, name: Str) {
+  // A loop of links is :invalid. Like a broken link, it has no bytes to repeat.
+  found = io.stat(path) catch io.Error { reason: :invalid, .. } { return }
+  if found is some(stat) and stat.kind == :file { _ = @add_file(path, name, stat) }
 }
 
 // Returns the first file that has this one's bytes, and how this one repeats another, if it does.

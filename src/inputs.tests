@@ -2,6 +2,7 @@ import file_details
 import system { FakeDisk }
 import ./balances { Accuracy }
 import ./bench
+import ./report
 
 with Fs, Disk, FileInfo, FileControl = FakeDisk.new()
 
@@ -57,8 +58,8 @@ test "each of a recipe's logs is one cell, whatever links and copies it has" (na
 type Losses = List<u16> where 1 <= it.size <= 8
 type Copies = List<(u8, u8)> where it.size <= 4
 
-fn standings() -> List<(Int, Text, List<F64>)> {
-  study = read_study("study", thresholds, protocol)
+fn standings(excluded: Set<Text> = Set()) -> List<(Int, Text, List<F64>)> {
+  study = read_study("study", thresholds, protocol, excluded: excluded)
   recipes.compare(study.recipes, none, Accuracy { gain: 1e-5, offset: 0.0 }).standings
     .map(standing => {
       own = standing.figures
@@ -83,13 +84,14 @@ test "adding copies of logs changes no figure and no rank, to the last bit" (
     Fs.files["study/{at / 5}/8{at}.csv"] = bench.log_of(runs, thresholds.max_gap).into_bytes()
   }
 
-  before = standings()
+  excluded = each(Set<Text>(), Set.of<Text>(["0/80.csv"]))
+  before = standings(excluded)
   for (order, of) in copies {
     at = Int(of) % losses.size
     Fs.files["study/{at / 5}/{order.hex(2)}-copy.csv"] = io.read("study/{at / 5}/8{at}.csv")
   }
 
-  expect standings() == before
+  expect standings(excluded) == before
 }
 
 test "wherever the disk fails, a study is read whole or the failure is reported" {
@@ -180,4 +182,81 @@ test "a log is checked against each earlier one of its name, and not just the fi
   expect read_study("study", thresholds, protocol, txt_format()) fails BadInput {
     message: "a/1.txt: may be the same cell as a/1.csv",
   }
+}
+
+test "each excluded log is listed once, and no cell has its bytes" (drawn: DrawnLogs, picks: u8) {
+  var kept = List<Made>(), dropped = List<Made>()
+  for at, log in make_logs(drawn) {
+    if ((Int(picks) >> at) & 1) == 1 { dropped.push(log) } else { kept.push(log) }
+  }
+
+  names = dropped.map(log => "a/{log.file_name}")
+  excluded = Set.of(names.reversed())
+  study = read_study("study", thresholds, protocol, txt_format(), excluded) catch BadInput(bad) {
+    expect first_clash(kept) == bad.message
+    return
+  }
+
+  expect first_clash(kept) is none
+  expect study.ignored.filter(file => file is :excluded(_))
+    == names.map(name => Ignored.excluded(name))
+
+  sound = kept.filter(log => not dropped.any(bad => bad.coulombs == log.coulombs))
+  cells = study.recipes[0].cells
+  expect cells.map(cell => cell.conditioning[0].balance.charge_in)
+    == Set.of(sound.map(log => log.coulombs)).map(coulombs => F64(coulombs))
+  expect cells.size + study.ignored.size == kept.size + dropped.size
+}
+
+// Each cycle's loss in millicoulombs. One in eight is cut short.
+type History = List<u8> where it.size <= 4
+type Histories = List<History> where 2 <= it.size <= 9
+
+// The report, but for its list of the files that aren't cells.
+fn report_on_cells(excluded: Set<Text> = Set()) -> Text {
+  study = read_study("study", thresholds, protocol, excluded: excluded)
+  comparison = recipes.compare(study.recipes, none, Accuracy { gain: 1e-5, offset: 0.0 })
+  report.text(study.recipes, comparison, [], protocol)
+}
+
+test "excluding logs compares the rest just as moving them out does" (
+  histories: Histories,
+  picks: (u8, u8),
+) {
+  names = List.filled_by(histories.size, at => "{at / 3}/{at}.csv")
+  for at, history in histories {
+    runs = List.filled(2, bench.run(90.0, 89.9)) + history.map(loss => {
+      if loss % 8 == 7 {
+        bench.cut_short(50.0, 50.0)
+      } else {
+        bench.run(90.0, 90.0 - F64(loss) / 1e3)
+      }
+    })
+
+    // Blank lines keep the logs of cells that are alike from being copies.
+    Fs.files["study/{names[at]}"] =
+      concat([bench.log_of(runs, thresholds.max_gap), "\n".repeat(at)])
+  }
+
+  excluded = Set.of([picks.0, picks.1].map(pick => copy names[Int(pick) % names.size]))
+  (figures, text) = (standings(excluded), report_on_cells(excluded))
+  folder = io.Folder.open_to_edit("study")
+  for name in excluded { folder.remove(name) }
+  if excluded.size == names.size {
+    expect figures.is_empty()
+  } else {
+    expect figures == standings()
+    expect text == report_on_cells()
+  }
+}
+
+test "wherever the disk fails, an excluded log is listed and its copy isn't a cell" {
+  for at, name in ["a/1", "a/2", "a/3", "b/1"] { Fs.files["study/{name}.csv"] = log_taking(at + 1) }
+  Fs.files["study/a/0.csv"] = log_taking(3)
+  excluded = Set.of<Text>(["a/3.csv"])
+  simulate(() => {
+    study = read_study("study", thresholds, protocol, [], excluded) catch io.Error(_) { return }
+    expect study.recipes.map(recipe => recipe.cells.size) == [2, 1]
+    expect study.ignored == [:same_contents("a/0.csv", "a/3.csv"), :excluded("a/3.csv")]
+  })
 }

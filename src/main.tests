@@ -1567,3 +1567,47 @@ test "excluding a rewritten log lets its export be ranked" with scenarios {
   command = "{rank_steady} --exclude a/1.csv"
   expect_with_formats(command, study, CommandResult { stdout }, milliamp_tester)
 }
+
+test "no copy or link brings an excluded cell back" with scenarios {
+  left_out = """
+    a/0.csv: has the same contents as a/3.csv
+    a/00.csv: is the same file as a/3.csv
+    a/3.csv: was excluded
+    a/4.csv: has the same contents as a/3.csv
+
+    """
+  command = "{rank_steady} --exclude a/3.csv"
+  with_logs(three_pairs() + [leaky_log("a/3.csv")], () => {
+    stdout = run_command(command).stdout.replace("a/3.csv: was excluded\n", left_out)
+    for log in [leaky_log("a/0.csv"), leaky_log("a/4.csv")] { write_file(log.path, log.contents) }
+    file_details.make_symlink("3.csv", "study/a/00.csv")
+    expect run_command(command) == CommandResult { stdout }
+  })
+}
+
+test "an excluded log doesn't count under a second name for its recipe" with scenarios {
+  with_logs(two_pairs() + [leaky_log("a/3.csv"), leaky_log("b/3.csv")], () => {
+    file_details.make_symlink("a", "study/best")
+    ranked = run_command("{rank_steady} --exclude best/3.csv").stdout
+    expect ranked.ends_with(
+      "Left out\na/3.csv: is the same file as best/3.csv\nbest/3.csv: was excluded\n"
+    )
+  })
+}
+
+test "what can't be opened as a log stops nothing once it's excluded" with scenarios {
+  with_logs(two_pairs() + [in_study("a/.old/1.csv", "")], () => {
+    stdout = "{run_command(rank_steady).stdout}\nLeft out\na/z.csv: was excluded\n"
+    target = each("gone.csv", "z.csv", ".old", "../b/1.csv")
+    file_details.make_symlink(system.any_path(target), "study/a/z.csv")
+    expect run_command(rank_steady).exit_code == 2
+    expect run_command("{rank_steady} --exclude a/z.csv") == CommandResult { stdout }
+  })
+}
+
+test "a log with a control character in its name is excluded as reports write it" with scenarios {
+  with_logs(two_pairs() + [leaky_log("a/3\t.csv")], () => {
+    expect run_command("{rank_steady} --exclude a/3\u{fffd}.csv").stdout
+      .ends_with("Left out\na/3\u{fffd}.csv: was excluded\n")
+  })
+}

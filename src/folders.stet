@@ -71,9 +71,19 @@ pub fn Member.listing(self) -> read Listing? {
   }
 }
 
+pub spec fn Listed.is_log(self, name: Text) -> Bool { @name == name and @log_name is not none }
+
+pub spec fn Member.has_log(self, name: Text) -> Bool {
+  @contents is :recipe(listing) and listing.files.any(file => file.is_log(name))
+}
+
 // Returns the logs that have these names, by their folders, and fails for the first name that isn't
 // a log's. If one is in a recipe that couldn't be listed, it fails with the reason for that.
 pub fn logs_named(members: [Member], names: Set<Text>) -> Map<FileId, List<Listed>> {
+  claim if succeeds {
+    every name in names { members.any(member => member.has_log(name)) }
+  }
+
   var by_folder = Map<FileId, List<Listed>>(), found = Set<Text>()
   for member in members {
     listed = member.listing() catch error {

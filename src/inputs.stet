@@ -61,6 +61,22 @@ pub fn read_study(
   described: [Format] = [],
   excluded: Set<Text> = Set(),
 ) -> Study {
+  // No excluded log is read as a cell.
+  claim before Study.read_cells(_, chosen, _, _, _) {
+    every entry in chosen { not excluded.has(entry.name) }
+  }
+
+  // Every excluded log is listed as that, and nothing else is.
+  claim if succeeds {
+    every name in excluded { result.ignored.has(:excluded(name)) }
+  }
+
+  claim if succeeds {
+    every file in result.ignored {
+      if file is :excluded(name) { excluded.has(name) }
+    }
+  }
+
   members = folders.members_of(folder, described)
   exclusions = Exclusions { names: excluded, by_folder: folders.logs_named(members, excluded) }
   var study = Study {}, entries = List<Entry>()
@@ -102,7 +118,21 @@ fn Study.list(
   exclusions: Exclusions,
   edit entries: List<Entry>,
 ) {
-  for member in members {
+  proved require entries.is_empty() and @ignored.is_empty()
+  claim every entry in entries { not exclusions.names.has(entry.name) }
+  claim every file in @ignored {
+    if file is :excluded(name) { exclusions.names.has(name) }
+  }
+
+  claim every name in exclusions.names {
+    if succeeds and members.any(member => member.has_log(name)) { @ignored.has(:excluded(name)) }
+  }
+
+  for at, member in members {
+    invariant every name in exclusions.names {
+      if members[..at].any(done => done.has_log(name)) { @ignored.has(:excluded(name)) }
+    }
+
     listing = member.listing() else {
       @ignored.push(other_file(member.name, described))
       continue
@@ -116,7 +146,14 @@ fn Study.list(
       seen.add_excluded("{member.path}/{log.file_name}", log.name)
     }
 
-    for file in listing.files {
+    for place, file in listing.files {
+      invariant every log in exclusions.names {
+        if members[..at].any(done => done.has_log(log))
+            or listing.files[..place].any(done => done.is_log(log)) {
+          @ignored.has(:excluded(log))
+        }
+      }
+
       name = file.name
       log_name = file.log_name else {
         @ignored.push(other_file(name, described))
@@ -158,6 +195,8 @@ data Namesake { name: Text, extension: Text, original: FileId }
 // Says which earlier file this one repeats, if any. What's missing, or isn't a file, is reported
 // when it's opened as a log. It fails for what may be an earlier cell, in another format.
 fn Seen.add(edit self, path: Path, name: Str, log_name: LogName) -> Ignored? {
+  claim if succeeds { result is not some(:excluded(_)) }
+
   stat = try io.stat(path)
   if stat.kind != :file { return none }
   (original, repeat) = @add_file(path, name, stat)

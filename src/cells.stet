@@ -70,6 +70,8 @@ pub fn Cell.of(name: Str, all: [Step], protocol: Protocol) -> Cell {
       == found[..at].filter(done => done.status == :normal)
     invariant cell.conditioning.map(kept => kept.cycle)
       == found[..at].filter(done => done.status == :conditioning)
+
+    // The interrupted cycles are kept in the same way, but with no balance.
     invariant cell.interrupted == found[..at].filter(done => done.status is :interrupted(_))
 
     match cycle.status {
@@ -219,6 +221,8 @@ proof fn picked_in_order(normal: [Measured], picked: [Measured], chosen: [Size])
 
   filtered = normal.filter(kept => chosen.has(kept.cycle.number))
   prove is_in_order(filtered)
+
+  // Nothing was picked that the filter drops.
   prove every one in picked {
     any kept in filtered { identical(kept, one) }
   }

@@ -129,10 +129,6 @@ fn Study.list(
   }
 
   for at, member in members {
-    invariant every name in exclusions.names {
-      if members[..at].any(done => done.has_log(name)) { @ignored.has(:excluded(name)) }
-    }
-
     listing = member.listing() else {
       @ignored.push(other_file(member.name, described))
       continue

@@ -216,6 +216,8 @@ inline fn Shape.copy_run<blocks>(
       var fitting: Size = 0, seen: u64 = 0
       for line in 0..burst - 1 {
         invariant fitting == line or seen != 0 or at + line * size > limit
+
+        // The run fits the shape, up to the last line that was found to fit.
         invariant @fits_run(text, from, at + fitting * size, row + fitting - old batch.rows)
 
         spec seen_before = seen

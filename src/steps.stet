@@ -236,6 +236,7 @@ simd fn end_of_run(times: [F64], currents: [F64], from: Size, thresholds: Thresh
   (low, high) = thresholds.range_around(currents[from])
   var at = from
   while at + 32 < times.size {
+    // So far there's no gap, and no change of mode.
     invariant is_run(times, currents, from, at, thresholds)
 
     var least = [high; 8], most = [low; 8], longest = [0.0; 8]

@@ -32,7 +32,7 @@ expect_text err "it's a pipe"
 
 # A link may give its target's full path, even by way of the link that the study is named by.
 rank() {
-  "$PROGRAM" rank "$1" --lower 3 --upper 4 --max-gap 60 --gain-error 0 --offset-error 0
+  "$PROGRAM" rank "$@" --lower 3 --upper 4 --max-gap 60 --gain-error 0 --offset-error 0
 }
 mkdir -p study/a
 cp cell.csv study/a/1.csv
@@ -52,6 +52,14 @@ for link in a/z.csv z; do
     rm "study/$link"
   done
 done
+
+# Once it's excluded, it isn't followed, so the runtime has nothing to add.
+ln -s ../../cell.csv study/a/z.csv
+expect_exit 0 rank study --exclude a/z.csv --exclude a/1.csv
+diff /dev/null err
+expect_text out 'a/1.csv: was excluded'
+expect_text out 'a/y.csv: is the same file as a/1.csv'
+expect_text out 'a/z.csv: was excluded'
 
 expect_exit 0 "$PROGRAM" --help
 expect_text out usage

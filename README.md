@@ -24,11 +24,11 @@ Two more commands print one log's cycles or steps as CSV. Each command has a `--
     tmp/cycleff cycles tmp/study/vc-2/b.csv --lower 3 --upper 4.2 --max-gap 10
     tmp/cycleff steps tmp/study/vc-2/b.csv
 
-It exits with 1 for a damaged log, a folder with no logs or two logs that may be one cell, 2 for a wrong option, a mistake in a formats file, a file that can't be read or a link out of its folder, and 3 if output was lost.
+It exits with 1 for a damaged log, a folder with no logs or two logs that may be one cell, 2 for a wrong option, an `--exclude` that names no log, a mistake in a formats file, a file that can't be read or a link out of its folder, and 3 if output was lost.
 
 ## What to give it
 
-`rank` reads `FOLDER/RECIPE/CELL.csv`. Each file is one cell, unless it's a link to an earlier log in its recipe, by name, or has the same bytes as one. Then it's listed as left out. A copy that differs by even a byte, as one that was saved again or taken while the test ran may, still counts as a cell. A link that leads out of its folder isn't followed, and stops the command.
+`rank` reads `FOLDER/RECIPE/CELL.csv`. Each file is one cell, unless it's a link to an earlier log in its recipe, by name, or has the same bytes as one. Then it's listed as left out. A copy that differs by even a byte, as one that was saved again or taken while the test ran may, still counts as a cell. A link that leads out of its folder isn't followed, and stops the command unless it's an excluded log.
 
 The program may not ask where its working folder is. That matters only if you name the study by a relative path that goes through a link, and it holds a link to a full path. Naming the study by its full path avoids both of these cases:
 - With `latest -> study` and `rank latest`, a link to `/elsewhere/latest/a/1.csv` is refused with 2, but with a message that's meant for programmers.
@@ -46,7 +46,18 @@ Without `--formats`, a log is a CSV file whose header names the columns `time_s`
 | `--rest-current` | Up to this current either way, the cell is resting. It's 1e-6 A by default, and has to be above the tester's noise. |
 | `--conditioning` | How many complete cycles come before normal use, 3 by default. |
 | `--through` | The last cycle to compare. Efficiency climbs with age, so by default every cell stops where the shortest test does, or at a later test's end if that ranks more recipes. Cells that don't get this far are left out. |
+| `--exclude` | A log for `rank` to leave out, as below. It may be repeated. |
 | `--formats` | A file that describes testers' own exports, as below. |
+
+## Excluding a cell
+
+`rank --exclude a/3.csv` leaves out a cell that you know is bad. Name its log exactly as reports write it. Anything else exits with 2, as in `a/4.csv: isn't a log in the study`.
+
+The figures, the ranks, the last cycle and the cycles that count are those that you'd get by moving that file out of the study, so damage in it stops nothing. "Left out" says `a/3.csv: was excluded`, and doesn't list its interruptions.
+
+It differs from moving the file in one way: a log in that recipe that's the same file, or has the same bytes, is the same cell, so it's left out too, and listed. So don't exclude a spare copy of a good cell, which counts only once anyway.
+
+**Dropping a cell only because it disagrees makes its recipe look more certain than it is.** The scatter comes from the cells that remain, so recipes may be told apart that should be tied. Exclude a cell for a reason that you know of apart from its figures, such as a leak or a channel fault.
 
 ## Testers' own exports
 
@@ -97,7 +108,7 @@ Blank lines, and those that begin with `#`, are passed over. A mistake is report
 
 **Readings** convert as decimals, so 0.07 h is exactly 252 s, and 0.13 mA is within `--taper 0.00013`. Options, limits and output stay in seconds, amperes and volts, and a positive current there still charges the cell.
 
-**Studies.** `rank` takes `.csv` and every format's extension, in any case. Two logs in a recipe whose names differ only in their extensions stop it unless they have the same bytes, as in `a/1.txt: may be the same cell as a/1.csv`. One may be a rewritten log beside its export. That holds even if one is a link to a third log, or a copy of it.
+**Studies.** `rank` takes `.csv` and every format's extension, in any case. Two logs in a recipe whose names differ only in their extensions stop it unless they have the same bytes or one is excluded, as in `a/1.txt: may be the same cell as a/1.csv`. One may be a rewritten log beside its export. That holds even if one is a link to a third log, or a copy of it.
 
 **Limits**
 - One accuracy covers all testers, so give the worst one's `--gain-error` and `--offset-error`.
@@ -162,6 +173,10 @@ The proofs hold for every input, in runs that don't panic. Each entry says where
 - Proved: a cell's efficiency, tester's limit, capacity and fade are worked out from the cycles that count and no others, so never from an interrupted or a conditioning one. A recipe's figures come from all of its cells that are compared, and no others.
 - Only tested: the formulas for a mean, a slope, the scatter and the tester's limit, which those proofs take as they are. The lists of what's left out, and the conditioning figures.
 - Only tested: recipes whose cells behaved alike are tied, whichever of their cycles were interrupted, so long as they're ranked and their numbering wasn't shifted as described above.
+
+**Excluded logs**
+- Proved: no log whose name was excluded is among those that are read as cells. Every excluded name is marked as that in the list of files that the report is given, and no other name is.
+- Only tested: that the report prints that list, with each once and in order. That no copy or link stands in for an excluded log, that the other logs are all read and ranked as if it had been moved out, and that every log's name is accepted.
 
 **Uncertainty and ties**
 - Proved: a recipe is ranked above another only if its whole range is above the other's, so those whose ranges overlap are tied. Given the ranges, one whose low end no other straddles is ranked above all that it beats.

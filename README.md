@@ -144,27 +144,32 @@ It's never taken as less than 0.01 ppm, so that rounding doesn't part recipes wh
 The proofs hold for every input, in runs that don't panic. Each entry says where its proof stops.
 
 **Reading a log**
+
+A log is read in pieces, by a plain reader and two faster ones.
 - Proved: every number that reaches a step is within ±1e15, and time never goes back, whichever reader took it.
-- Proved: a log is cut into pieces from its header on, with no gap or overlap, and a piece with no damage reads as many lines as begin in it, unless the file is rewritten meanwhile. Joining two pieces loses no row, repeats none, and keeps any damage.
-- Proved: the plain reader accepts only lines that are blank or that parse, has a sample for each that parses, and refuses such a line only for its time.
-- Proved: the fastest reader takes only whole lines, with a sample for each. Each is written like a line that parses, but for digits in place of digits, an exponent's sign, and the text of other columns. The proof lets a comma stand for that sign.
-- Only tested: what it takes for a line to parse. That the two vector readers refuse what the plain one does, that comma included, and read the same numbers to the last bit. That the pieces are joined in order, that damage stops the command, and that it names the first bad line. That a log which was cut short never gains a complete cycle by it, unless its last discharge started again after the cut.
+- Proved: the pieces cover the log from its header on, with no gap or overlap. A piece with no damage counts every line that begins in it, unless the file is rewritten meanwhile. Joining two pieces loses no row, repeats none, and keeps any damage.
+- Proved: the plain reader stops at the first line that isn't blank or valid, and has a sample for each valid line before it. It refuses a valid line only if its time goes backward.
+- Proved: the fastest reader takes only whole lines, with a sample for each. Each differs from a valid line only in its digits, an exponent's sign, and the text of other columns. The proof lets a comma stand for that sign.
+- Only tested: which lines are valid, and that every row reaches the steps, in order, with the numbers that were written in it.
+- Only tested: the faster readers refuse what the plain one does, that comma included, and read the same numbers to the last bit.
+- Only tested: damage stops the command, which names the first bad line. Cutting a log short never gains it a complete cycle, unless its last discharge started again after the cut.
 - Exact rounding in the fastest reader rests on an argument, in digits.stet, that its error is under 2^-99. Every quotient within 2^-96 of a tie is tested.
 
 **Reading an export**
 - The proofs above hold for exports too, of their readings once converted, and of their lines once these have commas and points.
-- Proved: that rewriting makes a comma of each separator and a point of each decimal mark, leaves no other comma or point, and changes nothing else.
-- Proved: a line that fits two formats is refused, and one that fits just one gets that format. One that fits none is a header only if it's line 1, and has the usual three names or there are no formats. Whether a line fits a format is only tested, and so is trying the lines in order.
+- Proved: converting a line's punctuation turns each separator into a comma and each decimal mark into a point, leaves no other comma or point, and changes nothing else.
+- Proved: a line that fits two formats is refused, and one that fits just one gets that format. One that fits none is a header only if it's line 1, and has the usual three names or there are no formats. Whether a line fits a format is only tested, as are trying the lines in order and refusing a log that has no header.
 - Only tested: an export gives exactly the readings of the same log in seconds, amperes and volts, and a damaged one is refused at the same row. Each reader is checked against exact fractions, in the built program too. The argument about rounding covers minutes and hours, and so does the test of near ties.
 - Only tested: reading the formats file.
 
 **Steps**
-- Proved: each interval is in exactly one step, of the right kind, so a wait longer than `--max-gap`, by more than that allowance for rounding, is always a gap. A step starts and ends at its own rows, and its neighbors are of other kinds. That holds wherever the pieces meet.
+- Proved: each interval is in exactly one step, of the right kind, so a wait longer than `--max-gap`, by more than the allowance for rounding, is always a gap. A step starts and ends at its own rows, and its neighbors are of other kinds. That holds wherever the pieces meet.
 - Only tested: a step's charge and energy agree with exact arithmetic to within **1e-14** of all that flowed, in either direction. That's tried on generated samples, on a trickle after a surge in thousands of parts, and on a log of three million rows, where the output is also the same on one core as on all. It starts from the numbers as they're read, into floats: on a clock that counts from 1970, that can move a step's length by 0.2 microseconds, or 7e-11 of an hour. It doesn't hold for amounts near 1e-308, where floats run out.
 
 **Cycles**
-- Proved: the cycles run end to end from the first charge, each up to the first charge after its discharge, where a reversal counts as neither, and no two share a step. A cycle is interrupted exactly when it isn't complete, as defined above, and so whenever it has a reversal. The first complete ones are for conditioning, and all the rest are normal.
-- Proved: no cycle is kept for ranking if its charge ends above `--taper` or its discharge above `--discharge-taper`, where those are given.
+- Proved: the cycles run end to end from the first charge, and no two share a step. Each runs up to the first charge after its discharge, reversals aside.
+- Proved: a cycle is interrupted exactly when it isn't complete, as defined above, and so whenever it has a reversal. The first complete ones are for conditioning, and all the rest are normal.
+- Proved: no cycle is kept for ranking if its charge ends above `--taper` or its discharge above `--discharge-taper`, where those are given. That goes by the step's last sample alone, so a hold that was cut short still counts if that sample catches the current as it shuts off.
 - Proved: a cell keeps every cycle under its own status. A cycle's charge in and out are the sums of its own charge and discharge steps.
 - Only tested: the reason that's given for an interruption, and a cycle's energy. That adding reversals to complete cycles changes no cycle's number.
 
@@ -175,15 +180,17 @@ The proofs hold for every input, in runs that don't panic. Each entry says where
 - Only tested: recipes whose cells behaved alike are tied, whichever of their cycles were interrupted, so long as they're ranked and their numbering wasn't shifted as described above.
 
 **Excluded logs**
-- Proved: no log whose name was excluded is among those that are read as cells. Every excluded name is marked as that in the list of files that the report is given, and no other name is.
-- Only tested: that the report prints that list, with each once and in order. That no copy or link stands in for an excluded log, that the other logs are all read and ranked as if it had been moved out, and that every log's name is accepted.
+- Proved: no log is read as a cell under a name that you excluded. That each name goes with the right file is only tested.
+- Proved: the list of excluded logs has every name that you excluded, and no other. Printing that list in the report is only tested.
+- Only tested: an exact copy of an excluded log in its recipe, or a link to it there, is left out too. A copy in another recipe, one that differs by a byte, or the same cell's export still counts.
+- Only tested: any log can be excluded, and the rest are ranked as if it had been moved out.
 
 **Uncertainty and ties**
-- Proved: a recipe is ranked above another only if its whole range is above the other's, so those whose ranges overlap are tied. Given the ranges, one whose low end no other straddles is ranked above all that it beats.
+- Proved: a recipe is ranked above another only if its whole range is above the other's, so those whose ranges overlap are tied. That `rank` doesn't also tie recipes that are clearly apart is proved for the step that turns ranges into ranks, and only tested as a whole.
 - Proved: however many cells a recipe has, its tester's limit is never below that of its best cell.
-- Only tested: when simulated cells of different sizes share the tester's worst errors, their true mean efficiency is within that limit, to first order. So is a cell's, whenever between two samples its rate changed by over a quarter.
+- Only tested: when simulated cells of different sizes share the tester's worst errors, their true mean efficiency is within that limit of the reported one, to first order. So is that of a cell whose rate changed by over a quarter, at any moment between two samples.
 
-Finding the logs, counting a linked or copied one once, telling which may be one cell, telling which links lead out, passing on the options and printing the report are only tested. Indexes and integer arithmetic that aren't proved safe are checked as the program runs.
+Finding the logs, putting each in its recipe, counting a linked or copied one once, telling which may be one cell, telling which links lead out, passing on the options and printing the report are only tested. Indexes and integer arithmetic that aren't proved safe are checked as the program runs.
 
 ## Speed
 

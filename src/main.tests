@@ -1611,3 +1611,31 @@ test "a log with a control character in its name is excluded as reports write it
       .ends_with("Left out\na/3\u{fffd}.csv: was excluded\n")
   })
 }
+
+// A recipe of two cells. In each of the second's cycles, `rows_of` is given 0.01 s less.
+fn near_twins(recipe: Str, seconds: [F64], rows_of: fn(Int, F64) -> Text) -> List<LogFile> {
+  [
+    cycled_cell("{recipe}/1", seconds, 0.0, rows_of),
+    cycled_cell("{recipe}/2", seconds.map(own => own - 0.01), 0.0, rows_of),
+  ]
+}
+
+fn minute_of_rest(start: F64) -> Text { "{start},0,3.1 {start + 60.0},0,3.1" }
+
+// An anode half cell takes in 500 C as it discharges, and gives this many back as it charges.
+fn anode_cycle(_number: Int, seconds: F64) -> Text {
+  end = 560.0 + seconds
+  "0,-1,1.4 500,-1,0.01 {minute_of_rest(500.0)} 560,1,0.1 {end},1,1.5 {minute_of_rest(end)}"
+}
+
+const anode_options = "--lower 0.01 --upper 1.5 --max-gap 600 --conditioning 1"
+const rank_anodes = "rank study {anode_options} --gain-error 10 --offset-error 0"
+
+test "cells that discharge first stop the ranking, but their cycles are listed" with scenarios {
+  study = near_twins("a", [490.0; 5], anode_cycle) + near_twins("b", [499.5; 5], anode_cycle)
+  with_logs(study, () => {
+    expect run_command(rank_anodes)
+      == refused(1, "a: is over 100% efficient, so its cells may discharge first")
+    expect run_command("cycles study/a/1.csv {anode_options}").stdout.contains("\n2,normal,")
+  })
+}

@@ -10,6 +10,11 @@ import ./recipes { Comparison, Overlap, Recipe, Standing }
 const max_cycles_listed = 5
 
 pub fn text(all: [Recipe], comparison: Comparison, ignored: [Ignored], protocol: Protocol) -> Text {
+  // No report ranks a recipe that surely gave back more charge than it was given.
+  proved require every standing in comparison.standings {
+    not standing.figures.is_surely_over_100()
+  }
+
   var sections = List<Text>()
   if comparison.window is some(window) and not comparison.standings.is_empty() {
     reason = if window.shortest is some(cell) { ", the last complete one of {cell}" } else { "" }

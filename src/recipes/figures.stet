@@ -72,6 +72,11 @@ pub spec fn Figures.is_surely_above(self, other: Figures) -> Bool {
     > other.efficiency + max(other.scatter + other.tester_limit, 1e-8)
 }
 
+// It's over 100% efficient by more than its uncertainty.
+pub spec fn Figures.is_surely_over_100(self) -> Bool {
+  @efficiency - max(@scatter + @tester_limit, 1e-8) > 1.0
+}
+
 // The cells' errors may all go the same way, so their mean can be off by the mean of their limits.
 // Rounding could put that below all of them.
 fn shared_limit(limits: [F64]) -> F64 {

@@ -21,6 +21,7 @@
 15. A log that fits two formats, or none, is never read by a guess.
 16. An excluded log never counts toward a ranking.
 17. The report names every log that I excluded.
+18. A recipe that's over 100% efficient by more than its uncertainty is never ranked.
 
 ## Other rules
 - A protocol that pulses or pauses on purpose counts as interrupted, and is never ranked.

@@ -24,7 +24,7 @@ Two more commands print one log's cycles or steps as CSV. Each command has a `--
     tmp/cycleff cycles tmp/study/vc-2/b.csv --lower 3 --upper 4.2 --max-gap 10
     tmp/cycleff steps tmp/study/vc-2/b.csv
 
-It exits with 1 for a damaged log, a folder with no logs or two logs that may be one cell, 2 for a wrong option, an `--exclude` that names no log, a mistake in a formats file, a file that can't be read or a link out of its folder, and 3 if output was lost.
+It exits with 1 for a damaged log, a folder with no logs, two logs that may be one cell or a recipe that's over 100% efficient, 2 for a wrong option, an `--exclude` that names no log, a mistake in a formats file, a file that can't be read or a link out of its folder, and 3 if output was lost.
 
 ## What to give it
 
@@ -35,6 +35,8 @@ The program may not ask where its working folder is. That matters only if you na
 - With `data -> /mnt/data` and `rank data/study`, a link to `$PWD/data/study/a/1.csv` is said to lead out, though it comes back.
 
 Without `--formats`, a log is a CSV file whose header names the columns `time_s`, `current_a` and `voltage_v`, in any order and among any others. A positive current charges the cell. The log should begin with a fresh cell, and its time can't go backward. A last line with no newline is read as it stands, so `1.0E-03` that was cut to `1.0` is read as 1.
+
+**Cells have to charge first.** A log can't show which way its cell cycles, so one that discharges first, as an anode half cell does, is caught only by a figure over 100%. If a recipe that would be ranked is over that by more than its uncertainty, `rank` prints no report, and names the first such recipe by name: `a: is over 100% efficient, so its cells may discharge first`. Any other cause of such a figure stops it too. A recipe whose range reaches down to 100% is ranked, whichever way its cells cycle, and `cycles` lists any efficiency.
 
 | Option | Meaning |
 |-|-|
@@ -174,7 +176,7 @@ A log is read in pieces, by a plain reader and two faster ones.
 - Only tested: the reason that's given for an interruption, and a cycle's energy. That adding reversals to complete cycles changes no cycle's number.
 
 **What's compared**
-- Proved: the last cycle, the cells compared and the cycles that count are just as described above. If two cycles count, every recipe that's compared is ranked, and otherwise none is.
+- Proved: the last cycle, the cells compared and the cycles that count are just as described above. If two cycles count, every recipe that's compared is ranked, unless one that's over 100% stops the command, and otherwise none is.
 - Proved: a cell's efficiency, tester's limit, capacity and fade are worked out from the cycles that count and no others, so never from an interrupted or a conditioning one. A recipe's figures come from all of its cells that are compared, and no others.
 - Only tested: the formulas for a mean, a slope, the scatter and the tester's limit, which those proofs take as they are. The lists of what's left out, and the conditioning figures.
 - Only tested: recipes whose cells behaved alike are tied, whichever of their cycles were interrupted, so long as they're ranked and their numbering wasn't shifted as described above.
@@ -187,6 +189,7 @@ A log is read in pieces, by a plain reader and two faster ones.
 
 **Uncertainty and ties**
 - Proved: a recipe is ranked above another only if its whole range is above the other's, so those whose ranges overlap are tied. That `rank` doesn't also tie recipes that are clearly apart is proved for the step that turns ranges into ranks, and only tested as a whole.
+- Proved: no report ranks a recipe that's over 100% efficient by more than its uncertainty, and only such a recipe is found to be. Stopping with its name, and which of several is named, are only tested.
 - Proved: however many cells a recipe has, its tester's limit is never below that of its best cell.
 - Only tested: when simulated cells of different sizes share the tester's worst errors, their true mean efficiency is within that limit of the reported one, to first order. So is that of a cell whose rate changed by over a quarter, at any moment between two samples.
 

@@ -33,6 +33,12 @@ fn run(given: Options) -> Text {
         Set.of(ranking.exclude),
       )
       comparison = recipes.compare(study.recipes, ranking.through, ranking.accuracy())
+      if comparison.first_over_100() is some(name) {
+        fail BadInput {
+          message: "{name}: is over 100% efficient, so its cells may discharge first",
+        }
+      }
+
       report.text(study.recipes, comparison, study.ignored, cycling.protocol())
     }
   }

@@ -241,6 +241,23 @@ pub fn compare(all: [Recipe], through: Int?, accuracy: Accuracy) -> Comparison {
   Comparison { window, overlap, standings, left_out, unranked }
 }
 
+// Of the recipes that are over 100% efficient by more than their uncertainty, the first by name.
+pub fn Comparison.first_over_100(self) -> Text? {
+  claim (result is not none) == any standing in @standings { standing.figures.is_surely_over_100() }
+  claim if result is some(name) {
+    any standing in @standings {
+      standing.figures.is_surely_over_100() and standing.figures.name == name
+    }
+  }
+
+  var names = List<Text>()
+  for standing in @standings {
+    if standing.figures.range().low > 1.0 { names.push(standing.figures.name) }
+  }
+
+  names.min()
+}
+
 // Returns the cells that are left out, and the recipes that then have too few.
 fn exclusions(all: [Recipe], through: Int?) -> (List<(Text, Exclusion)>, List<Text>) {
   var left_out = List<(Text, Exclusion)>(), unranked = List<Text>()

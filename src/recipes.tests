@@ -44,6 +44,28 @@ test "cells that disagree tie their recipes, even on a perfect tester" {
     == "1 a, 1 b"
 }
 
+test "a recipe is over 100% only if its whole range is" {
+  all = [recipe_of("a", [-1.0, -1.0])]
+  expect compare(all, none, Accuracy { gain: 4.9e-4, offset: 0.0 }).first_over_100() == "a"
+  expect compare(all, none, Accuracy { gain: 5.1e-4, offset: 0.0 }).first_over_100() is none
+
+  // These reach down to 100% by their scatter, and by what's allowed for rounding.
+  losses = each([-1.0, -1.5], [0.0, 0.0], [-1e-6, -1e-6])
+  expect compare([recipe_of("a", losses)], none, perfect).first_over_100() is none
+}
+
+test "of the recipes over 100%, the first by name that would be ranked is named" {
+  all = [
+    recipe_of("a", [-9.0]),
+    recipe_of("b", [1.0, 1.0]),
+    recipe_of("c", [-2.0, -2.0]),
+    recipe_of("d", [-3.0, -3.0]),
+    recipe_of("e", [-1.0, -1.0]),
+  ]
+
+  expect compare(all, none, perfect).first_over_100() == "c"
+}
+
 test "no number of cells beats the tester's accuracy" {
   count = each(2, 3, 10, 100)
   all = [recipe_of("a", List.filled(count, 1.0)), recipe_of("b", List.filled(count, 2.0))]

@@ -1639,3 +1639,78 @@ test "cells that discharge first stop the ranking, but their cycles are listed" 
     expect run_command("cycles study/a/1.csv {anode_options}").stdout.contains("\n2,normal,")
   })
 }
+
+// A charge of 500 C at 1 A, and then this discharge, which ends at `end`. A rest follows each.
+fn rested_cycle(discharge: Str, end: F64) -> Text {
+  "0,1,3.1 500,1,4.2 {minute_of_rest(500.0)} 560,-1,4.1 {discharge} {minute_of_rest(end)}"
+}
+
+fn fast_cycle(seconds: F64, end_volts: F64 = 3.0) -> Text {
+  rested_cycle("{560.0 + seconds},-1,{end_volts}", 560.0 + seconds)
+}
+
+test "a fast cycle that misses its cutoff doesn't part recipes that are alike" with scenarios {
+  seconds = List.filled_by(8, at => 491.0 + F64(at))
+  a = near_twins("a", seconds, (_, own) => fast_cycle(own))
+  b = near_twins(
+    "b",
+    seconds,
+    (number, own) => fast_cycle(own, if number == 3 { 2.98 } else { 3.0 }),
+  )
+  expected = """
+    Normal cycles, up to cycle 8, the last complete one of a/1.csv
+    rank  recipe  cells  cycles  efficiency %  loss ppm  ± ppm  scatter  tester
+    1=    a           2      10       99.1190    8810.0  147.0    127.1    19.9
+    1=    b           2      10       99.1190    8810.0  147.0    127.1    19.9
+
+    Tied at rank 1: a, b
+
+    Capacity in those cycles
+    recipe   mean mAh  fade %/cycle  ± %/cycle
+    a       137.66528       -0.2033     0.0000
+    b       137.66528       -0.2033     0.0000
+
+    Conditioning cycles, which aren't ranked
+    recipe  first efficiency %  lost mAh
+    a                    98.20   2.50139
+    b                    98.20   2.50139
+
+    Left out
+    all cells: cycles 3, 4: not normal in every cell compared
+    b/1.csv: cycle 4: the cell may not have started empty
+    b/1.csv: cycle 3: the discharge didn't end at --lower
+    b/2.csv: cycle 4: the cell may not have started empty
+    b/2.csv: cycle 3: the discharge didn't end at --lower
+
+    """
+  expect_ranking(a + b, "--conditioning 1", expected)
+}
+
+test "a reversal moves at most half as much as the log's largest step" with scenarios {
+  rows = """
+    0,0.5625,3 64,0.5625,4 64,-0.5625,4 124,-0.5625,3
+    124,0.5625,3 186,0.5625,3.875 186,-0.5625,3.875 244,-0.5625,3
+    244,0.5625,3 308,0.5625,4 308,-0.5625,4 368,-0.5625,3
+
+    368,0.5625,3 416,0.5625,3.75 416,-0.5625,3.75 448,-0.5625,3.25
+    448,0.5625,3.25 496,0.5625,4 496,-0.5625,4 556,-0.5625,3
+
+    556,0.5625,3 620,0.5625,4 620,-0.5625,4 680,-0.5625,3
+    680,0.5625,3 728,0.5625,3.75 728,-0.5625,3.75 761,-0.5625,3.25
+    761,0.5625,3.25 810,0.5625,4 810,-0.5625,4 870,-0.5625,3
+    870,0.5625,3 934,0.5625,4 934,-0.5625,4 994,-0.5625,3 994,0,3
+    """
+  expected = """
+    cycle,status,interruption,start_s,in_mah,out_mah,in_mwh,out_mwh,loss_mah,efficiency
+    1,conditioning,,0,10,9.375,35,32.8125,0.625,0.9375
+    2,interrupted,charge_cutoff,124,9.6875,9.0625,33.30078125,31.15234375,,
+    3,normal,,244,10,9.375,35,32.8125,0.625,0.9375
+    4,interrupted,paused,368,15,14.375,52.5,50.3125,,
+    5,normal,,556,10,9.375,35,32.8125,0.625,0.9375
+    6,interrupted,charge_cutoff,680,7.5,5.15625,25.3125,18.046875,,
+    7,interrupted,unknown_start,761,7.65625,9.375,27.75390625,32.8125,,
+    8,normal,,870,10,9.375,35,32.8125,0.625,0.9375
+
+    """
+  expect_cycles(rows, "--conditioning 1", expected)
+}

@@ -187,6 +187,15 @@ pub spec fn is_one_cycle(all: [Step], from: Int, to: Int, protocol: Protocol) ->
         and any at in from..to { counts_as(all, at, :discharge, protocol) }))
 }
 
+// The step is of this kind, and moves over half as much as any charge or discharge in its log.
+pub spec fn is_major(all: [Step], at: Int, kind: Kind) -> Bool {
+  0 <= at < all.size and all[at].kind == kind and every other in all {
+    if other.kind is :charge | :discharge {
+      2.0 * all[at].flow.charge.value().abs() > other.flow.charge.value().abs()
+    }
+  }
+}
+
 pub fn find(all: [Step], protocol: Protocol) -> List<Cycle> {
   // The cycles run end to end, from the first charge to the last step, and no two share a step.
   claim every cycle in result { is_one_cycle(all, cycle.from, cycle.to, protocol) }
@@ -201,6 +210,17 @@ pub fn find(all: [Step], protocol: Protocol) -> List<Cycle> {
   }
 
   claim every at, cycle in result { cycle.number == at + 1 }
+
+  // However brief they are, and wherever they end, no major charge is missed or shares a cycle with
+  // a major discharge before it.
+  claim every at in 0..(result.first()?.from else all.size) { not is_major(all, at, :charge) }
+  claim every cycle in result {
+    every later in cycle.from..cycle.to {
+      every earlier in cycle.from..later {
+        not (is_major(all, earlier, :discharge) and is_major(all, later, :charge))
+      }
+    }
+  }
 
   // A cycle is called interrupted exactly when it isn't complete.
   claim every cycle in result {

@@ -12,7 +12,7 @@
 6. Adding cells never makes my instruments look better than they are.
 7. A damaged log is refused, with its line. It never turns into a number, except that a last line with no newline is read as it stands, even if its last number was cut short.
 8. Every cell in a ranking is judged over the same cycle numbers.
-9. Recipes whose cells behaved alike are tied, whichever of their cycles were interrupted, so long as they're ranked and their numbering wasn't shifted: by an outage, or by a reversed current that isn't a reversal as README.md defines one.
+9. Recipes whose cells behaved alike are tied, whichever of their cycles were interrupted, so long as they're ranked and their numbering wasn't shifted: by an outage, by a reversed current that isn't a reversal as README.md defines one, or by a whole charge or discharge that's brief and small enough to pass for one.
 10. A reversal in an otherwise complete cycle never changes a later cycle's number.
 11. A cycle whose hold was cut short never counts toward a ranking, once I've given that hold's taper.
 12. Adding a copy of a log to its recipe changes no figure and no rank.
@@ -22,13 +22,14 @@
 16. An excluded log never counts toward a ranking.
 17. The report names every log that I excluded.
 18. A recipe that's over 100% efficient by more than its uncertainty is never ranked.
+19. A step that moves over half as much charge as its log's largest is never taken for a reversal.
 
 ## Other rules
 - A protocol that pulses or pauses on purpose counts as interrupted, and is never ranked.
 - `--taper` and `--discharge-taper` are each one current for the whole study, even if the cells differ in size.
 - The uncertainty of a difference is the two recipes' uncertainties added together, so they're tied if their ranges touch.
 - Cycles are numbered from 1, interrupted ones included, and those after an outage keep their numbers. Steps before the first charge that isn't a reversal are in no cycle.
-- A reversal is timed as `steps` lists it, from the sample before it to its own last one. A step beside a gap isn't a reversal, and nor are two of one kind with only a rest between them.
+- A reversal is timed as `steps` lists it, from the sample before it to its own last one. Its charge is compared with the largest as they're integrated, with no allowance for rounding, and the largest may be in an interrupted cycle or in none. A step beside a gap isn't a reversal, and nor are two of one kind with only a rest between them.
 - A last cycle whose only discharges are reversals is `unfinished`, even if the log ends in a rest.
 - An interrupted cycle doesn't count toward `--conditioning`, which is at least 1.
 - `cycles` lists an interrupted cycle's charge and energy, but no loss or efficiency.

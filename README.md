@@ -43,7 +43,7 @@ Without `--formats`, a log is a CSV file whose header names the columns `time_s`
 | `--lower`, `--upper` | The cutoff voltages. A step has to end within `--margin` of its own, 0.01 V by default. |
 | `--taper` | The current that a charge's voltage hold ends at, or a little more. Give it if you use a hold, or one that was cut short will count as complete. |
 | `--discharge-taper` | The same for a hold at the end of a discharge, with no minus sign. A discharge that ends with a larger current is treated as one that missed `--lower`, so the next cycle is interrupted too. |
-| `--max-gap` | The longest normal wait between samples, in seconds. Keep it tight, since a shorter outage can't be seen. |
+| `--max-gap` | The longest normal wait between samples, in seconds. Keep it tight, since a shorter outage can't be seen, and shorter than any whole charge or discharge. |
 | `--gain-error`, `--offset-error` | The tester's current accuracy, in ppm of the reading and in amperes. A datasheet's "0.02% of full scale" on a 10 mA range is an offset of 2e-6. |
 | `--rest-current` | Up to this current either way, the cell is resting. It's 1e-6 A by default, and has to be above the tester's noise. |
 | `--conditioning` | How many complete cycles come before normal use, 3 by default. |
@@ -123,7 +123,9 @@ Blank lines, and those that begin with `#`, are passed over. A mistake is report
 
 **Cycles.** A cycle is complete if it has no gap, starts from a fresh or fully discharged cell, has one unbroken charge and then one unbroken discharge that each move something and end at their cutoff, and the log goes on past the discharge. Any other is interrupted.
 
-A *reversal* is a charge or discharge that lasts no longer than `--max-gap`, ends more than `--margin` from its own cutoff, and lies between two steps of the opposite kind, rests aside. It neither begins a cycle nor lets the next charge begin one, so later cycles keep their numbers. The cycle that it falls in is interrupted as `paused`, unless it has a gap or is unfinished. One in a charge's first moments may cost the cycle before it too.
+A *reversal* is a charge or discharge that lasts no longer than `--max-gap`, moves no more than half as much charge as the largest charge or discharge in its log, ends more than `--margin` from its own cutoff, and lies between two steps of the opposite kind, rests aside. It neither begins a cycle nor lets the next charge begin one, so later cycles keep their numbers. The cycle that it falls in is interrupted as `paused`, unless it has a gap or is unfinished. One in a charge's first moments may cost the cycle before it too.
+
+A brief step that stops early enough still passes for a reversal, so **`--max-gap` should be shorter than any whole charge or discharge.** Otherwise two cycles may become one, so that the later ones are numbered too low, and the recipe may gain by that.
 
 A wait, a voltage or a change of rate that's exactly at its limit is within it. To allow for rounding, `--max-gap` and `--margin` stretch by 1e-15 of the time or the voltage, which is 2 microseconds on a clock that counts from 1970.
 
@@ -154,7 +156,7 @@ A log is read in pieces, by a plain reader and two faster ones.
 - Proved: the fastest reader takes only whole lines, with a sample for each. Each differs from a valid line only in its digits, an exponent's sign, and the text of other columns. The proof lets a comma stand for that sign.
 - Only tested: which lines are valid, and that every row reaches the steps, in order, with the numbers that were written in it.
 - Only tested: the faster readers refuse what the plain one does, that comma included, and read the same numbers to the last bit.
-- Only tested: damage stops the command, which names the first bad line. Cutting a log short never gains it a complete cycle, unless its last discharge started again after the cut.
+- Only tested: damage stops the command, which names the first bad line. Cutting a log short never gains it a complete cycle, unless its last discharge started again after the cut, or it took a large step after the cut to make an earlier one a reversal.
 - Exact rounding in the fastest reader rests on an argument, in digits.stet, that its error is under 2^-99. Every quotient within 2^-96 of a tie is tested.
 
 **Reading an export**
@@ -170,6 +172,7 @@ A log is read in pieces, by a plain reader and two faster ones.
 
 **Cycles**
 - Proved: the cycles run end to end from the first charge, and no two share a step. Each runs up to the first charge after its discharge, reversals aside.
+- Proved: a step that moves over half as much charge as its log's largest is never taken for a reversal, so such a charge never shares a cycle with such a discharge before it.
 - Proved: a cycle is interrupted exactly when it isn't complete, as defined above, and so whenever it has a reversal. The first complete ones are for conditioning, and all the rest are normal.
 - Proved: no cycle is kept for ranking if its charge ends above `--taper` or its discharge above `--discharge-taper`, where those are given. That goes by the step's last sample alone, so a hold that was cut short still counts if that sample catches the current as it shuts off.
 - Proved: a cell keeps every cycle under its own status. A cycle's charge in and out are the sums of its own charge and discharge steps.

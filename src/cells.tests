@@ -65,6 +65,30 @@ test "a cell covers just the windows that it lasts through, with two normal cycl
     == (numbers.count(number => number <= last) >= 2 and numbers.any(number => number >= last))
 }
 
+// A whole charge or discharge, which moves over half as much as any other.
+type Coulombs = Int where 51 <= it <= 100
+data FastStep { coulombs: Coulombs, misses_cutoff: Bool }
+
+test "fast cycles keep their numbers, whichever of their cutoffs they miss" (
+  drawn: List<(FastStep, FastStep)>,
+) {
+  var rows = List<Sample>(), time = 0.0
+  for (charge, discharge) in drawn {
+    for (step, current, cutoff) in [(charge, 1.0, 4.0), (discharge, -1.0, 3.0)] {
+      rows.push(Sample { time, current, voltage: 3.5 })
+      time += F64(step.coulombs)
+      rows.push(Sample { time, current, voltage: if step.misses_cutoff { 3.5 } else { cutoff } })
+    }
+  }
+
+  rows.push(Sample { time, current: 0.0, voltage: 3.0 })
+  cell = bench.logged_cell("a", rows, max_gap: 100.0)
+  expect cell.conditioning.size + cell.normal.size + cell.interrupted.size == drawn.size
+  for kept in cell.conditioning + cell.normal {
+    expect kept.balance.charge_in == F64(drawn[kept.cycle.number - 1].0.coulombs)
+  }
+}
+
 // These cells have five cycles, each of 10 ticks of charge and 10 of discharge. A reversal is
 // inside one of those steps, so it can't come before the step's first tick.
 type Tick = Int where 0 <= it < 100, it % 10 != 0
@@ -77,7 +101,10 @@ type Reversals = List<Reversal> where it.size <= 6
 fn Reversal.currents(self, usual: F64, max_gap: F64) -> List<(F64, F64)> {
   var currents = List<(F64, F64)>()
   if @rests_before { currents.push((max_gap, 0.0)) }
-  currents.push((max_gap * F64(@length) / 10.0, -usual))
+
+  // Six reversals leave a step of 20 coulombs whole, so 9 is always under half of the largest.
+  seconds = max_gap * F64(@length) / 10.0
+  currents.push((seconds, min(usual.abs(), 9.0 / seconds).copysign(-usual)))
   if @rests_after { currents.push((max_gap, 0.0)) }
   currents
 }

@@ -57,8 +57,8 @@ fn is_empty_after(earlier: [Step], protocol: Protocol) -> Bool {
   latest.kind == :discharge and protocol.ends_empty(latest)
 }
 
-// A charge or a discharge that's brief, ends away from its own cutoff, and lies between two steps
-// of the opposite kind, rests aside.
+// A charge or a discharge that's brief, moves no more than half as much as the largest in its log,
+// ends away from its own cutoff, and lies between two steps of the opposite kind, rests aside.
 pub spec fn is_reversal(all: [Step], at: Int, protocol: Protocol) -> Bool {
   step = all.get(at) else return false
   cutoff = if step.kind == :charge { protocol.upper } else { protocol.lower }
@@ -68,11 +68,42 @@ pub spec fn is_reversal(all: [Step], at: Int, protocol: Protocol) -> Bool {
       | (:discharge, :charge, :discharge)
     and not are_apart(step.start.time, step.end.time, protocol.max_gap)
     and are_apart(cutoff, step.end.voltage, protocol.margin)
+    and some_step_moves(all, 2.0 * step.flow.charge.value().abs())
 }
 
-fn reverses(all: [Step], at: Size, protocol: Protocol) -> Bool {
+// A charge or a discharge moves at least this many coulombs.
+pub spec fn some_step_moves(all: [Step], coulombs: F64) -> Bool {
+  any step in all {
+    step.kind is :charge | :discharge and coulombs <= step.flow.charge.value().abs()
+  }
+}
+
+spec fn is_largest(all: [Step], largest: F64) -> Bool {
+  every coulombs: F64 {
+    if coulombs >= 0.0 { (coulombs <= largest) == some_step_moves(all, coulombs) }
+  }
+}
+
+// The most coulombs that a charge or a discharge moves.
+fn largest_step(all: [Step]) -> F64 {
+  claim is_largest(all, result)
+
+  var largest = -F64.infinity()
+  for at, step in all {
+    invariant is_largest(all[..at], largest) and not largest.is_nan()
+
+    moved = step.flow.charge.value().abs()
+    if step.kind is :charge | :discharge and moved > largest { largest = moved }
+  }
+
+  largest
+}
+
+fn reverses(all: [Step], at: Size, largest: F64, protocol: Protocol) -> Bool {
   require at < all.size
+  proved require is_largest(all, largest)
   claim result == is_reversal(all, at, protocol)
+  claim if is_major(all, at, all[at].kind) { not result }
 
   step = all[at]
   (cutoff, opposite) = match step.kind {
@@ -83,6 +114,7 @@ fn reverses(all: [Step], at: Size, protocol: Protocol) -> Bool {
 
   if least_distance(step.start.time, step.end.time) > protocol.max_gap { return false }
   least_distance(cutoff, step.end.voltage) > protocol.margin
+    and 2.0 * step.flow.charge.value().abs() <= largest
     and all[..at].last_where(other => other.kind != :rest)?.kind == opposite
     and all[at + 1..].first_where(other => other.kind != :rest)?.kind == opposite
 }
@@ -123,16 +155,22 @@ pub spec fn is_idle(step: Step) -> Bool {
   step.kind != :rest and step.flow.charge.value().abs() < 1.6e-19
 }
 
-fn interruption(all: [Step], from: Size, to: Size, protocol: Protocol) -> Interruption? {
+fn interruption(
+  all: [Step],
+  from: Size,
+  to: Size,
+  largest: F64,
+  protocol: Protocol,
+) -> Interruption? {
   require from < to <= all.size
-  proved require all[from].kind == :charge
+  proved require all[from].kind == :charge and is_largest(all, largest)
   claim (result is none) == is_complete(all, from, to, protocol)
 
   own = all[from..to]
   charges = own.count(step => step.kind == :charge)
   discharges = own.count(step => step.kind == :discharge)
   if own.any(step => step.kind == :gap) { return :gap }
-  has_discharged = next_of(all, :discharge, from, protocol) < to
+  has_discharged = next_of(all, :discharge, from, largest, protocol) < to
   if not has_discharged or (to == all.size and all[to - 1].kind != :rest) { return :unfinished }
   if charges != 1 or discharges != 1 { return :paused }
   if not is_empty_after(all[..from], protocol) { return :unknown_start }
@@ -158,14 +196,15 @@ pub spec fn counts_as(all: [Step], at: Int, kind: Kind, protocol: Protocol) -> B
 
 // Returns the first step that counts as this kind at `from` or later, or the number of steps if
 // there's none.
-fn next_of(all: [Step], kind: Kind, from: Size, protocol: Protocol) -> Size {
+fn next_of(all: [Step], kind: Kind, from: Size, largest: F64, protocol: Protocol) -> Size {
   require from <= all.size
+  proved require is_largest(all, largest)
   claim from <= result <= all.size
   claim result == all.size or counts_as(all, result, kind, protocol)
   claim every at in from..result { not counts_as(all, at, kind, protocol) }
 
   for at in from..all.size {
-    if all[at].kind == kind and not reverses(all, at, protocol) { return at }
+    if all[at].kind == kind and not reverses(all, at, largest, protocol) { return at }
   }
 
   all.size
@@ -250,7 +289,9 @@ pub fn find(all: [Step], protocol: Protocol) -> List<Cycle> {
     }
   }
 
-  var found = List<Cycle>(), conditioned: Size = 0, from = next_of(all, :charge, 0, protocol)
+  largest = largest_step(all)
+  var found = List<Cycle>(), conditioned: Size = 0
+  var from = next_of(all, :charge, 0, largest, protocol)
   while from < all.size {
     invariant conditioned == found.count(cycle => cycle.status == :conditioning)
     invariant conditioned
@@ -260,8 +301,9 @@ pub fn find(all: [Step], protocol: Protocol) -> List<Cycle> {
       not counts_as(all, at, :charge, protocol)
     }
 
-    to = next_of(all, :charge, next_of(all, :discharge, from + 1, protocol), protocol)
-    status: Status = match interruption(all, from, to, protocol) {
+    discharge = next_of(all, :discharge, from + 1, largest, protocol)
+    to = next_of(all, :charge, discharge, largest, protocol)
+    status: Status = match interruption(all, from, to, largest, protocol) {
       some(reason) => :interrupted(reason)
       none => if conditioned < protocol.conditioning { :conditioning } else { :normal }
     }

@@ -103,6 +103,17 @@ test "a step is a reversal just when it's within --max-gap as it's written" (
   expect find(all, Protocol { ..plan, max_gap: F64(max_gap_ms) / 1e3 }).size == 1 + excess_ms
 }
 
+test "a reversal is measured against every charge and discharge in its log, and no rest" {
+  var all = steps_of("DrCDc-CDCDr")
+  all[5].flow = Flow.of(-6.0, 0.0)
+  all[1].flow = Flow.of(99.0, 0.0)
+  expect find(all, plan).size == 4
+
+  (at, coulombs) = each((0, -12.0), (2, 12.0), (9, -12.0))
+  all[at].flow = Flow.of(coulombs, 0.0)
+  expect find(all, plan).size == 3
+}
+
 test "a step has to end at its cutoff" {
   expect statuses(each("CDcDr", "CDoDr", "CDtDr")) == "conditioning charge_cutoff"
   expect statuses("CDtDr", Protocol { ..plan, taper: none }) == "conditioning normal"

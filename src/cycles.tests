@@ -1,5 +1,5 @@
 import ./integrals { Flow }
-import ./samples { Sample }
+import ./samples { Sample, Samples }
 
 const plan = Protocol {
   lower: 3.0,
@@ -159,4 +159,48 @@ test "a cycle counts exactly when its letters spell a whole one" (letters: List<
   }
 
   expect next == text.size
+}
+
+// The tester stops a hold at this current. Within a second, a sample may catch it shutting off.
+type Milliamperes = Int where 50 <= it <= 200
+type Percent = Int where 1 <= it < 75
+type Milliseconds = Int where 0 <= it <= 1000
+data Hold { stop: Milliamperes, shut_off: (Percent, Milliseconds)? }
+
+// A cycle of holds that start at 1 A. The clock is in milliseconds.
+fn held_rows(charge: Hold, discharge: Hold, start: Int) -> List<Sample> {
+  var rows = List<Sample>(), clock = start
+  for (hold, sign, voltage) in [(charge, 1.0, 4.2), (discharge, -1.0, 3.0)] {
+    var readings: List<(Int, Int)> = [(0, 100_000), (9000, 100_000), (9000, 100 * hold.stop)]
+    if hold.shut_off is some((percent, wait)) { readings.push((wait, percent * hold.stop)) }
+    for (wait, amount) in readings {
+      clock += wait
+      rows.push(Sample { time: F64(clock) / 1e3, current: sign * F64(amount) / 1e5, voltage })
+    }
+  }
+
+  rows + [Sample { time: F64(clock) / 1e3, current: 0.0, voltage: 3.0 }]
+}
+
+test "a cycle is complete just when its holds really fell to their tapers, wherever pieces meet" (
+  charge: Hold,
+  discharge: Hold,
+  start_ms: u32,
+) {
+  rows = held_rows(charge, discharge, start_ms)
+  expected: Status = if charge.stop > 100 {
+    :interrupted(:charge_cutoff)
+  } else if discharge.stop > 150 {
+    :interrupted(:discharge_cutoff)
+  } else {
+    :conditioning
+  }
+
+  thresholds = steps.Thresholds { rest_current: 1e-6, max_gap: plan.max_gap }
+  for seam in 0..rows.size {
+    var timeline = steps.split(Samples.of(rows[..seam + 1]), thresholds)
+    timeline.append(steps.split(Samples.of(rows[seam..]), thresholds))
+    found = find(timeline.steps, Protocol { ..plan, discharge_taper: 0.15 })
+    expect found.map(cycle => cycle.status) == [expected]
+  }
 }

@@ -14,7 +14,7 @@
 8. Every cell in a ranking is judged over the same cycle numbers.
 9. Recipes whose cells behaved alike are tied, whichever of their cycles were interrupted, so long as they're ranked and their numbering wasn't shifted: by an outage, by a reversed current that isn't a reversal as README.md defines one, or by a whole charge or discharge that's brief and small enough to pass for one.
 10. A reversal in an otherwise complete cycle never changes a later cycle's number.
-11. A cycle whose hold was cut short never counts toward a ranking, once I've given that hold's taper.
+11. A cycle whose hold was cut short never counts toward a ranking, once I've given that hold's taper, unless its shut-off was logged over a second later, over several samples, or as a fall of a quarter or less.
 12. Adding a copy of a log to its recipe changes no figure and no rank.
 13. An export gives exactly the readings of the same log written in seconds, amperes and volts.
 14. A damaged export is refused with its line, as any log is.

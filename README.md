@@ -123,6 +123,8 @@ Blank lines, and those that begin with `#`, are passed over. A mistake is report
 
 **Cycles.** A cycle is complete if it has no gap, starts from a fresh or fully discharged cell, has one unbroken charge and then one unbroken discharge that each move something and end at their cutoff, and the log goes on past the discharge. Any other is interrupted.
 
+Where a taper is given, a step's last sample has to be within it. If its last two samples are a change of rate, as defined below, and no more than a second apart, both have to be, since the last may have caught the current shutting off. A shut-off that's logged later, or over several samples, can still pass for a finished hold. So can one whose sample is down by only a quarter or less.
+
 A *reversal* is a charge or discharge that lasts no longer than `--max-gap`, moves no more than half as much charge as the largest charge or discharge in its log, ends more than `--margin` from its own cutoff, and lies between two steps of the opposite kind, rests aside. It neither begins a cycle nor lets the next charge begin one, so later cycles keep their numbers. The cycle that it falls in is interrupted as `paused`, unless it has a gap or is unfinished. One in a charge's first moments may cost the cycle before it too.
 
 A brief step that stops early enough still passes for a reversal, so **`--max-gap` should be shorter than any whole charge or discharge.** Otherwise two cycles may become one, so that the later ones are numbered too low, and the recipe may gain by that.
@@ -174,7 +176,7 @@ A log is read in pieces, by a plain reader and two faster ones.
 - Proved: the cycles run end to end from the first charge, and no two share a step. Each runs up to the first charge after its discharge, reversals aside.
 - Proved: a step that moves over half as much charge as its log's largest is never taken for a reversal, so such a charge never shares a cycle with such a discharge before it.
 - Proved: a cycle is interrupted exactly when it isn't complete, as defined above, and so whenever it has a reversal. The first complete ones are for conditioning, and all the rest are normal.
-- Proved: no cycle is kept for ranking if its charge ends above `--taper` or its discharge above `--discharge-taper`, where those are given. That goes by the step's last sample alone, so a hold that was cut short still counts if that sample catches the current as it shuts off.
+- Proved: no cycle is kept for ranking if its charge ends above `--taper` or its discharge above `--discharge-taper`, where those are given. That goes by the step's last sample, and by the one before it too if they're a change of rate within a second, so it has the limits above.
 - Proved: a cell keeps every cycle under its own status. A cycle's charge in and out are the sums of its own charge and discharge steps.
 - Only tested: the reason that's given for an interruption, and a cycle's energy. That adding reversals to complete cycles changes no cycle's number.
 

@@ -40,8 +40,10 @@ pub fn Cell.of(name: Str, all: [Step], protocol: Protocol) -> Cell {
   claim every kept in result.normal {
     every step in all[kept.cycle.from..kept.cycle.to] {
       match (step.kind, protocol.taper, protocol.discharge_taper) {
-        (:charge, some(amperes), _) => step.end.current <= amperes
-        (:discharge, _, some(amperes)) => step.end.current >= -amperes
+        (:charge, some(amperes), _) =>
+          step.end.current <= amperes and cycles.ends_within(step, amperes)
+        (:discharge, _, some(amperes)) =>
+          step.end.current >= -amperes and cycles.ends_within(step, amperes)
         else => true
       }
     }

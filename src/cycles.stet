@@ -2,7 +2,7 @@
 //
 // A cycle runs from a charge, through a discharge, up to the next charge. Steps before the first
 // charge are in no cycle. A moment's reversal of the current counts as neither of them.
-import ./samples { are_apart, are_near, least_distance }
+import ./samples { are_apart, are_near, is_change_of_rate, least_distance }
 import ./steps { Kind, Step }
 
 pub type CycleCount = Int where it >= 1
@@ -36,19 +36,29 @@ pub data Cycle { number: Size, from: Size, to: Size, status: Status }
 // In coulombs. Less than this is no charge at all, and dividing by it could overflow.
 const one_electron = 1.6e-19
 
+// A hold's current falls slowly, so a change of rate within this many seconds is it shutting off.
+const max_shut_off_seconds = 1.0
+
+// The step's last sample may have caught the current on its way to 0.
+fn ends_in_shut_off(step: Step) -> Bool {
+  (before, last) = (step.before_end, step.end)
+  (before.current > 0.0) == (last.current > 0.0)
+    and is_change_of_rate(before.current, last.current)
+    and least_distance(before.time, last.time) <= max_shut_off_seconds
+}
+
+fn has_tapered(step: Step, taper: F64?) -> Bool {
+  amperes = taper else return true
+  step.end.current.abs() <= amperes
+    and (step.before_end.current.abs() <= amperes or not ends_in_shut_off(step))
+}
+
 fn Protocol.ends_full(self, step: Step) -> Bool {
-  has_tapered = if @taper is some(amperes) { step.end.current <= amperes } else { true }
-  least_distance(@upper, step.end.voltage) <= @margin and has_tapered
+  least_distance(@upper, step.end.voltage) <= @margin and has_tapered(step, @taper)
 }
 
 fn Protocol.ends_empty(self, step: Step) -> Bool {
-  has_tapered = if @discharge_taper is some(amperes) {
-    step.end.current.abs() <= amperes
-  } else {
-    true
-  }
-
-  least_distance(@lower, step.end.voltage) <= @margin and has_tapered
+  least_distance(@lower, step.end.voltage) <= @margin and has_tapered(step, @discharge_taper)
 }
 
 // A cell is empty if it's fresh, or has only rested since a full discharge.
@@ -139,15 +149,22 @@ pub spec fn ends_as_planned(step: Step, protocol: Protocol) -> Bool {
   match step.kind {
     :rest => true
     :gap => false
-    :discharge => are_near(protocol.lower, volts, margin)
-      and if protocol.discharge_taper is some(amperes) {
-        step.end.current.abs() <= amperes
-      } else {
-        true
-      }
-    :charge => are_near(protocol.upper, volts, margin)
-      and if protocol.taper is some(amperes) { step.end.current <= amperes } else { true }
+    :discharge =>
+      are_near(protocol.lower, volts, margin) and ends_within(step, protocol.discharge_taper)
+    :charge => are_near(protocol.upper, volts, margin) and ends_within(step, protocol.taper)
   }
+}
+
+// The step's last sample is within the taper, if there is one. So is the one before it, if the two
+// are a change of rate, and no more than a second apart.
+pub spec fn ends_within(step: Step, taper: F64?) -> Bool {
+  amperes = taper else return true
+  (before, last) = (step.before_end.current, step.end.current)
+  larger = if before.abs() > last.abs() { before.abs() } else { last.abs() }
+  is_sudden = (before > 0.0) == (last > 0.0)
+    and are_apart(before, last, 0.25 * larger)
+    and are_near(step.before_end.time, step.end.time, 1.0)
+  last.abs() <= amperes and if is_sudden { before.abs() <= amperes } else { true }
 }
 
 // A charge or a discharge that moved less than one electron.

@@ -39,6 +39,7 @@ fn steps_of(letters: Str) -> List<Step> {
       last: at + 1,
       start: Sample { ..end, time: 0.0 },
       end,
+      before_end: Sample { ..end, time: 0.0 },
       flow,
       switch_seconds: 0.0,
       first_current: letter.amperes,
@@ -203,4 +204,24 @@ test "a cycle is complete just when its holds really fell to their tapers, where
     found = find(timeline.steps, Protocol { ..plan, discharge_taper: 0.15 })
     expect found.map(cycle => cycle.status) == [expected]
   }
+}
+
+test "the last sample decides alone, if it's over a second later or fell by a quarter or less" (
+  start_ms: u32,
+  quarter_ma: u8,
+) {
+  (excess_ms, excess_na, sign) = (each(0, 1), each(0, 1), each(1.0, -1.0))
+  quarter_na = 1_000_000 * (1 + Int(quarter_ma))
+  var step = steps_of("C")[0]
+  step.before_end.time = F64(start_ms) / 1e3
+  step.before_end.current = sign * F64(4 * quarter_na) / 1e9
+  step.end.time = F64(Int(start_ms) + 1000 + excess_ms) / 1e3
+  step.end.current = sign * F64(3 * quarter_na - excess_na) / 1e9
+  expect has_tapered(step, F64(3 * quarter_na) / 1e9) == (excess_ms == 1 or excess_na == 0)
+}
+
+test "a step of one sample isn't judged by the opposite current before it" {
+  var step = steps_of("C")[0]
+  step.before_end = Sample { ..step.end, current: -1.0 }
+  expect plan.ends_full(step)
 }

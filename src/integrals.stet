@@ -1,5 +1,5 @@
 // Integrates current and power over uneven intervals, without letting rounding errors pile up.
-import ./samples { Samples, least_distance }
+import ./samples { Samples, is_change_of_rate }
 
 const lanes = 8
 
@@ -70,8 +70,7 @@ inline fn jump_error(times: [F64], currents: [F64], at: Size) -> F64 {
 
   (before, after) = (currents[at], currents[at + 1])
   coulombs = (after - before).abs() * (0.5 * (times[at + 1] - times[at]))
-  larger = if before.abs() > after.abs() { before.abs() } else { after.abs() }
-  if least_distance(before, after) > 0.25 * larger { coulombs } else { 0.0 }
+  if is_change_of_rate(before, after) { coulombs } else { 0.0 }
 }
 
 // Each lane keeps its own compensated sums, so that no addition waits for its neighbor.

@@ -21,6 +21,12 @@ pub spec fn are_near(a: F64, b: F64, limit: F64) -> Bool {
   (b - a).abs() - 5e-16 * (a.abs() + b.abs()) <= limit
 }
 
+// Two currents of one sign are a change of rate if they differ by over a quarter of the larger.
+pub inline fn is_change_of_rate(before: F64, after: F64) -> Bool {
+  larger = if before.abs() > after.abs() { before.abs() } else { after.abs() }
+  least_distance(before, after) > 0.25 * larger
+}
+
 pub data Sample { time: F64, current: F64, voltage: F64 }
 
 pub spec fn Sample.is_in_range(self) -> Bool {

@@ -20,6 +20,7 @@ pub data Step {
   last: Size,
   start: Sample,
   end: Sample,
+  before_end: Sample,  // which is `start`, if there's just one interval
   flow: Flow,
   // The tester switched to this step at some unlogged moment within this many seconds of `start`.
   switch_seconds: F64,
@@ -45,6 +46,7 @@ pub spec fn Step.fits(self, log: Recording, offset: Int) -> Bool {
   0 <= first < last < rows.size
     and identical(@start, rows[first])
     and identical(@end, rows[last])
+    and identical(@before_end, rows[last - 1])
     and every at in first..last {
       kind_between(rows[at], rows[at + 1], log.thresholds) == @kind
     }
@@ -93,6 +95,7 @@ fn Timeline.push(edit self, step: Step) {
   edit open = @steps[@steps.size - 1]
   open.last = @intervals
   open.end = step.end
+  open.before_end = step.before_end
   open.flow.merge(step.flow)
 }
 
@@ -199,6 +202,7 @@ fn step_from(samples: Samples, first: Size, thresholds: Thresholds) -> Step {
     last: first + 1,
     start,
     end: next,
+    before_end: start,
     flow: Flow.of(0.0, 0.0),
     switch_seconds: 0.0,
     first_current: next.current,
@@ -208,6 +212,7 @@ fn step_from(samples: Samples, first: Size, thresholds: Thresholds) -> Step {
 
   step.last = end_of_run(samples.times, samples.currents, first + 1, thresholds)
   step.end = samples.at(step.last)
+  step.before_end = samples.at(step.last - 1)
   if thresholds.mode(start.current) == kind {
     step.flow = integrals.integrate(samples, first, step.last)
   } else {

@@ -101,6 +101,7 @@ test "the steps are the plain version's" (runs: List<(Current, Wait, Repeats)>) 
   timeline = split(Samples.of(rows), thresholds)
   expect timeline.steps.map(step => step.plain()) == plain_steps(rows)
   expect timeline.steps.all(step => step.start == rows[step.first] and step.end == rows[step.last])
+  expect timeline.steps.all(step => step.before_end == rows[step.last - 1])
   expect timeline.steps.all(step => step.first_current == rows[step.first + 1].current)
 }
 

@@ -1784,3 +1784,85 @@ test "both of a charge's last samples need to be within --taper, if its rate cha
     """
   expect_cycles(rows, "--conditioning 1 --taper 0.125", expected)
 }
+
+// Each step is sampled at its start and every 10 s, but not at its end. A charge lasts 4 s longer
+// than its discharge, and each discharge is 1 s shorter than the last.
+fn unended_cell(name: Str, first_discharge: Int) -> LogFile {
+  var contents = "time_s,current_a,voltage_v\n", start = 0
+  for age in 0..5 {
+    discharge = first_discharge - age
+    for (seconds, reading) in [
+      (discharge + 4, "1,4.2"),
+      (60, "0,4.1"),
+      (discharge, "-1,3"),
+      (60, "0,3.1"),
+    ] {
+      for offset in 0..seconds by 10 { contents.add("{start + offset},{reading}\n") }
+      start += seconds
+    }
+  }
+
+  in_study("{name}.csv", contents)
+}
+
+test "fade's ± allows for discharges whose ends weren't logged" with scenarios {
+  study = [
+    unended_cell("a/1", 3609),
+    unended_cell("a/2", 3629),
+    unended_cell("b/1", 3603),
+    unended_cell("b/2", 3623),
+  ]
+
+  expected = """
+    Normal cycles, up to cycle 5, the last complete one of a/1.csv
+    rank  recipe  cells  cycles  efficiency %  loss ppm   ± ppm  scatter  tester
+    1=    a           2       8       99.8621    1379.3  5171.8     48.3  5123.5
+    1=    b           2       8       99.8619    1381.2  4902.8     48.5  4854.3
+
+    Tied at rank 1: a, b
+
+    Capacity in those cycles
+    recipe    mean mAh  fade %/cycle  ± %/cycle
+    a       1005.55556        0.0000     0.2210
+    b       1004.16667        0.1105     0.2249
+
+    Conditioning cycles, which aren't ranked
+    recipe  first efficiency %  lost mAh
+    a                   100.00   0.00000
+    b                   100.28  -2.77778
+
+    """
+  expect_ranking(study, "--conditioning 1", expected)
+}
+
+// The discharge halves its rate at some moment within 8 s, and is counted as this many coulombs.
+fn halved_cycle(_number: Int, coulombs: F64) -> Text {
+  end = 968.0 + 2.0 * (coulombs - 406.0)
+  rested_cycle("960,-1,3.5 968,-0.5,3.5 {end},-0.5,3", end)
+}
+
+test "a change of rate widens fade's ±, and a range that reaches down to 100% is ranked"
+    with scenarios {
+  a = near_twins("a", [490.0; 4], (_, seconds) => fast_cycle(seconds))
+  b = near_twins("b", [501.0; 4], halved_cycle)
+  expected = """
+    Normal cycles, up to cycle 4, the last complete one of a/1.csv
+    rank  recipe  cells  cycles  efficiency %  loss ppm   ± ppm  scatter  tester
+    1     b           2       6      100.1990   -1990.0  4155.1    127.1  4028.0
+    2     a           2       6       97.9990   20010.0   146.9    127.1    19.8
+
+    Every recipe can be told from the others.
+
+    Capacity in those cycles
+    recipe   mean mAh  fade %/cycle  ± %/cycle
+    b       139.16528        0.0000     0.3992
+    a       136.10972        0.0000     0.0000
+
+    Conditioning cycles, which aren't ranked
+    recipe  first efficiency %  lost mAh
+    b                   100.20  -0.27639
+    a                    98.00   2.77917
+
+    """
+  expect_ranking(a + b, "--conditioning 1", expected)
+}

@@ -143,6 +143,61 @@ test "cells of any size that share a tester's errors are off by just about its l
   }
 }
 
+// The tester switches at some moment within a wait between two samples.
+type Tenths = Int where 0 <= it <= 10
+data Switch { wait: Tenths, tenths_before: Tenths }
+
+fn Switch.seconds_before(self) -> F64 { F64(@wait * @tenths_before) / 10.0 }
+fn Switch.seconds_after(self) -> F64 { F64(@wait) - @seconds_before() }
+
+// It runs at 1 A for 1,000 s, and then at 0.5 A for `slow_seconds`, besides what's in its waits.
+data Discharge { begin: Switch, slow: Switch, slow_seconds: u8, end: Switch, rests: Bool }
+
+fn Discharge.true_coulombs(self) -> F64 {
+  @begin.seconds_after()
+    + 1000.0
+    + @slow.seconds_before()
+    + 0.5 * (@slow.seconds_after() + F64(@slow_seconds) + @end.seconds_before())
+}
+
+fn discharged_cell(discharges: [Discharge]) -> Cell {
+  var rows: List<Sample> = [Sample { time: 0.0, current: 1.0, voltage: 3.0 }], time = 0.0
+  for discharge in discharges {
+    for (seconds, current, voltage) in [
+      (2000, 1.0, 4.0),
+      (discharge.begin.wait, -1.0, 4.0),
+      (1000, -1.0, 3.5),
+      (discharge.slow.wait, -0.5, 3.5),
+      (Int(discharge.slow_seconds), -0.5, 3.0),
+      (discharge.end.wait, if discharge.rests { 0.0 } else { 1.0 }, 3.0),
+    ] {
+      time += F64(seconds)
+      rows.push(Sample { time, current, voltage })
+    }
+  }
+
+  bench.logged_cell("cell", rows, max_gap: 1e6)
+}
+
+test "the true fade is within its ±, whenever between samples a discharge began, slowed and ended" (
+  drawn: [[Discharge; 6]; 2],
+) {
+  // Cells that are alike have no scatter to hide behind.
+  logs = [drawn[0], drawn[each(0, 1)]]
+  through = each(3, 4, 6)
+  recipe = Recipe { name: "a", cells: logs.map(discharges => discharged_cell(discharges)) }
+  figures = compare([recipe], through, perfect).standings[0].figures
+
+  // The ± is to first order, in that it divides by the first capacity as it was measured.
+  numbers = List.filled_by(through - 1, at => F64(at + 2))
+  truths = List.filled_by(2, at => {
+    capacities = logs[at][1..through].map(discharge => discharge.true_coulombs())
+    -statistics.slope(numbers, capacities) / recipe.cells[at].normal[0].balance.charge_out
+  })
+
+  expect (figures.fade - statistics.mean(truths)).abs() <= figures.fade_uncertainty() + 1e-12
+}
+
 test "a recipe gains nothing by being tested for longer" {
   aging = List.filled_by(9, age => run(1000.0, 990.0 + F64(age)))
   long = Recipe { name: "long", cells: [bench.cell("l0", aging), bench.cell("l1", aging)] }

@@ -99,7 +99,7 @@ fn capacity_table(standings: [Standing]) -> Text {
       figures.name,
       mah(figures.capacity),
       percent(figures.fade, 4),
-      percent(figures.fade_scatter, 4),
+      percent(figures.fade_uncertainty(), 4),
     ])
   }
 

@@ -62,6 +62,8 @@ pub fn Figures.uncertainty(self) -> F64 {
   max(@scatter + @tester_limit, min_uncertainty)
 }
 
+pub fn Figures.fade_uncertainty(self) -> F64 { @fade_scatter }
+
 pub fn Figures.range(self) -> Range {
   Range { low: @efficiency - @uncertainty(), high: @efficiency + @uncertainty() }
 }

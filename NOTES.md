@@ -23,6 +23,7 @@
 17. The report names every log that I excluded.
 18. A recipe that's over 100% efficient by more than its uncertainty is never ranked.
 19. A step that moves over half as much charge as its log's largest is never taken for a reversal.
+20. Fade's ± covers, to first order, not knowing when between two samples each discharge began and ended.
 
 ## Other rules
 - A protocol that pulses or pauses on purpose counts as interrupted, and is never ranked.

@@ -143,6 +143,8 @@ A log can't show whether an outage hid whole cycles, so cycles are numbered as t
 
 It's never taken as less than 0.01 ppm, so that rounding doesn't part recipes when the tester's errors are given as 0.
 
+**Fade's ±** is the scatter of the cells' fades, plus a part for the tester. A discharge's capacity is unsure by the larger of the two amounts that the tester's limit takes for when it began and when it ended, plus those for its changes of rate. A cell's part is the most that those could move its slope over the cycles that count, as a share of the first one's capacity as it was measured. A recipe's part is the mean of its cells'. Gain, offset and rests add nothing to it, and it has no effect on ranks.
+
 **Ties.** Recipes whose ranges overlap share a rank, and so does a chain of them. The report names any pair inside a tie that can still be told apart.
 
 ## What's proved, and what's tested
@@ -182,8 +184,8 @@ A log is read in pieces, by a plain reader and two faster ones.
 
 **What's compared**
 - Proved: the last cycle, the cells compared and the cycles that count are just as described above. If two cycles count, every recipe that's compared is ranked, unless one that's over 100% stops the command, and otherwise none is.
-- Proved: a cell's efficiency, tester's limit, capacity and fade are worked out from the cycles that count and no others, so never from an interrupted or a conditioning one. A recipe's figures come from all of its cells that are compared, and no others.
-- Only tested: the formulas for a mean, a slope, the scatter and the tester's limit, which those proofs take as they are. The lists of what's left out, and the conditioning figures.
+- Proved: a cell's efficiency, tester's limit, capacity, fade and the tester's part of fade's ± are worked out from the cycles that count and no others, so never from an interrupted or a conditioning one. A recipe's figures come from all of its cells that are compared, and no others.
+- Only tested: the formulas for a mean, a slope, the scatter, the tester's limit and its part of fade's ±, which those proofs take as they are. The lists of what's left out, and the conditioning figures.
 - Only tested: recipes whose cells behaved alike are tied, whichever of their cycles were interrupted, so long as they're ranked and their numbering wasn't shifted as described above.
 
 **Excluded logs**
@@ -197,6 +199,7 @@ A log is read in pieces, by a plain reader and two faster ones.
 - Proved: no report ranks a recipe that's over 100% efficient by more than its uncertainty, and only such a recipe is found to be. Stopping with its name, and which of several is named, are only tested.
 - Proved: however many cells a recipe has, its tester's limit is never below that of its best cell.
 - Only tested: when simulated cells of different sizes share the tester's worst errors, their true mean efficiency is within that limit of the reported one, to first order. So is that of a cell whose rate changed by over a quarter, at any moment between two samples.
+- Only tested: the true fade is within its ±, to first order, whenever between two samples each discharge began, changed its rate and ended.
 
 Finding the logs, putting each in its recipe, counting a linked or copied one once, telling which may be one cell, telling which links lead out, passing on the options and printing the report are only tested. Indexes and integer arithmetic that aren't proved safe are checked as the program runs.
 

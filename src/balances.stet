@@ -10,6 +10,7 @@ pub data Balance {
   energy_out: F64 = 0.0,
   active_seconds: F64 = 0.0,  // spent charging or discharging
   unplaced: F64 = 0.0,        // the most by which the loss could be off, even with perfect readings
+  unplaced_out: F64 = 0.0,    // the same for `charge_out`, leaving rests aside
 }
 
 // The most by which the tester's current readings can be off.
@@ -68,6 +69,9 @@ pub fn of_cycle(all: [Step], cycle: Cycle) -> Balance {
         understated += counted_early
         overstated += missed_late
         jumps += step.flow.jump_error
+
+        // One of the two can only make the discharge look larger, and the other only smaller.
+        balance.unplaced_out += max(counted_early, missed_late) + step.flow.jump_error
       }
       // This may be the instrument's zero error, or a real current. The log can't say which.
       :rest => resting += charge.abs()
@@ -85,6 +89,7 @@ pub fn Balance.add(edit self, other: Balance) {
   @energy_out += other.energy_out
   @active_seconds += other.active_seconds
   @unplaced += other.unplaced
+  @unplaced_out += other.unplaced_out
 }
 
 pub fn Balance.loss(self) -> F64 { @charge_in - @charge_out }

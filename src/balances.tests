@@ -36,6 +36,13 @@ test "a change of current adds nothing in a rest, at a switch or across a gap" {
   expect balance_of([(0.0, 1.0), (8.0, 1.0), (2e6, 0.5), (3e6, 0.5)]).unplaced == 0.0
 }
 
+test "a discharge is unsure by the larger of its two ends, and by its changes of rate" {
+  (last_wait, expected) = each((2.0, 4.0 + 3.0), (10.0, 5.0 + 3.0))
+  charge = [(0.0, 0.0), (20.0, 2.0), (30.0, 1.0), (50.0, 0.125), (90.0, 0.125)]
+  discharge = [(94.0, -1.0), (100.0, -1.0), (112.0, -0.5), (112.0 + last_wait, 0.125)]
+  expect balance_of(charge[..] + discharge).unplaced_out == expected
+}
+
 test "a change of rate is unplaced just when it's over a quarter as it's written" (drawn_ma: u16) {
   (quarter_na, excess_na, sign) = (1_000_000 * (50 + Int(drawn_ma)), each(0, 1), each(1.0, -1.0))
   var before = sign * F64(4 * quarter_na) / 1e9

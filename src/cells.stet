@@ -133,11 +133,12 @@ pub fn Cell.normal_cycle(self, number: Int) -> read Measured? {
 }
 
 pub data Summary {
-  cycles: List<Size>,      // the numbers of the cycles that the next four figures come from
+  cycles: List<Size>,      // the numbers of the cycles that the next five figures come from
   efficiency: F64,         // all the charge that came out, over all that went in
   efficiency_limit: F64,   // the most by which the tester and its log could have that wrong
   capacity: F64,           // the mean discharge, in coulombs
   fade: F64,               // capacity lost per cycle, as a share of the first one's
+  fade_limit: F64,         // the most by which the log's timing could have that wrong
   first_efficiency: F64?,  // of cycle 1, unless that was interrupted
   conditioning_loss: F64,  // in coulombs, over the conditioning cycles
 }
@@ -149,12 +150,14 @@ pub spec fn Summary.is_from(self, counted: [Measured], accuracy: Accuracy) -> Bo
   whole = total_of(counted)
   numbers = counted.map(kept => F64(kept.cycle.number))
   capacities = counted.map(kept => kept.balance.charge_out)
+  unplaced = counted.map(kept => kept.balance.unplaced_out)
   counted.size >= 2
     and @cycles == counted.map(kept => kept.cycle.number)
     and identical(@efficiency, whole.charge_out / whole.charge_in)
     and identical(@efficiency_limit, whole.efficiency_limit(accuracy))
     and identical(@capacity, statistics.mean(capacities))
     and identical(@fade, -statistics.slope(numbers, capacities) / capacities[0])
+    and identical(@fade_limit, statistics.slope_limit(numbers, unplaced) / capacities[0])
 }
 
 pub spec fn Cell.numbered(self, numbers: [Int]) -> [Measured] {
@@ -172,6 +175,7 @@ pub spec fn total_of(measured: [Measured]) -> Balance {
     energy_out: before.energy_out + own.energy_out,
     active_seconds: before.active_seconds + own.active_seconds,
     unplaced: before.unplaced + own.unplaced,
+    unplaced_out: before.unplaced_out + own.unplaced_out,
   }
 }
 
@@ -194,6 +198,7 @@ pub fn Cell.summary(self, chosen: [Size], accuracy: Accuracy) -> Summary {
   proof picked_in_order(@normal, counted, chosen)
   numbers = counted.map(kept => F64(kept.cycle.number))
   capacities = counted.map(kept => kept.balance.charge_out)
+  unplaced = counted.map(kept => kept.balance.unplaced_out)
   whole = total(counted)
   summary = Summary {
     cycles: counted.map(kept => kept.cycle.number),
@@ -201,6 +206,7 @@ pub fn Cell.summary(self, chosen: [Size], accuracy: Accuracy) -> Summary {
     efficiency_limit: whole.efficiency_limit(accuracy),
     capacity: statistics.mean(capacities),
     fade: -statistics.slope(numbers, capacities) / capacities[0],
+    fade_limit: statistics.slope_limit(numbers, unplaced) / capacities[0],
     first_efficiency: @conditioning
       .first_where(kept => kept.cycle.number == 1)?.balance
       .efficiency(),

@@ -18,6 +18,7 @@ test "a summary covers the normal cycles, and keeps conditioning apart" {
     efficiency_limit: 0.001 * 396.0 / 200.0,
     capacity: 98.0,
     fade: 0.02,
+    fade_limit: 0.0,
     first_efficiency: 0.75,
     conditioning_loss: 50.0,
   }

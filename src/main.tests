@@ -848,7 +848,7 @@ test "a change of rate widens the tester's limit only if it's over a quarter" wi
 
     Capacity in those cycles
     recipe  mean mAh  fade %/cycle  ± %/cycle
-    b       98.80500       -0.7142     0.0005
+    b       98.80500       -0.7142     0.3548
     a       98.80500       -0.7142     0.0005
 
     Conditioning cycles, which aren't ranked

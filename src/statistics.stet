@@ -28,6 +28,15 @@ pub fn slope(xs: [F64], ys: [F64]) -> F64 {
     / math.sum_of(xs, x => (x - x_center).powi(2))
 }
 
+// The most that the slope can move, if each y may be off by its own limit, either way.
+pub fn slope_limit(xs: [F64], limits: [F64]) -> F64 {
+  require xs.size >= 2, limits.size == xs.size
+
+  center = mean(xs)
+  math.sum_of_pairs(xs, limits, (x, limit) => (x - center).abs() * limit)
+    / math.sum_of(xs, x => (x - center).powi(2))
+}
+
 // The two-sided critical value of Student's t, found by bisection.
 fn student_t(freedom: Size) -> F64 {
   var low = 0.0, high = pi / 2.0

@@ -27,3 +27,17 @@ test "a slope allows for uneven spacing" {
   expect slope([1.0, 2.0, 6.0], [10.0, 8.0, 0.0]) == -2.0
   expect slope([0.0, 1.0, 2.0], [0.0, 3.0, 1.0]) == 0.5
 }
+
+test "a slope's limit is the slope of the worst errors" (drawn: [(u8, u8); 4]) {
+  xs = List.filled_by(4, at => F64(at + drawn[..at + 1].sum(((skipped, _)) => Int(skipped))))
+  limits = drawn.map(((_, limit)) => F64(limit))
+  slopes = List.filled_by(16, signs => {
+    slope(xs, List.filled_by(4, at => if ((signs >> at) & 1) == 1 {
+      limits[at]
+    } else {
+      -limits[at]
+    }))
+  })
+
+  expect slopes.max() is some(worst) and slope_limit(xs, limits).is_near(worst, 1e-9)
+}

@@ -15,6 +15,7 @@ pub data Figures {
   capacity: F64,
   fade: F64,
   fade_scatter: F64,
+  fade_limit: F64,
   first_efficiency: F64?,
   conditioning_loss: F64,
   summaries: ProofOnly<List<Summary>>,
@@ -33,6 +34,7 @@ pub spec fn Figures.are_means(self) -> Bool {
     and identical(@capacity, statistics.mean(@summaries.map(cell => cell.capacity)))
     and identical(@fade, statistics.mean(fades))
     and identical(@fade_scatter, statistics.scatter(fades))
+    and is_shared_limit(@fade_limit, @summaries.map(cell => cell.fade_limit))
 }
 
 // The figures come from each of the recipe's cells that lasts to the last cycle, over just the
@@ -62,7 +64,7 @@ pub fn Figures.uncertainty(self) -> F64 {
   max(@scatter + @tester_limit, min_uncertainty)
 }
 
-pub fn Figures.fade_uncertainty(self) -> F64 { @fade_scatter }
+pub fn Figures.fade_uncertainty(self) -> F64 { @fade_scatter + @fade_limit }
 
 pub fn Figures.range(self) -> Range {
   Range { low: @efficiency - @uncertainty(), high: @efficiency + @uncertainty() }
@@ -124,6 +126,7 @@ fn figures_of(name: Str, summaries: [Summary]) -> Figures {
     capacity: statistics.mean(summaries.map(cell => cell.capacity)),
     fade: statistics.mean(fades),
     fade_scatter: statistics.scatter(fades),
+    fade_limit: shared_limit(summaries.map(cell => cell.fade_limit)),
     first_efficiency: if firsts.is_empty() { none } else { statistics.mean(firsts) },
     conditioning_loss: statistics.mean(summaries.map(cell => cell.conditioning_loss)),
     summaries: proof_only(summaries),

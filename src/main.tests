@@ -1866,3 +1866,55 @@ test "a change of rate widens fade's ±, and a range that reaches down to 100% i
     """
   expect_ranking(a + b, "--conditioning 1", expected)
 }
+
+// The first charge lasts `first_charge` seconds, and an outage may follow it. The rest last 500.
+fn formed_cell(name: Str, first_charge: F64, discharge: F64, has_outage: Bool) -> LogFile {
+  cycled_cell(name, [discharge; 5], 0.0, (number, seconds) => {
+    if number > 1 { return fast_cycle(seconds) }
+    start = first_charge + if has_outage { 900.0 } else { 60.0 }
+    charge = "0,1,3.1 500,1,3.6 {first_charge - 200.0},1,4 {first_charge},1,4.2"
+    rest = "{first_charge},0,4.1 {start},0,4.1"
+    "{charge} {rest} {start},-1,4.1 {start + seconds},-1,3 {minute_of_rest(start + seconds)}"
+  })
+}
+
+test "an interrupted first cycle doesn't hide the conditioning loss" with scenarios {
+  study = [
+    formed_cell("a/1", 931.0, 499.0, has_outage: false),
+    formed_cell("a/2", 931.0, 498.99, has_outage: false),
+    formed_cell("b/1", 1218.0, 498.0, has_outage: true),
+    formed_cell("b/2", 1218.0, 497.99, has_outage: true),
+    formed_cell("c/1", 1037.0, 497.0, has_outage: false),
+    formed_cell("c/2", 1037.0, 496.99, has_outage: true),
+  ]
+
+  expected = """
+    Normal cycles, up to cycle 5, the last complete one of a/1.csv
+    rank  recipe  cells  cycles  efficiency %  loss ppm  ± ppm  scatter  tester
+    1     a           2       6       99.7990    2010.0  147.0    127.1    20.0
+    2     b           2       6       99.5990    4010.0  147.0    127.1    20.0
+    3     c           2       6       99.3990    6010.0  147.0    127.1    19.9
+
+    Every recipe can be told from the others.
+
+    Capacity in those cycles
+    recipe   mean mAh  fade %/cycle  ± %/cycle
+    a       138.60972        0.0000     0.0000
+    b       138.33194        0.0000     0.0000
+    c       138.05417        0.0000     0.0000
+
+    Conditioning cycles, which aren't ranked
+    recipe  first efficiency %   lost mAh
+    a                    53.60  120.00139
+    b                        -          -
+    c                    47.93  150.00000
+
+    Left out
+    all cells: cycle 2: not normal in every cell compared
+    b/1.csv: cycle 1: samples are missing for longer than --max-gap
+    b/2.csv: cycle 1: samples are missing for longer than --max-gap
+    c/2.csv: cycle 1: samples are missing for longer than --max-gap
+
+    """
+  expect_ranking(study, "--conditioning 1", expected)
+}

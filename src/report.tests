@@ -1,6 +1,7 @@
 import ./balances { Accuracy }
 import ./bench { cut_short, run }
-import ./samples { Sample }
+import ./samples { Sample, Samples }
+import ./steps
 
 // A pair of cells that each lose this many coulombs of 1,000 in a normal cycle.
 fn pair(name: Str, loss: F64) -> Recipe {
@@ -66,4 +67,40 @@ test "--discharge-taper isn't named unless it was given" {
   shallow = bench.logged_cell("a/1", rows, max_gap: 9.0)
   expect report_on([Recipe { name: "a", cells: [shallow] }])
     .ends_with("a/1: cycle 1: the discharge didn't end at --lower\n")
+}
+
+// Cycle N of a cell loses `size` times 2^(10 - N) mAh, so no other cycles add up to its first ones.
+type Early = Int where 1 <= it <= 4
+data Formation { size: Early, cut: Early?, also_cut: Early? }
+type Formations = List<Formation> where 2 <= it.size <= 4
+
+fn Formation.lost_mah(self, number: Int) -> Int { @size * 2.pow(10 - number) }
+fn Formation.is_cut(self, number: Int) -> Bool { @cut == number or @also_cut == number }
+
+fn Formation.cell(self, cycles: Size, protocol: Protocol) -> Cell {
+  runs = List.filled_by(cycles, at => bench.Run {
+    put: 1e4 + 3.6 * F64(@lost_mah(at + 1)),
+    got: 1e4,
+    is_cut_short: @is_cut(at + 1),
+  })
+
+  thresholds = steps.Thresholds { rest_current: 0.0, max_gap: protocol.max_gap }
+  timeline = steps.split(Samples.of(bench.samples_of(runs, protocol.max_gap)), thresholds)
+  Cell.of("cell", timeline.steps, protocol)
+}
+
+test "lost mAh is what the first cycles really lost, in the compared cells that show all of them" (
+  drawn: Formations,
+) {
+  conditioning = each(1, 2, 3)
+  protocol = Protocol { ..bench.protocol, conditioning }
+  too_short = Formation { size: 1, cut: none, also_cut: none }.cell(4, protocol)
+  all = [Recipe { name: "a", cells: drawn.map(own => own.cell(8, protocol)) + [too_short] }]
+  found = recipes.compare(all, 8, Accuracy { gain: 0.0, offset: 0.0 })
+
+  numbers = List.filled_by(conditioning, at => at + 1)
+  shown = drawn.filter(own => not numbers.any(number => own.is_cut(number)))
+  lost = shown.sum(own => numbers.sum(number => own.lost_mah(number)))
+  expected = if shown.is_empty() { "-" } else { (F64(lost) / F64(shown.size)).to_fixed(5) }
+  expect conditioning_table(found.standings).words().last() == expected
 }

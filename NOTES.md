@@ -34,7 +34,7 @@
 - A last cycle whose only discharges are reversals is `unfinished`, even if the log ends in a rest.
 - An interrupted cycle doesn't count toward `--conditioning`, which is at least 1.
 - `cycles` lists an interrupted cycle's charge and energy, but no loss or efficiency.
-- A recipe's first efficiency is the mean over its cells whose cycle 1 is complete. Its lost mAh covers their complete conditioning cycles.
+- A recipe's first efficiency is the mean over its cells whose cycle 1 is complete.
 - The default last cycle is the earliest cell's end that lets the most recipes be ranked, so just the earliest if none lets any. A cell sets no end unless it and another of its recipe each have two normal cycles.
 - If cycles up to the last are normal in some compared cells but not all, "Left out" begins with `all cells: cycles 2, 3: not normal in every cell compared`. A list of cycles names five at most.
 - If there are cells to compare but fewer than two cycles count, nothing is ranked, and that first line is `all cells: they share fewer than 2 normal cycles`.

@@ -135,7 +135,7 @@ A log can't show whether an outage hid whole cycles, so cycles are numbered as t
 
 **What's compared.** A cell is left out unless it lasts to the last cycle, with two normal cycles by then. The cells compared are the rest, in recipes that still have two or more. A cycle counts only if it's normal in every one of them, since efficiency climbs with age and a cell would gain by missing an early cycle. So one cell's interruption costs all of them that cycle, and the report lists it. It takes two cycles that count to rank anything.
 
-**Figures.** A cell's efficiency is the charge out over the charge in, across the cycles that count. Its fade is the least-squares slope of its discharge capacity over them, as a share of the first one's. A recipe's figures are the means of its cells', and its `cycles` column is their total.
+**Figures.** A cell's efficiency is the charge out over the charge in, across the cycles that count. Its fade is the least-squares slope of its discharge capacity over them, as a share of the first one's. A recipe's figures are the means of its cells', and its `cycles` column is their total. Its *lost mAh* is what the conditioning cycles lost, as a mean over its compared cells that have no interrupted cycle before their last conditioning one. With no such cell, it's `-`.
 
 **Uncertainty** is the sum of two parts:
 - *scatter* is the 95% confidence interval of the mean across cells, by Student's t.

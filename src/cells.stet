@@ -133,14 +133,14 @@ pub fn Cell.normal_cycle(self, number: Int) -> read Measured? {
 }
 
 pub data Summary {
-  cycles: List<Size>,      // the numbers of the cycles that the next five figures come from
-  efficiency: F64,         // all the charge that came out, over all that went in
-  efficiency_limit: F64,   // the most by which the tester and its log could have that wrong
-  capacity: F64,           // the mean discharge, in coulombs
-  fade: F64,               // capacity lost per cycle, as a share of the first one's
-  fade_limit: F64,         // the most by which the log's timing could have that wrong
-  first_efficiency: F64?,  // of cycle 1, unless that was interrupted
-  conditioning_loss: F64,  // in coulombs, over the conditioning cycles
+  cycles: List<Size>,       // the numbers of the cycles that the next five figures come from
+  efficiency: F64,          // all the charge that came out, over all that went in
+  efficiency_limit: F64,    // the most by which the tester and its log could have that wrong
+  capacity: F64,            // the mean discharge, in coulombs
+  fade: F64,                // capacity lost per cycle, as a share of the first one's
+  fade_limit: F64,          // the most by which the log's timing could have that wrong
+  first_efficiency: F64?,   // of cycle 1, unless that was interrupted
+  conditioning_loss: F64?,  // in coulombs, unless a cycle was interrupted during conditioning
 }
 
 // The figures that are ranked come from these cycles, and no others.
@@ -179,6 +179,13 @@ pub spec fn total_of(measured: [Measured]) -> Balance {
   }
 }
 
+// The earliest cycles lose the most, so a later one can't stand in for one that was interrupted.
+fn Cell.conditioning_loss(self) -> F64? {
+  last = try @conditioning.last()
+  if @interrupted.any(cycle => cycle.number < last.cycle.number) { return none }
+  total(@conditioning).loss()
+}
+
 // Summarizes the normal cycles that have these numbers.
 pub fn Cell.summary(self, chosen: [Size], accuracy: Accuracy) -> Summary {
   require chosen.size >= min_cycles
@@ -210,7 +217,7 @@ pub fn Cell.summary(self, chosen: [Size], accuracy: Accuracy) -> Summary {
     first_efficiency: @conditioning
       .first_where(kept => kept.cycle.number == 1)?.balance
       .efficiency(),
-    conditioning_loss: total(@conditioning).loss(),
+    conditioning_loss: @conditioning_loss(),
   }
 
   prove summary.is_from(counted, accuracy)

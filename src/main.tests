@@ -493,7 +493,7 @@ test "an outage during conditioning doesn't part recipes that are alike" with sc
     Conditioning cycles, which aren't ranked
     recipe  first efficiency %  lost mAh
     a                    90.00  11.99500
-    b                    90.00  10.99500
+    b                    90.00         -
 
     Left out
     all cells: cycle 3: not normal in every cell compared

@@ -111,7 +111,8 @@ fn conditioning_table(standings: [Standing]) -> Text {
   for standing in standings {
     figures = standing.figures
     first = figures.first_efficiency.map(share => percent(share, 2)) else "-"
-    rows.push([figures.name, first, mah(figures.conditioning_loss)])
+    lost = figures.conditioning_loss.map(coulombs => mah(coulombs)) else "-"
+    rows.push([figures.name, first, lost])
   }
 
   unicode.format_table(rows, [:left, :right, :right])

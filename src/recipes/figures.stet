@@ -17,7 +17,7 @@ pub data Figures {
   fade_scatter: F64,
   fade_limit: F64,
   first_efficiency: F64?,
-  conditioning_loss: F64,
+  conditioning_loss: F64?,
   summaries: ProofOnly<List<Summary>>,
 }
 
@@ -106,6 +106,10 @@ pub spec fn is_shared_limit(shared: F64, limits: [F64]) -> Bool {
     and not limits.all(limit => shared < limit)
 }
 
+fn mean_if_any(values: [F64]) -> F64? {
+  if values.is_empty() { none } else { statistics.mean(values) }
+}
+
 fn figures_of(name: Str, summaries: [Summary]) -> Figures {
   require summaries.size >= min_cells
   claim result.name == name and identical(result.summaries, summaries) and result.are_means()
@@ -116,7 +120,6 @@ fn figures_of(name: Str, summaries: [Summary]) -> Figures {
 
   efficiencies = summaries.map(cell => cell.efficiency)
   fades = summaries.map(cell => cell.fade)
-  firsts = summaries.filter_map(cell => cell.first_efficiency)
   Figures {
     name,
     cycles_by_cell: summaries.map(cell => cell.cycles),
@@ -127,8 +130,8 @@ fn figures_of(name: Str, summaries: [Summary]) -> Figures {
     fade: statistics.mean(fades),
     fade_scatter: statistics.scatter(fades),
     fade_limit: shared_limit(summaries.map(cell => cell.fade_limit)),
-    first_efficiency: if firsts.is_empty() { none } else { statistics.mean(firsts) },
-    conditioning_loss: statistics.mean(summaries.map(cell => cell.conditioning_loss)),
+    first_efficiency: mean_if_any(summaries.filter_map(cell => cell.first_efficiency)),
+    conditioning_loss: mean_if_any(summaries.filter_map(cell => cell.conditioning_loss)),
     summaries: proof_only(summaries),
   }
 }

@@ -1,7 +1,7 @@
 # Notes
 
 ## Open questions
-- Should a copy of an excluded log count? Today it doesn't, though it would if that log were moved out of the study. Rule 12 outranks the ticket there: a copy would otherwise bring the bad cell back, and change the figures. The program can't tell which of two is the copy, so excluding `a/old.csv` also leaves out an `a/1.csv` that has the same bytes, and the report says so. Links go the same way.
+None.
 
 ## Rules that always hold
 1. Every time interval in my log belongs to exactly one step.
@@ -57,7 +57,7 @@
 - A `clock` time has no sign or exponent, and its fraction has at least one digit, after the format's decimal mark. Any other `isn't a number`.
 - Two logs may be the same cell only if their names match exactly up to the last dot, so `A.csv` and `a.txt` are two cells. So are `1.csv` and `1.CSV`.
 - A link's or a copy's name counts for that as any log's does, even if what it repeats is excluded. Of several earlier logs that one may be, the message names the first.
-- A link to an excluded log, or a copy of one, is listed as `a/1.csv: has the same contents as a/3.csv` or `is the same file as`, whichever name comes first. In another recipe it still counts, unless a link makes the two recipes one folder.
+- A link to an excluded log, or a copy of one, is listed as `a/1.csv: has the same contents as a/3.csv` or `is the same file as`, whichever name comes first. So excluding a spare copy leaves out the log that it was copied from. In another recipe it still counts, unless a link makes the two recipes one folder.
 - `--exclude` takes anything in a recipe's folder that has a log's extension and no leading dot, even a folder, a broken link or a link that leads out. That last isn't followed, so nothing is taken for a copy of it.
 - The names given to `--exclude` are checked in the order given, before any log is read. Reports write a control character or a byte that isn't UTF-8 as U+FFFD, so NAME has to, and it excludes every log that's written that way.
 - An excluded log is read only if another in its recipe has its size, to tell whether that's a copy. If it can't be read then, `rank` exits with 2.

@@ -196,7 +196,7 @@ A log is read in pieces, by a plain reader and two faster ones.
 
 **Uncertainty and ties**
 - Proved: a recipe is ranked above another only if its whole range is above the other's, so those whose ranges overlap are tied. That `rank` doesn't also tie recipes that are clearly apart is proved for the step that turns ranges into ranks, and only tested as a whole.
-- Proved: no report ranks a recipe that's over 100% efficient by more than its uncertainty, and only such a recipe is found to be. Stopping with its name, and which of several is named, are only tested.
+- Proved: no report ranks a recipe that's over 100% efficient by more than its uncertainty, and the check for that picks out no other recipe. The message, the exit code and which of several is named are only tested.
 - Proved: however many cells a recipe has, its tester's limit is never below that of its best cell.
 - Only tested: when simulated cells of different sizes share the tester's worst errors, their true mean efficiency is within that limit of the reported one, to first order. So is that of a cell whose rate changed by over a quarter, at any moment between two samples.
 - Only tested: the true fade is within its ±, to first order, whenever between two samples each discharge began, changed its rate and ended.

@@ -3,6 +3,28 @@ import file_details
 import server/scenarios { CommandResult, run_command, start_command, write_file }
 import ./bench { Run, cut_short }
 
+data TestFile { path: Text, contents: Text }
+
+fn file(path: Str, contents: Str) -> TestFile { TestFile { path, contents } }
+fn in_study(name: Str, contents: Str) -> TestFile { file("study/{name}", contents) }
+
+// Plays the scene on a machine that has the program and these files.
+fn with_files(given: [TestFile], scene: fn()) {
+  files = given.map(own => (own.path[..], own.contents.bytes))
+  scenarios.run(main, autostart: false, files: files, scene)
+}
+
+// A scene of just one command.
+fn expect_result(given: [TestFile], command: Str, expected: CommandResult) {
+  with_files(given, () => { expect run_command(command) == expected })
+}
+
+fn printed(stdout: Str) -> CommandResult { CommandResult { stdout } }
+
+fn refused(exit_code: Int, message: Str) -> CommandResult {
+  CommandResult { exit_code, stderr: "cycleff: {message}\n" }
+}
+
 const one_cycle = """
   time_s,current_a,voltage_v
   0,0,3
@@ -15,10 +37,6 @@ const one_cycle = """
   180,0,3.25
   """
 
-fn with_tool(scene: fn()) {
-  scenarios.run(main, autostart: false, files: [("cell.csv", one_cycle)], scene)
-}
-
 test "steps lists a log's steps" with scenarios {
   expected = """
     step,kind,start_s,end_s,intervals,charge_mah,energy_mwh,end_a,end_v
@@ -28,8 +46,8 @@ test "steps lists a log's steps" with scenarios {
     4,rest,144,180,2,0,0,0,3.25
 
     """
-  with_tool(() => {
-    expect run_command("steps cell.csv") == CommandResult { stdout: expected }
+  with_files([file("cell.csv", one_cycle)], () => {
+    expect run_command("steps cell.csv") == printed(expected)
     expect run_command("steps cell.csv --max-gap 60").stdout.contains("3,gap,36,108,1,0,0,1,4\n")
     expect run_command("steps cell.csv --rest-current 1").stdout.lines().size == 2
   })
@@ -43,10 +61,10 @@ test "cycles lists each cycle, and gives no efficiency for an interrupted one" w
     3,interrupted,unfinished,432,10,0,32.5,0,,
 
     """
-  with_tool(() => {
+  with_files([], () => {
     write_file("three.csv", "{one_cycle}\n180,1,3\n324,1,4\n324,-1,4\n432,-1,3\n432,1,3\n468,1,3.5")
     command = "cycles three.csv --max-gap 600 --lower 3 --upper 4 --conditioning 1"
-    expect run_command(command) == CommandResult { stdout: expected }
+    expect run_command(command) == printed(expected)
     expect run_command("{command} --taper 0.5").stdout.contains("2,interrupted,charge_cutoff,")
   })
 }
@@ -54,7 +72,7 @@ test "cycles lists each cycle, and gives no efficiency for an interrupted one" w
 test "a wait of exactly --max-gap isn't a gap, and a miss of exactly --margin is allowed"
     with scenarios {
   header = "time_s,current_a,voltage_v\n"
-  with_tool(() => {
+  with_files([], () => {
     write_file("gap.csv", "{header}6.1,1,3\n16.1,1,4.2\n16.1,-1,4.2\n25,-1,2.8\n25,0,3\n")
     write_file("margin.csv", "{header}0,1,3\n10,1,4.2\n10,-1,4.2\n19,-1,2.81\n19,0,3\n")
     listed = run_command("cycles {each("gap", "margin")}.csv --max-gap 10 --lower 2.8 --upper 4.2")
@@ -63,7 +81,7 @@ test "a wait of exactly --max-gap isn't a gap, and a miss of exactly --margin is
 }
 
 test "a protocol that makes no sense is refused" with scenarios {
-  with_tool(() => {
+  with_files([file("cell.csv", one_cycle)], () => {
     expect run_command("cycles cell.csv --max-gap 600 --lower 3 --upper 4").exit_code == 0
     expect run_command("cycles cell.csv --lower 3 --upper 4").exit_code == 2
     for options in [
@@ -80,12 +98,11 @@ test "a protocol that makes no sense is refused" with scenarios {
 }
 
 test "a damaged log exits with 1, and one that can't be read with 2" with scenarios {
-  with_tool(() => {
+  with_files([file("cell.csv", one_cycle)], () => {
     write_file("bad.csv", "{one_cycle}\n181,0")
-    damaged = "cycleff: bad.csv: line 10: expected 3 fields, but found 2\n"
-    expect run_command("steps bad.csv") == CommandResult { exit_code: 1, stderr: damaged }
-    expect run_command("steps x")
-      == CommandResult { exit_code: 2, stderr: "cycleff: \"x\": no such file or folder\n" }
+    expect run_command("steps bad.csv")
+      == refused(1, "bad.csv: line 10: expected 3 fields, but found 2")
+    expect run_command("steps x") == refused(2, "\"x\": no such file or folder")
     expect run_command("steps cell.csv --max-gap=-1").exit_code == 2
     expect run_command("steps cell.csv --max-gap nan").exit_code == 2
   })
@@ -93,24 +110,22 @@ test "a damaged log exits with 1, and one that can't be read with 2" with scenar
 
 test "a log whose lines end in CR alone is refused, and isn't taken for an empty one"
     with scenarios {
-  with_tool(() => {
-    write_file("mac.csv", "time_s,current_a,voltage_v,celsius\r0,1,3,25\r36,1,4,25\r")
-    damaged = "cycleff: mac.csv: line 1: it ends in CR alone, and not in LF or CR LF\n"
-    expect run_command("steps mac.csv") == CommandResult { exit_code: 1, stderr: damaged }
-  })
+  log = file("mac.csv", "time_s,current_a,voltage_v,celsius\r0,1,3,25\r36,1,4,25\r")
+  expected = refused(1, "mac.csv: line 1: it ends in CR alone, and not in LF or CR LF")
+  expect_result([log], "steps mac.csv", expected)
 }
 
 test "a discharge whose last current is cut to -0.0 doesn't pass for a finished one"
     with scenarios {
   start = "time_s,voltage_v,current_a\n0,3,0.001\n100,4,0.001\n100,4,-0.001\n190,3.009,-0.001\n"
   command = "cycles cut.csv --max-gap 600 --lower 3 --upper 4"
-  with_tool(() => {
+  with_files([], () => {
     write_file("cut.csv", "{start}191,3.008,-0.001")
     expect run_command(command).stdout.contains("1,interrupted,unfinished,")
 
     write_file("cut.csv", "{start}191,3.008,-0.0")
-    damaged = "cycleff: cut.csv: line 6: current_a may be cut short: if it's whole, add a newline\n"
-    expect run_command(command) == CommandResult { exit_code: 1, stderr: damaged }
+    expect run_command(command)
+      == refused(1, "cut.csv: line 6: current_a may be cut short: if it's whole, add a newline")
 
     for whole in ["-0.0\n", "0.0", "-0.0\n192,3.1,-0.0"] {
       write_file("cut.csv", "{start}191,3.008,{whole}")
@@ -120,7 +135,7 @@ test "a discharge whose last current is cut to -0.0 doesn't pass for a finished 
 }
 
 test "a reader that goes away ends the tool with 141" with scenarios {
-  with_tool(() => {
+  with_files([file("cell.csv", one_cycle)], () => {
     process = start_command("steps cell.csv")
     process.close_output()
     expect process.wait_for_exit(1m) == 141
@@ -137,23 +152,19 @@ fn cell_losing(loss: F64, blank_lines: Size = 0) -> Text {
     + "\n".repeat(blank_lines)
 }
 
-fn with_study(scene: fn()) {
-  (good, poor) = (cell_losing(0.5), cell_losing(1.0))
-  (also_good, also_poor) = (cell_losing(0.5, blank_lines: 1), cell_losing(1.0, blank_lines: 1))
-  files: List<(Str, [u8])> = [
-    ("study/additive/1.csv", good),
-    ("study/additive/2.CSV", also_good),
-    ("study/base/1.csv", poor),
-    ("study/base/2.csv", also_poor),
-    ("study/base/3.txt", poor),
-    ("study/base/._1.csv", "not a log"),
-    ("study/stray.csv", poor),
+fn bench_study() -> List<TestFile> {
+  [
+    in_study("additive/1.csv", cell_losing(0.5)),
+    in_study("additive/2.CSV", cell_losing(0.5, blank_lines: 1)),
+    in_study("base/1.csv", cell_losing(1.0)),
+    in_study("base/2.csv", cell_losing(1.0, blank_lines: 1)),
+    in_study("base/3.txt", cell_losing(1.0)),
+    in_study("base/._1.csv", "not a log"),
+    in_study("stray.csv", cell_losing(1.0)),
   ]
-
-  scenarios.run(main, autostart: false, files: files, scene)
 }
 
-const rank_study = "rank study --max-gap 600 --lower 3 --upper 4 --conditioning 1"
+const rank_bench = "rank study --max-gap 600 --lower 3 --upper 4 --conditioning 1"
 
 test "rank compares the recipes in a folder" with scenarios {
   expected = """
@@ -183,9 +194,9 @@ test "rank compares the recipes in a folder" with scenarios {
     stray.csv: isn't a .csv file in a recipe's folder
 
     """
-  with_study(() => {
-    command = "{rank_study} --offset-error 1e-5 --gain-error"
-    expect run_command("{command} 100") == CommandResult { stdout: expected }
+  with_files(bench_study(), () => {
+    command = "{rank_bench} --offset-error 1e-5 --gain-error"
+    expect run_command("{command} 100") == printed(expected)
     expect run_command("{command} 300").stdout.contains("Tied at rank 1: additive, base\n")
     expect run_command("{command} 100 --through 4").stdout
       .starts_with("Normal cycles, up to cycle 4\n")
@@ -195,33 +206,31 @@ test "rank compares the recipes in a folder" with scenarios {
 }
 
 test "rank needs the tester's accuracy, a folder of recipes, and sound logs" with scenarios {
-  with_study(() => {
-    expect run_command("{rank_study} --gain-error 1").exit_code == 2
-    expect run_command("{rank_study} --offset-error 1").exit_code == 2
+  with_files(bench_study(), () => {
+    expect run_command("{rank_bench} --gain-error 1").exit_code == 2
+    expect run_command("{rank_bench} --offset-error 1").exit_code == 2
 
     options = "--max-gap 600 --lower 3 --upper 4 --gain-error 1 --offset-error 0"
-    no_recipes = "cycleff: no logs were found: they go in FOLDER/RECIPE/CELL.csv\n"
     expect run_command("rank study/base {options}")
-      == CommandResult { exit_code: 1, stderr: no_recipes }
+      == refused(1, "no logs were found: they go in FOLDER/RECIPE/CELL.csv")
 
     write_file("study/base/2.csv", "time_s,current_a,voltage_v\n0,x,3\n")
-    damaged = "cycleff: base/2.csv: line 2: current_a isn't a number\n"
-    expect run_command("rank study {options}") == CommandResult { exit_code: 1, stderr: damaged }
+    expect run_command("rank study {options}")
+      == refused(1, "base/2.csv: line 2: current_a isn't a number")
   })
 }
 
 test "a folder that's given as a log is called a folder" with scenarios {
-  with_study(() => {
-    expect run_command("steps study/base")
-      == CommandResult { exit_code: 2, stderr: "cycleff: \"study/base\": it's a folder\n" }
+  with_files(bench_study(), () => {
+    expect run_command("steps study/base") == refused(2, "\"study/base\": it's a folder")
   })
 }
 
 test "a link to a recipe's only log isn't a second cell" with scenarios {
-  with_study(() => {
+  with_files(bench_study(), () => {
     write_file("study/lone/1.csv", cell_losing(0.25))
     file_details.make_symlink("1.csv", "study/lone/latest.csv")
-    ranked = run_command("{rank_study} --offset-error 0 --gain-error 0").stdout
+    ranked = run_command("{rank_bench} --offset-error 0 --gain-error 0").stdout
     expect ranked.contains("\n1     additive ")
     expect ranked.contains("lone: has fewer than 2 cells that can be compared\n")
     expect ranked.contains("lone/latest.csv: is the same file as lone/1.csv\n")
@@ -238,27 +247,25 @@ test "links and copies are listed together by name, and a link to a copy is stil
     stray.csv: isn't a .csv file in a recipe's folder
 
     """
-  with_study(() => {
+  with_files(bench_study(), () => {
     file_details.make_symlink("1.csv", "study/base/4.csv")
     write_file("study/base/5.csv", cell_losing(1.0))
     file_details.make_symlink("5.csv", "study/base/6.csv")
-    expect run_command("{rank_study} --offset-error 0 --gain-error 0").stdout.ends_with(expected)
+    expect run_command("{rank_bench} --offset-error 0 --gain-error 0").stdout.ends_with(expected)
   })
 }
 
 test "a link that leaves its folder is refused, even after sound logs" with scenarios {
-  with_study(() => {
+  with_files(bench_study(), () => {
     write_file("elsewhere.csv", cell_losing(1.0))
     file_details.make_symlink("../../elsewhere.csv", "study/base/9.csv")
-    ranked = run_command("{rank_study} --offset-error 0 --gain-error 0")
-    refusal = "cycleff: base/9.csv: is a link that leads out of its folder\n"
-    expect ranked == CommandResult { exit_code: 2, stderr: refusal }
+    ranked = run_command("{rank_bench} --offset-error 0 --gain-error 0")
+    expect ranked == refused(2, "base/9.csv: is a link that leads out of its folder")
 
     // If several things are wrong, it's still the first by name that's reported.
     write_file("study/base/2.csv", "time_s,current_a,voltage_v\n0,x,3\n")
-    damaged = "cycleff: base/2.csv: line 2: current_a isn't a number\n"
-    expect run_command("{rank_study} --offset-error 0 --gain-error 0")
-      == CommandResult { exit_code: 1, stderr: damaged }
+    expect run_command("{rank_bench} --offset-error 0 --gain-error 0")
+      == refused(1, "base/2.csv: line 2: current_a isn't a number")
   })
 }
 
@@ -290,21 +297,20 @@ test "just the links that can't be followed are said to lead out" (
   target: Target,
   hidden_target: Target,
 ) with scenarios {
-  files: List<(Str, [u8])> = [("study/a/1.csv", one_cycle), ("study/a/old/1.csv", one_cycle)]
+  study = [in_study("a/1.csv", one_cycle), in_study("a/old/1.csv", one_cycle)]
   (recipe, link) = ("a", "z.csv")
   is_in_recipe = each(true, false)
   folder: Path = if is_in_recipe { "study/{recipe}" } else { "study" }
-  scenarios.run(main, autostart: false, files: files, () => {
+  with_files(study, () => {
     file_details.make_symlink(hidden_target.path(), "study/a/.link")
     file_details.make_symlink(target.path(), "{folder}/{link}")
     var is_denied = false
     _ = io.stat("{folder}/{link}") catch e { is_denied = e.reason == :denied }
 
-    ranked = run_command("{rank_study} --offset-error 0 --gain-error 0")
+    ranked = run_command("{rank_bench} --offset-error 0 --gain-error 0")
     if is_denied {
       name = if is_in_recipe { "a/z.csv" } else { "z.csv" }
-      refusal = "cycleff: {name}: is a link that leads out of its folder\n"
-      expect ranked == CommandResult { exit_code: 2, stderr: refusal }
+      expect ranked == refused(2, "{name}: is a link that leads out of its folder")
     } else {
       expect not ranked.stderr.contains("link")
     }
@@ -313,12 +319,12 @@ test "just the links that can't be followed are said to lead out" (
 
 test "of more logs than are opened at once, all are read, and the first bad one is named"
     with scenarios {
-  with_study(() => {
+  with_files(bench_study(), () => {
     for cell in 100..170 {
       write_file("study/base/{cell}.csv", cell_losing(1.0, blank_lines: cell))
     }
 
-    command = "{rank_study} --offset-error 0 --gain-error 0"
+    command = "{rank_bench} --offset-error 0 --gain-error 0"
     expect run_command(command).stdout.contains("2     base         72     216")
 
     write_file("study/base/169.csv", "time_s\n")
@@ -347,7 +353,7 @@ const lopsided = """
   """
 
 test "the most extreme readings and options still give finite figures" with scenarios {
-  with_study(() => {
+  with_files(bench_study(), () => {
     for at, cell in ["additive/1.csv", "additive/2.CSV", "base/2.csv"] {
       write_file("study/{cell}", log_of(List.filled(3, bench.run(2.0, 1.0))) + "\n".repeat(at))
     }
@@ -365,11 +371,9 @@ test "the most extreme readings and options still give finite figures" with scen
 // more efficient as it ages.
 const aging_discharges = [9000, 9800, 9900, 9950, 9960, 9964, 9966, 9968, 9970, 9972]
 
-data LogFile { path: Text, contents: Text }
-
 // Each discharge but the first lasts `extra` tenths longer. An outage loses the sample in the
 // middle of that cycle's charge.
-fn aging_cell(name: Str, cycles: Size, extra: Int, outages: [Int]) -> LogFile {
+fn aging_cell(name: Str, cycles: Size, extra: Int, outages: [Int]) -> TestFile {
   var contents = "time_s,current_a,voltage_v\n", start = 0
   for number in 1..=cycles {
     end = 10000 + aging_discharges[number - 1] + if number > 1 { extra } else { 0 }
@@ -388,15 +392,12 @@ fn aging_cell(name: Str, cycles: Size, extra: Int, outages: [Int]) -> LogFile {
     start += end
   }
 
-  LogFile { path: "study/{name}.csv", contents: "{contents}{F64(start) / 10.0},0,3\n" }
+  TestFile { path: "study/{name}.csv", contents: "{contents}{F64(start) / 10.0},0,3\n" }
 }
 
-fn expect_ranking(study: [LogFile], options: Str, expected: Str) {
-  files = study.map(log => (log.path[..], log.contents.bytes))
+fn expect_ranking(study: [TestFile], options: Str, expected: Str) {
   command = "rank study --lower 3 --upper 4.2 --max-gap 600 --gain-error 10 --offset-error 0"
-  scenarios.run(main, autostart: false, files: files, () => {
-    expect run_command("{command} {options}") == CommandResult { stdout: expected }
-  })
+  expect_result(study, "{command} {options}", printed(expected))
 }
 
 test "an outage doesn't part recipes that are alike" with scenarios {
@@ -640,7 +641,12 @@ test "the default last cycle moves on until the cells share enough" with scenari
 // A cell with a cycle for each of `discharges`, which is how many seconds its discharge lasts. Each
 // but the first lasts `extra` longer. `rows_of` is given the cycle's number and those seconds, and
 // returns its rows with spaces between them, timed from the cycle's start.
-fn cycled_cell(name: Str, discharges: [F64], extra: F64, rows_of: fn(Int, F64) -> Text) -> LogFile {
+fn cycled_cell(
+  name: Str,
+  discharges: [F64],
+  extra: F64,
+  rows_of: fn(Int, F64) -> Text,
+) -> TestFile {
   var contents = "time_s,current_a,voltage_v\n", time = 0.0
   for at, seconds in discharges {
     start = time
@@ -651,7 +657,7 @@ fn cycled_cell(name: Str, discharges: [F64], extra: F64, rows_of: fn(Int, F64) -
     }
   }
 
-  LogFile { path: "study/{name}.csv", contents: "{contents}{time},0,3\n" }
+  TestFile { path: "study/{name}.csv", contents: "{contents}{time},0,3\n" }
 }
 
 const discharge_seconds = [900.0, 980.0, 990.0, 994.0, 996.0, 997.0]
@@ -708,11 +714,9 @@ test "a moment's reversed current doesn't part recipes that are alike" with scen
 
 // The rows have spaces or newlines between them.
 fn expect_cycles(rows: Str, options: Str, expected: Str) {
+  log = file("log.csv", "time_s,current_a,voltage_v\n{rows.words().list().join("\n")}\n")
   command = "cycles log.csv --lower 3 --upper 4 --max-gap 64"
-  with_tool(() => {
-    write_file("log.csv", "time_s,current_a,voltage_v\n{rows.words().list().join("\n")}\n")
-    expect run_command("{command} {options}") == CommandResult { stdout: expected }
-  })
+  expect_result([log], "{command} {options}", printed(expected))
 }
 
 test "a reversal begins no cycle, and pauses the one that it falls in" with scenarios {
@@ -1009,20 +1013,12 @@ const testers = """
 
 // Runs a command with `--formats testers.ini`.
 fn expect_with_formats(
+  given: [TestFile],
   command: Str,
-  given: [LogFile],
   expected: CommandResult,
   ini: Str = testers,
 ) {
-  files = given.map(log => (log.path[..], log.contents.bytes))
-  scenarios.run(main, autostart: false, files: files, () => {
-    write_file("testers.ini", ini)
-    expect run_command("{command} --formats testers.ini") == expected
-  })
-}
-
-fn refused(exit_code: Int, message: Str) -> CommandResult {
-  CommandResult { exit_code, stderr: "cycleff: {message}\n" }
+  expect_result(given + [file("testers.ini", ini)], "{command} --formats testers.ini", expected)
 }
 
 test "an export is read below its preamble, and its hours convert exactly" with scenarios {
@@ -1039,16 +1035,14 @@ test "an export is read below its preamble, and its hours convert exactly" with 
     3\t0.28\t3\t\t-250\r
 
     """
-  stdout = """
+  expected = """
     step,kind,start_s,end_s,intervals,charge_mah,energy_mwh,end_a,end_v
     1,charge,0,252,1,35,122.5,0.5,4
     2,rest,252,504,1,0,0,0,4
     3,discharge,504,1008,2,-35,-121.875,-0.25,3
 
     """
-  expect_with_formats("steps log.csv", [LogFile { path: "log.csv", contents }], CommandResult {
-    stdout,
-  })
+  expect_with_formats([file("log.csv", contents)], "steps log.csv", printed(expected))
 }
 
 const clocked = """
@@ -1069,21 +1063,21 @@ const clocked = """
 const list_cycles = "--lower 3 --upper 4 --max-gap 64 --conditioning 1"
 
 test "an export may have clock times, decimal commas and a negative charge" with scenarios {
-  stdout = """
+  expected = """
     cycle,status,interruption,start_s,in_mah,out_mah,in_mwh,out_mwh,loss_mah,efficiency
     1,conditioning,,359900,2.2222222222222223,2.100694444444444,7.777777777777778,7.352430555555555,0.12152777777777778,0.9453125
     2,normal,,360024.5,2.2222222222222223,2.2135416666666665,7.777777777777778,7.747395833333333,0.008680555555555556,0.99609375
 
     """
-  log = LogFile { path: "log.txt", contents: clocked }
-  expect_with_formats("cycles log.txt {list_cycles}", [log], CommandResult { stdout })
+  log = file("log.txt", clocked)
+  expect_with_formats([log], "cycles log.txt {list_cycles}", printed(expected))
 }
 
 test "a point among decimal commas is damage, named by the file's line and the format's column"
     with scenarios {
   contents = clocked.replace("2;99:59:24;-125000,0;4000,0", "2;99:59:24;-125000,0;4.000")
   expected = refused(1, "log.txt: line 4: Voltage(mV) isn't a number")
-  expect_with_formats("steps log.txt", [LogFile { path: "log.txt", contents }], expected)
+  expect_with_formats([file("log.txt", contents)], "steps log.txt", expected)
 }
 
 test "with a negative charge, a last current with no minus sign may be cut short" with scenarios {
@@ -1091,11 +1085,10 @@ test "with a negative charge, a last current with no minus sign may be cut short
   command = "cycles log.csv {list_cycles}"
   expected = refused(1, "log.csv: line 6: Amps may be cut short: if it's whole, add a newline")
   for last in ["0.0", "0", "+0."] {
-    expect_with_formats(command, [LogFile { path: "log.csv", contents: "{start}{last}" }], expected)
+    expect_with_formats([file("log.csv", "{start}{last}")], command, expected)
   }
 
-  with_tool(() => {
-    write_file("testers.ini", testers)
+  with_files([file("testers.ini", testers)], () => {
     for whole in ["0.0\n", "-0.0"] {
       write_file("log.csv", "{start}{whole}")
       expect run_command("{command} --formats testers.ini").stdout.contains("1,conditioning,")
@@ -1135,9 +1128,9 @@ test "a header that fits two formats is refused" with scenarios {
     separator = tab
 
     """
-  log = LogFile { path: "log.csv", contents: hours_log }
+  log = file("log.csv", hours_log)
   expected = refused(1, "log.csv: line 2: the header fits both bench-1 and bench-4")
-  expect_with_formats("steps log.csv", [log], expected, "{testers}{fourth}")
+  expect_with_formats([log], "steps log.csv", expected, "{testers}{fourth}")
 }
 
 const seconds_log = """
@@ -1160,10 +1153,10 @@ const seconds_log = """
 
 test "a formats file that's mistaken or missing exits with 2, even if no log needs it"
     with scenarios {
-  log = LogFile { path: "log.csv", contents: seconds_log }
+  log = file("log.csv", seconds_log)
   expected = refused(2, "testers.ini: line 11: [bench-2] has no current_unit")
-  expect_with_formats("steps log.csv", [log], expected, testers.replace("current_unit = uA\n", ""))
-  with_tool(() => {
+  expect_with_formats([log], "steps log.csv", expected, testers.replace("current_unit = uA\n", ""))
+  with_files([file("cell.csv", one_cycle)], () => {
     expect run_command("steps cell.csv --formats x") == refused(2, "\"x\": no such file or folder")
   })
 }
@@ -1208,8 +1201,6 @@ const minutes_log = """
 const rank_exports = "rank study --lower 3 --upper 4.2 --max-gap 36000 --conditioning 1"
   + " --taper 0.00013 --gain-error 10 --offset-error 0"
 
-fn in_study(name: Str, contents: Str) -> LogFile { LogFile { path: "study/{name}", contents } }
-
 test "a study may mix formats, even within a recipe" with scenarios {
   poorer = hours_log.replace(".99", ".95").replace("58.98", "58.9")
   study = [
@@ -1222,7 +1213,7 @@ test "a study may mix formats, even within a recipe" with scenarios {
     in_study("c/1.txt", poorer),
     in_study("c/2.txt", clock_log.replace("59:24", "57:00").replace("58:48", "53:56,4")),
   ]
-  stdout = """
+  expected = """
     Normal cycles, up to cycle 3, the last complete one of a/1.csv
     rank  recipe  cells  cycles  efficiency %  loss ppm  ± ppm  scatter  tester
     1=    a           2       4       99.8975    1025.0  337.6    317.7    20.0
@@ -1248,7 +1239,7 @@ test "a study may mix formats, even within a recipe" with scenarios {
     c/1.txt: has the same contents as c/1.csv
 
     """
-  expect_with_formats(rank_exports, study, CommandResult { stdout })
+  expect_with_formats(study, rank_exports, printed(expected))
 }
 
 test "an export beside its rewritten log stops the ranking" with scenarios {
@@ -1259,7 +1250,7 @@ test "an export beside its rewritten log stops the ranking" with scenarios {
     in_study("b/1.csv", poorer.replace("212328", "212040")),
     in_study("b/2.csv", poorer.replace("212328", "212036.4")),
   ]
-  expect_with_formats(rank_exports, study, refused(1, "a/1.txt: may be the same cell as a/1.csv"))
+  expect_with_formats(study, rank_exports, refused(1, "a/1.txt: may be the same cell as a/1.csv"))
 }
 
 test "logs may be one cell only in one recipe, and if just their extensions differ" with scenarios {
@@ -1272,8 +1263,7 @@ test "logs may be one cell only in one recipe, and if just their extensions diff
     ("a/1.csv", "a/1.md", false),
     ("a/1.csv", "b/1.txt", false),
   )
-  with_tool(() => {
-    write_file("testers.ini", testers)
+  with_files([file("testers.ini", testers)], () => {
     write_file("study/{first}", seconds_log)
     write_file("study/{second}", clock_log)
     ranked = run_command("{rank_exports} --formats testers.ini")
@@ -1294,7 +1284,7 @@ test "links have the same rules under any log's extension, and other files are l
 
     """
   command = "{rank_exports} --formats testers.ini"
-  with_tool(() => {
+  with_files([file("cell.csv", one_cycle)], () => {
     write_file("testers.ini", testers)
     for name in ["a/1.csv", "a/txt", "stray.txt"] { write_file("study/{name}", clock_log) }
     file_details.make_symlink("1.csv", "study/a/1.txt")
@@ -1306,7 +1296,7 @@ test "links have the same rules under any log's extension, and other files are l
 }
 
 // A log whose discharges last this many seconds, each after a charge of 1,000.
-fn steady_log(name: Str, discharges: [F64]) -> LogFile {
+fn steady_log(name: Str, discharges: [F64]) -> TestFile {
   in_study(name, cycled_cell(name, discharges, 0.0, steady_cycle).contents)
 }
 
@@ -1324,12 +1314,12 @@ const milliamp_tester = """
   """
 
 // The same, as that tester exports it.
-fn steady_export(name: Str, discharges: [F64]) -> LogFile {
+fn steady_export(name: Str, discharges: [F64]) -> TestFile {
   log = steady_log(name, discharges).contents.replace("time_s,current_a,voltage_v", "t,I/mA,U")
   in_study(name, log.replace("0.36,", "360,").replace(",", "\t"))
 }
 
-fn two_pairs() -> List<LogFile> {
+fn two_pairs() -> List<TestFile> {
   [
     steady_log("a/1.csv", [900.0, 999.0, 999.0]),
     steady_log("a/2.csv", [902.0, 999.0, 998.9]),
@@ -1347,12 +1337,12 @@ test "a copy under an earlier name doesn't hide that two logs may be one cell" w
     steady_export("a/1.txt", [900.0, 999.0, 999.0, 999.0]),
   ]
   expected = refused(1, "a/1.txt: may be the same cell as a/1.csv")
-  expect_with_formats(rank_steady, study, expected, milliamp_tester)
+  expect_with_formats(study, rank_steady, expected, milliamp_tester)
 }
 
 test "a recipe that can't be listed is reported in its turn, by name" with scenarios {
-  with_study(() => {
-    command = "{rank_study} --offset-error 0 --gain-error 0"
+  with_files(bench_study(), () => {
+    command = "{rank_bench} --offset-error 0 --gain-error 0"
     file_details.make_symlink("..", "study/away")
     write_file("study/base/1.csv", "time_s,current_a,voltage_v\n0,x,3\n")
     expect run_command(command) == refused(2, "away: is a link that leads out of its folder")
@@ -1362,15 +1352,15 @@ test "a recipe that can't be listed is reported in its turn, by name" with scena
   })
 }
 
-fn leaky_log(name: Str) -> LogFile { steady_log(name, [850.0, 985.0, 984.0]) }
+fn leaky_log(name: Str) -> TestFile { steady_log(name, [850.0, 985.0, 984.0]) }
 
-fn three_pairs() -> List<LogFile> {
+fn three_pairs() -> List<TestFile> {
   two_pairs()
     + [steady_log("c/1.csv", [880.0, 995.0, 995.0]), steady_log("c/2.csv", [886.0, 995.0, 994.9])]
 }
 
 test "an excluded cell doesn't tie the recipes, and is listed" with scenarios {
-  stdout = """
+  expected = """
     Normal cycles, up to cycle 3, the last complete one of a/1.csv
     rank  recipe  cells  cycles  efficiency %  loss ppm  ± ppm  scatter  tester
     1     a           2       4       99.8975    1025.0  337.6    317.7    20.0
@@ -1396,7 +1386,7 @@ test "an excluded cell doesn't tie the recipes, and is listed" with scenarios {
 
     """
   study = three_pairs() + [leaky_log("a/3.csv")]
-  expect_ranking(study, "--conditioning 1 --exclude a/3.csv", stdout)
+  expect_ranking(study, "--conditioning 1 --exclude a/3.csv", expected)
 }
 
 test "an excluded log doesn't end the comparison, and its outage costs no cycle" with scenarios {
@@ -1410,7 +1400,7 @@ test "an excluded log doesn't end the comparison, and its outage costs no cycle"
     steady_log("b/3.csv", [894.0, 995.0, 996.0, 996.0, 995.8]),
     in_study("b/notes.md", "Cell 1 leaked.\n"),
   ]
-  stdout = """
+  expected = """
     Normal cycles, up to cycle 5, the last complete one of a/1.csv
     rank  recipe  cells  cycles  efficiency %  loss ppm  ± ppm  scatter  tester
     1     a           2       8       99.8725    1275.0  337.6    317.7    20.0
@@ -1434,7 +1424,7 @@ test "an excluded log doesn't end the comparison, and its outage costs no cycle"
     b/notes.md: isn't a .csv file in a recipe's folder
 
     """
-  expect_ranking(study, "--conditioning 1 --exclude b/1.csv", stdout)
+  expect_ranking(study, "--conditioning 1 --exclude b/1.csv", expected)
 }
 
 test "damage in an excluded log stops nothing, and one named twice is listed once" with scenarios {
@@ -1442,7 +1432,7 @@ test "damage in an excluded log stops nothing, and one named twice is listed onc
     in_study("a/0.csv", "Channel fault\n"),
     in_study("b/3.csv", leaky_log("b/3.csv").contents.replace("1500,-0.36", "1500,OVERLOAD")),
   ]
-  stdout = """
+  expected = """
     Normal cycles, up to cycle 3, the last complete one of a/1.csv
     rank  recipe  cells  cycles  efficiency %  loss ppm  ± ppm  scatter  tester
     1     a           2       4       99.8975    1025.0  337.6    317.7    20.0
@@ -1466,11 +1456,11 @@ test "damage in an excluded log stops nothing, and one named twice is listed onc
 
     """
   options = "--conditioning 1 --exclude b/3.csv --exclude a/0.csv --exclude b/3.csv"
-  expect_ranking(study, options, stdout)
+  expect_ranking(study, options, expected)
 }
 
 test "a recipe that an exclusion leaves with one cell isn't ranked" with scenarios {
-  stdout = """
+  expected = """
     Normal cycles, up to cycle 3, the last complete one of b/1.csv
     rank  recipe  cells  cycles  efficiency %  loss ppm  ± ppm  scatter  tester
     1     b           2       4       99.6975    3025.0  337.6    317.7    20.0
@@ -1493,18 +1483,13 @@ test "a recipe that an exclusion leaves with one cell isn't ranked" with scenari
     a/1.csv: was excluded
 
     """
-  expect_ranking(three_pairs(), "--conditioning 1 --exclude a/1.csv", stdout)
-}
-
-fn with_logs(study: [LogFile], scene: fn()) {
-  files = study.map(log => (log.path[..], log.contents.bytes))
-  scenarios.run(main, autostart: false, files: files, scene)
+  expect_ranking(three_pairs(), "--conditioning 1 --exclude a/1.csv", expected)
 }
 
 test "only a log can be excluded, and only by its name in reports" with scenarios {
   others = ["a/3.csv", "a/notes.md", "a/.3.csv", "a/old/3.csv", "stray.csv"]
   misnamed = ["a/4.csv", "a", "a/", "3.csv", "a/3", "a/3.CSV", "./a/3.csv", "study/a/3.csv", ""]
-  with_logs(two_pairs() + others.map(name => leaky_log(name)), () => {
+  with_files(two_pairs() + others.map(name => leaky_log(name)), () => {
     for name in others[1..] + misnamed {
       expect run_command("{rank_steady} --exclude a/3.csv --exclude={name}")
         == refused(2, "{name}: isn't a log in the study")
@@ -1515,7 +1500,7 @@ test "only a log can be excluded, and only by its name in reports" with scenario
 test "a mistaken --exclude is reported before what else is wrong with the study" with scenarios {
   command = "{rank_steady} --exclude b/1.csv"
   unknown = refused(2, "b/1.csv: isn't a log in the study")
-  with_logs([in_study("a/notes.md", "")], () => {
+  with_files([in_study("a/notes.md", "")], () => {
     expect run_command(command) == unknown
     write_file("study/a/1.csv", "Channel fault\n")
     file_details.make_symlink("..", "study/away")
@@ -1528,7 +1513,7 @@ test "a mistaken --exclude is reported before what else is wrong with the study"
 }
 
 test "with every log excluded, the report says that nothing can be ranked" with scenarios {
-  stdout = """
+  expected = """
     No recipe can be ranked.
 
     Left out
@@ -1537,12 +1522,12 @@ test "with every log excluded, the report says that nothing can be ranked" with 
     a/2.csv: was excluded
 
     """
-  expect_ranking(two_pairs()[..2], "--conditioning 1 --exclude a/1.csv --exclude a/2.csv", stdout)
+  expect_ranking(two_pairs()[..2], "--conditioning 1 --exclude a/1.csv --exclude a/2.csv", expected)
 }
 
 test "excluding a rewritten log lets its export be ranked" with scenarios {
   study = two_pairs() + [steady_export("a/1.txt", [900.0, 999.0, 999.0, 999.0])]
-  stdout = """
+  expected = """
     Normal cycles, up to cycle 3, the last complete one of a/2.csv
     rank  recipe  cells  cycles  efficiency %  loss ppm  ± ppm  scatter  tester
     1     a           2       4       99.8975    1025.0  337.6    317.7    20.0
@@ -1565,7 +1550,7 @@ test "excluding a rewritten log lets its export be ranked" with scenarios {
 
     """
   command = "{rank_steady} --exclude a/1.csv"
-  expect_with_formats(command, study, CommandResult { stdout }, milliamp_tester)
+  expect_with_formats(study, command, printed(expected), milliamp_tester)
 }
 
 test "no copy or link brings an excluded cell back" with scenarios {
@@ -1577,16 +1562,16 @@ test "no copy or link brings an excluded cell back" with scenarios {
 
     """
   command = "{rank_steady} --exclude a/3.csv"
-  with_logs(three_pairs() + [leaky_log("a/3.csv")], () => {
-    stdout = run_command(command).stdout.replace("a/3.csv: was excluded\n", left_out)
+  with_files(three_pairs() + [leaky_log("a/3.csv")], () => {
+    expected = run_command(command).stdout.replace("a/3.csv: was excluded\n", left_out)
     for log in [leaky_log("a/0.csv"), leaky_log("a/4.csv")] { write_file(log.path, log.contents) }
     file_details.make_symlink("3.csv", "study/a/00.csv")
-    expect run_command(command) == CommandResult { stdout }
+    expect run_command(command) == printed(expected)
   })
 }
 
 test "an excluded log doesn't count under a second name for its recipe" with scenarios {
-  with_logs(two_pairs() + [leaky_log("a/3.csv"), leaky_log("b/3.csv")], () => {
+  with_files(two_pairs() + [leaky_log("a/3.csv"), leaky_log("b/3.csv")], () => {
     file_details.make_symlink("a", "study/best")
     ranked = run_command("{rank_steady} --exclude best/3.csv").stdout
     expect ranked.ends_with(
@@ -1596,24 +1581,24 @@ test "an excluded log doesn't count under a second name for its recipe" with sce
 }
 
 test "what can't be opened as a log stops nothing once it's excluded" with scenarios {
-  with_logs(two_pairs() + [in_study("a/.old/1.csv", "")], () => {
-    stdout = "{run_command(rank_steady).stdout}\nLeft out\na/z.csv: was excluded\n"
+  with_files(two_pairs() + [in_study("a/.old/1.csv", "")], () => {
+    expected = "{run_command(rank_steady).stdout}\nLeft out\na/z.csv: was excluded\n"
     target = each("gone.csv", "z.csv", ".old", "../b/1.csv")
     file_details.make_symlink(system.any_path(target), "study/a/z.csv")
     expect run_command(rank_steady).exit_code == 2
-    expect run_command("{rank_steady} --exclude a/z.csv") == CommandResult { stdout }
+    expect run_command("{rank_steady} --exclude a/z.csv") == printed(expected)
   })
 }
 
 test "a log with a control character in its name is excluded as reports write it" with scenarios {
-  with_logs(two_pairs() + [leaky_log("a/3\t.csv")], () => {
+  with_files(two_pairs() + [leaky_log("a/3\t.csv")], () => {
     expect run_command("{rank_steady} --exclude a/3\u{fffd}.csv").stdout
       .ends_with("Left out\na/3\u{fffd}.csv: was excluded\n")
   })
 }
 
 // A recipe of two cells. In each of the second's cycles, `rows_of` is given 0.01 s less.
-fn near_twins(recipe: Str, seconds: [F64], rows_of: fn(Int, F64) -> Text) -> List<LogFile> {
+fn near_twins(recipe: Str, seconds: [F64], rows_of: fn(Int, F64) -> Text) -> List<TestFile> {
   [
     cycled_cell("{recipe}/1", seconds, 0.0, rows_of),
     cycled_cell("{recipe}/2", seconds.map(own => own - 0.01), 0.0, rows_of),
@@ -1633,7 +1618,7 @@ const rank_anodes = "rank study {anode_options} --gain-error 10 --offset-error 0
 
 test "cells that discharge first stop the ranking, but their cycles are listed" with scenarios {
   study = near_twins("a", [490.0; 5], anode_cycle) + near_twins("b", [499.5; 5], anode_cycle)
-  with_logs(study, () => {
+  with_files(study, () => {
     expect run_command(rank_anodes)
       == refused(1, "a: is over 100% efficient, so its cells may discharge first")
     expect run_command("cycles study/a/1.csv {anode_options}").stdout.contains("\n2,normal,")
@@ -1787,7 +1772,7 @@ test "both of a charge's last samples need to be within --taper, if its rate cha
 
 // Each step is sampled at its start and every 10 s, but not at its end. A charge lasts 4 s longer
 // than its discharge, and each discharge is 1 s shorter than the last.
-fn unended_cell(name: Str, first_discharge: Int) -> LogFile {
+fn unended_cell(name: Str, first_discharge: Int) -> TestFile {
   var contents = "time_s,current_a,voltage_v\n", start = 0
   for age in 0..5 {
     discharge = first_discharge - age
@@ -1868,7 +1853,7 @@ test "a change of rate widens fade's ±, and a range that reaches down to 100% i
 }
 
 // The first charge lasts `first_charge` seconds, and an outage may follow it. The rest last 500.
-fn formed_cell(name: Str, first_charge: F64, discharge: F64, has_outage: Bool) -> LogFile {
+fn formed_cell(name: Str, first_charge: F64, discharge: F64, has_outage: Bool) -> TestFile {
   cycled_cell(name, [discharge; 5], 0.0, (number, seconds) => {
     if number > 1 { return fast_cycle(seconds) }
     start = first_charge + if has_outage { 900.0 } else { 60.0 }

@@ -367,45 +367,54 @@ test "the most extreme readings and options still give finite figures" with scen
   })
 }
 
-// How long each discharge lasts, in tenths of a second, after a charge of 1,000 s. The cell gets
-// more efficient as it ages.
-const aging_discharges = [9000, 9800, 9900, 9950, 9960, 9964, 9966, 9968, 9970, 9972]
-
-// Each discharge but the first lasts `extra` tenths longer. An outage loses the sample in the
-// middle of that cycle's charge.
-fn aging_cell(name: Str, cycles: Size, extra: Int, outages: [Int]) -> TestFile {
-  var contents = "time_s,current_a,voltage_v\n", start = 0
-  for number in 1..=cycles {
-    end = 10000 + aging_discharges[number - 1] + if number > 1 { extra } else { 0 }
-    for (tenths, reading) in [
-      (0, "0.36,3"),
-      (5000, "0.36,3.7"),
-      (10000, "0.36,4.2"),
-      (10000, "-0.36,4.2"),
-      (15000, "-0.36,3.6"),
-      (end, "-0.36,3"),
-    ] {
-      is_lost = tenths == 5000 and outages.has(number)
-      if not is_lost { contents.add("{F64(start + tenths) / 10.0},{reading}\n") }
-    }
-
-    start += end
-  }
-
-  TestFile { path: "study/{name}.csv", contents: "{contents}{F64(start) / 10.0},0,3\n" }
-}
-
 fn expect_ranking(study: [TestFile], options: Str, expected: Str) {
   command = "rank study --lower 3 --upper 4.2 --max-gap 600 --gain-error 10 --offset-error 0"
   expect_result(study, "{command} {options}", printed(expected))
 }
 
+// A log with a cycle for each of `discharges`, which is how many seconds its discharge lasts. Each
+// but the first lasts `extra` longer. `rows_of` is given the cycle's number and those seconds, and
+// returns its rows with spaces between them, timed from the cycle's start.
+fn cycled_log(name: Str, discharges: [F64], extra: F64, rows_of: fn(Int, F64) -> Text) -> TestFile {
+  var contents = "time_s,current_a,voltage_v\n", time = 0.0
+  for at, seconds in discharges {
+    start = time
+    for row in rows_of(at + 1, if at > 0 { seconds + extra } else { seconds }).words() {
+      (offset, some(reading)) = row.cut(',') else panic("a row has commas")
+      time = ((start + (offset.to_float() else panic("a row has a time"))) * 1e3).round() / 1e3
+      contents.add("{time},{reading}\n")
+    }
+  }
+
+  in_study(name, "{contents}{time},0,3\n")
+}
+
+const steady_charge = "0,0.36,3 500,0.36,3.7 1000,0.36,4.2"
+
+fn steady_discharge(start: F64, seconds: F64) -> Text {
+  "{start},-0.36,4.2 {start + 500.0},-0.36,3.6 {start + seconds},-0.36,3"
+}
+
+fn steady_cycle(seconds: F64) -> Text { "{steady_charge} {steady_discharge(1000.0, seconds)}" }
+
+// Each discharge follows a charge of 1,000 s. An outage loses the sample in the middle of that
+// cycle's charge.
+fn steady_log(name: Str, discharges: [F64], extra: F64 = 0.0, outages: [Int] = []) -> TestFile {
+  cycled_log(name, discharges, extra, (number, seconds) => {
+    rows = steady_cycle(seconds)
+    if outages.has(number) { rows.replace(" 500,0.36,3.7", "") } else { rows }
+  })
+}
+
+// The discharges of a cell that gets more efficient as it ages.
+const aging = [900.0, 980.0, 990.0, 995.0, 996.0, 996.4, 996.6, 996.8, 997.0, 997.2]
+
 test "an outage doesn't part recipes that are alike" with scenarios {
   study = [
-    aging_cell("a/1", 5, 0, outages: []),
-    aging_cell("a/2", 5, 1, outages: []),
-    aging_cell("b/1", 5, 0, outages: [2]),
-    aging_cell("b/2", 5, 1, outages: [2]),
+    steady_log("a/1.csv", aging[..5]),
+    steady_log("a/2.csv", aging[..5], extra: 0.1),
+    steady_log("b/1.csv", aging[..5], outages: [2]),
+    steady_log("b/2.csv", aging[..5], extra: 0.1, outages: [2]),
   ]
 
   expected = """
@@ -437,10 +446,10 @@ test "an outage doesn't part recipes that are alike" with scenarios {
 
 test "an outage doesn't make the worse recipe win" with scenarios {
   study = [
-    aging_cell("a/1", 5, 0, outages: []),
-    aging_cell("a/2", 5, 1, outages: []),
-    aging_cell("b/1", 5, -20, outages: [2]),
-    aging_cell("b/2", 5, -19, outages: [2]),
+    steady_log("a/1.csv", aging[..5]),
+    steady_log("a/2.csv", aging[..5], extra: 0.1),
+    steady_log("b/1.csv", aging[..5], extra: -2.0, outages: [2]),
+    steady_log("b/2.csv", aging[..5], extra: -1.9, outages: [2]),
   ]
 
   expected = """
@@ -472,10 +481,10 @@ test "an outage doesn't make the worse recipe win" with scenarios {
 
 test "an outage during conditioning doesn't part recipes that are alike" with scenarios {
   study = [
-    aging_cell("a/1", 6, 0, outages: []),
-    aging_cell("a/2", 6, 1, outages: []),
-    aging_cell("b/1", 6, 0, outages: [2]),
-    aging_cell("b/2", 6, 1, outages: [2]),
+    steady_log("a/1.csv", aging[..6]),
+    steady_log("a/2.csv", aging[..6], extra: 0.1),
+    steady_log("b/1.csv", aging[..6], outages: [2]),
+    steady_log("b/2.csv", aging[..6], extra: 0.1, outages: [2]),
   ]
 
   expected = """
@@ -507,12 +516,12 @@ test "an outage during conditioning doesn't part recipes that are alike" with sc
 
 test "cells that aren't compared, and cycles past the last, take nothing away" with scenarios {
   study = [
-    aging_cell("a/1", 7, 0, outages: []),
-    aging_cell("a/2", 7, 1, outages: [6]),
-    aging_cell("a/3", 4, 2, outages: [3]),
-    aging_cell("b/1", 7, -20, outages: []),
-    aging_cell("b/2", 7, -19, outages: []),
-    aging_cell("c/1", 7, 0, outages: [2]),
+    steady_log("a/1.csv", aging[..7]),
+    steady_log("a/2.csv", aging[..7], extra: 0.1, outages: [6]),
+    steady_log("a/3.csv", aging[..4], extra: 0.2, outages: [3]),
+    steady_log("b/1.csv", aging[..7], extra: -2.0),
+    steady_log("b/2.csv", aging[..7], extra: -1.9),
+    steady_log("c/1.csv", aging[..7], outages: [2]),
   ]
 
   expected = """
@@ -546,10 +555,10 @@ test "cells that aren't compared, and cycles past the last, take nothing away" w
 
 test "cells that share one normal cycle aren't ranked" with scenarios {
   study = [
-    aging_cell("a/1", 4, 0, outages: [2]),
-    aging_cell("a/2", 4, 1, outages: []),
-    aging_cell("b/1", 4, -20, outages: [3]),
-    aging_cell("b/2", 4, -19, outages: []),
+    steady_log("a/1.csv", aging[..4], outages: [2]),
+    steady_log("a/2.csv", aging[..4], extra: 0.1),
+    steady_log("b/1.csv", aging[..4], extra: -2.0, outages: [3]),
+    steady_log("b/2.csv", aging[..4], extra: -1.9),
   ]
 
   expected = """
@@ -566,10 +575,10 @@ test "cells that share one normal cycle aren't ranked" with scenarios {
 
 test "at most five unshared cycles are listed" with scenarios {
   study = [
-    aging_cell("a/1", 10, 0, outages: [2, 4, 5]),
-    aging_cell("a/2", 10, 1, outages: [5]),
-    aging_cell("b/1", 10, -20, outages: [5, 6, 7]),
-    aging_cell("b/2", 10, -19, outages: [5, 8, 9]),
+    steady_log("a/1.csv", aging, outages: [2, 4, 5]),
+    steady_log("a/2.csv", aging, extra: 0.1, outages: [5]),
+    steady_log("b/1.csv", aging, extra: -2.0, outages: [5, 6, 7]),
+    steady_log("b/2.csv", aging, extra: -1.9, outages: [5, 8, 9]),
   ]
 
   expected = """
@@ -603,11 +612,11 @@ test "at most five unshared cycles are listed" with scenarios {
 
 test "the default last cycle moves on until the cells share enough" with scenarios {
   study = [
-    aging_cell("a/1", 6, 0, outages: [2]),
-    aging_cell("a/2", 6, 1, outages: []),
-    aging_cell("a/3", 4, 2, outages: []),
-    aging_cell("b/1", 6, -20, outages: [3]),
-    aging_cell("b/2", 6, -19, outages: []),
+    steady_log("a/1.csv", aging[..6], outages: [2]),
+    steady_log("a/2.csv", aging[..6], extra: 0.1),
+    steady_log("a/3.csv", aging[..4], extra: 0.2),
+    steady_log("b/1.csv", aging[..6], extra: -2.0, outages: [3]),
+    steady_log("b/2.csv", aging[..6], extra: -1.9),
   ]
 
   expected = """
@@ -638,51 +647,20 @@ test "the default last cycle moves on until the cells share enough" with scenari
   expect_ranking(study, "--conditioning 1", expected)
 }
 
-// A cell with a cycle for each of `discharges`, which is how many seconds its discharge lasts. Each
-// but the first lasts `extra` longer. `rows_of` is given the cycle's number and those seconds, and
-// returns its rows with spaces between them, timed from the cycle's start.
-fn cycled_cell(
-  name: Str,
-  discharges: [F64],
-  extra: F64,
-  rows_of: fn(Int, F64) -> Text,
-) -> TestFile {
-  var contents = "time_s,current_a,voltage_v\n", time = 0.0
-  for at, seconds in discharges {
-    start = time
-    for row in rows_of(at + 1, if at > 0 { seconds + extra } else { seconds }).words() {
-      (offset, some(reading)) = row.cut(',') else panic("a row has commas")
-      time = ((start + (offset.to_float() else panic("a row has a time"))) * 1e3).round() / 1e3
-      contents.add("{time},{reading}\n")
-    }
-  }
-
-  TestFile { path: "study/{name}.csv", contents: "{contents}{time},0,3\n" }
-}
-
 const discharge_seconds = [900.0, 980.0, 990.0, 994.0, 996.0, 997.0]
-const steady_charge = "0,0.36,3 500,0.36,3.7 1000,0.36,4.2"
-
-fn steady_discharge(start: F64, seconds: F64) -> Text {
-  "{start},-0.36,4.2 {start + 500.0},-0.36,3.6 {start + seconds},-0.36,3"
-}
-
-fn steady_cycle(_number: Int, seconds: F64) -> Text {
-  "{steady_charge} {steady_discharge(1000.0, seconds)}"
-}
 
 fn reversed_in_cycle_2(number: Int, seconds: F64) -> Text {
   reversal = "700,0.36,3.9 700,-0.36,3.9 700.1,-0.36,3.9 700.1,0.36,3.9"
-  rows = steady_cycle(number, seconds)
+  rows = steady_cycle(seconds)
   if number == 2 { rows.replace("3.7 ", "3.7 {reversal} ") } else { rows }
 }
 
 test "a moment's reversed current doesn't part recipes that are alike" with scenarios {
   study = [
-    cycled_cell("a/1", discharge_seconds, 0.0, steady_cycle),
-    cycled_cell("a/2", discharge_seconds, 0.1, steady_cycle),
-    cycled_cell("b/1", discharge_seconds, 0.0, reversed_in_cycle_2),
-    cycled_cell("b/2", discharge_seconds, 0.1, reversed_in_cycle_2),
+    steady_log("a/1.csv", discharge_seconds),
+    steady_log("a/2.csv", discharge_seconds, extra: 0.1),
+    cycled_log("b/1.csv", discharge_seconds, 0.0, reversed_in_cycle_2),
+    cycled_log("b/2.csv", discharge_seconds, 0.1, reversed_in_cycle_2),
   ]
 
   expected = """
@@ -796,10 +774,20 @@ fn slowed_cycle(seconds: F64, logs_both_sides: Bool) -> Text {
 
 test "a change of rate between two samples doesn't part recipes that are alike" with scenarios {
   study = [
-    cycled_cell("a/1", discharge_seconds[..4], 0.0, (_, seconds) => slowed_cycle(seconds, true)),
-    cycled_cell("a/2", discharge_seconds[..4], 0.1, (_, seconds) => slowed_cycle(seconds, true)),
-    cycled_cell("b/1", discharge_seconds[..4], 0.0, (_, seconds) => slowed_cycle(seconds, false)),
-    cycled_cell("b/2", discharge_seconds[..4], 0.1, (_, seconds) => slowed_cycle(seconds, false)),
+    cycled_log("a/1.csv", discharge_seconds[..4], 0.0, (_, seconds) => slowed_cycle(seconds, true)),
+    cycled_log("a/2.csv", discharge_seconds[..4], 0.1, (_, seconds) => slowed_cycle(seconds, true)),
+    cycled_log(
+      "b/1.csv",
+      discharge_seconds[..4],
+      0.0,
+      (_, seconds) => slowed_cycle(seconds, false),
+    ),
+    cycled_log(
+      "b/2.csv",
+      discharge_seconds[..4],
+      0.1,
+      (_, seconds) => slowed_cycle(seconds, false),
+    ),
   ]
 
   expected = """
@@ -836,10 +824,10 @@ fn discharge_doubled(_number: Int, seconds: F64) -> Text {
 
 test "a change of rate widens the tester's limit only if it's over a quarter" with scenarios {
   study = [
-    cycled_cell("a/1", discharge_seconds[..4], 0.0, charge_eased_by_a_quarter),
-    cycled_cell("a/2", discharge_seconds[..4], 0.1, charge_eased_by_a_quarter),
-    cycled_cell("b/1", discharge_seconds[..4], 0.0, discharge_doubled),
-    cycled_cell("b/2", discharge_seconds[..4], 0.1, discharge_doubled),
+    cycled_log("a/1.csv", discharge_seconds[..4], 0.0, charge_eased_by_a_quarter),
+    cycled_log("a/2.csv", discharge_seconds[..4], 0.1, charge_eased_by_a_quarter),
+    cycled_log("b/1.csv", discharge_seconds[..4], 0.0, discharge_doubled),
+    cycled_log("b/2.csv", discharge_seconds[..4], 0.1, discharge_doubled),
   ]
 
   expected = """
@@ -878,10 +866,20 @@ fn held_cycle(seconds: F64, is_cut_short: Bool) -> Text {
 
 test "a discharge's hold that was cut short doesn't part recipes that are alike" with scenarios {
   study = [
-    cycled_cell("a/1", discharge_seconds, 0.0, (_, seconds) => held_cycle(seconds, false)),
-    cycled_cell("a/2", discharge_seconds, 0.1, (_, seconds) => held_cycle(seconds, false)),
-    cycled_cell("b/1", discharge_seconds, 0.0, (cycle, seconds) => held_cycle(seconds, cycle == 3)),
-    cycled_cell("b/2", discharge_seconds, 0.1, (cycle, seconds) => held_cycle(seconds, cycle == 3)),
+    cycled_log("a/1.csv", discharge_seconds, 0.0, (_, seconds) => held_cycle(seconds, false)),
+    cycled_log("a/2.csv", discharge_seconds, 0.1, (_, seconds) => held_cycle(seconds, false)),
+    cycled_log(
+      "b/1.csv",
+      discharge_seconds,
+      0.0,
+      (cycle, seconds) => held_cycle(seconds, cycle == 3),
+    ),
+    cycled_log(
+      "b/2.csv",
+      discharge_seconds,
+      0.1,
+      (cycle, seconds) => held_cycle(seconds, cycle == 3),
+    ),
   ]
 
   expected = """
@@ -941,13 +939,13 @@ test "a discharge that misses --discharge-taper is treated as one that missed --
 
 test "a copy of a log isn't a replicate, unless it's in another recipe" with scenarios {
   study = [
-    cycled_cell("a/1", discharge_seconds[..4], 0.0, steady_cycle),
-    cycled_cell("a/2", discharge_seconds[..4], 0.1, steady_cycle),
-    cycled_cell("a/3", discharge_seconds[..4], 0.0, steady_cycle),
-    cycled_cell("b/1", discharge_seconds[..4], 0.0, steady_cycle),
-    cycled_cell("b/2", discharge_seconds[..4], 0.1, steady_cycle),
-    cycled_cell("c/1", discharge_seconds[..4], 5.0, steady_cycle),
-    cycled_cell("c/old", discharge_seconds[..4], 5.0, steady_cycle),
+    steady_log("a/1.csv", discharge_seconds[..4]),
+    steady_log("a/2.csv", discharge_seconds[..4], extra: 0.1),
+    steady_log("a/3.csv", discharge_seconds[..4]),
+    steady_log("b/1.csv", discharge_seconds[..4]),
+    steady_log("b/2.csv", discharge_seconds[..4], extra: 0.1),
+    steady_log("c/1.csv", discharge_seconds[..4], extra: 5.0),
+    steady_log("c/old.csv", discharge_seconds[..4], extra: 5.0),
   ]
 
   expected = """
@@ -1295,11 +1293,6 @@ test "links have the same rules under any log's extension, and other files are l
   })
 }
 
-// A log whose discharges last this many seconds, each after a charge of 1,000.
-fn steady_log(name: Str, discharges: [F64]) -> TestFile {
-  in_study(name, cycled_cell(name, discharges, 0.0, steady_cycle).contents)
-}
-
 const milliamp_tester = """
   [bench]
   time = t
@@ -1313,7 +1306,7 @@ const milliamp_tester = """
 
   """
 
-// The same, as that tester exports it.
+// A steady log, as that tester exports it.
 fn steady_export(name: Str, discharges: [F64]) -> TestFile {
   log = steady_log(name, discharges).contents.replace("time_s,current_a,voltage_v", "t,I/mA,U")
   in_study(name, log.replace("0.36,", "360,").replace(",", "\t"))
@@ -1390,12 +1383,11 @@ test "an excluded cell doesn't tie the recipes, and is listed" with scenarios {
 }
 
 test "an excluded log doesn't end the comparison, and its outage costs no cycle" with scenarios {
-  short = steady_log("b/1.csv", [870.0, 990.0, 990.0, 980.0])
   study = [
     steady_log("a/1.csv", [900.0, 998.0, 999.0, 999.0, 999.0]),
     steady_log("a/2.csv", [902.0, 998.0, 999.0, 999.0, 998.8]),
     in_study("a/notes.md", "Filled on Monday.\n"),
-    in_study("b/1.csv", short.contents.replace("2370,0.36,3.7\n", "")),
+    steady_log("b/1.csv", [870.0, 990.0, 990.0, 980.0], outages: [2]),
     steady_log("b/2.csv", [890.0, 995.0, 996.0, 996.0, 996.0]),
     steady_log("b/3.csv", [894.0, 995.0, 996.0, 996.0, 995.8]),
     in_study("b/notes.md", "Cell 1 leaked.\n"),
@@ -1600,8 +1592,8 @@ test "a log with a control character in its name is excluded as reports write it
 // A recipe of two cells. In each of the second's cycles, `rows_of` is given 0.01 s less.
 fn near_twins(recipe: Str, seconds: [F64], rows_of: fn(Int, F64) -> Text) -> List<TestFile> {
   [
-    cycled_cell("{recipe}/1", seconds, 0.0, rows_of),
-    cycled_cell("{recipe}/2", seconds.map(own => own - 0.01), 0.0, rows_of),
+    cycled_log("{recipe}/1.csv", seconds, 0.0, rows_of),
+    cycled_log("{recipe}/2.csv", seconds.map(own => own - 0.01), 0.0, rows_of),
   ]
 }
 
@@ -1772,7 +1764,7 @@ test "both of a charge's last samples need to be within --taper, if its rate cha
 
 // Each step is sampled at its start and every 10 s, but not at its end. A charge lasts 4 s longer
 // than its discharge, and each discharge is 1 s shorter than the last.
-fn unended_cell(name: Str, first_discharge: Int) -> TestFile {
+fn unended_log(name: Str, first_discharge: Int) -> TestFile {
   var contents = "time_s,current_a,voltage_v\n", start = 0
   for age in 0..5 {
     discharge = first_discharge - age
@@ -1787,15 +1779,15 @@ fn unended_cell(name: Str, first_discharge: Int) -> TestFile {
     }
   }
 
-  in_study("{name}.csv", contents)
+  in_study(name, contents)
 }
 
 test "fade's ± allows for discharges whose ends weren't logged" with scenarios {
   study = [
-    unended_cell("a/1", 3609),
-    unended_cell("a/2", 3629),
-    unended_cell("b/1", 3603),
-    unended_cell("b/2", 3623),
+    unended_log("a/1.csv", 3609),
+    unended_log("a/2.csv", 3629),
+    unended_log("b/1.csv", 3603),
+    unended_log("b/2.csv", 3623),
   ]
 
   expected = """
@@ -1853,8 +1845,8 @@ test "a change of rate widens fade's ±, and a range that reaches down to 100% i
 }
 
 // The first charge lasts `first_charge` seconds, and an outage may follow it. The rest last 500.
-fn formed_cell(name: Str, first_charge: F64, discharge: F64, has_outage: Bool) -> TestFile {
-  cycled_cell(name, [discharge; 5], 0.0, (number, seconds) => {
+fn formed_log(name: Str, first_charge: F64, discharge: F64, has_outage: Bool) -> TestFile {
+  cycled_log(name, [discharge; 5], 0.0, (number, seconds) => {
     if number > 1 { return fast_cycle(seconds) }
     start = first_charge + if has_outage { 900.0 } else { 60.0 }
     charge = "0,1,3.1 500,1,3.6 {first_charge - 200.0},1,4 {first_charge},1,4.2"
@@ -1865,12 +1857,12 @@ fn formed_cell(name: Str, first_charge: F64, discharge: F64, has_outage: Bool) -
 
 test "an interrupted first cycle doesn't hide the conditioning loss" with scenarios {
   study = [
-    formed_cell("a/1", 931.0, 499.0, has_outage: false),
-    formed_cell("a/2", 931.0, 498.99, has_outage: false),
-    formed_cell("b/1", 1218.0, 498.0, has_outage: true),
-    formed_cell("b/2", 1218.0, 497.99, has_outage: true),
-    formed_cell("c/1", 1037.0, 497.0, has_outage: false),
-    formed_cell("c/2", 1037.0, 496.99, has_outage: true),
+    formed_log("a/1.csv", 931.0, 499.0, has_outage: false),
+    formed_log("a/2.csv", 931.0, 498.99, has_outage: false),
+    formed_log("b/1.csv", 1218.0, 498.0, has_outage: true),
+    formed_log("b/2.csv", 1218.0, 497.99, has_outage: true),
+    formed_log("c/1.csv", 1037.0, 497.0, has_outage: false),
+    formed_log("c/2.csv", 1037.0, 496.99, has_outage: true),
   ]
 
   expected = """

@@ -1,41 +1,18 @@
 // These tests run the real main on a simulated machine.
 import file_details
-import server/scenarios { CommandResult, run_command, start_command, write_file }
-import ./bench { Run, cut_short }
-
-data TestFile { path: Text, contents: Text }
-
-fn file(path: Str, contents: Str) -> TestFile { TestFile { path, contents } }
-fn in_study(name: Str, contents: Str) -> TestFile { file("study/{name}", contents) }
-
-// Plays the scene on a machine that has the program and these files.
-fn with_files(given: [TestFile], scene: fn()) {
-  files = given.map(own => (own.path[..], own.contents.bytes))
-  scenarios.run(main, autostart: false, files: files, scene)
+import io
+import system
+import server/scenarios { run_command, start_command, write_file }
+import ./bench
+import ./scenes/fixtures {
+  bench_study, cell_losing, cycled_log, discharge_seconds, fast_cycle, log_of, milliamp_tester,
+  minute_of_rest, near_twins, one_cycle, rank_bench, rank_steady, rested_cycle, steady_charge,
+  steady_cycle, steady_discharge, steady_export, steady_log, two_pairs,
 }
-
-// A scene of just one command.
-fn expect_result(given: [TestFile], command: Str, expected: CommandResult) {
-  with_files(given, () => { expect run_command(command) == expected })
+import ./scenes/harness {
+  TestFile, expect_cycles, expect_ranking, expect_result, expect_with_formats, file, in_study,
+  printed, refused, with_files,
 }
-
-fn printed(stdout: Str) -> CommandResult { CommandResult { stdout } }
-
-fn refused(exit_code: Int, message: Str) -> CommandResult {
-  CommandResult { exit_code, stderr: "cycleff: {message}\n" }
-}
-
-const one_cycle = """
-  time_s,current_a,voltage_v
-  0,0,3
-  36,0,3
-  36,1,3
-  108,1,4
-  108,-1,4
-  144,-1,3
-  144,0,3.25
-  180,0,3.25
-  """
 
 test "steps lists a log's steps" with scenarios {
   expected = """
@@ -141,30 +118,6 @@ test "a reader that goes away ends the tool with 141" with scenarios {
     expect process.wait_for_exit(1m) == 141
   })
 }
-
-fn log_of(runs: [Run]) -> Text { bench.log_of(runs, max_gap: 600.0) }
-
-// A cell that loses this many coulombs of 500 in a normal cycle. Its third cycle is cut short.
-// Blank lines keep the logs of cells that are alike from being copies.
-fn cell_losing(loss: F64, blank_lines: Size = 0) -> Text {
-  normal = bench.run(500.0, 500.0 - loss)
-  log_of([bench.run(500.0, 400.0), normal, cut_short(100.0, 300.0), normal, normal])
-    + "\n".repeat(blank_lines)
-}
-
-fn bench_study() -> List<TestFile> {
-  [
-    in_study("additive/1.csv", cell_losing(0.5)),
-    in_study("additive/2.CSV", cell_losing(0.5, blank_lines: 1)),
-    in_study("base/1.csv", cell_losing(1.0)),
-    in_study("base/2.csv", cell_losing(1.0, blank_lines: 1)),
-    in_study("base/3.txt", cell_losing(1.0)),
-    in_study("base/._1.csv", "not a log"),
-    in_study("stray.csv", cell_losing(1.0)),
-  ]
-}
-
-const rank_bench = "rank study --max-gap 600 --lower 3 --upper 4 --conditioning 1"
 
 test "rank compares the recipes in a folder" with scenarios {
   expected = """
@@ -364,45 +317,6 @@ test "the most extreme readings and options still give finite figures" with scen
     ranked = run_command("rank study {options}")
     expect ranked.stdout.contains("Tied at rank 1: base, additive\n")
     expect not ranked.stdout.contains("NaN") and not ranked.stdout.lower_ascii().contains("inf")
-  })
-}
-
-fn expect_ranking(study: [TestFile], options: Str, expected: Str) {
-  command = "rank study --lower 3 --upper 4.2 --max-gap 600 --gain-error 10 --offset-error 0"
-  expect_result(study, "{command} {options}", printed(expected))
-}
-
-// A log with a cycle for each of `discharges`, which is how many seconds its discharge lasts. Each
-// but the first lasts `extra` longer. `rows_of` is given the cycle's number and those seconds, and
-// returns its rows with spaces between them, timed from the cycle's start.
-fn cycled_log(name: Str, discharges: [F64], extra: F64, rows_of: fn(Int, F64) -> Text) -> TestFile {
-  var contents = "time_s,current_a,voltage_v\n", time = 0.0
-  for at, seconds in discharges {
-    start = time
-    for row in rows_of(at + 1, if at > 0 { seconds + extra } else { seconds }).words() {
-      (offset, some(reading)) = row.cut(',') else panic("a row has commas")
-      time = ((start + (offset.to_float() else panic("a row has a time"))) * 1e3).round() / 1e3
-      contents.add("{time},{reading}\n")
-    }
-  }
-
-  in_study(name, "{contents}{time},0,3\n")
-}
-
-const steady_charge = "0,0.36,3 500,0.36,3.7 1000,0.36,4.2"
-
-fn steady_discharge(start: F64, seconds: F64) -> Text {
-  "{start},-0.36,4.2 {start + 500.0},-0.36,3.6 {start + seconds},-0.36,3"
-}
-
-fn steady_cycle(seconds: F64) -> Text { "{steady_charge} {steady_discharge(1000.0, seconds)}" }
-
-// Each discharge follows a charge of 1,000 s. An outage loses the sample in the middle of that
-// cycle's charge.
-fn steady_log(name: Str, discharges: [F64], extra: F64 = 0.0, outages: [Int] = []) -> TestFile {
-  cycled_log(name, discharges, extra, (number, seconds) => {
-    rows = steady_cycle(seconds)
-    if outages.has(number) { rows.replace(" 500,0.36,3.7", "") } else { rows }
   })
 }
 
@@ -647,8 +561,6 @@ test "the default last cycle moves on until the cells share enough" with scenari
   expect_ranking(study, "--conditioning 1", expected)
 }
 
-const discharge_seconds = [900.0, 980.0, 990.0, 994.0, 996.0, 997.0]
-
 fn reversed_in_cycle_2(number: Int, seconds: F64) -> Text {
   reversal = "700,0.36,3.9 700,-0.36,3.9 700.1,-0.36,3.9 700.1,0.36,3.9"
   rows = steady_cycle(seconds)
@@ -688,13 +600,6 @@ test "a moment's reversed current doesn't part recipes that are alike" with scen
 
     """
   expect_ranking(study, "--conditioning 1", expected)
-}
-
-// The rows have spaces or newlines between them.
-fn expect_cycles(rows: Str, options: Str, expected: Str) {
-  log = file("log.csv", "time_s,current_a,voltage_v\n{rows.words().list().join("\n")}\n")
-  command = "cycles log.csv --lower 3 --upper 4 --max-gap 64"
-  expect_result([log], "{command} {options}", printed(expected))
 }
 
 test "a reversal begins no cycle, and pauses the one that it falls in" with scenarios {
@@ -1009,16 +914,6 @@ const testers = """
 
   """
 
-// Runs a command with `--formats testers.ini`.
-fn expect_with_formats(
-  given: [TestFile],
-  command: Str,
-  expected: CommandResult,
-  ini: Str = testers,
-) {
-  expect_result(given + [file("testers.ini", ini)], "{command} --formats testers.ini", expected)
-}
-
 test "an export is read below its preamble, and its hours convert exactly" with scenarios {
   contents = """
     Export of channel 7\r
@@ -1040,7 +935,7 @@ test "an export is read below its preamble, and its hours convert exactly" with 
     3,discharge,504,1008,2,-35,-121.875,-0.25,3
 
     """
-  expect_with_formats([file("log.csv", contents)], "steps log.csv", printed(expected))
+  expect_with_formats(testers, [file("log.csv", contents)], "steps log.csv", printed(expected))
 }
 
 const clocked = """
@@ -1068,14 +963,14 @@ test "an export may have clock times, decimal commas and a negative charge" with
 
     """
   log = file("log.txt", clocked)
-  expect_with_formats([log], "cycles log.txt {list_cycles}", printed(expected))
+  expect_with_formats(testers, [log], "cycles log.txt {list_cycles}", printed(expected))
 }
 
 test "a point among decimal commas is damage, named by the file's line and the format's column"
     with scenarios {
   contents = clocked.replace("2;99:59:24;-125000,0;4000,0", "2;99:59:24;-125000,0;4.000")
   expected = refused(1, "log.txt: line 4: Voltage(mV) isn't a number")
-  expect_with_formats([file("log.txt", contents)], "steps log.txt", expected)
+  expect_with_formats(testers, [file("log.txt", contents)], "steps log.txt", expected)
 }
 
 test "with a negative charge, a last current with no minus sign may be cut short" with scenarios {
@@ -1083,7 +978,7 @@ test "with a negative charge, a last current with no minus sign may be cut short
   command = "cycles log.csv {list_cycles}"
   expected = refused(1, "log.csv: line 6: Amps may be cut short: if it's whole, add a newline")
   for last in ["0.0", "0", "+0."] {
-    expect_with_formats([file("log.csv", "{start}{last}")], command, expected)
+    expect_with_formats(testers, [file("log.csv", "{start}{last}")], command, expected)
   }
 
   with_files([file("testers.ini", testers)], () => {
@@ -1128,7 +1023,7 @@ test "a header that fits two formats is refused" with scenarios {
     """
   log = file("log.csv", hours_log)
   expected = refused(1, "log.csv: line 2: the header fits both bench-1 and bench-4")
-  expect_with_formats([log], "steps log.csv", expected, "{testers}{fourth}")
+  expect_with_formats("{testers}{fourth}", [log], "steps log.csv", expected)
 }
 
 const seconds_log = """
@@ -1153,7 +1048,7 @@ test "a formats file that's mistaken or missing exits with 2, even if no log nee
     with scenarios {
   log = file("log.csv", seconds_log)
   expected = refused(2, "testers.ini: line 11: [bench-2] has no current_unit")
-  expect_with_formats([log], "steps log.csv", expected, testers.replace("current_unit = uA\n", ""))
+  expect_with_formats(testers.replace("current_unit = uA\n", ""), [log], "steps log.csv", expected)
   with_files([file("cell.csv", one_cycle)], () => {
     expect run_command("steps cell.csv --formats x") == refused(2, "\"x\": no such file or folder")
   })
@@ -1237,7 +1132,7 @@ test "a study may mix formats, even within a recipe" with scenarios {
     c/1.txt: has the same contents as c/1.csv
 
     """
-  expect_with_formats(study, rank_exports, printed(expected))
+  expect_with_formats(testers, study, rank_exports, printed(expected))
 }
 
 test "an export beside its rewritten log stops the ranking" with scenarios {
@@ -1248,7 +1143,12 @@ test "an export beside its rewritten log stops the ranking" with scenarios {
     in_study("b/1.csv", poorer.replace("212328", "212040")),
     in_study("b/2.csv", poorer.replace("212328", "212036.4")),
   ]
-  expect_with_formats(study, rank_exports, refused(1, "a/1.txt: may be the same cell as a/1.csv"))
+  expect_with_formats(
+    testers,
+    study,
+    rank_exports,
+    refused(1, "a/1.txt: may be the same cell as a/1.csv"),
+  )
 }
 
 test "logs may be one cell only in one recipe, and if just their extensions differ" with scenarios {
@@ -1293,44 +1193,13 @@ test "links have the same rules under any log's extension, and other files are l
   })
 }
 
-const milliamp_tester = """
-  [bench]
-  time = t
-  time_unit = s
-  current = I/mA
-  current_unit = mA
-  voltage = U
-  voltage_unit = V
-  separator = tab
-  extension = txt
-
-  """
-
-// A steady log, as that tester exports it.
-fn steady_export(name: Str, discharges: [F64]) -> TestFile {
-  log = steady_log(name, discharges).contents.replace("time_s,current_a,voltage_v", "t,I/mA,U")
-  in_study(name, log.replace("0.36,", "360,").replace(",", "\t"))
-}
-
-fn two_pairs() -> List<TestFile> {
-  [
-    steady_log("a/1.csv", [900.0, 999.0, 999.0]),
-    steady_log("a/2.csv", [902.0, 999.0, 998.9]),
-    steady_log("b/1.csv", [890.0, 997.0, 997.0]),
-    steady_log("b/2.csv", [894.0, 997.0, 996.9]),
-  ]
-}
-
-const rank_steady = "rank study --lower 3 --upper 4.2 --max-gap 600 --conditioning 1"
-  + " --gain-error 10 --offset-error 0"
-
 test "a copy under an earlier name doesn't hide that two logs may be one cell" with scenarios {
   study = two_pairs() + [
     steady_log("a/0.csv", [900.0, 999.0, 999.0]),
     steady_export("a/1.txt", [900.0, 999.0, 999.0, 999.0]),
   ]
   expected = refused(1, "a/1.txt: may be the same cell as a/1.csv")
-  expect_with_formats(study, rank_steady, expected, milliamp_tester)
+  expect_with_formats(milliamp_tester, study, rank_steady, expected)
 }
 
 test "a recipe that can't be listed is reported in its turn, by name" with scenarios {
@@ -1542,7 +1411,7 @@ test "excluding a rewritten log lets its export be ranked" with scenarios {
 
     """
   command = "{rank_steady} --exclude a/1.csv"
-  expect_with_formats(study, command, printed(expected), milliamp_tester)
+  expect_with_formats(milliamp_tester, study, command, printed(expected))
 }
 
 test "no copy or link brings an excluded cell back" with scenarios {
@@ -1589,16 +1458,6 @@ test "a log with a control character in its name is excluded as reports write it
   })
 }
 
-// A recipe of two cells. In each of the second's cycles, `rows_of` is given 0.01 s less.
-fn near_twins(recipe: Str, seconds: [F64], rows_of: fn(Int, F64) -> Text) -> List<TestFile> {
-  [
-    cycled_log("{recipe}/1.csv", seconds, 0.0, rows_of),
-    cycled_log("{recipe}/2.csv", seconds.map(own => own - 0.01), 0.0, rows_of),
-  ]
-}
-
-fn minute_of_rest(start: F64) -> Text { "{start},0,3.1 {start + 60.0},0,3.1" }
-
 // An anode half cell takes in 500 C as it discharges, and gives this many back as it charges.
 fn anode_cycle(_number: Int, seconds: F64) -> Text {
   end = 560.0 + seconds
@@ -1615,15 +1474,6 @@ test "cells that discharge first stop the ranking, but their cycles are listed" 
       == refused(1, "a: is over 100% efficient, so its cells may discharge first")
     expect run_command("cycles study/a/1.csv {anode_options}").stdout.contains("\n2,normal,")
   })
-}
-
-// A charge of 500 C at 1 A, and then this discharge, which ends at `end`. A rest follows each.
-fn rested_cycle(discharge: Str, end: F64) -> Text {
-  "0,1,3.1 500,1,4.2 {minute_of_rest(500.0)} 560,-1,4.1 {discharge} {minute_of_rest(end)}"
-}
-
-fn fast_cycle(seconds: F64, end_volts: F64 = 3.0) -> Text {
-  rested_cycle("{560.0 + seconds},-1,{end_volts}", 560.0 + seconds)
 }
 
 test "a fast cycle that misses its cutoff doesn't part recipes that are alike" with scenarios {

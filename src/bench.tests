@@ -1,6 +1,6 @@
 // Makes cells for tests, by cycling them at 1 A between 3 V and 4 V.
 import ./cells { Cell }
-import ./cycles { Protocol }
+import ./cycles { CycleCount, Protocol }
 import ./samples { Sample, Samples }
 import ./steps { Thresholds }
 
@@ -52,11 +52,11 @@ pub fn log_of(runs: [Run], max_gap: F64) -> Text {
   "time_s,current_a,voltage_v\n{lines.join("")}"
 }
 
-pub fn cell(name: Str, runs: [Run]) -> Cell {
-  logged_cell(name, samples_of(runs, protocol.max_gap), protocol.max_gap)
+pub fn cell(name: Str, runs: [Run], conditioning: CycleCount = 1) -> Cell {
+  logged_cell(name, samples_of(runs, protocol.max_gap), protocol.max_gap, conditioning)
 }
 
-pub fn logged_cell(name: Str, rows: [Sample], max_gap: F64) -> Cell {
+pub fn logged_cell(name: Str, rows: [Sample], max_gap: F64, conditioning: CycleCount = 1) -> Cell {
   timeline = steps.split(Samples.of(rows), Thresholds { rest_current: 0.0, max_gap })
-  Cell.of(name, timeline.steps, Protocol { ..protocol, max_gap })
+  Cell.of(name, timeline.steps, Protocol { ..protocol, max_gap, conditioning })
 }

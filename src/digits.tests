@@ -1,5 +1,5 @@
 import random
-import ./units { TimeUnit, Units }
+import ./units { TimeUnit, Units, any_digits }
 
 // A number, and how it's written.
 data Written { is_negative: Bool = false, digits: Text, places: Int = 0, exponent: Text = "+0" }
@@ -48,10 +48,6 @@ fn are_converted_in_lanes(numbers: [Written]) -> Bool {
   found.overwrite(0, batch_rows, (edit times, edit currents, edit voltages) => {
     batch.convert(edit times, edit currents, edit voltages) == 0
   })
-}
-
-fn any_digits(edit rng: random.Rng, size: Int) -> Text {
-  List.filled_by(size, _ => "{rng.below(10)}").join("")
 }
 
 test "usual numbers are converted in lanes, to what to_float gives" (seed: u32, rows: u8) {

@@ -8,15 +8,7 @@ with Fs, Disk, FileInfo, FileControl = FakeDisk.new()
 
 const thresholds = Thresholds { rest_current: 0.0, max_gap: 100.0 }
 
-const protocol = Protocol {
-  lower: 3.0,
-  upper: 4.0,
-  margin: 0.0,
-  taper: none,
-  discharge_taper: none,
-  max_gap: 100.0,
-  conditioning: 1,
-}
+const protocol = Protocol { ..bench.protocol, max_gap: thresholds.max_gap }
 
 // A cell is told from the others by how many coulombs it took.
 fn log_taking(coulombs: Int) -> List<u8> {

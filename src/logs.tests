@@ -1,5 +1,6 @@
 import random
 import system { FakeDisk }
+import ./bench
 import ./cycles { Protocol }
 import ./formats { Names }
 import ./units { Units }
@@ -97,15 +98,7 @@ fn outline(timeline: Timeline) -> List<(steps.Kind, Size, Sample, Sample)> {
 
 // The charge and the discharge of each complete cycle.
 fn complete_cycles(timeline: Timeline) -> List<List<steps.Step>> {
-  protocol = Protocol {
-    lower: 3.0,
-    upper: 4.0,
-    margin: 0.5,
-    taper: none,
-    discharge_taper: none,
-    max_gap: 100.0,
-    conditioning: 1,
-  }
+  protocol = Protocol { ..bench.protocol, margin: 0.5, max_gap: 100.0 }
 
   cycles.find(timeline.steps, protocol)
     .filter(cycle => cycle.status is not :interrupted(_))

@@ -1,7 +1,7 @@
 import ./balances { Accuracy }
 import ./bench { cut_short, run }
-import ./samples { Sample, Samples }
-import ./steps
+import ./cycles { CycleCount }
+import ./samples { Sample }
 
 // A pair of cells that each lose this many coulombs of 1,000 in a normal cycle.
 fn pair(name: Str, loss: F64) -> Recipe {
@@ -77,25 +77,22 @@ type Formations = List<Formation> where 2 <= it.size <= 4
 fn Formation.lost_mah(self, number: Int) -> Int { @size * 2.pow(10 - number) }
 fn Formation.is_cut(self, number: Int) -> Bool { @cut == number or @also_cut == number }
 
-fn Formation.cell(self, cycles: Size, protocol: Protocol) -> Cell {
+fn Formation.cell(self, cycles: Size, conditioning: CycleCount) -> Cell {
   runs = List.filled_by(cycles, at => bench.Run {
     put: 1e4 + 3.6 * F64(@lost_mah(at + 1)),
     got: 1e4,
     is_cut_short: @is_cut(at + 1),
   })
 
-  thresholds = steps.Thresholds { rest_current: 0.0, max_gap: protocol.max_gap }
-  timeline = steps.split(Samples.of(bench.samples_of(runs, protocol.max_gap)), thresholds)
-  Cell.of("cell", timeline.steps, protocol)
+  bench.cell("cell", runs, conditioning)
 }
 
 test "lost mAh is what the first cycles really lost, in the compared cells that show all of them" (
   drawn: Formations,
 ) {
   conditioning = each(1, 2, 3)
-  protocol = Protocol { ..bench.protocol, conditioning }
-  too_short = Formation { size: 1, cut: none, also_cut: none }.cell(4, protocol)
-  all = [Recipe { name: "a", cells: drawn.map(own => own.cell(8, protocol)) + [too_short] }]
+  too_short = Formation { size: 1, cut: none, also_cut: none }.cell(4, conditioning)
+  all = [Recipe { name: "a", cells: drawn.map(own => own.cell(8, conditioning)) + [too_short] }]
   found = recipes.compare(all, 8, Accuracy { gain: 0.0, offset: 0.0 })
 
   numbers = List.filled_by(conditioning, at => at + 1)

@@ -17,7 +17,7 @@ test "only a current's sign is turned, and a zero's is too" {
   expect units.parse("-0.0", :current_a)?.bits() == 0
 }
 
-fn any_digits(edit rng: random.Rng, size: Int) -> Text {
+pub fn any_digits(edit rng: random.Rng, size: Int) -> Text {
   List.filled_by(size, _ => "{rng.below(10)}").join("")
 }
 

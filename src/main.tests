@@ -2,7 +2,7 @@
 // scenes/, by subject.
 import server/scenarios { run_command, start_command, write_file }
 import ./scenes/fixtures { bench_study, one_cycle }
-import ./scenes/harness { expect_result, file, printed, refused, with_files }
+import ./scenes/harness { expect_cycles, expect_result, file, printed, refused, with_files }
 
 test "steps lists a log's steps" with scenarios {
   expected = """
@@ -20,6 +20,35 @@ test "steps lists a log's steps" with scenarios {
   })
 }
 
+test "steps reads a spreadsheet's CSV, joins gaps in a row, and lists what flows in a rest"
+    with scenarios {
+  contents = """
+    \u{feff}Voltage_V,note,"Time_s",current_a\r
+    3,"a, b",0,0.5625\r
+    3.5,"a, b",64,0.5625\r
+    3.75,"a, b",129,0.5625\r
+    3.75,"a, b",200,0.5625\r
+    \r
+    4,"a, b",232,0.5625\r
+    4,"a, b",240,0.125\r
+    4,"a, b",248,-0.0625\r
+    3.5,"a, b",256,-0.5625\r
+    3,"a, b",320,-0.5625\r
+
+    """
+  expected = """
+    step,kind,start_s,end_s,intervals,charge_mah,energy_mwh,end_a,end_v
+    1,charge,0,64,1,10,32.5,0.5625,3.5
+    2,gap,64,200,2,0,0,0.5625,3.75
+    3,charge,200,232,1,5,19.375,0.5625,4
+    4,rest,232,248,2,0.3472222222222222,1.3888888888888888,-0.0625,4
+    5,discharge,248,320,2,-11.25,-36.875,-0.5625,3
+
+    """
+  command = "steps log.csv --max-gap 64 --rest-current 0.125"
+  expect_result([file("log.csv", contents)], command, printed(expected))
+}
+
 test "cycles lists each cycle, and gives no efficiency for an interrupted one" with scenarios {
   expected = """
     cycle,status,interruption,start_s,in_mah,out_mah,in_mwh,out_mwh,loss_mah,efficiency
@@ -34,6 +63,30 @@ test "cycles lists each cycle, and gives no efficiency for an interrupted one" w
     expect run_command(command) == printed(expected)
     expect run_command("{command} --taper 0.5").stdout.contains("2,interrupted,charge_cutoff,")
   })
+}
+
+test "cycles allows a miss of --margin, and gives the reason for each interruption" with scenarios {
+  rows = """
+    0,0.5625,3 64,0.5625,4 64,-0.5625,4 124,-0.5625,3
+    124,0.5625,3 188,0.5625,3.875 188,-0.5625,3.875 250,-0.5625,3
+    250,0.5625,3 314,0.5625,3.75 314,-0.5625,3.75 374,-0.5625,3
+    374,0.5625,3 439,0.5625,4 439,-0.5625,4 499,-0.5625,3
+    499,0.5625,3 499,0.5625,4 499,-0.5625,4 507,-0.5625,3
+    507,0.5625,3 571,0.5625,4.125 571,-0.5625,4.125 634,-0.5625,3
+    634,0.5625,3 698,0.5625,4 698,-0.5625,4 758,-0.5625,3
+    """
+  expected = """
+    cycle,status,interruption,start_s,in_mah,out_mah,in_mwh,out_mwh,loss_mah,efficiency
+    1,conditioning,,0,10,9.375,35,32.8125,0.625,0.9375
+    2,normal,,124,10,9.6875,34.375,33.30078125,0.3125,0.96875
+    3,interrupted,charge_cutoff,250,10,9.375,33.75,31.640625,,
+    4,interrupted,gap,374,0,9.375,0,32.8125,,
+    5,interrupted,no_flow,499,0,1.25,0,4.375,,
+    6,normal,,507,10,9.84375,35.625,35.068359375,0.15625,0.984375
+    7,interrupted,unfinished,634,10,9.375,35,32.8125,,
+
+    """
+  expect_cycles(rows, "--margin 0.125 --conditioning 1", expected)
 }
 
 test "a wait of exactly --max-gap isn't a gap, and a miss of exactly --margin is allowed"

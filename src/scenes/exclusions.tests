@@ -214,6 +214,34 @@ test "a log with a control character in its name is excluded as reports write it
   })
 }
 
+test "a copy of an excluded log is left out, even under an earlier name" with scenarios {
+  expected = """
+    Normal cycles, up to cycle 3, the last complete one of a/1.csv
+    rank  recipe  cells  cycles  efficiency %  loss ppm  ± ppm  scatter  tester
+    1     a           2       4       99.8975    1025.0  337.6    317.7    20.0
+    2     b           2       4       99.6975    3025.0  337.6    317.7    20.0
+
+    Every recipe can be told from the others.
+
+    Capacity in those cycles
+    recipe  mean mAh  fade %/cycle  ± %/cycle
+    a       99.89750        0.0050     0.0636
+    b       99.69750        0.0050     0.0637
+
+    Conditioning cycles, which aren't ranked
+    recipe  first efficiency %  lost mAh
+    a                    90.10   9.90000
+    b                    89.20  10.80000
+
+    Left out
+    a/0.csv: has the same contents as a/3.csv
+    a/3.csv: was excluded
+
+    """
+  study = two_pairs() + [leaky_log("a/0.csv"), leaky_log("a/3.csv")]
+  expect_ranking(study, "--conditioning 1 --exclude a/3.csv", expected)
+}
+
 test "no copy or link brings an excluded cell back" with scenarios {
   left_out = """
     a/0.csv: has the same contents as a/3.csv

@@ -3,9 +3,51 @@ import server/scenarios { run_command, write_file }
 import ../bench
 import ./fixtures {
   bench_study, cycled_log, discharge_seconds, fast_cycle, log_of, minute_of_rest, near_twins,
-  rested_cycle, steady_charge, steady_discharge,
+  rank_steady, rested_cycle, steady_charge, steady_discharge, steady_log,
 }
-import ./harness { TestFile, expect_ranking, in_study, refused, with_files }
+import ./harness { TestFile, expect_ranking, expect_result, in_study, printed, refused, with_files }
+
+test "an offset error ties a chain of recipes, though its ends can be told apart" with scenarios {
+  study = [
+    steady_log("a/1.csv", [900.0, 999.0, 999.0]),
+    steady_log("a/2.csv", [902.0, 999.0, 998.9]),
+    steady_log("b/1.csv", [890.0, 998.0, 998.0]),
+    steady_log("b/2.csv", [894.0, 998.0, 997.9]),
+    steady_log("c/1.csv", [880.0, 997.0, 997.0]),
+    steady_log("c/2.csv", [886.0, 997.0, 996.9]),
+    steady_log("d/1.csv", [870.0, 990.0, 990.0]),
+    steady_log("d/2.csv", [872.0, 990.0, 989.9]),
+  ]
+
+  expected = """
+    Normal cycles, up to cycle 3, the last complete one of a/1.csv
+    rank  recipe  cells  cycles  efficiency %  loss ppm  ± ppm  scatter  tester
+    1=    a           2       4       99.8975    1025.0  615.3    317.7   297.6
+    1=    b           2       4       99.7975    2025.0  615.1    317.7   297.5
+    1=    c           2       4       99.6975    3025.0  615.0    317.7   297.3
+    2     d           2       4       98.9975   10025.0  613.9    317.7   296.3
+
+    Tied at rank 1: a, b, c
+      Taken as a pair, a does beat c
+
+    Capacity in those cycles
+    recipe  mean mAh  fade %/cycle  ± %/cycle
+    a       99.89750        0.0050     0.0636
+    b       99.79750        0.0050     0.0637
+    c       99.69750        0.0050     0.0637
+    d       98.99750        0.0051     0.0642
+
+    Conditioning cycles, which aren't ranked
+    recipe  first efficiency %  lost mAh
+    a                    90.10   9.90000
+    b                    89.20  10.80000
+    c                    88.30  11.70000
+    d                    87.10  12.90000
+
+    """
+  command = rank_steady.replace("--offset-error 0", "--offset-error 5e-5")
+  expect_result(study, command, printed(expected))
+}
 
 // The charge drops to a fifth of its rate at 240 s.
 fn slowed_cycle(seconds: F64, logs_both_sides: Bool) -> Text {

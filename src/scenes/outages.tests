@@ -1,7 +1,7 @@
 // Which cells and cycles are compared, when outages interrupt some of them.
 import server/scenarios
 import ./fixtures { steady_log }
-import ./harness { expect_ranking }
+import ./harness { expect_ranking, file }
 
 // The discharges of a cell that gets more efficient as it ages.
 const aging = [900.0, 980.0, 990.0, 995.0, 996.0, 996.4, 996.6, 996.8, 997.0, 997.2]
@@ -242,4 +242,73 @@ test "the default last cycle moves on until the cells share enough" with scenari
 
     """
   expect_ranking(study, "--conditioning 1", expected)
+}
+
+test "a recipe that isn't ranked can set the default last cycle" with scenarios {
+  study = [
+    steady_log("a/1.csv", [900.0, 997.0, 998.0, 999.0, 999.0, 999.0]),
+    steady_log("a/2.csv", [902.0, 997.0, 997.9, 999.0, 999.0, 999.0]),
+    steady_log("b/1.csv", [890.0, 995.0, 996.0, 997.0, 997.0, 997.0]),
+    steady_log("b/2.csv", [894.0, 995.0, 995.9, 997.0, 997.0, 997.0]),
+    steady_log("c/1.csv", [880.0, 990.0, 990.0]),
+    steady_log("c/2.csv", [882.0, 990.0, 990.0, 990.0, 990.0, 990.0], outages: [2, 3]),
+  ]
+
+  expected = """
+    Normal cycles, up to cycle 3, the last complete one of c/1.csv
+    rank  recipe  cells  cycles  efficiency %  loss ppm  ± ppm  scatter  tester
+    1     a           2       4       99.7475    2525.0  337.6    317.7    20.0
+    2     b           2       4       99.5475    4525.0  337.6    317.7    20.0
+
+    Every recipe can be told from the others.
+
+    Capacity in those cycles
+    recipe  mean mAh  fade %/cycle  ± %/cycle
+    a       99.74750       -0.0953     0.0637
+    b       99.54750       -0.0955     0.0639
+
+    Conditioning cycles, which aren't ranked
+    recipe  first efficiency %  lost mAh
+    a                    90.10   9.90000
+    b                    89.20  10.80000
+
+    Left out
+    c: has fewer than 2 cells that can be compared
+    c/2.csv: has fewer than 2 normal cycles to compare
+    c/2.csv: cycles 2, 3: samples are missing for longer than --max-gap
+
+    """
+  expect_ranking(study, "--conditioning 1", expected)
+}
+
+test "conditioning takes three cycles by default, so a log that stops in its fifth is left out"
+    with scenarios {
+  whole = steady_log("a/3.csv", [904.0, 984.0, 995.0, 999.0, 998.0])
+  study = [
+    steady_log("a/1.csv", [900.0, 980.0, 995.0, 999.0, 998.0]),
+    steady_log("a/2.csv", [902.0, 982.0, 995.0, 999.0, 997.9]),
+    file(whole.path, whole.contents.trim_suffix("9880,-0.36,3\n9880,0,3\n")),
+  ]
+
+  expected = """
+    Normal cycles, up to cycle 5, the last complete one of a/1.csv
+    rank  recipe  cells  cycles  efficiency %  loss ppm  ± ppm  scatter  tester
+    1     a           2       4       99.8475    1525.0  337.6    317.7    20.0
+
+    There's no other recipe to compare it with.
+
+    Capacity in those cycles
+    recipe  mean mAh  fade %/cycle  ± %/cycle
+    a       99.84750        0.1051     0.0636
+
+    Conditioning cycles, which aren't ranked
+    recipe  first efficiency %  lost mAh
+    a                    90.10  12.30000
+
+    Left out
+    a/3.csv: has fewer than 2 normal cycles to compare
+    a/3.csv: cycle 5: the log stops before the discharge is over
+
+    """
+  expect_ranking(study, "", expected)
 }

@@ -1,8 +1,11 @@
 // How `rank` finds a study's logs, and what it reports if some are wrong.
 import file_details
 import server/scenarios { run_command, write_file }
-import ./fixtures { bench_study, cell_losing, rank_bench }
-import ./harness { printed, refused, with_files }
+import ./fixtures {
+  bench_study, cell_losing, milliamp_tester, rank_bench, rank_steady, steady_export, steady_log,
+  two_pairs,
+}
+import ./harness { expect_result, expect_with_formats, printed, refused, with_files }
 
 test "rank compares the recipes in a folder" with scenarios {
   expected = """
@@ -58,6 +61,12 @@ test "rank needs the tester's accuracy, a folder of recipes, and sound logs" wit
   })
 }
 
+test "logs that aren't in a recipe's folder don't make a study" with scenarios {
+  study = [steady_log("1.csv", [900.0, 999.0, 999.0]), steady_log("2.csv", [902.0, 999.0, 998.9])]
+  expected = refused(1, "no logs were found: they go in FOLDER/RECIPE/CELL.csv")
+  expect_result(study, rank_steady, expected)
+}
+
 test "of more logs than are opened at once, all are read, and the first bad one is named"
     with scenarios {
   with_files(bench_study(), () => {
@@ -85,4 +94,11 @@ test "a recipe that can't be listed is reported in its turn, by name" with scena
     write_file("study/additive/1.csv", "time_s,current_a,voltage_v\n0,x,3\n")
     expect run_command(command) == refused(1, "additive/1.csv: line 2: current_a isn't a number")
   })
+}
+
+test "a damaged log is reported before two later ones that may be one cell" with scenarios {
+  var study = two_pairs() + [steady_export("b/1.txt", [890.0, 997.0])]
+  study[1].contents = study[1].contents.replace("1500,", "999,")
+  expected = refused(1, "a/2.csv: line 6: time_s goes backward")
+  expect_with_formats(milliamp_tester, study, rank_steady, expected)
 }

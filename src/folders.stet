@@ -3,11 +3,7 @@ import io
 import printf
 import ./formats { Format }
 import ./links
-
-// A link that leads out of its folder, by its name in the study.
-pub data OutwardLink { name: Text }
-
-pub data NoSuchLog { name: Text }
+import ./refusals { Refusal }
 
 pub data FileId { device: Int, inode: Int }
 
@@ -66,7 +62,7 @@ pub fn Member.listing(self) -> read Listing? {
   match @contents {
     :recipe(listing) => listing
     :not_a_folder => none
-    :outward_link => fail OutwardLink { name: @name }
+    :outward_link => fail Refusal.outward_link(@name)
     :unreadable(error) => fail error
   }
 }
@@ -100,7 +96,7 @@ pub fn logs_named(members: [Member], names: Set<Text>) -> Map<FileId, List<Liste
   }
 
   for name in names {
-    if not found.has(name) { fail NoSuchLog { name } }
+    if not found.has(name) { fail Refusal.no_such_log(name) }
   }
 
   by_folder

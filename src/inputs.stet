@@ -3,35 +3,29 @@ import io
 import ./cells { Cell }
 import ./copies { Originals }
 import ./cycles { Protocol }
-import ./folders { FileId, Listed, LogName, Member, OutwardLink }
+import ./folders { FileId, Listed, LogName, Member }
 import ./formats { Format }
 import ./links
 import ./logs
 import ./recipes { Recipe }
+import ./refusals { Refusal }
 import ./rows
 import ./steps { Thresholds, Timeline }
 
 // Enough that the cores seldom wait for each other at the end of a log.
 const max_open_logs = 64
 
-pub data BadInput { message: Text }
-pub data BadFormats { message: Text }
-
-fn damaged(name: Str, damage: rows.Damage) -> BadInput {
-  BadInput { message: "{name}: {damage.message()}" }
-}
-
 // A mistake is reported under `name`.
 pub fn read_formats(path: Path, name: Str) -> List<Format> {
   formats.parse(io.read(path)) catch formats.Mistake(mistake) {
-    fail BadFormats { message: "{name}: line {mistake.line}: {mistake.reason}" }
+    fail Refusal.bad_formats(name, mistake)
   }
 }
 
 // A damaged log is reported under `name`.
 pub fn read_log(path: Path, name: Str, thresholds: Thresholds, described: [Format]) -> Timeline {
   logs.read(path, thresholds, described: described) catch rows.Damage(damage) {
-    fail damaged(name, damage)
+    fail Refusal.damaged(name, damage)
   }
 }
 
@@ -85,9 +79,7 @@ pub fn read_study(
     fail error
   }
 
-  if entries.is_empty() and excluded.is_empty() {
-    fail BadInput { message: "no logs were found: they go in FOLDER/RECIPE/CELL.csv" }
-  }
+  if entries.is_empty() and excluded.is_empty() { fail Refusal.no_logs }
 
   study.read_cells(entries, thresholds, protocol, described)
   study
@@ -161,7 +153,7 @@ fn Study.list(
         continue
       }
 
-      if links.leads_out(folder, member.path, file.file_name) { fail OutwardLink { name } }
+      if links.leads_out(folder, member.path, file.file_name) { fail Refusal.outward_link(name) }
       path: Path = "{member.path}/{file.file_name}"
       if seen.add(path, name, log_name) is some(repeat) {
         @ignored.push(repeat)
@@ -201,7 +193,7 @@ fn Seen.add(edit self, path: Path, name: Str, log_name: LogName) -> Ignored? {
   edit namesakes = @by_stem.get_or_insert(log_name.stem, [])
   for earlier in namesakes {
     if earlier.extension != extension and earlier.original != original {
-      fail BadInput { message: "{name}: may be the same cell as {earlier.name}" }
+      fail Refusal.may_be_same_cell(name, earlier.name)
     }
   }
 
@@ -242,7 +234,7 @@ fn read_some(
 
   var opened = List<logs.Log>()
   opened.push(logs.open(entries[0].path, described) catch rows.Damage(damage) {
-    fail damaged(entries[0].name, damage)
+    fail Refusal.damaged(entries[0].name, damage)
   })
 
   for entry in entries[1..].first_items(max_open_logs - 1) {
@@ -252,6 +244,6 @@ fn read_some(
   logs.read_all(opened, thresholds, logs.Sizes {}, (at, edit timeline) => {
     Cell.of(entries[at].name, timeline.steps, protocol)
   }) catch logs.DamagedLog(bad) {
-    fail damaged(entries[bad.log].name, bad.damage)
+    fail Refusal.damaged(entries[bad.log].name, bad.damage)
   }
 }

@@ -143,12 +143,12 @@ fn make_logs(drawn: [Drawn]) -> List<Made> {
   made.sorted_by(log => log.file_name[..])
 }
 
-// The message for the first two logs that have one name, but differ in extension and in bytes.
-fn first_clash(made: [Made]) -> Text? {
+// The refusal for the first two logs that have one name, but differ in extension and in bytes.
+fn first_clash(made: [Made]) -> Refusal? {
   for at, later in made {
     for log in made[..at] {
       if log.stem == later.stem and log.is_txt != later.is_txt and log.coulombs != later.coulombs {
-        return "a/{later.file_name}: may be the same cell as a/{log.file_name}"
+        return :may_be_same_cell("a/{later.file_name}", "a/{log.file_name}")
       }
     }
   }
@@ -158,9 +158,9 @@ fn first_clash(made: [Made]) -> Text? {
 
 test "two logs may be one cell whatever else their recipe holds" (drawn: DrawnLogs) {
   made = make_logs(drawn)
-  var refusal: Text? = none
-  _ = read_study("study", thresholds, protocol, txt_format()) catch BadInput(bad) {
-    refusal = bad.message
+  var refusal: Refusal? = none
+  _ = read_study("study", thresholds, protocol, txt_format()) catch Refusal(reason) {
+    refusal = reason
   }
 
   expect refusal == first_clash(made)
@@ -171,9 +171,10 @@ test "a log is checked against each earlier one of its name, and not just the fi
     Fs.files["study/a/{name}"] = log_taking(coulombs)
   }
 
-  expect read_study("study", thresholds, protocol, txt_format()) fails BadInput {
-    message: "a/1.txt: may be the same cell as a/1.csv",
-  }
+  expect read_study("study", thresholds, protocol, txt_format()) fails :may_be_same_cell(
+    "a/1.txt",
+    "a/1.csv",
+  )
 }
 
 test "each excluded log is listed once, and no cell has its bytes" (drawn: DrawnLogs, picks: u8) {
@@ -184,8 +185,8 @@ test "each excluded log is listed once, and no cell has its bytes" (drawn: Drawn
 
   names = dropped.map(log => "a/{log.file_name}")
   excluded = Set.of(names.reversed())
-  study = read_study("study", thresholds, protocol, txt_format(), excluded) catch BadInput(bad) {
-    expect first_clash(kept) == bad.message
+  study = read_study("study", thresholds, protocol, txt_format(), excluded) catch Refusal(reason) {
+    expect first_clash(kept) == reason
     return
   }
 

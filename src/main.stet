@@ -2,12 +2,19 @@
 import cli
 import io
 import system
+import ./cycles { Protocol }
 import ./exports
-import ./folders { NoSuchLog, OutwardLink }
-import ./inputs { BadFormats, BadInput, read_log }
-import ./options { Options }
+import ./inputs { Study, read_log }
+import ./options { Options, Ranking }
 import ./recipes
+import ./refusals { Refusal }
 import ./report
+
+fn rank(study: Study, protocol: Protocol, ranking: Ranking) -> Text {
+  comparison = recipes.compare(study.recipes, ranking.through, ranking.accuracy())
+  if comparison.first_over_100() is some(recipe) { fail Refusal.over_100(recipe) }
+  report.text(study.recipes, comparison, study.ignored, protocol)
+}
 
 fn run(given: Options) -> Text {
   described = match given.formats {
@@ -32,14 +39,7 @@ fn run(given: Options) -> Text {
         described,
         Set.of(ranking.exclude),
       )
-      comparison = recipes.compare(study.recipes, ranking.through, ranking.accuracy())
-      if comparison.first_over_100() is some(name) {
-        fail BadInput {
-          message: "{name}: is over 100% efficient, so its cells may discharge first",
-        }
-      }
-
-      report.text(study.recipes, comparison, study.ignored, cycling.protocol())
+      rank(study, cycling.protocol(), ranking)
     }
   }
 }
@@ -48,14 +48,8 @@ fn main() -> u8 {
   given = cli.read<Options>("cycleff") catch e { return cli.report(e) }
   output = run(given) catch e {
     return match e {
-      BadInput(bad) => io.report(1, "cycleff: {system.unquoted_line(bad.message)}")
-      BadFormats(bad) => io.report(2, "cycleff: {system.unquoted_line(bad.message)}")
-      OutwardLink(link) => io.report(
-        2,
-        "cycleff: {system.unquoted_line(link.name)}: is a link that leads out of its folder",
-      )
-      NoSuchLog(unknown) =>
-        io.report(2, "cycleff: {system.unquoted_line(unknown.name)}: isn't a log in the study")
+      Refusal(refusal) =>
+        io.report(refusal.exit_code(), "cycleff: {system.unquoted_line(refusal.message())}")
       io.Error(error) => io.report(2, "cycleff: {error}")
     }
   }

@@ -294,6 +294,13 @@ fn Log.problem_at_end(self, all: [Step]) -> Problem? {
   }
 }
 
+// The damage in the log's lines so far, if any. Its end is judged only once they're all of it.
+fn Log.damage_in(self, so_far: Piece, is_whole: Bool) -> Damage? {
+  at_end = if is_whole { @problem_at_end(so_far.timeline.steps) } else { none }
+  problem = try (so_far.problem else at_end)
+  Damage { line: @header_line + so_far.lines, problem, columns: @format.columns }
+}
+
 // The memory that a piece is read in. It's handed on to a later piece, since allocating it each
 // time scatters the heap, and doubles its size.
 data Scratch { text: List<u8>, samples: Samples }
@@ -416,6 +423,26 @@ pub data DamagedLog { log: Size, damage: Damage }
 // What the finished logs came to, and the pieces so far of the next one.
 data Progress<T> { finished: List<T>, unfinished: Piece }
 
+// Adds the piece that the next job read, and finishes its log if that was the last piece.
+fn Progress.add(
+  edit self,
+  all: [Log],
+  job: Job,
+  piece: Piece,
+  summarize: fn(Size, edit Timeline) -> T,
+) {
+  log = all[job.log]
+  is_whole = job.to == log.source.size
+  @unfinished.append(piece)
+  if log.damage_in(@unfinished, is_whole) is some(damage) {
+    fail DamagedLog { log: job.log, damage }
+  }
+
+  if is_whole {
+    @finished.push(@unfinished.finish((edit timeline) => summarize(job.log, edit timeline)))
+  }
+}
+
 // Returns what `summarize` makes of each log's position and steps, which it may keep, or fails for
 // the first bad log. The cores go straight on from one log to the next.
 pub fn read_all<T: Copy + Owned>(
@@ -431,28 +458,7 @@ pub fn read_all<T: Copy + Owned>(
       :in_order,
       Progress<T> { finished: [], unfinished: Piece { thresholds } },
       job => (job, all[job.log].piece(job.from, job.to, thresholds, sizes.chunk)),
-      (edit progress, take done) => {
-        job = done.0
-        progress.unfinished.append(done.1)
-        is_last = job.to == all[job.log].source.size
-        at_end = if is_last {
-          all[job.log].problem_at_end(progress.unfinished.timeline.steps)
-        } else {
-          none
-        }
-
-        if (progress.unfinished.problem else at_end) is some(problem) {
-          line = all[job.log].header_line + progress.unfinished.lines
-          damage = Damage { line, problem, columns: all[job.log].format.columns }
-          fail DamagedLog { log: job.log, damage }
-        }
-
-        if is_last {
-          progress.finished.push(
-            progress.unfinished.finish((edit timeline) => summarize(job.log, edit timeline))
-          )
-        }
-      },
+      (edit progress, take done) => progress.add(all, done.0, done.1, summarize),
     ).finished
   }
 }

@@ -30,8 +30,7 @@ pub fn read_log(path: Path, name: Str, thresholds: Thresholds, described: [Forma
 }
 
 pub type Ignored =
-  | not_a_csv(name: Text)
-  | not_a_log(name: Text)  // said in place of that, once formats are described
+  | not_a_log(name: Text)
   | second_name(name: Text, first: Text)
   | same_contents(name: Text, first: Text)
   | excluded(name: Text)
@@ -74,7 +73,7 @@ pub fn read_study(
   members = folders.members_of(folder, described)
   exclusions = Exclusions { names: excluded, by_folder: folders.logs_named(members, excluded) }
   var study = Study {}, entries = List<Entry>()
-  study.list(folder, members, described, exclusions, edit entries) catch error {
+  study.list(folder, members, exclusions, edit entries) catch error {
     study.read_cells(entries, thresholds, protocol, described)
     fail error
   }
@@ -106,7 +105,6 @@ fn Study.list(
   edit self,
   folder: Path,
   members: [Member],
-  described: [Format],
   exclusions: Exclusions,
   edit entries: List<Entry>,
 ) {
@@ -122,7 +120,7 @@ fn Study.list(
 
   for at, member in members {
     listing = member.listing() else {
-      @ignored.push(other_file(member.name, described))
+      @ignored.push(:not_a_log(member.name))
       continue
     }
 
@@ -144,7 +142,7 @@ fn Study.list(
 
       name = file.name
       log_name = file.log_name else {
-        @ignored.push(other_file(name, described))
+        @ignored.push(:not_a_log(name))
         continue
       }
 
@@ -162,10 +160,6 @@ fn Study.list(
       }
     }
   }
-}
-
-fn other_file(name: Str, described: [Format]) -> Ignored {
-  if described.is_empty() { :not_a_csv(name) } else { :not_a_log(name) }
 }
 
 // A recipe's files so far. A link to a log, or a copy of one, would otherwise pass for a replicate

@@ -209,7 +209,7 @@ type Histories = List<History> where 2 <= it.size <= 9
 fn report_on_cells(excluded: Set<Text> = Set()) -> Text {
   study = read_study("study", thresholds, protocol, excluded: excluded)
   comparison = recipes.compare(study.recipes, none, Accuracy { gain: 1e-5, offset: 0.0 })
-  report.text(study.recipes, comparison, [], protocol)
+  report.text(study.recipes, comparison, [], protocol, has_formats: false)
 }
 
 test "excluding logs compares the rest just as moving them out does" (

@@ -10,10 +10,10 @@ import ./recipes
 import ./refusals { Refusal }
 import ./report
 
-fn rank(study: Study, protocol: Protocol, ranking: Ranking) -> Text {
+fn rank(study: Study, protocol: Protocol, ranking: Ranking, has_formats: Bool) -> Text {
   comparison = recipes.compare(study.recipes, ranking.through, ranking.accuracy())
   if comparison.first_over_100() is some(recipe) { fail Refusal.over_100(recipe) }
-  report.text(study.recipes, comparison, study.ignored, protocol)
+  report.text(study.recipes, comparison, study.ignored, protocol, has_formats)
 }
 
 fn run(given: Options) -> Text {
@@ -39,7 +39,7 @@ fn run(given: Options) -> Text {
         described,
         Set.of(ranking.exclude),
       )
-      rank(study, cycling.protocol(), ranking)
+      rank(study, cycling.protocol(), ranking, has_formats: not described.is_empty())
     }
   }
 }

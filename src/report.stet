@@ -9,7 +9,13 @@ import ./recipes { Comparison, Overlap, Recipe, Standing }
 // The cycles command lists them all.
 const max_cycles_listed = 5
 
-pub fn text(all: [Recipe], comparison: Comparison, ignored: [Ignored], protocol: Protocol) -> Text {
+pub fn text(
+  all: [Recipe],
+  comparison: Comparison,
+  ignored: [Ignored],
+  protocol: Protocol,
+  has_formats: Bool,
+) -> Text {
   // No report ranks a recipe that surely gave back more charge than it was given.
   proved require every standing in comparison.standings {
     not standing.figures.is_surely_over_100()
@@ -30,7 +36,7 @@ pub fn text(all: [Recipe], comparison: Comparison, ignored: [Ignored], protocol:
     sections.push("No recipe can be ranked.\n")
   }
 
-  notes = omissions(all, comparison, ignored, protocol)
+  notes = omissions(all, comparison, protocol) + ignored_files(ignored, has_formats)
   if not notes.is_empty() { sections.push("Left out\n{notes}") }
   sections.join("\n")
 }
@@ -118,12 +124,7 @@ fn conditioning_table(standings: [Standing]) -> Text {
   unicode.format_table(rows, [:left, :right, :right])
 }
 
-fn omissions(
-  all: [Recipe],
-  comparison: Comparison,
-  ignored: [Ignored],
-  protocol: Protocol,
-) -> Text {
+fn omissions(all: [Recipe], comparison: Comparison, protocol: Protocol) -> Text {
   var notes = comparison.overlap.map(overlap => unshared_cycles(overlap)) else ""
   for name in comparison.unranked {
     notes.add("{name}: has fewer than {recipes.min_cells} cells that can be compared\n")
@@ -140,10 +141,15 @@ fn omissions(
     for cell in recipe.cells { notes.add(interruptions(cell, protocol)) }
   }
 
+  notes
+}
+
+fn ignored_files(ignored: [Ignored], has_formats: Bool) -> Text {
+  a_log = if has_formats { "a log" } else { "a .csv file" }
+  var notes = ""
   for file in ignored {
     notes.add(match file {
-      :not_a_csv(name) => "{name}: isn't a .csv file in a recipe's folder\n"
-      :not_a_log(name) => "{name}: isn't a log in a recipe's folder\n"
+      :not_a_log(name) => "{name}: isn't {a_log} in a recipe's folder\n"
       :second_name(name, first) => "{name}: is the same file as {first}\n"
       :same_contents(name, first) => "{name}: has the same contents as {first}\n"
       :excluded(name) => "{name}: was excluded\n"

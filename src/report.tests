@@ -10,7 +10,8 @@ fn pair(name: Str, loss: F64) -> Recipe {
 }
 
 fn report_on(all: [Recipe]) -> Text {
-  text(all, recipes.compare(all, none, Accuracy { gain: 3e-4, offset: 0.0 }), [], bench.protocol)
+  comparison = recipes.compare(all, none, Accuracy { gain: 3e-4, offset: 0.0 })
+  text(all, comparison, [], bench.protocol, has_formats: false)
 }
 
 test "a chain of ties is one rank, and the pairs that can be told apart are named" {

@@ -1,14 +1,14 @@
 // Finds and reads the logs that the user named.
 import io
 import ./cells { Cell }
-import ./copies { Originals }
 import ./cycles { Protocol }
-import ./folders { FileId, Listed, LogName, Member }
+import ./folders { FileId, Listed, Member }
 import ./formats { Format }
 import ./links
 import ./logs
 import ./recipes { Recipe }
 import ./refusals { Refusal }
+import ./repeats { Repeat, Seen }
 import ./rows
 import ./steps { Thresholds, Timeline }
 
@@ -29,11 +29,7 @@ pub fn read_log(path: Path, name: Str, thresholds: Thresholds, described: [Forma
   }
 }
 
-pub type Ignored =
-  | not_a_log(name: Text)
-  | second_name(name: Text, first: Text)
-  | same_contents(name: Text, first: Text)
-  | excluded(name: Text)
+pub type Ignored = not_a_log(name: Text) | repeated(name: Text, Repeat) | excluded(name: Text)
 
 // What's ignored is listed, so that a misplaced log can't drop out of a ranking unnoticed.
 pub data Study { recipes: List<Recipe> = [], ignored: List<Ignored> = [] }
@@ -126,7 +122,7 @@ fn Study.list(
 
     recipe = @recipes.size
     @recipes.push(Recipe { name: member.name, cells: [] })
-    var seen = Seen {}
+    var seen = Seen.new()
     for log in exclusions.by_folder.get(listing.folder) else [] {
       if links.leads_out(folder, member.path, log.file_name) { continue }
       seen.add_excluded("{member.path}/{log.file_name}", log.name)
@@ -154,66 +150,12 @@ fn Study.list(
       if links.leads_out(folder, member.path, file.file_name) { fail Refusal.outward_link(name) }
       path: Path = "{member.path}/{file.file_name}"
       if seen.add(path, name, log_name) is some(repeat) {
-        @ignored.push(repeat)
+        @ignored.push(:repeated(name, repeat))
       } else {
         entries.push(Entry { path, name, recipe })
       }
     }
   }
-}
-
-// A recipe's files so far. A link to a log, or a copy of one, would otherwise pass for a replicate
-// that agrees perfectly, and shrink the recipe's scatter.
-type Seen {
-  files: Map<FileId, SeenFile> = Map(),
-  originals: Originals<FileId> = Originals.new(),
-  by_stem: Map<Text, List<Namesake>> = Map(),
-}
-
-// `original` is the first file that has these bytes, which may be this one.
-data SeenFile { first_name: Text, original: FileId }
-data Namesake { name: Text, extension: Text, original: FileId }
-
-// Says which earlier file this one repeats, if any. What's missing, or isn't a file, is reported
-// when it's opened as a log. It fails for what may be an earlier cell, in another format.
-fn Seen.add(edit self, path: Path, name: Str, log_name: LogName) -> Ignored? {
-  claim if succeeds { result is not some(:excluded(_)) }
-
-  stat = try io.stat(path)
-  if stat.kind != :file { return none }
-  (original, repeat) = @add_file(path, name, stat)
-
-  extension = log_name.extension
-  edit namesakes = @by_stem.get_or_insert(log_name.stem, [])
-  for earlier in namesakes {
-    if earlier.extension != extension and earlier.original != original {
-      fail Refusal.may_be_same_cell(name, earlier.name)
-    }
-  }
-
-  namesakes.push(Namesake { name, extension, original })
-  repeat
-}
-
-// The excluded logs are added first, so that no link or copy can stand in for one, even under an
-// earlier name.
-fn Seen.add_excluded(edit self, path: Path, name: Str) {
-  // A loop of links is :invalid. Like a broken link, it has no bytes to repeat.
-  found = io.stat(path) catch io.Error { reason: :invalid, .. } { return }
-  if found is some(stat) and stat.kind == :file { _ = @add_file(path, name, stat) }
-}
-
-// Returns the first file that has this one's bytes, and how this one repeats another, if it does.
-fn Seen.add_file(edit self, path: Path, name: Str, stat: io.Stat) -> (FileId, Ignored?) {
-  id = FileId.of(stat)
-  if @files.get(id) is some(known) {
-    return (known.original, :second_name(name, known.first_name))
-  }
-
-  original = @originals.add(path, id, stat.size) else id
-  @files[id] = SeenFile { first_name: name, original }
-  if original == id { return (id, none) }
-  (original, :same_contents(name, @files[original].first_name))
 }
 
 // Reads the first log, together with as many of the next as it can open. One that won't open comes

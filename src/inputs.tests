@@ -250,6 +250,6 @@ test "wherever the disk fails, an excluded log is listed and its copy isn't a ce
   simulate(() => {
     study = read_study("study", thresholds, protocol, [], excluded) catch io.Error(_) { return }
     expect study.recipes.map(recipe => recipe.cells.size) == [2, 1]
-    expect study.ignored == [:same_contents("a/0.csv", "a/3.csv"), :excluded("a/3.csv")]
+    expect study.ignored == [:repeated("a/0.csv", :same_contents("a/3.csv")), :excluded("a/3.csv")]
   })
 }

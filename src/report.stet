@@ -150,8 +150,8 @@ fn ignored_files(ignored: [Ignored], has_formats: Bool) -> Text {
   for file in ignored {
     notes.add(match file {
       :not_a_log(name) => "{name}: isn't {a_log} in a recipe's folder\n"
-      :second_name(name, first) => "{name}: is the same file as {first}\n"
-      :same_contents(name, first) => "{name}: has the same contents as {first}\n"
+      :repeated(name, :same_file(first)) => "{name}: is the same file as {first}\n"
+      :repeated(name, :same_contents(first)) => "{name}: has the same contents as {first}\n"
       :excluded(name) => "{name}: was excluded\n"
     })
   }

@@ -34,12 +34,23 @@ pub data Member { name: Text, path: Path, contents: Contents }
 // A failure is kept for its turn, since the first thing that's wrong, by name, is reported.
 pub type Contents = recipe(Listing) | not_a_folder | outward_link | unreadable(io.Error)
 
-// In order of name, as each recipe's files are.
-pub fn members_of(study: Path, described: [Format]) -> List<Member> {
-  visible_names(study).map(name => {
+// The members are in order of name, as each recipe's files are. A link can give one folder two
+// names, so `by_folder` has the positions of all the members that name each.
+pub data StudyFolder { path: Path, members: List<Member>, by_folder: Map<FileId, List<Size>> }
+
+pub fn list(study: Path, described: [Format]) -> StudyFolder {
+  var members = List<Member>(), by_folder = Map<FileId, List<Size>>()
+  for at, name in visible_names(study) {
     contents = contents_of(study, name, described) catch error { Contents.unreadable(error) }
-    Member { name: printf.replace_control_chars(name), path: "{study}/{name}", contents }
-  })
+    if contents is :recipe(listing) { by_folder.get_or_insert(listing.folder, []).push(at) }
+    members.push(Member {
+      name: printf.replace_control_chars(name),
+      path: "{study}/{name}",
+      contents,
+    })
+  }
+
+  StudyFolder { path: study, members, by_folder }
 }
 
 fn contents_of(study: Path, name: Str, described: [Format]) -> Contents {
@@ -71,35 +82,6 @@ pub spec fn Listed.is_log(self, name: Text) -> Bool { @name == name and @log_nam
 
 pub spec fn Member.has_log(self, name: Text) -> Bool {
   @contents is :recipe(listing) and listing.files.any(file => file.is_log(name))
-}
-
-// Returns the logs that have these names, by their folders, and fails for the first name that isn't
-// a log's. If one is in a recipe that couldn't be listed, it fails with the reason for that.
-pub fn logs_named(members: [Member], names: Set<Text>) -> Map<FileId, List<Listed>> {
-  claim if succeeds {
-    every name in names { members.any(member => member.has_log(name)) }
-  }
-
-  var by_folder = Map<FileId, List<Listed>>(), found = Set<Text>()
-  for member in members {
-    listed = member.listing() catch error {
-      if names.any(name => name.starts_with("{member.name}/")) { fail error }
-      continue
-    }
-
-    listing = listed else continue
-    for file in listing.files {
-      if file.log_name is none or not names.has(file.name) { continue }
-      by_folder.get_or_insert(listing.folder, []).push(file)
-      found.add(file.name)
-    }
-  }
-
-  for name in names {
-    if not found.has(name) { fail Refusal.no_such_log(name) }
-  }
-
-  by_folder
 }
 
 fn visible_names(folder: Path) -> List<Text> {

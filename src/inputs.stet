@@ -2,7 +2,8 @@
 import io
 import ./cells { Cell }
 import ./cycles { Protocol }
-import ./folders { FileId, Listed, Member }
+import ./exclusions
+import ./folders { StudyFolder }
 import ./formats { Format }
 import ./links
 import ./logs
@@ -37,9 +38,6 @@ pub data Study { recipes: List<Recipe> = [], ignored: List<Ignored> = [] }
 // A log that was found, and the position of its recipe.
 data Entry { path: Path, name: Text, recipe: Size }
 
-// A link can give one folder two names, and so put an excluded log in a second recipe.
-data Exclusions { names: Set<Text>, by_folder: Map<FileId, List<Listed>> }
-
 // Reads every FOLDER/RECIPE/CELL.csv, and those with a format's extension, but for the logs that
 // are excluded. Their names are checked first. If several other things are wrong, it reports the
 // first by name.
@@ -66,10 +64,10 @@ pub fn read_study(
     }
   }
 
-  members = folders.members_of(folder, described)
-  exclusions = Exclusions { names: excluded, by_folder: folders.logs_named(members, excluded) }
+  listed = folders.list(folder, described)
+  exclusions.check_names(listed.members, excluded)
   var study = Study {}, entries = List<Entry>()
-  study.list(folder, members, exclusions, edit entries) catch error {
+  study.list(listed, excluded, edit entries) catch error {
     study.read_cells(entries, thresholds, protocol, described)
     fail error
   }
@@ -97,24 +95,20 @@ fn Study.read_cells(
 }
 
 // Adds the recipes in the folder, with no cells yet.
-fn Study.list(
-  edit self,
-  folder: Path,
-  members: [Member],
-  exclusions: Exclusions,
-  edit entries: List<Entry>,
-) {
+fn Study.list(edit self, folder: StudyFolder, excluded: Set<Text>, edit entries: List<Entry>) {
   proved require entries.is_empty() and @ignored.is_empty()
-  claim every entry in entries { not exclusions.names.has(entry.name) }
+  claim every entry in entries { not excluded.has(entry.name) }
   claim every file in @ignored {
-    if file is :excluded(name) { exclusions.names.has(name) }
+    if file is :excluded(name) { excluded.has(name) }
   }
 
-  claim every name in exclusions.names {
-    if succeeds and members.any(member => member.has_log(name)) { @ignored.has(:excluded(name)) }
+  claim every name in excluded {
+    if succeeds and folder.members.any(member => member.has_log(name)) {
+      @ignored.has(:excluded(name))
+    }
   }
 
-  for at, member in members {
+  for at, member in folder.members {
     listing = member.listing() else {
       @ignored.push(:not_a_log(member.name))
       continue
@@ -123,14 +117,14 @@ fn Study.list(
     recipe = @recipes.size
     @recipes.push(Recipe { name: member.name, cells: [] })
     var seen = Seen.new()
-    for log in exclusions.by_folder.get(listing.folder) else [] {
-      if links.leads_out(folder, member.path, log.file_name) { continue }
+    for log in exclusions.logs_in(folder, listing.folder, excluded) {
+      if links.leads_out(folder.path, member.path, log.file_name) { continue }
       seen.add_excluded("{member.path}/{log.file_name}", log.name)
     }
 
     for place, file in listing.files {
-      invariant every log in exclusions.names {
-        if members[..at].any(done => done.has_log(log))
+      invariant every log in excluded {
+        if folder.members[..at].any(done => done.has_log(log))
             or listing.files[..place].any(done => done.is_log(log)) {
           @ignored.has(:excluded(log))
         }
@@ -142,12 +136,15 @@ fn Study.list(
         continue
       }
 
-      if exclusions.names.has(name) {
+      if excluded.has(name) {
         @ignored.push(:excluded(name))
         continue
       }
 
-      if links.leads_out(folder, member.path, file.file_name) { fail Refusal.outward_link(name) }
+      if links.leads_out(folder.path, member.path, file.file_name) {
+        fail Refusal.outward_link(name)
+      }
+
       path: Path = "{member.path}/{file.file_name}"
       if seen.add(path, name, log_name) is some(repeat) {
         @ignored.push(:repeated(name, repeat))

@@ -1,15 +1,14 @@
-// Finds and reads the logs that the user named.
+// Reads the formats file, the log or the study that the user named.
 import io
 import ./cells { Cell }
 import ./cycles { Protocol }
 import ./exclusions
-import ./folders { StudyFolder }
+import ./folders
 import ./formats { Format }
-import ./links
 import ./logs
 import ./recipes { Recipe }
 import ./refusals { Refusal }
-import ./repeats { Repeat, Seen }
+import ./rosters { Entry, Ignored, Roster }
 import ./rows
 import ./steps { Thresholds, Timeline }
 
@@ -30,13 +29,8 @@ pub fn read_log(path: Path, name: Str, thresholds: Thresholds, described: [Forma
   }
 }
 
-pub type Ignored = not_a_log(name: Text) | repeated(name: Text, Repeat) | excluded(name: Text)
-
 // What's ignored is listed, so that a misplaced log can't drop out of a ranking unnoticed.
 pub data Study { recipes: List<Recipe> = [], ignored: List<Ignored> = [] }
-
-// A log that was found, and the position of its recipe.
-data Entry { path: Path, name: Text, recipe: Size }
 
 // Reads every FOLDER/RECIPE/CELL.csv, and those with a format's extension, but for the logs that
 // are excluded. Their names are checked first. If several other things are wrong, it reports the
@@ -49,8 +43,8 @@ pub fn read_study(
   excluded: Set<Text> = Set(),
 ) -> Study {
   // No excluded log is read as a cell.
-  claim before Study.read_cells(_, chosen, _, _, _) {
-    every entry in chosen { not excluded.has(entry.name) }
+  claim before read_recipes(chosen, _, _, _) {
+    every entry in chosen.entries { not excluded.has(entry.name) }
   }
 
   // Every excluded log is listed as that, and nothing else is.
@@ -66,93 +60,33 @@ pub fn read_study(
 
   listed = folders.list(folder, described)
   exclusions.check_names(listed.members, excluded)
-  var study = Study {}, entries = List<Entry>()
-  study.list(listed, excluded, edit entries) catch error {
-    study.read_cells(entries, thresholds, protocol, described)
-    fail error
+  roster = Roster.of(listed, excluded)
+
+  // The roster's logs come before its obstacle by name, so damage in one of them is reported first.
+  recipes = read_recipes(roster, thresholds, protocol, described)
+  match roster.obstacle {
+    some(:refused(refusal)) => fail refusal
+    some(:unreadable(error)) => fail error
+    none if roster.entries.is_empty() and excluded.is_empty() => fail Refusal.no_logs
+    none => Study { recipes, ignored: take roster.ignored }
   }
-
-  if entries.is_empty() and excluded.is_empty() { fail Refusal.no_logs }
-
-  study.read_cells(entries, thresholds, protocol, described)
-  study
 }
 
-fn Study.read_cells(
-  edit self,
-  entries: [Entry],
+fn read_recipes(
+  roster: Roster,
   thresholds: Thresholds,
   protocol: Protocol,
   described: [Format],
-) {
-  var done: Size = 0
-  while done < entries.size {
-    for cell in take read_some(entries[done..], thresholds, protocol, described) {
-      @recipes[entries[done].recipe].cells.push(cell)
+) -> List<Recipe> {
+  var recipes = roster.recipes.map(name => Recipe { name, cells: [] }), done: Size = 0
+  while done < roster.entries.size {
+    for cell in take read_some(roster.entries[done..], thresholds, protocol, described) {
+      recipes[roster.entries[done].recipe].cells.push(cell)
       done += 1
     }
   }
-}
 
-// Adds the recipes in the folder, with no cells yet.
-fn Study.list(edit self, folder: StudyFolder, excluded: Set<Text>, edit entries: List<Entry>) {
-  proved require entries.is_empty() and @ignored.is_empty()
-  claim every entry in entries { not excluded.has(entry.name) }
-  claim every file in @ignored {
-    if file is :excluded(name) { excluded.has(name) }
-  }
-
-  claim every name in excluded {
-    if succeeds and folder.members.any(member => member.has_log(name)) {
-      @ignored.has(:excluded(name))
-    }
-  }
-
-  for at, member in folder.members {
-    listing = member.listing() else {
-      @ignored.push(:not_a_log(member.name))
-      continue
-    }
-
-    recipe = @recipes.size
-    @recipes.push(Recipe { name: member.name, cells: [] })
-    var seen = Seen.new()
-    for log in exclusions.logs_in(folder, listing.folder, excluded) {
-      if links.leads_out(folder.path, member.path, log.file_name) { continue }
-      seen.add_excluded("{member.path}/{log.file_name}", log.name)
-    }
-
-    for place, file in listing.files {
-      invariant every log in excluded {
-        if folder.members[..at].any(done => done.has_log(log))
-            or listing.files[..place].any(done => done.is_log(log)) {
-          @ignored.has(:excluded(log))
-        }
-      }
-
-      name = file.name
-      log_name = file.log_name else {
-        @ignored.push(:not_a_log(name))
-        continue
-      }
-
-      if excluded.has(name) {
-        @ignored.push(:excluded(name))
-        continue
-      }
-
-      if links.leads_out(folder.path, member.path, file.file_name) {
-        fail Refusal.outward_link(name)
-      }
-
-      path: Path = "{member.path}/{file.file_name}"
-      if seen.add(path, name, log_name) is some(repeat) {
-        @ignored.push(:repeated(name, repeat))
-      } else {
-        entries.push(Entry { path, name, recipe })
-      }
-    }
-  }
+  recipes
 }
 
 // Reads the first log, together with as many of the next as it can open. One that won't open comes

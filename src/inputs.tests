@@ -2,6 +2,7 @@ import file_details
 import system { FakeDisk }
 import ./balances { Accuracy }
 import ./bench
+import ./links
 import ./report
 
 with Fs, Disk, FileInfo, FileControl = FakeDisk.new()

@@ -39,8 +39,7 @@ pub fn Seen.add(edit self, path: Path, name: Str, log_name: LogName) -> Repeat? 
   repeat
 }
 
-// The excluded logs are added first, so that no link or copy can stand in for one, even under an
-// earlier name.
+// An excluded log can be repeated, but it isn't a cell, so its name clashes with none.
 pub fn Seen.add_excluded(edit self, path: Path, name: Str) {
   // A loop of links is :invalid. Like a broken link, it has no bytes to repeat.
   found = io.stat(path) catch io.Error { reason: :invalid, .. } { return }

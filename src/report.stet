@@ -3,8 +3,8 @@ import unicode
 import ./cells { Cell }
 import ./cycles { Interruption, Protocol }
 import ./exports { milli_hours }
-import ./inputs { Ignored }
 import ./recipes { Comparison, Overlap, Recipe, Standing }
+import ./rosters { Ignored }
 
 // The cycles command lists them all.
 const max_cycles_listed = 5

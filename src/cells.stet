@@ -1,6 +1,7 @@
 // Sorts one cell's cycles by what they may be used for, and summarizes its normal use.
 import ./balances { Accuracy, Balance }
 import ./cycles { Cycle, Protocol }
+import ./cycles/definitions
 import ./statistics
 import ./steps { Step }
 
@@ -31,7 +32,7 @@ pub spec fn is_in_order(measured: [Measured]) -> Bool {
 pub fn Cell.of(name: Str, all: [Step], protocol: Protocol) -> Cell {
   // What's kept for ranking is complete, and comes after conditioning.
   claim every kept in result.normal {
-    cycles.is_complete(all, kept.cycle.from, kept.cycle.to, protocol)
+    definitions.is_complete(all, kept.cycle.from, kept.cycle.to, protocol)
       and kept.cycle.status == :normal
       and kept.cycle.number > protocol.conditioning
   }
@@ -41,9 +42,9 @@ pub fn Cell.of(name: Str, all: [Step], protocol: Protocol) -> Cell {
     every step in all[kept.cycle.from..kept.cycle.to] {
       match (step.kind, protocol.taper, protocol.discharge_taper) {
         (:charge, some(amperes), _) =>
-          step.end.current <= amperes and cycles.ends_within(step, amperes)
+          step.end.current <= amperes and definitions.has_tapered(step, amperes)
         (:discharge, _, some(amperes)) =>
-          step.end.current >= -amperes and cycles.ends_within(step, amperes)
+          step.end.current >= -amperes and definitions.has_tapered(step, amperes)
         else => true
       }
     }

@@ -2,7 +2,8 @@
 //
 // A cycle runs from a charge, through a discharge, up to the next charge. Steps before the first
 // charge are in no cycle. A moment's reversal of the current counts as neither of them.
-import ./samples { are_apart, are_near, is_change_of_rate, least_distance }
+import ./cycles/definitions
+import ./samples { is_change_of_rate, least_distance }
 import ./steps { Kind, Step }
 
 pub type CycleCount = Int where it >= 1
@@ -67,40 +68,13 @@ fn is_empty_after(earlier: [Step], protocol: Protocol) -> Bool {
   latest.kind == :discharge and protocol.ends_empty(latest)
 }
 
-// A charge or a discharge that's brief, moves no more than half as much as the largest in its log,
-// ends away from its own cutoff, and lies between two steps of the opposite kind, rests aside.
-pub spec fn is_reversal(all: [Step], at: Int, protocol: Protocol) -> Bool {
-  step = all.get(at) else return false
-  cutoff = if step.kind == :charge { protocol.upper } else { protocol.lower }
-  before = all[..at].last_where(other => other.kind != :rest) else return false
-  after = all[at + 1..].first_where(other => other.kind != :rest) else return false
-  (before.kind, step.kind, after.kind) is (:charge, :discharge, :charge)
-      | (:discharge, :charge, :discharge)
-    and not are_apart(step.start.time, step.end.time, protocol.max_gap)
-    and are_apart(cutoff, step.end.voltage, protocol.margin)
-    and some_step_moves(all, 2.0 * step.flow.charge.value().abs())
-}
-
-// A charge or a discharge moves at least this many coulombs.
-pub spec fn some_step_moves(all: [Step], coulombs: F64) -> Bool {
-  any step in all {
-    step.kind is :charge | :discharge and coulombs <= step.flow.charge.value().abs()
-  }
-}
-
-spec fn is_largest(all: [Step], largest: F64) -> Bool {
-  every coulombs: F64 {
-    if coulombs >= 0.0 { (coulombs <= largest) == some_step_moves(all, coulombs) }
-  }
-}
-
 // The most coulombs that a charge or a discharge moves.
 fn largest_step(all: [Step]) -> F64 {
-  claim is_largest(all, result)
+  claim definitions.is_largest(all, result)
 
   var largest = -F64.infinity()
   for at, step in all {
-    invariant is_largest(all[..at], largest) and not largest.is_nan()
+    invariant definitions.is_largest(all[..at], largest) and not largest.is_nan()
 
     moved = step.flow.charge.value().abs()
     if step.kind is :charge | :discharge and moved > largest { largest = moved }
@@ -111,9 +85,9 @@ fn largest_step(all: [Step]) -> F64 {
 
 fn reverses(all: [Step], at: Size, largest: F64, protocol: Protocol) -> Bool {
   require at < all.size
-  proved require is_largest(all, largest)
-  claim result == is_reversal(all, at, protocol)
-  claim if is_major(all, at, all[at].kind) { not result }
+  proved require definitions.is_largest(all, largest)
+  claim result == definitions.is_reversal(all, at, protocol)
+  claim if definitions.is_major(all, at, all[at].kind) { not result }
 
   step = all[at]
   (cutoff, opposite) = match step.kind {
@@ -129,49 +103,6 @@ fn reverses(all: [Step], at: Size, largest: F64, protocol: Protocol) -> Bool {
     and all[at + 1..].first_where(other => other.kind != :rest)?.kind == opposite
 }
 
-// What a cycle that may be ranked has been through, in the words of README.md.
-pub spec fn is_complete(all: [Step], from: Int, to: Int, protocol: Protocol) -> Bool {
-  0 <= from < to <= all.size
-    and all[from].kind == :charge
-    and all[from..to].count(step => step.kind == :charge) == 1
-    and all[from..to].count(step => step.kind == :discharge) == 1
-    and every step in all[from..to] { ends_as_planned(step, protocol) and not is_idle(step) }
-    and (to < all.size or all[to - 1].kind == :rest)
-    and if all[..from].last_where(step => step.kind != :rest) is some(before) {
-      before.kind == :discharge and ends_as_planned(before, protocol)
-    } else {
-      true
-    }
-}
-
-pub spec fn ends_as_planned(step: Step, protocol: Protocol) -> Bool {
-  (volts, margin) = (step.end.voltage, protocol.margin)
-  match step.kind {
-    :rest => true
-    :gap => false
-    :discharge =>
-      are_near(protocol.lower, volts, margin) and ends_within(step, protocol.discharge_taper)
-    :charge => are_near(protocol.upper, volts, margin) and ends_within(step, protocol.taper)
-  }
-}
-
-// The step's last sample is within the taper, if there is one. So is the one before it, if the two
-// are a change of rate, and no more than a second apart.
-pub spec fn ends_within(step: Step, taper: F64?) -> Bool {
-  amperes = taper else return true
-  (before, last) = (step.before_end.current, step.end.current)
-  larger = if before.abs() > last.abs() { before.abs() } else { last.abs() }
-  is_sudden = (before > 0.0) == (last > 0.0)
-    and are_apart(before, last, 0.25 * larger)
-    and are_near(step.before_end.time, step.end.time, 1.0)
-  last.abs() <= amperes and if is_sudden { before.abs() <= amperes } else { true }
-}
-
-// A charge or a discharge that moved less than one electron.
-pub spec fn is_idle(step: Step) -> Bool {
-  step.kind != :rest and step.flow.charge.value().abs() < 1.6e-19
-}
-
 fn interruption(
   all: [Step],
   from: Size,
@@ -180,8 +111,8 @@ fn interruption(
   protocol: Protocol,
 ) -> Interruption? {
   require from < to <= all.size
-  proved require all[from].kind == :charge and is_largest(all, largest)
-  claim (result is none) == is_complete(all, from, to, protocol)
+  proved require all[from].kind == :charge and definitions.is_largest(all, largest)
+  claim (result is none) == definitions.is_complete(all, from, to, protocol)
 
   own = all[from..to]
   charges = own.count(step => step.kind == :charge)
@@ -206,19 +137,14 @@ fn interruption(
   none
 }
 
-// The step is of this kind, and isn't a reversal.
-pub spec fn counts_as(all: [Step], at: Int, kind: Kind, protocol: Protocol) -> Bool {
-  0 <= at < all.size and all[at].kind == kind and not is_reversal(all, at, protocol)
-}
-
 // Returns the first step that counts as this kind at `from` or later, or the number of steps if
 // there's none.
 fn next_of(all: [Step], kind: Kind, from: Size, largest: F64, protocol: Protocol) -> Size {
   require from <= all.size
-  proved require is_largest(all, largest)
+  proved require definitions.is_largest(all, largest)
   claim from <= result <= all.size
-  claim result == all.size or counts_as(all, result, kind, protocol)
-  claim every at in from..result { not counts_as(all, at, kind, protocol) }
+  claim result == all.size or definitions.counts_as(all, result, kind, protocol)
+  claim every at in from..result { not definitions.counts_as(all, at, kind, protocol) }
 
   for at in from..all.size {
     if all[at].kind == kind and not reverses(all, at, largest, protocol) { return at }
@@ -227,36 +153,14 @@ fn next_of(all: [Step], kind: Kind, from: Size, largest: F64, protocol: Protocol
   all.size
 }
 
-// The steps `from..to` run from a charge, through a discharge, up to the next charge, reversals
-// aside. The log's end may cut that short.
-pub spec fn is_one_cycle(all: [Step], from: Int, to: Int, protocol: Protocol) -> Bool {
-  0 <= from < to <= all.size
-    and counts_as(all, from, :charge, protocol)
-    and (every later in from..to {
-      every earlier in from..later {
-        not (counts_as(all, earlier, :discharge, protocol)
-          and counts_as(all, later, :charge, protocol))
-      }
-    })
-    and (to == all.size
-      or (counts_as(all, to, :charge, protocol)
-        and any at in from..to { counts_as(all, at, :discharge, protocol) }))
-}
-
-// The step is of this kind, and moves over half as much as any charge or discharge in its log.
-pub spec fn is_major(all: [Step], at: Int, kind: Kind) -> Bool {
-  0 <= at < all.size and all[at].kind == kind and every other in all {
-    if other.kind is :charge | :discharge {
-      2.0 * all[at].flow.charge.value().abs() > other.flow.charge.value().abs()
-    }
-  }
-}
-
 pub fn find(all: [Step], protocol: Protocol) -> List<Cycle> {
   // The cycles run end to end, from the first charge to the last step, and no two share a step.
-  claim every cycle in result { is_one_cycle(all, cycle.from, cycle.to, protocol) }
+  claim every cycle in result {
+    definitions.is_one_cycle(all, cycle.from, cycle.to, protocol)
+  }
+
   claim every at in 0..(result.first()?.from else all.size) {
-    not counts_as(all, at, :charge, protocol)
+    not definitions.counts_as(all, at, :charge, protocol)
   }
 
   claim every at in 1..result.size { result[at - 1].to == result[at].from }
@@ -269,24 +173,29 @@ pub fn find(all: [Step], protocol: Protocol) -> List<Cycle> {
 
   // However brief they are, and wherever they end, no major charge is missed or shares a cycle with
   // a major discharge before it.
-  claim every at in 0..(result.first()?.from else all.size) { not is_major(all, at, :charge) }
+  claim every at in 0..(result.first()?.from else all.size) {
+    not definitions.is_major(all, at, :charge)
+  }
+
   claim every cycle in result {
     every later in cycle.from..cycle.to {
       every earlier in cycle.from..later {
-        not (is_major(all, earlier, :discharge) and is_major(all, later, :charge))
+        not (definitions.is_major(all, earlier, :discharge)
+          and definitions.is_major(all, later, :charge))
       }
     }
   }
 
   // A cycle is called interrupted exactly when it isn't complete.
   claim every cycle in result {
-    (cycle.status is not :interrupted(_)) == is_complete(all, cycle.from, cycle.to, protocol)
+    (cycle.status is not :interrupted(_))
+      == definitions.is_complete(all, cycle.from, cycle.to, protocol)
   }
 
   // A cycle with a reversal in it is always interrupted.
   claim every cycle in result {
     every at in cycle.from..cycle.to {
-      if is_reversal(all, at, protocol) { cycle.status is :interrupted(_) }
+      if definitions.is_reversal(all, at, protocol) { cycle.status is :interrupted(_) }
     }
   }
 
@@ -315,7 +224,7 @@ pub fn find(all: [Step], protocol: Protocol) -> List<Cycle> {
       == min(found.count(cycle => cycle.status is not :interrupted(_)), protocol.conditioning)
     invariant if found.last() is some(last) { last.to == from }
     invariant every at in 0..(found.first()?.from else from) {
-      not counts_as(all, at, :charge, protocol)
+      not definitions.counts_as(all, at, :charge, protocol)
     }
 
     discharge = next_of(all, :discharge, from + 1, largest, protocol)

@@ -3,8 +3,10 @@
 // A cycle runs from a charge, through a discharge, up to the next charge. Steps before the first
 // charge are in no cycle. A moment's reversal of the current counts as neither of them.
 import ./cycles/definitions
-import ./samples { is_change_of_rate, least_distance }
-import ./steps { Kind, Step }
+import ./cycles/holds
+import ./cycles/reversals { StepFinder }
+import ./samples { least_distance }
+import ./steps { Step }
 
 pub type CycleCount = Int where it >= 1
 
@@ -37,29 +39,12 @@ pub data Cycle { number: Size, from: Size, to: Size, status: Status }
 // In coulombs. Less than this is no charge at all, and dividing by it could overflow.
 const one_electron = 1.6e-19
 
-// A hold's current falls slowly, so a change of rate within this many seconds is it shutting off.
-const max_shut_off_seconds = 1.0
-
-// The step's last sample may have caught the current on its way to 0.
-fn ends_in_shut_off(step: Step) -> Bool {
-  (before, last) = (step.before_end, step.end)
-  (before.current > 0.0) == (last.current > 0.0)
-    and is_change_of_rate(before.current, last.current)
-    and least_distance(before.time, last.time) <= max_shut_off_seconds
-}
-
-fn has_tapered(step: Step, taper: F64?) -> Bool {
-  amperes = taper else return true
-  step.end.current.abs() <= amperes
-    and (step.before_end.current.abs() <= amperes or not ends_in_shut_off(step))
-}
-
 fn Protocol.ends_full(self, step: Step) -> Bool {
-  least_distance(@upper, step.end.voltage) <= @margin and has_tapered(step, @taper)
+  least_distance(@upper, step.end.voltage) <= @margin and holds.has_tapered(step, @taper)
 }
 
 fn Protocol.ends_empty(self, step: Step) -> Bool {
-  least_distance(@lower, step.end.voltage) <= @margin and has_tapered(step, @discharge_taper)
+  least_distance(@lower, step.end.voltage) <= @margin and holds.has_tapered(step, @discharge_taper)
 }
 
 // A cell is empty if it's fresh, or has only rested since a full discharge.
@@ -68,57 +53,23 @@ fn is_empty_after(earlier: [Step], protocol: Protocol) -> Bool {
   latest.kind == :discharge and protocol.ends_empty(latest)
 }
 
-// The most coulombs that a charge or a discharge moves.
-fn largest_step(all: [Step]) -> F64 {
-  claim definitions.is_largest(all, result)
-
-  var largest = -F64.infinity()
-  for at, step in all {
-    invariant definitions.is_largest(all[..at], largest) and not largest.is_nan()
-
-    moved = step.flow.charge.value().abs()
-    if step.kind is :charge | :discharge and moved > largest { largest = moved }
-  }
-
-  largest
-}
-
-fn reverses(all: [Step], at: Size, largest: F64, protocol: Protocol) -> Bool {
-  require at < all.size
-  proved require definitions.is_largest(all, largest)
-  claim result == definitions.is_reversal(all, at, protocol)
-  claim if definitions.is_major(all, at, all[at].kind) { not result }
-
-  step = all[at]
-  (cutoff, opposite) = match step.kind {
-    :charge => (protocol.upper, Kind.discharge)
-    :discharge => (protocol.lower, Kind.charge)
-    :rest | :gap => return false
-  }
-
-  if least_distance(step.start.time, step.end.time) > protocol.max_gap { return false }
-  least_distance(cutoff, step.end.voltage) > protocol.margin
-    and 2.0 * step.flow.charge.value().abs() <= largest
-    and all[..at].last_where(other => other.kind != :rest)?.kind == opposite
-    and all[at + 1..].first_where(other => other.kind != :rest)?.kind == opposite
-}
-
 fn interruption(
   all: [Step],
   from: Size,
   to: Size,
-  largest: F64,
+  has_discharged: Bool,
   protocol: Protocol,
 ) -> Interruption? {
   require from < to <= all.size
-  proved require all[from].kind == :charge and definitions.is_largest(all, largest)
+  proved require all[from].kind == :charge
+  proved require has_discharged
+    == any at in from..to { definitions.counts_as(all, at, :discharge, protocol) }
   claim (result is none) == definitions.is_complete(all, from, to, protocol)
 
   own = all[from..to]
   charges = own.count(step => step.kind == :charge)
   discharges = own.count(step => step.kind == :discharge)
   if own.any(step => step.kind == :gap) { return :gap }
-  has_discharged = next_of(all, :discharge, from, largest, protocol) < to
   if not has_discharged or (to == all.size and all[to - 1].kind != :rest) { return :unfinished }
   if charges != 1 or discharges != 1 { return :paused }
   if not is_empty_after(all[..from], protocol) { return :unknown_start }
@@ -135,22 +86,6 @@ fn interruption(
   }
 
   none
-}
-
-// Returns the first step that counts as this kind at `from` or later, or the number of steps if
-// there's none.
-fn next_of(all: [Step], kind: Kind, from: Size, largest: F64, protocol: Protocol) -> Size {
-  require from <= all.size
-  proved require definitions.is_largest(all, largest)
-  claim from <= result <= all.size
-  claim result == all.size or definitions.counts_as(all, result, kind, protocol)
-  claim every at in from..result { not definitions.counts_as(all, at, kind, protocol) }
-
-  for at in from..all.size {
-    if all[at].kind == kind and not reverses(all, at, largest, protocol) { return at }
-  }
-
-  all.size
 }
 
 pub fn find(all: [Step], protocol: Protocol) -> List<Cycle> {
@@ -215,9 +150,9 @@ pub fn find(all: [Step], protocol: Protocol) -> List<Cycle> {
     }
   }
 
-  largest = largest_step(all)
+  finder = StepFinder.of(all, protocol)
   var found = List<Cycle>(), conditioned: Size = 0
-  var from = next_of(all, :charge, 0, largest, protocol)
+  var from = finder.next(:charge, 0)
   while from < all.size {
     invariant conditioned == found.count(cycle => cycle.status == :conditioning)
     invariant conditioned
@@ -227,9 +162,10 @@ pub fn find(all: [Step], protocol: Protocol) -> List<Cycle> {
       not definitions.counts_as(all, at, :charge, protocol)
     }
 
-    discharge = next_of(all, :discharge, from + 1, largest, protocol)
-    to = next_of(all, :charge, discharge, largest, protocol)
-    status: Status = match interruption(all, from, to, largest, protocol) {
+    discharge = finder.next(:discharge, from + 1)
+    to = finder.next(:charge, discharge)
+    has_discharged = discharge < to
+    status: Status = match interruption(all, from, to, has_discharged, protocol) {
       some(reason) => :interrupted(reason)
       none => if conditioned < protocol.conditioning { :conditioning } else { :normal }
     }

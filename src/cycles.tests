@@ -1,5 +1,6 @@
 import ./integrals { Flow }
 import ./samples { Sample, Samples }
+import ./steps { Kind }
 
 const plan = Protocol {
   lower: 3.0,
@@ -217,7 +218,7 @@ test "the last sample decides alone, if it's over a second later or fell by a qu
   step.before_end.current = sign * F64(4 * quarter_na) / 1e9
   step.end.time = F64(Int(start_ms) + 1000 + excess_ms) / 1e3
   step.end.current = sign * F64(3 * quarter_na - excess_na) / 1e9
-  expect has_tapered(step, F64(3 * quarter_na) / 1e9) == (excess_ms == 1 or excess_na == 0)
+  expect holds.has_tapered(step, F64(3 * quarter_na) / 1e9) == (excess_ms == 1 or excess_na == 0)
 }
 
 test "a step of one sample isn't judged by the opposite current before it" {

@@ -39,7 +39,7 @@ pub fn of_cycle(all: [Step], cycle: Cycle) -> Balance {
   claim identical(result.charge_in, moved_by(all[cycle.from..cycle.to], :charge))
   claim identical(result.charge_out, moved_by(all[cycle.from..cycle.to], :discharge))
 
-  var balance = Balance {}, overstated = 0.0, understated = 0.0, resting = 0.0, jumps = 0.0
+  var balance = Balance {}, overstated = 0.0, understated = 0.0, resting = 0.0, rate_changes = 0.0
   for at in cycle.from..cycle.to {
     step = all[at]
     (charge, energy) = (step.flow.charge.value(), step.flow.energy.value())
@@ -60,7 +60,7 @@ pub fn of_cycle(all: [Step], cycle: Cycle) -> Balance {
         balance.active_seconds += step.seconds()
         overstated += counted_early
         understated += missed_late
-        jumps += step.flow.jump_error
+        rate_changes += step.flow.rate_change_error
       }
       :discharge => {
         balance.charge_out -= charge
@@ -68,10 +68,10 @@ pub fn of_cycle(all: [Step], cycle: Cycle) -> Balance {
         balance.active_seconds += step.seconds()
         understated += counted_early
         overstated += missed_late
-        jumps += step.flow.jump_error
+        rate_changes += step.flow.rate_change_error
 
         // One of the two can only make the discharge look larger, and the other only smaller.
-        balance.unplaced_out += max(counted_early, missed_late) + step.flow.jump_error
+        balance.unplaced_out += max(counted_early, missed_late) + step.flow.rate_change_error
       }
       // This may be the instrument's zero error, or a real current. The log can't say which.
       :rest => resting += charge.abs()
@@ -79,7 +79,7 @@ pub fn of_cycle(all: [Step], cycle: Cycle) -> Balance {
     }
   }
 
-  Balance { ..balance, unplaced: max(overstated, understated) + resting + jumps }
+  Balance { ..balance, unplaced: max(overstated, understated) + resting + rate_changes }
 }
 
 pub fn Balance.add(edit self, other: Balance) {

@@ -28,8 +28,8 @@ inline fn two_sum(a: F64, b: F64) -> (F64, F64) {
 pub data Flow {
   charge: Sum,
   energy: Sum,
-  // the most that `charge` is off by, where the current jumped between samples
-  jump_error: F64 = 0.0,
+  // the most that `charge` is off by, for not knowing when between samples its rate changed
+  rate_change_error: F64 = 0.0,
 }
 
 pub fn Flow.of(charge: F64, energy: F64) -> Flow {
@@ -39,7 +39,7 @@ pub fn Flow.of(charge: F64, energy: F64) -> Flow {
 pub fn Flow.merge(edit self, other: Flow) {
   @charge.merge(other.charge)
   @energy.merge(other.energy)
-  @jump_error += other.jump_error
+  @rate_change_error += other.rate_change_error
 }
 
 // Integrates from sample `first` to sample `last` by the trapezoid rule.
@@ -63,9 +63,9 @@ inline fn trapezoid(times: [F64], currents: [F64], voltages: [F64], at: Size) ->
   ((currents[at] + currents[at + 1]) * half_width, powers * half_width)
 }
 
-// A current that changes by over a quarter is taken to have jumped. The trapezoid puts that halfway
-// through the interval, so this is how far off its charge is if the jump came at either end.
-inline fn jump_error(times: [F64], currents: [F64], at: Size) -> F64 {
+// The trapezoid puts a change of rate halfway through its interval, so this is how far off its
+// charge is if the change came at either end.
+inline fn rate_change_error(times: [F64], currents: [F64], at: Size) -> F64 {
   require at + 1 < times.size, currents.size == times.size
 
   (before, after) = (currents[at], currents[at + 1])
@@ -79,7 +79,7 @@ simd fn sum_trapezoids(times: [F64], currents: [F64], voltages: [F64]) -> Flow {
 
   var charges = [0.0; lanes], charge_errors = [0.0; lanes]
   var energies = [0.0; lanes], energy_errors = [0.0; lanes]
-  var jump_errors = [0.0; lanes], at: Size = 0
+  var rate_change_errors = [0.0; lanes], at: Size = 0
   while at + lanes < times.size {
     for k in 0..lanes {
       (charge, energy) = trapezoid(times, currents, voltages, at + k)
@@ -89,7 +89,7 @@ simd fn sum_trapezoids(times: [F64], currents: [F64], voltages: [F64]) -> Flow {
       energies[k] = energy_sum
       charge_errors[k] += charge_lost
       energy_errors[k] += energy_lost
-      jump_errors[k] += jump_error(times, currents, at + k)
+      rate_change_errors[k] += rate_change_error(times, currents, at + k)
     }
 
     at += lanes
@@ -99,13 +99,13 @@ simd fn sum_trapezoids(times: [F64], currents: [F64], voltages: [F64]) -> Flow {
   for k in 0..lanes {
     flow.charge.merge(Sum { rounded: charges[k], error: charge_errors[k] })
     flow.energy.merge(Sum { rounded: energies[k], error: energy_errors[k] })
-    flow.jump_error += jump_errors[k]
+    flow.rate_change_error += rate_change_errors[k]
   }
 
   for rest in at..times.size - 1 {
     (charge, energy) = trapezoid(times, currents, voltages, rest)
     flow.merge(Flow.of(charge, energy))
-    flow.jump_error += jump_error(times, currents, rest)
+    flow.rate_change_error += rate_change_error(times, currents, rest)
   }
 
   flow

@@ -3,7 +3,7 @@ import cli
 import io
 import system
 import ./cycles { Protocol }
-import ./exports
+import ./csv_output
 import ./inputs { Study, read_log }
 import ./options { Options, Ranking }
 import ./recipes
@@ -25,11 +25,11 @@ fn run(given: Options) -> Text {
   match given.command {
     :steps(log, listing) => {
       timeline = read_log(log.path(), log.text(), given.thresholds(listing.max_gap), described)
-      exports.steps_csv(timeline.steps)
+      csv_output.of_steps(timeline.steps)
     }
     :cycles(log, cycling) => {
       timeline = read_log(log.path(), log.text(), given.thresholds(cycling.max_gap), described)
-      exports.cycles_csv(timeline.steps, cycling.protocol())
+      csv_output.of_cycles(timeline.steps, cycling.protocol())
     }
     :rank(folder, cycling, ranking) => {
       study = inputs.read_study(

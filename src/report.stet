@@ -2,7 +2,7 @@
 import unicode
 import ./cells { Cell }
 import ./cycles { Interruption, Protocol }
-import ./exports { milli_hours }
+import ./csv_output { milli_hours }
 import ./recipes { Comparison, Overlap, Recipe, Standing }
 import ./rosters { Ignored }
 

@@ -216,8 +216,8 @@ fn step_from(samples: Samples, first: Size, thresholds: Thresholds) -> Step {
   if thresholds.mode(start.current) == kind {
     step.flow = integrals.integrate(samples, first, step.last)
   } else {
-    // The current jumped. A trapezoid would mix in the last step's, and cancel charge with
-    // discharge.
+    // The tester switched. A trapezoid would mix in the last step's current, and cancel charge
+    // with discharge.
     step.switch_seconds = seconds
     step.flow = Flow.of(next.current * seconds, next.current * next.voltage * seconds)
     step.flow.merge(integrals.integrate(samples, first + 1, step.last))

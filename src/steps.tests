@@ -42,7 +42,7 @@ data PlainStep {
   charge: F64,
   energy: F64,
   switch_seconds: F64,
-  jump_error: F64 = 0.0,
+  rate_change_error: F64 = 0.0,
 }
 
 fn plain_mode(row: Sample) -> Kind {
@@ -77,7 +77,7 @@ fn plain_steps(rows: [Sample]) -> List<PlainStep> {
     step.energy += seconds * (from.current * from.voltage + after.current * after.voltage) / 2.0
     change = (after.current - from.current).abs()
     if change > max(from.current.abs(), after.current.abs()) / 4.0 {
-      step.jump_error += change / 2.0 * seconds
+      step.rate_change_error += change / 2.0 * seconds
     }
   }
 
@@ -92,7 +92,7 @@ fn Step.plain(self) -> PlainStep {
     charge: @flow.charge.value(),
     energy: @flow.energy.value(),
     switch_seconds: @switch_seconds,
-    jump_error: @flow.jump_error,
+    rate_change_error: @flow.rate_change_error,
   }
 }
 

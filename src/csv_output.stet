@@ -6,7 +6,7 @@ import ./steps { Step }
 // A milliampere-hour is 3.6 coulombs, and a milliwatt-hour is 3.6 joules.
 pub fn milli_hours(coulombs_or_joules: F64) -> F64 { coulombs_or_joules / 3.6 }
 
-pub fn steps_csv(all: [Step]) -> Text {
+pub fn of_steps(all: [Step]) -> Text {
   var csv = "step,kind,start_s,end_s,intervals,charge_mah,energy_mwh,end_a,end_v\n"
   for index, step in all {
     csv.add("{index + 1},{step.kind.name},{step.start.time},{step.end.time},")
@@ -18,7 +18,7 @@ pub fn steps_csv(all: [Step]) -> Text {
 }
 
 // An interrupted cycle has no loss or efficiency, so that a plot of them can't include it.
-pub fn cycles_csv(all: [Step], protocol: Protocol) -> Text {
+pub fn of_cycles(all: [Step], protocol: Protocol) -> Text {
   var csv = "cycle,status,interruption,start_s,in_mah,out_mah,in_mwh,out_mwh,loss_mah,efficiency\n"
   for cycle in cycles.find(all, protocol) {
     balance = balances.of_cycle(all, cycle)

@@ -12,7 +12,7 @@ part proofs/digits
 import masks
 import cpu/simd512
 import ./samples { Samples, is_reading }
-import ./units as scaling { Factor }
+import ./units { Column, Factor }
 
 pub const record_bytes = 64
 pub const max_digits = 16
@@ -37,8 +37,8 @@ const exact_integers: u64 = 1 << 53
 // Below this, even an integer that has no places is a reading.
 const small_integers: u64 = 1 << 49
 
-pub fn digits_end(reading: Int) -> Int { max_digits * (reading + 1) }
-pub fn exponent_start(reading: Int) -> Int { 3 * max_digits + 4 * reading }
+pub fn digits_end(column: Column) -> Int { max_digits * (Int(column) + 1) }
+pub fn exponent_start(column: Column) -> Int { 3 * max_digits + 4 * Int(column) }
 
 // What the digits don't say. Each reading has 16 bits, for its sign and the digits after its point,
 // as they'd be in amperes or volts.
@@ -46,10 +46,10 @@ pub type Form = u64
 
 const negative = 32
 
-pub fn form_of(reading: Int, places: Int, is_negative: Bool) -> Form {
-  require 0 <= reading < 3, 0 <= places < negative
+pub fn form_of(column: Column, places: Int, is_negative: Bool) -> Form {
+  require 0 <= places < negative
 
-  u64(places + if is_negative { negative } else { 0 }) << (16 * reading)
+  u64(places + if is_negative { negative } else { 0 }) << (16 * Int(column))
 }
 
 pub type RowCount = Int where 0 <= it <= batch_rows
@@ -83,9 +83,9 @@ pub fn Batch.write_to(self, edit out: Samples, at: Size) -> Bool {
             or is_row_in_range(times, currents, voltages, done)
         }
 
-        times[row] = @plain_reading(row, 0) else return false
-        currents[row] = @plain_reading(row, 1) else return false
-        voltages[row] = @plain_reading(row, 2) else return false
+        times[row] = @plain_reading(row, :time_s) else return false
+        currents[row] = @plain_reading(row, :current_a) else return false
+        voltages[row] = @plain_reading(row, :voltage_v) else return false
       }
     }
 
@@ -94,24 +94,24 @@ pub fn Batch.write_to(self, edit out: Samples, at: Size) -> Bool {
 }
 
 // The slow way, for any digits and any exponent.
-fn Batch.plain_reading(self, row: Size, reading: Size) -> F64? {
+fn Batch.plain_reading(self, row: Size, column: Column) -> F64? {
   claim if result is some(value) { value.abs() <= 1e15 }
 
   record = @records.chunk(row, record_bytes)
-  end = digits_end(reading)
+  end = digits_end(column)
   integer =
     eight_digits(record.load_le64(end - 16)) * 100_000_000 + eight_digits(record.load_le64(end - 8))
-  exponent = match eight_digits(u64(record.load_le32(exponent_start(reading))) << 32) {
+  exponent = match eight_digits(u64(record.load_le32(exponent_start(column))) << 32) {
     number if number < 1000 => number
     number if number >= minus_zero => minus_zero - number
     else => return none  // A comma lies between '+' and '-'.
   }
 
-  form = Int(u16.wrap(@forms[row] >> (16 * reading)))
+  form = Int(u16.wrap(@forms[row] >> (16 * Int(column))))
   power = exponent - form % negative
 
   // A ten goes into the power, or the product could overflow.
-  magnitude = if reading == 0 and @time_factor != 1 {
+  magnitude = if column == :time_s and @time_factor != 1 {
     F64.from_decimal(integer * (@time_factor / 10), power + 1)
   } else {
     F64.from_decimal(integer, power)
@@ -154,19 +154,19 @@ simd fn Batch.convert(self, edit times: [F64], edit currents: [F64], edit voltag
     if masks.bitmask_x32(k => changes[k] != 0) != 0 { scales = Scales.of(exponents, forms) }
 
     var all_bits = [u64(0); lanes]
-    for reading in 0..3 {
+    for position, column in Column.all {
       invariant are_settled(times, currents, voltages, first, doubts)
       invariant every k in 0..lanes {
         if all_bits[k] < scales.limit {
-          (reading < 1 or times[first + k].abs() <= 1e15)
-            and (reading < 2 or currents[first + k].abs() <= 1e15)
-            and (reading < 3 or voltages[first + k].abs() <= 1e15)
+          (position < 1 or times[first + k].abs() <= 1e15)
+            and (position < 2 or currents[first + k].abs() <= 1e15)
+            and (position < 3 or voltages[first + k].abs() <= 1e15)
         }
       }
 
-      integers = join_fours(quarters[reading])
+      integers = join_fours(quarters[position])
       spec bits_before = all_bits
-      (divisors, inverses) = (scales.divisors[reading], scales.inverses[reading])
+      (divisors, inverses) = (scales.divisors[position], scales.inverses[position])
       var values = [0.0; lanes]
       for k in 0..lanes {
         invariant every lane in 0..lanes { all_bits[lane] >= bits_before[lane] }
@@ -178,15 +178,20 @@ simd fn Batch.convert(self, edit times: [F64], edit currents: [F64], edit voltag
         all_bits[k] |= integers[k]
       }
 
-      if reading == 0 and @time_factor != 1 {
+      if column == :time_s and @time_factor != 1 {
         for k in 0..lanes {
           values[k] = scaled_quotient(F64(Int(integers[k])), factor, divisors[k], inverses[k])
           all_bits[k] |= if is_reading(values[k]) { 0 } else { exact_integers }
         }
       }
 
-      edit column = if reading == 0 { times } else if reading == 1 { currents } else { voltages }
-      for k in 0..lanes { column[first + k] = values[k] }
+      edit readings = match column {
+        :time_s => times
+        :current_a => currents
+        :voltage_v => voltages
+      }
+
+      for k in 0..lanes { readings[first + k] = values[k] }
     }
 
     var faults: u8 = 0
@@ -208,15 +213,15 @@ simd fn Batch.convert(self, edit times: [F64], edit currents: [F64], edit voltag
   doubts
 }
 
-// What to divide eight rows' integers by. That gives a reading, exactly, for any integer below
-// `limit`, which is 0 or a power of two.
+// What to divide eight rows' integers by, at each column's position in `Column.all`. That gives a
+// reading, exactly, for any integer below `limit`, which is 0 or a power of two.
 data Scales { divisors: [[F64; lanes]; 3], inverses: [[F64; lanes]; 3], limit: u64 }
 
 // A scale's low three bits pick a factor from the first table, and its next three from the second.
-const units = [1.0, 1e1, 1e2, 1e3, 1e4, 1e5, 1e6, 1e7]
-const eights = [1.0, 1e8, 1e16, 0.0, -1.0, -1e8, -1e16, 0.0]
-const inverse_units = [1.0, 1e-1, 1e-2, 1e-3, 1e-4, 1e-5, 1e-6, 1e-7]
-const inverse_eights = [1.0, 1e-8, 1e-16, 0.0, -1.0, -1e-8, -1e-16, 0.0]
+const low_powers = [1.0, 1e1, 1e2, 1e3, 1e4, 1e5, 1e6, 1e7]
+const high_powers = [1.0, 1e8, 1e16, 0.0, -1.0, -1e8, -1e16, 0.0]
+const low_inverses = [1.0, 1e-1, 1e-2, 1e-3, 1e-4, 1e-5, 1e-6, 1e-7]
+const high_inverses = [1.0, 1e-8, 1e-16, 0.0, -1.0, -1e-8, -1e-16, 0.0]
 
 // Each row has four exponents and four forms, and the last of each is unused.
 inline fn Scales.of(exponents: [i16; 32], forms: [u16; 32]) -> Scales {
@@ -245,30 +250,30 @@ inline fn Scales.of(exponents: [i16; 32], forms: [u16; 32]) -> Scales {
   }
 
   prove every k in 0..lanes {
-    every reading in 0..3 {
-      (words[k] >> (16 * reading)) & 31 == u64(scales[4 * k + reading] & 31)
+    every position in 0..Column.all.size {
+      (words[k] >> (16 * position)) & 31 == u64(scales[4 * k + position] & 31)
     }
   }
 
   var divisors = [[0.0; lanes]; 3], inverses = [[0.0; lanes]; 3]
-  for reading in 0..3 {
-    invariant every done in 0..reading {
+  for position in 0..Column.all.size {
+    invariant every done in 0..position {
       every lane in 0..lanes {
         is_scale(words[lane] >> (16 * done), divisors[done][lane], inverses[done][lane])
       }
     }
 
     for k in 0..lanes {
-      invariant every done in 0..reading + 1 {
-        every lane in 0..(if done < reading { lanes } else { k }) {
+      invariant every done in 0..position + 1 {
+        every lane in 0..(if done < position { lanes } else { k }) {
           is_scale(words[lane] >> (16 * done), divisors[done][lane], inverses[done][lane])
         }
       }
 
-      scale = words[k] >> (16 * reading)
+      scale = words[k] >> (16 * position)
       (low, high) = (Int(scale & 7), Int((scale >> 3) & 7))
-      divisors[reading][k] = units[low] * eights[high]
-      inverses[reading][k] = inverse_units[low] * inverse_eights[high]
+      divisors[position][k] = low_powers[low] * high_powers[high]
+      inverses[position][k] = low_inverses[low] * high_inverses[high]
       proof tables_are_safe(scale, low, high)
     }
   }
@@ -279,7 +284,7 @@ inline fn Scales.of(exponents: [i16; 32], forms: [u16; 32]) -> Scales {
 
   prove if not has_whole_number {
     every k in 0..lanes {
-      every reading in 0..3 { places[4 * k + reading] != 0 }
+      every position in 0..Column.all.size { places[4 * k + position] != 0 }
     }
   }
 

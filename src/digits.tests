@@ -12,26 +12,26 @@ fn Written.text(self) -> Text {
   "{sign}{@digits[..point]}.{@digits[point..]}e{@exponent}"
 }
 
-fn Batch.write(edit self, row: Size, reading: Size, number: Written) {
+fn Batch.write(edit self, row: Size, column: Column, number: Written) {
   edit record = @records.chunk(row, record_bytes)
   for at, digit in number.digits.bytes {
-    record[digits_end(reading) - number.digits.size + at] = digit - '0'
+    record[digits_end(column) - number.digits.size + at] = digit - '0'
   }
 
-  start = exponent_start(reading)
+  start = exponent_start(column)
   record[start] = number.exponent[0] - '+'
   for at in 1..number.exponent.size {
     record[start + 4 - number.exponent.size + at] = number.exponent[at] - '0'
   }
 
   @rows = row + 1
-  @forms[row] |= form_of(reading, number.places, number.is_negative)
+  @forms[row] |= form_of(column, number.places, number.is_negative)
 }
 
 // The numbers fill rows of three.
 fn expect_as_to_float(numbers: [Written]) {
   var batch = Batch {}, found = Samples.of([])
-  for at, number in numbers { batch.write(at / 3, at % 3, number) }
+  for at, number in numbers { batch.write(at / 3, Column.all[at % 3], number) }
   are_readings = numbers.all(number => is_reading(number.value() else F64.nan()))
   expect batch.write_to(edit found, 0) == are_readings
   if not are_readings { return }
@@ -44,7 +44,7 @@ fn expect_as_to_float(numbers: [Written]) {
 
 fn are_converted_in_lanes(numbers: [Written]) -> Bool {
   var batch = Batch {}, found = Samples.of([])
-  for at, number in numbers { batch.write(at / 3, at % 3, number) }
+  for at, number in numbers { batch.write(at / 3, Column.all[at % 3], number) }
   found.overwrite(0, batch_rows, (edit times, edit currents, edit voltages) => {
     batch.convert(edit times, edit currents, edit voltages) == 0
   })
@@ -175,9 +175,9 @@ fn expect_times_as_parsed(numbers: [Written], unit: TimeUnit) -> Bool {
 
   // A group is filled up, since a row with no places would send long integers the slow way.
   for row in 0..numbers.size.round_up(lanes) {
-    batch.write(row, 0, numbers[row % numbers.size])
-    for reading in 1..3 {
-      batch.write(row, reading, Written { digits: "15", places: 1 })
+    batch.write(row, :time_s, numbers[row % numbers.size])
+    for column in [Column.current_a, :voltage_v] {
+      batch.write(row, column, Written { digits: "15", places: 1 })
     }
   }
 

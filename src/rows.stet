@@ -137,11 +137,13 @@ pub fn Layout.is_sound(self, line: [u8]) -> Bool {
   true
 }
 
-// Returns 0 if a row's cell holds its time, 1 for its current and 2 for its voltage.
-pub fn Layout.reading_in(self, cell: Size) -> Int? {
+// Returns the column that a row's cell is in, if it's one of those that are read.
+pub fn Layout.column_of(self, cell: Size) -> Column? {
   claim (result is not none) == (cell == @time or cell == @current or cell == @voltage)
 
-  [@time, @current, @voltage].find(cell)
+  if cell == @time { return :time_s }
+  if cell == @current { return :current_a }
+  if cell == @voltage { :voltage_v } else { none }
 }
 
 // Whether the byte at `at` is in a cell that holds a reading.

@@ -66,9 +66,9 @@ fn Shape.of(line: [u8], layout: Layout) -> Shape? {
     (shape.lowest[at], shape.span[at]) = if byte > ',' { (',' + 1, 254 - ',') } else { (byte, 0) }
     if byte == '"' { is_quoted = not is_quoted }
     if (byte == ',' and not is_quoted) or at == newline {
-      if layout.reading_in(cell) is some(reading) {
-        scale = try layout.units.scale(Column.all[reading])
-        if not shape.place(reading, scale, line, start, at) { return none }
+      if layout.column_of(cell) is some(column) {
+        scale = try layout.units.scale(column)
+        if not shape.place(column, scale, line, start, at) { return none }
       }
 
       (cell, start) = (cell + 1, at + 1)
@@ -79,7 +79,7 @@ fn Shape.of(line: [u8], layout: Layout) -> Shape? {
 }
 
 // Describes the cell `line[from..to]`, which holds a number. It returns false if that's too long.
-fn Shape.place(edit self, reading: Int, scale: Scale, line: [u8], from: Size, to: Size) -> Bool {
+fn Shape.place(edit self, column: Column, scale: Scale, line: [u8], from: Size, to: Size) -> Bool {
   require from <= to < line.size <= max_line_bytes
   claim @size == old @size and @model == old @model
   claim every at in 0..max_line_bytes {
@@ -98,13 +98,13 @@ fn Shape.place(edit self, reading: Int, scale: Scale, line: [u8], from: Size, to
 
   letter = from + (line[from..to].find_where(byte => byte is 'e' | 'E') else to - from)
   fraction = line[from..letter].cut('.').1
-  if not @aim(line, from, letter, digits.digits_end(reading), digits.max_digits) { return false }
+  if not @aim(line, from, letter, digits.digits_end(column), digits.max_digits) { return false }
   places = fraction?.count(byte => byte.is_digit()) else 0
   is_negative = line[from..letter].has('-') != scale.is_negated
-  @form |= digits.form_of(reading, places + scale.places, is_negative)
+  @form |= digits.form_of(column, places + scale.places, is_negative)
   if letter == to { return true }
 
-  sign = digits.exponent_start(reading)
+  sign = digits.exponent_start(column)
   if letter + 1 < to and line[letter + 1] is '+' | '-' {
     (@lowest[letter + 1], @span[letter + 1]) = ('+', '-' - '+')
     @sources[sign] = u8(letter + 1)

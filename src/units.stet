@@ -26,6 +26,7 @@ pub table VoltageUnit | symbol: Str | places: Places {
 
 pub type Sign = positive | negative
 
+// The records in digits.stet hold them in this order.
 pub type Column = time_s | current_a | voltage_v
 
 pub data Units {

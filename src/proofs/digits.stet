@@ -24,9 +24,9 @@ spec fn are_settled(
 // Dividing any integer that's below the limit gives a reading.
 spec fn Scales.are_safe(self) -> Bool {
   (@limit == 0 or @limit == small_integers or @limit == exact_integers)
-    and (@limit == 0 or every reading in 0..3 {
+    and (@limit == 0 or every position in 0..Column.all.size {
       every k in 0..lanes {
-        is_safe(@divisors[reading][k], @inverses[reading][k], @limit)
+        is_safe(@divisors[position][k], @inverses[position][k], @limit)
       }
     })
 }
@@ -47,7 +47,11 @@ spec fn is_scale(scale: u64, divisor: F64, inverse: F64) -> Bool {
 
 proof fn tables_are_safe(scale: u64, low: Int, high: Int) {
   require low == scale & 7, high == (scale >> 3) & 7
-  claim is_scale(scale, units[low] * eights[high], inverse_units[low] * inverse_eights[high]) by {
+  claim is_scale(
+    scale,
+    low_powers[low] * high_powers[high],
+    low_inverses[low] * high_inverses[high],
+  ) by {
     prove scale & 31 == 8 * (high % 4) + low by bits
     cases low
     cases high

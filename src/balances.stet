@@ -2,15 +2,17 @@
 import ./cycles { Cycle }
 import ./steps { Kind, Step }
 
-// Charges are in coulombs and energies in joules. Charges are never negative.
+// Charges and errors are in coulombs, and energies in joules. Charges are never negative.
 pub data Balance {
   charge_in: F64 = 0.0,
   charge_out: F64 = 0.0,
   energy_in: F64 = 0.0,
   energy_out: F64 = 0.0,
   active_seconds: F64 = 0.0,  // spent charging or discharging
-  unplaced: F64 = 0.0,        // the most by which the loss could be off, even with perfect readings
-  unplaced_out: F64 = 0.0,    // the same for `charge_out`, leaving rests aside
+  // the most by which the loss could be off, even with perfect readings
+  error_for_efficiency: F64 = 0.0,
+  // the same for `charge_out`, leaving rests aside
+  error_for_fade: F64 = 0.0,
 }
 
 // The most by which the tester's current readings can be off.
@@ -39,47 +41,81 @@ pub fn of_cycle(all: [Step], cycle: Cycle) -> Balance {
   claim identical(result.charge_in, moved_by(all[cycle.from..cycle.to], :charge))
   claim identical(result.charge_out, moved_by(all[cycle.from..cycle.to], :discharge))
 
-  var balance = Balance {}, overstated = 0.0, understated = 0.0, resting = 0.0, rate_changes = 0.0
-  for at in cycle.from..cycle.to {
-    step = all[at]
+  var balance = Balance {
+    error_for_efficiency: error_for_efficiency(all, cycle),
+    error_for_fade: error_for_fade(all, cycle),
+  }
+
+  for step in all[cycle.from..cycle.to] {
     (charge, energy) = (step.flow.charge.value(), step.flow.energy.value())
-
-    // A step is counted from the sample before it to its own last one. It may really have begun as
-    // late as its first sample, and ended as late as the next step's.
-    counted_early = step.switch_seconds * step.first_current.abs()
-    missed_late = if all.get(at + 1) is some(next) {
-      next.switch_seconds * step.end.current.abs()
-    } else {
-      0.0
-    }
-
     match step.kind {
       :charge => {
         balance.charge_in += charge
         balance.energy_in += energy
         balance.active_seconds += step.seconds()
-        overstated += counted_early
-        understated += missed_late
-        rate_changes += step.flow.rate_change_error
       }
       :discharge => {
         balance.charge_out -= charge
         balance.energy_out -= energy
         balance.active_seconds += step.seconds()
+      }
+      :rest | :gap => {}
+    }
+  }
+
+  balance
+}
+
+// A step is counted from the sample before it to its own last one. It may really have begun as late
+// as its first sample, and ended as late as the next step's. Returns the most coulombs that it may
+// have been given at its start, and the most that it may have missed at its end.
+fn timing_errors(all: [Step], at: Size) -> (F64, F64) {
+  step = all[at]
+  missed_late = if all.get(at + 1) is some(next) {
+    next.switch_seconds * step.end.current.abs()
+  } else {
+    0.0
+  }
+
+  (step.switch_seconds * step.first_current.abs(), missed_late)
+}
+
+fn error_for_efficiency(all: [Step], cycle: Cycle) -> F64 {
+  var overstated = 0.0, understated = 0.0, resting = 0.0, rate_changes = 0.0
+  for at in cycle.from..cycle.to {
+    step = all[at]
+    (counted_early, missed_late) = timing_errors(all, at)
+    match step.kind {
+      :charge => {
+        overstated += counted_early
+        understated += missed_late
+        rate_changes += step.flow.rate_change_error
+      }
+      :discharge => {
         understated += counted_early
         overstated += missed_late
         rate_changes += step.flow.rate_change_error
-
-        // One of the two can only make the discharge look larger, and the other only smaller.
-        balance.unplaced_out += max(counted_early, missed_late) + step.flow.rate_change_error
       }
       // This may be the instrument's zero error, or a real current. The log can't say which.
-      :rest => resting += charge.abs()
+      :rest => resting += step.flow.charge.value().abs()
       :gap => {}
     }
   }
 
-  Balance { ..balance, unplaced: max(overstated, understated) + resting + rate_changes }
+  max(overstated, understated) + resting + rate_changes
+}
+
+fn error_for_fade(all: [Step], cycle: Cycle) -> F64 {
+  var coulombs = 0.0
+  for at in cycle.from..cycle.to {
+    if all[at].kind != :discharge { continue }
+
+    // One of the two can only make the discharge look larger, and the other only smaller.
+    (counted_early, missed_late) = timing_errors(all, at)
+    coulombs += max(counted_early, missed_late) + all[at].flow.rate_change_error
+  }
+
+  coulombs
 }
 
 pub fn Balance.add(edit self, other: Balance) {
@@ -88,8 +124,8 @@ pub fn Balance.add(edit self, other: Balance) {
   @energy_in += other.energy_in
   @energy_out += other.energy_out
   @active_seconds += other.active_seconds
-  @unplaced += other.unplaced
-  @unplaced_out += other.unplaced_out
+  @error_for_efficiency += other.error_for_efficiency
+  @error_for_fade += other.error_for_fade
 }
 
 pub fn Balance.loss(self) -> F64 { @charge_in - @charge_out }
@@ -101,7 +137,8 @@ pub fn Balance.efficiency(self) -> F64 { @charge_out / @charge_in }
 // direction and low in the other, and an offset makes a charge look larger just as it makes a
 // discharge look smaller, so none of these errors is assumed to cancel.
 pub fn Balance.efficiency_limit(self, accuracy: Accuracy) -> F64 {
-  coulombs =
-    accuracy.gain * (@charge_in + @charge_out) + accuracy.offset * @active_seconds + @unplaced
+  coulombs = accuracy.gain * (@charge_in + @charge_out)
+    + accuracy.offset * @active_seconds
+    + @error_for_efficiency
   coulombs / @charge_in * max(@efficiency(), 1.0)
 }

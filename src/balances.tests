@@ -9,7 +9,7 @@ fn balance_of(rows: [(F64, F64)]) -> Balance {
   of_cycle(all, Cycle { number: 1, from: 0, to: all.size, status: :normal })
 }
 
-test "a log with both sides of each switch leaves nothing unplaced" {
+test "a log with both sides of each switch has no error of its own" {
   balance = balance_of([(0.0, 2.0), (50.0, 2.0), (50.0, -1.0), (149.0, -1.0), (149.0, 0.0)])
   expect balance == Balance {
     charge_in: 100.0,
@@ -25,30 +25,33 @@ test "a log with both sides of each switch leaves nothing unplaced" {
   expect balance.efficiency_limit(Accuracy { gain: 0.0, offset: 0.01 }).is_near(0.0149, 1e-12)
 }
 
-test "current during a rest is unplaced, and isn't in the totals" {
+test "current during a rest counts as an error, and isn't in the totals" {
   balance = balance_of([(0.0, 1.0), (8.0, 1.0), (8.0, -0.125), (24.0, -0.125)])
-  expect (balance.charge_in, balance.charge_out, balance.unplaced) == (8.0, 0.0, 2.0)
+  expect (balance.charge_in, balance.charge_out, balance.error_for_efficiency) == (8.0, 0.0, 2.0)
 }
 
 test "a change of current adds nothing in a rest, at a switch or across a gap" {
-  expect balance_of([(0.0, 1.0), (8.0, 1.0), (8.0, -0.125), (24.0, 0.125)]).unplaced == 0.0
-  expect balance_of([(0.0, 0.125), (2.0, 1.0), (8.0, 1.0)]).unplaced == 2.0
-  expect balance_of([(0.0, 1.0), (8.0, 1.0), (2e6, 0.5), (3e6, 0.5)]).unplaced == 0.0
+  expect balance_of([(0.0, 1.0), (8.0, 1.0), (8.0, -0.125), (24.0, 0.125)]).error_for_efficiency
+    == 0.0
+  expect balance_of([(0.0, 0.125), (2.0, 1.0), (8.0, 1.0)]).error_for_efficiency == 2.0
+  expect balance_of([(0.0, 1.0), (8.0, 1.0), (2e6, 0.5), (3e6, 0.5)]).error_for_efficiency == 0.0
 }
 
 test "a discharge is unsure by the larger of its two ends, and by its changes of rate" {
   (last_wait, expected) = each((2.0, 4.0 + 3.0), (10.0, 5.0 + 3.0))
   charge = [(0.0, 0.0), (20.0, 2.0), (30.0, 1.0), (50.0, 0.125), (90.0, 0.125)]
   discharge = [(94.0, -1.0), (100.0, -1.0), (112.0, -0.5), (112.0 + last_wait, 0.125)]
-  expect balance_of(charge[..] + discharge).unplaced_out == expected
+  expect balance_of(charge[..] + discharge).error_for_fade == expected
 }
 
-test "a change of rate is unplaced just when it's over a quarter as it's written" (drawn_ma: u16) {
+test "a change of rate adds an error just when it's over a quarter as it's written" (
+  drawn_ma: u16,
+) {
   (quarter_na, excess_na, sign) = (1_000_000 * (50 + Int(drawn_ma)), each(0, 1), each(1.0, -1.0))
   var before = sign * F64(4 * quarter_na) / 1e9
   var after = sign * F64(3 * quarter_na - excess_na) / 1e9
   if each(false, true) { swap(edit before, edit after) }
-  expect balance_of([(0.0, before), (8.0, after)]).unplaced
+  expect balance_of([(0.0, before), (8.0, after)]).error_for_efficiency
     == 4.0 * (after - before).abs() * F64(excess_na)
 }
 

@@ -151,14 +151,14 @@ pub spec fn Summary.is_from(self, counted: [Measured], accuracy: Accuracy) -> Bo
   whole = total_of(counted)
   numbers = counted.map(kept => F64(kept.cycle.number))
   capacities = counted.map(kept => kept.balance.charge_out)
-  unplaced = counted.map(kept => kept.balance.unplaced_out)
+  errors_for_fade = counted.map(kept => kept.balance.error_for_fade)
   counted.size >= 2
     and @cycles == counted.map(kept => kept.cycle.number)
     and identical(@efficiency, whole.charge_out / whole.charge_in)
     and identical(@efficiency_limit, whole.efficiency_limit(accuracy))
     and identical(@capacity, statistics.mean(capacities))
     and identical(@fade, -statistics.slope(numbers, capacities) / capacities[0])
-    and identical(@fade_limit, statistics.slope_limit(numbers, unplaced) / capacities[0])
+    and identical(@fade_limit, statistics.slope_limit(numbers, errors_for_fade) / capacities[0])
 }
 
 pub spec fn Cell.numbered(self, numbers: [Int]) -> [Measured] {
@@ -175,8 +175,8 @@ pub spec fn total_of(measured: [Measured]) -> Balance {
     energy_in: before.energy_in + own.energy_in,
     energy_out: before.energy_out + own.energy_out,
     active_seconds: before.active_seconds + own.active_seconds,
-    unplaced: before.unplaced + own.unplaced,
-    unplaced_out: before.unplaced_out + own.unplaced_out,
+    error_for_efficiency: before.error_for_efficiency + own.error_for_efficiency,
+    error_for_fade: before.error_for_fade + own.error_for_fade,
   }
 }
 
@@ -206,7 +206,7 @@ pub fn Cell.summary(self, chosen: [Size], accuracy: Accuracy) -> Summary {
   proof picked_in_order(@normal, counted, chosen)
   numbers = counted.map(kept => F64(kept.cycle.number))
   capacities = counted.map(kept => kept.balance.charge_out)
-  unplaced = counted.map(kept => kept.balance.unplaced_out)
+  errors_for_fade = counted.map(kept => kept.balance.error_for_fade)
   whole = total(counted)
   summary = Summary {
     cycles: counted.map(kept => kept.cycle.number),
@@ -214,7 +214,7 @@ pub fn Cell.summary(self, chosen: [Size], accuracy: Accuracy) -> Summary {
     efficiency_limit: whole.efficiency_limit(accuracy),
     capacity: statistics.mean(capacities),
     fade: -statistics.slope(numbers, capacities) / capacities[0],
-    fade_limit: statistics.slope_limit(numbers, unplaced) / capacities[0],
+    fade_limit: statistics.slope_limit(numbers, errors_for_fade) / capacities[0],
     first_efficiency: @conditioning
       .first_where(kept => kept.cycle.number == 1)?.balance
       .efficiency(),

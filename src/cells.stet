@@ -196,10 +196,6 @@ pub fn Cell.summary(self, chosen: [Size], accuracy: Accuracy) -> Summary {
   }
 
   claim result.cycles == chosen
-  claim every number in result.cycles {
-    any kept in @normal { kept.cycle.number == number }
-  }
-
   claim result.is_from(@numbered(chosen), accuracy)
 
   counted = chosen.map(number => copy (@normal_cycle(number) else panic("the cycle isn't normal")))

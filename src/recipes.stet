@@ -16,11 +16,6 @@ pub data Standing { rank: Int, figures: Figures }
 // Returns the recipes from the most efficient down.
 fn standings_of(measured: [Figures]) -> List<Standing> {
   claim is_permutation(result.map(standing => standing.figures), measured)
-  claim result.size == measured.size
-  claim every standing in result {
-    any figures in measured { identical(standing.figures, figures) }
-  }
-
   claim every a in result {
     every b in result {
       if a.rank < b.rank { a.figures.is_surely_above(b.figures) }

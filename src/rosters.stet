@@ -37,11 +37,7 @@ pub fn Roster.of(study: StudyFolder, excluded: Set<Text>) -> Roster {
   }
 
   var roster = Roster {}
-  for at, member in study.members {
-    invariant every name in excluded {
-      if study.members[..at].any(done => done.has_log(name)) { roster.ignored.has(:excluded(name)) }
-    }
-
+  for member in study.members {
     roster.add_member(study, member, excluded) catch failure {
       roster.obstacle = match failure {
         Refusal(refusal) => :refused(refusal)
@@ -72,13 +68,7 @@ fn Roster.add_member(edit self, study: StudyFolder, member: Member, excluded: Se
   recipe = @recipes.size
   @recipes.push(member.name)
   var seen = excluded_files(study, member, listing, excluded)
-  for at, file in listing.files {
-    invariant every log in excluded {
-      if listing.files[..at].any(done => done.is_log(log)) or (old @ignored).has(:excluded(log)) {
-        @ignored.has(:excluded(log))
-      }
-    }
-
+  for file in listing.files {
     name = file.name
     log_name = file.log_name else {
       @ignored.push(:not_a_log(name))

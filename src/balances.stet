@@ -41,12 +41,20 @@ pub fn of_cycle(all: [Step], cycle: Cycle) -> Balance {
   claim identical(result.charge_in, moved_by(all[cycle.from..cycle.to], :charge))
   claim identical(result.charge_out, moved_by(all[cycle.from..cycle.to], :discharge))
 
-  var balance = Balance {
+  Balance {
+    ..totals(all[cycle.from..cycle.to]),
     error_for_efficiency: error_for_efficiency(all, cycle),
     error_for_fade: error_for_fade(all, cycle),
   }
+}
 
-  for step in all[cycle.from..cycle.to] {
+// What went in and came out in these steps. The errors are left at 0.
+pub fn totals(own: [Step]) -> Balance {
+  claim identical(result.charge_in, moved_by(own, :charge))
+  claim identical(result.charge_out, moved_by(own, :discharge))
+
+  var balance = Balance {}
+  for step in own {
     (charge, energy) = (step.flow.charge.value(), step.flow.energy.value())
     match step.kind {
       :charge => {

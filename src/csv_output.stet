@@ -21,7 +21,7 @@ pub fn of_steps(all: [Step]) -> Text {
 pub fn of_cycles(all: [Step], protocol: Protocol) -> Text {
   var csv = "cycle,status,interruption,start_s,in_mah,out_mah,in_mwh,out_mwh,loss_mah,efficiency\n"
   for cycle in cycles.find(all, protocol) {
-    balance = balances.of_cycle(all, cycle)
+    balance = balances.totals(all[cycle.from..cycle.to])
     verdict = "{milli_hours(balance.loss())},{balance.efficiency()}"
     (status, result) = match cycle.status {
       :normal => ("normal,", verdict)

@@ -2,8 +2,8 @@
 import cli
 import io
 import system
-import ./cycles { Protocol }
 import ./csv_output
+import ./cycles { Protocol }
 import ./inputs { Study, read_log }
 import ./options { Options, Ranking }
 import ./recipes

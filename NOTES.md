@@ -61,6 +61,7 @@ None.
 - An excluded log is read only if another in its recipe has its size, to tell whether that's a copy. If it can't be read then, `rank` exits with 2.
 
 ### The report
+- Two recipes are tied even if their ranges only touch.
 - The default last cycle is the earliest cell's end that lets the most recipes be ranked, so just the earliest if none lets any. A cell sets no end unless it and another of its recipe each have two normal cycles.
 - A recipe's first efficiency is the mean over its cells whose cycle 1 is complete.
 - If cycles up to the last are normal in some compared cells but not all, "Left out" begins with `all cells: cycles 2, 3: not normal in every cell compared`. If there are cells to compare but fewer than two cycles count, it begins with `all cells: they share fewer than 2 normal cycles`. A list of cycles names five at most.

@@ -1,8 +1,16 @@
 # cycleff
 
-Integrates battery tester logs into per-cycle charge losses, and ranks electrolyte recipes by coulombic efficiency, but only where the instruments can tell them apart.
+cycleff tells a battery team which electrolyte recipe loses the least charge. It reads the logs from a battery tester, and works out each cell's *coulombic efficiency*, which is the charge that the cell gave back over the charge that was put in. Then it ranks the recipes, and calls them tied wherever the instruments can't tell them apart.
 
-## Try it
+## A first ranking
+
+A *log* is a CSV file of one cell's time, current and voltage. A positive current charges the cell.
+
+    time_s,current_a,voltage_v
+    0.000,0.000999924,3.00000
+    4.977,0.000999862,3.07947
+
+A *study* is a folder that has a folder of logs for each recipe, as in `FOLDER/RECIPE/CELL.csv`. These commands build the program, write a made-up study and rank it:
 
     stet build -o tmp/cycleff
     python3 examples/make_study.py tmp/study
@@ -19,37 +27,42 @@ The report begins like this. It goes on to capacity fade, the conditioning cycle
 
     Tied at rank 2: vc-2, fec-2
 
-Two more commands print one log's cycles or steps as CSV. Each command has a `--help`.
+Here vc-2-dtd-1 is best. In each cycle it loses 609 parts per million of its charge, give or take 161. That uncertainty is the *scatter* among its cells plus the most that the *tester* could be off by. The ranges of vc-2 and fec-2 overlap, so they're tied.
 
-    tmp/cycleff cycles tmp/study/vc-2/b.csv --lower 3 --upper 4.2 --max-gap 10
-    tmp/cycleff steps tmp/study/vc-2/b.csv
+## Ranking your own cells
 
-It exits with 1 for a damaged log, a folder with no logs, two logs that may be one cell or a recipe that's over 100% efficient, 2 for a wrong option, an `--exclude` that names no log, a mistake in a formats file, a file that can't be read or a link out of its folder, and 3 if output was lost.
+Each recipe needs at least two cells, and by default each cell needs five complete cycles: three for conditioning, and two to compare. A log's header names the three columns above, in any order and among any others. The log should begin with a fresh cell that charges first, and its time can't go backward. Read the [limits](#limits) before you rely on a result.
 
-## What to give it
-
-`rank` reads `FOLDER/RECIPE/CELL.csv`. Each file is one cell, unless it's a link to an earlier log in its recipe, by name, or has the same bytes as one. Then it's listed as left out. A copy that differs by even a byte, as one that was saved again or taken while the test ran may, still counts as a cell. A link that leads out of its folder isn't followed, and stops the command unless it's an excluded log.
-
-The program may not ask where its working folder is. That matters only if you name the study by a relative path that goes through a link, and it holds a link to a full path. Naming the study by its full path avoids both of these cases:
-- With `latest -> study` and `rank latest`, a link to `/elsewhere/latest/a/1.csv` is refused with 2, but with a message that's meant for programmers.
-- With `data -> /mnt/data` and `rank data/study`, a link to `$PWD/data/study/a/1.csv` is said to lead out, though it comes back.
-
-Without `--formats`, a log is a CSV file whose header names the columns `time_s`, `current_a` and `voltage_v`, in any order and among any others. A positive current charges the cell. The log should begin with a fresh cell, and its time can't go backward. A last line with no newline is read as it stands, so `1.0E-03` that was cut to `1.0` is read as 1.
-
-**Cells have to charge first.** A log can't show which way its cell cycles, so one that discharges first, as an anode half cell does, is caught only by a figure over 100%. If a recipe that would be ranked is over that by more than its uncertainty, `rank` prints no report, and names the first such recipe by name: `a: is over 100% efficient, so its cells may discharge first`. Any other cause of such a figure stops it too. A recipe whose range reaches down to 100% is ranked, whichever way its cells cycle, and `cycles` lists any efficiency.
+`rank` needs these options:
 
 | Option | Meaning |
 |-|-|
 | `--lower`, `--upper` | The cutoff voltages. A step has to end within `--margin` of its own, 0.01 V by default. |
+| `--max-gap` | The longest normal wait between samples, in seconds. Keep it tight, and shorter than any whole charge or discharge. |
+| `--gain-error`, `--offset-error` | The tester's current accuracy, in ppm of the reading and in amperes. A datasheet's "0.02% of full scale" on a 10 mA range is an offset of 2e-6. |
+
+The rest are optional:
+
+| Option | Meaning |
+|-|-|
 | `--taper` | The current that a charge's voltage hold ends at, or a little more. Give it if you use a hold, or one that was cut short will count as complete. |
 | `--discharge-taper` | The same for a hold at the end of a discharge, with no minus sign. A discharge that ends with a larger current is treated as one that missed `--lower`, so the next cycle is interrupted too. |
-| `--max-gap` | The longest normal wait between samples, in seconds. Keep it tight, since a shorter outage can't be seen, and shorter than any whole charge or discharge. |
-| `--gain-error`, `--offset-error` | The tester's current accuracy, in ppm of the reading and in amperes. A datasheet's "0.02% of full scale" on a 10 mA range is an offset of 2e-6. |
 | `--rest-current` | Up to this current either way, the cell is resting. It's 1e-6 A by default, and has to be above the tester's noise. |
 | `--conditioning` | How many complete cycles come before normal use, 3 by default. |
 | `--through` | The last cycle to compare. Efficiency climbs with age, so by default every cell stops where the shortest test does, or at a later test's end if that ranks more recipes. Cells that don't get this far are left out. |
 | `--exclude` | A log for `rank` to leave out, as below. It may be repeated. |
 | `--formats` | A file that describes testers' own exports, as below. |
+
+Two more commands print one log's cycles or steps as CSV. Each command has a `--help`.
+
+    tmp/cycleff cycles tmp/study/vc-2/b.csv --lower 3 --upper 4.2 --max-gap 10
+    tmp/cycleff steps tmp/study/vc-2/b.csv
+
+| Exit code | Cause |
+|-|-|
+| 1 | A log is damaged, the study has no logs, two logs may be one cell, or a recipe is over 100% efficient. |
+| 2 | An option is wrong, `--exclude` names no log, the formats file has a mistake, a file can't be read, or a link leads out of its folder. |
+| 3 | Some output was lost. |
 
 ## Excluding a cell
 
@@ -112,26 +125,19 @@ Blank lines, and those that begin with `#`, are passed over. A mistake is report
 
 **Studies.** `rank` takes `.csv` and every format's extension, in any case. Two logs in a recipe whose names differ only in their extensions stop it unless they have the same bytes or one is excluded, as in `a/1.txt: may be the same cell as a/1.csv`. One may be a rewritten log beside its export. That holds even if one is a link to a third log, or a copy of it.
 
-**Limits**
-- One accuracy covers all testers, so give the worst one's `--gain-error` and `--offset-error`.
-- Currents need signs. An export that has only their sizes, with the direction in another column, reads as if the current never turned.
-- One cell that's exported under two names, such as `1.csv` and `1-raw.txt`, counts twice. That makes its recipe look more certain than it is.
-
 ## How it decides
+
+**Cells.** Each log is one cell, unless it's a link to an earlier log in its recipe, by name, or has the same bytes as one. Then it's listed as left out. A link that leads out of its folder isn't followed, and stops the command unless it's an excluded log.
 
 **Steps.** An interval belongs to the step of the sample that ends it: charge, rest or discharge, or a gap if it's longer than `--max-gap`. It's integrated as a trapezoid, except that the interval in which the tester switched takes the later sample's reading, and a gap counts for nothing.
 
 **Cycles.** A cycle is complete if it has no gap, starts from a fresh or fully discharged cell, has one unbroken charge and then one unbroken discharge that each move something and end at their cutoff, and the log goes on past the discharge. Any other is interrupted.
 
-Where a taper is given, a step's last sample has to be within it. If its last two samples are a change of rate, as defined below, and no more than a second apart, both have to be, since the last may have caught the current shutting off. A shut-off that's logged later, or over several samples, can still pass for a finished hold. So can one whose sample is down by only a quarter or less.
+Where a taper is given, a step's last sample has to be within it. If its last two samples are a change of rate, as defined below, and no more than a second apart, both have to be, since the last may have caught the current shutting off.
 
 A *reversal* is a charge or discharge that lasts no longer than `--max-gap`, moves no more than half as much charge as the largest charge or discharge in its log, ends more than `--margin` from its own cutoff, and lies between two steps of the opposite kind, rests aside. It neither begins a cycle nor lets the next charge begin one, so later cycles keep their numbers. The cycle that it falls in is interrupted as `paused`, unless it has a gap or is unfinished. One in a charge's first moments may cost the cycle before it too.
 
-A brief step that stops early enough still passes for a reversal, so **`--max-gap` should be shorter than any whole charge or discharge.** Otherwise two cycles may become one, so that the later ones are numbered too low, and the recipe may gain by that.
-
 A wait, a voltage or a change of rate that's exactly at its limit is within it. To allow for rounding, `--max-gap` and `--margin` stretch by 1e-15 of the time or the voltage, which is 2 microseconds on a clock that counts from 1970.
-
-A log can't show whether an outage hid whole cycles, so cycles are numbered as they appear in it. After an outage that hid a whole cycle, charge or discharge, the cell is older than its numbers say. It's then compared with younger cells, and its recipe may gain by that. A current that reverses for longer than `--max-gap`, or that isn't a reversal for another reason, does the opposite: it counts as an extra cycle, and the recipe may lose by that. In either case, take the log out, or set `--through` before it.
 
 **What's compared.** A cell is left out unless it lasts to the last cycle, with two normal cycles by then. The cells compared are the rest, in recipes that still have two or more. A cycle counts only if it's normal in every one of them, since efficiency climbs with age and a cell would gain by missing an early cycle. So one cell's interruption costs all of them that cycle, and the report lists it. It takes two cycles that count to rank anything.
 
@@ -139,7 +145,7 @@ A log can't show whether an outage hid whole cycles, so cycles are numbered as t
 
 **Uncertainty** is the sum of two parts:
 - *scatter* is the 95% confidence interval of the mean across cells, by Student's t.
-- *tester* is the worst case, to first order, of the gain and offset errors, the current that flowed in rests, and not knowing when between two samples a step began, ended or changed its rate. A change of rate is two consecutive samples that both charge or both discharge, with currents that differ by over a quarter of the larger, and it adds half the difference times the wait. The limit is the mean of the cells' own limits, so more cells don't average it away, but logging both sides of each switch shrinks it. It leaves out smaller changes of current, and any that came and went between two samples. Those can add up to far more than the limit, so sample a voltage hold closely, and log both sides of any change of rate.
+- *tester* is the worst case, to first order, of the gain and offset errors, the current that flowed in rests, and not knowing when between two samples a step began, ended or changed its rate. A change of rate is two consecutive samples that both charge or both discharge, with currents that differ by over a quarter of the larger, and it adds half the difference times the wait. The limit is the mean of the cells' own limits, so more cells don't average it away, but logging both sides of each switch shrinks it.
 
 It's never taken as less than 0.01 ppm, so that rounding doesn't part recipes when the tester's errors are given as 0.
 
@@ -147,61 +153,59 @@ It's never taken as less than 0.01 ppm, so that rounding doesn't part recipes wh
 
 **Ties.** Recipes whose ranges overlap share a rank, and so does a chain of them. The report names any pair inside a tie that can still be told apart.
 
-## What's proved, and what's tested
+**Over 100%.** If a recipe that would be ranked is over 100% efficient by more than its uncertainty, whatever the cause, `rank` prints no report. It names the first such recipe by name: `a: is over 100% efficient, so its cells may discharge first`. `cycles` lists any efficiency.
 
-The proofs hold for every input, in runs that don't panic. Each entry says where its proof stops.
+## Limits
 
-**Reading a log**
-
-A log is read in pieces, by a plain reader and two faster ones.
-- Proved: every number that reaches a step is within ±1e15, and time never goes back, whichever reader took it.
-- Proved: the pieces cover the log from its header on, with no gap or overlap. A piece with no damage counts every line that begins in it, unless the file is rewritten meanwhile. Joining two pieces loses no row, repeats none, and keeps any damage.
-- Proved: the plain reader stops at the first line that isn't blank or valid, and has a sample for each valid line before it. It refuses a valid line only if its time goes backward.
-- Proved: the fastest reader takes only whole lines, with a sample for each. Each differs from a valid line only in its digits, an exponent's sign, and the text of other columns. The proof lets a comma stand for that sign.
-- Only tested: which lines are valid, and that every row reaches the steps, in order, with the numbers that were written in it.
-- Only tested: the faster readers refuse what the plain one does, that comma included, and read the same numbers to the last bit.
-- Only tested: damage stops the command, which names the first bad line. Cutting a log short never gains it a complete cycle, unless its last discharge started again after the cut, or it took a large step after the cut to make an earlier one a reversal.
-- Exact rounding in the fastest reader rests on an argument, in digits.stet, that its error is under 2^-99. Every quotient within 2^-96 of a tie is tested.
-
-**Reading an export**
-- The proofs above hold for exports too, of their readings once converted, and of their lines once these have commas and points.
-- Proved: converting a line's punctuation turns each separator into a comma and each decimal mark into a point, leaves no other comma or point, and changes nothing else.
-- Proved: a line that fits two formats is refused, and one that fits just one gets that format. One that fits none is a header only if it's line 1, and has the usual three names or there are no formats. Whether a line fits a format is only tested, as are trying the lines in order and refusing a log that has no header.
-- Only tested: an export gives exactly the readings of the same log in seconds, amperes and volts, and a damaged one is refused at the same row. Each reader is checked against exact fractions, in the built program too. The argument about rounding covers minutes and hours, and so does the test of near ties.
-- Only tested: reading the formats file.
-
-**Steps**
-- Proved: each interval is in exactly one step, of the right kind, so a wait longer than `--max-gap`, by more than the allowance for rounding, is always a gap. A step starts and ends at its own rows, and its neighbors are of other kinds. That holds wherever the pieces meet.
-- Only tested: a step's charge and energy agree with exact arithmetic to within **1e-14** of all that flowed, in either direction. That's tried on generated samples, on a trickle after a surge in thousands of parts, and on a log of three million rows, where the output is also the same on one core as on all. It starts from the numbers as they're read, into floats: on a clock that counts from 1970, that can move a step's length by 0.2 microseconds, or 7e-11 of an hour. It doesn't hold for amounts near 1e-308, where floats run out.
-
-**Cycles**
-- Proved: the cycles run end to end from the first charge, and no two share a step. Each runs up to the first charge after its discharge, reversals aside.
-- Proved: a step that moves over half as much charge as its log's largest is never taken for a reversal, so such a charge never shares a cycle with such a discharge before it.
-- Proved: a cycle is interrupted exactly when it isn't complete, as defined above, and so whenever it has a reversal. The first complete ones are for conditioning, and all the rest are normal.
-- Proved: no cycle is kept for ranking if its charge ends above `--taper` or its discharge above `--discharge-taper`, where those are given. That goes by the step's last sample, and by the one before it too if they're a change of rate within a second, so it has the limits above.
-- Proved: a cell keeps every cycle under its own status. A cycle's charge in and out are the sums of its own charge and discharge steps.
-- Only tested: the reason that's given for an interruption, and a cycle's energy. That adding reversals to complete cycles changes no cycle's number.
+**What a log can't show**
+- Cells have to charge first. One that discharges first, as an anode half cell does, is caught only by a figure over 100%. A recipe whose range reaches down to 100% is ranked, whichever way its cells cycle.
+- An outage that's no longer than `--max-gap` can't be seen, so the current counts as if it had kept flowing.
+- Cycles are numbered as they appear in the log. After an outage that hid a whole cycle, charge or discharge, the cell is older than its numbers say. It's then compared with younger cells, and its recipe may gain by that. A current that reverses for longer than `--max-gap`, or that isn't a reversal for another reason, counts as an extra cycle, and the recipe may lose by that. In either case, exclude the log, or set `--through` before it.
+- A brief step that stops early enough passes for a reversal, so `--max-gap` should be shorter than any whole charge or discharge. Otherwise two cycles may become one, so that the later ones are numbered too low, and the recipe may gain by that.
+- Even with a taper, a hold that was cut short can pass for a finished one, if its shut-off is logged over a second later, over several samples, or as a fall of a quarter or less.
+- The uncertainty leaves out changes of current of a quarter or less, and any that came and went between two samples. Those can add up to far more than the tester's limit, so sample a voltage hold closely, and log both sides of any change of rate.
 
 **What's compared**
-- Proved: the last cycle, the cells compared and the cycles that count are just as described above. If two cycles count, every recipe that's compared is ranked, unless one that's over 100% stops the command, and otherwise none is.
-- Proved: a cell's efficiency, tester's limit, capacity, fade and the tester's part of fade's ± are worked out from the cycles that count and no others, so never from an interrupted or a conditioning one. A recipe's figures come from all of its cells that are compared, and no others.
-- Only tested: the formulas for a mean, a slope, the scatter, the tester's limit and its part of fade's ±, which those proofs take as they are. The lists of what's left out, and the conditioning figures.
-- Only tested: recipes whose cells behaved alike are tied, whichever of their cycles were interrupted, so long as they're ranked and their numbering wasn't shifted as described above.
+- A test that's continued in a second file counts as two cells. So does one that's exported under two names, such as `1.csv` and `1-raw.txt`, or that has a copy which differs by even a byte, as one that was saved again or taken while the test ran may. That makes its recipe look more certain than it is.
+- An excluded cell still counts through such a copy, through its export, or through any copy in another recipe.
+- A recipe that isn't ranked can still set the last cycle, and so cut the comparison short for the others. `--through` avoids that.
+- One accuracy covers all testers, so give the worst one's `--gain-error` and `--offset-error`.
 
-**Excluded logs**
-- Proved: no log is read as a cell under a name that you excluded. That each name goes with the right file is only tested.
-- Proved: the list of excluded logs has every name that you excluded, and no other. Printing that list in the report is only tested.
-- Only tested: an exact copy of an excluded log in its recipe, or a link to it there, is left out too. A copy in another recipe, one that differs by a byte, or the same cell's export still counts.
-- Only tested: any log can be excluded, and the rest are ranked as if it had been moved out.
+**Reading files**
+- A header that ends in a separator, over rows that don't, is refused.
+- A last line with no newline is read as it stands, so `1.0E-03` that was cut to `1.0` is read as 1.
+- Currents need signs. An export that has only their sizes, with the direction in another column, reads as if the current never turned.
+- `rank` can exit with 102 under a low limit on open files. That's been seen with `ulimit -n` at 32, 64 and 72, on four cores.
 
-**Uncertainty and ties**
-- Proved: a recipe is ranked above another only if its whole range is above the other's, so those whose ranges overlap are tied. That `rank` doesn't also tie recipes that are clearly apart is proved for the step that turns ranges into ranks, and only tested as a whole.
-- Proved: no report ranks a recipe that's over 100% efficient by more than its uncertainty, and the check for that picks out no other recipe. The message, the exit code and which of several is named are only tested.
-- Proved: however many cells a recipe has, its tester's limit is never below that of its best cell.
-- Only tested: when simulated cells of different sizes share the tester's worst errors, their true mean efficiency is within that limit of the reported one, to first order. So is that of a cell whose rate changed by over a quarter, at any moment between two samples.
-- Only tested: the true fade is within its ±, to first order, whenever between two samples each discharge began, changed its rate and ended.
+**Links**
+- A link to a recipe's folder, such as `best -> a`, is ranked as a recipe of its own. An excluded link that leads out of that folder then still stops `rank`, under its second name.
+- The program may not ask where its working folder is. That matters only if you name the study by a relative path that goes through a link, and it holds a link to a full path. Naming the study by its full path avoids both of these cases:
+  - With `latest -> study` and `rank latest`, a link to `/elsewhere/latest/a/1.csv` is refused with 2, but with a message that's meant for programmers. Excluding the link doesn't help.
+  - With `data -> /mnt/data` and `rank data/study`, a link to `$PWD/data/study/a/1.csv` is said to lead out, though it comes back.
 
-Finding the logs, putting each in its recipe, counting a linked or copied one once, telling which may be one cell, telling which links lead out, passing on the options and printing the report are only tested. Indexes and integer arithmetic that aren't proved safe are checked as the program runs.
+## What's proved, and what's only tested
+
+What's proved holds for every input, in runs that don't panic. Indexes and integer arithmetic that aren't proved safe are checked as the program runs. `stet prove --thorough` checks the proofs, and `stet test --thorough --scripts` runs the tests.
+
+### Proved
+
+- **Readings are in range and in order.** Every number that reaches a step is within ±1e15, and time never goes back. A log is read in pieces, which cover it with no gap or overlap, and joining two of them loses no row, repeats none and keeps any damage. A header that fits two formats is refused, and one that fits just one gets that format.
+- **Each interval is in exactly one step, of the right kind.** So a wait that's longer than `--max-gap`, beyond the allowance for rounding, is always a gap.
+- **Cycles follow the rules above.** They run end to end from the first charge, and a cycle's charge in and out are the sums of its own steps. A cycle is interrupted exactly when it isn't complete, and so whenever it has a reversal or misses a taper that you gave. The first complete ones are for conditioning. A step that moves over half as much charge as its log's largest is never taken for a reversal.
+- **Only the cycles that count are ranked.** The last cycle, the cells compared and the cycles that count are as described above. A recipe's efficiency, capacity, fade and uncertainties come from those cycles of its compared cells, and never from an interrupted or a conditioning one. If two cycles count, every recipe that's compared is ranked, unless one that's over 100% stops the command.
+- **Recipes whose ranges overlap are tied.** One is ranked above another only if its whole range is above the other's. However many cells a recipe has, its tester's limit is never below that of its best cell.
+- **No report ranks a recipe that's over 100% efficient by more than its uncertainty,** and the check for that picks out no other recipe.
+- **No log is read as a cell under a name that you excluded.** The list of excluded logs has every such name, and no other.
+
+### Only tested
+
+- **Logs are read as they were written.** Every row reaches the steps with its own numbers, and damage stops the command at the first bad line. The two fast readers agree with the plain one to the last bit. The fastest one's rounding also rests on an argument in src/digits.stet, and every number that's too near a tie for that argument is tested. Cutting a log short never gains it a complete cycle, unless its last discharge started again after the cut, or it took a large step after the cut to make an earlier one a reversal.
+- **An export gives exactly the readings of the same log in seconds, amperes and volts.** Reading the formats file, finding the header and telling whether it fits a format are only tested too.
+- **A step's charge and energy agree with exact arithmetic, to within 1e-14 of all that flowed** in either direction. That's tried on logs of up to three million rows. It starts from the numbers as they're read into floats, which can move a step's length by 0.2 microseconds on a clock that counts from 1970. It doesn't hold for amounts near 1e-308, where floats run out.
+- **The formulas are right.** The proofs take those for a mean, a slope, the scatter and the tester's errors as they are, and don't cover a cycle's energy or the conditioning figures. In simulated cells, the true efficiency is within the tester's limit and the true fade is within its ±, to first order.
+- **Recipes whose cells behaved alike are tied,** whichever of their cycles were interrupted, so long as they're ranked and their numbering wasn't shifted as the limits describe. Adding reversals to complete cycles changes no cycle's number. Recipes that are clearly apart aren't tied.
+- **The right files become cells.** That covers finding the logs, giving each its name and recipe, telling which links lead out and which logs may be one cell, and counting a link or a copy once. Excluding a log leaves out its links and copies in that recipe, and ranks the rest as if it had been moved out.
+- **The commands do what they're told, and print what was worked out.** That covers the options, the report, its lists of what was left out and why, and every message and exit code.
 
 ## Speed
 

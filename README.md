@@ -131,7 +131,7 @@ Blank lines, and those that begin with `#`, are passed over. A mistake is report
 
 **Steps.** An interval belongs to the step of the sample that ends it: charge, rest or discharge, or a gap if it's longer than `--max-gap`. It's integrated as a trapezoid, except that the interval in which the tester switched takes the later sample's reading, and a gap counts for nothing.
 
-**Cycles.** A cycle is complete if it has no gap, starts from a fresh or fully discharged cell, has one unbroken charge and then one unbroken discharge that each move something and end at their cutoff, and the log goes on past the discharge. Any other is interrupted.
+**Cycles.** A cycle is complete if it has no gap, starts from a fresh or fully discharged cell, has one unbroken charge and then one unbroken discharge that each move something and end at their cutoff, and the log goes on past the discharge. Any other is interrupted. The first `--conditioning` complete cycles are for conditioning, and the later ones are *normal*.
 
 Where a taper is given, a step's last sample has to be within it. If its last two samples are a change of rate, as defined below, and no more than a second apart, both have to be, since the last may have caught the current shutting off.
 
@@ -191,7 +191,7 @@ What's proved holds for every input, in runs that don't panic. Indexes and integ
 
 - **Readings are in range and in order.** Every number that reaches a step is within ±1e15, and time never goes back. A log is read in pieces, which cover it with no gap or overlap, and joining two of them loses no row, repeats none and keeps any damage. A header that fits two formats is refused, and one that fits just one gets that format.
 - **Each interval is in exactly one step, of the right kind.** So a wait that's longer than `--max-gap`, beyond the allowance for rounding, is always a gap.
-- **Cycles follow the rules above.** They run end to end from the first charge, and a cycle's charge in and out are the sums of its own steps. A cycle is interrupted exactly when it isn't complete, and so whenever it has a reversal or misses a taper that you gave. The first complete ones are for conditioning. A step that moves over half as much charge as its log's largest is never taken for a reversal.
+- **Cycles are found and judged as described above.** They run end to end from the first charge, and a cycle's charge in and out are the sums of its own steps. A cycle is interrupted exactly when it isn't complete, and so whenever it has a reversal or misses a taper that you gave. The first complete ones are for conditioning. A step that moves over half as much charge as its log's largest is never taken for a reversal. The reason that's given for an interruption is only tested.
 - **Only the cycles that count are ranked.** The last cycle, the cells compared and the cycles that count are as described above. A recipe's efficiency, capacity, fade and uncertainties come from those cycles of its compared cells, and never from an interrupted or a conditioning one. If two cycles count, every recipe that's compared is ranked, unless one that's over 100% stops the command.
 - **Recipes whose ranges overlap are tied.** One is ranked above another only if its whole range is above the other's. However many cells a recipe has, its tester's limit is never below that of its best cell.
 - **No report ranks a recipe that's over 100% efficient by more than its uncertainty,** and the check for that picks out no other recipe.
@@ -202,7 +202,7 @@ What's proved holds for every input, in runs that don't panic. Indexes and integ
 - **Logs are read as they were written.** Every row reaches the steps with its own numbers, and damage stops the command at the first bad line. The two fast readers agree with the plain one to the last bit. The fastest one's rounding also rests on an argument in src/digits.stet, and every number that's too near a tie for that argument is tested. Cutting a log short never gains it a complete cycle, unless its last discharge started again after the cut, or it took a large step after the cut to make an earlier one a reversal.
 - **An export gives exactly the readings of the same log in seconds, amperes and volts.** Reading the formats file, finding the header and telling whether it fits a format are only tested too.
 - **A step's charge and energy agree with exact arithmetic, to within 1e-14 of all that flowed** in either direction. That's tried on logs of up to three million rows. It starts from the numbers as they're read into floats, which can move a step's length by 0.2 microseconds on a clock that counts from 1970. It doesn't hold for amounts near 1e-308, where floats run out.
-- **The formulas are right.** The proofs take those for a mean, a slope, the scatter and the tester's errors as they are, and don't cover a cycle's energy or the conditioning figures. In simulated cells, the true efficiency is within the tester's limit and the true fade is within its ±, to first order.
+- **The figures match cases whose answers are known.** The proofs take the formulas for a mean, a slope, the scatter and the tester's errors as they are, and don't cover a cycle's energy or the conditioning figures. In simulated cells, the true efficiency is within the tester's limit and the true fade is within its ±, to first order.
 - **Recipes whose cells behaved alike are tied,** whichever of their cycles were interrupted, so long as they're ranked and their numbering wasn't shifted as the limits describe. Adding reversals to complete cycles changes no cycle's number. Recipes that are clearly apart aren't tied.
 - **The right files become cells.** That covers finding the logs, giving each its name and recipe, telling which links lead out and which logs may be one cell, and counting a link or a copy once. Excluding a log leaves out its links and copies in that recipe, and ranks the rest as if it had been moved out.
 - **The commands do what they're told, and print what was worked out.** That covers the options, the report, its lists of what was left out and why, and every message and exit code.
